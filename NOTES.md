@@ -1,0 +1,25 @@
+# Notes
+
+## Open questions for the owner
+1. **Do pairs that are too nearly parallel to judge count against the threshold?** SPEC.md doesn't
+   say. They do, since that's the safer reading: nobody has shown that they can't slide. No slope
+   gets rid of them, so a threshold of 0 is seldom met. `--ignore-parallel` leaves them out.
+2. **How nearly parallel is too nearly?** Under 2°, which is about what a compass can tell apart.
+   `--parallel` changes it.
+3. **Which friction angle holds a pair whose fractures differ?** The lower, which is the safer.
+4. **Is sliding along the line of intersection the only failure that matters?** It's the only one
+   that SPEC.md names. A block can also slide down one fracture alone, or topple, so "unable to
+   slide" doesn't mean that a wall is safe.
+
+## Rules that must always hold
+1. Every pair of my fractures is counted exactly once for each wall: as unable to slide, able to
+   slide or too nearly parallel to judge.
+2. A pair whose line comes out of the wall steeply enough to slip is never called unable to slide,
+   however close the call is.
+3. A slope that's suggested to me meets my threshold when every pair is checked plainly. So does a
+   wall that I'm told meets it already.
+4. The fast count is exactly the plain count, at every slope.
+5. Flattening a wall never raises its count, and the order of my fractures never changes it.
+6. A measurement that can't be read stops the run. It's never skipped or guessed at.
+
+## Other rules
