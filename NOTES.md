@@ -23,3 +23,5 @@
 6. A measurement that can't be read stops the run. It's never skipped or guessed at.
 
 ## Other rules
+- A level line comes out of every wall, since either end could be the lower. It can slide only if
+  its friction angle is 0.

@@ -1,0 +1,102 @@
+// The rule for one pair of fractures and one wall, which is Markland's test: a wedge can slide if
+// its line of intersection comes out of the wall, and plunges more steeply than the friction angle.
+//
+// In vectors, x is east, y is north and z is up.
+import vectors { Vec3, vec3 }
+import ./survey { Azimuth, Fracture, Inclination, Slope }
+
+// A pair within this many degrees of a limit is borderline, and is counted on the cautious side.
+// It's far more than rounding can move an angle, and far less than anyone can measure.
+pub const margin = 0.005
+
+// Fractures with less than this many degrees between them are too nearly parallel to judge. The
+// range keeps it more than `margin` from 0, where a pair has no line, and from 90.
+pub type ParallelAngle = F64 where 0.01 <= it <= 89.0, "must be from 0.01 to 89"
+
+pub type Verdict = unable | able | parallel
+
+type Separation = too_close | borderline | apart
+
+// A fracture, with its trigonometry done once.
+pub data Plane { normal: Vec3<F64>, friction_sine: F64 }
+
+// The sines of the angles at which pairs start and stop being borderline parallel.
+pub data Cutoff { low_sine: F64, high_sine: F64 }
+
+pub data Rock { planes: List<Plane>, cutoff: Cutoff }
+
+// A wall at one slope. The normal points out of the rock.
+pub data Face { normal: Vec3<F64> }
+
+// `direction` never points up. Its `length` is the sine of the angle between the two fractures.
+pub data Line { direction: Vec3<F64>, length: F64, friction_sine: F64 }
+
+fn sine(degrees: F64) -> F64 { degrees.to_radians().sin() }
+fn cosine(degrees: F64) -> F64 { degrees.to_radians().cos() }
+
+pub const level_sine = sine(margin)
+
+fn upward_normal(dip: F64, dip_direction: F64) -> Vec3<F64> {
+  vec3(sine(dip) * sine(dip_direction), sine(dip) * cosine(dip_direction), cosine(dip))
+}
+
+// The friction is lowered by the margin, so that a line exactly at the friction angle slips.
+pub fn Plane.new(dip: Inclination, dip_direction: Azimuth, friction: Inclination) -> Plane {
+  Plane { normal: upward_normal(dip, dip_direction), friction_sine: sine(friction - margin) }
+}
+
+// The face is steepened by the margin, so that a line lying exactly in it comes out.
+pub fn Face.new(slope: Slope, dip_direction: Azimuth) -> Face {
+  Face { normal: upward_normal(slope + margin, dip_direction) }
+}
+
+pub fn Cutoff.new(angle: ParallelAngle) -> Cutoff {
+  Cutoff { low_sine: sine(angle - margin), high_sine: sine(angle + margin) }
+}
+
+pub fn Rock.new(fractures: [Fracture], parallel_angle: ParallelAngle) -> Rock {
+  planes = fractures.map(f => Plane(f.dip, f.dip_direction, f.friction))
+  Rock { planes, cutoff: Cutoff(parallel_angle) }
+}
+
+pub inline fn intersect(a: Plane, b: Plane) -> Line {
+  along = a.normal.cross(b.normal)
+  Line {
+    direction: along.scale(F64(1).copysign(-along.z)),
+    length: along.length(),
+    friction_sine: min(a.friction_sine, b.friction_sine),
+  }
+}
+
+fn Line.is_steep_enough(self) -> Bool { -@direction.z >= @length * @friction_sine }
+
+// Either end of a level line could be the lower, and one of them comes out of any wall.
+fn Line.is_level(self) -> Bool { -@direction.z <= @length * level_sine }
+
+fn Line.emerges_from(self, face: Face) -> Bool {
+  @is_level() | (@direction.dot(face.normal) >= 0.0)
+}
+
+fn Line.separation(self, cutoff: Cutoff) -> Separation {
+  if @length < cutoff.low_sine { return :too_close }
+  if @length <= cutoff.high_sine { :borderline } else { :apart }
+}
+
+// A pair that's borderline parallel gets the more cautious of the two verdicts that it might have.
+table verdict(separation: Separation, slips: Bool) -> Verdict {
+  :too_close  | _     => :parallel
+  _           | true  => :able
+  :borderline | false => :parallel
+  :apart      | false => :unable
+}
+
+pub inline fn Line.judge(self, face: Face, cutoff: Cutoff) -> Verdict {
+  claim (result == :able)
+    == (not (@length < cutoff.low_sine) and @is_steep_enough() and @emerges_from(face))
+
+  // No pair is cleared if it would slip, or if its fractures may be too nearly parallel.
+  claim if @is_steep_enough() and @emerges_from(face) { result != :unable }
+  claim if @length <= cutoff.high_sine { result != :unable }
+
+  verdict(@separation(cutoff), @is_steep_enough() & @emerges_from(face))
+}

@@ -1,0 +1,95 @@
+import random
+
+// A plane is (dip, dip direction, friction), and a wall is (slope, dip direction).
+fn judged(a: (F64, F64, F64), b: (F64, F64, F64), wall: (F64, F64)) -> Verdict {
+  intersect(Plane(a.0, a.1, a.2), Plane(b.0, b.1, b.2)).judge(Face(wall.0, wall.1), Cutoff(2.0))
+}
+
+// These fractures meet in a line that plunges due south at atan(tan 60° × cos 45°) = 50.77°.
+test "a wedge slides only between its friction angle and the wall's slope" {
+  a = (60.0, 135.0, 30.0)
+  b = (60.0, 225.0, 30.0)
+  expect judged(a, b, (50.8, 180.0)) == :able
+  expect judged(a, b, (50.7, 180.0)) == :unable
+  expect judged(a, b, (90.0, 0.0)) == :unable
+  expect judged((60.0, 135.0, 50.8), (60.0, 225.0, 50.8), (70.0, 180.0)) == :unable
+  expect judged((60.0, 135.0, 80.0), (60.0, 225.0, 50.7), (70.0, 180.0)) == :able
+}
+
+test "a line exactly in the wall and exactly at the friction angle can slide" {
+  for whole_dip in 1..=90 {
+    for whole_direction in 0..=270 by 9 {
+      (dip, toward) = (F64(whole_dip), F64(whole_direction))
+      upright = (90.0, toward + 90.0, 90.0)
+      expect judged((dip, toward, dip), upright, (dip, toward)) == :able
+      expect judged((dip, toward, dip), upright, (dip - 0.01, toward)) == :unable
+      expect judged((dip - 0.01, toward, dip), upright, (dip, toward)) == :unable
+    }
+  }
+}
+
+test "an upright line lies in an upright wall, whichever way that faces" {
+  toward = F64(each(0..24) * 15)
+  expect judged((90.0, 10.0, 30.0), (90.0, 80.0, 30.0), (90.0, toward)) == :able
+}
+
+test "a level line with no friction can slide either way" {
+  toward = F64(each(0..24) * 15)
+  expect judged((40.0, 90.0, 0.0), (40.0, 270.0, 0.0), (10.0, toward)) == :able
+  expect judged((40.0, 90.0, 1.0), (40.0, 270.0, 1.0), (10.0, toward)) == :unable
+}
+
+test "fractures that are nearly the same plane aren't judged, however they're written" {
+  wall = (70.0, 180.0)
+  expect judged((50.0, 180.0, 30.0), (50.0, 180.0, 30.0), wall) == :parallel
+  expect judged((50.0, 179.0, 30.0), (50.0, 181.0, 30.0), wall) == :parallel
+  expect judged((50.0, 0.0, 30.0), (50.0, 360.0, 30.0), wall) == :parallel
+  expect judged((89.5, 10.0, 30.0), (89.5, 190.0, 30.0), wall) == :parallel
+  expect judged((0.0, 10.0, 30.0), (0.0, 100.0, 30.0), wall) == :parallel
+}
+
+test "a pair exactly at the parallel angle is never cleared" {
+  expect judged((50.0, 180.0, 30.0), (52.0, 180.0, 30.0), (70.0, 180.0)) == :parallel
+  expect judged((50.0, 180.0, 30.0), (52.01, 180.0, 30.0), (70.0, 180.0)) == :unable
+  expect judged((90.0, 10.0, 30.0), (90.0, 12.0, 30.0), (90.0, 180.0)) == :able
+  expect judged((90.0, 10.0, 30.0), (90.0, 11.99, 30.0), (90.0, 180.0)) == :parallel
+}
+
+fn tangent(degrees: F64) -> F64 { degrees.to_radians().tan() }
+
+fn apparent_dip(dip: F64, dip_direction: F64, trend: F64) -> F64 {
+  (tangent(dip) * (dip_direction - trend).to_radians().cos()).atan().to_degrees()
+}
+
+// Markland's test by the textbook's formulas for trend and plunge, with no vectors. It gives no
+// answer within 0.01° of a limit.
+fn textbook_verdict(a: (F64, F64, F64), b: (F64, F64, F64), wall: (F64, F64)) -> Verdict? {
+  (dip_a, toward_a) = (a.0.to_radians(), a.1.to_radians())
+  (dip_b, toward_b) = (b.0.to_radians(), b.1.to_radians())
+  alignment = dip_a.cos() * dip_b.cos() + dip_a.sin() * dip_b.sin() * (toward_a - toward_b).cos()
+  between = alignment.abs().acos().to_degrees()
+  if (between - 2.0).abs() < 0.01 { return none }
+  if between < 2.0 { return :parallel }
+
+  rise = dip_a.tan() * toward_a.cos() - dip_b.tan() * toward_b.cos()
+  run = dip_b.tan() * toward_b.sin() - dip_a.tan() * toward_a.sin()
+  var trend = rise.atan2(run).to_degrees()
+  if apparent_dip(a.0, a.1, trend) < 0.0 { trend += 180.0 }
+
+  plunge = apparent_dip(a.0, a.1, trend)
+  friction = min(a.2, b.2)
+  if friction + 0.01 < plunge < apparent_dip(wall.0 - 0.01, wall.1, trend) { return :able }
+  if friction - 0.01 < plunge < apparent_dip(wall.0 + 0.01, wall.1, trend) { return none }
+  :unable
+}
+
+test "the rule agrees with the textbook's formulas, in either order" (seed: u64) {
+  var rng = random.new(seed)
+  for _ in 0..500 {
+    a = (rng.float() * 90.0, rng.float() * 360.0, 1.0 + rng.float() * 50.0)
+    b = (rng.float() * 90.0, rng.float() * 360.0, 1.0 + rng.float() * 50.0)
+    wall = (0.1 + rng.float() * 89.8, rng.float() * 360.0)
+    expect judged(a, b, wall) == judged(b, a, wall)
+    if textbook_verdict(a, b, wall) is some(expected) { expect judged(a, b, wall) == expected }
+  }
+}
