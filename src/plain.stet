@@ -1,0 +1,60 @@
+// The plain check: judge every pair, one at a time, against one wall at one slope.
+import parallel
+import ./wedge { Face, Rock, Verdict }
+
+pub data Tally { unable: Int = 0, able: Int = 0, parallel: Int = 0 }
+
+pub fn Tally.total(self) -> Int { @unable + @able + @parallel }
+
+pub fn pair_count(fractures: Size) -> Int { fractures * (fractures - 1) / 2 }
+
+// How many of the pairs that a fracture makes with later ones have this verdict.
+spec fn later_pairs_with(verdict: Verdict, rock: Rock, face: Face, first: Int) -> Int {
+  a = rock.planes.get(first) else return 0
+  rock.planes[first + 1..].count(b => wedge.intersect(a, b).judge(face, rock.cutoff) == verdict)
+}
+
+spec fn pairs_with(verdict: Verdict, rock: Rock, face: Face, rows: Int) -> Int {
+  if rows <= 0 { return 0 }
+  pairs_with(verdict, rock, face, rows - 1) + later_pairs_with(verdict, rock, face, rows - 1)
+}
+
+fn count_later_pairs(rock: Rock, face: Face, first: Size) -> Tally {
+  require first < rock.planes.size
+  claim result.unable + result.able + result.parallel == rock.planes.size - 1 - first
+  claim result.able == later_pairs_with(:able, rock, face, first)
+  claim result.parallel == later_pairs_with(:parallel, rock, face, first)
+
+  var tally = Tally {}
+  a = rock.planes[first]
+  for b in rock.planes[first + 1..] {
+    verdict = wedge.intersect(a, b).judge(face, rock.cutoff)
+    tally.unable += Int(verdict == :unable)
+    tally.able += Int(verdict == :able)
+    tally.parallel += Int(verdict == :parallel)
+  }
+
+  tally
+}
+
+pub fn count(rock: Rock, face: Face) -> Tally {
+  // Each unordered pair is counted once, under its own verdict.
+  claim 2 * (result.unable + result.able + result.parallel)
+    == rock.planes.size * (rock.planes.size - 1)
+  claim result.able == pairs_with(:able, rock, face, rock.planes.size)
+  claim result.parallel == pairs_with(:parallel, rock, face, rock.planes.size)
+
+  rows = parallel.filled_by(rock.planes.size, first => count_later_pairs(rock, face, first))
+  var tally = Tally {}
+  for at, row in rows {
+    invariant 2 * (tally.unable + tally.able + tally.parallel) == at * (2 * rows.size - 1 - at)
+    invariant tally.able == pairs_with(:able, rock, face, at)
+    invariant tally.parallel == pairs_with(:parallel, rock, face, at)
+
+    tally.unable += row.unable
+    tally.able += row.able
+    tally.parallel += row.parallel
+  }
+
+  tally
+}

@@ -1,0 +1,33 @@
+// Generated surveys, which the other tests share.
+import random
+import ./survey { Fracture, Wall }
+
+// Round numbers make exact ties, and `on_margins` puts pairs where rounding decides the verdict.
+pub type Style = scattered | clustered | whole_degrees | round_numbers | on_margins
+
+fn angle(edit rng: random.Rng, style: Style, most: Int) -> F64 {
+  round = F64(rng.below(most / 15 + 1) * 15)
+  degrees = match style {
+    :scattered => rng.float() * F64(most)
+    :clustered => F64(most) * 0.5 + rng.normal() * 1.5
+    :whole_degrees => F64(rng.below(most + 1))
+    :round_numbers => round
+    :on_margins => round + F64(rng.between(-1, 1)) * 0.005 + F64(rng.between(-1, 1)) * 1e-6
+  }
+
+  degrees.clamp(0.0, F64(most))
+}
+
+pub fn fractures(edit rng: random.Rng, style: Style, count: Size) -> List<Fracture> {
+  List.filled_by(count, i => Fracture {
+    id: "J{i}",
+    dip: angle(edit rng, style, 90),
+    dip_direction: angle(edit rng, style, 360),
+    friction: angle(edit rng, style, 90),
+  })
+}
+
+pub fn wall(edit rng: random.Rng, style: Style) -> Wall {
+  slope = max(angle(edit rng, style, 90), 0.5)
+  Wall { name: "wall", slope, dip_direction: angle(edit rng, style, 360) }
+}
