@@ -25,3 +25,5 @@
 ## Other rules
 - A level line comes out of every wall, since either end could be the lower. It can slide only if
   its friction angle is 0.
+- Fewer than two fractures, or no walls, is an error. Repeated ids and wall names are allowed.
+- Printed shares are rounded up, except the share that's unable to slide, which is rounded down.

@@ -1,0 +1,57 @@
+// These tests run the real main on a simulated machine.
+import server/scenarios { CommandResult, run_command, write_file }
+
+// A and B are the same plane. Each meets C in a line that plunges due south at 50.77°.
+const fractures = """
+  id,dip,dip_direction,friction
+  A,60,135,30
+  B,60,135,35
+  C,60,225,40
+  D,10,0,30
+  """
+
+const walls = "name,slope,dip_direction\nNorth,62.5,180\nSouth,45,0\n"
+
+fn with_tool(scene: fn()) {
+  scenarios.run(main, autostart: false, files: [("f.csv", fractures), ("w.csv", walls)], scene)
+}
+
+fn refused(message: Str) -> CommandResult {
+  CommandResult { exit_code: 2, stderr: "wedgecheck: {message}\n" }
+}
+
+test "each wall gets its own counts" with scenarios {
+  stdout = """
+    4 fractures make 6 pairs. Those under 2° apart are too nearly parallel to judge.
+
+    North: 62.5° slope, facing 180°
+      able to slide        2  33.34%
+      too nearly parallel  1  16.67%
+      unable to slide      3  50.00%
+
+    South: 45° slope, facing 0°
+      able to slide        0   0.00%
+      too nearly parallel  1  16.67%
+      unable to slide      5  83.33%
+
+    """
+
+  with_tool(() => {
+    expect run_command("f.csv w.csv") == CommandResult { stdout }
+  })
+}
+
+test "--parallel changes which pairs are judged" with scenarios {
+  with_tool(() => {
+    expect run_command("f.csv w.csv --parallel 80").stdout.contains("parallel  6  100.00%")
+    expect run_command("f.csv w.csv --parallel 0").exit_code == 2
+  })
+}
+
+test "bad input stops the run before anything is printed" with scenarios {
+  with_tool(() => {
+    write_file("bad.csv", "{fractures}\nE,95,0,30\n")
+    expect run_command("bad.csv w.csv") == refused("bad.csv: dip: must be from 0 to 90, on line 6")
+    expect run_command("f.csv x.csv") == refused("x.csv: no such file or folder")
+  })
+}
