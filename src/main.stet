@@ -2,10 +2,10 @@
 import cli
 import io
 import system
-import ./plain
 import ./report
 import ./survey
-import ./wedge { Face, ParallelAngle, Rock }
+import ./sweep
+import ./wedge { ParallelAngle, Rock }
 
 // Counts the pairs of rock fractures whose wedges could slide out of each pit wall.
 data Options {
@@ -36,8 +36,8 @@ fn run(options: Options) -> u8 {
   rock = Rock(fractures, options.parallel)
 
   print(report.heading(fractures.size, options.parallel))
-  for wall in walls {
-    print(report.wall_section(wall, plain.count(rock, Face(wall.slope, wall.dip_direction))))
+  for w, curve in sweep.curves(rock, walls) {
+    print(report.wall_section(walls[w], curve[curve.size - 1].tally))
   }
 
   0
