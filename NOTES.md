@@ -27,3 +27,4 @@
   its friction angle is 0.
 - Fewer than two fractures, or no walls, is an error. Repeated ids and wall names are allowed.
 - Printed shares are rounded up, except the share that's unable to slide, which is rounded down.
+- A table of slopes stops at the first row after which flattening gains nothing.

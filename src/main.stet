@@ -12,6 +12,7 @@ data Options {
   fractures: cli.File,  // a CSV file with the columns dip, dip_direction, friction and perhaps id
   walls: cli.File,  // a CSV file with the columns name, slope and dip_direction
   parallel: ParallelAngle = 2.0,  // don't judge fractures that are less than this far apart
+  step: report.Interval = 5,  // list flatter slopes this far apart
 }
 
 Options is cli.Cli {
@@ -37,7 +38,7 @@ fn run(options: Options) -> u8 {
 
   print(report.heading(fractures.size, options.parallel))
   for w, curve in sweep.curves(rock, walls) {
-    print(report.wall_section(walls[w], curve[curve.size - 1].tally))
+    print(report.wall_section(walls[w], curve, options.step))
   }
 
   0

@@ -29,15 +29,31 @@ test "each wall gets its own counts" with scenarios {
       too nearly parallel  1  16.67%
       unable to slide      3  50.00%
 
+      slope  able to slide   share
+      62.5°              2  33.34%  ██████████████████████████████
+        60°              2  33.34%  ██████████████████████████████
+        55°              2  33.34%  ██████████████████████████████
+        50°              0   0.00%
+
     South: 45° slope, facing 0°
       able to slide        0   0.00%
       too nearly parallel  1  16.67%
       unable to slide      5  83.33%
 
+      slope  able to slide  share
+        45°              0  0.00%
+
     """
 
   with_tool(() => {
     expect run_command("f.csv w.csv") == CommandResult { stdout }
+  })
+}
+
+test "--step changes which slopes are listed" with scenarios {
+  with_tool(() => {
+    lines = run_command("f.csv w.csv --step 3").stdout.lines().map(line => Text(line.trim()))
+    expect lines[8..14].map(line => Text(line.cut(' ').0)).join(" ") == "62.5° 60° 57° 54° 51° 48°"
   })
 }
 

@@ -3,7 +3,13 @@ import printf
 import unicode
 import ./plain { Tally }
 import ./survey { Wall }
+import ./sweep { Step }
 import ./wedge { ParallelAngle }
+
+// The degrees between the rows of a table of slopes.
+pub type Interval = Int where 1 <= it <= 90
+
+const bar_width = 30
 
 pub fn heading(fractures: Size, parallel_angle: ParallelAngle) -> Text {
   pairs = plain.pair_count(fractures)
@@ -35,8 +41,35 @@ fn tally_table(tally: Tally) -> Text {
   unicode.format_table(rows, [:left, :right, :right])
 }
 
-pub fn wall_section(wall: Wall, tally: Tally) -> Text {
-  "\n{wall_title(wall)}\n{tally_table(tally)}"
+// The wall's own slope, and then each multiple of `interval` until flattening gains no more.
+fn shown_steps(curve: [Step], interval: Interval) -> List<Step> {
+  var shown = List<Step>()
+  for i, step in reverse curve {
+    if i == curve.size - 1 or step.slope.floor_mod(F64(interval)) == 0.0 {
+      shown.push(step)
+      if step.tally.able == curve[0].tally.able { break }
+    }
+  }
+
+  shown
+}
+
+fn slope_table(curve: [Step], interval: Interval) -> Text {
+  most = sweep.as_it_stands(curve).tally.able
+  var rows: List<List<Text>> = [["  slope", "able to slide", "share"]]
+  for step in shown_steps(curve, interval) {
+    able = step.tally.able
+    var row: List<Text> = ["{step.slope}°", able.with_commas(), percent(able, step.tally.total())]
+    if able > 0 { row.push("█".repeat((able * bar_width).ceil_div(most))) }
+    rows.push(row)
+  }
+
+  unicode.format_table(rows, [:right, :right, :right])
+}
+
+pub fn wall_section(wall: Wall, curve: [Step], interval: Interval) -> Text {
+  tally = sweep.as_it_stands(curve).tally
+  "\n{wall_title(wall)}\n{tally_table(tally)}\n{slope_table(curve, interval)}"
 }
 
 expect percent(1, 10_000_000) == "0.01%"

@@ -14,6 +14,8 @@ pub data Step { slope: Slope, tally: Tally }
 // A wall's steps, flattest first. The last is the wall as it stands.
 pub type Curve = List<Step>
 
+pub fn as_it_stands(curve: [Step]) -> Step { curve.last() else panic("a wall has a slope") }
+
 // Every whole degree below the wall's slope, and then that slope.
 fn slopes_of(wall: Wall) -> List<Slope> {
   count = wall.slope.ceil().to_int(1, 90) else panic("a slope is above 0 and at most 90")
