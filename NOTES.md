@@ -28,3 +28,6 @@
 - Fewer than two fractures, or no walls, is an error. Repeated ids and wall names are allowed.
 - Printed shares are rounded up, except the share that's unable to slide, which is rounded down.
 - A table of slopes stops at the first row after which flattening gains nothing.
+- A count that's exactly at the threshold meets it. A share is compared exactly, not as printed, and
+  may have up to four decimal places.
+- With `--ignore-parallel`, a wall none of whose pairs can be judged doesn't meet any threshold.

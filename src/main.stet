@@ -2,6 +2,7 @@
 import cli
 import io
 import system
+import ./advice { Threshold }
 import ./report
 import ./survey
 import ./sweep
@@ -11,12 +12,17 @@ import ./wedge { ParallelAngle, Rock }
 data Options {
   fractures: cli.File,  // a CSV file with the columns dip, dip_direction, friction and perhaps id
   walls: cli.File,  // a CSV file with the columns name, slope and dip_direction
+  threshold: advice.Limit?,  // suggest slopes that leave at most this many pairs at risk: 100 or 5%
+  ignore_parallel: Bool,  // don't hold pairs that are too nearly parallel against the threshold
   parallel: ParallelAngle = 2.0,  // don't judge fractures that are less than this far apart
   step: report.Interval = 5,  // list flatter slopes this far apart
-}
+} where threshold is not none or not ignore_parallel, "--ignore-parallel needs a --threshold"
 
 Options is cli.Cli {
-  fractures as "FRACTURES", walls as "WALLS", parallel as "--parallel DEGREES"
+  fractures as "FRACTURES",
+  walls as "WALLS",
+  threshold as "--threshold LIMIT",
+  parallel as "--parallel DEGREES"
 }
 
 // Each case holds the message for the user.
@@ -37,11 +43,19 @@ fn run(options: Options) -> u8 {
   rock = Rock(fractures, options.parallel)
 
   print(report.heading(fractures.size, options.parallel))
+  threshold =
+    options.threshold.map(limit => Threshold { limit, ignores_parallel: options.ignore_parallel })
+  var is_any_wall_over = false
   for w, curve in sweep.curves(rock, walls) {
     print(report.wall_section(walls[w], curve, options.step))
+    if threshold is some(wanted) {
+      given = advice.advise(rock, walls[w], curve, wanted)
+      print(report.advice_section(given, wanted))
+      if given is not :keep(_) { is_any_wall_over = true }
+    }
   }
 
-  0
+  if is_any_wall_over { 1 } else { 0 }
 }
 
 fn report_error(exit_code: u8, message: Str) -> u8 {

@@ -64,6 +64,33 @@ test "--parallel changes which pairs are judged" with scenarios {
   })
 }
 
+test "a wall that's over the threshold gets the steepest slope that meets it" with scenarios {
+  with_tool(() => {
+    ran = run_command("f.csv w.csv --threshold 1")
+    expect ran.exit_code == 1
+    expect ran.stdout.contains(
+      "Over the threshold of 1 pair. Suggested slope: 50°.\n"
+        + "  Checked pair by pair at 50°: 1 pair able to slide or too nearly parallel (16.67%).\n"
+    )
+    expect ran.stdout.contains("Meets the threshold of 1 pair as it stands.")
+    expect run_command("f.csv w.csv --threshold 50%").exit_code == 0
+    expect run_command("f.csv w.csv --threshold 49.9999%").exit_code == 1
+    expect run_command("f.csv w.csv --threshold lots").exit_code == 2
+  })
+}
+
+test "pairs that can't be judged count against the threshold, unless ignored" with scenarios {
+  with_tool(() => {
+    counted = run_command("f.csv w.csv --threshold 0")
+    expect counted.exit_code == 1 and counted.stdout.count("no flatter slope meets it") == 2
+    expect run_command("f.csv w.csv --threshold 0 --ignore-parallel").stdout
+      .contains("at 50°: 0 pairs able to slide (0.00% of those judged).")
+    unjudged = run_command("f.csv w.csv --threshold 9 --ignore-parallel --parallel 80")
+    expect unjudged.exit_code == 1 and unjudged.stdout.contains("no pair can be judged")
+    expect run_command("f.csv w.csv --ignore-parallel").exit_code == 2
+  })
+}
+
 test "bad input stops the run before anything is printed" with scenarios {
   with_tool(() => {
     write_file("bad.csv", "{fractures}\nE,95,0,30\n")

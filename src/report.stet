@@ -1,6 +1,7 @@
 // The text that the command prints.
 import printf
 import unicode
+import ./advice { Advice, Threshold }
 import ./plain { Tally }
 import ./survey { Wall }
 import ./sweep { Step }
@@ -11,10 +12,12 @@ pub type Interval = Int where 1 <= it <= 90
 
 const bar_width = 30
 
+fn pairs(count: Int) -> Text {
+  if count == 1 { "1 pair" } else { "{count.with_commas()} pairs" }
+}
+
 pub fn heading(fractures: Size, parallel_angle: ParallelAngle) -> Text {
-  pairs = plain.pair_count(fractures)
-  noun = if pairs == 1 { "pair" } else { "pairs" }
-  "{fractures.with_commas()} fractures make {pairs.with_commas()} {noun}."
+  "{fractures.with_commas()} fractures make {pairs(plain.pair_count(fractures))}."
     + " Those under {parallel_angle}° apart are too nearly parallel to judge.\n"
 }
 
@@ -70,6 +73,35 @@ fn slope_table(curve: [Step], interval: Interval) -> Text {
 pub fn wall_section(wall: Wall, curve: [Step], interval: Interval) -> Text {
   tally = sweep.as_it_stands(curve).tally
   "\n{wall_title(wall)}\n{tally_table(tally)}\n{slope_table(curve, interval)}"
+}
+
+fn risk(tally: Tally, threshold: Threshold) -> Text {
+  (count, whole) = (threshold.at_risk(tally), threshold.considered(tally))
+  if whole == 0 { return "no pair can be judged" }
+  if threshold.ignores_parallel {
+    "{pairs(count)} able to slide ({percent(count, whole)} of those judged)"
+  } else {
+    "{pairs(count)} able to slide or too nearly parallel ({percent(count, whole)})"
+  }
+}
+
+pub fn conclusion(given: Advice, threshold: Threshold) -> Text {
+  limit = if threshold.limit is :pairs(most) { pairs(most) } else { "{threshold.limit}" }
+  match given {
+    :keep(_) => "Meets the threshold of {limit} as it stands."
+    :flatten(step) => "Over the threshold of {limit}. Suggested slope: {step.slope}°."
+    :out_of_reach(_) => "Over the threshold of {limit}, and no flatter slope meets it."
+  }
+}
+
+pub fn advice_section(given: Advice, threshold: Threshold) -> Text {
+  evidence = match given {
+    :keep(step) | :flatten(step) =>
+      "Checked pair by pair at {step.slope}°: {risk(step.tally, threshold)}."
+    :out_of_reach(step) => "Even at {step.slope}°: {risk(step.tally, threshold)}."
+  }
+
+  "\n  {conclusion(given, threshold)}\n  {evidence}\n"
 }
 
 expect percent(1, 10_000_000) == "0.01%"

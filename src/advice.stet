@@ -1,0 +1,93 @@
+// Holds a wall against the user's threshold, and suggests a slope that meets it.
+import ./plain { Tally }
+import ./survey { Slope, Wall }
+import ./sweep { Step }
+import ./wedge { Face, Rock }
+
+type FourPlaces = Decimal(4)
+pub type Percent = FourPlaces where 0 <= it <= 100
+
+pub type Limit = pairs(Size) | percent(Percent)
+
+pub Limit is Shown {
+  fn text(self) -> Text {
+    match self {
+      :pairs(most) => "{most}"
+      :percent(most) => "{most.text().without_trailing_zeros()}%"
+    }
+  }
+}
+
+pub Limit is FromText {
+  misfit = "must be a number of pairs, such as 100, or a share of them, such as 2.5%"
+
+  fn read(text: Str) -> Limit? {
+    if text.strip_suffix("%") is some(number) {
+      return :percent(try Percent.of(try FourPlaces.read(number)))
+    }
+
+    :pairs(try Size.of(try text.to_int()))
+  }
+}
+
+pub data Threshold { limit: Limit, ignores_parallel: Bool = false }
+
+// The pairs that count against the threshold.
+pub fn Threshold.at_risk(self, tally: Tally) -> Int {
+  if @ignores_parallel { tally.able } else { tally.able + tally.parallel }
+}
+
+// What a share is a share of. Pairs that are ignored mustn't pad it, as if they were safe.
+pub fn Threshold.considered(self, tally: Tally) -> Int { @at_risk(tally) + tally.unable }
+
+pub fn Threshold.is_met(self, tally: Tally) -> Bool {
+  spec risky = tally.able + if @ignores_parallel { 0 } else { tally.parallel }
+  spec whole = risky + tally.unable
+  claim if @limit is :pairs(most) { result == (whole > 0 and risky <= most) }
+  claim if @limit is :percent(most) {
+    result == (whole > 0 and risky * 100 * 10_000 <= most.units * whole)
+  }
+
+  // A wall doesn't pass just because none of its pairs could be judged.
+  if @considered(tally) <= 0 { return false }
+  match @limit {
+    :pairs(most) => @at_risk(tally) <= most
+    :percent(most) =>
+      i128(@at_risk(tally)) * 1_000_000 <= i128(most.units) * i128(@considered(tally))
+  }
+}
+
+// Each case holds the step that it's about. That's the flattest one for `out_of_reach`.
+pub type Advice = keep(Step) | flatten(Step) | out_of_reach(Step)
+
+fn plain_count(rock: Rock, wall: Wall, slope: Slope) -> Tally {
+  plain.count(rock, Face(slope, wall.dip_direction))
+}
+
+// The curve only proposes a slope. Every pair is counted again plainly before it's given out.
+pub fn advise(rock: Rock, wall: Wall, curve: [Step], threshold: Threshold) -> Advice {
+  require curve.size > 0
+  claim if result is :keep(step) | :flatten(step) {
+    step.tally == plain_count(rock, wall, step.slope) and threshold.is_met(step.tally)
+  }
+
+  claim if result is :keep(step) { step.slope == wall.slope }
+
+  // It gives up only if no step will do, and otherwise takes the last that will.
+  claim (result is :out_of_reach(_)) == not curve.any(step => threshold.is_met(step.tally))
+  claim if result is :keep(step) | :flatten(step) {
+    any i in 0..curve.size {
+      identical(curve[i], step)
+        and every j in i + 1..curve.size { not threshold.is_met(curve[j].tally) }
+    }
+  }
+
+  steepest =
+    curve.find_last_where(step => threshold.is_met(step.tally)) else return :out_of_reach(curve[0])
+  step = curve[steepest]
+  if plain_count(rock, wall, step.slope) != step.tally {
+    panic("the fast count differs from the plain one")
+  }
+
+  if step.slope == wall.slope { :keep(step) } else { :flatten(step) }
+}

@@ -1,0 +1,60 @@
+import random
+import sim
+import tasks
+import ./samples
+
+fn read_limit(text: Str) -> Limit? { Limit.read(text) }
+
+test read_limit {
+  "0"      => :pairs(0)
+  "2.5%"   => :percent(2.5)
+  "100%"   => :percent(100)
+  "100.1%" => none
+  "-1"     => none
+  "-1%"    => none
+  "2.5"    => none
+  "%"      => none
+}
+
+test "a threshold is met exactly at its limit, and not by one pair more" {
+  threshold = Threshold { limit: each(Limit.pairs(3), Limit.percent(3)) }
+  expect threshold.is_met(Tally { able: 2, parallel: 1, unable: 97 })
+  expect not threshold.is_met(Tally { able: 2, parallel: 2, unable: 97 })
+  expect not threshold.is_met(Tally { able: 3, parallel: 1, unable: 97 })
+}
+
+test "pairs that are ignored never help a wall to pass" {
+  threshold = Threshold { limit: :percent(10), ignores_parallel: true }
+  expect threshold.is_met(Tally { able: 1, parallel: 1000, unable: 9 })
+  expect not threshold.is_met(Tally { able: 1, parallel: 1000, unable: 8 })
+  expect not threshold.is_met(Tally { parallel: 1000 })
+}
+
+test "a curve that's too hopeful never becomes advice" {
+  sim.allow_panics(1)
+  var rng = random.new(3)
+  rock = Rock(samples.fractures(edit rng, :scattered, 20), 2.0)
+  wall = Wall { name: "", slope: 80.0, dip_direction: 0.0 }
+  curve = [Step { slope: 80.0, tally: Tally { unable: 190 } }]
+  expect tasks.isolated(() => advise(rock, wall, curve, Threshold {
+    limit: :pairs(0),
+  })) fails tasks.StopReport { reason: :panic, .. }
+}
+
+test "the advice is what trying each slope plainly would find" (seed: u64, style: samples.Style) {
+  var rng = random.new(seed)
+  rock = Rock(samples.fractures(edit rng, style, 16), 2.0)
+  wall = samples.wall(edit rng, style)
+  most = rng.below(12)
+
+  var slope: F64 = wall.slope
+  while slope > 0.0 and 120 - plain.count(rock, Face(slope, wall.dip_direction)).unable > most {
+    slope = slope.ceil() - 1.0
+  }
+
+  match advise(rock, wall, sweep.curves(rock, [wall])[0], Threshold { limit: :pairs(most) }) {
+    :keep(_) => expect slope == wall.slope
+    :flatten(step) => expect step.slope == slope and slope < wall.slope
+    :out_of_reach(_) => expect slope == 0.0
+  }
+}
