@@ -3,6 +3,7 @@ import cli
 import io
 import system
 import ./advice { Threshold }
+import ./listing
 import ./report
 import ./survey
 import ./sweep
@@ -16,6 +17,7 @@ data Options {
   ignore_parallel: Bool,  // don't hold pairs that are too nearly parallel against the threshold
   parallel: ParallelAngle = 2.0,  // don't judge fractures that are less than this far apart
   step: report.Interval = 5,  // list flatter slopes this far apart
+  wedges: cli.File?,  // list each pair that's able to slide, in this CSV file
 } where threshold is not none or not ignore_parallel, "--ignore-parallel needs a --threshold"
 
 Options is cli.Cli {
@@ -37,9 +39,26 @@ fn print(text: Str) {
   io.with_stdout(add => add(text)) catch e { fail Failure.output_lost("{e.unquoted()}") }
 }
 
+fn refuse_overwrite(output: cli.File?, other: cli.File?) {
+  (some(written), some(kept)) = (output, other) else return
+  is_same = io.is_same_file(written.path(), kept.path()) catch e {
+    fail Failure.bad_input("{e.unquoted()}")
+  }
+
+  if is_same {
+    fail Failure.bad_input("writing {written.text()} would overwrite {kept.text()}")
+  }
+}
+
+fn save(path: Path, fill: fn(fn([u8]) fails io.Error) fails io.Error) {
+  io.save_or_print(path, fill) catch e { fail Failure.output_lost("{e.unquoted()}") }
+}
+
 fn run(options: Options) -> u8 {
   fractures = load(options.fractures, survey.read_fractures)
   walls = load(options.walls, survey.read_walls)
+  refuse_overwrite(options.wedges, options.fractures)
+  refuse_overwrite(options.wedges, options.walls)
   rock = Rock(fractures, options.parallel)
 
   print(report.heading(fractures.size, options.parallel))
@@ -53,6 +72,10 @@ fn run(options: Options) -> u8 {
       print(report.advice_section(given, wanted))
       if given is not :keep(_) { is_any_wall_over = true }
     }
+  }
+
+  if options.wedges is some(file) {
+    save(file.path(), add => listing.write(fractures, rock, walls, add))
   }
 
   if is_any_wall_over { 1 } else { 0 }

@@ -1,5 +1,5 @@
 // These tests run the real main on a simulated machine.
-import server/scenarios { CommandResult, run_command, write_file }
+import server/scenarios { CommandResult, read_file, run_command, write_file }
 
 // A and B are the same plane. Each meets C in a line that plunges due south at 50.77°.
 const fractures = """
@@ -88,6 +88,29 @@ test "pairs that can't be judged count against the threshold, unless ignored" wi
     unjudged = run_command("f.csv w.csv --threshold 9 --ignore-parallel --parallel 80")
     expect unjudged.exit_code == 1 and unjudged.stdout.contains("no pair can be judged")
     expect run_command("f.csv w.csv --ignore-parallel").exit_code == 2
+  })
+}
+
+test "--wedges lists the pairs that can slide" with scenarios {
+  expected = """
+    wall,first,second,trend,plunge,friction
+    North,A,C,180.00,50.77,30
+    North,B,C,180.00,50.77,35
+
+    """
+
+  with_tool(() => {
+    expect run_command("f.csv w.csv --wedges out.csv").exit_code == 0
+    expect read_file("out.csv") == expected
+    expect run_command("f.csv w.csv --wedges missing/out.csv").exit_code == 3
+  })
+}
+
+test "an output never overwrites an input" with scenarios {
+  with_tool(() => {
+    expect run_command("f.csv w.csv --wedges ./f.csv")
+      == refused("writing ./f.csv would overwrite f.csv")
+    expect read_file("f.csv") == fractures
   })
 }
 

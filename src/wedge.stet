@@ -68,6 +68,15 @@ pub inline fn intersect(a: Plane, b: Plane) -> Line {
   }
 }
 
+// The compass direction in which the line goes down.
+pub fn Line.trend(self) -> F64 {
+  (@direction.x.atan2(@direction.y).to_degrees() + 360.0).floor_mod(360.0)
+}
+
+pub fn Line.plunge(self) -> F64 {
+  @direction.z.abs().atan2(@direction.xy().length()).to_degrees()
+}
+
 fn Line.is_steep_enough(self) -> Bool { -@direction.z >= @length * @friction_sine }
 
 // Either end of a level line could be the lower, and one of them comes out of any wall.
