@@ -15,7 +15,7 @@ pub type ParallelAngle = F64 where 0.01 <= it <= 89.0, "must be from 0.01 to 89"
 
 pub type Verdict = unable | able | parallel
 
-type Separation = too_close | borderline | apart
+pub type Separation = too_close | borderline | apart
 
 // A fracture, with its trigonometry done once.
 pub data Plane { normal: Vec3<F64>, friction_sine: F64 }
@@ -77,7 +77,7 @@ pub fn Line.plunge(self) -> F64 {
   @direction.z.abs().atan2(@direction.xy().length()).to_degrees()
 }
 
-fn Line.is_steep_enough(self) -> Bool { -@direction.z >= @length * @friction_sine }
+pub fn Line.is_steep_enough(self) -> Bool { -@direction.z >= @length * @friction_sine }
 
 // Either end of a level line could be the lower, and one of them comes out of any wall.
 fn Line.is_level(self) -> Bool { -@direction.z <= @length * level_sine }
@@ -86,7 +86,7 @@ fn Line.emerges_from(self, face: Face) -> Bool {
   @is_level() | (@direction.dot(face.normal) >= 0.0)
 }
 
-fn Line.separation(self, cutoff: Cutoff) -> Separation {
+pub fn Line.separation(self, cutoff: Cutoff) -> Separation {
   if @length < cutoff.low_sine { return :too_close }
   if @length <= cutoff.high_sine { :borderline } else { :apart }
 }
