@@ -31,5 +31,5 @@
 - A count that's exactly at the threshold meets it. A share is compared exactly, not as printed, and
   may have up to four decimal places.
 - With `--ignore-parallel`, a wall none of whose pairs can be judged doesn't meet any threshold.
-- An output that would overwrite an input is refused.
+- An output that would overwrite an input, or the other output, is refused.
 - In the list of wedges, an id that a spreadsheet could run as a formula gets a ' in front.

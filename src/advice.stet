@@ -1,7 +1,7 @@
 // Holds a wall against the user's threshold, and suggests a slope that meets it.
 import ./plain { Tally }
 import ./survey { Slope, Wall }
-import ./sweep { Step }
+import ./sweep { Curve, Step }
 import ./wedge { Face, Rock }
 
 type FourPlaces = Decimal(4)
@@ -90,4 +90,20 @@ pub fn advise(rock: Rock, wall: Wall, curve: [Step], threshold: Threshold) -> Ad
   }
 
   if step.slope == wall.slope { :keep(step) } else { :flatten(step) }
+}
+
+// What was found for one wall. It has advice if the user gave a threshold.
+pub data Finding { wall: Wall, curve: Curve, advice: (Advice, Threshold)? }
+
+pub fn Finding.is_over_threshold(self) -> Bool {
+  @advice is some((given, _)) and given is not :keep(_)
+}
+
+pub fn examine(rock: Rock, walls: [Wall], threshold: Threshold?) -> List<Finding> {
+  curves = sweep.curves(rock, walls)
+  List.filled_by(walls.size, w => Finding {
+    wall: walls[w],
+    curve: curves[w],
+    advice: threshold.map(wanted => (advise(rock, walls[w], curves[w], wanted), wanted)),
+  })
 }

@@ -4,9 +4,9 @@ import io
 import system
 import ./advice { Threshold }
 import ./listing
+import ./plot
 import ./report
 import ./survey
-import ./sweep
 import ./wedge { ParallelAngle, Rock }
 
 // Counts the pairs of rock fractures whose wedges could slide out of each pit wall.
@@ -17,6 +17,7 @@ data Options {
   ignore_parallel: Bool,  // don't hold pairs that are too nearly parallel against the threshold
   parallel: ParallelAngle = 2.0,  // don't judge fractures that are less than this far apart
   step: report.Interval = 5,  // list flatter slopes this far apart
+  plot: cli.File?,  // draw the orientation plots, in this SVG file
   wedges: cli.File?,  // list each pair that's able to slide, in this CSV file
 } where threshold is not none or not ignore_parallel, "--ignore-parallel needs a --threshold"
 
@@ -24,7 +25,8 @@ Options is cli.Cli {
   fractures as "FRACTURES",
   walls as "WALLS",
   threshold as "--threshold LIMIT",
-  parallel as "--parallel DEGREES"
+  parallel as "--parallel DEGREES",
+  step as "--step DEGREES"
 }
 
 // Each case holds the message for the user.
@@ -50,6 +52,14 @@ fn refuse_overwrite(output: cli.File?, other: cli.File?) {
   }
 }
 
+fn refuse_overwrites(options: Options) {
+  refuse_overwrite(options.plot, options.fractures)
+  refuse_overwrite(options.plot, options.walls)
+  refuse_overwrite(options.wedges, options.fractures)
+  refuse_overwrite(options.wedges, options.walls)
+  refuse_overwrite(options.wedges, options.plot)
+}
+
 fn save(path: Path, fill: fn(fn([u8]) fails io.Error) fails io.Error) {
   io.save_or_print(path, fill) catch e { fail Failure.output_lost("{e.unquoted()}") }
 }
@@ -57,28 +67,26 @@ fn save(path: Path, fill: fn(fn([u8]) fails io.Error) fails io.Error) {
 fn run(options: Options) -> u8 {
   fractures = load(options.fractures, survey.read_fractures)
   walls = load(options.walls, survey.read_walls)
-  refuse_overwrite(options.wedges, options.fractures)
-  refuse_overwrite(options.wedges, options.walls)
-  rock = Rock(fractures, options.parallel)
+  refuse_overwrites(options)
 
-  print(report.heading(fractures.size, options.parallel))
+  rock = Rock(fractures, options.parallel)
   threshold =
     options.threshold.map(limit => Threshold { limit, ignores_parallel: options.ignore_parallel })
-  var is_any_wall_over = false
-  for w, curve in sweep.curves(rock, walls) {
-    print(report.wall_section(walls[w], curve, options.step))
-    if threshold is some(wanted) {
-      given = advice.advise(rock, walls[w], curve, wanted)
-      print(report.advice_section(given, wanted))
-      if given is not :keep(_) { is_any_wall_over = true }
-    }
+  findings = advice.examine(rock, walls, threshold)
+
+  print(report.heading(fractures.size, options.parallel))
+  for finding in findings { print(report.wall_section(finding, options.step)) }
+
+  if options.plot is some(file) {
+    save(file.path(), add => add(plot.sheet(fractures, rock, findings)))
   }
 
   if options.wedges is some(file) {
+    refuse_overwrites(options)  // A plot that's new can only be recognized now that it exists.
     save(file.path(), add => listing.write(fractures, rock, walls, add))
   }
 
-  if is_any_wall_over { 1 } else { 0 }
+  if findings.any(finding => finding.is_over_threshold()) { 1 } else { 0 }
 }
 
 fn report_error(exit_code: u8, message: Str) -> u8 {

@@ -106,11 +106,21 @@ test "--wedges lists the pairs that can slide" with scenarios {
   })
 }
 
+test "--plot saves a sheet, which the list of wedges can't overwrite" with scenarios {
+  with_tool(() => {
+    expect run_command("f.csv w.csv --plot p.svg") == run_command("f.csv w.csv")
+    expect read_file("p.svg") is some(svg) and svg.contains("South: 45° slope")
+    expect run_command("f.csv w.csv --plot both --wedges both").exit_code == 2
+    expect read_file("both") == read_file("p.svg")
+  })
+}
+
 test "an output never overwrites an input" with scenarios {
   with_tool(() => {
     expect run_command("f.csv w.csv --wedges ./f.csv")
       == refused("writing ./f.csv would overwrite f.csv")
-    expect read_file("f.csv") == fractures
+    expect run_command("f.csv w.csv --plot w.csv") == refused("writing w.csv would overwrite w.csv")
+    expect read_file("f.csv") == fractures and read_file("w.csv") == walls
   })
 }
 

@@ -1,7 +1,7 @@
 // The text that the command prints.
 import printf
 import unicode
-import ./advice { Advice, Threshold }
+import ./advice { Advice, Finding, Threshold }
 import ./plain { Tally }
 import ./survey { Wall }
 import ./sweep { Step }
@@ -22,7 +22,7 @@ pub fn heading(fractures: Size, parallel_angle: ParallelAngle) -> Text {
 }
 
 // A share of pairs that are a risk is rounded up, so that it never looks smaller than it is.
-pub fn percent(part: Int, whole: Int, rounding: Round = :up) -> Text {
+fn percent(part: Int, whole: Int, rounding: Round = :up) -> Text {
   require 0 <= part <= whole, whole > 0
 
   hundredths = part.mul_div(10_000, whole, rounding) else panic("a share is at most 100%")
@@ -70,11 +70,6 @@ fn slope_table(curve: [Step], interval: Interval) -> Text {
   unicode.format_table(rows, [:right, :right, :right])
 }
 
-pub fn wall_section(wall: Wall, curve: [Step], interval: Interval) -> Text {
-  tally = sweep.as_it_stands(curve).tally
-  "\n{wall_title(wall)}\n{tally_table(tally)}\n{slope_table(curve, interval)}"
-}
-
 fn risk(tally: Tally, threshold: Threshold) -> Text {
   (count, whole) = (threshold.at_risk(tally), threshold.considered(tally))
   if whole == 0 { return "no pair can be judged" }
@@ -94,7 +89,7 @@ pub fn conclusion(given: Advice, threshold: Threshold) -> Text {
   }
 }
 
-pub fn advice_section(given: Advice, threshold: Threshold) -> Text {
+fn advice_section(given: Advice, threshold: Threshold) -> Text {
   evidence = match given {
     :keep(step) | :flatten(step) =>
       "Checked pair by pair at {step.slope}°: {risk(step.tally, threshold)}."
@@ -102,6 +97,13 @@ pub fn advice_section(given: Advice, threshold: Threshold) -> Text {
   }
 
   "\n  {conclusion(given, threshold)}\n  {evidence}\n"
+}
+
+pub fn wall_section(finding: Finding, interval: Interval) -> Text {
+  counts = tally_table(sweep.as_it_stands(finding.curve).tally)
+  var section = "\n{wall_title(finding.wall)}\n{counts}\n{slope_table(finding.curve, interval)}"
+  if finding.advice is some((given, threshold)) { section.add(advice_section(given, threshold)) }
+  section
 }
 
 expect percent(1, 10_000_000) == "0.01%"
