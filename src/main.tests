@@ -83,6 +83,7 @@ test "pairs that can't be judged count against the threshold, unless ignored" wi
   with_tool(() => {
     counted = run_command("f.csv w.csv --threshold 0")
     expect counted.exit_code == 1 and counted.stdout.count("no flatter slope meets it") == 2
+    expect counted.stdout.contains("See --ignore-parallel")
     expect run_command("f.csv w.csv --threshold 0 --ignore-parallel").stdout
       .contains("at 50°: 0 pairs able to slide (0.00% of those judged).")
     unjudged = run_command("f.csv w.csv --threshold 9 --ignore-parallel --parallel 80")

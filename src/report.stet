@@ -96,7 +96,12 @@ fn advice_section(given: Advice, threshold: Threshold) -> Text {
     :out_of_reach(step) => "Even at {step.slope}°: {risk(step.tally, threshold)}."
   }
 
-  "\n  {conclusion(given, threshold)}\n  {evidence}\n"
+  var section = "\n  {conclusion(given, threshold)}\n  {evidence}\n"
+  if given is :out_of_reach(step) and threshold.at_risk(step.tally) > step.tally.able {
+    section.add("  No slope clears a pair that's too nearly parallel. See --ignore-parallel.\n")
+  }
+
+  section
 }
 
 pub fn wall_section(finding: Finding, interval: Interval) -> Text {
