@@ -1,0 +1,99 @@
+#!/usr/bin/env python3
+"""Tries the built program, whose vector instructions the other tests only imitate."""
+import collections
+import csv
+import itertools
+import os
+import random
+import re
+import subprocess
+from math import atan2, cos, degrees, hypot, radians, sin
+from xml.etree import ElementTree
+
+MARGIN = 0.005
+WALLS = [("North", 65, 180), ("East", 62.5, 265), ("Cut", 90, 30)]
+
+
+def write_csv(name, header, rows):
+    with open(name, "w", newline="") as file:
+        csv.writer(file).writerows([header.split(","), *rows])
+
+
+def run(fractures, *options, exit_code=0):
+    """Returns each wall's part of the report."""
+    write_csv("fractures.csv", "dip,dip_direction,friction", fractures)
+    write_csv("walls.csv", "name,slope,dip_direction", WALLS)
+    command = [os.environ["PROGRAM"], "fractures.csv", "walls.csv", *options]
+    done = subprocess.run(command, capture_output=True, encoding="utf-8")
+    assert done.returncode == exit_code, done
+    sections = re.split(r"\n\n(?=\S)", done.stdout)[1:]
+    assert len(sections) == len(WALLS)
+    return sections
+
+
+def number(pattern, section):
+    return int(re.search(pattern, section)[1].replace(",", ""))
+
+
+def tally(section):
+    names = ["able to slide", "too nearly parallel", "unable to slide"]
+    return [number(rf"\n  {name} +([\d,]+)", section) for name in names]
+
+
+def normal(dip, direction):
+    dip, direction = radians(dip), radians(direction)
+    return sin(dip) * sin(direction), sin(dip) * cos(direction), cos(dip)
+
+
+def steep_lines(fractures):
+    """The trend and plunge of each line that friction doesn't hold."""
+    planes = [(normal(dip, direction), friction) for dip, direction, friction in fractures]
+    for (a, a_friction), (b, b_friction) in itertools.combinations(planes, 2):
+        x, y, z = (a[i - 2] * b[i - 1] - a[i - 1] * b[i - 2] for i in range(3))
+        between = degrees(atan2(hypot(x, y, z), abs(sum(p * q for p, q in zip(a, b)))))
+        plunge = atan2(abs(z), hypot(x, y))
+        if between >= 2 - MARGIN and degrees(plunge) >= min(a_friction, b_friction) - MARGIN:
+            yield (atan2(x, y) if z < 0 else atan2(-x, -y)), plunge
+
+
+def whole_degrees(count):
+    """Whole degrees, as a compass gives, make thousands of exact ties."""
+    draw = random.randint
+    return [(draw(0, 90), draw(0, 360), draw(20, 45)) for _ in range(count)]
+
+
+def test_every_slope_matches_a_model():
+    fractures = whole_degrees(700)
+    lines = list(steep_lines(fractures))
+    sections = run(fractures, "--step", "1", "--wedges", "wedges.csv")
+    with open("wedges.csv") as file:
+        listed = collections.Counter(row["wall"] for row in csv.DictReader(file))
+
+    for (name, _, facing), section in zip(WALLS, sections):
+        apparent_dips = [
+            degrees(atan2(sin(plunge), cos(plunge) * cos(trend - radians(facing))))
+            for trend, plunge in lines
+        ]
+        rows = re.findall(r"\n +([\d.]+)° +([\d,]+)", section)
+        assert len(rows) > 40
+        for slope, able in rows:
+            limit = float(slope) + MARGIN
+            expected = sum(dip <= limit for dip in apparent_dips)
+            assert able == f"{expected:,}", (name, slope, able, expected)
+
+        assert listed[name] == tally(section)[0]
+
+
+def test_a_large_survey():
+    fractures = whole_degrees(20_000)
+    pairs = 20_000 * 19_999 // 2
+    for section in run(fractures, "--threshold", "2%", "--plot", "plot.svg", exit_code=1):
+        assert sum(tally(section)) == pairs
+        assert 0 < number(r"Checked pair by pair at \d+°: ([\d,]+)", section) * 50 <= pairs
+
+    ElementTree.parse("plot.svg")
+
+
+random.seed(1)
+test_every_slope_matches_a_model()
+test_a_large_survey()
