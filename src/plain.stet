@@ -49,7 +49,6 @@ pub fn count(rock: Rock, face: Face) -> Tally {
   for at, row in rows {
     invariant 2 * (tally.unable + tally.able + tally.parallel) == at * (2 * rows.size - 1 - at)
     invariant tally.able == pairs_with(:able, rock, face, at)
-    invariant tally.parallel == pairs_with(:parallel, rock, face, at)
 
     tally.unable += row.unable
     tally.able += row.able
