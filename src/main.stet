@@ -1,9 +1,11 @@
 // wedgecheck FRACTURES WALLS
 import cli
+import file_changes
+import file_details
 import io
 import system
 import ./advice { Threshold }
-import ./listing
+import ./listing { Listing }
 import ./plot
 import ./report
 import ./survey
@@ -64,6 +66,21 @@ fn save(path: Path, fill: fn(fn([u8]) fails io.Error) fails io.Error) {
   io.save_or_print(path, fill) catch e { fail Failure.output_lost("{e.unquoted()}") }
 }
 
+// Only an ordinary file can be written while the other cores work. A link may lead to a stream,
+// and on some systems a stream's name looks like a file's, or isn't there at all.
+fn is_ordinary_file(path: Path) -> Bool {
+  if ["/dev/std", "/dev/fd/"].any(start => path.display().starts_with(start)) { return false }
+  found = file_details.metadata(path, follow: false) catch _ { return false }
+  found is none or found?.kind == :file
+}
+
+fn save_listing(path: Path, wedges: Listing) {
+  if not is_ordinary_file(path) { return save(path, add => wedges.stream(add)) }
+  file_changes.save_by_writer(path, (edit out) => wedges.write(edit out)) catch e {
+    fail Failure.output_lost("{e.unquoted()}")
+  }
+}
+
 fn run(options: Options) -> u8 {
   fractures = load(options.fractures, survey.read_fractures)
   walls = load(options.walls, survey.read_walls)
@@ -83,7 +100,7 @@ fn run(options: Options) -> u8 {
 
   if options.wedges is some(file) {
     refuse_overwrites(options)  // A plot that's new can only be recognized now that it exists.
-    save(file.path(), add => listing.write(fractures, rock, walls, add))
+    save_listing(file.path(), Listing(fractures, rock, walls))
   }
 
   if findings.any(finding => finding.is_over_threshold()) { 1 } else { 0 }

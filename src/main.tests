@@ -103,6 +103,7 @@ test "--wedges lists the pairs that can slide" with scenarios {
   with_tool(() => {
     expect run_command("f.csv w.csv --wedges out.csv").exit_code == 0
     expect read_file("out.csv") == expected
+    expect run_command("f.csv w.csv --wedges /dev/stdout").stdout.ends_with(expected)
     expect run_command("f.csv w.csv --wedges missing/out.csv").exit_code == 3
   })
 }

@@ -86,6 +86,13 @@ fn Line.emerges_from(self, face: Face) -> Bool {
   @is_level() | (@direction.dot(face.normal) >= 0.0)
 }
 
+// Whether `judge` says :able. It has no branches, so that it can run in lanes.
+pub inline fn Line.is_able(self, face: Face, cutoff: Cutoff) -> Bool {
+  claim result == (@judge(face, cutoff) == :able)
+
+  (not (@length < cutoff.low_sine)) & @is_steep_enough() & @emerges_from(face)
+}
+
 pub fn Line.separation(self, cutoff: Cutoff) -> Separation {
   if @length < cutoff.low_sine { return :too_close }
   if @length <= cutoff.high_sine { :borderline } else { :apart }

@@ -1,0 +1,92 @@
+import csv
+import random
+import ./samples
+
+// What a listing has to hold.
+fn plain_listing(fractures: [Fracture], rock: Rock, walls: [Wall]) -> Text {
+  var out = csv.Writer.for_people(',', line_ending: :lf)
+  out.write_row(["wall", "first", "second", "trend", "plunge", "friction"])
+  for wall in walls {
+    face = Face(wall.slope, wall.dip_direction)
+    for i, first in fractures {
+      for j in i + 1..fractures.size {
+        line = wedge.intersect(rock.planes[i], rock.planes[j])
+        if line.judge(face, rock.cutoff) != :able { continue }
+
+        out.write_cell(wall.name)
+        out.write_cell(first.id)
+        out.write_cell(fractures[j].id)
+        out.write_cell(line.trend().to_fixed(2))
+        out.write_cell(line.plunge().to_fixed(2))
+        out.write_cell("{min(first.friction, fractures[j].friction)}")
+        out.end_row()
+      }
+    }
+  }
+
+  out.take_text()
+}
+
+fn expect_plain_listing(fractures: [Fracture], walls: [Wall], pairs_in_piece: Int = piece_pairs) {
+  rock = Rock(fractures, 2.0)
+  var listed = List<u8>()
+  Listing(fractures, rock, walls).stream(piece => listed.extend(piece), pairs_in_piece)
+  expect listed.utf8_lossy() == plain_listing(fractures, rock, walls)
+}
+
+test "the list is the plain one, however it's cut into pieces" (seed: u64, style: samples.Style) {
+  var rng = random.new(seed)
+  size = rng.below(24)
+  fractures = samples.fractures(edit rng, style, size)
+  walls = [samples.wall(edit rng, style), samples.wall(edit rng, style)]
+  expect_plain_listing(fractures, walls, 1 + rng.below(60))
+}
+
+test "it's the plain one over several blocks, with more wedges in a span than fit at once" {
+  // The first fracture meets each of the others in a line that plunges at about 50°.
+  fractures = List.filled_by(330, i => Fracture {
+    id: "J{i}",
+    dip: 60.0,
+    dip_direction: if i == 0 { 135.0 } else { 225.0 + F64(i) / 100.0 },
+    friction: F64(20 + i % 20),
+  })
+
+  expect_plain_listing(fractures, [Wall { name: "North", slope: 70.0, dip_direction: 180.0 }])
+}
+
+const odd_names: List<Text> = [
+  "",
+  "J 1",
+  "a,b",
+  "say \"no\"",
+  "=1+1",
+  "-1",
+  "+x",
+  "a;=b",
+  "me@pit",
+  " lead",
+  "two\nlines",
+  "Équipe",
+  "x".repeat(31),
+  "y".repeat(32),
+  "z".repeat(70),
+]
+
+test "odd names and frictions are written as the CSV writer would" {
+  var rng = random.new(5)
+  frictions = [0.0, -0.0, 1e-7, 30.0, 30.125, 100.0 / 3.0]
+  fractures = List.filled_by(2 * odd_names.size, i => Fracture {
+    id: odd_names[i % odd_names.size],
+    dip: F64(40 + rng.below(50)),
+    dip_direction: F64(rng.below(360)),
+    friction: frictions[rng.below(frictions.size)],
+  })
+
+  expect_plain_listing(fractures, [Wall { name: each(odd_names), slope: 80.0, dip_direction: 0.0 }])
+}
+
+test "angles that are halfway between two hundredths are rounded as the plain list does" {
+  upright = Fracture { id: "A", dip: 90.0, dip_direction: 90.125, friction: 30.0 }
+  inclined = Fracture { id: "B", dip: each(45.375, 50.005), dip_direction: 0.125, friction: 30.0 }
+  expect_plain_listing([upright, inclined], [Wall { name: "W", slope: 80.0, dip_direction: 0.0 }])
+}

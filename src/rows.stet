@@ -1,0 +1,164 @@
+// The rows of the list of wedges, as CSV.
+//
+// Most rows need no quotes, and are put together from text that's prepared once. Any other goes
+// through the CSV writer.
+import csv
+import hint
+import ./sliders { Candidates }
+import ./survey { Fracture, Wall }
+import ./wedge { Line, Rock }
+
+fn new_writer() -> csv.Writer { csv.Writer.for_people(',', line_ending: :lf) }
+
+fn row_of(cells: [Str]) -> Text {
+  var out = new_writer()
+  for cell in cells { out.write_cell(cell) }
+  out.end_row()
+  out.take_text()
+}
+
+pub fn header() -> Text {
+  row_of(["wall", "first", "second", "trend", "plunge", "friction"])
+}
+
+fn plain_row(wall: Wall, first: Fracture, second: Fracture, line: Line) -> Text {
+  (trend, plunge) = (line.trend().to_fixed(2), line.plunge().to_fixed(2))
+  friction = "{min(first.friction, second.friction)}"
+  row_of([wall.name, first.id, second.id, trend, plunge, friction])
+}
+
+// Whether the CSV writer would leave these cells, and any after them, as they are.
+fn are_bare(cells: [Str]) -> Bool {
+  var row = cells.list()
+  row.push("0")
+  row_of(row) == row.map(cell => Text(cell)).join(",") + "\n"
+}
+
+// Text of up to n bytes. It's quicker to copy all n than just enough.
+data Snippet<n> { bytes: [u8; n] = [0; n], size: u8 where it <= n = 0 }
+
+fn snippet<n>(text: Str) -> Snippet<n>? {
+  if text.size > n { return none }
+  var bytes = [u8(0); n]
+  bytes[..text.size].copy_from(text)
+  Snippet { bytes, size: u8(text.size) }
+}
+
+// The bytes after the text are overwritten too.
+inline fn Snippet.put<n>(self, edit row: [u8], at: Size) { row[at..][..n].copy_from(@bytes) }
+
+const opening_room = 64
+const id_room = 32
+const angle_room = 8
+const ending_room = 16
+const row_room = opening_room + id_room + 2 * angle_room + ending_room
+
+// A fracture's id with its comma, and its friction with a newline. Their bits put frictions in the
+// same order as `min` does, with -0 below 0.
+data Label { id: Snippet<id_room>, ending: Snippet<ending_room>, friction_bits: u64 }
+
+// A fracture that needs the CSV writer has an empty label.
+fn label_of(fracture: Fracture) -> Label {
+  (friction, friction_bits) = ("{fracture.friction}", fracture.friction.ordered_bits())
+  if snippet<id_room>("{fracture.id},") is some(id)
+      and snippet<ending_room>("{friction}\n") is some(ending)
+      and are_bare([fracture.id, friction]) {
+    return Label { id, ending, friction_bits }
+  }
+
+  Label { id: Snippet {}, ending: Snippet {}, friction_bits }
+}
+
+pub type Wording { fractures: [Fracture], labels: List<Label> }
+
+pub fn Wording.new(fractures: [Fracture]) -> Wording {
+  Wording { fractures, labels: fractures.map(label_of) }
+}
+
+// What the rows of one wall and one first fracture start with, unless they need the CSV writer.
+pub type Opening { wall: read Wall, first: Size, text: Snippet<opening_room>? }
+
+pub fn Opening.new(wording: Wording, wall: Wall, first: Size) -> Opening {
+  if wording.labels[first].id.size == 0 or not are_bare([wall.name]) {
+    return Opening { wall, first, text: none }
+  }
+
+  Opening { wall, first, text: snippet("{wall.name},{wording.fractures[first].id},") }
+}
+
+// An angle as text, such as "123.45,", from the lowest byte up, with its size in the top three
+// bits. It's 0 for a number that stands in for an angle.
+fn angle_text(hundredths: Int) -> u64 {
+  if hundredths >= sliders.unsure { return 0 }
+  text = "{hundredths / 100}.{(hundredths % 100).zero_pad(2)},"
+  text.bytes.load_le64_padded() | (u64(text.size) << 61)
+}
+
+const angle_texts: List<u64> = List.filled_by(sliders.cannot_slide + 1, angle_text)
+
+inline fn put_angle(edit row: [u8], at: Size, text: u64) -> Size {
+  row.store_le64(at, text)
+  at + Int(text >> 61)
+}
+
+// The rows are in `bytes[..size]`. The rest is spare room, which is kept when they're cleared.
+pub type Rows { bytes: List<u8> = [], size: Size = 0 }
+
+pub fn Rows.new() -> Rows { Rows {} }
+pub fn Rows.clear(edit self) { @size = 0 }
+pub fn Rows.text(self) -> [u8] { @bytes[..@size] }
+
+// Adds the candidates' rows from `from` on, and returns the first that needs a closer look.
+simd fn Rows.add_bare(
+  edit self,
+  labels: [Label],
+  opening: Opening,
+  found: Candidates,
+  from: Size,
+) -> Size {
+  hint.no_inline()
+  start = opening.text else return from
+  start_size = Int(start.size)
+  first_bits = labels[opening.first].friction_bits
+  @bytes.grow_to(@size + (found.size - from) * row_room, 0)
+  edit out = @bytes[..]
+  var at = @size, i = from
+  while i < found.size {
+    // On some machines, a load waits for the addresses of earlier stores. So loads come first.
+    (trend, plunge) = (angle_texts[found.trend[i]], angle_texts[found.plunge[i]])
+    second = found.second[i]
+    label = labels[second]
+    weaker = opening.first + Int(label.friction_bits < first_bits) * (second - opening.first)
+    if trend == 0 or plunge == 0 or label.id.size == 0 { break }
+
+    ending = labels[weaker].ending
+    (id_size, ending_size) = (label.id.size, ending.size)
+    edit row = out[at..][..row_room]
+    start.put(edit row, 0)
+    label.id.put(edit row, start_size)
+    trend_end = put_angle(edit row, start_size + id_size, trend)
+    plunge_end = put_angle(edit row, trend_end, plunge)
+    ending.put(edit row, plunge_end)
+    at += plunge_end + ending_size
+    i += 1
+  }
+
+  @size = at
+  i
+}
+
+pub fn Rows.add(edit self, wording: Wording, rock: Rock, opening: Opening, found: Candidates) {
+  var i = @add_bare(wording.labels, opening, found, 0)
+  while i < found.size {
+    if found.plunge[i] != sliders.cannot_slide {
+      (first, second) = (opening.first, found.second[i])
+      line = wedge.intersect(rock.planes[first], rock.planes[second])
+      row = plain_row(opening.wall, wording.fractures[first], wording.fractures[second], line)
+      @bytes.grow_to(@size + row.size, 0)
+      @bytes[@size..][..row.size].copy_from(row)
+      @size += row.size
+    }
+
+    i = @add_bare(wording.labels, opening, found, i + 1)
+  }
+}
