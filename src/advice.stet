@@ -1,8 +1,10 @@
 // Holds a wall against the user's threshold, and suggests a slope that meets it.
+import ./groups { Groups }
 import ./plain { Tally }
+import ./recount
 import ./survey { Slope, Wall }
 import ./sweep { Curve, Step }
-import ./wedge { Face, Rock }
+import ./wedge { Face }
 
 type FourPlaces = Decimal(4)
 pub type Percent = FourPlaces where 0 <= it <= 100
@@ -60,17 +62,14 @@ pub fn Threshold.is_met(self, tally: Tally) -> Bool {
 // Each case holds the step that it's about. That's the flattest one for `out_of_reach`.
 pub type Advice = keep(Step) | flatten(Step) | out_of_reach(Step)
 
-fn plain_count(rock: Rock, wall: Wall, slope: Slope) -> Tally {
-  plain.count(rock, Face(slope, wall.dip_direction))
+// The step that a wall is said to meet the threshold at.
+fn Advice.approved(self) -> Step? {
+  if self is :keep(step) | :flatten(step) { step } else { none }
 }
 
-// The curve only proposes a slope. Every pair is counted again plainly before it's given out.
-pub fn advise(rock: Rock, wall: Wall, curve: [Step], threshold: Threshold) -> Advice {
+fn propose(wall: Wall, curve: [Step], threshold: Threshold) -> Advice {
   require curve.size > 0
-  claim if result is :keep(step) | :flatten(step) {
-    step.tally == plain_count(rock, wall, step.slope) and threshold.is_met(step.tally)
-  }
-
+  claim if result is :keep(step) | :flatten(step) { threshold.is_met(step.tally) }
   claim if result is :keep(step) { step.slope == wall.slope }
 
   // It gives up only if no step will do, and otherwise takes the last that will.
@@ -85,11 +84,40 @@ pub fn advise(rock: Rock, wall: Wall, curve: [Step], threshold: Threshold) -> Ad
   steepest =
     curve.find_last_where(step => threshold.is_met(step.tally)) else return :out_of_reach(curve[0])
   step = curve[steepest]
-  if plain_count(rock, wall, step.slope) != step.tally {
+  if step.slope == wall.slope { :keep(step) } else { :flatten(step) }
+}
+
+// Whether counting every pair again plainly gives the tally of each step that's approved.
+fn is_confirmed(groups: Groups, walls: [Wall], given: [Advice]) -> Bool {
+  var faces = List<Face>(), tallies = List<Tally>()
+  for w, advice in given {
+    step = advice.approved() else continue
+    faces.push(Face(step.slope, walls[w].dip_direction))
+    tallies.push(step.tally)
+  }
+
+  recount.tallies(groups, faces) == tallies
+}
+
+// The curves only propose slopes, which have to be confirmed before they're given out.
+pub fn advise(
+  groups: Groups,
+  walls: [Wall],
+  curves: [Curve],
+  threshold: Threshold,
+) -> List<Advice> {
+  require curves.size == walls.size, curves.all(curve => curve.size > 0)
+  claim result.size == walls.size and is_confirmed(groups, walls, result)
+  claim every w in 0..walls.size {
+    identical(result[w], propose(walls[w], curves[w], threshold))
+  }
+
+  proposed = List.filled_by(walls.size, w => propose(walls[w], curves[w], threshold))
+  if not is_confirmed(groups, walls, proposed) {
     panic("the fast count differs from the plain one")
   }
 
-  if step.slope == wall.slope { :keep(step) } else { :flatten(step) }
+  proposed
 }
 
 // What was found for one wall. It has advice if the user gave a threshold.
@@ -99,11 +127,13 @@ pub fn Finding.is_over_threshold(self) -> Bool {
   @advice is some((given, _)) and given is not :keep(_)
 }
 
-pub fn examine(rock: Rock, walls: [Wall], threshold: Threshold?) -> List<Finding> {
-  curves = sweep.curves(rock, walls)
+pub fn examine(groups: Groups, walls: [Wall], threshold: Threshold?) -> List<Finding> {
+  curves = sweep.curves(groups.rock, walls)
+  given =
+    threshold.map(wanted => advise(groups, walls, curves, wanted).map(advice => (advice, wanted)))
   List.filled_by(walls.size, w => Finding {
     wall: walls[w],
     curve: curves[w],
-    advice: threshold.map(wanted => (advise(rock, walls[w], curves[w], wanted), wanted)),
+    advice: given.map(all => all[w]),
   })
 }

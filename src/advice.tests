@@ -2,6 +2,7 @@ import random
 import sim
 import tasks
 import ./samples
+import ./wedge { Rock }
 
 fn read_limit(text: Str) -> Limit? { Limit.read(text) }
 
@@ -35,8 +36,8 @@ test "a curve that's too hopeful never becomes advice" {
   var rng = random.new(3)
   rock = Rock(samples.fractures(edit rng, :scattered, 20), 2.0)
   wall = Wall { name: "", slope: 80.0, dip_direction: 0.0 }
-  curve = [Step { slope: 80.0, tally: Tally { unable: 190 } }]
-  expect tasks.isolated(() => advise(rock, wall, curve, Threshold {
+  curve: Curve = [Step { slope: 80.0, tally: Tally { unable: 190 } }]
+  expect tasks.isolated(() => advise(Groups(rock), [wall], [curve], Threshold {
     limit: :pairs(0),
   })) fails tasks.StopReport { reason: :panic, .. }
 }
@@ -52,9 +53,23 @@ test "the advice is what trying each slope plainly would find" (seed: u64, style
     slope = slope.ceil() - 1.0
   }
 
-  match advise(rock, wall, sweep.curves(rock, [wall])[0], Threshold { limit: :pairs(most) }) {
+  curves = sweep.curves(rock, [wall])
+  match advise(Groups(rock), [wall], curves, Threshold { limit: :pairs(most) })[0] {
     :keep(_) => expect slope == wall.slope
     :flatten(step) => expect step.slope == slope and slope < wall.slope
     :out_of_reach(_) => expect slope == 0.0
+  }
+}
+
+test "each wall's advice has that wall's plain count" (seed: u64, style: samples.Style) {
+  var rng = random.new(seed)
+  rock = Rock(samples.fractures(edit rng, style, 16), 2.0)
+  walls = List.filled_by(4, _ => samples.wall(edit rng, style))
+  threshold = Threshold { limit: :pairs(rng.below(12)) }
+  for finding in examine(Groups(rock), walls, threshold) {
+    (given, _) = finding.advice else panic("there's a threshold")
+    step = given.approved() else continue
+    expect step.tally == plain.count(rock, Face(step.slope, finding.wall.dip_direction))
+    expect threshold.is_met(step.tally)
   }
 }

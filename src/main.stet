@@ -5,6 +5,7 @@ import file_details
 import io
 import system
 import ./advice { Threshold }
+import ./groups { Groups }
 import ./listing { Listing }
 import ./plot
 import ./report
@@ -87,9 +88,10 @@ fn run(options: Options) -> u8 {
   refuse_overwrites(options)
 
   rock = Rock(fractures, options.parallel)
+  groups = Groups(rock)
   threshold =
     options.threshold.map(limit => Threshold { limit, ignores_parallel: options.ignore_parallel })
-  findings = advice.examine(rock, walls, threshold)
+  findings = advice.examine(groups, walls, threshold)
 
   print(report.heading(fractures.size, options.parallel))
   for finding in findings { print(report.wall_section(finding, options.step)) }

@@ -27,6 +27,16 @@ pub fn fractures(edit rng: random.Rng, style: Style, count: Size) -> List<Fractu
   })
 }
 
+// 270 fractures of one orientation and 260 of another, which meet in a line that plunges at 50.77°.
+pub fn crowded() -> List<Fracture> {
+  List.filled_by(530, i => Fracture {
+    id: "J{i}",
+    dip: 60.0,
+    dip_direction: if i < 270 { 135.0 } else { 225.0 },
+    friction: F64(20 + i % 60),
+  })
+}
+
 pub fn wall(edit rng: random.Rng, style: Style) -> Wall {
   slope = max(angle(edit rng, style, 90), 0.5)
   Wall { name: "wall", slope, dip_direction: angle(edit rng, style, 360) }

@@ -80,22 +80,25 @@ pub fn Line.plunge(self) -> F64 {
 pub fn Line.is_steep_enough(self) -> Bool { -@direction.z >= @length * @friction_sine }
 
 // Either end of a level line could be the lower, and one of them comes out of any wall.
-fn Line.is_level(self) -> Bool { -@direction.z <= @length * level_sine }
+pub fn Line.is_level(self) -> Bool { -@direction.z <= @length * level_sine }
 
-fn Line.emerges_from(self, face: Face) -> Bool {
-  @is_level() | (@direction.dot(face.normal) >= 0.0)
-}
+pub fn Face.lets_out(self, downward: Vec3<F64>) -> Bool { downward.dot(@normal) >= 0.0 }
+
+fn Line.emerges_from(self, face: Face) -> Bool { @is_level() | face.lets_out(@direction) }
+
+pub fn Line.is_too_close(self, cutoff: Cutoff) -> Bool { @length < cutoff.low_sine }
+pub fn Line.is_apart(self, cutoff: Cutoff) -> Bool { not (@length <= cutoff.high_sine) }
 
 // Whether `judge` says :able. It has no branches, so that it can run in lanes.
 pub inline fn Line.is_able(self, face: Face, cutoff: Cutoff) -> Bool {
   claim result == (@judge(face, cutoff) == :able)
 
-  (not (@length < cutoff.low_sine)) & @is_steep_enough() & @emerges_from(face)
+  (not @is_too_close(cutoff)) & @is_steep_enough() & @emerges_from(face)
 }
 
 pub fn Line.separation(self, cutoff: Cutoff) -> Separation {
-  if @length < cutoff.low_sine { return :too_close }
-  if @length <= cutoff.high_sine { :borderline } else { :apart }
+  if @is_too_close(cutoff) { return :too_close }
+  if @is_apart(cutoff) { :apart } else { :borderline }
 }
 
 // A pair that's borderline parallel gets the more cautious of the two verdicts that it might have.

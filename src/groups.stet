@@ -1,0 +1,178 @@
+// Gathers fractures that have the same orientation. A compass reads whole degrees, so a large
+// survey repeats many, and all the pairs between two groups share one line of intersection.
+import masks
+import parallel
+import vectors { Vec3 }
+import ./wedge { Line, Plane, Rock }
+
+// A larger group is split, so that the pairs between two groups can be counted in 16 bits.
+pub const most_members = 255
+
+// Its fractures are `members[start..start + size]`.
+pub data Group { normal: Vec3<F64>, start: Size, size: Int where 1 <= it <= most_members }
+
+// The largest groups come first, and those of one size are in order of where their poles are. So
+// neighboring lanes have about as much work as each other, and often the same answers.
+pub type Groups {
+  pub readonly rock: read Rock,
+  pub readonly list: List<Group>,
+  members: List<Size>,
+}
+
+// Goes across the hemisphere in bands.
+fn place_of(normal: Vec3<F64>) -> Int {
+  band = ((normal.y + 1.0) * 12.0).to_int_clamped(0, 24)
+  (band << 28)
+    | (((normal.x + 1.0) * 8191.0).to_int_clamped(0, 16_383) << 14)
+    | ((normal.y + 1.0) * 8191.0).to_int_clamped(0, 16_383)
+}
+
+pub fn Groups.new(rock: Rock) -> Groups {
+  var members = List<Size>.filled_by(rock.planes.size, i => i), list = List<Group>()
+  members.sort_by_int(i => place_of(rock.planes[i].normal))
+  for start, i in members {
+    normal = rock.planes[i].normal
+    if edit list.last() is some(group) and group.normal == normal and group.size < most_members {
+      group.size += 1
+    } else {
+      list.push(Group { normal, start, size: 1 })
+    }
+  }
+
+  list.sort_by_int(group => most_members - group.size)
+  Groups { rock, list, members }
+}
+
+// It's true of any Groups outside a test's generated values.
+pub spec fn Groups.is_as_made(self) -> Bool {
+  made = Groups(@rock)
+  @list == made.list and @members == made.members
+}
+
+// The places of a group's fractures in the survey.
+pub fn Groups.members_of(self, group: Group) -> [Size] { @members[group.start..][..group.size] }
+
+pub fn Groups.friction_sines(self, group: Group) -> List<F64> {
+  @members_of(group).map(i => @rock.planes[i].friction_sine)
+}
+
+// The pairs within a group are exactly parallel.
+pub fn Groups.pairs_within(self) -> Int { @list.sum(group => group.size * (group.size - 1) / 2) }
+
+// How many of a group's fractures would hold this line, and the friction of one that wouldn't and
+// one that would.
+fn Groups.holders(self, group: Group, line: Line) -> (Int, F64, F64) {
+  var count = 0, weakest = F64.infinity(), strongest = -F64.infinity()
+  for i in @members_of(group) {
+    friction_sine = @rock.planes[i].friction_sine
+    count += Int(not Line { ..line, friction_sine }.is_steep_enough())
+    (weakest, strongest) = (min(weakest, friction_sine), max(strongest, friction_sine))
+  }
+
+  (count, weakest, strongest)
+}
+
+// The pairs between two groups differ only in whether friction holds them, which it does if both
+// fractures would. For each kind that there is, this passes one's line, and how many there are.
+pub fn Groups.each_kind_of_pair(self, first: Size, second: Size, visit: fn(Line, Int)) {
+  (a, b) = (@list[first], @list[second])
+  line = wedge.intersect(
+    Plane { normal: a.normal, friction_sine: 0.0 },
+    Plane { normal: b.normal, friction_sine: 0.0 },
+  )
+  (a_holders, a_weakest, a_strongest) = @holders(a, line)
+  (b_holders, b_weakest, b_strongest) = @holders(b, line)
+  held = a_holders * b_holders
+  if held > 0 {
+    visit(Line { ..line, friction_sine: min(a_strongest, b_strongest) }, held)
+  }
+
+  if held < a.size * b.size {
+    visit(Line { ..line, friction_sine: min(a_weakest, b_weakest) }, a.size * b.size - held)
+  }
+}
+
+pub const lanes = 16
+
+// 16 groups, one in each lane. The last block is padded with groups of size 0. Its frictions are
+// `depth` rows, from `start` on, with one row for each member of its largest group.
+pub data Block<T> {
+  x: [T; lanes],
+  y: [T; lanes],
+  z: [T; lanes],
+  size: [T; lanes],
+  start: Size,
+  depth: Size,
+}
+
+pub data Table<T> { blocks: List<Block<T>>, friction_sines: List<[T; lanes]> }
+
+// It pads the rows of frictions, and never holds a line.
+const no_friction = -1.0
+
+// Lays the groups out for SIMD, as 32-bit or 64-bit numbers.
+pub fn Groups.table<T: Plain>(self, convert: fn(F64) -> T) -> Table<T> {
+  var friction_sines = List<[T; lanes]>(), blocks = List<Block<T>>()
+  blocks.reserve_exact(@list.size.ceil_div(lanes))
+  for some_groups in @list.chunks(lanes) {
+    zeros = [convert(0.0); lanes]
+    var block = Block {
+      x: zeros,
+      y: zeros,
+      z: zeros,
+      size: zeros,
+      start: friction_sines.size,
+      depth: some_groups[0].size,
+    }
+
+    friction_sines.grow_by(block.depth, [convert(no_friction); lanes])
+    for k, group in some_groups {
+      (block.x[k], block.y[k], block.z[k]) =
+        (convert(group.normal.x), convert(group.normal.y), convert(group.normal.z))
+      block.size[k] = convert(F64(group.size))
+      for row, i in @members_of(group) {
+        friction_sines[block.start + row][k] = convert(@rock.planes[i].friction_sine)
+      }
+    }
+
+    blocks.push(block)
+  }
+
+  Table { blocks, friction_sines }
+}
+
+// The work is split this many ways among the cores.
+const most_shares = 24
+
+// Calls `add` for each group, on all cores, and joins the totals. It should count that group's
+// pairs with later ones. The scratch space is made once for many calls.
+pub fn Groups.fold<T: Owned + Copy, S: Owned>(
+  self,
+  empty: T,
+  new_scratch: pure fn() -> S,
+  add: pure fn(edit T, edit S, Size),
+  join: pure fn(edit T, take T),
+) -> T {
+  shares = min(@list.size / 64 + 1, most_shares)
+  parallel.fold(shares, shares, empty, (edit total, share) => {
+    var scratch = new_scratch()
+
+    // Early groups have the most later ones to pair with, so they're dealt out in turn.
+    for first in share..@list.size by shares { add(edit total, edit scratch, first) }
+  }, join)
+}
+
+// Passes the group of each lane that's marked, given a mask for each block from `start` on.
+pub inline fn each_lane(marks: [u16], start: Size, visit: fn(Size)) {
+  var any_mark: u16 = 0
+  for mark in marks { any_mark |= mark }
+  if any_mark == 0 { return }
+
+  for b, mark in marks {
+    var left = u64(mark)
+    while left != 0 {
+      visit((start + b) * lanes + masks.first_set_bit(left))
+      left = masks.clear_first_set_bit(left)
+    }
+  }
+}
