@@ -127,8 +127,14 @@ pub fn Finding.is_over_threshold(self) -> Bool {
   @advice is some((given, _)) and given is not :keep(_)
 }
 
-pub fn examine(groups: Groups, walls: [Wall], threshold: Threshold?) -> List<Finding> {
-  curves = sweep.curves(groups.rock, walls)
+// A threshold needs a step at every whole degree, whatever `interval` is.
+pub fn examine(
+  groups: Groups,
+  walls: [Wall],
+  threshold: Threshold?,
+  interval: sweep.Interval = 1,
+) -> List<Finding> {
+  curves = sweep.curves(groups, walls, if threshold is none { interval } else { 1 })
   given =
     threshold.map(wanted => advise(groups, walls, curves, wanted).map(advice => (advice, wanted)))
   List.filled_by(walls.size, w => Finding {

@@ -53,7 +53,7 @@ test "the advice is what trying each slope plainly would find" (seed: u64, style
     slope = slope.ceil() - 1.0
   }
 
-  curves = sweep.curves(rock, [wall])
+  curves = sweep.curves(Groups(rock), [wall])
   match advise(Groups(rock), [wall], curves, Threshold { limit: :pairs(most) })[0] {
     :keep(_) => expect slope == wall.slope
     :flatten(step) => expect step.slope == slope and slope < wall.slope

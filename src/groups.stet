@@ -59,6 +59,14 @@ pub fn Groups.friction_sines(self, group: Group) -> List<F64> {
 // The pairs within a group are exactly parallel.
 pub fn Groups.pairs_within(self) -> Int { @list.sum(group => group.size * (group.size - 1) / 2) }
 
+// The line that two groups share, with no friction.
+pub fn Groups.line(self, first: Size, second: Size) -> Line {
+  wedge.intersect(
+    Plane { normal: @list[first].normal, friction_sine: 0.0 },
+    Plane { normal: @list[second].normal, friction_sine: 0.0 },
+  )
+}
+
 // How many of a group's fractures would hold this line, and the friction of one that wouldn't and
 // one that would.
 fn Groups.holders(self, group: Group, line: Line) -> (Int, F64, F64) {
@@ -76,10 +84,7 @@ fn Groups.holders(self, group: Group, line: Line) -> (Int, F64, F64) {
 // fractures would. For each kind that there is, this passes one's line, and how many there are.
 pub fn Groups.each_kind_of_pair(self, first: Size, second: Size, visit: fn(Line, Int)) {
   (a, b) = (@list[first], @list[second])
-  line = wedge.intersect(
-    Plane { normal: a.normal, friction_sine: 0.0 },
-    Plane { normal: b.normal, friction_sine: 0.0 },
-  )
+  line = @line(first, second)
   (a_holders, a_weakest, a_strongest) = @holders(a, line)
   (b_holders, b_weakest, b_strongest) = @holders(b, line)
   held = a_holders * b_holders
@@ -162,17 +167,19 @@ pub fn Groups.fold<T: Owned + Copy, S: Owned>(
   }, join)
 }
 
+pub inline fn each_bit(mask: u16, visit: fn(masks.Lane16)) {
+  var left = u64(mask)
+  while left != 0 {
+    visit(masks.first_set_bit(left))
+    left = masks.clear_first_set_bit(left)
+  }
+}
+
 // Passes the group of each lane that's marked, given a mask for each block from `start` on.
 pub inline fn each_lane(marks: [u16], start: Size, visit: fn(Size)) {
   var any_mark: u16 = 0
   for mark in marks { any_mark |= mark }
   if any_mark == 0 { return }
 
-  for b, mark in marks {
-    var left = u64(mark)
-    while left != 0 {
-      visit((start + b) * lanes + masks.first_set_bit(left))
-      left = masks.clear_first_set_bit(left)
-    }
-  }
+  for b, mark in marks { each_bit(mark, k => visit((start + b) * lanes + k)) }
 }

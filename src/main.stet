@@ -10,6 +10,7 @@ import ./listing { Listing }
 import ./plot
 import ./report
 import ./survey
+import ./sweep
 import ./wedge { ParallelAngle, Rock }
 
 // Counts the pairs of rock fractures whose wedges could slide out of each pit wall.
@@ -19,7 +20,7 @@ data Options {
   threshold: advice.Limit?,  // suggest slopes that leave at most this many pairs at risk: 100 or 5%
   ignore_parallel: Bool,  // don't hold pairs that are too nearly parallel against the threshold
   parallel: ParallelAngle = 2.0,  // don't judge fractures that are less than this far apart
-  step: report.Interval = 5,  // list flatter slopes this far apart
+  step: sweep.Interval = 5,  // list flatter slopes this far apart
   plot: cli.File?,  // draw the orientation plots, in this SVG file
   wedges: cli.File?,  // list each pair that's able to slide, in this CSV file
 } where threshold is not none or not ignore_parallel, "--ignore-parallel needs a --threshold"
@@ -91,7 +92,8 @@ fn run(options: Options) -> u8 {
   groups = Groups(rock)
   threshold =
     options.threshold.map(limit => Threshold { limit, ignores_parallel: options.ignore_parallel })
-  findings = advice.examine(groups, walls, threshold)
+  interval = if options.plot is none { options.step } else { 1 }  // A chart shows every degree.
+  findings = advice.examine(groups, walls, threshold, interval)
 
   print(report.heading(fractures.size, options.parallel))
   for finding in findings { print(report.wall_section(finding, options.step)) }

@@ -23,11 +23,13 @@ data Lines { x: Row = zeros, y: Row = zeros, z: Row = zeros, steep_pairs: Row = 
 
 // This many blocks are tried against each wall at a time.
 const batch_size = 48
+type Slot = Int where 0 <= it < batch_size
 
-// `lines[..size]` has the blocks that have a steep pair. A pair is left out, and its lane is marked
-// in `special`, if it's borderline parallel, or is level and yet not held.
+// A pair is left out, and its lane is marked in `special`, if it's borderline parallel, or is level
+// and yet not held. `steep[..size]` lists the blocks that have any other steep pair.
 type Batch {
   lines: [Lines; batch_size] = [Lines {}; batch_size],
+  steep: [Slot; batch_size] = [0; batch_size],
   size: Int where 0 <= it <= batch_size = 0,
   too_close: Int = 0,
   special: [u16; batch_size] = [0; batch_size],
@@ -48,14 +50,14 @@ simd fn Batch.fill(
 ) {
   plane = Plane { normal: groups.list[first].normal, friction_sine: 0.0 }
   (members, cutoff) = (F64(friction_sines.size), groups.rock.cutoff)
-  var size = 0, too_close = zeros, factors = zeros
+  var are_steep = [false; batch_size], too_close = zeros, factors = zeros
   for k in 0..lanes {
     factors[k] = if start * lanes + k > first { members } else { 0.0 }
   }
 
   @special.fill(0)
   for b, block in table.blocks[start..].first_items(batch_size) {
-    edit lines = @lines[size]
+    edit lines = @lines[b]
     var z = zeros, length = zeros, pairs = zeros
     for k in 0..lanes {
       other = Plane { normal: vec3(block.x[k], block.y[k], block.z[k]), friction_sine: 0.0 }
@@ -103,7 +105,13 @@ simd fn Batch.fill(
       lines.steep_pairs[k] = if steep[k] > 0.0 { steep[k] } else { 0.0 }
     }
 
-    size += Int(masks.bitmask_x16(k => steep[k] > 0.0) != 0)
+    are_steep[b] = masks.bitmask_x16(k => steep[k] > 0.0) != 0
+  }
+
+  var size = 0
+  for b, is_steep in are_steep {
+    @steep[size] = b
+    size += Int(is_steep)
   }
 
   (@size, @too_close) = (size, total(too_close))
@@ -112,7 +120,8 @@ simd fn Batch.fill(
 simd fn Batch.add_to(self, edit tallies: [Tally], faces: [Face]) {
   for w, face in faces {
     var able = zeros
-    for lines in @lines[..@size] {
+    for b in @steep[..@size] {
+      lines = @lines[b]
       for k in 0..lanes {
         if face.lets_out(vec3(lines.x[k], lines.y[k], lines.z[k])) {
           able[k] += lines.steep_pairs[k]

@@ -4,11 +4,8 @@ import unicode
 import ./advice { Advice, Finding, Threshold }
 import ./plain { Tally }
 import ./survey { Wall }
-import ./sweep { Step }
+import ./sweep { Interval, Step }
 import ./wedge { ParallelAngle }
-
-// The degrees between the rows of a table of slopes.
-pub type Interval = Int where 1 <= it <= 90
 
 const bar_width = 30
 

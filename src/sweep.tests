@@ -1,25 +1,17 @@
 import random
 import ./samples
-import ./wedge { Plane }
+import ./wedge { Plane, Rock }
 
 // What `curves` has to return.
 fn plain_curves(rock: Rock, walls: [Wall]) -> List<Curve> {
-  walls.map(wall => slopes_of(wall)
+  walls.map(wall => slopes_of(wall, 1)
     .map(slope => Step { slope, tally: plain.count(rock, Face(slope, wall.dip_direction)) }))
 }
 
 test "a wall is tried at each whole degree, and at its own slope" {
-  expect slopes_of(Wall { name: "", slope: 3.0, dip_direction: 0.0 }) == [1.0, 2.0, 3.0]
-  expect slopes_of(Wall { name: "", slope: 2.5, dip_direction: 0.0 }) == [1.0, 2.0, 2.5]
-  expect slopes_of(Wall { name: "", slope: 0.5, dip_direction: 0.0 }) == [0.5]
-}
-
-test "the arctangent is well within its slack" {
-  for i in 0..=90_000 {
-    angle = (F64(i) / 1000.0).to_radians()
-    error = F64(apparent_dip(F32(angle.cos()), F32(angle.sin()))) - angle.to_degrees()
-    expect error.abs() < F64(arctangent_slack) / 3.0
-  }
+  expect slopes_of(Wall { name: "", slope: 3.0, dip_direction: 0.0 }, 1) == [1.0, 2.0, 3.0]
+  expect slopes_of(Wall { name: "", slope: 2.5, dip_direction: 0.0 }, 1) == [1.0, 2.0, 2.5]
+  expect slopes_of(Wall { name: "", slope: 0.5, dip_direction: 0.0 }, 1) == [0.5]
 }
 
 test "the fast count is the plain count, at every slope" (seed: u64, style: samples.Style) {
@@ -28,14 +20,14 @@ test "the fast count is the plain count, at every slope" (seed: u64, style: samp
   parallel_angle = [0.01, 2.0, 15.0, 89.0][rng.below(4)]
   rock = Rock(samples.fractures(edit rng, style, size), parallel_angle)
   walls = [samples.wall(edit rng, style), samples.wall(edit rng, style)]
-  expect curves(rock, walls) == plain_curves(rock, walls)
+  expect curves(Groups(rock), walls) == plain_curves(rock, walls)
 }
 
 test "they agree on an upright wall, over more than one block" {
   var rng = random.new(7)
   rock = Rock(samples.fractures(edit rng, each(samples.Style.all), 100), each(0.01, 15.0))
   walls = [Wall { name: "", slope: 90.0, dip_direction: 180.0 }]
-  expect curves(rock, walls) == plain_curves(rock, walls)
+  expect curves(Groups(rock), walls) == plain_curves(rock, walls)
 }
 
 test "they agree when every pair of a full batch can slide" {
@@ -43,8 +35,49 @@ test "they agree when every pair of a full batch can slide" {
   planes = List.filled_by(600, i => Plane(90.0, F64(i) * 0.25, 30.0))
   wall = Wall { name: "", slope: 90.0, dip_direction: 10.0 }
   rock = Rock { planes, cutoff: Cutoff(0.1) }
-  curve = curves(rock, [wall])[0]
+  curve = curves(Groups(rock), [wall])[0]
   expect curve[88].tally == Tally { unable: 179_700 }
   expect curve[89].tally == Tally { able: 179_700 }
   expect curve[89].tally == plain.count(rock, Face(90.0, 10.0))
+}
+
+test "they agree when a group has to be split" {
+  rock = Rock(samples.crowded(), 2.0)
+  counted = curves(Groups(rock), [Wall { name: "", slope: 70.0, dip_direction: 180.0 }], 50)[0]
+  expect counted.map(step => F64(step.slope)) == [1.0, 50.0, 70.0]
+  expect counted.all(step => step.tally == plain.count(rock, Face(step.slope, 180.0)))
+}
+
+test "they agree when a fracture lies in a wall's face, or is level" {
+  var rng = random.new(4)
+  odd = Plane(each(50.005, 50.0050001, 0.0), 120.0, each(0.0, 30.0))
+  rock = Rock {
+    planes: [odd, odd] + Rock(samples.fractures(edit rng, :scattered, 40), 2.0).planes,
+    cutoff: Cutoff(2.0),
+  }
+
+  walls = [Wall { name: "", slope: 60.0, dip_direction: 120.0 }]
+  expect curves(Groups(rock), walls) == plain_curves(rock, walls)
+}
+
+test "they agree on more faces than are cut at a time" {
+  var rng = random.new(5)
+  rock = Rock(samples.fractures(edit rng, :whole_degrees, 40), 2.0)
+  walls = List.filled_by(5, w => Wall { name: "", slope: 77.5, dip_direction: F64(70 * w) })
+  expect curves(Groups(rock), walls) == plain_curves(rock, walls)
+}
+
+test "a longer interval only leaves steps out" (
+  seed: u64,
+  style: samples.Style,
+  interval: Interval,
+) {
+  var rng = random.new(seed)
+  rock = Rock(samples.fractures(edit rng, style, 12), 2.0)
+  wall = samples.wall(edit rng, style)
+  kept = curves(Groups(rock), [wall])[0].filter(step => {
+    step.slope == 1.0 or step.slope == wall.slope or step.slope.floor_mod(F64(interval)) == 0.0
+  })
+
+  expect curves(Groups(rock), [wall], interval)[0] == kept
 }

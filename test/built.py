@@ -94,6 +94,15 @@ def test_a_large_survey():
     ElementTree.parse("plot.svg")
 
 
+def test_more_orientations_than_one_fan_takes():
+    """The program stops if its recount differs from its sweep."""
+    draw = random.uniform
+    fractures = [(draw(0, 90), draw(0, 360), draw(20, 45)) for _ in range(18_000)]
+    for section in run(fractures, "--threshold", "2%", exit_code=1):
+        assert "Checked pair by pair" in section
+
+
 random.seed(1)
 test_every_slope_matches_a_model()
 test_a_large_survey()
+test_more_orientations_than_one_fan_takes()

@@ -1,0 +1,389 @@
+// Counts the lines that one group makes with later ones, against any number of faces at once.
+//
+// All those lines lie in the first group's plane, so they make a fan, in which one number says
+// where a line is. Each face cuts the fan in one place, and lets out the lines on one side of the
+// cut. So the lines are found with SIMD and sorted into narrow bins, and a face's count is a
+// running total of bins. The few lines in the bin that it cuts get the plain rule.
+//
+// Lanes hold F32s. A pair only goes into a bin if rounding can't have changed whether it's parallel
+// or friction holds it. The few others are marked as doubtful, and left to the caller.
+import arrays
+import hint
+import masks
+import vectors { Vec3, vec3 }
+import ./groups { Groups, Table, each_bit, lanes }
+import ./wedge { Cutoff, Face, Plane }
+
+// How far rounding may move a line's length, or its drop less what friction holds. With u = 2^-24,
+// each part of a line is within 5u of its true value, and those within 16u. This is twice that.
+const slack: F32 = 2e-6
+
+// A line's place is along / (|along| + down), which is from -1 to 1, and is then scaled to bins.
+const bin_count = 2048
+const bins_per_unit = 1022.0
+const middle_bin = 1024.0
+
+// Rounding moves a place by less than this many bins, divided by the line's length. Before scaling,
+// a line's place is within 10u, and a cut's within 6u. This is 25u.
+const place_slack = 1.5e-6 * bins_per_unit
+
+// A shorter line is doubtful, so that none is ever more than half a bin out.
+const shortest_line = 0.004
+
+// A face that's this near to lying in the fan doesn't cut it cleanly, so every line gets the rule.
+const least_crossing: F32 = 1e-6
+
+// Bins are stored as 16 columns side by side, so that running totals take a vector at a time.
+const column_size = bin_count / lanes
+
+inline fn stored_at(bin: u32) -> u32 { bin % column_size * lanes + bin / column_size }
+
+// A fan takes up to this many blocks, so that its lines can be numbered in 16 bits, and their pairs
+// counted in 32. A power of two would make its arrays compete for the same places in the cache.
+pub const most_blocks = 1010
+const capacity = (most_blocks + 1) * lanes
+
+// Two unit vectors in a plane: a level one, and the one that goes straight down it.
+data Axes { along: Vec3<F64>, down: Vec3<F64> }
+
+fn Axes.new(normal: Vec3<F64>) -> Axes {
+  dip_sine = normal.xy().length()
+  if dip_sine < 1e-100 {
+    return Axes { along: vec3(0.0, 1.0, 0.0), down: vec3(1.0, 0.0, 0.0) }
+  }
+
+  (east, north) = (normal.x / dip_sine, normal.y / dip_sine)
+  Axes { along: vec3(-north, east, 0.0), down: vec3(east * normal.z, north * normal.z, -dip_sine) }
+}
+
+type Row = [F32; lanes]
+const zeros: Row = [0.0; lanes]
+
+// A face, and the next line to try from a bin that it cuts. `side` is 1 if it lets out the lines
+// after the cut, and -1 if those before.
+data Query { cut: F32 = 0.0, side: F32 = 0.0, face: u16 = 0, line: u16 = 0 }
+
+type Half = u16 where it < capacity / 8
+
+// This many faces are cut at a time.
+const face_batch = 256
+
+// Line k of block b is number 16 * (b + 1) + k, so that 0 can end a bin's chain. A lane with no
+// steep pair goes to a spare bin of its own.
+pub type Fan {
+  start: Size = 0,  // the table's number for block 0
+  size: Int where 0 <= it <= most_blocks = 0,
+  steep: [u16; most_blocks] = [0; most_blocks],  // a mask for each block
+  occupied: [Half; 2 * most_blocks] = [0; 2 * most_blocks],  // each half block with a steep pair
+  reach: F64 = 0.0,  // no line is further than this from the middle bin
+
+  // For each line:
+  place: [F32; capacity] = [0.0; capacity],
+  length: [F32; capacity] = [0.0; capacity],
+  pairs: [u16; capacity] = [0; capacity],  // that friction doesn't hold
+  bin: [u16; capacity] = [0; capacity],    // as it's stored
+  next: [u16; capacity] = [0; capacity],   // the line before it in its bin
+
+  // For each bin:
+  bins: [u64; bin_count + lanes] = [0; bin_count + lanes],  // its pairs << 32, plus its last line
+  totals: [u32; bin_count] = [0; bin_count],  // its pairs and those of the bins before it
+
+  queries: [Query; 2 * face_batch] = [Query {}; 2 * face_batch],
+  pub readonly too_close: Int = 0,
+  pub readonly doubtful: List<u16> = [],  // a mask for each block
+}
+
+pub fn Fan.new() -> Fan { Fan {} }
+
+inline fn lesser(a: F32, b: F32) -> F32 {
+  if a < b { a } else { b }
+}
+
+simd fn Fan.intersect(
+  edit self,
+  table: Table<F32>,
+  axes: Axes,
+  friction_sines: [F64],
+  cutoff: Cutoff,
+  first: Size,
+  start: Size,
+) {
+  (along_axis, down_axis) = (axes.along.to_f32(), axes.down.to_f32())
+  (low, high) = (F32(cutoff.low_sine) - slack, F32(max(cutoff.high_sine, shortest_line)) + slack)
+  members = F32(friction_sines.size)
+  var too_close = [u32(0); lanes], reach = zeros, factors = zeros
+  for k in 0..lanes {
+    factors[k] = if start * lanes + k > first { members } else { 0.0 }
+  }
+
+  blocks = table.blocks[start..].first_items(most_blocks)
+  @doubtful.clear()
+  @doubtful.grow_to(blocks.size, 0)
+  for b, block in blocks {
+    var place = zeros, drop = zeros, length = zeros, pairs = zeros
+    for k in 0..lanes {
+      // The line is square to the other plane's normal, so the normal's two parts change places.
+      (x, y, z) = (block.x[k], block.y[k], block.z[k])
+      along = down_axis.x.mul_add(x, down_axis.y.mul_add(y, down_axis.z * z))
+      down = -along_axis.x.mul_add(x, along_axis.y * y)
+      place[k] = (if down < 0.0 { -along } else { along }) / (along.abs() + down.abs())
+      drop[k] = down.abs() * -down_axis.z
+      length[k] = along.mul_add(along, down * down).sqrt()
+      pairs[k] = factors[k] * block.size[k]
+      factors[k] = members
+    }
+
+    var holders = zeros, other_holders = zeros, closest = [F32(1); lanes]
+    for friction_sine in friction_sines {
+      for k in 0..lanes {
+        spare = F32(friction_sine).mul_add(length[k], -drop[k])
+        if spare > 0.0 { holders[k] += 1.0 }
+        closest[k] = lesser(closest[k], spare.abs())
+      }
+    }
+
+    for row in table.friction_sines[block.start..][..block.depth] {
+      for k in 0..lanes {
+        spare = row[k].mul_add(length[k], -drop[k])
+        if spare > 0.0 { other_holders[k] += 1.0 }
+        closest[k] = lesser(closest[k], spare.abs())
+      }
+    }
+
+    var steep = zeros, unusual = zeros
+    for k in 0..lanes {
+      steep[k] = pairs[k] - holders[k] * other_holders[k]
+      may_be_level = (drop[k] < F32(wedge.level_sine) + slack) & (steep[k] > 0.0)
+      unusual[k] = if (length[k] <= high) | (closest[k] <= slack) | may_be_level {
+        pairs[k]
+      } else {
+        0.0
+      }
+    }
+
+    if masks.bitmask_x16(k => unusual[k] > 0.0) != 0 {
+      for k in 0..lanes {
+        if unusual[k] > 0.0 { steep[k] = 0.0 }
+        too_close[k] += u32(
+          (if length[k] < low { pairs[k] } else { F32(0) }).to_int_clamped(0, 65_535)
+        )
+        if length[k] < low { unusual[k] = 0.0 }
+      }
+
+      @doubtful[b] = masks.bitmask_x16(k => unusual[k] > 0.0)
+    }
+
+    at = (b + 1) * lanes
+    for k in 0..lanes {
+      in_bins = place[k].mul_add(F32(bins_per_unit), F32(middle_bin))
+      bin = u32(in_bins.to_int_clamped(0, bin_count - 1))
+      (@place[at + k], @length[at + k]) = (in_bins, length[k])
+      @bin[at + k] = u16(if steep[k] > 0.0 { stored_at(bin) } else { u32(bin_count + k) })
+      @pairs[at + k] = u16(steep[k].to_int_clamped(0, 65_535))
+      if (steep[k] > 0.0) & (place[k].abs() > reach[k]) { reach[k] = place[k].abs() }
+    }
+
+    @steep[b] = masks.bitmask_x16(k => steep[k] > 0.0)
+  }
+
+  (@start, @size, @too_close) = (start, blocks.size, too_close.sum(count => Int(count)))
+  @reach = F64(reach.max() else 0.0) * bins_per_unit
+}
+
+inline fn pairs_in(bin: u64) -> u32 { u32(bin >> 32) }
+inline fn last_line_in(bin: u64) -> u16 { u16.wrap(bin) }
+
+inline fn Fan.file(edit self, line: Size, at: u16) {
+  bin = @bins[at]
+  @next[line] = last_line_in(bin)
+  @bins[at] = ((bin & ~0xffff) | u64(line)) + (u64(@pairs[line]) << 32)
+}
+
+// On some machines, a load waits for the addresses of all earlier stores. So the loads come first.
+inline fn Fan.file_eight(edit self, line: Size) {
+  (a, b, c, d) = (@bin[line], @bin[line + 1], @bin[line + 2], @bin[line + 3])
+  (e, f, g, h) = (@bin[line + 4], @bin[line + 5], @bin[line + 6], @bin[line + 7])
+  for k, at in [a, b, c, d, e, f, g, h] { @file(line + k, at) }
+}
+
+simd fn Fan.sort(edit self) {
+  var halves = 0
+  for b in 0..@size {
+    @occupied[halves] = u16(2 * b + 2)
+    halves += Int((@steep[b] & 0xff) != 0)
+    @occupied[halves] = u16(2 * b + 3)
+    halves += Int(@steep[b] > 0xff)
+  }
+
+  @bins.fill(0)
+  for i in 0..halves { @file_eight(8 * Int(@occupied[i])) }
+
+  var running = [u32(0); lanes]
+  for row in 0..column_size {
+    for k in 0..lanes {
+      running[k] += pairs_in(@bins[row * lanes + k])
+      @totals[row * lanes + k] = running[k]
+    }
+  }
+
+  var before = [u32(0); lanes]
+  for k in 1..lanes { before[k] = before[k - 1] + running[k - 1] }
+  for row in 0..column_size {
+    for k in 0..lanes { @totals[row * lanes + k] += before[k] }
+  }
+}
+
+// The line's steep pairs if the plain rule lets them out of the face, and otherwise 0.
+fn Fan.let_out(self, line: Size, groups: Groups, first: Size, face: Face) -> u64 {
+  hint.no_inline()
+  if @pairs[line] == 0 { return 0 }
+  second = (@start - 1) * lanes + line
+  if face.lets_out(groups.line(first, second).direction) { @pairs[line] } else { 0 }
+}
+
+fn Fan.let_out_of_all(self, groups: Groups, first: Size, face: Face) -> u64 {
+  hint.no_inline()
+  var count: u64 = 0
+  for line in lanes..(@size + 1) * lanes { count += @let_out(line, groups, first, face) }
+  count
+}
+
+// Some faces' normals, one in each lane.
+data FaceRow { x: [F64; lanes], y: [F64; lanes], z: [F64; lanes] }
+
+// The list is padded with copies of its last face, to fill the last row.
+pub type Faces { pub readonly list: List<Face>, rows: List<FaceRow> }
+
+pub fn Faces.new(take faces: List<Face>) -> Faces {
+  var list = faces
+  if list.last() is some(last) { list.grow_to(list.size.round_up(lanes), last) }
+  rows = list.chunks(lanes).map(row => FaceRow {
+    x: arrays.filled_by(k => row[k].normal.x),
+    y: arrays.filled_by(k => row[k].normal.y),
+    z: arrays.filled_by(k => row[k].normal.z),
+  })
+
+  Faces { list, rows }
+}
+
+// Adds the bins that each face lets out whole to `able`, and returns how many queries that leaves.
+simd fn Fan.cut(
+  edit self,
+  edit able: [u64],
+  groups: Groups,
+  first: Size,
+  axes: Axes,
+  rows: [FaceRow],
+  faces: [Face],
+) -> Size {
+  blur = F32(place_slack / max(groups.rock.cutoff.high_sine, shortest_line))
+  (all_pairs, reach) = (@totals[bin_count - 1], F32(@reach + 1.0))
+  var queries = 0
+  for r, row in rows {
+    edit counts = able[r * lanes..][..lanes]
+    var cuts = zeros, sides = zeros, crossings = zeros
+    for k in 0..lanes {
+      (x, y, z) = (row.x[k], row.y[k], row.z[k])
+      along = F32(axes.along.x * x + axes.along.y * y)
+      down = F32(axes.down.x * x + axes.down.y * y + axes.down.z * z)
+      sides[k] = if along < 0.0 { -1.0 } else { 1.0 }
+      crossings[k] = along.abs() + down.abs()
+      cuts[k] = -down * sides[k] / crossings[k] * F32(bins_per_unit)
+    }
+
+    unclean = masks.bitmask_x16(k => crossings[k] < least_crossing)
+    inside = masks.bitmask_x16(k => cuts[k].abs() < reach) & ~unclean
+    var lows = [u32(0); lanes]
+    var highs = [u32(0); lanes]
+    var edges = [u32(0); lanes]
+    var whole = [u32(0); lanes]
+    for k in 0..lanes {
+      // A cut that misses the lines lets out all or none.
+      misses = (crossings[k] >= least_crossing) & (cuts[k].abs() >= reach)
+      whole[k] = if misses & (cuts[k] * sides[k] < 0.0) { all_pairs } else { 0 }
+      cuts[k] += F32(middle_bin)
+      low = u32((cuts[k] - blur).to_int_clamped(1, bin_count - 1))
+      high = u32((cuts[k] + blur).to_int_clamped(1, bin_count - 1))
+      (lows[k], highs[k]) = (stored_at(low), stored_at(high))
+      edges[k] = stored_at(if sides[k] > 0.0 { high } else { low - 1 })
+    }
+
+    for k in 0..lanes { counts[k] += whole[k] }
+    each_bit(inside, k => {
+      (low_line, high_line, side) =
+        (last_line_in(@bins[lows[k]]), last_line_in(@bins[highs[k]]), sides[k])
+      before = @totals[edges[k]]
+      counts[k] += if side > 0.0 { all_pairs - before } else { before }
+      query = Query { cut: cuts[k], side, face: u16(r * lanes + k), line: low_line }
+      @queries[queries] = query
+      queries += Int(low_line != 0)
+      if lows[k] != highs[k] {
+        @queries[queries] = Query { ..query, line: high_line }
+        queries += Int(high_line != 0)
+      }
+    })
+
+    each_bit(unclean, k => {
+      counts[k] += @let_out_of_all(groups, first, faces[r * lanes + k])
+    })
+  }
+
+  queries
+}
+
+// Tries one line for each query in turn, since the chains' lengths would be hard to predict.
+simd fn Fan.answer(
+  edit self,
+  edit able: [u64],
+  groups: Groups,
+  first: Size,
+  faces: [Face],
+  queries: Size,
+) {
+  hint.no_inline()
+  var left = queries
+  while left > 0 {
+    var kept = 0
+    for i in 0..left {
+      query = @queries[i]
+      beyond = (@place[query.line] - query.cut) * query.side
+      (pairs, next) = (@pairs[query.line], @next[query.line])
+      if beyond.abs() * @length[query.line] > F32(place_slack) {
+        able[query.face] += u64(beyond > 0.0) * pairs
+      } else {
+        hint.cold_path()
+        able[query.face] += @let_out(query.line, groups, first, faces[query.face])
+      }
+
+      @queries[kept] = Query { ..query, line: next }
+      kept += Int(next != 0)
+    }
+
+    left = kept
+  }
+}
+
+// Pairs group `first` with the later groups of the blocks from `start` on, and adds the pairs that
+// are able to slide out of each face to `able`. That leaves out those in `doubtful`.
+pub fn Fan.count(
+  edit self,
+  edit able: [u64],
+  groups: Groups,
+  table: Table<F32>,
+  faces: Faces,
+  first: Size,
+  start: Size,
+) {
+  group = groups.list[first]
+  axes = Axes(group.normal)
+  @intersect(table, axes, groups.friction_sines(group), groups.rock.cutoff, first, start)
+  if @steep[..@size].all(mask => mask == 0) { return }
+
+  @sort()
+  for from in 0..faces.list.size by face_batch {
+    (rows, some_faces) =
+      (faces.rows[from / lanes..].first_items(face_batch / lanes), faces.list[from..])
+    queries = @cut(edit able[from..], groups, first, axes, rows, some_faces)
+    @answer(edit able[from..], groups, first, some_faces, queries)
+  }
+}
