@@ -11,7 +11,7 @@ import arrays
 import hint
 import masks
 import vectors { Vec3, vec3 }
-import ./groups { Groups, Table, each_bit, lanes }
+import ./groups { Groups, Table, each_bit, held_pairs, lanes }
 import ./wedge { Cutoff, Face, Plane }
 
 // How far rounding may move a line's length, or its drop less what friction holds. With u = 2^-24,
@@ -95,15 +95,11 @@ pub type Fan {
 
 pub fn Fan.new() -> Fan { Fan {} }
 
-inline fn lesser(a: F32, b: F32) -> F32 {
-  if a < b { a } else { b }
-}
-
 simd fn Fan.intersect(
   edit self,
   table: Table<F32>,
   axes: Axes,
-  friction_sines: [F64],
+  friction_sines: [F32],
   cutoff: Cutoff,
   first: Size,
   start: Size,
@@ -133,26 +129,11 @@ simd fn Fan.intersect(
       factors[k] = members
     }
 
-    var holders = zeros, other_holders = zeros, closest = [F32(1); lanes]
-    for friction_sine in friction_sines {
-      for k in 0..lanes {
-        spare = F32(friction_sine).mul_add(length[k], -drop[k])
-        if spare > 0.0 { holders[k] += 1.0 }
-        closest[k] = lesser(closest[k], spare.abs())
-      }
-    }
-
-    for row in table.friction_sines[block.start..][..block.depth] {
-      for k in 0..lanes {
-        spare = row[k].mul_add(length[k], -drop[k])
-        if spare > 0.0 { other_holders[k] += 1.0 }
-        closest[k] = lesser(closest[k], spare.abs())
-      }
-    }
-
+    (held, closest) =
+      held_pairs(table, block, friction_sines, (k, sine) => sine.mul_add(length[k], -drop[k]))
     var steep = zeros, unusual = zeros
     for k in 0..lanes {
-      steep[k] = pairs[k] - holders[k] * other_holders[k]
+      steep[k] = pairs[k] - held[k]
       may_be_level = (drop[k] < F32(wedge.level_sine) + slack) & (steep[k] > 0.0)
       unusual[k] = if (length[k] <= high) | (closest[k] <= slack) | may_be_level {
         pairs[k]
@@ -374,9 +355,8 @@ pub fn Fan.count(
   first: Size,
   start: Size,
 ) {
-  group = groups.list[first]
-  axes = Axes(group.normal)
-  @intersect(table, axes, groups.friction_sines(group), groups.rock.cutoff, first, start)
+  axes = Axes(groups.list[first].normal)
+  @intersect(table, axes, table.friction_sines_of(first, groups), groups.rock.cutoff, first, start)
   if @steep[..@size].all(mask => mask == 0) { return }
 
   @sort()

@@ -49,12 +49,8 @@ pub spec fn Groups.is_as_made(self) -> Bool {
   @list == made.list and @members == made.members
 }
 
-// The places of a group's fractures in the survey.
+// The places of a group's fractures in the survey, in order.
 pub fn Groups.members_of(self, group: Group) -> [Size] { @members[group.start..][..group.size] }
-
-pub fn Groups.friction_sines(self, group: Group) -> List<F64> {
-  @members_of(group).map(i => @rock.planes[i].friction_sine)
-}
 
 // The pairs within a group are exactly parallel.
 pub fn Groups.pairs_within(self) -> Int { @list.sum(group => group.size * (group.size - 1) / 2) }
@@ -144,6 +140,40 @@ pub fn Groups.table<T: Plain>(self, convert: fn(F64) -> T) -> Table<T> {
   }
 
   Table { blocks, friction_sines }
+}
+
+pub fn Table.friction_sines_of<T: Plain>(self, first: Size, groups: Groups) -> List<T> {
+  rows = @friction_sines[@blocks[first / lanes].start..][..groups.list[first].size]
+  rows.map(row => row[first % lanes])
+}
+
+// For the lines between one group, whose frictions are given, and those of a block: how many pairs
+// friction holds, and how near that came to a tie. `spare` is above 0 if a friction holds a lane.
+pub inline fn held_pairs(
+  table: Table<F32>,
+  block: Block<F32>,
+  friction_sines: [F32],
+  spare: fn(masks.Lane16, F32) -> F32,
+) -> ([F32; lanes], [F32; lanes]) {
+  var holders = [F32(0); lanes], other_holders = [F32(0); lanes], closest = [F32(1); lanes]
+  for friction_sine in friction_sines {
+    for k in 0..lanes {
+      margin = spare(k, friction_sine)
+      if margin > 0.0 { holders[k] += 1.0 }
+      closest[k] = if margin.abs() < closest[k] { margin.abs() } else { closest[k] }
+    }
+  }
+
+  for row in table.friction_sines[block.start..][..block.depth] {
+    for k in 0..lanes {
+      margin = spare(k, row[k])
+      if margin > 0.0 { other_holders[k] += 1.0 }
+      closest[k] = if margin.abs() < closest[k] { margin.abs() } else { closest[k] }
+    }
+  }
+
+  for k in 0..lanes { holders[k] *= other_holders[k] }
+  (holders, closest)
 }
 
 // The work is split this many ways among the cores.

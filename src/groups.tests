@@ -8,6 +8,7 @@ test "each fracture is in one group, which has its orientation" (seed: u64, styl
   groups = Groups(rock)
   for group in groups.list {
     expect groups.members_of(group).all(i => rock.planes[i].normal == group.normal)
+    expect groups.members_of(group).is_sorted()
     seen.extend(groups.members_of(group))
   }
 
@@ -37,4 +38,17 @@ test "friction holds a pair only if both of its fractures would" {
   })
 
   expect kinds == [(:unable, 2), (:able, 4)]
+}
+
+test "each group is folded once, at the edges of shares" {
+  size = each(0, 1, 2, 63, 64, 65, 129, 1600)
+  var rng = random.new(1)
+  rock = Rock(samples.fractures(edit rng, :scattered, size), 2.0)
+  seen = Groups(rock).fold(
+    List<Size>(),
+    () => 0,
+    (edit firsts, edit _, first) => firsts.push(first),
+    (edit firsts, take more) => firsts.append(more),
+  )
+  expect seen.sorted() == List<Size>.filled_by(size, i => i)
 }

@@ -99,7 +99,7 @@ fn run(options: Options) -> u8 {
   for finding in findings { print(report.wall_section(finding, options.step)) }
 
   if options.plot is some(file) {
-    save(file.path(), add => add(plot.sheet(fractures, rock, findings)))
+    save(file.path(), add => add(plot.sheet(fractures, groups, findings)))
   }
 
   if options.wedges is some(file) {

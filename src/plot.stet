@@ -3,11 +3,12 @@
 import markup
 import vectors { Vec2, vec2 }
 import ./advice { Finding }
+import ./density { Density, grid }
+import ./groups { Groups }
 import ./report
-import ./stereonet { grid }
+import ./stereonet
 import ./survey { Fracture, Wall }
 import ./sweep { Step }
-import ./wedge { Rock }
 
 const sheet_width = 1040
 const row_height = 540
@@ -219,13 +220,13 @@ fn wall_row(number: Int, finding: Finding, layers: Layers) -> List<Html> {
   parts
 }
 
-pub fn sheet(fractures: [Fracture], rock: Rock, findings: [Finding]) -> Text {
-  density = stereonet.density(rock)
-  most = density.all.max() else panic("the grid has cells")
+pub fn sheet(fractures: [Fracture], groups: Groups, findings: [Finding]) -> Text {
+  counts = Density(groups)
+  most = counts.all.max() else panic("the grid has cells")
   weakest = fractures.min_by(fracture => fracture.friction) else panic("a survey has fractures")
   layers = Layers {
-    lines: shaded_cells(density.all, most, blues),
-    steep_lines: shaded_cells(density.steep, most, reds),
+    lines: shaded_cells(counts.all, most, blues),
+    steep_lines: shaded_cells(counts.steep, most, reds),
     lowest_friction: weakest.friction,
   }
 

@@ -1,5 +1,5 @@
 import ./advice { Threshold }
-import ./groups { Groups }
+import ./wedge { Rock }
 
 test shade_of {
   0, 100       => none
@@ -24,7 +24,11 @@ test "a wall is drawn on the side that it faces, with its name escaped" {
   ]
   rock = Rock(fractures, 2.0)
   walls = [Wall { name: "<Ramp> & road", slope: 60.0, dip_direction: 180.0 }]
-  svg = sheet(fractures, rock, advice.examine(Groups(rock), walls, Threshold { limit: :pairs(0) }))
+  svg = sheet(
+    fractures,
+    Groups(rock),
+    advice.examine(Groups(rock), walls, Threshold { limit: :pairs(0) }),
+  )
   expect svg.contains("&lt;Ramp&gt; &amp; road")
   expect svg.contains("suggested slope, 50°") and svg.contains("lowest friction, 30°")
 

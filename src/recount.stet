@@ -141,7 +141,7 @@ fn add_later_pairs(
   first: Size,
   faces: [Face],
 ) {
-  friction_sines = groups.friction_sines(groups.list[first])
+  friction_sines = table.friction_sines_of(first, groups)
   for start in (first + 1) / lanes..table.blocks.size by batch_size {
     batch.fill(groups, table, first, friction_sines, start)
     batch.add_to(edit tallies, faces)

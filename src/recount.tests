@@ -24,3 +24,11 @@ test "they agree over more than one batch" {
 test "they agree when a group has to be split" {
   expect_plain_tallies(Rock(samples.crowded(), 2.0), [Face(70.0, 180.0), Face(45.0, 180.0)])
 }
+
+test "each pair is counted once, at the edges of blocks" {
+  // Upright fractures all meet in upright lines, which lie in an upright wall.
+  size = each(0, 1, 2, 15, 16, 17, 63, 64, 65, 129, 514)
+  planes = List.filled_by(size, i => Plane(90.0, F64(i) * 0.25, 30.0))
+  rock = Rock { planes, cutoff: wedge.Cutoff(0.1) }
+  expect tallies(Groups(rock), [Face(90.0, 10.0)]) == [Tally { able: size * (size - 1) / 2 }]
+}

@@ -81,3 +81,11 @@ test "a longer interval only leaves steps out" (
 
   expect curves(Groups(rock), [wall], interval)[0] == kept
 }
+
+test "each pair is counted once, at the edges of blocks" {
+  size = each(0, 1, 2, 15, 16, 17, 63, 64, 65, 129, 514)
+  planes = List.filled_by(size, i => Plane(90.0, F64(i) * 0.25, 30.0))
+  rock = Rock { planes, cutoff: Cutoff(0.1) }
+  curve = curves(Groups(rock), [Wall { name: "", slope: 90.0, dip_direction: 10.0 }])[0]
+  expect as_it_stands(curve).tally == Tally { able: size * (size - 1) / 2 }
+}
