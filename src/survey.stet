@@ -37,16 +37,69 @@ fn rows_of(text: Str) -> csv.Reader {
   rows
 }
 
+fn decode_fracture(rows: csv.Reader) -> Fracture {
+  row = rows.decode<FractureRow>(csv.RecordOptions { allow_missing: ["id"], trim_cells: true })
+  Fracture {
+    id: row.id else "line {rows.line}",
+    dip: row.dip,
+    dip_direction: row.dip_direction,
+    friction: row.friction,
+  }
+}
+
+// Where a fracture's cells are in a row.
+data Columns { id: Int?, dip: Int, dip_direction: Int, friction: Int }
+
+fn columns_of(names: [Text]) -> Columns? {
+  Columns {
+    id: names.find("id"),
+    dip: try names.find("dip"),
+    dip_direction: try names.find("dip_direction"),
+    friction: try names.find("friction"),
+  }
+}
+
+const digits = ascii_set("0123456789")
+
+// Only takes digits, with perhaps a point between them.
+fn simple_number(cell: Str) -> F64? {
+  point = cell.skip(0, digits)
+  if point == 0 { return none }
+  if point == cell.size {
+    return if point <= 9 { F64(try cell.parse_digits(10)) } else { none }
+  }
+
+  is_decimal =
+    cell[point] == '.' and point + 1 < cell.size and cell.skip(point + 1, digits) == cell.size
+  if is_decimal { cell.to_float() } else { none }
+}
+
+// A quick way to read the usual row. Any other, good or bad, is left to `decode_fracture`.
+fn simple_fracture(rows: csv.Reader, columns: Columns) -> Fracture? {
+  dip = try Inclination.of(try simple_number(rows.row[columns.dip]))
+  dip_direction = try Azimuth.of(try simple_number(rows.row[columns.dip_direction]))
+  friction = try Inclination.of(try simple_number(rows.row[columns.friction]))
+  at = columns.id else return Fracture { id: "line {rows.line}", dip, dip_direction, friction }
+  id = rows.row[at]
+  if id.is_empty() or id.trim().size != id.size { return none }
+  Fracture { id, dip, dip_direction, friction }
+}
+
+const shortest_row = "0,0,0\n".size
+
 pub fn read_fractures(text: Str) -> List<Fracture> {
   var rows = rows_of(text), fractures = List<Fracture>()
+  fractures.reserve_exact(min(text.count("\n"), text.size / shortest_row))
+  columns = columns_of(rows.names)
   while rows.next() {
-    row = rows.decode<FractureRow>(csv.RecordOptions { allow_missing: ["id"], trim_cells: true })
-    fractures.push(Fracture {
-      id: row.id else "line {rows.line}",
-      dip: row.dip,
-      dip_direction: row.dip_direction,
-      friction: row.friction,
-    })
+    // The first row is always decoded, in case that finds fault with the header.
+    simple = if columns is some(found) and not fractures.is_empty() {
+      simple_fracture(rows, found)
+    } else {
+      none
+    }
+
+    fractures.push(simple else decode_fracture(rows))
   }
 
   if fractures.size < 2 { fail Shortage.no_pairs }

@@ -1,4 +1,5 @@
 import csv
+import sim
 
 test "columns are found by name, and a fracture with no id is known by its line" {
   text = "\u{feff}Friction, Dip Direction ,note,DIP,id\r\n30, 135,wet,60.5,J1\r\n\r\n0,360,,90,\r\n"
@@ -27,3 +28,83 @@ expect read_walls("name,slope,dip_direction\nFloor,0,10\n") fails csv.RecordErro
 
 expect read_walls("name,slope,dip_direction\n\"Ramp, upper\",67.5,10\n")
   == [Wall { name: "Ramp, upper", slope: 67.5, dip_direction: 10.0 }]
+
+// What `read_fractures` has to return.
+fn decoded_fractures(text: Str) -> List<Fracture> {
+  var rows = rows_of(text), fractures = List<Fracture>()
+  while rows.next() { fractures.push(decode_fracture(rows)) }
+  if fractures.size < 2 { fail Shortage.no_pairs }
+  fractures
+}
+
+fn expect_as_decoded(text: Str) {
+  quick = "{read_fractures(text)}" catch e { "{e}" }
+  decoded = "{decoded_fractures(text)}" catch e { "{e}" }
+  expect quick == decoded
+}
+
+const odd_cells: List<Text> = [
+  "",
+  " ",
+  "0",
+  "00",
+  "045",
+  "90",
+  "91",
+  "360",
+  "361",
+  "1.500",
+  "007.50",
+  "90.0000000000000001",
+  "90.001",
+  "1.",
+  ".5",
+  "1.2.3",
+  "1e1",
+  "-0",
+  "+5",
+  " 5",
+  "5\t",
+  "\"5\"",
+  "\"1,5\"",
+  "0x10",
+  "1_0",
+  "0000000000005",
+  "99999999999999999999",
+  "NULL",
+  "null",
+  "NA",
+  "'7",
+  "5°",
+  "\u{a0}5",
+  "\"a\nb\"",
+]
+
+test "an odd cell is read, or refused, just as decoding would" {
+  var cells: List<Text> = ["J2", "10", "20", "30"]
+  cells[each(0..4)] = each(odd_cells)
+  expect_as_decoded("id,dip,dip_direction,friction\nJ1,1,2,3\n{cells.join(",")}\n")
+}
+
+test "so is a file with any columns" (rows: u8) {
+  var names: List<Text> = ["dip", "Dip Direction", "friction"]
+  for _ in 0..Sim.below(3) {
+    names.insert(
+      Sim.below(names.size + 1),
+      sim.one_of(["id", " ID", "note", "", "dip", "Dip-Direction"]),
+    )
+  }
+
+  var text = names.join(",")
+  for _ in 0..rows % 6 {
+    cells = names.map(_ => if Sim.below(12) == 0 {
+      sim.one_of(odd_cells)
+    } else {
+      "{F64(Sim.below(900)) / 10.0}"
+    })
+
+    text.add("\n{cells.join(",")}")
+  }
+
+  expect_as_decoded(text)
+}
