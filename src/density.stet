@@ -131,7 +131,7 @@ fn Counter.add_each_pair(edit self, groups: Groups, first: Size, second: Size) {
 fn Counter.add_both_ends(edit self, groups: Groups, first: Size, second: Size) {
   (a, b) = (groups.list[first], groups.list[second])
   (these, those) = (groups.members_of(a), groups.members_of(b))
-  in_order = those.sum(j => these.count(i => i < j))
+  in_order = those.sum(j => these.partition_point(i => i < j))
   @add(RoughLine(a.normal.to_f32(), b.normal.to_f32()).cell(), packed(u32(in_order), 0))
   @add(
     RoughLine(b.normal.to_f32(), a.normal.to_f32()).cell(),

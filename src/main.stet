@@ -99,7 +99,7 @@ fn run(options: Options) -> u8 {
   for finding in findings { print(report.wall_section(finding, options.step)) }
 
   if options.plot is some(file) {
-    save(file.path(), add => add(plot.sheet(fractures, groups, findings)))
+    save(file.path(), add => plot.write_sheet(fractures, groups, findings, add))
   }
 
   if options.wedges is some(file) {

@@ -1,6 +1,7 @@
 // Draws the survey as one SVG sheet. The top row has the fractures and their lines of intersection,
 // and then each wall has a row, with its stereonet and its count at each slope.
 import markup
+import parallel
 import vectors { Vec2, vec2 }
 import ./advice { Finding }
 import ./density { Density, grid }
@@ -26,9 +27,9 @@ const reds = ["#f9b9a4", "#f5967b", "#ec7054", "#db4934", "#b92a1f", "#8a1410"]
 
 fn pixels(length: F64) -> Text { length.to_fixed(1) }
 
-fn moved(x: Int, y: Int, parts: List<Html>) -> Html {
-  "<g transform='translate({x} {y})'>\n{parts}</g>\n"
-}
+fn moved_start(x: Int, y: Int) -> Html { "<g transform='translate({x} {y})'>\n" }
+
+fn moved(x: Int, y: Int, parts: List<Html>) -> Html { "{moved_start(x, y)}{parts}</g>\n" }
 
 fn label(
   at: Vec2<F64>,
@@ -108,23 +109,45 @@ fn title(words: Str, x: F64 = 30.0) -> Html { label(vec2(x, 32.0), words, "start
 
 fn caption(words: Str) -> Html { label(vec2(0.0, radius + 44.0), words) }
 
-fn poles(fractures: [Fracture]) -> Html {
-  dots = fractures.map(
-    f => dot(on_net(stereonet.point(f.dip_direction + 180.0, 90.0 - f.dip)), 2.0, ink)
-  )
-
-  // A crowd of poles is drawn more lightly, so that its sets still stand out.
-  opacity = (15.0 / F64(fractures.size).sqrt()).clamp(0.1, 1.0)
-  "<g fill-opacity='{opacity.to_fixed(2)}'>\n{dots}</g>\n"
+// Makes a few of a long run of pieces at a time, on all cores, so that they're never all in memory.
+fn add_pieces<E>(count: Size, add: fn([u8]) fails E, make: pure fn(Int) -> Text) {
+  for start in 0..count by 4 {
+    for piece in parallel.filled_by(min(4, count - start), i => make(start + i)) { add(piece) }
+  }
 }
 
-fn survey_row(fractures: [Fracture], lines: Html) -> List<Html> {
-  [
-    title("Poles of {fractures.size.with_commas()} fractures"),
-    moved(260, 275, [poles(fractures), net_frame(), caption("Lower hemisphere, equal area")]),
+const poles_in_piece = 512
+
+fn poles(fractures: [Fracture]) -> Text {
+  var dots: Html = ""
+  for f in fractures {
+    dots.add(dot(on_net(stereonet.point(f.dip_direction + 180.0, 90.0 - f.dip)), 2.0, ink))
+  }
+
+  dots.into_text()
+}
+
+fn write_survey_row<E>(fractures: [Fracture], lines: Html, add: fn([u8]) fails E) {
+  // A crowd of poles is drawn more lightly, so that its sets still stand out.
+  opacity = (15.0 / F64(fractures.size).sqrt()).clamp(0.1, 1.0)
+  heading = title("Poles of {fractures.size.with_commas()} fractures")
+  before: Html =
+    "{moved_start(0, 0)}{heading}{moved_start(260, 275)}<g fill-opacity='{opacity.to_fixed(2)}'>\n"
+  add(before.xml())
+  add_pieces(
+    fractures.size.ceil_div(poles_in_piece),
+    add,
+    i => poles(fractures.chunk_up_to(i, poles_in_piece)),
+  )
+
+  after: List<Html> = [
+    "</g>\n{net_frame()}{caption("Lower hemisphere, equal area")}</g>\n",
     title("Their lines of intersection", 550.0),
     moved(780, 275, [lines, net_frame(), caption("Each darker shade has twice as many lines")]),
+    "</g>\n",
   ]
+
+  add(Html.join(after).xml())
 }
 
 // What's the same on every wall's net.
@@ -220,7 +243,12 @@ fn wall_row(number: Int, finding: Finding, layers: Layers) -> List<Html> {
   parts
 }
 
-pub fn sheet(fractures: [Fracture], groups: Groups, findings: [Finding]) -> Text {
+pub fn write_sheet<E>(
+  fractures: [Fracture],
+  groups: Groups,
+  findings: [Finding],
+  add: fn([u8]) fails E,
+) {
   counts = Density(groups)
   most = counts.all.max() else panic("the grid has cells")
   weakest = fractures.min_by(fracture => fracture.friction) else panic("a survey has fractures")
@@ -230,19 +258,20 @@ pub fn sheet(fractures: [Fracture], groups: Groups, findings: [Finding]) -> Text
     lowest_friction: weakest.friction,
   }
 
-  var rows: List<Html> = [moved(0, 0, survey_row(fractures, layers.lines))]
-  for i, finding in findings {
-    rows.push(moved(0, (i + 1) * row_height, wall_row(i, finding, layers)))
-  }
-
-  height = rows.size * row_height + 10
-  page: Html = """
+  height = (findings.size + 1) * row_height + 10
+  top: Html = """
     <svg xmlns="http://www.w3.org/2000/svg" width="{sheet_width}" height="{height}"
       viewBox="0 0 {sheet_width} {height}" font-family="sans-serif">
     <rect width="{sheet_width}" height="{height}" fill="#ffffff"/>
-    {rows}</svg>
 
     """
 
-  page.xml()
+  add(top.xml())
+  write_survey_row(fractures, layers.lines, add)
+  add_pieces(
+    findings.size,
+    add,
+    i => moved(0, (i + 1) * row_height, wall_row(i, findings[i], layers)).xml(),
+  )
+  add("</svg>\n")
 }
