@@ -60,7 +60,7 @@ inline fn packed(all: u32, steep: u32) -> u64 { (u64(steep) << 32) | u64(all) }
 // A word is moved to `full` before one half can run into the other. No count has grown by more than
 // `added` since they were all below 2^31.
 type Counter {
-  cells: [u64; cell_count] = [0; cell_count],
+  cells: List<u64> = List.filled(cell_count, 0),
   full: List<(Size, u64)> = [],
   added: Int = 0,
 }
@@ -211,11 +211,12 @@ simd fn Batch.fill(
 
 fn Counter.add_batch(edit self, batch: Batch) {
   hint.no_inline()
+  edit words = @cells[..cell_count]
   for i in 0..batch.size * lanes by 8 {
     // On some machines, a load waits for the addresses of all earlier stores. So these come first.
     (a, b, c, d) = (batch.cells[i], batch.cells[i + 1], batch.cells[i + 2], batch.cells[i + 3])
     (e, f, g, h) = (batch.cells[i + 4], batch.cells[i + 5], batch.cells[i + 6], batch.cells[i + 7])
-    for k, cell in [a, b, c, d, e, f, g, h] { @add(cell, batch.pairs[i + k]) }
+    for k, cell in [a, b, c, d, e, f, g, h] { words[cell] += batch.pairs[i + k] }
   }
 }
 

@@ -40,7 +40,7 @@ inline fn stored_at(bin: u32) -> u32 { bin % column_size * lanes + bin / column_
 
 // A fan takes up to this many blocks, so that its lines can be numbered in 16 bits, and their pairs
 // counted in 32. A power of two would make its arrays compete for the same places in the cache.
-pub const most_blocks = 1010
+pub const most_blocks = 700
 const capacity = (most_blocks + 1) * lanes
 
 // Two unit vectors in a plane: a level one, and the one that goes straight down it.

@@ -2,7 +2,7 @@
 // survey repeats many, and all the pairs between two groups share one line of intersection.
 import masks
 import parallel
-import vectors { Vec3 }
+import vectors { Vec3, vec3 }
 import ./wedge { Line, Plane, Rock }
 
 // A larger group is split, so that the pairs between two groups can be counted in 16 bits.
@@ -27,19 +27,33 @@ fn place_of(normal: Vec3<F64>) -> Int {
     | ((normal.y + 1.0) * 8191.0).to_int_clamped(0, 16_383)
 }
 
-pub fn Groups.new(rock: Rock) -> Groups {
-  var members = List<Size>.filled_by(rock.planes.size, i => i), list = List<Group>()
-  members.sort_by_int(i => place_of(rock.planes[i].normal))
-  for start, i in members {
-    normal = rock.planes[i].normal
-    if edit list.last() is some(group) and group.normal == normal and group.size < most_members {
-      group.size += 1
-    } else {
-      list.push(Group { normal, start, size: 1 })
-    }
+// Passes each run of `members` that has one orientation.
+fn each_group(rock: Rock, members: [Size], visit: fn(Group)) {
+  var start = 0
+  while start < members.size {
+    normal = rock.planes[members[start]].normal
+    rest = members[start + 1..].first_items(most_members - 1)
+    size = 1 + (rest.find_where(i => rock.planes[i].normal != normal) else rest.size)
+    visit(Group { normal, start, size })
+    start += size
   }
+}
 
-  list.sort_by_int(group => most_members - group.size)
+pub fn Groups.new(rock: Rock) -> Groups {
+  var members = List<Size>.filled_by(rock.planes.size, i => i)
+  members.sort_by_int(i => place_of(rock.planes[i].normal))
+
+  // Counting the groups of each size says where they go, so they needn't be sorted.
+  var next_place = [0; most_members + 1], count = 0
+  each_group(rock, members, group => { next_place[group.size] += 1 })
+  for size in reverse 1..=most_members { count += replace(edit next_place[size], count) }
+
+  var list = List.filled(count, Group { normal: vec3(0.0, 0.0, 1.0), start: 0, size: 1 })
+  each_group(rock, members, group => {
+    list[next_place[group.size]] = group
+    next_place[group.size] += 1
+  })
+
   Groups { rock, list, members }
 }
 
@@ -114,6 +128,7 @@ const no_friction = -1.0
 // Lays the groups out for SIMD, as 32-bit or 64-bit numbers.
 pub fn Groups.table<T: Plain>(self, convert: fn(F64) -> T) -> Table<T> {
   var friction_sines = List<[T; lanes]>(), blocks = List<Block<T>>()
+  friction_sines.reserve_exact(@list.chunks(lanes).map(row => Int(row[0].size)).sum())
   blocks.reserve_exact(@list.size.ceil_div(lanes))
   for some_groups in @list.chunks(lanes) {
     zeros = [convert(0.0); lanes]
@@ -177,7 +192,7 @@ pub inline fn held_pairs(
 }
 
 // The work is split this many ways among the cores.
-const most_shares = 24
+const most_shares = 12
 
 // Calls `add` for each group, on all cores, and joins the totals. It should count that group's
 // pairs with later ones. The scratch space is made once for many calls.
