@@ -9,8 +9,8 @@ import ./wedge { Face, Rock }
 
 // A piece lists the wedges among this many pairs. Smaller pieces take less memory, but the cores
 // have to wait for each other more often.
-const piece_pairs = 16_384
-const pieces_at_once = 6
+const piece_pairs = 8192
+const pieces_at_once = 9
 
 pub type Listing { rock: read Rock, walls: [Wall], sieve: Sieve, wording: Wording }
 
@@ -79,6 +79,16 @@ pub fn Listing.stream<E>(self, add: fn([u8]) fails E, pairs_in_piece: Int = piec
   }
 }
 
+// A Writer passes its bytes on once it has this many. The system takes them more quickly if they
+// end exactly there, and so fill whole pages.
+const write_size = 256 * 1024
+
+fn add_aligned(edit out: file_changes.Writer, bytes: [u8]) {
+  head = bytes.first_items(write_size - out.position() % write_size)
+  out.add(head)
+  for chunk in bytes[head.size..].chunks(write_size) { out.add(chunk) }
+}
+
 // Writes some pieces while the other cores fill the next, so that the disk is never idle.
 pub fn Listing.write(self, edit out: file_changes.Writer) {
   out.add(rows.header())
@@ -87,7 +97,7 @@ pub fn Listing.write(self, edit out: file_changes.Writer) {
     Int.max_value(),
     (_, edit pieces) => cursor.fill(edit pieces, self, piece_pairs),
     (_, edit pieces) => {
-      for piece in pieces { out.add(piece.rows.text()) }
+      for piece in pieces { add_aligned(edit out, piece.rows.text()) }
     },
   )
 }
