@@ -2,7 +2,6 @@
 //
 // Lines are placed by 32-bit arithmetic, unless its rounding leaves it in doubt whether they're
 // parallel, steep or level. Those get the plain rule.
-import hint
 import masks
 import vectors { Vec3, vec3 }
 import ./groups { Groups, Table, each_lane, held_pairs, lanes }
@@ -132,11 +131,15 @@ fn Counter.add_both_ends(edit self, groups: Groups, first: Size, second: Size) {
   (a, b) = (groups.list[first], groups.list[second])
   (these, those) = (groups.members_of(a), groups.members_of(b))
   in_order = those.sum(j => these.partition_point(i => i < j))
-  @add(RoughLine(a.normal.to_f32(), b.normal.to_f32()).cell(), packed(u32(in_order), 0))
-  @add(
-    RoughLine(b.normal.to_f32(), a.normal.to_f32()).cell(),
-    packed(u32(a.size * b.size - in_order), 0),
-  )
+  reversed = a.size * b.size - in_order
+  (a_normal, b_normal) = (a.normal.to_f32(), b.normal.to_f32())
+  if in_order > 0 {
+    @add(RoughLine(a_normal, b_normal).cell(), packed(u32(in_order), 0))
+  }
+
+  if reversed > 0 {
+    @add(RoughLine(b_normal, a_normal).cell(), packed(u32(reversed), 0))
+  }
 }
 
 type Row = [F32; lanes]
@@ -209,8 +212,8 @@ simd fn Batch.fill(
   }
 }
 
-fn Counter.add_batch(edit self, batch: Batch) {
-  hint.no_inline()
+// `simd` keeps it from being inlined into a caller that would leave it too few registers.
+simd fn Counter.add_batch(edit self, batch: Batch) {
   edit words = @cells[..cell_count]
   for i in 0..batch.size * lanes by 8 {
     // On some machines, a load waits for the addresses of all earlier stores. So these come first.

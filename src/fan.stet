@@ -3,12 +3,11 @@
 // All those lines lie in the first group's plane, so they make a fan, in which one number says
 // where a line is. Each face cuts the fan in one place, and lets out the lines on one side of the
 // cut. So the lines are found with SIMD and sorted into narrow bins, and a face's count is a
-// running total of bins. The few lines in the bin that it cuts get the plain rule.
+// running total of bins. Only the lines in the bin that it cuts are looked at singly, and the plain
+// rule decides any that's too near the cut to tell.
 //
 // Lanes hold F32s. A pair only goes into a bin if rounding can't have changed whether it's parallel
 // or friction holds it. The few others are marked as doubtful, and left to the caller.
-import arrays
-import hint
 import masks
 import vectors { Vec3, vec3 }
 import ./groups { Groups, Table, each_bit, held_pairs, lanes }
@@ -95,6 +94,7 @@ pub type Fan {
 
 pub fn Fan.new() -> Fan { Fan {} }
 
+// Places the lines of group `first`, whose frictions are given, and counts each one's steep pairs.
 simd fn Fan.intersect(
   edit self,
   table: Table<F32>,
@@ -187,6 +187,7 @@ inline fn Fan.file_eight(edit self, line: Size) {
   for k, at in [a, b, c, d, e, f, g, h] { @file(line + k, at) }
 }
 
+// Chains each line to its bin, and makes the running totals.
 simd fn Fan.sort(edit self) {
   var halves = 0
   for b in 0..@size {
@@ -216,14 +217,12 @@ simd fn Fan.sort(edit self) {
 
 // The line's steep pairs if the plain rule lets them out of the face, and otherwise 0.
 fn Fan.let_out(self, line: Size, groups: Groups, first: Size, face: Face) -> u64 {
-  hint.no_inline()
   if @pairs[line] == 0 { return 0 }
   second = (@start - 1) * lanes + line
   if face.lets_out(groups.line(first, second).direction) { @pairs[line] } else { 0 }
 }
 
 fn Fan.let_out_of_all(self, groups: Groups, first: Size, face: Face) -> u64 {
-  hint.no_inline()
   var count: u64 = 0
   for line in lanes..(@size + 1) * lanes { count += @let_out(line, groups, first, face) }
   count
@@ -238,10 +237,13 @@ pub type Faces { pub readonly list: List<Face>, rows: List<FaceRow> }
 pub fn Faces.new(take faces: List<Face>) -> Faces {
   var list = faces
   if list.last() is some(last) { list.grow_to(list.size.round_up(lanes), last) }
-  rows = list.chunks(lanes).map(row => FaceRow {
-    x: arrays.filled_by(k => row[k].normal.x),
-    y: arrays.filled_by(k => row[k].normal.y),
-    z: arrays.filled_by(k => row[k].normal.z),
+  rows = list.chunks(lanes).map(faces_in_row => {
+    var row = FaceRow { x: [0.0; lanes], y: [0.0; lanes], z: [0.0; lanes] }
+    for k, face in faces_in_row {
+      (row.x[k], row.y[k], row.z[k]) = (face.normal.x, face.normal.y, face.normal.z)
+    }
+
+    row
   })
 
   Faces { list, rows }
@@ -321,7 +323,6 @@ simd fn Fan.answer(
   faces: [Face],
   queries: Size,
 ) {
-  hint.no_inline()
   var left = queries
   while left > 0 {
     var kept = 0
@@ -332,7 +333,6 @@ simd fn Fan.answer(
       if beyond.abs() * @length[query.line] > F32(place_slack) {
         able[query.face] += u64(beyond > 0.0) * pairs
       } else {
-        hint.cold_path()
         able[query.face] += @let_out(query.line, groups, first, faces[query.face])
       }
 

@@ -57,10 +57,15 @@ pub fn Groups.new(rock: Rock) -> Groups {
   Groups { rock, list, members }
 }
 
-// It's true of any Groups outside a test's generated values.
+// It's true of any Groups that was made from a survey, but not of a test's generated values.
 pub spec fn Groups.is_as_made(self) -> Bool {
   made = Groups(@rock)
-  @list == made.list and @members == made.members
+  are_unit =
+    @rock.planes.all(plane => plane.normal.length() < 1.001 and plane.friction_sine.abs() <= 1.0)
+  are_unit
+    and 0.0 < @rock.cutoff.low_sine <= @rock.cutoff.high_sine
+    and @list == made.list
+    and @members == made.members
 }
 
 // The places of a group's fractures in the survey, in order.
@@ -77,8 +82,7 @@ pub fn Groups.line(self, first: Size, second: Size) -> Line {
   )
 }
 
-// How many of a group's fractures would hold this line, and the friction of one that wouldn't and
-// one that would.
+// How many of a group's fractures would hold this line, and their lowest and highest frictions.
 fn Groups.holders(self, group: Group, line: Line) -> (Int, F64, F64) {
   var count = 0, weakest = F64.infinity(), strongest = -F64.infinity()
   for i in @members_of(group) {

@@ -3,7 +3,6 @@
 // Most rows need no quotes, and are put together from text that's prepared once. Any other goes
 // through the CSV writer.
 import csv
-import hint
 import ./sliders { Candidates }
 import ./survey { Fracture, Wall }
 import ./wedge { Line, Rock }
@@ -116,7 +115,6 @@ simd fn Rows.add_bare(
   found: Candidates,
   from: Size,
 ) -> Size {
-  hint.no_inline()
   start = opening.text else return from
   start_size = Int(start.size)
   first_bits = labels[opening.first].friction_bits

@@ -84,6 +84,16 @@ def test_every_slope_matches_a_model():
         assert listed[name] == tally(section)[0]
 
 
+def test_a_pipe_gets_the_same_list_as_a_file():
+    run(whole_degrees(700), "--wedges", "wedges.csv")
+    command = [os.environ["PROGRAM"], "fractures.csv", "walls.csv", "--wedges", "/dev/stdout"]
+    piped = subprocess.run(command, capture_output=True, check=True).stdout
+    with open("wedges.csv", "rb") as file:
+        saved = file.read()
+
+    assert len(saved) > 1_000_000 and piped[piped.index(b"wall,first,") :] == saved
+
+
 def test_a_large_survey():
     fractures = whole_degrees(20_000)
     pairs = 20_000 * 19_999 // 2
@@ -104,5 +114,6 @@ def test_more_orientations_than_one_fan_takes():
 
 random.seed(1)
 test_every_slope_matches_a_model()
+test_a_pipe_gets_the_same_list_as_a_file()
 test_a_large_survey()
 test_more_orientations_than_one_fan_takes()
