@@ -89,3 +89,13 @@ test "each pair is counted once, at the edges of blocks" {
   curve = curves(Groups(rock), [Wall { name: "", slope: 90.0, dip_direction: 10.0 }])[0]
   expect as_it_stands(curve).tally == Tally { able: size * (size - 1) / 2 }
 }
+
+test "they agree on lines that are within rounding of a wall's face" {
+  // Larger groups come first, so the last plane's lines are placed in the others' fans.
+  var rng = random.new(8)
+  others = Rock(samples.fractures(edit rng, :scattered, 30), 2.0).planes
+  last = Plane(each(50.0049999, 50.0050001), 120.0, 10.0)
+  rock = Rock { planes: others + others + [last], cutoff: Cutoff(2.0) }
+  walls = [Wall { name: "", slope: 50.0, dip_direction: 120.0 }]
+  expect curves(Groups(rock), walls) == plain_curves(rock, walls)
+}
