@@ -61,27 +61,45 @@ otherwise as too nearly parallel. That covers ties and rounding, and not errors 
 allow for those, give lower friction angles or steeper walls.
 
 ## Speed
-One pass counts every wall at every whole degree. It uses 32-bit SIMD lanes on all cores
-(src/batch.stet and src/sweep.stet), and hands any pair that rounding leaves in doubt to the plain
-64-bit rule (src/wedge.stet). With three walls on four cores, 5,000 fractures take 0.03 s, and
-50,000 take 2 s. A threshold adds a plain recount of each wall, which makes those 0.2 s and 16 s.
+These times are for four cores with AVX-512, and 12 walls. The survey is in whole degrees, with most
+of its fractures in five sets.
+
+| Run | Time | Memory |
+|-|-|-|
+| 20,000 fractures, counts alone | 0.06 s | 6.5 MB |
+| The same, with a threshold and the plot | 0.23 s | 10 MB |
+| 5,000 fractures, with the list of wedges (25 million rows, 880 MB) | 0.57 s | 11 MB |
+
+The list goes about as fast as the disk takes it, unless its names or ids need quotes or are very
+long. If no two fractures have the same orientation, the first two runs take 0.2 s and 0.8 s.
+
+- Fractures with the same orientation share their lines of intersection, so each line is computed
+  once for all of them (src/groups.stet).
+- One pass, in 32-bit SIMD lanes on all cores, sorts each orientation's lines by where they lie in
+  its plane. Every wall's count at every slope is read from that (src/fan.stet and src/sweep.stet).
+  Any pair that rounding leaves in doubt goes to the plain 64-bit rule (src/wedge.stet).
+- A threshold adds a recount, which runs the plain rule itself in lanes (src/recount.stet).
 
 ## How sure it is
 **Proved**
-- The plain count takes each unordered pair exactly once, under the verdict that the rule gives it.
 - The rule never clears a pair that it has found to be steep enough and to come out of the wall, or
   to be even borderline parallel. The geometry that finds those things is only tested.
 - Counts are compared with the threshold exactly, with no rounding.
 - Going by the fast counts, it says that no slope will do only if none that it tried meets the
   threshold.
+- The plain count (src/plain.stet) takes each unordered pair exactly once, under the verdict that
+  the rule gives it. The program doesn't run that count. It's what the tests compare the others with.
 
 **Checked on every run**
-- Before a slope is suggested, or a wall is said to meet the threshold, every pair is counted again
-  plainly at that slope. If that differs from the fast count, the program stops with no report.
+- Before a slope is suggested, or a wall is said to meet the threshold, the plain rule is applied
+  again to every pair of orientations at that slope. If that recount differs from the fast count,
+  the program stops with no report. The two share the grouping of fractures, so this wouldn't catch
+  a mistake there.
 
 **Only tested**
 - The geometry agrees with the textbook's formulas, and exact ties fall on the cautious side.
-- The fast counts, which are the ones in the tables and charts, equal the plain ones at every slope.
+- The fast counts, which are the ones in the tables and charts, equal the plain count at every
+  slope, and so does the recount. So it's only tested that they take each pair once.
 - The suggested slope is the steepest that will do.
 - Flattening a wall never raises its count, and the order of the fractures doesn't change it.
 - Reading the files, refusing bad measurements, the report, the list of wedges and the plots.
