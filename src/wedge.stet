@@ -2,6 +2,8 @@
 // its line of intersection comes out of the wall, and plunges more steeply than the friction angle.
 //
 // In vectors, x is east, y is north and z is up.
+part proofs/wedge
+
 import vectors { Vec3, vec3 }
 import ./survey { Azimuth, Fracture, Inclination, Slope }
 
@@ -21,12 +23,20 @@ pub type Separation = too_close | borderline | apart
 pub data Plane { normal: Vec3<F64>, friction_sine: F64 }
 
 // The sines of the angles at which pairs start and stop being borderline parallel.
-pub data Cutoff { low_sine: F64, high_sine: F64 }
+pub data Cutoff { low_sine: F64, high_sine: F64 } where 8e-5 <= low_sine <= high_sine <= 1.0
 
-pub data Rock { planes: List<Plane>, cutoff: Cutoff }
+pub fn is_bounded(v: Vec3<F64>) -> Bool {
+  v.x.abs() <= 1.0 and v.y.abs() <= 1.0 and v.z.abs() <= 1.0
+}
+
+// The proofs can't see inside `sin` and `cos`, so what they need of them is checked. Rock does that
+// for its planes, since the hot loops make too many for each to check itself.
+pub fn Plane.is_sound(self) -> Bool { is_bounded(@normal) and @friction_sine.abs() <= 1.0 }
+
+pub data Rock { planes: List<Plane>, cutoff: Cutoff } where planes.all(plane => plane.is_sound())
 
 // A wall at one slope. The normal points out of the rock.
-pub data Face { normal: Vec3<F64> }
+pub data Face { normal: Vec3<F64> } where is_bounded(normal)
 
 // `direction` never points up. Its `length` is the sine of the angle between the two fractures.
 pub data Line { direction: Vec3<F64>, length: F64, friction_sine: F64 }
@@ -59,10 +69,22 @@ pub fn Rock.new(fractures: [Fracture], parallel_angle: ParallelAngle) -> Rock {
   Rock { planes, cutoff: Cutoff(parallel_angle) }
 }
 
+// This is exactly `a - b`. It's spelled out because the prover doesn't know that `b - a` rounds to
+// the same size, and every proof that reorders the fractures needs that.
+inline fn minus(a: F64, b: F64) -> F64 {
+  if a < b { -(b - a) } else { a - b }
+}
+
+inline fn cross(a: Vec3<F64>, b: Vec3<F64>) -> Vec3<F64> {
+  vec3(minus(a.y * b.z, a.z * b.y), minus(a.z * b.x, a.x * b.z), minus(a.x * b.y, a.y * b.x))
+}
+
+inline fn downward(along: Vec3<F64>) -> Vec3<F64> { along.scale(F64(1).copysign(-along.z)) }
+
 pub inline fn intersect(a: Plane, b: Plane) -> Line {
-  along = a.normal.cross(b.normal)
+  along = cross(a.normal, b.normal)
   Line {
-    direction: along.scale(F64(1).copysign(-along.z)),
+    direction: downward(along),
     length: along.length(),
     friction_sine: min(a.friction_sine, b.friction_sine),
   }
@@ -82,7 +104,7 @@ pub fn Line.is_steep_enough(self) -> Bool { -@direction.z >= @length * @friction
 // Either end of a level line could be the lower, and one of them comes out of any wall.
 pub fn Line.is_level(self) -> Bool { -@direction.z <= @length * level_sine }
 
-pub fn Face.lets_out(self, downward: Vec3<F64>) -> Bool { downward.dot(@normal) >= 0.0 }
+pub fn Face.lets_out(self, direction: Vec3<F64>) -> Bool { direction.dot(@normal) >= 0.0 }
 
 fn Line.emerges_from(self, face: Face) -> Bool { @is_level() | face.lets_out(@direction) }
 
@@ -118,4 +140,19 @@ pub inline fn Line.judge(self, face: Face, cutoff: Cutoff) -> Verdict {
   claim if @length <= cutoff.high_sine { result != :unable }
 
   verdict(@separation(cutoff), @is_steep_enough() & @emerges_from(face))
+}
+
+pub spec fn verdict_on(a: Plane, b: Plane, face: Face, cutoff: Cutoff) -> Verdict {
+  opaque
+  intersect(a, b).judge(face, cutoff)
+}
+
+// It doesn't matter which fracture of a pair comes first.
+pub proof fn order_in_a_pair_is_ignored(a: Plane, b: Plane, face: Face, cutoff: Cutoff) {
+  require a.is_sound(), b.is_sound()
+  claim verdict_on(a, b, face, cutoff) == verdict_on(b, a, face, cutoff)
+
+  swapping_reverses(a.normal, b.normal)
+  same_line(cross(a.normal, b.normal), cross(b.normal, a.normal))
+  alike_lines(intersect(a, b), intersect(b, a), face, cutoff)
 }

@@ -93,3 +93,7 @@ test "the rule agrees with the textbook's formulas, in either order" (seed: u64)
     if textbook_verdict(a, b, wall) is some(expected) { expect judged(a, b, wall) == expected }
   }
 }
+
+test "minus is an ordinary subtraction" (a: F64, b: F64) {
+  expect minus(a, b).bits() == (a - b).bits()
+}

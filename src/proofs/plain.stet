@@ -1,0 +1,84 @@
+// Lemmas about counting pairs.
+part of plain
+
+proof fn rows_make_all_pairs(verdict: Verdict, rock: Rock, face: Face, rows: Int) {
+  require 0 <= rows <= rock.planes.size
+  decreases rows
+
+  spec pick = Pick { verdict, face, cutoff: rock.cutoff }
+  claim pairs_with(verdict, rock, face, rows) + pick.among(rock.planes[rows..])
+    == pick.among(rock.planes)
+
+  if rows > 0 {
+    rows_make_all_pairs(verdict, rock, face, rows - 1)
+    a = rock.planes[rows - 1]
+    count_same(
+      rock.planes[rows..],
+      b => wedge.intersect(a, b).judge(face, rock.cutoff) == verdict,
+      b => wedge.verdict_on(a, b, face, rock.cutoff) == verdict,
+    )
+    prove later_pairs_with(verdict, rock, face, rows - 1) == pick.partners(a, rock.planes[rows..])
+    prove identical(rock.planes[rows - 1..][1..], rock.planes[rows..])
+  }
+}
+
+pub proof fn between_joined(pick: Pick, these: [Plane], those: [Plane], more: [Plane]) {
+  claim pick.between(these, those + more) == pick.between(these, those) + pick.between(these, more)
+}
+
+pub proof fn among_joined(pick: Pick, these: [Plane], those: [Plane]) {
+  decreases these.size
+  claim pick.among(these + those)
+    == pick.among(these) + pick.between(these, those) + pick.among(those)
+
+  if these.size > 0 {
+    among_joined(pick, these[1..], those)
+    prove identical((these + those)[1..], these[1..] + those)
+    prove pick.partners(these[0], these[1..] + those)
+      == pick.partners(these[0], these[1..]) + pick.partners(these[0], those)
+    prove pick.between(these, those)
+      == pick.partners(these[0], those) + pick.between(these[1..], those)
+  }
+}
+
+proof fn partners_either_way(pick: Pick, a: Plane, others: [Plane]) {
+  require a.is_sound(), every b in others { b.is_sound() }
+  decreases others.size
+  claim pick.between(others, [a]) == pick.partners(a, others)
+
+  if others.size > 0 {
+    partners_either_way(pick, a, others[1..])
+    wedge.order_in_a_pair_is_ignored(a, others[0], pick.face, pick.cutoff)
+  }
+}
+
+// Taking every fracture with every fracture gives each pair twice, and each fracture with itself.
+proof fn among_twice(pick: Pick, planes: [Plane]) {
+  require every plane in planes { plane.is_sound() }
+  decreases planes.size
+  claim 2 * pick.among(planes) + planes.sum(a => pick.partners(a, [a]))
+    == pick.between(planes, planes)
+
+  if planes.size > 0 {
+    (a, rest) = (planes[0], planes[1..])
+    among_twice(pick, rest)
+    partners_either_way(pick, a, rest)
+    between_joined(pick, rest, [a], rest)
+    prove identical(planes, [a] + rest)
+    prove pick.partners(a, planes) == pick.partners(a, [a]) + pick.partners(a, rest)
+    prove pick.between(planes, planes) == pick.partners(a, planes) + pick.between(rest, planes)
+  }
+}
+
+pub proof fn among_in_any_order(pick: Pick, planes: [Plane], shuffled: [Plane]) {
+  require is_permutation(planes, shuffled), every plane in shuffled { plane.is_sound() }
+  claim pick.among(planes) == pick.among(shuffled)
+
+  permutation_all(planes, shuffled, plane => plane.is_sound())
+  among_twice(pick, planes)
+  among_twice(pick, shuffled)
+  permutation_sum(planes, shuffled, a => pick.partners(a, [a]))
+  permutation_sum(planes, shuffled, a => pick.partners(a, shuffled))
+  prove every a in planes { pick.partners(a, planes) == pick.partners(a, shuffled) }
+  sum_same(planes, a => pick.partners(a, planes), a => pick.partners(a, shuffled))
+}
