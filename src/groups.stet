@@ -1,5 +1,7 @@
 // Gathers fractures that have the same orientation. A compass reads whole degrees, so a large
 // survey repeats many, and all the pairs between two groups share one line of intersection.
+part proofs/groups
+
 import masks
 import parallel
 import vectors { Vec3, vec3 }
@@ -18,6 +20,26 @@ pub type Groups {
   pub readonly list: List<Group>,
   members: List<Size>,
 }
+  // Each fracture is in exactly one group, and has that group's orientation.
+  claim is_permutation(all_members(@list, @members), range_list(0, @rock.planes.size))
+  claim every group in @list { has_one_orientation(group, @members, @rock) }
+
+spec fn members_in(group: Group, members: [Size]) -> [Int] {
+  if group.start + group.size > members.size { return [] }
+  members[group.start..group.start + group.size].map(i => Int(i))
+}
+
+spec fn all_members(list: [Group], members: [Size]) -> [Int] {
+  list.flat_map(group => members_in(group, members))
+}
+
+spec fn has_one_orientation(group: Group, members: [Size], rock: Rock) -> Bool {
+  group.start + group.size <= members.size
+    and wedge.is_bounded(group.normal)
+    and every at in group.start..group.start + group.size {
+      members[at] < rock.planes.size and rock.planes[members[at]].normal == group.normal
+    }
+}
 
 // Goes across the hemisphere in bands.
 fn place_of(normal: Vec3<F64>) -> Int {
@@ -27,33 +49,50 @@ fn place_of(normal: Vec3<F64>) -> Int {
     | ((normal.y + 1.0) * 8191.0).to_int_clamped(0, 16_383)
 }
 
-// Passes each run of `members` that has one orientation.
-fn each_group(rock: Rock, members: [Size], visit: fn(Group)) {
-  var start = 0
+// Makes a group of each run of `members` that has one orientation.
+fn runs_in(members: [Size], rock: Rock) -> List<Group> {
+  proved require every i in members { i < rock.planes.size }
+  claim all_members(result, members) == members.map(i => Int(i))
+  claim every group in result { has_one_orientation(group, members, rock) }
+
+  var runs = List<Group>(), start: Size = 0
+  runs.reserve_exact(members.size)
   while start < members.size {
+    invariant start <= members.size
+      and all_members(runs, members) == members[..start].map(i => Int(i))
+    invariant every group in runs { has_one_orientation(group, members, rock) }
+
     normal = rock.planes[members[start]].normal
     rest = members[start + 1..].first_items(most_members - 1)
     size = 1 + (rest.find_where(i => rock.planes[i].normal != normal) else rest.size)
-    visit(Group { normal, start, size })
+    prove rock.planes[members[start]].is_sound()
+    prove every at in start + 1..start + size {
+      members[at] == rest[at - start - 1] and rock.planes[members[at]].normal == normal
+    }
+
+    prove has_one_orientation(Group { normal, start, size }, members, rock)
+    prove members[..start + size].map(i => Int(i))
+      == members[..start].map(i => Int(i)) + members_in(Group { normal, start, size }, members)
+    runs.push(Group { normal, start, size })
     start += size
   }
+
+  runs
 }
 
 pub fn Groups.new(rock: Rock) -> Groups {
+  claim identical(result.rock, rock)
+
   var members = List<Size>.filled_by(rock.planes.size, i => i)
+  spec in_order = members
+  prove in_order.map(i => Int(i)) == range_list(0, rock.planes.size)
   members.sort_by_int(i => place_of(rock.planes[i].normal))
+  proof permutation_map(members, in_order, i => Int(i))
 
-  // Counting the groups of each size says where they go, so they needn't be sorted.
-  var next_place = [0; most_members + 1], count = 0
-  each_group(rock, members, group => { next_place[group.size] += 1 })
-  for size in reverse 1..=most_members { count += replace(edit next_place[size], count) }
-
-  var list = List.filled(count, Group { normal: vec3(0.0, 0.0, 1.0), start: 0, size: 1 })
-  each_group(rock, members, group => {
-    list[next_place[group.size]] = group
-    next_place[group.size] += 1
-  })
-
+  var list = runs_in(members, rock)
+  spec runs = list
+  list.sort_by_int(group => -group.size)
+  proof same_members_in_any_order(list, runs, members)
   Groups { rock, list, members }
 }
 
