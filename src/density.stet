@@ -180,7 +180,7 @@ simd fn Batch.fill(
     for k in 0..lanes {
       line = RoughLine(normal, vec3(block.x[k], block.y[k], block.z[k]))
       @cells[b * lanes + k] = line.cell()
-      (down[k], length[k], pairs[k]) = (line.down, line.length, factors[k] * block.size[k])
+      (down[k], length[k], pairs[k]) = (line.down, line.length, factors[k] * F32(block.size[k]))
       factors[k] = members
     }
 

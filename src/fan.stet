@@ -125,7 +125,7 @@ simd fn Fan.intersect(
       place[k] = (if down < 0.0 { -along } else { along }) / (along.abs() + down.abs())
       drop[k] = down.abs() * -down_axis.z
       length[k] = along.mul_add(along, down * down).sqrt()
-      pairs[k] = factors[k] * block.size[k]
+      pairs[k] = factors[k] * F32(block.size[k])
       factors[k] = members
     }
 

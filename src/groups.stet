@@ -115,10 +115,7 @@ pub fn Groups.pairs_within(self) -> Int { @list.sum(group => group.size * (group
 
 // The line that two groups share, with no friction.
 pub fn Groups.line(self, first: Size, second: Size) -> Line {
-  wedge.intersect(
-    Plane { normal: @list[first].normal, friction_sine: 0.0 },
-    Plane { normal: @list[second].normal, friction_sine: 0.0 },
-  )
+  wedge.line_between(@list[first].normal, @list[second].normal)
 }
 
 // How many of a group's fractures would hold this line, and their lowest and highest frictions.
@@ -126,7 +123,7 @@ fn Groups.holders(self, group: Group, line: Line) -> (Int, F64, F64) {
   var count = 0, weakest = F64.infinity(), strongest = -F64.infinity()
   for i in @members_of(group) {
     friction_sine = @rock.planes[i].friction_sine
-    count += Int(not Line { ..line, friction_sine }.is_steep_enough())
+    count += Int(line.is_held_by(friction_sine))
     (weakest, strongest) = (min(weakest, friction_sine), max(strongest, friction_sine))
   }
 
@@ -158,7 +155,7 @@ pub data Block<T> {
   x: [T; lanes],
   y: [T; lanes],
   z: [T; lanes],
-  size: [T; lanes],
+  size: [u8; lanes],
   start: Size,
   depth: Size,
 }
@@ -179,7 +176,7 @@ pub fn Groups.table<T: Plain>(self, convert: fn(F64) -> T) -> Table<T> {
       x: zeros,
       y: zeros,
       z: zeros,
-      size: zeros,
+      size: [0; lanes],
       start: friction_sines.size,
       depth: some_groups[0].size,
     }
@@ -188,7 +185,7 @@ pub fn Groups.table<T: Plain>(self, convert: fn(F64) -> T) -> Table<T> {
     for k, group in some_groups {
       (block.x[k], block.y[k], block.z[k]) =
         (convert(group.normal.x), convert(group.normal.y), convert(group.normal.z))
-      block.size[k] = convert(F64(group.size))
+      block.size[k] = u8(group.size)
       for row, i in @members_of(group) {
         friction_sines[block.start + row][k] = convert(@rock.planes[i].friction_sine)
       }

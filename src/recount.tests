@@ -15,9 +15,9 @@ test "the recount is the plain count" (seed: u64, style: samples.Style) {
   expect_plain_tallies(rock, walls.map(wall => Face(wall.slope, wall.dip_direction)))
 }
 
-test "they agree over more than one batch" {
+test "they agree when each share has several groups" {
   var rng = random.new(2)
-  rock = Rock(samples.fractures(edit rng, :whole_degrees, batch_size * lanes + 50), 2.0)
+  rock = Rock(samples.fractures(edit rng, :whole_degrees, 818), 2.0)
   expect_plain_tallies(rock, [Face(60.0, 100.0)])
 }
 

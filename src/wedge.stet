@@ -90,6 +90,11 @@ pub inline fn intersect(a: Plane, b: Plane) -> Line {
   }
 }
 
+// The line that all fractures of two orientations share, with no friction.
+pub inline fn line_between(a: Vec3<F64>, b: Vec3<F64>) -> Line {
+  intersect(Plane { normal: a, friction_sine: 0.0 }, Plane { normal: b, friction_sine: 0.0 })
+}
+
 // The compass direction in which the line goes down.
 pub fn Line.trend(self) -> F64 {
   (@direction.x.atan2(@direction.y).to_degrees() + 360.0).floor_mod(360.0)
@@ -101,12 +106,16 @@ pub fn Line.plunge(self) -> F64 {
 
 pub fn Line.is_steep_enough(self) -> Bool { -@direction.z >= @length * @friction_sine }
 
+pub inline fn Line.is_held_by(self, friction_sine: F64) -> Bool {
+  not Line { ..self, friction_sine }.is_steep_enough()
+}
+
 // Either end of a level line could be the lower, and one of them comes out of any wall.
 pub fn Line.is_level(self) -> Bool { -@direction.z <= @length * level_sine }
 
 pub fn Face.lets_out(self, direction: Vec3<F64>) -> Bool { direction.dot(@normal) >= 0.0 }
 
-fn Line.emerges_from(self, face: Face) -> Bool { @is_level() | face.lets_out(@direction) }
+pub fn Line.emerges_from(self, face: Face) -> Bool { @is_level() | face.lets_out(@direction) }
 
 pub fn Line.is_too_close(self, cutoff: Cutoff) -> Bool { @length < cutoff.low_sine }
 pub fn Line.is_apart(self, cutoff: Cutoff) -> Bool { not (@length <= cutoff.high_sine) }
