@@ -2,7 +2,7 @@
 // survey repeats many, and all the pairs between two groups share one line of intersection.
 part proofs/groups
 
-import masks
+import masks { Lane16 }
 import parallel
 import vectors { Vec3, vec3 }
 import ./wedge { Line, Plane, Rock }
@@ -107,6 +107,24 @@ pub spec fn Groups.is_as_made(self) -> Bool {
     and @members == made.members
 }
 
+// A group's fractures. There are none in the groups that pad the last block.
+pub spec fn Groups.planes_of(self, at: Int) -> [Plane] {
+  group = @list.get(at) else return []
+  members_in(group, @members).map(i => plane_at(@rock, i))
+}
+
+pub spec fn Groups.normal_of(self, at: Int) -> Vec3<F64> {
+  if 0 <= at < @list.size { @list[at].normal } else { vec3(0.0, 0.0, 0.0) }
+}
+
+spec fn plane_at(rock: Rock, i: Int) -> Plane {
+  if 0 <= i < rock.planes.size {
+    rock.planes[i]
+  } else {
+    Plane { normal: vec3(0.0, 0.0, 0.0), friction_sine: 0.0 }
+  }
+}
+
 // The places of a group's fractures in the survey, in order.
 pub fn Groups.members_of(self, group: Group) -> [Size] { @members[group.start..][..group.size] }
 
@@ -165,36 +183,115 @@ pub data Table<T> { blocks: List<Block<T>>, friction_sines: List<[T; lanes]> }
 // It pads the rows of frictions, and never holds a line.
 const no_friction = -1.0
 
+// The friction in one row of a group's lane.
+pub spec fn Groups.friction_at(self, at: Int, row: Int) -> F64 {
+  planes = @planes_of(at)
+  if 0 <= row < planes.size { planes[row].friction_sine } else { no_friction }
+}
+
+pub spec fn Groups.is_block<T: Plain>(
+  self,
+  b: Int,
+  block: Block<T>,
+  convert: fn(F64) -> T,
+) -> Bool {
+  block.depth <= most_members and every k in 0..lanes {
+    normal = @normal_of(b * lanes + k)
+    identical(block.x[k], convert(normal.x))
+      and identical(block.y[k], convert(normal.y))
+      and identical(block.z[k], convert(normal.z))
+      and block.size[k] == @planes_of(b * lanes + k).size <= block.depth
+  }
+}
+
+pub spec fn Groups.is_friction_row<T: Plain>(
+  self,
+  b: Int,
+  r: Int,
+  row: [T; lanes],
+  convert: fn(F64) -> T,
+) -> Bool {
+  every k in 0..lanes { identical(row[k], convert(@friction_at(b * lanes + k, r))) }
+}
+
+pub spec fn Groups.has_frictions<T: Plain>(
+  self,
+  b: Int,
+  block: Block<T>,
+  rows: [[T; lanes]],
+  convert: fn(F64) -> T,
+) -> Bool {
+  block.start + block.depth <= rows.size
+    and every r in 0..block.depth { @is_friction_row(b, r, rows[block.start + r], convert) }
+}
+
+pub spec fn Groups.is_table<T: Plain>(self, table: Table<T>, convert: fn(F64) -> T) -> Bool {
+  table.blocks.size == (@list.size + lanes - 1) / lanes and every b, block in table.blocks {
+    @is_block(b, block, convert) and @has_frictions(b, block, table.friction_sines, convert)
+  }
+}
+
+fn Groups.block<T: Plain>(self, b: Size, start: Size, convert: pure fn(F64) -> T) -> Block<T> {
+  claim @is_block(b, result, convert) and result.start == start
+
+  zeros = [convert(0.0); lanes]
+  var x = zeros, y = zeros, z = zeros, size = [u8(0); lanes], depth: Size = 0
+  for k in 0..lanes {
+    invariant depth <= most_members
+    invariant every j in 0..lanes {
+      at = if j < k { b * lanes + j } else { -1 }
+      identical(x[j], convert(@normal_of(at).x))
+        and identical(y[j], convert(@normal_of(at).y))
+        and identical(z[j], convert(@normal_of(at).z))
+        and size[j] == @planes_of(at).size <= depth
+    }
+
+    proof about_group(self, b * lanes + k)
+    group = @list.get(b * lanes + k) else continue
+    (x[k], y[k], z[k]) = (convert(group.normal.x), convert(group.normal.y), convert(group.normal.z))
+    size[k] = u8(group.size)
+    depth = max(depth, group.size)
+  }
+
+  Block { x, y, z, size, start, depth }
+}
+
+fn Groups.friction_row<T: Plain>(self, b: Size, r: Size, convert: pure fn(F64) -> T) -> [T; lanes] {
+  claim @is_friction_row(b, r, result, convert)
+
+  var row = [convert(no_friction); lanes]
+  for k in 0..lanes {
+    invariant every j in 0..lanes {
+      identical(row[j], convert(if j < k { @friction_at(b * lanes + j, r) } else { no_friction }))
+    }
+
+    proof about_group(self, b * lanes + k)
+    if @list.get(b * lanes + k) is some(group) and r < group.size {
+      row[k] = convert(@rock.planes[@members_of(group)[r]].friction_sine)
+    }
+  }
+
+  row
+}
+
 // Lays the groups out for SIMD, as 32-bit or 64-bit numbers.
-pub fn Groups.table<T: Plain>(self, convert: fn(F64) -> T) -> Table<T> {
-  var friction_sines = List<[T; lanes]>(), blocks = List<Block<T>>()
-  friction_sines.reserve_exact(@list.chunks(lanes).map(row => Int(row[0].size)).sum())
+pub fn Groups.table<T: Plain>(self, convert: pure fn(F64) -> T) -> Table<T> {
+  claim @is_table(result, convert)
+
+  var rows = List<[T; lanes]>(), blocks = List<Block<T>>()
+  rows.reserve_exact(@list.chunks(lanes).map(row => Int(row[0].size)).sum())
   blocks.reserve_exact(@list.size.ceil_div(lanes))
-  for some_groups in @list.chunks(lanes) {
-    zeros = [convert(0.0); lanes]
-    var block = Block {
-      x: zeros,
-      y: zeros,
-      z: zeros,
-      size: [0; lanes],
-      start: friction_sines.size,
-      depth: some_groups[0].size,
+  for b in 0..@list.size.ceil_div(lanes) {
+    invariant blocks.size == b and every at, done in blocks {
+      @is_block(at, done, convert) and @has_frictions(at, done, rows, convert)
     }
 
-    friction_sines.grow_by(block.depth, [convert(no_friction); lanes])
-    for k, group in some_groups {
-      (block.x[k], block.y[k], block.z[k]) =
-        (convert(group.normal.x), convert(group.normal.y), convert(group.normal.z))
-      block.size[k] = u8(group.size)
-      for row, i in @members_of(group) {
-        friction_sines[block.start + row][k] = convert(@rock.planes[i].friction_sine)
-      }
-    }
-
+    block = @block(b, rows.size, convert)
+    rows.append(List.filled_by(block.depth, r => @friction_row(b, r, convert)))
     blocks.push(block)
   }
 
-  Table { blocks, friction_sines }
+  Table { blocks, friction_sines: rows }
 }
 
 pub fn Table.friction_sines_of<T: Plain>(self, first: Size, groups: Groups) -> List<T> {
@@ -208,7 +305,7 @@ pub inline fn held_pairs(
   table: Table<F32>,
   block: Block<F32>,
   friction_sines: [F32],
-  spare: fn(masks.Lane16, F32) -> F32,
+  spare: fn(Lane16, F32) -> F32,
 ) -> ([F32; lanes], [F32; lanes]) {
   var holders = [F32(0); lanes], other_holders = [F32(0); lanes], closest = [F32(1); lanes]
   for friction_sine in friction_sines {
@@ -252,7 +349,7 @@ pub fn Groups.fold<T: Owned + Copy, S: Owned>(
   }, join)
 }
 
-pub inline fn each_bit(mask: u16, visit: fn(masks.Lane16)) {
+pub inline fn each_bit(mask: u16, visit: fn(Lane16)) {
   var left = u64(mask)
   while left != 0 {
     visit(masks.first_set_bit(left))

@@ -18,3 +18,21 @@ proof fn same_members_in_any_order(list: [Group], shuffled: [Group], members: [S
     permutation_sum(list, shuffled, group => members_in(group, members).count_of(i))
   }
 }
+
+pub proof fn about_group(groups: Groups, at: Int) {
+  claim groups.planes_of(at).size
+    == if 0 <= at < groups.list.size { groups.list[at].size } else { 0 }
+  claim wedge.is_bounded(groups.normal_of(at))
+  claim every plane in groups.planes_of(at) {
+    plane.is_sound() and plane.normal == groups.normal_of(at)
+  }
+
+  if 0 <= at < groups.list.size {
+    group = groups.list[at]
+    prove has_one_orientation(group, groups.members, groups.rock)
+    prove every r in 0..group.size {
+      groups.members[group.start + r] < groups.rock.planes.size
+        and identical(groups.planes_of(at)[r], groups.rock.planes[groups.members[group.start + r]])
+    }
+  }
+}
