@@ -1,10 +1,11 @@
 // Gathers fractures that have the same orientation. A compass reads whole degrees, so a large
 // survey repeats many, and all the pairs between two groups share one line of intersection.
-part proofs/groups
+part proofs/groups, proofs/group_pairs
 
 import masks { Lane16 }
 import parallel
 import vectors { Vec3, vec3 }
+import ./plain { Pick }
 import ./wedge { Line, Plane, Rock }
 
 // A larger group is split, so that the pairs between two groups can be counted in 16 bits.

@@ -165,3 +165,8 @@ pub proof fn order_in_a_pair_is_ignored(a: Plane, b: Plane, face: Face, cutoff: 
   same_line(cross(a.normal, b.normal), cross(b.normal, a.normal))
   alike_lines(intersect(a, b), intersect(b, a), face, cutoff)
 }
+
+// The verdict on a line's pairs that friction does or doesn't hold.
+pub spec fn Line.verdict_when(self, is_held: Bool, face: Face, cutoff: Cutoff) -> Verdict {
+  verdict(@separation(cutoff), not is_held and @emerges_from(face))
+}

@@ -61,3 +61,68 @@ proof fn alike_lines(a: Line, b: Line, face: Face, cutoff: Cutoff) {
     a.direction.dot(face.normal) == b.direction.dot(face.normal)
   }
 }
+
+proof fn equal_normals_cross_alike(a: Vec3<F64>, b: Vec3<F64>, m: Vec3<F64>, n: Vec3<F64>) {
+  require is_bounded(a), is_bounded(b), a == m, b == n
+  claim cross(a, b) == cross(m, n)
+
+  prove a.y * b.z == m.y * n.z and a.z * b.y == m.z * n.y
+  prove a.z * b.x == m.z * n.x and a.x * b.z == m.x * n.z
+  prove a.x * b.y == m.x * n.y and a.y * b.x == m.y * n.x
+}
+
+pub proof fn about_line(m: Vec3<F64>, n: Vec3<F64>) {
+  require is_bounded(m), is_bounded(n)
+  claim 0.0 <= line_between(m, n).length <= 4.0
+  claim not line_between(m, n).is_held_by(-1.0)
+
+  swapping_reverses(m, n)
+  same_line(cross(m, n), cross(m, n))
+  points_down(cross(m, n))
+}
+
+proof fn weaker_decides(line: Line, a: F64, b: F64) {
+  require 0.0 <= line.length <= 4.0, a.abs() <= 1.0, b.abs() <= 1.0
+  claim line.is_held_by(min(a, b)) == (line.is_held_by(a) and line.is_held_by(b))
+
+  prove if a <= b { line.length * a <= line.length * b } else { line.length * b <= line.length * a }
+}
+
+// A pair can be judged by the line of its two orientations, and each fracture's own friction.
+pub proof fn judged_by_orientations(
+  a: Plane,
+  b: Plane,
+  m: Vec3<F64>,
+  n: Vec3<F64>,
+  face: Face,
+  cutoff: Cutoff,
+) {
+  require a.is_sound(), b.is_sound(), a.normal == m, b.normal == n
+
+  spec line = line_between(m, n)
+  claim verdict_on(a, b, face, cutoff) == line.verdict_when(
+    line.is_held_by(a.friction_sine) and line.is_held_by(b.friction_sine),
+    face,
+    cutoff,
+  )
+
+  swapping_reverses(a.normal, b.normal)
+  equal_normals_cross_alike(a.normal, b.normal, m, n)
+  same_line(cross(a.normal, b.normal), cross(m, n))
+  weaker_decides(line, a.friction_sine, b.friction_sine)
+  alike_lines(
+    intersect(a, b),
+    Line { ..line, friction_sine: min(a.friction_sine, b.friction_sine) },
+    face,
+    cutoff,
+  )
+}
+
+pub proof fn one_orientation_is_parallel(a: Plane, b: Plane, face: Face, cutoff: Cutoff) {
+  require a.is_sound(), b.is_sound(), a.normal == b.normal
+  claim verdict_on(a, b, face, cutoff) == :parallel
+
+  equal_normals_cross_alike(a.normal, b.normal, a.normal, a.normal)
+  prove cross(a.normal, a.normal) == vec3(0.0, 0.0, 0.0)
+  prove intersect(a, b).length < 1e-9
+}

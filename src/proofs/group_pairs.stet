@@ -1,0 +1,218 @@
+// Why counting the pairs of groups gives the plain count.
+part of groups
+
+pub spec fn holders_among(planes: [Plane], line: Line) -> Int {
+  planes.count(plane => line.is_held_by(plane.friction_sine))
+}
+
+// How many of some pairs on one line are picked, if friction holds `held` of them.
+pub spec fn picked(pick: Pick, line: Line, pairs: Int, held: Int) -> Int {
+  (if line.verdict_when(true, pick.face, pick.cutoff) == pick.verdict { held } else { 0 })
+    + (if line.verdict_when(false, pick.face, pick.cutoff) == pick.verdict {
+      pairs - held
+    } else {
+      0
+    })
+}
+
+pub spec fn all_have(planes: [Plane], normal: Vec3<F64>) -> Bool {
+  every plane in planes { plane.is_sound() and plane.normal == normal }
+}
+
+proof fn partners_by_friction(pick: Pick, a: Plane, those: [Plane], m: Vec3<F64>, n: Vec3<F64>) {
+  require a.is_sound(), a.normal == m, all_have(those, n)
+  decreases those.size
+
+  spec line = wedge.line_between(m, n)
+  claim pick.partners(a, those) == picked(
+    pick,
+    line,
+    those.size,
+    if line.is_held_by(a.friction_sine) { holders_among(those, line) } else { 0 },
+  )
+
+  if those.size > 0 {
+    partners_by_friction(pick, a, those[1..], m, n)
+    wedge.judged_by_orientations(a, those[0], m, n, pick.face, pick.cutoff)
+    prove holders_among(those, line)
+      == Int(line.is_held_by(those[0].friction_sine)) + holders_among(those[1..], line)
+    prove pick.partners(a, those)
+      == Int(wedge.verdict_on(a, those[0], pick.face, pick.cutoff) == pick.verdict)
+        + pick.partners(a, those[1..])
+  }
+}
+
+// Friction holds a pair only if both of its fractures would.
+pub proof fn between_by_friction(
+  pick: Pick,
+  these: [Plane],
+  those: [Plane],
+  m: Vec3<F64>,
+  n: Vec3<F64>,
+) {
+  require all_have(these, m), all_have(those, n)
+  decreases these.size
+
+  spec line = wedge.line_between(m, n)
+  claim pick.between(these, those) == picked(
+    pick,
+    line,
+    these.size * those.size,
+    holders_among(these, line) * holders_among(those, line),
+  )
+
+  if these.size > 0 {
+    between_by_friction(pick, these[1..], those, m, n)
+    partners_by_friction(pick, these[0], those, m, n)
+    prove holders_among(these, line)
+      == Int(line.is_held_by(these[0].friction_sine)) + holders_among(these[1..], line)
+    prove holders_among(these, line) * holders_among(those, line)
+      == holders_among(these[1..], line) * holders_among(those, line)
+        + if line.is_held_by(these[0].friction_sine) { holders_among(those, line) } else { 0 }
+    prove these.size * those.size == these[1..].size * those.size + those.size
+    prove pick.between(these, those)
+      == pick.partners(these[0], those) + pick.between(these[1..], those)
+  }
+}
+
+proof fn among_one_orientation(pick: Pick, planes: [Plane], normal: Vec3<F64>) {
+  require all_have(planes, normal)
+  decreases planes.size
+  claim 2 * pick.among(planes)
+    == if pick.verdict == :parallel { planes.size * (planes.size - 1) } else { 0 }
+
+  if planes.size > 0 {
+    among_one_orientation(pick, planes[1..], normal)
+    prove every b in planes[1..] {
+      wedge.verdict_on(planes[0], b, pick.face, pick.cutoff) == :parallel
+    } by {
+      wedge.one_orientation_is_parallel(planes[0], b, pick.face, pick.cutoff)
+    }
+
+    prove pick.partners(planes[0], planes[1..])
+      == if pick.verdict == :parallel { planes.size - 1 } else { 0 }
+  }
+}
+
+// The picked pairs between group `first` and the later ones before `end`.
+pub spec fn Groups.later_pairs(self, pick: Pick, first: Int, end: Int) -> Int {
+  decreases end - first
+
+  if end <= first + 1 { return 0 }
+  @later_pairs(pick, first, end - 1) + pick.between(@planes_of(first), @planes_of(end - 1))
+}
+
+// All the picked pairs that the groups before `end` make with later ones.
+pub spec fn Groups.pairs_from(self, pick: Pick, end: Int) -> Int {
+  if end <= 0 { return 0 }
+  @pairs_from(pick, end - 1) + @later_pairs(pick, end - 1, @list.size)
+}
+
+pub proof fn padding_adds_nothing(groups: Groups, pick: Pick, first: Int, end: Int) {
+  require end >= groups.list.size
+  decreases end
+  claim groups.later_pairs(pick, first, end) == groups.later_pairs(pick, first, groups.list.size)
+
+  if end > groups.list.size {
+    padding_adds_nothing(groups, pick, first, end - 1)
+    prove groups.planes_of(end - 1).size == 0
+    prove pick.between(groups.planes_of(first), groups.planes_of(end - 1)) == 0
+  }
+}
+
+spec fn Groups.planes_in(self, start: Int, end: Int) -> [Plane] {
+  decreases end - start
+
+  if end <= start { [] } else { @planes_in(start, end - 1) + @planes_of(end - 1) }
+}
+
+proof fn first_group_off(groups: Groups, start: Int, end: Int) {
+  require start < end
+  decreases end - start
+  claim identical(
+    groups.planes_in(start, end),
+    groups.planes_of(start) + groups.planes_in(start + 1, end),
+  )
+
+  if start + 1 < end { first_group_off(groups, start, end - 1) }
+}
+
+proof fn later_pairs_at_once(groups: Groups, pick: Pick, first: Int, end: Int) {
+  decreases end - first
+  claim groups.later_pairs(pick, first, end)
+    == pick.between(groups.planes_of(first), groups.planes_in(first + 1, end))
+
+  if end > first + 1 {
+    later_pairs_at_once(groups, pick, first, end - 1)
+    plain.between_joined(
+      pick,
+      groups.planes_of(first),
+      groups.planes_in(first + 1, end - 1),
+      groups.planes_of(end - 1),
+    )
+  }
+}
+
+proof fn planes_of_members(groups: Groups, end: Int) {
+  require 0 <= end <= groups.list.size
+  decreases end
+  claim identical(
+    groups.planes_in(0, end),
+    all_members(groups.list[..end], groups.members).map(i => plane_at(groups.rock, i)),
+  )
+
+  if end > 0 {
+    planes_of_members(groups, end - 1)
+    prove all_members(groups.list[..end], groups.members)
+      == all_members(groups.list[..end - 1], groups.members)
+        + members_in(groups.list[end - 1], groups.members)
+  }
+}
+
+proof fn groups_hold_the_rock(groups: Groups) {
+  claim is_permutation(groups.planes_in(0, groups.list.size), groups.rock.planes)
+
+  places = range_list(0, groups.rock.planes.size)
+  planes_of_members(groups, groups.list.size)
+  permutation_map(all_members(groups.list, groups.members), places, i => plane_at(groups.rock, i))
+  prove identical(places.map(i => plane_at(groups.rock, i)), groups.rock.planes[..])
+}
+
+proof fn first_groups_add_up(groups: Groups, pick: Pick, end: Int) {
+  require 0 <= end <= groups.list.size
+  decreases end
+
+  spec within = groups.list[..end].sum(group => group.size * (group.size - 1) / 2)
+  claim pick.among(groups.planes_in(0, groups.list.size))
+    == groups.pairs_from(pick, end)
+      + (if pick.verdict == :parallel { within } else { 0 })
+      + pick.among(groups.planes_in(end, groups.list.size))
+
+  if end > 0 {
+    (at, size) = (end - 1, groups.list.size)
+    first_groups_add_up(groups, pick, at)
+    first_group_off(groups, at, size)
+    about_group(groups, at)
+    among_one_orientation(pick, groups.planes_of(at), groups.normal_of(at))
+    plain.among_joined(pick, groups.planes_of(at), groups.planes_in(end, size))
+    later_pairs_at_once(groups, pick, at, size)
+    prove pick.among(groups.planes_of(at))
+      == if pick.verdict == :parallel {
+        groups.list[at].size * (groups.list[at].size - 1) / 2
+      } else {
+        0
+      }
+  }
+}
+
+// Each pair of fractures is either within one group, or between a group and a later one.
+pub proof fn groups_add_up(groups: Groups, pick: Pick) {
+  spec within = groups.list.sum(group => group.size * (group.size - 1) / 2)
+  claim pick.among(groups.rock.planes)
+    == groups.pairs_from(pick, groups.list.size)
+      + if pick.verdict == :parallel { within } else { 0 }
+
+  groups_hold_the_rock(groups)
+  plain.among_in_any_order(pick, groups.planes_in(0, groups.list.size), groups.rock.planes)
+  first_groups_add_up(groups, pick, groups.list.size)
+}
