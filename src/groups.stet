@@ -97,17 +97,6 @@ pub fn Groups.new(rock: Rock) -> Groups {
   Groups { rock, list, members }
 }
 
-// It's true of any Groups that was made from a survey, but not of a test's generated values.
-pub spec fn Groups.is_as_made(self) -> Bool {
-  made = Groups(@rock)
-  are_unit =
-    @rock.planes.all(plane => plane.normal.length() < 1.001 and plane.friction_sine.abs() <= 1.0)
-  are_unit
-    and 0.0 < @rock.cutoff.low_sine <= @rock.cutoff.high_sine
-    and @list == made.list
-    and @members == made.members
-}
-
 // A group's fractures. There are none in the groups that pad the last block.
 pub spec fn Groups.planes_of(self, at: Int) -> [Plane] {
   group = @list.get(at) else return []

@@ -28,7 +28,11 @@ pub fn Tally.add(edit self, more: Tally) {
   @parallel += more.parallel
 }
 
-pub fn pair_count(fractures: Size) -> Int { fractures * (fractures - 1) / 2 }
+pub fn pair_count(fractures: Size) -> Int {
+  claim 2 * result == fractures * (fractures - 1)
+
+  fractures * (fractures - 1) / 2
+}
 
 // How many of the pairs that a fracture makes with later ones have this verdict.
 spec fn later_pairs_with(verdict: Verdict, rock: Rock, face: Face, first: Int) -> Int {

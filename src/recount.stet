@@ -2,12 +2,17 @@
 //
 // The rule's own 64-bit arithmetic runs in SIMD lanes, so nothing here is approximate, and it
 // shares none of the sweep's geometry.
+part proofs/recount
+
 import masks { Lane16 }
 import parallel
 import vectors { Vec3, vec3 }
-import ./groups { Block, Groups, Table, lanes }
-import ./plain { Tally }
-import ./wedge { Face, Line, Plane }
+import ./groups {
+  Block, Groups, Table, about_group, groups_add_up, holders_among, lanes, padding_adds_nothing,
+  between_by_friction,
+}
+import ./plain { Pick, Tally }
+import ./wedge { Face, Line, Plane, Verdict }
 
 // A count for each lane. None can overflow, and the wrapping operators spare them a guard.
 type Row = [Int; lanes]
@@ -17,6 +22,10 @@ const zeros: Row = [0; lanes]
 data Lines { x: [F64; lanes], y: [F64; lanes], z: [F64; lanes], length: [F64; lanes] }
 
 inline fn Lines.new(normal: Vec3<F64>, block: Block<F64>) -> Lines {
+  claim every k in 0..lanes {
+    identical(result.at(k), wedge.line_between(normal, vec3(block.x[k], block.y[k], block.z[k])))
+  }
+
   var x = [0.0; lanes], y = [0.0; lanes], z = [0.0; lanes], length = [0.0; lanes]
   for k in 0..lanes {
     line = wedge.line_between(normal, vec3(block.x[k], block.y[k], block.z[k]))
@@ -33,8 +42,16 @@ inline fn Lines.at(self, k: Lane16) -> Line {
 
 // How many of one group's frictions would hold each line.
 inline fn Lines.holders(self, friction_sines: [F64]) -> Row {
+  claim every k in 0..lanes {
+    result[k] == friction_sines.count(sine => @at(k).is_held_by(sine))
+  }
+
   var counts = zeros
-  for friction_sine in friction_sines {
+  for r, friction_sine in friction_sines {
+    invariant every k in 0..lanes {
+      counts[k] == friction_sines[..r].count(sine => @at(k).is_held_by(sine))
+    }
+
     for k in 0..lanes {
       if @at(k).is_held_by(friction_sine) { counts[k] = counts[k] +% 1 }
     }
@@ -45,8 +62,14 @@ inline fn Lines.holders(self, friction_sines: [F64]) -> Row {
 
 // The same, where each lane has frictions of its own.
 inline fn Lines.holders_by_lane(self, rows: [[F64; lanes]]) -> Row {
+  claim every k in 0..lanes { result[k] == rows.count(row => @at(k).is_held_by(row[k])) }
+
   var counts = zeros
-  for row in rows {
+  for r, row in rows {
+    invariant every k in 0..lanes {
+      counts[k] == rows[..r].count(each => @at(k).is_held_by(each[k]))
+    }
+
     for k in 0..lanes {
       if @at(k).is_held_by(row[k]) { counts[k] = counts[k] +% 1 }
     }
@@ -55,17 +78,45 @@ inline fn Lines.holders_by_lane(self, rows: [[F64; lanes]]) -> Row {
   counts
 }
 
+inline fn added(sum: Row, more: Row) -> Row {
+  proved require is_at_most(sum, room), is_at_most(more, most_pairs)
+  claim every k in 0..lanes { result[k] == sum[k] + more[k] }
+
+  var total = zeros
+  for k in 0..lanes { total[k] = sum[k] +% more[k] }
+  total
+}
+
+// Keeps the pairs whose lines come out of the face.
+inline fn Lines.emerging(self, pairs: Row, face: Face) -> Row {
+  claim every k in 0..lanes {
+    result[k] == if @at(k).emerges_from(face) { pairs[k] } else { 0 }
+  }
+
+  var kept = zeros
+  for k in 0..lanes {
+    kept[k] = if @at(k).emerges_from(face) { pairs[k] } else { 0 }
+  }
+
+  kept
+}
+
 // Adds each line's pairs to the sums of the faces that it comes out of.
 inline fn Lines.add_emerging(self, edit sums: [Row], pairs: Row, faces: [Face]) {
-  if masks.bitmask_x16(k => pairs[k] != 0) == 0 { return }
+  proved require sums.size == faces.size and is_at_most(pairs, most_pairs)
+  proved require every sum in sums { is_at_most(sum, room) }
+  claim every w, face in faces { @adds_emerging((old sums)[w], sums[w], pairs, face) }
+
+  if masks.bitmask_x16(k => pairs[k] != 0) == 0 {
+    prove every k in 0..lanes { pairs[k] == 0 }
+    return
+  }
 
   for w, face in faces {
-    var sum = sums[w]
-    for k in 0..lanes {
-      if @at(k).emerges_from(face) { sum[k] = sum[k] +% pairs[k] }
-    }
+    invariant every v in 0..w { @adds_emerging((old sums)[v], sums[v], pairs, faces[v]) }
+    invariant every v in w..faces.size { identical(sums[v], (old sums)[v]) }
 
-    sums[w] = sum
+    sums[w] = added(sums[w], @emerging(pairs, face))
   }
 }
 
@@ -81,10 +132,34 @@ inline fn Pairs.new(
   friction_sines: [F64],
   b: Size,
 ) -> Pairs {
+  proved require groups.is_table(table, same) and first < groups.list.size and b < table.blocks.size
+  proved require are_frictions_of(friction_sines, groups, first)
+  claim every k in 0..lanes { result.is_right_in_lane(k, groups, first, b * lanes + k) }
+
   (group, block, cutoff) = (groups.list[first], table.blocks[b], groups.rock.cutoff)
   lines = Lines(group.normal, block)
   holders = lines.holders(friction_sines)
   other_holders = lines.holders_by_lane(table.friction_sines[block.start..][..block.depth])
+  prove every k in 0..lanes {
+    identical(lines.at(k), line_of(groups, first, b * lanes + k))
+      and block.size[k] == groups.planes_of(b * lanes + k).size
+  }
+
+  prove every k in 0..lanes {
+    holders[k] == holders_of(groups, first, lines.at(k)) and 0 <= holders[k] <= group.size
+  } by {
+    own_holders(groups, first, friction_sines, lines.at(k))
+  }
+
+  prove every k in 0..lanes {
+    other_holders[k] == holders_of(groups, b * lanes + k, lines.at(k))
+      and 0 <= other_holders[k] <= block.size[k]
+  } by {
+    lane_holders(groups, table, first, b, k)
+  }
+
+  prove group.size == groups.planes_of(first).size
+
   var steep = zeros, close = zeros, both = zeros
   for k in 0..lanes {
     (line, is_later) = (lines.at(k), b * lanes + k > first)
@@ -107,49 +182,136 @@ simd fn add_later_pairs(
   first: Size,
   faces: [Face],
 ) {
+  proved require groups.is_table(table, same)
+    and first < groups.list.size
+    and tallies.size == faces.size
+  claim every w, face in faces {
+    has_grown((old tallies)[w], tallies[w], groups, face, first, first + 1)
+  }
+
   friction_sines = table.friction_sines_of(first, groups)
+  proof first_frictions(groups, table, first)
+  prove are_frictions_of(friction_sines, groups, first)
   var able = List.filled(faces.size, zeros), close_and_able = List.filled(faces.size, zeros)
   var close = zeros
   for b in (first + 1) / lanes..table.blocks.size {
+    invariant able.size == faces.size and close_and_able.size == faces.size
+    invariant is_at_most(close, b * most_pairs)
+    invariant every w in 0..faces.size {
+      is_at_most(able[w], b * most_pairs) and is_at_most(close_and_able[w], b * most_pairs)
+    }
+
+    invariant every w, face in faces {
+      Sums { able: able[w], close, close_and_able: close_and_able[w] }.are_right(
+        groups,
+        face,
+        first,
+        b * lanes,
+      )
+    }
+
+    spec (able_before, close_before, both_before) = (able, close, close_and_able)
     pairs = Pairs(groups, table, first, friction_sines, b)
+    proof pairs_are_few(pairs, groups, first, b)
     pairs.lines.add_emerging(edit able, pairs.steep, faces)
     pairs.lines.add_emerging(edit close_and_able, pairs.both, faces)
-    for k in 0..lanes { close[k] = close[k] +% pairs.close[k] }
+    close = added(close, pairs.close)
+    prove every w, face in faces {
+      Sums { able: able[w], close, close_and_able: close_and_able[w] }.are_right(
+        groups,
+        face,
+        first,
+        (b + 1) * lanes,
+      )
+    } by {
+      block_adds_up(
+        Sums { able: able_before[w], close: close_before, close_and_able: both_before[w] },
+        Sums { able: able[w], close, close_and_able: close_and_able[w] },
+        pairs,
+        groups,
+        face,
+        first,
+        b,
+      )
+    }
+  }
+
+  prove every w, face in faces {
+    Sums { able: able[w], close, close_and_able: close_and_able[w] }.are_right(
+      groups, face, first, groups.list.size,
+    )
+  } by {
+    padding_adds_nothing(groups, pick(:able, groups, face), first, table.blocks.size * lanes)
+    padding_adds_nothing(groups, pick(:parallel, groups, face), first, table.blocks.size * lanes)
   }
 
   for w in 0..faces.size {
+    invariant every v in 0..w {
+      has_grown((old tallies)[v], tallies[v], groups, faces[v], first, first + 1)
+    }
+
+    invariant every v in w..faces.size { tallies[v] == (old tallies)[v] }
+
     tallies[w].able += able[w].sum()
     tallies[w].parallel += close.sum() - close_and_able[w].sum()
   }
 }
 
+fn same(number: F64) -> F64 { number }
+
 // Early groups have the most later ones to pair with, so it takes many shares to balance the cores.
 const share_count = 128
 
-pub fn tallies(groups: Groups, faces: [Face]) -> List<Tally> {
-  tested claim if groups.is_as_made() {
-    result == faces.map(face => plain.count(groups.rock, face))
+fn share_start(groups: Groups, share: Int) -> Int { share * groups.list.size / share_count }
+
+fn count_share(groups: Groups, table: Table<F64>, faces: [Face], share: Int) -> List<Tally> {
+  proved require groups.is_table(table, same) and 0 <= share < share_count
+  claim is_share(result, groups, faces, share)
+
+  (start, end) = (share_start(groups, share), share_start(groups, share + 1))
+  prove 0 <= start <= end <= groups.list.size
+  var sums = List.filled(faces.size, Tally {})
+  for first in start..end {
+    invariant sums.size == faces.size
+      and every w, face in faces { has_grown(Tally {}, sums[w], groups, face, start, first) }
+
+    add_later_pairs(edit sums, groups, table, first, faces)
   }
 
+  sums
+}
+
+// Joins the shares' counts for face `w`. Every other pair is unable to slide.
+fn joined(shares: [List<Tally>], groups: Groups, faces: [Face], w: Size) -> Tally {
+  proved require shares.size == share_count and w < faces.size
+  proved require every share, sums in shares { is_share(sums, groups, faces, share) }
+  claim result.is_right(groups.rock, faces[w])
+
+  var able = 0, parallel = 0
+  for share, sums in shares {
+    invariant able
+      == groups.pairs_from(pick(:able, groups, faces[w]), share * groups.list.size / share_count)
+    invariant parallel == groups.pairs_from(
+      pick(:parallel, groups, faces[w]),
+      share * groups.list.size / share_count,
+    )
+
+    able += sums[w].able
+    parallel += sums[w].parallel
+  }
+
+  proof groups_add_up(groups, pick(:able, groups, faces[w]))
+  proof groups_add_up(groups, pick(:parallel, groups, faces[w]))
+  Tally.out_of(plain.pair_count(groups.rock.planes.size), able, parallel + groups.pairs_within())
+}
+
+pub fn tallies(groups: Groups, faces: [Face]) -> List<Tally> {
+  claim result.size == faces.size
+  claim every w, face in faces { result[w].is_right(groups.rock, face) }
+  claim every w, face in faces { result[w] == plain.count(groups.rock, face) }
+
   if faces.is_empty() { return [] }
-  table = groups.table(number => number)
-  shares = parallel.filled_by(share_count, share => {
-    var sums = List.filled(faces.size, Tally {})
-    for first in share * groups.list.size / share_count
-        ..(share + 1) * groups.list.size / share_count {
-      add_later_pairs(edit sums, groups, table, first, faces)
-    }
-
-    sums
-  })
-
-  (pairs, within) = (plain.pair_count(groups.rock.planes.size), groups.pairs_within())
-  List.filled_by(
-    faces.size,
-    w => Tally.out_of(
-      pairs,
-      shares.sum(sums => sums[w].able),
-      shares.sum(sums => sums[w].parallel) + within,
-    ),
-  )
+  table = groups.table(same)
+  shares = parallel.filled_by(share_count, share => count_share(groups, table, faces, share))
+  List.filled_by(faces.size, w => joined(shares, groups, faces, w))
 }

@@ -1,0 +1,239 @@
+// Why the recount's lanes add up to the plain count.
+part of recount
+
+// The most pairs that two groups can have, and a sum that has room for that many more.
+const most_pairs = 255 * 255
+const room = 1 << 62
+
+spec fn is_at_most(row: Row, most: Int) -> Bool {
+  every k in 0..lanes { 0 <= row[k] <= most }
+}
+
+spec fn Lines.adds_emerging(self, before: Row, after: Row, pairs: Row, face: Face) -> Bool {
+  every k in 0..lanes {
+    after[k] == before[k] + if @at(k).emerges_from(face) { pairs[k] } else { 0 }
+  }
+}
+
+spec fn line_of(groups: Groups, first: Int, second: Int) -> Line {
+  wedge.line_between(groups.normal_of(first), groups.normal_of(second))
+}
+
+spec fn holders_of(groups: Groups, at: Int, line: Line) -> Int {
+  holders_among(groups.planes_of(at), line)
+}
+
+spec fn are_frictions_of(friction_sines: [F64], groups: Groups, at: Int) -> Bool {
+  identical(friction_sines, groups.planes_of(at).map(plane => plane.friction_sine))
+}
+
+spec fn Pairs.is_right_in_lane(self, k: Lane16, groups: Groups, first: Int, second: Int) -> Bool {
+  (line, cutoff) = (@lines.at(k), groups.rock.cutoff)
+  pairs = groups.planes_of(first).size * groups.planes_of(second).size
+  held = holders_of(groups, first, line) * holders_of(groups, second, line)
+  identical(line, line_of(groups, first, second))
+    and @steep[k]
+      == (if second > first and not line.is_too_close(cutoff) { pairs - held } else { 0 })
+    and @close[k] == (if second > first and not line.is_apart(cutoff) { pairs } else { 0 })
+    and @both[k] == (if line.is_apart(cutoff) { 0 } else { @steep[k] })
+}
+
+proof fn own_holders(groups: Groups, first: Int, friction_sines: [F64], line: Line) {
+  require are_frictions_of(friction_sines, groups, first)
+  claim friction_sines.count(sine => line.is_held_by(sine)) == holders_of(groups, first, line)
+}
+
+proof fn padded_holders(planes: [Plane], rows: [[F64; lanes]], k: Lane16, line: Line, n: Int) {
+  require 0 <= n <= rows.size, not line.is_held_by(-1.0)
+  require every r, row in rows {
+    identical(row[k], if r < planes.size { planes[r].friction_sine } else { -1.0 })
+  }
+
+  decreases n
+  claim rows[..n].count(row => line.is_held_by(row[k]))
+    == holders_among(planes[..min(n, planes.size)], line)
+
+  if n > 0 { padded_holders(planes, rows, k, line, n - 1) }
+}
+
+proof fn lane_holders(groups: Groups, table: Table<F64>, first: Int, b: Int, k: Lane16) {
+  require groups.is_table(table, same), 0 <= b < table.blocks.size
+
+  spec line = line_of(groups, first, b * lanes + k)
+  spec rows = table.friction_sines[table.blocks[b].start..][..table.blocks[b].depth]
+  claim rows.count(row => line.is_held_by(row[k])) == holders_of(groups, b * lanes + k, line)
+
+  about_group(groups, first)
+  about_group(groups, b * lanes + k)
+  wedge.about_line(groups.normal_of(first), groups.normal_of(b * lanes + k))
+  prove every r, row in rows { groups.is_friction_row(b, r, row, same) }
+  padded_holders(groups.planes_of(b * lanes + k), rows, k, line, rows.size)
+}
+
+proof fn first_frictions(groups: Groups, table: Table<F64>, first: Int) {
+  require groups.is_table(table, same), 0 <= first < groups.list.size
+
+  spec (start, size) = (table.blocks[first / lanes].start, groups.list[first].size)
+  claim size == groups.planes_of(first).size and start + size <= table.friction_sines.size
+  claim every r in 0..size {
+    identical(
+      table.friction_sines[start + r][first % lanes],
+      groups.planes_of(first)[r].friction_sine,
+    )
+  }
+
+  about_group(groups, first)
+  prove groups.is_block(first / lanes, table.blocks[first / lanes], same)
+  prove size <= table.blocks[first / lanes].depth by {
+    prove first / lanes * lanes + first % lanes == first
+  }
+
+  prove every r in 0..size {
+    groups.is_friction_row(first / lanes, r, table.friction_sines[start + r], same)
+  }
+}
+
+spec fn pick(verdict: Verdict, groups: Groups, face: Face) -> Pick {
+  Pick { verdict, face, cutoff: groups.rock.cutoff }
+}
+
+// One face's running sums.
+data Sums { able: Row, close: Row, close_and_able: Row }
+
+spec fn Sums.are_right(self, groups: Groups, face: Face, first: Int, end: Int) -> Bool {
+  @able.sum() == groups.later_pairs(pick(:able, groups, face), first, end)
+    and @close.sum() - @close_and_able.sum()
+      == groups.later_pairs(pick(:parallel, groups, face), first, end)
+}
+
+// Whether a tally has gained the pairs that the groups from `start` to `end` make with later ones.
+spec fn has_grown(
+  before: Tally,
+  after: Tally,
+  groups: Groups,
+  face: Face,
+  start: Int,
+  end: Int,
+) -> Bool {
+  (able, close) = (pick(:able, groups, face), pick(:parallel, groups, face))
+  after.able - before.able == groups.pairs_from(able, end) - groups.pairs_from(able, start)
+    and after.parallel - before.parallel
+      == groups.pairs_from(close, end) - groups.pairs_from(close, start)
+}
+
+spec fn is_share(sums: [Tally], groups: Groups, faces: [Face], share: Int) -> Bool {
+  (start, end) =
+    (share * groups.list.size / share_count, (share + 1) * groups.list.size / share_count)
+  sums.size == faces.size
+    and every w, face in faces { has_grown(Tally {}, sums[w], groups, face, start, end) }
+}
+
+proof fn lane_has_few(pairs: Pairs, k: Lane16, groups: Groups, first: Int, second: Int) {
+  require pairs.is_right_in_lane(k, groups, first, second)
+  claim 0 <= pairs.steep[k] <= most_pairs
+    and 0 <= pairs.close[k] <= most_pairs
+    and 0 <= pairs.both[k] <= most_pairs
+
+  about_group(groups, first)
+  about_group(groups, second)
+  (m, n) = (groups.planes_of(first).size, groups.planes_of(second).size)
+  (i, j) =
+    (holders_of(groups, first, pairs.lines.at(k)), holders_of(groups, second, pairs.lines.at(k)))
+  prove 0 <= i <= m <= 255 and 0 <= j <= n <= 255
+  prove 0 <= i * j <= m * n <= most_pairs
+}
+
+proof fn pairs_are_few(pairs: Pairs, groups: Groups, first: Int, b: Int) {
+  require every k in 0..lanes { pairs.is_right_in_lane(k, groups, first, b * lanes + k) }
+  claim is_at_most(pairs.steep, most_pairs)
+    and is_at_most(pairs.close, most_pairs)
+    and is_at_most(pairs.both, most_pairs)
+
+  prove every k in 0..lanes {
+    0 <= pairs.steep[k] <= most_pairs
+      and 0 <= pairs.close[k] <= most_pairs
+      and 0 <= pairs.both[k] <= most_pairs
+  } by {
+    lane_has_few(pairs, k, groups, first, b * lanes + k)
+  }
+}
+
+proof fn lane_adds_up(
+  pairs: Pairs,
+  k: Lane16,
+  groups: Groups,
+  face: Face,
+  first: Int,
+  second: Int,
+) {
+  require pairs.is_right_in_lane(k, groups, first, second)
+
+  spec (able, close) = (pick(:able, groups, face), pick(:parallel, groups, face))
+  spec emerges = pairs.lines.at(k).emerges_from(face)
+  claim groups.later_pairs(able, first, second + 1)
+    == groups.later_pairs(able, first, second) + if emerges { pairs.steep[k] } else { 0 }
+  claim groups.later_pairs(close, first, second + 1)
+    == groups.later_pairs(close, first, second)
+      + pairs.close[k]
+      - if emerges { pairs.both[k] } else { 0 }
+
+  about_group(groups, first)
+  about_group(groups, second)
+  (these, those) = (groups.planes_of(first), groups.planes_of(second))
+  between_by_friction(able, these, those, groups.normal_of(first), groups.normal_of(second))
+  between_by_friction(close, these, those, groups.normal_of(first), groups.normal_of(second))
+  prove if pairs.lines.at(k).is_too_close(groups.rock.cutoff) {
+    not pairs.lines.at(k).is_apart(groups.rock.cutoff)
+  }
+}
+
+spec fn Sums.follow(self, before: Sums, pairs: Pairs, face: Face) -> Bool {
+  pairs.lines.adds_emerging(before.able, @able, pairs.steep, face)
+    and pairs.lines.adds_emerging(before.close_and_able, @close_and_able, pairs.both, face)
+    and every k in 0..lanes { @close[k] == before.close[k] + pairs.close[k] }
+}
+
+proof fn lanes_add_up(
+  before: Sums,
+  after: Sums,
+  pairs: Pairs,
+  groups: Groups,
+  face: Face,
+  first: Int,
+  b: Int,
+  n: Int,
+) {
+  require every k in 0..lanes { pairs.is_right_in_lane(k, groups, first, b * lanes + k) }
+  require after.follow(before, pairs, face), 0 <= n <= lanes
+  decreases n
+
+  spec (able, close) = (pick(:able, groups, face), pick(:parallel, groups, face))
+  claim after.able[..n].sum() - before.able[..n].sum()
+    == groups.later_pairs(able, first, b * lanes + n) - groups.later_pairs(able, first, b * lanes)
+  claim after.close[..n].sum()
+      - after.close_and_able[..n].sum()
+      - before.close[..n].sum()
+      + before.close_and_able[..n].sum()
+    == groups.later_pairs(close, first, b * lanes + n) - groups.later_pairs(close, first, b * lanes)
+
+  if n > 0 {
+    lanes_add_up(before, after, pairs, groups, face, first, b, n - 1)
+    lane_adds_up(pairs, n - 1, groups, face, first, b * lanes + n - 1)
+  }
+}
+
+proof fn block_adds_up(
+  before: Sums,
+  after: Sums,
+  pairs: Pairs,
+  groups: Groups,
+  face: Face,
+  first: Int,
+  b: Int,
+) {
+  require every k in 0..lanes { pairs.is_right_in_lane(k, groups, first, b * lanes + k) }
+  require after.follow(before, pairs, face), before.are_right(groups, face, first, b * lanes)
+  claim after.are_right(groups, face, first, (b + 1) * lanes)
+
+  lanes_add_up(before, after, pairs, groups, face, first, b, lanes)
+}
