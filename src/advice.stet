@@ -4,7 +4,7 @@ import ./plain { Tally }
 import ./recount
 import ./survey { Slope, Wall }
 import ./sweep { Curve, Step }
-import ./wedge { Face }
+import ./wedge { Face, Rock }
 
 type FourPlaces = Decimal(4)
 pub type Percent = FourPlaces where 0 <= it <= 100
@@ -87,16 +87,39 @@ fn propose(wall: Wall, curve: [Step], threshold: Threshold) -> Advice {
   if step.slope == wall.slope { :keep(step) } else { :flatten(step) }
 }
 
-// Whether counting every pair again plainly gives the tally of each step that's approved.
-fn is_confirmed(groups: Groups, walls: [Wall], given: [Advice]) -> Bool {
+// Whether a step's tally is the one that judging every pair plainly gives.
+pub spec fn is_plain(step: Step, wall: Wall, rock: Rock) -> Bool {
+  step.tally.is_right(rock, Face(step.slope, wall.dip_direction))
+}
+
+// Counts each wall again at its step, if it has one, and stops the program if a tally was wrong.
+fn confirm(groups: Groups, walls: [Wall], steps: [Step?]) {
+  require steps.size == walls.size
+  claim every w, wall in walls {
+    if steps[w] is some(step) { is_plain(step, wall, groups.rock) }
+  }
+
   var faces = List<Face>(), tallies = List<Tally>()
-  for w, advice in given {
-    step = advice.approved() else continue
-    faces.push(Face(step.slope, walls[w].dip_direction))
+  spec var places = List<Int>()
+  for w, wall in walls {
+    invariant faces.size == tallies.size and places.size == w
+    invariant every v in 0..w {
+      if steps[v] is some(step) {
+        0 <= places[v] < faces.size
+          and identical(faces[places[v]], Face(step.slope, walls[v].dip_direction))
+          and tallies[places[v]] == step.tally
+      }
+    }
+
+    spec places = places + [faces.size]
+    step = steps[w] else continue
+    faces.push(Face(step.slope, wall.dip_direction))
     tallies.push(step.tally)
   }
 
-  recount.tallies(groups, faces) == tallies
+  if recount.tallies(groups, faces) != tallies {
+    panic("the fast count differs from the plain one")
+  }
 }
 
 // The curves only propose slopes, which have to be confirmed before they're given out.
@@ -107,16 +130,27 @@ pub fn advise(
   threshold: Threshold,
 ) -> List<Advice> {
   require curves.size == walls.size, curves.all(curve => curve.size > 0)
-  claim result.size == walls.size and is_confirmed(groups, walls, result)
+  claim result.size == walls.size
   claim every w in 0..walls.size {
     identical(result[w], propose(walls[w], curves[w], threshold))
   }
 
-  proposed = List.filled_by(walls.size, w => propose(walls[w], curves[w], threshold))
-  if not is_confirmed(groups, walls, proposed) {
-    panic("the fast count differs from the plain one")
+  // Whatever the curves say, a slope that's approved meets the threshold by the plain count.
+  claim every w, wall in walls {
+    if result[w] is :keep(step) | :flatten(step) {
+      is_plain(step, wall, groups.rock) and threshold.is_met(step.tally)
+    }
   }
 
+  claim every w, wall in walls {
+    if result[w] is :keep(step) | :flatten(step)
+        and plain.count(groups.rock, Face(step.slope, wall.dip_direction)) returns counted {
+      threshold.is_met(counted)
+    }
+  }
+
+  proposed = List.filled_by(walls.size, w => propose(walls[w], curves[w], threshold))
+  confirm(groups, walls, proposed.map(advice => advice.approved()))
   proposed
 }
 

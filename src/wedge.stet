@@ -36,7 +36,7 @@ pub fn Plane.is_sound(self) -> Bool { is_bounded(@normal) and @friction_sine.abs
 pub data Rock { planes: List<Plane>, cutoff: Cutoff } where planes.all(plane => plane.is_sound())
 
 // A wall at one slope. The normal points out of the rock.
-pub data Face { normal: Vec3<F64> } where is_bounded(normal)
+pub data Face { normal: Vec3<F64> }
 
 // `direction` never points up. Its `length` is the sine of the angle between the two fractures.
 pub data Line { direction: Vec3<F64>, length: F64, friction_sine: F64 }

@@ -58,7 +58,7 @@ proof fn alike_lines(a: Line, b: Line, face: Face, cutoff: Cutoff) {
   prove if a.direction.z == 0.0 {
     a.is_level()
   } else {
-    a.direction.dot(face.normal) == b.direction.dot(face.normal)
+    face.lets_out(a.direction) == face.lets_out(b.direction)
   }
 }
 
