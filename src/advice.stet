@@ -42,13 +42,17 @@ pub fn Threshold.at_risk(self, tally: Tally) -> Int {
 // What a share is a share of. Pairs that are ignored mustn't pad it, as if they were safe.
 pub fn Threshold.considered(self, tally: Tally) -> Int { @at_risk(tally) + tally.unable }
 
-pub fn Threshold.is_met(self, tally: Tally) -> Bool {
-  spec risky = tally.able + if @ignores_parallel { 0 } else { tally.parallel }
-  spec whole = risky + tally.unable
-  claim if @limit is :pairs(most) { result == (whole > 0 and risky <= most) }
-  claim if @limit is :percent(most) {
-    result == (whole > 0 and risky * 100 * 10_000 <= most.units * whole)
+pub spec fn Threshold.allows(self, tally: Tally) -> Bool {
+  risky = tally.able + if @ignores_parallel { 0 } else { tally.parallel }
+  whole = risky + tally.unable
+  match @limit {
+    :pairs(most) => whole > 0 and risky <= most
+    :percent(most) => whole > 0 and risky * 100 * 10_000 <= most.units * whole
   }
+}
+
+pub fn Threshold.is_met(self, tally: Tally) -> Bool {
+  claim result == @allows(tally)
 
   // A wall doesn't pass just because none of its pairs could be judged.
   if @considered(tally) <= 0 { return false }
@@ -67,19 +71,22 @@ fn Advice.approved(self) -> Step? {
   if self is :keep(step) | :flatten(step) { step } else { none }
 }
 
+spec fn Advice.is_labeled_for(self, wall: Wall) -> Bool {
+  @approved() is none or (self is :keep(_)) == (@approved()?.slope == wall.slope)
+}
+
+// It gives up only if no step will do, and otherwise takes the last that will.
+spec fn is_best(given: Advice, curve: [Step], threshold: Threshold) -> Bool {
+  step = given.approved() else return every each in curve { not threshold.allows(each.tally) }
+  threshold.allows(step.tally) and any i in 0..curve.size {
+    identical(curve[i], step)
+      and every j in i + 1..curve.size { not threshold.allows(curve[j].tally) }
+  }
+}
+
 fn propose(wall: Wall, curve: [Step], threshold: Threshold) -> Advice {
   require curve.size > 0
-  claim if result is :keep(step) | :flatten(step) { threshold.is_met(step.tally) }
-  claim if result is :keep(step) { step.slope == wall.slope }
-
-  // It gives up only if no step will do, and otherwise takes the last that will.
-  claim (result is :out_of_reach(_)) == not curve.any(step => threshold.is_met(step.tally))
-  claim if result is :keep(step) | :flatten(step) {
-    any i in 0..curve.size {
-      identical(curve[i], step)
-        and every j in i + 1..curve.size { not threshold.is_met(curve[j].tally) }
-    }
-  }
+  claim is_best(result, curve, threshold) and result.is_labeled_for(wall)
 
   steepest =
     curve.find_last_where(step => threshold.is_met(step.tally)) else return :out_of_reach(curve[0])
@@ -132,20 +139,20 @@ pub fn advise(
   require curves.size == walls.size, curves.all(curve => curve.size > 0)
   claim result.size == walls.size
   claim every w in 0..walls.size {
-    identical(result[w], propose(walls[w], curves[w], threshold))
+    is_best(result[w], curves[w], threshold) and result[w].is_labeled_for(walls[w])
   }
 
   // Whatever the curves say, a slope that's approved meets the threshold by the plain count.
   claim every w, wall in walls {
     if result[w] is :keep(step) | :flatten(step) {
-      is_plain(step, wall, groups.rock) and threshold.is_met(step.tally)
+      is_plain(step, wall, groups.rock) and threshold.allows(step.tally)
     }
   }
 
   claim every w, wall in walls {
     if result[w] is :keep(step) | :flatten(step)
         and plain.count(groups.rock, Face(step.slope, wall.dip_direction)) returns counted {
-      threshold.is_met(counted)
+      threshold.allows(counted)
     }
   }
 
@@ -161,6 +168,27 @@ pub fn Finding.is_over_threshold(self) -> Bool {
   @advice is some((given, _)) and given is not :keep(_)
 }
 
+// Whether a finding is about this wall and threshold, and its advice can be relied on.
+pub spec fn Finding.is_sound(self, wall: Wall, rock: Rock, threshold: Threshold?) -> Bool {
+  if not identical(@wall, wall) { return false }
+  (given, held_to) = @advice else return threshold is none
+  threshold is some(wanted) and identical(held_to, wanted) and match given {
+    :keep(step) =>
+      step.slope == wall.slope and is_plain(step, wall, rock) and wanted.allows(step.tally)
+    :flatten(step) =>
+      step.slope < wall.slope and is_plain(step, wall, rock) and wanted.allows(step.tally)
+    :out_of_reach(_) => true
+  }
+}
+
+pub spec fn all_meet(walls: [Wall], rock: Rock, threshold: Threshold) -> Bool {
+  every wall in walls {
+    any tally: Tally {
+      tally.is_right(rock, Face(wall.slope, wall.dip_direction)) and threshold.allows(tally)
+    }
+  }
+}
+
 // A threshold needs a step at every whole degree, whatever `interval` is.
 pub fn examine(
   groups: Groups,
@@ -168,6 +196,20 @@ pub fn examine(
   threshold: Threshold?,
   interval: sweep.Interval = 1,
 ) -> List<Finding> {
+  claim result.size == walls.size
+  claim every w, wall in walls { result[w].is_sound(wall, groups.rock, threshold) }
+  claim if threshold is some(wanted) and not result.any(finding => finding.is_over_threshold()) {
+    all_meet(walls, groups.rock, wanted)
+  }
+
+  // The advice is the best of the curve that's shown, which then has every whole degree.
+  claim every w, wall in walls {
+    if result[w].advice is some((given, wanted)) {
+      sweep.are_slopes_of(result[w].curve.map(step => step.slope), wall, 1)
+        and is_best(given, result[w].curve, wanted)
+    }
+  }
+
   curves = sweep.curves(groups, walls, if threshold is none { interval } else { 1 })
   given =
     threshold.map(wanted => advise(groups, walls, curves, wanted).map(advice => (advice, wanted)))

@@ -84,6 +84,37 @@ fn save_listing(path: Path, wedges: Listing) {
 }
 
 fn run(options: Options) -> u8 {
+  // It exits with 1 just when a wall was told to flatten, or that no slope will do.
+  claim if succeeds {
+    any advice.examine(_, _, _, _) returned findings {
+      result
+        == u8(findings.any(finding => finding.advice is some((:flatten(_) | :out_of_reach(_), _))))
+    }
+  }
+
+  // It exits with 0 only if every wall meets the threshold by the plain count.
+  claim if succeeds and result == 0 {
+    any advice.examine(groups, walls, threshold, _) returned _ {
+      if threshold is some(wanted) { advice.all_meet(walls, groups.rock, wanted) }
+    }
+  }
+
+  // What's examined is all that was read, with the options that were given.
+  claim before Rock.new(fractures, angle) {
+    last survey.read_fractures(_) returned all
+      and identical(fractures, all[..])
+      and identical(angle, options.parallel)
+  }
+
+  claim before advice.examine(groups, walls, threshold, _) {
+    last Rock.new(_, _) returned rock
+      and identical(groups.rock, rock)
+      and last survey.read_walls(_) returned all
+      and identical(walls, all[..])
+      and threshold?.limit == options.threshold
+      and (threshold is none or threshold?.ignores_parallel == options.ignore_parallel)
+  }
+
   fractures = load(options.fractures, survey.read_fractures)
   walls = load(options.walls, survey.read_walls)
   refuse_overwrites(options)
@@ -115,6 +146,9 @@ fn report_error(exit_code: u8, message: Str) -> u8 {
 }
 
 fn main() -> u8 {
+  claim every run(_) returned code { result == code }
+  claim if run failed _ { result >= 2 }
+
   options = cli.read<Options>("wedgecheck") catch e { return cli.report(e) }
   run(options) catch failure {
     match failure {

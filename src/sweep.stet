@@ -15,10 +15,39 @@ pub fn as_it_stands(curve: [Step]) -> Step { curve.last() else panic("a wall has
 // The degrees between a curve's steps.
 pub type Interval = Int where 1 <= it <= 90
 
+// They rise to the wall's own slope, and an interval of 1 leaves out no whole degree.
+pub spec fn are_slopes_of(slopes: [Slope], wall: Wall, interval: Interval) -> Bool {
+  slopes.size > 0
+    and identical(slopes[slopes.size - 1], wall.slope)
+    and (every j in 0..slopes.size {
+      every i in 0..j { slopes[i] < slopes[j] }
+    })
+    and every degrees in 1..90 {
+      if interval == 1 and F64(degrees) < wall.slope {
+        degrees < slopes.size and slopes[degrees - 1] == F64(degrees)
+      }
+    }
+}
+
 // 1° and each multiple of `interval` below the wall's slope, and then that slope.
 fn slopes_of(wall: Wall, interval: Interval) -> List<Slope> {
+  claim are_slopes_of(result, wall, interval)
+
   var slopes = List<Slope>()
   for degrees in 1..90 {
+    invariant every slope in slopes { slope < wall.slope and slope < F64(degrees) }
+    invariant every j in 0..slopes.size {
+      every i in 0..j { slopes[i] < slopes[j] }
+    }
+
+    invariant every earlier in 1..degrees {
+      if interval == 1 and F64(earlier) < wall.slope {
+        slopes.size >= earlier and slopes[earlier - 1] == F64(earlier)
+      }
+    }
+
+    invariant if interval == 1 and F64(degrees) < wall.slope { slopes.size == degrees - 1 }
+
     is_step = degrees == 1 or degrees % interval == 0
     if is_step and F64(degrees) < wall.slope { slopes.push(F64(degrees)) }
   }
@@ -82,6 +111,8 @@ fn Counts.join(edit self, take other: Counts) {
 }
 
 fn Counts.curve(self, slopes: [Slope], start: Size, groups: Groups) -> Curve {
+  claim identical(result.map(step => step.slope)[..], slopes)
+
   pairs = plain.pair_count(groups.rock.planes.size)
   var curve: Curve = [], doubtful_able = 0, parallel = @always_parallel + groups.pairs_within()
   for i, slope in slopes {
@@ -97,6 +128,11 @@ fn Counts.curve(self, slopes: [Slope], start: Size, groups: Groups) -> Curve {
 }
 
 pub fn curves(groups: Groups, walls: [Wall], interval: Interval = 1) -> List<Curve> {
+  claim result.size == walls.size
+  claim every w, wall in walls {
+    are_slopes_of(result[w].map(step => step.slope), wall, interval)
+  }
+
   slopes = walls.map(wall => slopes_of(wall, interval))
   var faces = List<Face>(), starts: List<Size> = [0]
   for w, wall in walls {
