@@ -26,6 +26,7 @@
 - A level line comes out of every wall, since either end could be the lower. It can slide only if
   its friction angle is 0.
 - An exactly level line is plotted at one of its two ends, by which fracture comes first in the file.
+- A wall's slope is taken to the nearest millionth of a degree.
 - Fewer than two fractures, or no walls, is an error. Repeated ids and wall names are allowed.
 - Printed shares are rounded up, except the share that's unable to slide, which is rounded down.
 - A table of slopes stops at the first row after which flattening gains nothing.

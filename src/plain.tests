@@ -34,3 +34,29 @@ test "order never changes a count, and flattening never raises it" (
     expect flatter.able <= before.able and flatter.unable >= before.unable
   }
 }
+
+test "flattening by the least that a number can change never raises a count" {
+  // The first fracture lies in the face, so rounding alone says whether its line comes out.
+  (slope, toward, other) = each(
+    (70.0, 246.0, Plane(7.0, 271.0, 1.0)),
+    (25.0, 306.0, Plane(3.0, 97.0, 1.0)),
+    (31.0, 52.0, Plane(2.0, 132.0, 1.0)),
+  )
+
+  rock = Rock { planes: [Plane(slope + 0.005, toward, 1.0), other], cutoff: Cutoff(2.0) }
+  steeper = F64.from_bits(slope.bits() + each(1, 2))
+  expect count(rock, Face(slope, toward)).able <= count(rock, Face(steeper, toward)).able
+}
+
+test "nor does any tiny flattening, where lines lie in the face" (seed: u64) {
+  var rng = random.new(seed)
+  (slope, toward) = (F64(1 + rng.below(89)), F64(rng.below(360)))
+  in_face = Plane(slope + 0.005, toward, 0.0)
+  for other in Rock(samples.fractures(edit rng, :whole_degrees, 40), 2.0).planes {
+    line = wedge.intersect(in_face, other)
+    verdicts = [-1e-6, -1e-13, -2e-14, 0.0, 2e-14, 1e-13, 1e-6].map(
+      change => line.is_able(Face(slope + change, toward), Cutoff(0.01))
+    )
+    expect verdicts.is_sorted()
+  }
+}

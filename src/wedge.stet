@@ -55,9 +55,13 @@ pub fn Plane.new(dip: Inclination, dip_direction: Azimuth, friction: Inclination
   Plane { normal: upward_normal(dip, dip_direction), friction_sine: sine(friction - margin) }
 }
 
+// Two slopes that differ by much less than this are so alike that rounding could let a line out of
+// the flatter one alone.
+fn to_millionths(slope: Slope) -> F64 { (slope * 1e6).round() / 1e6 }
+
 // The face is steepened by the margin, so that a line lying exactly in it comes out.
 pub fn Face.new(slope: Slope, dip_direction: Azimuth) -> Face {
-  Face { normal: upward_normal(slope + margin, dip_direction) }
+  Face { normal: upward_normal(to_millionths(slope) + margin, dip_direction) }
 }
 
 pub fn Cutoff.new(angle: ParallelAngle) -> Cutoff {
