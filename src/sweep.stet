@@ -136,7 +136,7 @@ pub fn curves(groups: Groups, walls: [Wall], interval: Interval = 1) -> List<Cur
   slopes = walls.map(wall => slopes_of(wall, interval))
   var faces = List<Face>(), starts: List<Size> = [0]
   for w, wall in walls {
-    for slope in slopes[w] { faces.push(Face(slope, wall.dip_direction)) }
+    for slope in slopes[w] { faces.push(Face.checked(slope, wall.dip_direction)) }
     starts.push(faces.size)
   }
 

@@ -2,10 +2,10 @@
 // its line of intersection comes out of the wall, and plunges more steeply than the friction angle.
 //
 // In vectors, x is east, y is north and z is up.
-part proofs/wedge
+part proofs/wedge, proofs/margins
 
 import vectors { Vec3, vec3 }
-import ./survey { Azimuth, Fracture, Inclination, Slope }
+import ./survey { Azimuth, Fracture, Inclination, Slope, Wall }
 
 // A pair within this many degrees of a limit is borderline, and is counted on the cautious side.
 // It's far more than rounding can move an angle, and far less than anyone can measure.
@@ -52,25 +52,85 @@ fn upward_normal(dip: F64, dip_direction: F64) -> Vec3<F64> {
 
 // The friction is lowered by the margin, so that a line exactly at the friction angle slips.
 pub fn Plane.new(dip: Inclination, dip_direction: Azimuth, friction: Inclination) -> Plane {
+  claim identical(result.normal, upward_normal(dip, dip_direction))
+  claim identical(result.friction_sine, sine(friction - 0.005))
+
   Plane { normal: upward_normal(dip, dip_direction), friction_sine: sine(friction - margin) }
 }
 
 // Two slopes that differ by much less than this are so alike that rounding could let a line out of
 // the flatter one alone.
-fn to_millionths(slope: Slope) -> F64 { (slope * 1e6).round() / 1e6 }
+fn to_millionths(slope: Slope) -> F64 {
+  claim (result - slope).abs() <= 1e-6
+
+  (slope * 1e6).round() / 1e6
+}
 
 // The face is steepened by the margin, so that a line lying exactly in it comes out.
 pub fn Face.new(slope: Slope, dip_direction: Azimuth) -> Face {
+  claim identical(result.normal, upward_normal(to_millionths(slope) + 0.005, dip_direction))
+
   Face { normal: upward_normal(to_millionths(slope) + margin, dip_direction) }
 }
 
+// How much of one normal's level part makes the other's.
+fn lean_ratio(flat: Vec3<F64>, steep: Vec3<F64>) -> F64 { flat.xy().length() / steep.xy().length() }
+
+// Whether a normal leans the same way as another, and clearly further.
+fn is_steeper(steep: Vec3<F64>, flat: Vec3<F64>) -> Bool {
+  ratio = lean_ratio(flat, steep)
+  is_bounded(steep)
+    and is_bounded(flat)
+    and 0.0 <= ratio <= 2.0
+    and (flat.x - ratio * steep.x).abs() <= 1e-14
+    and (flat.y - ratio * steep.y).abs() <= 1e-14
+    and flat.z - ratio * steep.z >= 5e-5
+}
+
+// The same as `Face.new`, but it checks that the margin came out on the cautious side.
+pub fn Face.checked(slope: Slope, dip_direction: Azimuth) -> Face {
+  claim identical(result, Face(slope, dip_direction))
+  claim is_steeper(result.normal, upward_normal(slope, dip_direction))
+
+  face = Face(slope, dip_direction)
+  if not is_steeper(face.normal, upward_normal(slope, dip_direction)) { panic(wrong_side) }
+  face
+}
+
+const wrong_side = "a margin isn't on the cautious side"
+
+fn is_clearly_less(a: F64, b: F64) -> Bool { a.abs() <= 1.0 and b.abs() <= 1.0 and a + 1e-9 <= b }
+
 pub fn Cutoff.new(angle: ParallelAngle) -> Cutoff {
+  claim identical(result.low_sine, sine(angle - 0.005))
+  claim identical(result.high_sine, sine(angle + 0.005))
+
   Cutoff { low_sine: sine(angle - margin), high_sine: sine(angle + margin) }
 }
 
+fn Cutoff.surrounds(self, exact_sine: F64) -> Bool {
+  is_clearly_less(@low_sine, exact_sine) and is_clearly_less(exact_sine, @high_sine)
+}
+
 pub fn Rock.new(fractures: [Fracture], parallel_angle: ParallelAngle) -> Rock {
+  claim result.planes.size == fractures.size and result.cutoff.surrounds(sine(parallel_angle))
+  claim every i, f in fractures {
+    identical(result.planes[i], Plane(f.dip, f.dip_direction, f.friction))
+      and is_clearly_less(result.planes[i].friction_sine, sine(f.friction))
+  }
+
+  cutoff = Cutoff(parallel_angle)
+  if not cutoff.surrounds(sine(parallel_angle)) { panic(wrong_side) }
   planes = fractures.map(f => Plane(f.dip, f.dip_direction, f.friction))
-  Rock { planes, cutoff: Cutoff(parallel_angle) }
+  for i, f in fractures {
+    invariant every j in 0..i {
+      is_clearly_less(planes[j].friction_sine, sine(fractures[j].friction))
+    }
+
+    if not is_clearly_less(planes[i].friction_sine, sine(f.friction)) { panic(wrong_side) }
+  }
+
+  Rock { planes, cutoff }
 }
 
 // This is exactly `a - b`. It's spelled out because the prover doesn't know that `b - a` rounds to
@@ -81,6 +141,14 @@ inline fn minus(a: F64, b: F64) -> F64 {
 
 inline fn cross(a: Vec3<F64>, b: Vec3<F64>) -> Vec3<F64> {
   vec3(minus(a.y * b.z, a.z * b.y), minus(a.z * b.x, a.x * b.z), minus(a.x * b.y, a.y * b.x))
+}
+
+// That's the library's cross product, as far as the prover can tell.
+pub proof fn cross_is_the_usual_one(a: Vec3<F64>, b: Vec3<F64>) {
+  require is_bounded(a), is_bounded(b)
+  claim (cross(a, b).x - a.cross(b).x).abs() <= 1e-15
+  claim (cross(a, b).y - a.cross(b).y).abs() <= 1e-15
+  claim (cross(a, b).z - a.cross(b).z).abs() <= 1e-15
 }
 
 inline fn downward(along: Vec3<F64>) -> Vec3<F64> { along.scale(F64(1).copysign(-along.z)) }
@@ -173,4 +241,60 @@ pub proof fn order_in_a_pair_is_ignored(a: Plane, b: Plane, face: Face, cutoff: 
 // The verdict on a line's pairs that friction does or doesn't hold.
 pub spec fn Line.verdict_when(self, is_held: Bool, face: Face, cutoff: Cutoff) -> Verdict {
   verdict(@separation(cutoff), not is_held and @emerges_from(face))
+}
+
+// Markland's test as the textbook gives it, with no margin, for one end of a line. A tie counts as
+// slipping, and so does anything that's within rounding of one.
+spec fn end_slips(end: Vec3<F64>, friction_sine: F64, wall_normal: Vec3<F64>) -> Bool {
+  opaque
+  end.z <= 1e-14
+    and -end.z >= end.length() * friction_sine - 1e-14
+    and end.dot(wall_normal) >= -1e-14
+}
+
+spec fn crossing(a: Fracture, b: Fracture) -> Vec3<F64> {
+  cross(upward_normal(a.dip, a.dip_direction), upward_normal(b.dip, b.dip_direction))
+}
+
+spec fn slips(a: Fracture, b: Fracture, wall: Wall) -> Bool {
+  normal = upward_normal(wall.slope, wall.dip_direction)
+  end_slips(crossing(a, b), sine(a.friction), normal)
+    or end_slips(crossing(a, b), sine(b.friction), normal)
+    or end_slips(crossing(b, a), sine(a.friction), normal)
+    or end_slips(crossing(b, a), sine(b.friction), normal)
+}
+
+// The harm that must never happen, in terms of the angles that were measured.
+pub proof fn close_calls_are_cautious(
+  fractures: [Fracture],
+  angle: ParallelAngle,
+  wall: Wall,
+  i: Size,
+  j: Size,
+) {
+  require i < fractures.size, j < fractures.size
+
+  spec (a, b) = (fractures[i], fractures[j])
+  claim if Rock(fractures, angle) returns rock
+      and Face.checked(wall.slope, wall.dip_direction) returns face {
+    given = verdict_on(rock.planes[i], rock.planes[j], face, rock.cutoff)
+    (if slips(a, b, wall) or crossing(a, b).length() <= sine(angle) + 1e-14 { given != :unable })
+      and (if slips(a, b, wall) and crossing(a, b).length() >= sine(angle) - 1e-14 {
+        given == :able
+      })
+  }
+
+  if Rock(fractures, angle) returns rock
+      and Face.checked(wall.slope, wall.dip_direction) returns face {
+    (p, q, flat) = (rock.planes[i], rock.planes[j], upward_normal(wall.slope, wall.dip_direction))
+    prove p.is_sound() and q.is_sound()
+    prove identical(crossing(a, b), cross(p.normal, q.normal))
+      and identical(crossing(b, a), cross(q.normal, p.normal))
+    swapping_reverses(p.normal, q.normal)
+    margins_cover(p, q, crossing(a, b), sine(a.friction), flat, face, rock.cutoff)
+    margins_cover(p, q, crossing(a, b), sine(b.friction), flat, face, rock.cutoff)
+    margins_cover(p, q, crossing(b, a), sine(a.friction), flat, face, rock.cutoff)
+    margins_cover(p, q, crossing(b, a), sine(b.friction), flat, face, rock.cutoff)
+    cutoff_covers(p, q, sine(angle), face, rock.cutoff)
+  }
 }

@@ -97,3 +97,35 @@ test "the rule agrees with the textbook's formulas, in either order" (seed: u64)
 test "minus is an ordinary subtraction" (a: F64, b: F64) {
   expect minus(a, b).bits() == (a - b).bits()
 }
+
+test "the checks on the margins pass for any angles" (
+  fracture: Fracture,
+  wall: Wall,
+  angle: ParallelAngle,
+) {
+  expect Rock([fracture], angle).planes.size == 1
+  expect Face.checked(wall.slope, wall.dip_direction) == Face(wall.slope, wall.dip_direction)
+}
+
+test "they pass at every whole degree, and at the ends of each range" {
+  extreme: F64 = each(5e-324, 1e-160, 1e-9, 4.9e-7, 0.005, 89.995, 89.9999999, 90.0)
+  for whole in 0..=360 {
+    (toward, inclination) = (F64(whole), F64(whole % 91))
+    fractures = [
+      Fracture { id: "", dip: extreme, dip_direction: toward, friction: inclination },
+      Fracture { id: "", dip: inclination, dip_direction: toward, friction: extreme },
+    ]
+
+    expect Rock(fractures, inclination.clamp(0.01, 89.0)).planes.size == 2
+    for slope in [extreme, max(inclination, 1.0)] {
+      expect Face.checked(slope, toward) == Face(slope, toward)
+    }
+  }
+}
+
+test "a face only counts as steeper if it leans further, the same way" {
+  flat = upward_normal(50.0, 120.0)
+  expect is_steeper(upward_normal(50.005, 120.0), flat)
+  expect not is_steeper(upward_normal(each(50.0, 49.995), 120.0), flat)
+  expect not is_steeper(upward_normal(50.005, each(120.001, 300.0)), flat)
+}

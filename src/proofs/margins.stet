@@ -1,0 +1,109 @@
+// Why the margins are wide enough to cover ties and rounding.
+part of wedge
+
+proof fn steeper_lets_out(d: Vec3<F64>, steep: Vec3<F64>, flat: Vec3<F64>, ratio: F64) {
+  require is_short(d), d.z <= -6e-9, is_bounded(steep), is_bounded(flat), 0.0 <= ratio <= 2.0
+  require (flat.x - ratio * steep.x).abs() <= 1e-14, (flat.y - ratio * steep.y).abs() <= 1e-14
+  require flat.z - ratio * steep.z >= 5e-5
+  claim if d.dot(flat) >= -1e-14 { d.dot(steep) >= 0.0 }
+
+  (x, y, z) = (flat.x - ratio * steep.x, flat.y - ratio * steep.y, flat.z - ratio * steep.z)
+  prove (d.x * x).abs() <= 3e-14 and (d.y * y).abs() <= 3e-14
+  prove d.z * z <= -2.5e-13
+  prove (d.dot(flat) - ratio * d.dot(steep) - d.x * x - d.y * y - d.z * z).abs() <= 5e-14
+  prove if d.dot(steep) < 0.0 { ratio * d.dot(steep) <= 0.0 }
+}
+
+proof fn lower_friction_slips(drop: F64, length: F64, low: F64, high: F64) {
+  require 8e-5 <= length <= 4.0, is_clearly_less(low, high), drop.abs() <= 2.0
+  claim if drop >= length * high - 1e-14 { drop >= length * low }
+
+  prove length * (high - low) >= 7e-14
+  prove (length * high - length * low - length * (high - low)).abs() <= 1e-14
+}
+
+// `end` is one end of the line.
+spec fn Line.has_end(self, end: Vec3<F64>) -> Bool {
+  is_short(@direction)
+    and @direction.z <= 0.0
+    and @length == end.length()
+    and 8e-5 <= @length <= 4.0
+    and (@direction == end or are_opposite(@direction, end))
+}
+
+proof fn slipping_end_is_steep(
+  line: Line,
+  end: Vec3<F64>,
+  low: F64,
+  exact_sine: F64,
+  flat: Vec3<F64>,
+) {
+  require line.has_end(end), end_slips(end, exact_sine, flat)
+  claim if is_clearly_less(low, exact_sine) { not line.is_held_by(low) }
+
+  if is_clearly_less(low, exact_sine) {
+    lower_friction_slips(-end.z, end.length(), low, exact_sine)
+    prove line.direction.z <= end.z and line.length * low == end.length() * low
+  }
+}
+
+proof fn slipping_end_emerges(
+  line: Line,
+  end: Vec3<F64>,
+  exact_sine: F64,
+  flat: Vec3<F64>,
+  face: Face,
+) {
+  require line.has_end(end), end_slips(end, exact_sine, flat), is_steeper(face.normal, flat)
+  claim line.emerges_from(face)
+
+  prove line.length * level_sine >= 6e-9
+
+  if not line.is_level() {
+    prove line.direction.z <= -6e-9 and line.direction == end
+    steeper_lets_out(end, face.normal, flat, lean_ratio(flat, face.normal))
+    prove face.lets_out(line.direction) == face.lets_out(end)
+  }
+}
+
+proof fn margins_cover(
+  p: Plane,
+  q: Plane,
+  end: Vec3<F64>,
+  exact_sine: F64,
+  flat: Vec3<F64>,
+  face: Face,
+  cutoff: Cutoff,
+) {
+  require p.is_sound(), q.is_sound()
+  require cross(p.normal, q.normal) == end or are_opposite(cross(p.normal, q.normal), end)
+  require is_clearly_less(p.friction_sine, exact_sine)
+    or is_clearly_less(q.friction_sine, exact_sine)
+  require is_steeper(face.normal, flat)
+  claim if end_slips(end, exact_sine, flat) and not intersect(p, q).is_too_close(cutoff) {
+    verdict_on(p, q, face, cutoff) == :able
+  }
+
+  (along, line) = (cross(p.normal, q.normal), intersect(p, q))
+  swapping_reverses(p.normal, q.normal)
+  same_line(along, end)
+  points_down(along)
+  if end_slips(end, exact_sine, flat) and not line.is_too_close(cutoff) {
+    prove line.has_end(end)
+    slipping_end_is_steep(line, end, p.friction_sine, exact_sine, flat)
+    slipping_end_is_steep(line, end, q.friction_sine, exact_sine, flat)
+    weaker_decides(line, p.friction_sine, q.friction_sine)
+    slipping_end_emerges(line, end, exact_sine, flat, face)
+  }
+}
+
+proof fn cutoff_covers(p: Plane, q: Plane, exact_sine: F64, face: Face, cutoff: Cutoff) {
+  require p.is_sound(), q.is_sound(), cutoff.surrounds(exact_sine)
+
+  spec length = cross(p.normal, q.normal).length()
+  claim if length <= exact_sine + 1e-14 or intersect(p, q).is_too_close(cutoff) {
+    verdict_on(p, q, face, cutoff) != :unable
+  }
+
+  claim if length >= exact_sine - 1e-14 { not intersect(p, q).is_too_close(cutoff) }
+}
