@@ -58,6 +58,15 @@ fn Axes.new(normal: Vec3<F64>) -> Axes {
 type Row = [F32; lanes]
 const zeros: Row = [0.0; lanes]
 
+// An F32 holds the pairs of this many blocks exactly.
+const exact_blocks = 256
+
+inline fn total(pairs: Row) -> Int {
+  var sum: u32 = 0
+  for k in 0..lanes { sum += u32(pairs[k].to_int_clamped(0, 1 << 24)) }
+  sum
+}
+
 // A face, and the next line to try from a bin that it cuts. `side` is 1 if it lets out the lines
 // after the cut, and -1 if those before.
 data Query { cut: F32 = 0.0, side: F32 = 0.0, face: u16 = 0, line: u16 = 0 }
@@ -89,6 +98,7 @@ pub type Fan {
 
   queries: [Query; 2 * face_batch] = [Query {}; 2 * face_batch],
   pub readonly too_close: Int = 0,
+  pub readonly judged: Int = 0,  // the pairs that friction holds, and those that reached a bin
   pub readonly doubtful: List<u16> = [],  // a mask for each block
 }
 
@@ -107,7 +117,7 @@ simd fn Fan.intersect(
   (along_axis, down_axis) = (axes.along.to_f32(), axes.down.to_f32())
   (low, high) = (F32(cutoff.low_sine) - slack, F32(max(cutoff.high_sine, shortest_line)) + slack)
   members = F32(friction_sines.size)
-  var too_close = [u32(0); lanes], reach = zeros, factors = zeros
+  var too_close = [u32(0); lanes], judged = 0, held_lately = zeros, reach = zeros, factors = zeros
   for k in 0..lanes {
     factors[k] = if start * lanes + k > first { members } else { 0.0 }
   }
@@ -140,8 +150,11 @@ simd fn Fan.intersect(
       } else {
         0.0
       }
+
+      if pairs[k] > unusual[k] { held_lately[k] += held[k] }
     }
 
+    if b % exact_blocks == exact_blocks - 1 { judged += total(replace(edit held_lately, zeros)) }
     if masks.bitmask_x16(k => unusual[k] > 0.0) != 0 {
       for k in 0..lanes {
         if unusual[k] > 0.0 { steep[k] = 0.0 }
@@ -168,6 +181,7 @@ simd fn Fan.intersect(
   }
 
   (@start, @size, @too_close) = (start, blocks.size, too_close.sum(count => Int(count)))
+  @judged = judged + total(held_lately)
   @reach = F64(reach.max() else 0.0) * bins_per_unit
 }
 
@@ -360,6 +374,7 @@ pub fn Fan.count(
   if @steep[..@size].all(mask => mask == 0) { return }
 
   @sort()
+  @judged += @totals[bin_count - 1]
   for from in 0..faces.list.size by face_batch {
     (rows, some_faces) =
       (faces.rows[from / lanes..].first_items(face_batch / lanes), faces.list[from..])

@@ -62,10 +62,11 @@ data Steps { faces: Faces, starts: List<Size> }
 // How the doubtful pairs' counts differ at a step from the step before.
 data Change { able: Int = 0, parallel: Int = 0 }
 
-// `able` and `changes` have an item for each step.
-data Counts { able: List<u64>, changes: List<Change>, always_parallel: Int = 0 }
+// `able` and `changes` have an item for each step. `seen` has every pair that was dealt with.
+data Counts { able: List<u64>, changes: List<Change>, always_parallel: Int = 0, seen: Int = 0 }
 
 fn Counts.add_plainly(edit self, line: Line, pairs: Int, steps: Steps, cutoff: Cutoff) {
+  @seen += pairs
   if not line.is_apart(cutoff) { @always_parallel += pairs }
   if line.is_too_close(cutoff) or not line.is_steep_enough() { return }
 
@@ -91,6 +92,7 @@ fn Counts.add_later_pairs(
   for start in (first + 1) / lanes..table.blocks.size by fan.most_blocks {
     lines.count(edit @able, groups, table, steps.faces, first, start)
     @always_parallel += lines.too_close
+    @seen += lines.too_close + lines.judged
     each_lane(lines.doubtful, start, second => {
       groups.each_kind_of_pair(
         first,
@@ -103,6 +105,7 @@ fn Counts.add_later_pairs(
 
 fn Counts.join(edit self, take other: Counts) {
   @always_parallel += other.always_parallel
+  @seen += other.seen
   for i, change in other.changes {
     @able[i] += other.able[i]
     @changes[i].able += change.able
@@ -110,10 +113,29 @@ fn Counts.join(edit self, take other: Counts) {
   }
 }
 
+// Flattening never raises a count, whether or not it takes in the pairs that can't be judged.
+pub fn never_falls(curve: [Step]) -> Bool {
+  every i in 1..curve.size {
+    curve[i - 1].tally.able <= curve[i].tally.able
+      and curve[i - 1].tally.unable >= curve[i].tally.unable
+  }
+}
+
+// Stops the program if the counts can't be right.
 fn Counts.curve(self, slopes: [Slope], start: Size, groups: Groups) -> Curve {
   claim identical(result.map(step => step.slope)[..], slopes)
+  claim never_falls(result)
+  claim every step in result {
+    2 * (step.tally.unable + step.tally.able + step.tally.parallel)
+      == groups.rock.planes.size * (groups.rock.planes.size - 1)
+  }
 
-  pairs = plain.pair_count(groups.rock.planes.size)
+  // A pair that was missed would otherwise pass as unable to slide.
+  pairs = @seen + groups.pairs_within()
+  if pairs != plain.pair_count(groups.rock.planes.size) {
+    panic("the fast count missed or repeated a pair")
+  }
+
   var curve: Curve = [], doubtful_able = 0, parallel = @always_parallel + groups.pairs_within()
   for i, slope in slopes {
     doubtful_able += @changes[start + i].able
@@ -124,11 +146,12 @@ fn Counts.curve(self, slopes: [Slope], start: Size, groups: Groups) -> Curve {
     })
   }
 
+  if not never_falls(curve) { panic("flattening raised a count") }
   curve
 }
 
 pub fn curves(groups: Groups, walls: [Wall], interval: Interval = 1) -> List<Curve> {
-  claim result.size == walls.size
+  claim result.size == walls.size and every curve in result { never_falls(curve) }
   claim every w, wall in walls {
     are_slopes_of(result[w].map(step => step.slope), wall, interval)
   }

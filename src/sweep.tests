@@ -1,4 +1,6 @@
 import random
+import sim
+import tasks
 import ./samples
 import ./wedge { Plane, Rock }
 
@@ -98,4 +100,22 @@ test "they agree on lines that are within rounding of a wall's face" {
   rock = Rock { planes: others + others + [last], cutoff: Cutoff(2.0) }
   walls = [Wall { name: "", slope: 50.0, dip_direction: 120.0 }]
   expect curves(Groups(rock), walls) == plain_curves(rock, walls)
+}
+
+test "counts that miss a pair, repeat one or fall as the wall steepens stop the program" {
+  sim.allow_panics(3)
+  planes = List.filled_by(3, i => Plane(90.0, F64(i) * 20.0, 30.0))
+  rock = Rock { planes, cutoff: Cutoff(2.0) }
+  sound = Counts { able: [1, 2], changes: [Change {}, Change {}], seen: 3 }
+  expect sound.curve([1.0, 2.0], 0, Groups(rock))[1].tally == Tally { unable: 1, able: 2 }
+  for counts in [
+    Counts { ..sound, seen: 2 },
+    Counts { ..sound, seen: 4 },
+    Counts { ..sound, able: [2, 1] },
+  ] {
+    expect tasks.isolated(() => counts.curve([1.0, 2.0], 0, Groups(rock))) fails tasks.StopReport {
+      reason: :panic,
+      ..,
+    }
+  }
 }

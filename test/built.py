@@ -112,8 +112,18 @@ def test_more_orientations_than_one_fan_takes():
         assert "Checked pair by pair" in section
 
 
+def test_a_million_fractures_in_full_groups():
+    """The program stops if its sweep loses count of the pairs, which 32 bits could make it do."""
+    orientations = [(dip, direction) for dip in range(20, 80) for direction in range(0, 360, 5)]
+    fractures = [(*each, 89 - i % 3) for each in orientations for i in range(255)]
+    pairs = len(fractures) * (len(fractures) - 1) // 2
+    for section in run(fractures):
+        assert tally(section)[0] == 0 and sum(tally(section)) == pairs
+
+
 random.seed(1)
 test_every_slope_matches_a_model()
 test_a_pipe_gets_the_same_list_as_a_file()
 test_a_large_survey()
 test_more_orientations_than_one_fan_takes()
+test_a_million_fractures_in_full_groups()
