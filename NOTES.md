@@ -10,6 +10,8 @@
 4. **Is sliding along the line of intersection the only failure that matters?** It's the only one
    that SPEC.md names. A block can also slide down one fracture alone, or topple, so "unable to
    slide" doesn't mean that a wall is safe.
+5. **Should a large survey's counts be recounted when there's no threshold?** They aren't, above
+   4,000 orientations, since that would make such a run two or three times as long.
 
 ## Rules that must always hold
 1. Every pair of my fractures is counted exactly once for each wall: as unable to slide, able to

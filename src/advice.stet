@@ -189,6 +189,18 @@ pub spec fn all_meet(walls: [Wall], rock: Rock, threshold: Threshold) -> Bool {
   }
 }
 
+// Recounting takes longer than all the rest, so only a survey that it won't hold up gets it
+// unasked.
+const most_orientations = 4000
+const most_walls = 12
+
+pub fn is_quick_to_recount(groups: Groups, walls: [Wall]) -> Bool {
+  orientations = groups.list.size
+  orientations <= most_orientations
+    and orientations * orientations * walls.size
+      <= most_orientations * most_orientations * most_walls
+}
+
 // A threshold needs a step at every whole degree, whatever `interval` is.
 pub fn examine(
   groups: Groups,
@@ -202,6 +214,15 @@ pub fn examine(
     all_meet(walls, groups.rock, wanted)
   }
 
+  // In a survey of ordinary size, each wall's count as it stands is the plain one.
+  claim if is_quick_to_recount(groups, walls) {
+    every w, wall in walls {
+      result[w].curve.last() is some(step)
+        and step.slope == wall.slope
+        and is_plain(step, wall, groups.rock)
+    }
+  }
+
   // The advice is the best of the curve that's shown, which then has every whole degree.
   claim every w, wall in walls {
     if result[w].advice is some((given, wanted)) {
@@ -211,6 +232,10 @@ pub fn examine(
   }
 
   curves = sweep.curves(groups, walls, if threshold is none { interval } else { 1 })
+  if is_quick_to_recount(groups, walls) {
+    confirm(groups, walls, curves.map(curve => curve.last()))
+  }
+
   given =
     threshold.map(wanted => advise(groups, walls, curves, wanted).map(advice => (advice, wanted)))
   List.filled_by(walls.size, w => Finding {

@@ -73,3 +73,29 @@ test "each wall's advice has that wall's plain count" (seed: u64, style: samples
     expect threshold.is_met(step.tally)
   }
 }
+
+test "a wrong count stops the program, whichever wall it's for" {
+  sim.allow_panics(1)
+  var rng = random.new(3)
+  rock = Rock(samples.fractures(edit rng, :scattered, 20), 2.0)
+  walls = List.filled_by(3, w => Wall { name: "", slope: 80.0, dip_direction: F64(100 * w) })
+  var steps: List<Step?> = sweep.curves(Groups(rock), walls).map(curve => curve.last())
+  steps[1] = none
+  confirm(Groups(rock), walls, steps)
+
+  edit step = steps[each(0, 2)] else panic("it has a step")
+  step.tally.add(each(Tally { able: -1, unable: 1 }, Tally { parallel: 1, unable: -1 }))
+  expect tasks.isolated(() => confirm(Groups(rock), walls, steps)) fails tasks.StopReport {
+    reason: :panic,
+    ..,
+  }
+}
+
+test "a survey is recounted unasked up to 4,000 orientations and 12 walls" {
+  (size, wall_count, is_quick) =
+    each((4000, 12, true), (4001, 1, false), (4000, 13, false), (2000, 48, true))
+  planes = List.filled_by(size, i => wedge.Plane(45.0, F64(i) / 20.0, 30.0))
+  rock = Rock { planes, cutoff: wedge.Cutoff(2.0) }
+  walls = List.filled(wall_count, Wall { name: "", slope: 60.0, dip_direction: 0.0 })
+  expect is_quick_to_recount(Groups(rock), walls) == is_quick
+}
