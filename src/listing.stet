@@ -12,30 +12,45 @@ import ./wedge { Face, Rock }
 const piece_pairs = 8192
 const pieces_at_once = 9
 
-pub type Listing { rock: read Rock, walls: [Wall], sieve: Sieve, wording: Wording }
+// `counted` has the number of pairs that the report calls able to slide, for each wall.
+pub type Listing { rock: read Rock, walls: [Wall], counted: [Int], sieve: Sieve, wording: Wording }
 
-pub fn Listing.new(fractures: [Fracture], rock: Rock, walls: [Wall]) -> Listing {
-  require fractures.size == rock.planes.size
+pub fn Listing.new(fractures: [Fracture], rock: Rock, walls: [Wall], counted: [Int]) -> Listing {
+  require fractures.size == rock.planes.size, counted.size == walls.size
 
-  Listing { rock, walls, sieve: Sieve(rock), wording: Wording(fractures) }
+  Listing { rock, walls, counted, sieve: Sieve(rock), wording: Wording(fractures) }
+}
+
+// The list and the counts are worked out in different ways, so this checks both.
+fn Listing.check(self, listed: [Int]) {
+  if listed != @counted { panic("the list of wedges differs from the counts") }
 }
 
 // The pairs of one fracture with those from `start` up to `end`, against one wall.
 data Span { wall: Size, first: Size, start: Size, end: Size }
 
-data Piece { spans: List<Span> = [], rows: Rows = Rows(), found: Candidates = Candidates() }
+// `sizes` has the number of rows that each span made.
+data Piece {
+  spans: List<Span> = [],
+  sizes: List<Int> = [],
+  rows: Rows = Rows(),
+  found: Candidates = Candidates(),
+}
 
 fn Piece.fill(edit self, listing: Listing) {
   @rows.clear()
+  @sizes.clear()
   for span in @spans {
     wall = listing.walls[span.wall]
     face = Face(wall.slope, wall.dip_direction)
     opening = Opening(listing.wording, wall, span.first)
-    var start = span.start
+    var start = span.start, size = 0
     while start < span.end {
       start = @found.find(listing.sieve, listing.rock, face, span.first, start, span.end)
-      @rows.add(listing.wording, listing.rock, opening, @found)
+      size += @rows.add(listing.wording, listing.rock, opening, @found)
     }
+
+    @sizes.push(size)
   }
 }
 
@@ -61,22 +76,37 @@ fn Cursor.next_spans(edit self, listing: Listing, pairs: Int) -> List<Span> {
   spans
 }
 
-// Fills the next pieces, on all cores. Returns false if there was nothing left to list.
-fn Cursor.fill(edit self, edit pieces: [Piece], listing: Listing, pairs_in_piece: Int) -> Bool {
+// Fills the next pieces, on all cores, and adds their rows to each wall's number in `listed`.
+// Returns false if there was nothing left to list.
+fn Cursor.fill(
+  edit self,
+  edit pieces: [Piece],
+  edit listed: [Int],
+  listing: Listing,
+  pairs_in_piece: Int,
+) -> Bool {
   for edit piece in pieces { piece.spans = @next_spans(listing, pairs_in_piece) }
   pieces.parallel_each((_, edit piece) => piece.fill(listing))
+  for piece in pieces {
+    for i, span in piece.spans { listed[span.wall] += piece.sizes[i] }
+  }
+
   pieces.any(piece => not piece.spans.is_empty())
 }
 
 // Takes turns at filling pieces and passing them on. This suits a pipe, where `add` may wait.
 pub fn Listing.stream<E>(self, add: fn([u8]) fails E, pairs_in_piece: Int = piece_pairs) {
   require pairs_in_piece > 0
+  claim if succeeds { Listing.check called }
 
   add(rows.header())
   var cursor = Cursor {}, pieces = List.filled(pieces_at_once, Piece {})
-  while cursor.fill(edit pieces, self, pairs_in_piece) {
+  var listed = List.filled(@walls.size, 0)
+  while cursor.fill(edit pieces, edit listed, self, pairs_in_piece) {
     for piece in pieces { add(piece.rows.text()) }
   }
+
+  @check(listed)
 }
 
 // A Writer passes its bytes on once it has this many. The system takes them more quickly if they
@@ -91,13 +121,18 @@ fn add_aligned(edit out: file_changes.Writer, bytes: [u8]) {
 
 // Writes some pieces while the other cores fill the next, so that the disk is never idle.
 pub fn Listing.write(self, edit out: file_changes.Writer) {
+  claim if succeeds { Listing.check called }
+
   out.add(rows.header())
   var cursor = Cursor {}, rounds = List.filled(2, List.filled(pieces_at_once, Piece {}))
+  var listed = List.filled(@walls.size, 0)
   _ = rounds.pipeline(
     Int.max_value(),
-    (_, edit pieces) => cursor.fill(edit pieces, self, piece_pairs),
+    (_, edit pieces) => cursor.fill(edit pieces, edit listed, self, piece_pairs),
     (_, edit pieces) => {
       for piece in pieces { add_aligned(edit out, piece.rows.text()) }
     },
   )
+
+  @check(listed)
 }

@@ -1,5 +1,8 @@
 import csv
 import random
+import sim
+import tasks
+import ./plain
 import ./samples
 
 // What a listing has to hold.
@@ -30,7 +33,8 @@ fn plain_listing(fractures: [Fracture], rock: Rock, walls: [Wall]) -> Text {
 fn expect_plain_listing(fractures: [Fracture], walls: [Wall], pairs_in_piece: Int = piece_pairs) {
   rock = Rock(fractures, 2.0)
   var listed = List<u8>()
-  Listing(fractures, rock, walls).stream(piece => listed.extend(piece), pairs_in_piece)
+  counted = walls.map(wall => plain.count(rock, Face(wall.slope, wall.dip_direction)).able)
+  Listing(fractures, rock, walls, counted).stream(piece => listed.extend(piece), pairs_in_piece)
   expect listed.utf8_lossy() == plain_listing(fractures, rock, walls)
 }
 
@@ -89,4 +93,20 @@ test "angles that are halfway between two hundredths are rounded as the plain li
   upright = Fracture { id: "A", dip: 90.0, dip_direction: 90.125, friction: 30.0 }
   inclined = Fracture { id: "B", dip: each(45.375, 50.005), dip_direction: 0.125, friction: 30.0 }
   expect_plain_listing([upright, inclined], [Wall { name: "W", slope: 80.0, dip_direction: 0.0 }])
+}
+
+test "a list that differs from any wall's count stops the program" {
+  sim.allow_panics(1)
+  fractures = [
+    Fracture { id: "A", dip: 60.0, dip_direction: 135.0, friction: 30.0 },
+    Fracture { id: "B", dip: 60.0, dip_direction: 225.0, friction: 30.0 },
+  ]
+
+  rock = Rock(fractures, 2.0)
+  walls = [180.0, 0.0].map(toward => Wall { name: "", slope: 70.0, dip_direction: toward })
+  Listing(fractures, rock, walls, [1, 0]).stream(_ => {})
+  wrong = each([0, 0], [1, 1], [0, 1])
+  expect tasks.isolated(
+    () => Listing(fractures, rock, walls, wrong).stream(_ => {})
+  ) fails tasks.StopReport { reason: :panic, .. }
 }

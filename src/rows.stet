@@ -145,8 +145,16 @@ simd fn Rows.add_bare(
   i
 }
 
-pub fn Rows.add(edit self, wording: Wording, rock: Rock, opening: Opening, found: Candidates) {
+// Returns how many rows it added.
+pub fn Rows.add(
+  edit self,
+  wording: Wording,
+  rock: Rock,
+  opening: Opening,
+  found: Candidates,
+) -> Int {
   var i = @add_bare(wording.labels, opening, found, 0)
+  var added = i
   while i < found.size {
     if found.plunge[i] != sliders.cannot_slide {
       (first, second) = (opening.first, found.second[i])
@@ -155,8 +163,13 @@ pub fn Rows.add(edit self, wording: Wording, rock: Rock, opening: Opening, found
       @bytes.grow_to(@size + row.size, 0)
       @bytes[@size..][..row.size].copy_from(row)
       @size += row.size
+      added += 1
     }
 
-    i = @add_bare(wording.labels, opening, found, i + 1)
+    from = i + 1
+    i = @add_bare(wording.labels, opening, found, from)
+    added += i - from
   }
+
+  added
 }
