@@ -13,12 +13,21 @@ const piece_pairs = 8192
 const pieces_at_once = 9
 
 // `counted` has the number of pairs that the report calls able to slide, for each wall.
-pub type Listing { rock: read Rock, walls: [Wall], counted: [Int], sieve: Sieve, wording: Wording }
+pub type Listing {
+  rock: read Rock,
+  walls: [Wall],
+  faces: List<Face>,
+  counted: [Int],
+  sieve: Sieve,
+  wording: Wording,
+}
+  claim @sieve.is_for(@rock) and every face in @faces { wedge.is_unit(face.normal) }
 
 pub fn Listing.new(fractures: [Fracture], rock: Rock, walls: [Wall], counted: [Int]) -> Listing {
   require fractures.size == rock.planes.size, counted.size == walls.size
 
-  Listing { rock, walls, counted, sieve: Sieve(rock), wording: Wording(fractures) }
+  faces = walls.map(wall => Face.checked(wall.slope, wall.dip_direction))
+  Listing { rock, walls, faces, counted, sieve: Sieve(rock), wording: Wording(fractures) }
 }
 
 // The list and the counts are worked out in different ways, so this checks both.
@@ -42,7 +51,7 @@ fn Piece.fill(edit self, listing: Listing) {
   @sizes.clear()
   for span in @spans {
     wall = listing.walls[span.wall]
-    face = Face(wall.slope, wall.dip_direction)
+    face = listing.faces[span.wall]
     opening = Opening(listing.wording, wall, span.first)
     var start = span.start, size = 0
     while start < span.end {

@@ -1,6 +1,8 @@
 // Finds the pairs that can slide out of one wall, and their trends and plunges, with SIMD.
 //
 // A rough test in 32-bit lanes drops the pairs that clearly can't. The rest get the plain rule.
+part proofs/sliders
+
 import masks
 import vectors { Vec3, vec3 }
 import ./wedge { Cutoff, Face, Line, Plane, Rock }
@@ -13,8 +15,17 @@ data Block { x: Row, y: Row, z: Row, friction_square: Row }
 
 pub type Sieve { blocks: List<Block> }
 
+pub spec fn Sieve.is_for(self, rock: Rock) -> Bool {
+  every j, plane in rock.planes {
+    j / block_size < @blocks.size and @blocks[j / block_size].holds(j % block_size, plane)
+  }
+}
+
 // The last block is padded with zeros.
 fn row_of(planes: [Plane], part: fn(Plane) -> F64) -> Row {
+  require planes.size <= block_size
+  claim every k, plane in planes { identical(result[k], F32(part(plane))) }
+
   var row: Row = [0.0; block_size]
   for k, plane in planes { row[k] = F32(part(plane)) }
   row
@@ -22,15 +33,36 @@ fn row_of(planes: [Plane], part: fn(Plane) -> F64) -> Row {
 
 fn friction_square(plane: Plane) -> F64 { plane.friction_sine * plane.friction_sine }
 
-pub fn Sieve.new(rock: Rock) -> Sieve {
-  Sieve {
-    blocks: rock.planes.chunks(block_size).map(planes => Block {
-      x: row_of(planes, plane => plane.normal.x),
-      y: row_of(planes, plane => plane.normal.y),
-      z: row_of(planes, plane => plane.normal.z),
-      friction_square: row_of(planes, friction_square),
-    }),
+fn Block.new(planes: [Plane]) -> Block {
+  require planes.size <= block_size
+  claim every k, plane in planes { result.holds(k, plane) }
+
+  Block {
+    x: row_of(planes, plane => plane.normal.x),
+    y: row_of(planes, plane => plane.normal.y),
+    z: row_of(planes, plane => plane.normal.z),
+    friction_square: row_of(planes, friction_square),
   }
+}
+
+pub fn Sieve.new(rock: Rock) -> Sieve {
+  claim result.is_for(rock)
+
+  var blocks = List<Block>()
+  for b in 0..rock.planes.size.ceil_div(block_size) {
+    invariant blocks.size == b and every j in 0..min(b * block_size, rock.planes.size) {
+      blocks[j / block_size].holds(j % block_size, rock.planes[j])
+    }
+
+    planes = rock.planes[b * block_size..].first_items(block_size)
+    prove every j in b * block_size..b * block_size + planes.size {
+      identical(planes[j % block_size], rock.planes[j])
+    }
+
+    blocks.push(Block(planes))
+  }
+
+  Sieve { blocks }
 }
 
 // It's far more than 32-bit rounding can add, and enough to let every level line through.
@@ -40,24 +72,53 @@ inline fn lesser<T: Ordered + Plain>(a: T, b: T) -> T {
   if a < b { a } else { b }
 }
 
-// The lanes whose pairs with `plane` may be steep enough and come out of the face. `across` is the
-// face's normal crossed with the plane's.
+// It's above `-leeway` if a pair may be steep enough and come out of the face. `across` is the
+// face's normal crossed with the first plane's, and `weaker` the square of the lower friction's
+// sine.
+inline fn score(plane: Vec3<F32>, other: Vec3<F32>, weaker: F32, across: Vec3<F32>) -> F32 {
+  down = plane.y.mul_add(other.x, -plane.x * other.y)
+  alignment = plane.x.mul_add(other.x, plane.y.mul_add(other.y, plane.z * other.z))
+  outward = across.x.mul_add(other.x, across.y.mul_add(other.y, across.z * other.z))
+  excess = down.mul_add(down, weaker * alignment.mul_add(alignment, -1.0))
+  lesser(excess, down * outward)
+}
+
+// The lanes whose pairs with `plane` may slide.
 inline fn Block.may_slide(self, plane: Vec3<F32>, friction_square: F32, across: Vec3<F32>) -> u64 {
+  claim every k in 0..block_size {
+    has_bit(result, k)
+      == (score(
+        plane,
+        vec3(@x[k], @y[k], @z[k]),
+        lesser(@friction_square[k], friction_square),
+        across,
+      ) > -leeway)
+  }
+
   var scores: Row = [0.0; block_size]
   for k in 0..block_size {
-    (x, y, z) = (@x[k], @y[k], @z[k])
-    down = plane.y.mul_add(x, -plane.x * y)
-    alignment = plane.x.mul_add(x, plane.y.mul_add(y, plane.z * z))
-    outward = across.x.mul_add(x, across.y.mul_add(y, across.z * z))
+    invariant every j in 0..k {
+      identical(
+        scores[j],
+        score(
+          plane,
+          vec3(@x[j], @y[j], @z[j]),
+          lesser(@friction_square[j], friction_square),
+          across,
+        ),
+      )
+    }
+
     weaker = lesser(@friction_square[k], friction_square)
-    excess = down.mul_add(down, weaker * alignment.mul_add(alignment, -1.0))
-    scores[k] = lesser(excess, down * outward)
+    scores[k] = score(plane, vec3(@x[k], @y[k], @z[k]), weaker, across)
   }
 
   masks.bitmask_x64(k => scores[k] > -leeway)
 }
 
 fn lanes_below(count: Int) -> u64 {
+  claim every k in 0..block_size { has_bit(result, k) == (k < count) }
+
   if count <= 0 { 0 } else if count >= block_size { ~u64(0) } else { (u64(1) << count) - 1 }
 }
 
@@ -92,6 +153,8 @@ pub const cannot_slide = 36_002
 
 // Just west of north, a trend may come out as either 360 or 0, so that's unsure too.
 inline fn rounded(hundredths: F64) -> F64 {
+  claim result <= F64(unsure)
+
   nearest = hundredths.round_half_even()
   is_sure =
     ((hundredths - nearest).abs() < 0.5 - angle_slack) & (hundredths < 36_000.0 - angle_slack)
@@ -116,24 +179,83 @@ pub type Candidates {
 
 pub fn Candidates.new() -> Candidates { Candidates {} }
 
+// Whether the candidates are in order, and those that aren't marked `cannot_slide` are just the
+// fractures from `start` up to `end` that are able to slide with `first`.
+pub spec fn Candidates.are_right(
+  self,
+  rock: Rock,
+  face: Face,
+  first: Size,
+  start: Int,
+  end: Int,
+) -> Bool {
+  first < rock.planes.size
+    and end <= rock.planes.size
+    and includes_all(@second[..@size], rock, face, first, start, end)
+    and every i in 0..@size {
+      (@plunge[i] != cannot_slide) == can_slide(rock, face, first, @second[i])
+    }
+}
+
+spec fn can_slide(rock: Rock, face: Face, first: Int, second: Int) -> Bool {
+  0 <= first < rock.planes.size
+    and 0 <= second < rock.planes.size
+    and wedge.verdict_on(rock.planes[first], rock.planes[second], face, rock.cutoff) == :able
+}
+
+spec fn includes_all(
+  seconds: [Size],
+  rock: Rock,
+  face: Face,
+  first: Int,
+  start: Int,
+  end: Int,
+) -> Bool {
+  (every second in seconds { start <= second < end })
+    and (every j in 0..seconds.size {
+      every i in 0..j { seconds[i] < seconds[j] }
+    })
+    and every second in start..end {
+      if can_slide(rock, face, first, second) { seconds.any(each => each == second) }
+    }
+}
+
 // The lanes past `size` hold earlier candidates, and nothing reads their answers. Three short loops
 // overlap better than one long one.
 simd fn Candidates.judge(edit self, plane: Plane, face: Face, cutoff: Cutoff) {
+  claim @size == old @size and @second == old @second
+  claim every i in 0..@size {
+    (@plunge[i] != cannot_slide) == (old self).is_able(i, plane, face, cutoff)
+  }
+
   vectors = @size.ceil_div(lanes)
   for v in 0..vectors {
+    invariant every i in 0..v * lanes {
+      (not (@z[i] < 0.0)) == (old self).is_able(i, plane, face, cutoff)
+    }
+
+    invariant every i in v * lanes..capacity { identical(@plane_at(i), (old self).plane_at(i)) }
+
     var x = [0.0; lanes], y = [0.0; lanes], down = [0.0; lanes]
     for k in 0..lanes {
-      i = v * lanes + k
-      line = wedge.intersect(plane, Plane {
-        normal: vec3(@x[i], @y[i], @z[i]),
-        friction_sine: @friction_sine[i],
-      })
+      invariant every j in 0..k {
+        (not (down[j] < 0.0)) == (old self).is_able(v * lanes + j, plane, face, cutoff)
+      }
 
+      line = wedge.intersect(plane, @plane_at(v * lanes + k))
       (x[k], y[k]) = (line.direction.x, line.direction.y)
       down[k] = if line.is_able(face, cutoff) { line.direction.z.abs() } else { -1.0 }
     }
 
     for k in 0..lanes {
+      invariant every i in 0..v * lanes + k {
+        (not (@z[i] < 0.0)) == (old self).is_able(i, plane, face, cutoff)
+      }
+
+      invariant every i in (v + 1) * lanes..capacity {
+        identical(@plane_at(i), (old self).plane_at(i))
+      }
+
       (@x[v * lanes + k], @y[v * lanes + k], @z[v * lanes + k]) = (x[k], y[k], down[k])
     }
   }
@@ -146,13 +268,84 @@ simd fn Candidates.judge(edit self, plane: Plane, face: Face, cutoff: Cutoff) {
   }
 
   for v in 0..vectors {
+    invariant every i in 0..v * lanes { (@plunge[i] == cannot_slide) == (@z[i] < 0.0) }
+
     for k in 0..lanes {
+      invariant every j in 0..v * lanes + k { (@plunge[j] == cannot_slide) == (@z[j] < 0.0) }
+
       i = v * lanes + k
-      plunge = rounded(angle(@z[i], (@x[i] * @x[i] + @y[i] * @y[i]).sqrt()))
-      @plunge[i] =
-        u16((if @z[i] < 0.0 { F64(cannot_slide) } else { plunge }).to_int_clamped(0, cannot_slide))
+      @plunge[i] = plunge_of(@x[i], @y[i], @z[i])
     }
   }
+}
+
+// `down` is negative for a pair that can't slide.
+inline fn plunge_of(x: F64, y: F64, down: F64) -> u16 {
+  claim (result == cannot_slide) == (down < 0.0)
+
+  plunge = rounded(angle(down, (x * x + y * y).sqrt()))
+  u16((if down < 0.0 { F64(cannot_slide) } else { plunge }).to_int_clamped(0, cannot_slide))
+}
+
+inline fn Candidates.plane_at(self, i: Size) -> Plane {
+  Plane { normal: vec3(@x[i], @y[i], @z[i]), friction_sine: @friction_sine[i] }
+}
+
+// Puts `from` plus the place of each of the mask's bits after the first `size` slots, and returns
+// how many there were.
+inline fn put_bits(edit slots: [Size; capacity], size: Size, mask: u64, from: Size) -> Size {
+  proved require size <= capacity - block_size
+  claim result == mask.count_ones()
+  claim every i in 0..size { slots[i] == (old slots)[i] }
+  claim every i in size..size + result { slots[i] == from + nth_bit(mask, i - size) }
+
+  // Writing 16 at a time, whether or not there are that many, saves a hard-to-predict branch.
+  var left = mask
+  found = mask.count_ones()
+  for v in 0..found.ceil_div(lanes) {
+    invariant left == without_lowest(mask, v * lanes)
+    invariant every i in 0..size { slots[i] == (old slots)[i] }
+    invariant every i in size..size + v * lanes { slots[i] == from + nth_bit(mask, i - size) }
+
+    for k in 0..lanes {
+      invariant left == without_lowest(mask, v * lanes + k)
+      invariant every i in 0..size { slots[i] == (old slots)[i] }
+      invariant every i in size..size + v * lanes + k { slots[i] == from + nth_bit(mask, i - size) }
+
+      slots[size + v * lanes + k] = from + masks.first_set_bit(left)
+      left = masks.clear_first_set_bit(left)
+    }
+  }
+
+  found
+}
+
+// The lanes of the block that begins at `from`, whose pairs with `first` are wanted and may slide.
+inline fn Sieve.passing(
+  self,
+  rock: Rock,
+  face: Face,
+  first: Size,
+  from: Size,
+  start: Size,
+  end: Size,
+) -> u64 {
+  proved require @is_for(rock) and wedge.is_unit(face.normal) and from % block_size == 0
+  proved require first < rock.planes.size and from < end <= rock.planes.size
+  claim covers(result, rock, face, first, from, start, end)
+
+  plane = rock.planes[first]
+  (normal, across) = (plane.normal.to_f32(), face.normal.cross(plane.normal).to_f32())
+  block = @blocks[from / block_size]
+  may_slide = block.may_slide(normal, F32(friction_square(plane)), across)
+  prove every k in 0..min(block_size, end - from) {
+    if can_slide(rock, face, first, from + k) { has_bit(may_slide, k) }
+  } by {
+    prove block.holds(k, rock.planes[from + k])
+    able_pairs_pass(plane, rock.planes[from + k], face, rock.cutoff)
+  }
+
+  may_slide & lanes_below(end - from) & ~lanes_below(start - from)
 }
 
 // Looks at the pairs of `first` with the fractures from `start` up to `end`, until it's nearly
@@ -166,36 +359,35 @@ pub simd fn Candidates.find(
   start: Size,
   end: Size,
 ) -> Size {
-  planes = rock.planes[..]
-  plane = planes[first]
-  (normal, across) = (plane.normal.to_f32(), face.normal.cross(plane.normal).to_f32())
-  var size = 0, from = start / block_size * block_size
+  require first < rock.planes.size, start < end <= rock.planes.size
+  proved require sieve.is_for(rock) and wedge.is_unit(face.normal)
+  claim start < result <= end and @are_right(rock, face, first, start, result)
+
+  var size: Size = 0, from: Size = start / block_size * block_size
   while from < end and size <= capacity - block_size {
-    var left =
-      sieve.blocks[from / block_size].may_slide(normal, F32(friction_square(plane)), across)
-    left &= lanes_below(end - from) & ~lanes_below(start - from)
-    found = left.count_ones()
+    invariant from % block_size == 0
+      and start < from + block_size
+      and size <= capacity
+      and (from > start or size == 0)
+    invariant includes_all(@second[..size], rock, face, first, start, min(from, end))
 
-    // Writing 16 at a time, whether or not there are that many, saves a hard-to-predict branch.
-    for done in 0..found by lanes {
-      edit slots = @second[size + done..][..lanes]
-      for k in 0..lanes {
-        slots[k] = from + masks.first_set_bit(left)
-        left = masks.clear_first_set_bit(left)
-      }
-    }
-
-    size += found
+    mask = sieve.passing(rock, face, first, from, start, end)
+    spec before = @second[..size]
+    size += put_bits(edit @second, size, mask, from)
+    proof block_is_included(before, @second[..size], mask, rock, face, first, from, start, end)
     from += block_size
   }
 
+  planes = rock.planes[..]
   for i in 0..size {
+    invariant every j in 0..i { identical(@plane_at(j), planes[@second[j]]) }
+
     other = planes[@second[i]]
     (@x[i], @y[i], @z[i]) = (other.normal.x, other.normal.y, other.normal.z)
     @friction_sine[i] = other.friction_sine
   }
 
   @size = size
-  @judge(plane, face, rock.cutoff)
+  @judge(planes[first], face, rock.cutoff)
   min(from, end)
 }

@@ -29,9 +29,11 @@ pub fn is_bounded(v: Vec3<F64>) -> Bool {
   v.x.abs() <= 1.0 and v.y.abs() <= 1.0 and v.z.abs() <= 1.0
 }
 
+pub fn is_unit(v: Vec3<F64>) -> Bool { is_bounded(v) and (v.dot(v) - 1.0).abs() <= 1e-14 }
+
 // The proofs can't see inside `sin` and `cos`, so what they need of them is checked. Rock does that
 // for its planes, since the hot loops make too many for each to check itself.
-pub fn Plane.is_sound(self) -> Bool { is_bounded(@normal) and @friction_sine.abs() <= 1.0 }
+pub fn Plane.is_sound(self) -> Bool { is_unit(@normal) and -1e-4 <= @friction_sine <= 1.0 }
 
 pub data Rock { planes: List<Plane>, cutoff: Cutoff } where planes.all(plane => plane.is_sound())
 
@@ -79,7 +81,7 @@ fn lean_ratio(flat: Vec3<F64>, steep: Vec3<F64>) -> F64 { flat.xy().length() / s
 // Whether a normal leans the same way as another, and clearly further.
 fn is_steeper(steep: Vec3<F64>, flat: Vec3<F64>) -> Bool {
   ratio = lean_ratio(flat, steep)
-  is_bounded(steep)
+  is_unit(steep)
     and is_bounded(flat)
     and 0.0 <= ratio <= 2.0
     and (flat.x - ratio * steep.x).abs() <= 1e-14
@@ -90,7 +92,7 @@ fn is_steeper(steep: Vec3<F64>, flat: Vec3<F64>) -> Bool {
 // The same as `Face.new`, but it checks that the margin came out on the cautious side.
 pub fn Face.checked(slope: Slope, dip_direction: Azimuth) -> Face {
   claim identical(result, Face(slope, dip_direction))
-  claim is_steeper(result.normal, upward_normal(slope, dip_direction))
+  claim is_unit(result.normal) and is_steeper(result.normal, upward_normal(slope, dip_direction))
 
   face = Face(slope, dip_direction)
   if not is_steeper(face.normal, upward_normal(slope, dip_direction)) { panic(wrong_side) }

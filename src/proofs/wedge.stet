@@ -1,7 +1,7 @@
 // Lemmas about the rule's floats.
 part of wedge
 
-spec fn is_short(v: Vec3<F64>) -> Bool {
+pub spec fn is_short(v: Vec3<F64>) -> Bool {
   v.x.abs() <= 2.0 and v.y.abs() <= 2.0 and v.z.abs() <= 2.0
 }
 
@@ -125,4 +125,61 @@ pub proof fn one_orientation_is_parallel(a: Plane, b: Plane, face: Face, cutoff:
   equal_normals_cross_alike(a.normal, b.normal, a.normal, a.normal)
   prove cross(a.normal, a.normal) == vec3(0.0, 0.0, 0.0)
   prove intersect(a, b).length < 1e-9
+}
+
+// What the 32-bit passes need to know of a line, in terms of the plain cross product.
+pub proof fn line_is_near_the_cross(a: Plane, b: Plane) {
+  require a.is_sound(), b.is_sound()
+
+  spec (line, along) = (intersect(a, b), a.normal.cross(b.normal))
+  claim is_near(line.direction, along) or is_near(line.direction, reversed(along))
+  claim is_short(line.direction) and line.direction.z <= 0.0 and 0.0 <= line.length <= 1.001
+  claim is_short(along) and along.dot(along) <= 1.0001
+  claim (line.length * line.length - along.dot(along)).abs() <= 1e-12
+  claim (line.length * line.length + a.normal.dot(b.normal) * a.normal.dot(b.normal) - 1.0).abs()
+    <= 1e-11
+
+  own = cross(a.normal, b.normal)
+  swapping_reverses(a.normal, b.normal)
+  points_down(own)
+  cross_is_the_usual_one(a.normal, b.normal)
+  lagrange(a.normal, b.normal)
+  near_lengths(own, along)
+  near_either_way(line.direction, own, along)
+  alignment = a.normal.dot(b.normal)
+  near_sums(line.length * line.length, along.dot(along), alignment * alignment)
+}
+
+pub spec fn is_near(u: Vec3<F64>, v: Vec3<F64>) -> Bool {
+  (u.x - v.x).abs() <= 1e-14 and (u.y - v.y).abs() <= 1e-14 and (u.z - v.z).abs() <= 1e-14
+}
+
+pub spec fn reversed(v: Vec3<F64>) -> Vec3<F64> { vec3(-v.x, -v.y, -v.z) }
+
+proof fn near_either_way(d: Vec3<F64>, u: Vec3<F64>, v: Vec3<F64>) {
+  require is_short(u), is_short(v), d == u or are_opposite(d, u)
+  require (u.x - v.x).abs() <= 1e-15, (u.y - v.y).abs() <= 1e-15, (u.z - v.z).abs() <= 1e-15
+  claim if d == u { is_near(d, v) } else { is_near(d, reversed(v)) }
+}
+
+proof fn near_sums(a: F64, b: F64, c: F64) {
+  require a.abs() <= 20.0,
+    b.abs() <= 20.0,
+    c.abs() <= 20.0,
+    (a - b).abs() <= 1e-12,
+    (b + c - 1.0).abs() <= 1e-12
+  claim (a + c - 1.0).abs() <= 1e-11
+}
+
+proof fn lagrange(a: Vec3<F64>, b: Vec3<F64>) {
+  require is_unit(a), is_unit(b)
+  claim (a.cross(b).dot(a.cross(b)) + a.dot(b) * a.dot(b) - 1.0).abs() <= 1e-12
+  claim is_short(a.cross(b)) and a.cross(b).dot(a.cross(b)) <= 1.0001
+}
+
+proof fn near_lengths(u: Vec3<F64>, v: Vec3<F64>) {
+  require is_short(u), is_short(v), is_near(u, v), v.dot(v) <= 1.0001
+  claim (u.length() * u.length() - v.dot(v)).abs() <= 1e-12 and 0.0 <= u.length() <= 1.001
+
+  prove (u.dot(u) - v.dot(v)).abs() <= 5e-13
 }
