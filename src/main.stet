@@ -99,6 +99,9 @@ fn run(options: Options) -> u8 {
     }
   }
 
+  // Nothing is reported unless both files were read whole, and the counts passed their checks.
+  claim before print(_) { advice.examine returned _ }
+
   // What's examined is all that was read, with the options that were given.
   claim before Rock.new(fractures, angle) {
     last survey.read_fractures(_) returned all

@@ -32,25 +32,27 @@ pub Shortage is Shown {
 
 // Columns are found by name, and "Dip Direction" will do for dip_direction.
 fn rows_of(text: Str) -> csv.Reader {
+  claim if succeeds { not result.is_exact() }
+
   var rows = csv.named_reader(text, ',')
   rows.rename_columns(name => name.trim().lower_ascii().replace(" ", "_"))
   rows
 }
 
-fn decode_fracture(rows: csv.Reader) -> Fracture {
-  row = rows.decode<FractureRow>(csv.RecordOptions { allow_missing: ["id"], trim_cells: true })
-  Fracture {
-    id: row.id else "line {rows.line}",
-    dip: row.dip,
-    dip_direction: row.dip_direction,
-    friction: row.friction,
-  }
-}
-
 // Where a fracture's cells are in a row.
 data Columns { id: Int?, dip: Int, dip_direction: Int, friction: Int }
 
+spec fn Columns.are_in(self, names: [Text]) -> Bool {
+  names.get(@dip) == "dip"
+    and names.get(@dip_direction) == "dip_direction"
+    and names.get(@friction) == "friction"
+}
+
 fn columns_of(names: [Text]) -> Columns? {
+  claim (result is not none)
+    == (names.has("dip") and names.has("dip_direction") and names.has("friction"))
+  claim if result is some(columns) { columns.are_in(names) }
+
   Columns {
     id: names.find("id"),
     dip: try names.find("dip"),
@@ -59,56 +61,124 @@ fn columns_of(names: [Text]) -> Columns? {
   }
 }
 
-const digits = ascii_set("0123456789")
+const blanks = ascii_set(" \t")
 
-// Only takes digits, with perhaps a point between them.
-fn simple_number(cell: Str) -> F64? {
-  point = cell.skip(0, digits)
-  if point == 0 { return none }
-  if point == cell.size {
-    return if point <= 9 { F64(try cell.parse_digits(10)) } else { none }
-  }
+fn number_in(cell: [u8]) -> F64? { cell.trim_chars(blanks).to_float() }
 
-  is_decimal =
-    cell[point] == '.' and point + 1 < cell.size and cell.skip(point + 1, digits) == cell.size
-  if is_decimal { cell.to_float() } else { none }
+// Whether a row has a cell at `at` that spells this number.
+spec fn spells(row: [List<u8>], at: Int, number: F64) -> Bool {
+  row.get(at) is some(cell)
+    and cell.size <= 1 << 48
+    and number_in(cell) is some(spelled)
+    and identical(spelled, number)
 }
 
-// A quick way to read the usual row. Any other, good or bad, is left to `decode_fracture`.
-fn simple_fracture(rows: csv.Reader, columns: Columns) -> Fracture? {
-  dip = try Inclination.of(try simple_number(rows.row[columns.dip]))
-  dip_direction = try Azimuth.of(try simple_number(rows.row[columns.dip_direction]))
-  friction = try Inclination.of(try simple_number(rows.row[columns.friction]))
-  at = columns.id else return Fracture { id: "line {rows.line}", dip, dip_direction, friction }
-  id = rows.row[at]
-  if id.is_empty() or id.trim().size != id.size { return none }
-  Fracture { id, dip, dip_direction, friction }
+spec fn Fracture.is_in(self, row: [List<u8>], columns: Columns) -> Bool {
+  spells(row, columns.dip, @dip)
+    and spells(row, columns.dip_direction, @dip_direction)
+    and spells(row, columns.friction, @friction)
+}
+
+spec fn is_angle(cell: Str, most: F64) -> Bool {
+  number_in(cell) is some(number) and 0.0 <= number <= most
+}
+
+fn fracture_in(row: [Text], columns: Columns, line: Int) -> Fracture? {
+  require 0 <= columns.dip < row.size,
+    0 <= columns.dip_direction < row.size,
+    0 <= columns.friction < row.size
+  claim if result is some(fracture) {
+    identical(number_in(row[columns.dip]), some(F64(fracture.dip)))
+      and identical(number_in(row[columns.dip_direction]), some(F64(fracture.dip_direction)))
+      and identical(number_in(row[columns.friction]), some(F64(fracture.friction)))
+  }
+
+  claim (result is not none)
+    == (is_angle(row[columns.dip], 90.0)
+      and is_angle(row[columns.dip_direction], 360.0)
+      and is_angle(row[columns.friction], 90.0))
+
+  dip = try Inclination.of(try number_in(row[columns.dip]))
+  dip_direction = try Azimuth.of(try number_in(row[columns.dip_direction]))
+  friction = try Inclination.of(try number_in(row[columns.friction]))
+  id = if columns.id is some(at) { row[at].trim_chars(blanks) } else { "" }
+  Fracture { id: if id.is_empty() { "line {line}" } else { id }, dip, dip_direction, friction }
+}
+
+// Says what's wrong with a row that has been refused. The library only words the message.
+fn fault_in(rows: csv.Reader) -> csv.RecordError {
+  _ = rows.decode<FractureRow>(csv.RecordOptions {
+    allow_missing: ["id"],
+    trim_cells: true,
+  }) catch e {
+    return e
+  }
+
+  csv.RecordError { column: "", line: rows.line, message: "a measurement can't be read" }
+}
+
+// The cells of the rows that haven't been read yet.
+spec fn rows_left(rows: csv.Reader) -> [List<List<u8>>] {
+  csv.table_of(rows.remaining(), rows.separator_byte())
+}
+
+fn add_fractures(edit fractures: List<Fracture>, edit rows: csv.Reader, columns: Columns?) {
+  require fractures.is_empty()
+  proved require not rows.is_exact()
+  spec table = rows_left(old rows)
+
+  // No row is skipped, and each fracture has the numbers in its own row.
+  claim if succeeds { fractures.size == table.size }
+  claim if succeeds {
+    every i, fracture in fractures { columns is some(found) and fracture.is_in(table[i], found) }
+  }
+
+  while rows.next() {
+    invariant not rows.is_exact()
+      and fractures.size <= table.size
+      and rows_left(rows) == table[fractures.size..]
+    invariant every i, fracture in fractures {
+      columns is some(found) and fracture.is_in(table[i], found)
+    }
+
+    found = columns else fail fault_in(rows)
+    fracture = fracture_in(rows.row, found, rows.line) else fail fault_in(rows)
+    prove fractures.size < table.size and table[fractures.size].size == rows.row.size
+    prove every at, cell in rows.row { table[fractures.size][at] == cell.bytes }
+    prove fracture.is_in(table[fractures.size], found)
+    fractures.push(fracture)
+  }
 }
 
 const shortest_row = "0,0,0\n".size
 
 pub fn read_fractures(text: Str) -> List<Fracture> {
-  var rows = rows_of(text), fractures = List<Fracture>()
-  fractures.reserve_exact(min(text.count("\n"), text.size / shortest_row))
-  columns = columns_of(rows.names)
-  while rows.next() {
-    // The first row is always decoded, in case that finds fault with the header.
-    simple = if columns is some(found) and not fractures.is_empty() {
-      simple_fracture(rows, found)
-    } else {
-      none
+  claim if succeeds {
+    any rows_of(_) returned rows {
+      result.size == rows_left(rows).size and any columns: Columns {
+        columns.are_in(rows.names)
+          and every i, fracture in result { fracture.is_in(rows_left(rows)[i], columns) }
+      }
     }
-
-    fractures.push(simple else decode_fracture(rows))
   }
 
+  var rows = rows_of(text), fractures = List<Fracture>()
+  fractures.reserve_exact(min(text.count("\n"), text.size / shortest_row))
+  add_fractures(edit fractures, edit rows, columns_of(rows.names))
   if fractures.size < 2 { fail Shortage.no_pairs }
   fractures
 }
 
 pub fn read_walls(text: Str) -> List<Wall> {
+  claim if succeeds {
+    any rows_of(_) returned rows { result.size == rows_left(rows).size }
+  }
+
   var rows = rows_of(text), walls = List<Wall>()
+  spec size = rows_left(rows).size
   while rows.next() {
+    invariant not rows.is_exact() and walls.size + rows_left(rows).size == size
+
     walls.push(rows.decode<Wall>(csv.RecordOptions { trim_cells: true }))
   }
 

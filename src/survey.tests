@@ -29,6 +29,16 @@ expect read_walls("name,slope,dip_direction\nFloor,0,10\n") fails csv.RecordErro
 expect read_walls("name,slope,dip_direction\n\"Ramp, upper\",67.5,10\n")
   == [Wall { name: "Ramp, upper", slope: 67.5, dip_direction: 10.0 }]
 
+fn decode_fracture(rows: csv.Reader) -> Fracture {
+  row = rows.decode<FractureRow>(csv.RecordOptions { allow_missing: ["id"], trim_cells: true })
+  Fracture {
+    id: row.id else "line {rows.line}",
+    dip: row.dip,
+    dip_direction: row.dip_direction,
+    friction: row.friction,
+  }
+}
+
 // What `read_fractures` has to return.
 fn decoded_fractures(text: Str) -> List<Fracture> {
   var rows = rows_of(text), fractures = List<Fracture>()
@@ -78,6 +88,13 @@ const odd_cells: List<Text> = [
   "5°",
   "\u{a0}5",
   "\"a\nb\"",
+  "\"5\n\"",
+  "\"\r5\"",
+  "5\u{b}",
+  "\u{c}5",
+  "1e-400",
+  "1e400",
+  "Infinity",
 ]
 
 test "an odd cell is read, or refused, just as decoding would" {
@@ -107,4 +124,16 @@ test "so is a file with any columns" (rows: u8) {
   }
 
   expect_as_decoded(text)
+}
+
+test "so is every short cell that could pass for a number" {
+  (column, first) = (each(0, 2), each("0", "9", ".", "-", "+", "e", " ", "_"))
+  letters = ["", "0", "9", ".", "-", "+", "e", " ", "_"]
+  for second in letters {
+    for third in letters {
+      var cells: List<Text> = ["J2", "10", "20", "30"]
+      cells[column] = "{first}{second}{third}"
+      expect_as_decoded("id,dip,dip_direction,friction\nJ1,1,2,3\n{cells.join(",")}\n")
+    }
+  }
 }
