@@ -8,26 +8,26 @@
 //
 // Lanes hold F32s. A pair only goes into a bin if rounding can't have changed whether it's parallel
 // or friction holds it. The few others are marked as doubtful, and left to the caller.
+part proofs/fan, proofs/cuts
+
 import masks
 import vectors { Vec3, vec3 }
 import ./groups { Groups, Table, each_bit, held_pairs, lanes }
-import ./wedge { Cutoff, Face, Plane }
+import ./wedge { Cutoff, Face, Line, Plane, is_bounded, is_unit }
 
-// How far rounding may move a line's length, or its drop less what friction holds. With u = 2^-24,
-// each part of a line is within 5u of its true value, and those within 16u. This is twice that.
-const slack: F32 = 2e-6
+// How far rounding may move a line's length, or its drop less what friction holds.
+const slack: F32 = 3e-6
 
 // A line's place is along / (|along| + down), which is from -1 to 1, and is then scaled to bins.
 const bin_count = 2048
 const bins_per_unit = 1022.0
 const middle_bin = 1024.0
 
-// Rounding moves a place by less than this many bins, divided by the line's length. Before scaling,
-// a line's place is within 10u, and a cut's within 6u. This is 25u.
-const place_slack = 1.5e-6 * bins_per_unit
+// Rounding moves a place, and a cut, by less than this many bins, divided by the line's length.
+const place_slack = 2.4e-6 * bins_per_unit
 
 // A shorter line is doubtful, so that none is ever more than half a bin out.
-const shortest_line = 0.004
+const shortest_line = 0.005
 
 // A face that's this near to lying in the fan doesn't cut it cleanly, so every line gets the rule.
 const least_crossing: F32 = 1e-6
@@ -45,8 +45,8 @@ const capacity = (most_blocks + 1) * lanes
 // Two unit vectors in a plane: a level one, and the one that goes straight down it.
 data Axes { along: Vec3<F64>, down: Vec3<F64> }
 
-fn Axes.new(normal: Vec3<F64>) -> Axes {
-  dip_sine = normal.xy().length()
+fn Axes.guess(normal: Vec3<F64>) -> Axes {
+  dip_sine = min(normal.xy().length(), 1.0)
   if dip_sine < 1e-100 {
     return Axes { along: vec3(0.0, 1.0, 0.0), down: vec3(1.0, 0.0, 0.0) }
   }
@@ -54,6 +54,90 @@ fn Axes.new(normal: Vec3<F64>) -> Axes {
   (east, north) = (normal.x / dip_sine, normal.y / dip_sine)
   Axes { along: vec3(-north, east, 0.0), down: vec3(east * normal.z, north * normal.z, -dip_sine) }
 }
+
+fn Axes.fit(self, normal: Vec3<F64>) -> Bool {
+  made = @down.cross(@along)
+  is_unit(@along)
+    and is_unit(@down)
+    and @along.z == 0.0
+    and @down.z <= 0.0
+    and @along.dot(@down).abs() <= 4e-15
+    and (made.x - normal.x).abs() <= 4e-15
+    and (made.y - normal.y).abs() <= 4e-15
+    and (made.z - normal.z).abs() <= 4e-15
+}
+
+fn Axes.new(normal: Vec3<F64>) -> Axes {
+  claim result.fit(normal)
+
+  axes = Axes.guess(normal)
+  if not axes.fit(normal) { panic("a fan's axes don't lie in its plane") }
+  axes
+}
+
+// A line of the fan in 32 bits. Its `place` is from -1 to 1, and `drop` is how far it goes down.
+data RoughLine { place: F32, drop: F32, length: F32 }
+
+// The line is square to the other plane's normal, so the normal's two parts change places.
+inline fn parts_of(along_axis: Vec3<F32>, down_axis: Vec3<F32>, other: Vec3<F32>) -> (F32, F32) {
+  (
+    down_axis.x.mul_add(other.x, down_axis.y.mul_add(other.y, down_axis.z * other.z)),
+    -along_axis.x.mul_add(other.x, along_axis.y * other.y),
+  )
+}
+
+inline fn length_of(along: F32, down: F32) -> F32 { along.mul_add(along, down * down).sqrt() }
+
+inline fn place_of(along: F32, down: F32) -> F32 {
+  (if down < 0.0 { -along } else { along }) / (along.abs() + down.abs())
+}
+
+inline fn RoughLine.new(
+  along_axis: Vec3<F32>,
+  down_axis: Vec3<F32>,
+  other: Vec3<F32>,
+) -> RoughLine {
+  (along, down) = parts_of(along_axis, down_axis, other)
+  RoughLine {
+    place: place_of(along, down),
+    drop: down.abs() * -down_axis.z,
+    length: length_of(along, down),
+  }
+}
+
+// A line that's shorter than the first of these is too close, and one longer than the second apart.
+inline fn rough_limits(cutoff: Cutoff) -> (F32, F32) {
+  (F32(cutoff.low_sine) - slack, F32(max(cutoff.high_sine, shortest_line)) + slack)
+}
+
+// It's above 0 if this friction holds the line.
+inline fn spare(friction_sine: F32, length: F32, drop: F32) -> F32 {
+  friction_sine.mul_add(length, -drop)
+}
+
+inline fn may_be_level(drop: F32) -> Bool { drop < F32(wedge.level_sine) + slack }
+
+inline fn in_bins(place: F32) -> F32 { place.mul_add(F32(bins_per_unit), F32(middle_bin)) }
+
+// Where a face cuts the fan, from -1 to 1. `side` is 1 if it lets out the lines after that place,
+// and
+// -1 if those before. `crossing` is 0 if it lies in the fan.
+data Cut { place: F32, side: F32, crossing: F32 }
+
+inline fn Cut.of(along: F32, down: F32) -> Cut {
+  (side, crossing) = (if along < 0.0 { F32(-1) } else { F32(1) }, along.abs() + down.abs())
+  Cut { place: -down * side / crossing, side, crossing }
+}
+
+inline fn Cut.new(axes: Axes, face: Vec3<F64>) -> Cut {
+  Cut.of(F32(axes.along.x * face.x + axes.along.y * face.y), F32(axes.down.dot(face)))
+}
+
+// `beyond` is how many bins a line is past a cut.
+inline fn is_clear(beyond: F32, length: F32) -> Bool { beyond.abs() * length > F32(place_slack) }
+
+// A line that's this many bins from a cut is clear of it, however short it is.
+inline fn blur_of(cutoff: Cutoff) -> F32 { F32(place_slack / max(cutoff.high_sine, shortest_line)) }
 
 type Row = [F32; lanes]
 const zeros: Row = [0.0; lanes]
@@ -115,7 +199,7 @@ simd fn Fan.intersect(
   start: Size,
 ) {
   (along_axis, down_axis) = (axes.along.to_f32(), axes.down.to_f32())
-  (low, high) = (F32(cutoff.low_sine) - slack, F32(max(cutoff.high_sine, shortest_line)) + slack)
+  (low, high) = rough_limits(cutoff)
   members = F32(friction_sines.size)
   var too_close = [u32(0); lanes], judged = 0, held_lately = zeros, reach = zeros, factors = zeros
   for k in 0..lanes {
@@ -128,24 +212,19 @@ simd fn Fan.intersect(
   for b, block in blocks {
     var place = zeros, drop = zeros, length = zeros, pairs = zeros
     for k in 0..lanes {
-      // The line is square to the other plane's normal, so the normal's two parts change places.
-      (x, y, z) = (block.x[k], block.y[k], block.z[k])
-      along = down_axis.x.mul_add(x, down_axis.y.mul_add(y, down_axis.z * z))
-      down = -along_axis.x.mul_add(x, along_axis.y * y)
-      place[k] = (if down < 0.0 { -along } else { along }) / (along.abs() + down.abs())
-      drop[k] = down.abs() * -down_axis.z
-      length[k] = along.mul_add(along, down * down).sqrt()
+      line = RoughLine(along_axis, down_axis, vec3(block.x[k], block.y[k], block.z[k]))
+      (place[k], drop[k], length[k]) = (line.place, line.drop, line.length)
       pairs[k] = factors[k] * F32(block.size[k])
       factors[k] = members
     }
 
     (held, closest) =
-      held_pairs(table, block, friction_sines, (k, sine) => sine.mul_add(length[k], -drop[k]))
+      held_pairs(table, block, friction_sines, (k, sine) => spare(sine, length[k], drop[k]))
     var steep = zeros, unusual = zeros
     for k in 0..lanes {
       steep[k] = pairs[k] - held[k]
-      may_be_level = (drop[k] < F32(wedge.level_sine) + slack) & (steep[k] > 0.0)
-      unusual[k] = if (length[k] <= high) | (closest[k] <= slack) | may_be_level {
+      is_level = may_be_level(drop[k]) & (steep[k] > 0.0)
+      unusual[k] = if (length[k] <= high) | (closest[k] <= slack) | is_level {
         pairs[k]
       } else {
         0.0
@@ -169,9 +248,9 @@ simd fn Fan.intersect(
 
     at = (b + 1) * lanes
     for k in 0..lanes {
-      in_bins = place[k].mul_add(F32(bins_per_unit), F32(middle_bin))
-      bin = u32(in_bins.to_int_clamped(0, bin_count - 1))
-      (@place[at + k], @length[at + k]) = (in_bins, length[k])
+      placed = in_bins(place[k])
+      bin = u32(placed.to_int_clamped(0, bin_count - 1))
+      (@place[at + k], @length[at + k]) = (placed, length[k])
       @bin[at + k] = u16(if steep[k] > 0.0 { stored_at(bin) } else { u32(bin_count + k) })
       @pairs[at + k] = u16(steep[k].to_int_clamped(0, 65_535))
       if (steep[k] > 0.0) & (place[k].abs() > reach[k]) { reach[k] = place[k].abs() }
@@ -273,19 +352,15 @@ simd fn Fan.cut(
   rows: [FaceRow],
   faces: [Face],
 ) -> Size {
-  blur = F32(place_slack / max(groups.rock.cutoff.high_sine, shortest_line))
+  blur = blur_of(groups.rock.cutoff)
   (all_pairs, reach) = (@totals[bin_count - 1], F32(@reach + 1.0))
   var queries = 0
   for r, row in rows {
     edit counts = able[r * lanes..][..lanes]
     var cuts = zeros, sides = zeros, crossings = zeros
     for k in 0..lanes {
-      (x, y, z) = (row.x[k], row.y[k], row.z[k])
-      along = F32(axes.along.x * x + axes.along.y * y)
-      down = F32(axes.down.x * x + axes.down.y * y + axes.down.z * z)
-      sides[k] = if along < 0.0 { -1.0 } else { 1.0 }
-      crossings[k] = along.abs() + down.abs()
-      cuts[k] = -down * sides[k] / crossings[k] * F32(bins_per_unit)
+      cut = Cut(axes, vec3(row.x[k], row.y[k], row.z[k]))
+      (cuts[k], sides[k], crossings[k]) = (cut.place * F32(bins_per_unit), cut.side, cut.crossing)
     }
 
     unclean = masks.bitmask_x16(k => crossings[k] < least_crossing)
@@ -344,7 +419,7 @@ simd fn Fan.answer(
       query = @queries[i]
       beyond = (@place[query.line] - query.cut) * query.side
       (pairs, next) = (@pairs[query.line], @next[query.line])
-      if beyond.abs() * @length[query.line] > F32(place_slack) {
+      if is_clear(beyond, @length[query.line]) {
         able[query.face] += u64(beyond > 0.0) * pairs
       } else {
         able[query.face] += @let_out(query.line, groups, first, faces[query.face])
@@ -381,4 +456,54 @@ pub fn Fan.count(
     queries = @cut(edit able[from..], groups, first, axes, rows, some_faces)
     @answer(edit able[from..], groups, first, some_faces, queries)
   }
+}
+
+spec fn RoughLine.agrees_with(self, line: Line, cutoff: Cutoff, friction_sine: F64) -> Bool {
+  (low, high) = rough_limits(cutoff)
+  to_spare = spare(F32(friction_sine), @length, @drop)
+  (if @length < low { line.is_too_close(cutoff) })
+    and if @length > high {
+      line.is_apart(cutoff)
+        and (to_spare.abs() <= slack or (to_spare > 0.0) == line.is_held_by(friction_sine))
+        and (may_be_level(@drop) or not line.is_level())
+    }
+}
+
+// Whenever the 32-bit tests say that a line is too close, apart, held or not level, the plain rule
+// says the same.
+pub proof fn rounding_keeps_lines(
+  a: Plane,
+  b: Plane,
+  axes: Axes,
+  cutoff: Cutoff,
+  friction_sine: F64,
+) {
+  require a.is_sound(), b.is_sound(), axes.fit(a.normal), friction_sine.abs() <= 1.0
+  claim rough_line(axes, b.normal).agrees_with(wedge.intersect(a, b), cutoff, friction_sine)
+
+  rough_line_is_near(a, b, axes)
+  near_lines_agree(rough_line(axes, b.normal), wedge.intersect(a, b), cutoff, friction_sine)
+}
+
+// Whenever a line in a bin is clear of a cut, by either test, it's on the side that the plain rule
+// says.
+pub proof fn rounding_keeps_sides(a: Plane, b: Plane, axes: Axes, cutoff: Cutoff, face: Face) {
+  require a.is_sound(), b.is_sound(), axes.fit(a.normal), is_unit(face.normal)
+
+  spec (rough, cut) = (rough_line(axes, b.normal), Cut(axes, face.normal))
+
+  require rough.length > rough_limits(cutoff).1,
+    not may_be_level(rough.drop),
+    cut.crossing >= least_crossing
+
+  spec (placed, cut_at) = (in_bins(rough.place), cut.place * F32(bins_per_unit) + F32(middle_bin))
+  spec (beyond, lets_out) =
+    ((placed - cut_at) * cut.side, face.lets_out(wedge.intersect(a, b).direction))
+  claim if is_clear(beyond, rough.length) { lets_out == (beyond > 0.0) }
+  claim if placed >= cut_at + blur_of(cutoff) { lets_out == (cut.side > 0.0) }
+  claim if placed <= cut_at - blur_of(cutoff) { lets_out == (cut.side < 0.0) }
+
+  places_decide(a, b, axes, face)
+  clear_by_length(rough.place, cut.place, cut.side, rough.length)
+  clear_by_blur(rough.place, cut.place, rough.length, cutoff)
 }

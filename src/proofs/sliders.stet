@@ -1,15 +1,6 @@
 // Why the rough test drops no pair that can slide.
 part of sliders
 
-proof fn dot_is_at_most_one(u: Vec3<F64>, v: Vec3<F64>) {
-  require wedge.is_short(u), wedge.is_short(v), u.dot(u) <= 1.0001, v.dot(v) <= 1.0001
-  claim u.dot(v).abs() <= 1.001
-
-  prove (u - v).dot(u - v) >= 0.0 and (u + v).dot(u + v) >= 0.0
-  prove ((u - v).dot(u - v) - u.dot(u) - v.dot(v) + 2.0 * u.dot(v)).abs() <= 1e-12
-  prove ((u + v).dot(u + v) - u.dot(u) - v.dot(v) - 2.0 * u.dot(v)).abs() <= 1e-12
-}
-
 proof fn emerging_scores(line: Line, along: Vec3<F64>, face: Face) {
   require wedge.is_near(line.direction, along)
     or wedge.is_near(line.direction, wedge.reversed(along))
@@ -17,7 +8,7 @@ proof fn emerging_scores(line: Line, along: Vec3<F64>, face: Face) {
   require line.direction.z <= 0.0, 0.0 <= line.length <= 1.001, wedge.is_unit(face.normal)
   claim if line.emerges_from(face) { -along.z * along.dot(face.normal) >= -8.8e-5 }
 
-  dot_is_at_most_one(along, face.normal)
+  wedge.dot_is_at_most_one(along, face.normal)
   if line.is_level() {
     prove along.z.abs() <= 8.75e-5
   } else if wedge.is_near(line.direction, along) {

@@ -183,3 +183,12 @@ proof fn near_lengths(u: Vec3<F64>, v: Vec3<F64>) {
 
   prove (u.dot(u) - v.dot(v)).abs() <= 5e-13
 }
+
+pub proof fn dot_is_at_most_one(u: Vec3<F64>, v: Vec3<F64>) {
+  require is_short(u), is_short(v), u.dot(u) <= 1.0001, v.dot(v) <= 1.0001
+  claim u.dot(v).abs() <= 1.001
+
+  prove (u - v).dot(u - v) >= 0.0 and (u + v).dot(u + v) >= 0.0
+  prove ((u - v).dot(u - v) - u.dot(u) - v.dot(v) + 2.0 * u.dot(v)).abs() <= 1e-12
+  prove ((u + v).dot(u + v) - u.dot(u) - v.dot(v) - 2.0 * u.dot(v)).abs() <= 1e-12
+}
