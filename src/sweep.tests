@@ -1,6 +1,7 @@
 import random
 import sim
 import tasks
+import ./recount
 import ./samples
 import ./wedge { Plane, Rock }
 
@@ -118,4 +119,37 @@ test "counts that miss a pair, repeat one or fall as the wall steepens stop the 
       ..,
     }
   }
+}
+
+// The recount is proved to be the plain count, and is quick enough for surveys that fill the bins.
+test "they agree on hundreds of fractures, in any order" (seed: u64, style: samples.Style) {
+  set_time_limit(120s)
+  var rng = random.new(seed)
+  var fractures = samples.fractures(edit rng, style, 150 + rng.below(150))
+  parallel_angle = [0.01, 0.29, 2.0, 15.0][rng.below(4)]
+  walls = [samples.wall(edit rng, style), samples.wall(edit rng, style)]
+  rock = Rock(fractures, parallel_angle)
+  rng.shuffle(edit fractures)
+  shuffled = Rock(fractures, parallel_angle)
+  for w, curve in curves(Groups(shuffled), walls, 3) {
+    faces = curve.map(step => Face(step.slope, walls[w].dip_direction))
+    expect curve.map(step => step.tally) == recount.tallies(Groups(rock), faces)
+  }
+}
+
+test "they agree on short lines that lie almost in a face, where rounding moves places most" (
+  seed: u64,
+) {
+  var rng = random.new(seed)
+  (slope, toward) = (F64(10 + rng.below(70)), F64(10 + rng.below(340)))
+  spread = [1e-3, 0.3, 1.0][rng.below(3)]
+  var planes = List.filled_by(
+    40,
+    _ => Plane(slope + (rng.float() - 0.5) * spread, toward + (rng.float() - 0.5) * 2.0, 5.0),
+  )
+
+  planes.push(Plane(slope + 0.005 + (rng.float() - 0.5) * 1e-6, toward, 5.0))
+  rock = Rock { planes: planes[..40] + planes, cutoff: Cutoff(0.01) }
+  curve = curves(Groups(rock), [Wall { name: "", slope, dip_direction: toward }], 90)[0]
+  expect curve.all(step => step.tally == plain.count(rock, Face(step.slope, toward)))
 }

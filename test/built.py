@@ -46,14 +46,17 @@ def normal(dip, direction):
 
 
 def steep_lines(fractures):
-    """The trend and plunge of each line that friction doesn't hold."""
-    planes = [(normal(dip, direction), friction) for dip, direction, friction in fractures]
-    for (a, a_friction), (b, b_friction) in itertools.combinations(planes, 2):
+    """The ids, trend and plunge of each pair whose line friction doesn't hold."""
+    planes = [
+        (f"line {at + 2}", normal(dip, direction), friction)
+        for at, (dip, direction, friction) in enumerate(fractures)
+    ]
+    for (a_id, a, a_friction), (b_id, b, b_friction) in itertools.combinations(planes, 2):
         x, y, z = (a[i - 2] * b[i - 1] - a[i - 1] * b[i - 2] for i in range(3))
         between = degrees(atan2(hypot(x, y, z), abs(sum(p * q for p, q in zip(a, b)))))
         plunge = atan2(abs(z), hypot(x, y))
         if between >= 2 - MARGIN and degrees(plunge) >= min(a_friction, b_friction) - MARGIN:
-            yield (atan2(x, y) if z < 0 else atan2(-x, -y)), plunge
+            yield (a_id, b_id), (atan2(x, y) if z < 0 else atan2(-x, -y)), plunge
 
 
 def whole_degrees(count):
@@ -66,13 +69,15 @@ def test_every_slope_matches_a_model():
     fractures = whole_degrees(700)
     lines = list(steep_lines(fractures))
     sections = run(fractures, "--step", "1", "--wedges", "wedges.csv")
+    listed = collections.defaultdict(list)
     with open("wedges.csv") as file:
-        listed = collections.Counter(row["wall"] for row in csv.DictReader(file))
+        for row in csv.DictReader(file):
+            listed[row["wall"]].append((row["first"], row["second"]))
 
-    for (name, _, facing), section in zip(WALLS, sections):
+    for (name, own_slope, facing), section in zip(WALLS, sections):
         apparent_dips = [
             degrees(atan2(sin(plunge), cos(plunge) * cos(trend - radians(facing))))
-            for trend, plunge in lines
+            for _, trend, plunge in lines
         ]
         rows = re.findall(r"\n +([\d.]+)° +([\d,]+)", section)
         assert len(rows) > 40
@@ -81,7 +86,8 @@ def test_every_slope_matches_a_model():
             expected = sum(dip <= limit for dip in apparent_dips)
             assert able == f"{expected:,}", (name, slope, able, expected)
 
-        assert listed[name] == tally(section)[0]
+        sliding = [ids for (ids, _, _), dip in zip(lines, apparent_dips) if dip <= own_slope + MARGIN]
+        assert listed[name] == sliding and len(sliding) == tally(section)[0]
 
 
 def test_a_pipe_gets_the_same_list_as_a_file():
@@ -112,6 +118,16 @@ def test_more_orientations_than_one_fan_takes():
         assert "Checked pair by pair" in section
 
 
+def test_order_changes_no_count():
+    """The survey is too large to be recounted, and takes more than one fan."""
+    draw = random.uniform
+    fractures = whole_degrees(12_000)
+    fractures += [(draw(40, 45), draw(170, 175), draw(20, 45)) for _ in range(6_000)]
+    before = run(fractures, "--step", "1", "--parallel", "0.3")
+    random.shuffle(fractures)
+    assert run(fractures, "--step", "1", "--parallel", "0.3") == before
+
+
 def test_a_million_fractures_in_full_groups():
     """The program stops if its sweep loses count of the pairs, which 32 bits could make it do."""
     orientations = [(dip, direction) for dip in range(20, 80) for direction in range(0, 360, 5)]
@@ -126,4 +142,5 @@ test_every_slope_matches_a_model()
 test_a_pipe_gets_the_same_list_as_a_file()
 test_a_large_survey()
 test_more_orientations_than_one_fan_takes()
+test_order_changes_no_count()
 test_a_million_fractures_in_full_groups()
