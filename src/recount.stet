@@ -173,9 +173,48 @@ inline fn Pairs.new(
   Pairs { lines, steep, close, both }
 }
 
+// Running sums of the pairs that one group makes. The lists have a row for each face.
+data Sums { able: List<Row>, close: Row, close_and_able: List<Row> }
+
+inline fn Sums.add(edit self, pairs: Pairs, faces: [Face]) {
+  proved require @are_at_most(room, faces) and pairs.are_few()
+  claim @able.size == faces.size and @close_and_able.size == faces.size
+  claim every k in 0..lanes { @close[k] == (old @close)[k] + pairs.close[k] }
+  claim every w, face in faces { @of_face(w).follow((old self).of_face(w), pairs, face) }
+
+  pairs.lines.add_emerging(edit @able, pairs.steep, faces)
+  pairs.lines.add_emerging(edit @close_and_able, pairs.both, faces)
+  @close = added(@close, pairs.close)
+}
+
+// Sums the pairs that group `first` makes with later ones.
+simd fn Sums.new(groups: Groups, table: Table<F64>, first: Size, faces: [Face]) -> Sums {
+  proved require groups.is_table(table, same) and first < groups.list.size
+  claim result.are_right(groups, faces, first, groups.list.size)
+
+  friction_sines = table.friction_sines_of(first, groups)
+  proof first_frictions(groups, table, first)
+  prove are_frictions_of(friction_sines, groups, first)
+  empty = List.filled(faces.size, zeros)
+  var sums = Sums { able: empty, close: zeros, close_and_able: empty }
+  for b in (first + 1) / lanes..table.blocks.size {
+    invariant sums.are_at_most(b * most_pairs, faces)
+    invariant sums.are_right(groups, faces, first, b * lanes)
+
+    spec before = sums
+    pairs = Pairs(groups, table, first, friction_sines, b)
+    proof pairs_are_few(pairs, groups, first, b)
+    sums.add(pairs, faces)
+    proof block_adds_up(before, sums, pairs, groups, faces, first, b)
+  }
+
+  proof padding_is_ignored(sums, groups, faces, first, table.blocks.size * lanes)
+  sums
+}
+
 // Adds the pairs that group `first` makes with later ones to each face's tally, except for those
 // that are unable to slide.
-simd fn add_later_pairs(
+fn add_later_pairs(
   edit tallies: [Tally],
   groups: Groups,
   table: Table<F64>,
@@ -183,68 +222,12 @@ simd fn add_later_pairs(
   faces: [Face],
 ) {
   proved require groups.is_table(table, same)
-    and first < groups.list.size
-    and tallies.size == faces.size
+  proved require first < groups.list.size and tallies.size == faces.size
   claim every w, face in faces {
     has_grown((old tallies)[w], tallies[w], groups, face, first, first + 1)
   }
 
-  friction_sines = table.friction_sines_of(first, groups)
-  proof first_frictions(groups, table, first)
-  prove are_frictions_of(friction_sines, groups, first)
-  var able = List.filled(faces.size, zeros), close_and_able = List.filled(faces.size, zeros)
-  var close = zeros
-  for b in (first + 1) / lanes..table.blocks.size {
-    invariant able.size == faces.size and close_and_able.size == faces.size
-    invariant is_at_most(close, b * most_pairs)
-    invariant every w in 0..faces.size {
-      is_at_most(able[w], b * most_pairs) and is_at_most(close_and_able[w], b * most_pairs)
-    }
-
-    invariant every w, face in faces {
-      Sums { able: able[w], close, close_and_able: close_and_able[w] }.are_right(
-        groups,
-        face,
-        first,
-        b * lanes,
-      )
-    }
-
-    spec (able_before, close_before, both_before) = (able, close, close_and_able)
-    pairs = Pairs(groups, table, first, friction_sines, b)
-    proof pairs_are_few(pairs, groups, first, b)
-    pairs.lines.add_emerging(edit able, pairs.steep, faces)
-    pairs.lines.add_emerging(edit close_and_able, pairs.both, faces)
-    close = added(close, pairs.close)
-    prove every w, face in faces {
-      Sums { able: able[w], close, close_and_able: close_and_able[w] }.are_right(
-        groups,
-        face,
-        first,
-        (b + 1) * lanes,
-      )
-    } by {
-      block_adds_up(
-        Sums { able: able_before[w], close: close_before, close_and_able: both_before[w] },
-        Sums { able: able[w], close, close_and_able: close_and_able[w] },
-        pairs,
-        groups,
-        face,
-        first,
-        b,
-      )
-    }
-  }
-
-  prove every w, face in faces {
-    Sums { able: able[w], close, close_and_able: close_and_able[w] }.are_right(
-      groups, face, first, groups.list.size,
-    )
-  } by {
-    padding_adds_nothing(groups, pick(:able, groups, face), first, table.blocks.size * lanes)
-    padding_adds_nothing(groups, pick(:parallel, groups, face), first, table.blocks.size * lanes)
-  }
-
+  sums = Sums(groups, table, first, faces)
   for w in 0..faces.size {
     invariant every v in 0..w {
       has_grown((old tallies)[v], tallies[v], groups, faces[v], first, first + 1)
@@ -252,8 +235,8 @@ simd fn add_later_pairs(
 
     invariant every v in w..faces.size { tallies[v] == (old tallies)[v] }
 
-    tallies[w].able += able[w].sum()
-    tallies[w].parallel += close.sum() - close_and_able[w].sum()
+    tallies[w].able += sums.able[w].sum()
+    tallies[w].parallel += sums.close.sum() - sums.close_and_able[w].sum()
   }
 }
 

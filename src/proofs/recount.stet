@@ -98,9 +98,9 @@ spec fn pick(verdict: Verdict, groups: Groups, face: Face) -> Pick {
 }
 
 // One face's running sums.
-data Sums { able: Row, close: Row, close_and_able: Row }
+data FaceSums { able: Row, close: Row, close_and_able: Row }
 
-spec fn Sums.are_right(self, groups: Groups, face: Face, first: Int, end: Int) -> Bool {
+spec fn FaceSums.are_right(self, groups: Groups, face: Face, first: Int, end: Int) -> Bool {
   @able.sum() == groups.later_pairs(pick(:able, groups, face), first, end)
     and @close.sum() - @close_and_able.sum()
       == groups.later_pairs(pick(:parallel, groups, face), first, end)
@@ -187,15 +187,15 @@ proof fn lane_adds_up(
   }
 }
 
-spec fn Sums.follow(self, before: Sums, pairs: Pairs, face: Face) -> Bool {
+spec fn FaceSums.follow(self, before: FaceSums, pairs: Pairs, face: Face) -> Bool {
   pairs.lines.adds_emerging(before.able, @able, pairs.steep, face)
     and pairs.lines.adds_emerging(before.close_and_able, @close_and_able, pairs.both, face)
     and every k in 0..lanes { @close[k] == before.close[k] + pairs.close[k] }
 }
 
 proof fn lanes_add_up(
-  before: Sums,
-  after: Sums,
+  before: FaceSums,
+  after: FaceSums,
   pairs: Pairs,
   groups: Groups,
   face: Face,
@@ -222,9 +222,9 @@ proof fn lanes_add_up(
   }
 }
 
-proof fn block_adds_up(
-  before: Sums,
-  after: Sums,
+proof fn block_adds_up_for_face(
+  before: FaceSums,
+  after: FaceSums,
   pairs: Pairs,
   groups: Groups,
   face: Face,
@@ -236,4 +236,68 @@ proof fn block_adds_up(
   claim after.are_right(groups, face, first, (b + 1) * lanes)
 
   lanes_add_up(before, after, pairs, groups, face, first, b, lanes)
+}
+
+spec fn Pairs.are_few(self) -> Bool {
+  is_at_most(@steep, most_pairs)
+    and is_at_most(@close, most_pairs)
+    and is_at_most(@both, most_pairs)
+}
+
+spec fn Sums.of_face(self, w: Int) -> FaceSums {
+  FaceSums {
+    able: @able.get(w) else zeros,
+    close: @close,
+    close_and_able: @close_and_able.get(w) else zeros,
+  }
+}
+
+spec fn Sums.are_at_most(self, most: Int, faces: [Face]) -> Bool {
+  @able.size == faces.size
+    and @close_and_able.size == faces.size
+    and is_at_most(@close, most)
+    and every w in 0..faces.size {
+      is_at_most(@able[w], most) and is_at_most(@close_and_able[w], most)
+    }
+}
+
+// Whether they have the pairs that group `first` makes with the later ones before `end`.
+spec fn Sums.are_right(self, groups: Groups, faces: [Face], first: Int, end: Int) -> Bool {
+  @able.size == faces.size
+    and @close_and_able.size == faces.size
+    and every w, face in faces { @of_face(w).are_right(groups, face, first, end) }
+}
+
+proof fn block_adds_up(
+  before: Sums,
+  after: Sums,
+  pairs: Pairs,
+  groups: Groups,
+  faces: [Face],
+  first: Int,
+  b: Int,
+) {
+  require every k in 0..lanes { pairs.is_right_in_lane(k, groups, first, b * lanes + k) }
+  require after.able.size == faces.size, after.close_and_able.size == faces.size
+  require every w, face in faces { after.of_face(w).follow(before.of_face(w), pairs, face) }
+  require before.are_right(groups, faces, first, b * lanes)
+  claim after.are_right(groups, faces, first, (b + 1) * lanes)
+
+  prove every w, face in faces {
+    after.of_face(w).are_right(groups, face, first, (b + 1) * lanes)
+  } by {
+    block_adds_up_for_face(before.of_face(w), after.of_face(w), pairs, groups, face, first, b)
+  }
+}
+
+proof fn padding_is_ignored(sums: Sums, groups: Groups, faces: [Face], first: Int, end: Int) {
+  require sums.are_right(groups, faces, first, end), end >= groups.list.size
+  claim sums.are_right(groups, faces, first, groups.list.size)
+
+  prove every w, face in faces {
+    sums.of_face(w).are_right(groups, face, first, groups.list.size)
+  } by {
+    padding_adds_nothing(groups, pick(:able, groups, face), first, end)
+    padding_adds_nothing(groups, pick(:parallel, groups, face), first, end)
+  }
 }
