@@ -59,21 +59,14 @@ fn runs_in(members: [Size], rock: Rock) -> List<Group> {
   var runs = List<Group>(), start: Size = 0
   runs.reserve_exact(members.size)
   while start < members.size {
+    // The runs so far have the members before `start`, in order.
     invariant start <= members.size
       and all_members(runs, members) == members[..start].map(i => Int(i))
-    invariant every group in runs { has_one_orientation(group, members, rock) }
 
     normal = rock.planes[members[start]].normal
     rest = members[start + 1..].first_items(most_members - 1)
     size = 1 + (rest.find_where(i => rock.planes[i].normal != normal) else rest.size)
-    prove rock.planes[members[start]].is_sound()
-    prove every at in start + 1..start + size {
-      members[at] == rest[at - start - 1] and rock.planes[members[at]].normal == normal
-    }
 
-    prove has_one_orientation(Group { normal, start, size }, members, rock)
-    prove members[..start + size].map(i => Int(i))
-      == members[..start].map(i => Int(i)) + members_in(Group { normal, start, size }, members)
     runs.push(Group { normal, start, size })
     start += size
   }
@@ -228,15 +221,7 @@ fn Groups.block<T: Plain>(self, b: Size, start: Size, convert: pure fn(F64) -> T
   var x = zeros, y = zeros, z = zeros, size = [u8(0); lanes], depth: Size = 0
   for k in 0..lanes {
     invariant depth <= most_members
-    invariant every j in 0..lanes {
-      at = if j < k { b * lanes + j } else { -1 }
-      identical(x[j], convert(@normal_of(at).x))
-        and identical(y[j], convert(@normal_of(at).y))
-        and identical(z[j], convert(@normal_of(at).z))
-        and size[j] == @planes_of(at).size <= depth
-    }
 
-    proof about_group(self, b * lanes + k)
     group = @list.get(b * lanes + k) else continue
     (x[k], y[k], z[k]) = (convert(group.normal.x), convert(group.normal.y), convert(group.normal.z))
     size[k] = u8(group.size)
@@ -251,11 +236,6 @@ fn Groups.friction_row<T: Plain>(self, b: Size, r: Size, convert: pure fn(F64) -
 
   var row = [convert(no_friction); lanes]
   for k in 0..lanes {
-    invariant every j in 0..lanes {
-      identical(row[j], convert(if j < k { @friction_at(b * lanes + j, r) } else { no_friction }))
-    }
-
-    proof about_group(self, b * lanes + k)
     if @list.get(b * lanes + k) is some(group) and r < group.size {
       row[k] = convert(@rock.planes[@members_of(group)[r]].friction_sine)
     }

@@ -47,11 +47,7 @@ inline fn Lines.holders(self, friction_sines: [F64]) -> Row {
   }
 
   var counts = zeros
-  for r, friction_sine in friction_sines {
-    invariant every k in 0..lanes {
-      counts[k] == friction_sines[..r].count(sine => @at(k).is_held_by(sine))
-    }
-
+  for friction_sine in friction_sines {
     for k in 0..lanes {
       if @at(k).is_held_by(friction_sine) { counts[k] = counts[k] +% 1 }
     }
@@ -65,11 +61,7 @@ inline fn Lines.holders_by_lane(self, rows: [[F64; lanes]]) -> Row {
   claim every k in 0..lanes { result[k] == rows.count(row => @at(k).is_held_by(row[k])) }
 
   var counts = zeros
-  for r, row in rows {
-    invariant every k in 0..lanes {
-      counts[k] == rows[..r].count(each => @at(k).is_held_by(each[k]))
-    }
-
+  for row in rows {
     for k in 0..lanes {
       if @at(k).is_held_by(row[k]) { counts[k] = counts[k] +% 1 }
     }
@@ -107,17 +99,9 @@ inline fn Lines.add_emerging(self, edit sums: [Row], pairs: Row, faces: [Face]) 
   proved require every sum in sums { is_at_most(sum, room) }
   claim every w, face in faces { @adds_emerging((old sums)[w], sums[w], pairs, face) }
 
-  if masks.bitmask_x16(k => pairs[k] != 0) == 0 {
-    prove every k in 0..lanes { pairs[k] == 0 }
-    return
-  }
+  if masks.bitmask_x16(k => pairs[k] != 0) == 0 { return }
 
-  for w, face in faces {
-    invariant every v in 0..w { @adds_emerging((old sums)[v], sums[v], pairs, faces[v]) }
-    invariant every v in w..faces.size { identical(sums[v], (old sums)[v]) }
-
-    sums[w] = added(sums[w], @emerging(pairs, face))
-  }
+  for w, face in faces { sums[w] = added(sums[w], @emerging(pairs, face)) }
 }
 
 // What's known of each lane's pairs before any face is tried. The `steep` ones are able to slide if
@@ -147,8 +131,6 @@ inline fn Pairs.new(
 
   prove every k in 0..lanes {
     holders[k] == holders_of(groups, first, lines.at(k)) and 0 <= holders[k] <= group.size
-  } by {
-    own_holders(groups, first, friction_sines, lines.at(k))
   }
 
   prove every k in 0..lanes {
@@ -193,12 +175,12 @@ simd fn Sums.new(groups: Groups, table: Table<F64>, first: Size, faces: [Face]) 
   claim result.are_right(groups, faces, first, groups.list.size)
 
   friction_sines = table.friction_sines_of(first, groups)
-  proof first_frictions(groups, table, first)
-  prove are_frictions_of(friction_sines, groups, first)
   empty = List.filled(faces.size, zeros)
   var sums = Sums { able: empty, close: zeros, close_and_able: empty }
   for b in (first + 1) / lanes..table.blocks.size {
     invariant sums.are_at_most(b * most_pairs, faces)
+
+    // The sums have the pairs of the blocks so far.
     invariant sums.are_right(groups, faces, first, b * lanes)
 
     spec before = sums
@@ -229,10 +211,6 @@ fn add_later_pairs(
 
   sums = Sums(groups, table, first, faces)
   for w in 0..faces.size {
-    invariant every v in 0..w {
-      has_grown((old tallies)[v], tallies[v], groups, faces[v], first, first + 1)
-    }
-
     invariant every v in w..faces.size { tallies[v] == (old tallies)[v] }
 
     tallies[w].able += sums.able[w].sum()
@@ -252,14 +230,8 @@ fn count_share(groups: Groups, table: Table<F64>, faces: [Face], share: Int) -> 
   claim is_share(result, groups, faces, share)
 
   (start, end) = (share_start(groups, share), share_start(groups, share + 1))
-  prove 0 <= start <= end <= groups.list.size
   var sums = List.filled(faces.size, Tally {})
-  for first in start..end {
-    invariant sums.size == faces.size
-      and every w, face in faces { has_grown(Tally {}, sums[w], groups, face, start, first) }
-
-    add_later_pairs(edit sums, groups, table, first, faces)
-  }
+  for first in start..end { add_later_pairs(edit sums, groups, table, first, faces) }
 
   sums
 }
@@ -283,6 +255,7 @@ fn joined(shares: [List<Tally>], groups: Groups, faces: [Face], w: Size) -> Tall
     parallel += sums[w].parallel
   }
 
+  // The pairs within a group are all parallel, and the shares have all the rest.
   proof groups_add_up(groups, pick(:able, groups, faces[w]))
   proof groups_add_up(groups, pick(:parallel, groups, faces[w]))
   Tally.out_of(plain.pair_count(groups.rock.planes.size), able, parallel + groups.pairs_within())

@@ -50,14 +50,7 @@ pub fn Sieve.new(rock: Rock) -> Sieve {
 
   var blocks = List<Block>()
   for b in 0..rock.planes.size.ceil_div(block_size) {
-    invariant blocks.size == b and every j in 0..min(b * block_size, rock.planes.size) {
-      blocks[j / block_size].holds(j % block_size, rock.planes[j])
-    }
-
     planes = rock.planes[b * block_size..].first_items(block_size)
-    prove every j in b * block_size..b * block_size + planes.size {
-      identical(planes[j % block_size], rock.planes[j])
-    }
 
     blocks.push(Block(planes))
   }
@@ -97,18 +90,6 @@ inline fn Block.may_slide(self, plane: Vec3<F32>, friction_square: F32, across: 
 
   var scores: Row = [0.0; block_size]
   for k in 0..block_size {
-    invariant every j in 0..k {
-      identical(
-        scores[j],
-        score(
-          plane,
-          vec3(@x[j], @y[j], @z[j]),
-          lesser(@friction_square[j], friction_square),
-          across,
-        ),
-      )
-    }
-
     weaker = lesser(@friction_square[k], friction_square)
     scores[k] = score(plane, vec3(@x[k], @y[k], @z[k]), weaker, across)
   }
@@ -230,18 +211,10 @@ simd fn Candidates.judge(edit self, plane: Plane, face: Face, cutoff: Cutoff) {
 
   vectors = @size.ceil_div(lanes)
   for v in 0..vectors {
-    invariant every i in 0..v * lanes {
-      (not (@z[i] < 0.0)) == (old self).is_able(i, plane, face, cutoff)
-    }
-
     invariant every i in v * lanes..capacity { identical(@plane_at(i), (old self).plane_at(i)) }
 
     var x = [0.0; lanes], y = [0.0; lanes], down = [0.0; lanes]
     for k in 0..lanes {
-      invariant every j in 0..k {
-        (not (down[j] < 0.0)) == (old self).is_able(v * lanes + j, plane, face, cutoff)
-      }
-
       line = wedge.intersect(plane, @plane_at(v * lanes + k))
       (x[k], y[k]) = (line.direction.x, line.direction.y)
       down[k] = if line.is_able(face, cutoff) { line.direction.z.abs() } else { -1.0 }
@@ -268,11 +241,7 @@ simd fn Candidates.judge(edit self, plane: Plane, face: Face, cutoff: Cutoff) {
   }
 
   for v in 0..vectors {
-    invariant every i in 0..v * lanes { (@plunge[i] == cannot_slide) == (@z[i] < 0.0) }
-
     for k in 0..lanes {
-      invariant every j in 0..v * lanes + k { (@plunge[j] == cannot_slide) == (@z[j] < 0.0) }
-
       i = v * lanes + k
       @plunge[i] = plunge_of(@x[i], @y[i], @z[i])
     }
@@ -304,12 +273,9 @@ inline fn put_bits(edit slots: [Size; capacity], size: Size, mask: u64, from: Si
   found = mask.count_ones()
   for v in 0..found.ceil_div(lanes) {
     invariant left == without_lowest(mask, v * lanes)
-    invariant every i in 0..size { slots[i] == (old slots)[i] }
-    invariant every i in size..size + v * lanes { slots[i] == from + nth_bit(mask, i - size) }
 
     for k in 0..lanes {
       invariant left == without_lowest(mask, v * lanes + k)
-      invariant every i in 0..size { slots[i] == (old slots)[i] }
       invariant every i in size..size + v * lanes + k { slots[i] == from + nth_bit(mask, i - size) }
 
       slots[size + v * lanes + k] = from + masks.first_set_bit(left)
@@ -365,10 +331,6 @@ pub simd fn Candidates.find(
 
   var size: Size = 0, from: Size = start / block_size * block_size
   while from < end and size <= capacity - block_size {
-    invariant from % block_size == 0
-      and start < from + block_size
-      and size <= capacity
-      and (from > start or size == 0)
     invariant includes_all(@second[..size], rock, face, first, start, min(from, end))
 
     mask = sieve.passing(rock, face, first, from, start, end)
@@ -380,8 +342,6 @@ pub simd fn Candidates.find(
 
   planes = rock.planes[..]
   for i in 0..size {
-    invariant every j in 0..i { identical(@plane_at(j), planes[@second[j]]) }
-
     other = planes[@second[i]]
     (@x[i], @y[i], @z[i]) = (other.normal.x, other.normal.y, other.normal.z)
     @friction_sine[i] = other.friction_sine

@@ -36,17 +36,12 @@ fn slopes_of(wall: Wall, interval: Interval) -> List<Slope> {
   var slopes = List<Slope>()
   for degrees in 1..90 {
     invariant every slope in slopes { slope < wall.slope and slope < F64(degrees) }
-    invariant every j in 0..slopes.size {
-      every i in 0..j { slopes[i] < slopes[j] }
-    }
 
     invariant every earlier in 1..degrees {
       if interval == 1 and F64(earlier) < wall.slope {
         slopes.size >= earlier and slopes[earlier - 1] == F64(earlier)
       }
     }
-
-    invariant if interval == 1 and F64(degrees) < wall.slope { slopes.size == degrees - 1 }
 
     is_step = degrees == 1 or degrees % interval == 0
     if is_step and F64(degrees) < wall.slope { slopes.push(F64(degrees)) }

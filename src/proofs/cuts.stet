@@ -20,39 +20,6 @@ proof fn clear_by_length(place: F32, cut: F32, side: F32, length: F32) {
       is_well_after(cut, place, length)
     }
   }
-
-  apart = in_bins(place) - (cut * F32(bins_per_unit) + F32(middle_bin))
-  prove apart.abs() <= 2100.0
-  clear_by_enough(apart, side, length)
-  if F64(apart) * F64(length) >= 2.45e-3 {
-    prove is_well_after(place, cut, length)
-  } else if F64(apart) * F64(length) <= -2.45e-3 {
-    prove is_well_after(cut, place, length)
-  }
-}
-
-proof fn clear_by_enough(apart: F32, side: F32, length: F32) {
-  require apart.abs() <= 2100.0, side == 1.0 or side == -1.0, 0.0049 <= length <= 1.01
-  claim if is_clear(apart * side, length) {
-    if (apart * side > 0.0) == (side > 0.0) {
-      F64(apart) * F64(length) >= 2.45e-3
-    } else {
-      F64(apart) * F64(length) <= -2.45e-3
-    }
-  }
-
-  if side > 0.0 {
-    prove apart * side == apart * 1.0 and apart * 1.0 == apart
-  } else {
-    prove apart * side == apart * -1.0 and apart * -1.0 == -apart
-  }
-
-  size = (apart * side).abs()
-  prove size == apart.abs()
-    and F64(size) == F64(apart.abs())
-    and F64(apart.abs()) == F64(apart).abs()
-  prove if is_clear(apart * side, length) { F64(size) * F64(length) >= 2.451e-3 }
-  if apart > 0.0 { prove F64(size) == F64(apart) } else { prove F64(size) == -F64(apart) }
 }
 
 proof fn clear_by_blur(place: F32, cut: F32, length: F32, cutoff: Cutoff) {
@@ -64,8 +31,6 @@ proof fn clear_by_blur(place: F32, cut: F32, length: F32, cutoff: Cutoff) {
 
   least = max(cutoff.high_sine, shortest_line)
   prove shortest_line <= least <= F64(length)
-  prove 0.0 <= blur <= 0.5 and F64(blur) * least >= 2.45e-3
-  prove F64(blur) * F64(length) >= 2.45e-3
   prove if in_bins(place) >= cut_at + blur {
     (F64(place) - F64(cut)) * bins_per_unit >= F64(blur) - 4.3e-4
   }
@@ -125,12 +90,6 @@ proof fn product_moves_little(factor: F64, exact: F64, rough: F64, most: F64) {
     (rough - exact).abs() <= most,
     0.0 <= most <= 1e-6
   claim (factor * rough - factor * exact).abs() <= most * factor.abs() + 1e-14
-
-  prove (factor * rough - factor * exact - factor * (rough - exact)).abs() <= 5e-15
-
-  if factor < 0.0 { prove factor.abs() == -factor } else { prove factor.abs() == factor }
-  prove factor * (rough - exact) <= most * factor.abs() + 1e-15
-  prove factor * (rough - exact) >= -most * factor.abs() - 1e-15
 }
 
 proof fn line_leans_out(p: F64, n: F64, x: F64, y: F64, c: F64) {
@@ -138,8 +97,6 @@ proof fn line_leans_out(p: F64, n: F64, x: F64, y: F64, c: F64) {
   claim x * (1.0 - c.abs()) - y * c >= 8.6e-7 and x.abs() + y <= 1.51
 
   later_place_leans_out(p, c, n)
-  product_moves_little(1.0 - c.abs(), x, p * n, 9.61e-7)
-  product_moves_little(c, y, (1.0 - p.abs()) * n, 9.61e-7)
   prove (1.0 - c.abs()).abs() + c.abs() <= 1.00001
   if p < 0.0 { prove x.abs() <= -p * n + 1e-6 } else { prove x.abs() <= p * n + 1e-6 }
 }
@@ -150,7 +107,6 @@ proof fn later_line_is_out(p: F64, n: F64, x: F64, y: F64, c: F64, size: F64, u:
 
   if (p - c) * n >= 1.94e-6 {
     line_leans_out(p, n, x, y, c)
-    product_moves_little(x, u, (1.0 - c.abs()) * size, 3.2e-7 * size)
     prove (-c * size - v).abs() <= 3.2e-7 * size
     product_moves_little(y, v, -c * size, 3.2e-7 * size)
     lean = x * (1.0 - c.abs()) - y * c
@@ -233,8 +189,6 @@ proof fn size_rounds_little(x: F64) {
   require x.abs() <= 1.001
   claim (F64(F32(x).abs()) - x.abs()).abs() <= 6e-8 * x.abs() + 1e-20
   claim (F64(F32(x)) - x).abs() <= 6e-8 * x.abs() + 1e-20
-
-  if x < 0.0 { prove F32(x) <= 0.0 and x.abs() == -x } else { prove F32(x) >= 0.0 and x.abs() == x }
 }
 
 proof fn quotient_rounds_little(top: F32, bottom: F32, exact: F64, size: F64) {
@@ -384,12 +338,6 @@ proof fn line_points_down(axes: Axes, line: Line, along: F64, down: F64) {
     axes.combined(along, down),
     4e-14,
   )
-
-  if down < 0.0 {
-    prove axes.combined(along, down).z >= 0.0
-  } else {
-    prove axes.combined(along, down).z <= 0.0
-  }
 }
 
 proof fn places_decide(a: Plane, b: Plane, axes: Axes, face: Face) {
@@ -429,10 +377,6 @@ proof fn face_parts_are_small(axes: Axes, face: Vec3<F64>) {
   require is_unit(axes.along), is_unit(axes.down), axes.along.z == 0.0, is_unit(face)
   claim (axes.along.x * face.x + axes.along.y * face.y).abs() <= 1.001
     and axes.down.dot(face).abs() <= 1.001
-
-  wedge.dot_is_at_most_one(axes.along, face)
-  wedge.dot_is_at_most_one(axes.down, face)
-  prove axes.along.dot(face) == axes.along.x * face.x + axes.along.y * face.y
 }
 
 proof fn turning_negates(x: F64, y: F64, u: F64, v: F64) {

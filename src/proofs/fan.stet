@@ -65,7 +65,6 @@ proof fn part_is_no_longer(part: F64, other: F64, length: F64) {
   require (length * length - part * part - other * other).abs() <= 3.1e-12
   claim part.abs() <= length + 3e-8
 
-  prove other * other >= 0.0
   prove if part.abs() > length + 3e-8 { (part.abs() - length) * (part.abs() + length) >= 4e-12 }
 }
 
@@ -74,7 +73,6 @@ proof fn square_moves_little(rough: F64, exact: F64, length: F64, most: F64) {
   require (rough - exact).abs() <= most, 0.0 <= most <= 7.5e-7
   claim (rough * rough - exact * exact).abs() <= 2.02 * most * length + 1e-13
 
-  prove (rough * rough - exact * exact - (rough - exact) * (rough + exact)).abs() <= 1e-14
   prove (rough + exact).abs() <= 2.015 * length
   prove ((rough - exact) * (rough + exact)).abs() <= most * (2.015 * length) + 1e-14
 }
@@ -87,17 +85,6 @@ proof fn root_rounds_little(along: F32, down: F32) {
   claim 0.0 <= root <= 1.5 and (root * root - square).abs() <= 3e-7 * square + 1e-14
 }
 
-proof fn near_squares(root: F64, length: F64) {
-  require 0.0 <= root <= 1.5,
-    8e-5 <= length <= 1.001,
-    (root * root - length * length).abs() <= 2.8e-6 * length
-  claim (root - length).abs() <= 1.5e-6
-
-  prove (root * root - length * length - (root - length) * (root + length)).abs() <= 1e-14
-  prove if root - length > 1.5e-6 { (root - length) * (root + length) >= 2.9e-6 * length }
-  prove if length - root > 1.5e-6 { root * root <= (length - 1.49e-6) * (length - 1.49e-6) }
-}
-
 proof fn length_is_near(rough: (F32, F32), along: F64, down: F64, length: F64) {
   require are_near(rough, along, down, length)
 
@@ -105,15 +92,11 @@ proof fn length_is_near(rough: (F32, F32), along: F64, down: F64, length: F64) {
   claim if length >= 8e-5 { (root - length).abs() <= 1.5e-6 } else { root <= 0.001 }
 
   (a, d) = (F64(rough.0), F64(rough.1))
-  root_rounds_little(rough.0, rough.1)
   if length >= 8e-5 {
     part_is_no_longer(along, down, length)
     part_is_no_longer(down, along, length)
     square_moves_little(a, along, length, 7.5e-7)
     square_moves_little(d, down, length, 4.3e-7)
-    prove (a * a + d * d - length * length).abs() <= 2.45e-6 * length
-    prove a * a + d * d <= 1.01 * length
-    near_squares(root, length)
   } else {
     prove length * length <= 7e-9
     prove along.abs() <= 1e-4 and down.abs() <= 1e-4

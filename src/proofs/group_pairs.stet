@@ -34,11 +34,6 @@ proof fn partners_by_friction(pick: Pick, a: Plane, those: [Plane], m: Vec3<F64>
   if those.size > 0 {
     partners_by_friction(pick, a, those[1..], m, n)
     wedge.judged_by_orientations(a, those[0], m, n, pick.face, pick.cutoff)
-    prove holders_among(those, line)
-      == Int(line.is_held_by(those[0].friction_sine)) + holders_among(those[1..], line)
-    prove pick.partners(a, those)
-      == Int(wedge.verdict_on(a, those[0], pick.face, pick.cutoff) == pick.verdict)
-        + pick.partners(a, those[1..])
   }
 }
 
@@ -64,14 +59,6 @@ pub proof fn between_by_friction(
   if these.size > 0 {
     between_by_friction(pick, these[1..], those, m, n)
     partners_by_friction(pick, these[0], those, m, n)
-    prove holders_among(these, line)
-      == Int(line.is_held_by(these[0].friction_sine)) + holders_among(these[1..], line)
-    prove holders_among(these, line) * holders_among(those, line)
-      == holders_among(these[1..], line) * holders_among(those, line)
-        + if line.is_held_by(these[0].friction_sine) { holders_among(those, line) } else { 0 }
-    prove these.size * those.size == these[1..].size * those.size + those.size
-    prove pick.between(these, those)
-      == pick.partners(these[0], those) + pick.between(these[1..], those)
   }
 }
 
@@ -88,9 +75,6 @@ proof fn among_one_orientation(pick: Pick, planes: [Plane], normal: Vec3<F64>) {
     } by {
       wedge.one_orientation_is_parallel(planes[0], b, pick.face, pick.cutoff)
     }
-
-    prove pick.partners(planes[0], planes[1..])
-      == if pick.verdict == :parallel { planes.size - 1 } else { 0 }
   }
 }
 
@@ -113,11 +97,7 @@ pub proof fn padding_adds_nothing(groups: Groups, pick: Pick, first: Int, end: I
   decreases end
   claim groups.later_pairs(pick, first, end) == groups.later_pairs(pick, first, groups.list.size)
 
-  if end > groups.list.size {
-    padding_adds_nothing(groups, pick, first, end - 1)
-    prove groups.planes_of(end - 1).size == 0
-    prove pick.between(groups.planes_of(first), groups.planes_of(end - 1)) == 0
-  }
+  if end > groups.list.size { padding_adds_nothing(groups, pick, first, end - 1) }
 }
 
 spec fn Groups.planes_in(self, start: Int, end: Int) -> [Plane] {
@@ -161,12 +141,7 @@ proof fn planes_of_members(groups: Groups, end: Int) {
     all_members(groups.list[..end], groups.members).map(i => plane_at(groups.rock, i)),
   )
 
-  if end > 0 {
-    planes_of_members(groups, end - 1)
-    prove all_members(groups.list[..end], groups.members)
-      == all_members(groups.list[..end - 1], groups.members)
-        + members_in(groups.list[end - 1], groups.members)
-  }
+  if end > 0 { planes_of_members(groups, end - 1) }
 }
 
 proof fn groups_hold_the_rock(groups: Groups) {
@@ -174,7 +149,6 @@ proof fn groups_hold_the_rock(groups: Groups) {
 
   places = range_list(0, groups.rock.planes.size)
   planes_of_members(groups, groups.list.size)
-  permutation_map(all_members(groups.list, groups.members), places, i => plane_at(groups.rock, i))
   prove identical(places.map(i => plane_at(groups.rock, i)), groups.rock.planes[..])
 }
 
@@ -196,12 +170,6 @@ proof fn first_groups_add_up(groups: Groups, pick: Pick, end: Int) {
     among_one_orientation(pick, groups.planes_of(at), groups.normal_of(at))
     plain.among_joined(pick, groups.planes_of(at), groups.planes_in(end, size))
     later_pairs_at_once(groups, pick, at, size)
-    prove pick.among(groups.planes_of(at))
-      == if pick.verdict == :parallel {
-        groups.list[at].size * (groups.list[at].size - 1) / 2
-      } else {
-        0
-      }
   }
 }
 

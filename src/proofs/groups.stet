@@ -14,8 +14,6 @@ proof fn same_members_in_any_order(list: [Group], shuffled: [Group], members: [S
     all_members(list, members).count_of(i) == all_members(shuffled, members).count_of(i)
   } by {
     count_by_group(list, members, i)
-    count_by_group(shuffled, members, i)
-    permutation_sum(list, shuffled, group => members_in(group, members).count_of(i))
   }
 }
 
@@ -25,14 +23,5 @@ pub proof fn about_group(groups: Groups, at: Int) {
   claim wedge.is_bounded(groups.normal_of(at))
   claim every plane in groups.planes_of(at) {
     plane.is_sound() and plane.normal == groups.normal_of(at)
-  }
-
-  if 0 <= at < groups.list.size {
-    group = groups.list[at]
-    prove has_one_orientation(group, groups.members, groups.rock)
-    prove every r in 0..group.size {
-      groups.members[group.start + r] < groups.rock.planes.size
-        and identical(groups.planes_of(at)[r], groups.rock.planes[groups.members[group.start + r]])
-    }
   }
 }

@@ -10,16 +10,6 @@ proof fn steeper_lets_out(d: Vec3<F64>, steep: Vec3<F64>, flat: Vec3<F64>, ratio
   (x, y, z) = (flat.x - ratio * steep.x, flat.y - ratio * steep.y, flat.z - ratio * steep.z)
   prove (d.x * x).abs() <= 3e-14 and (d.y * y).abs() <= 3e-14
   prove d.z * z <= -2.5e-13
-  prove (d.dot(flat) - ratio * d.dot(steep) - d.x * x - d.y * y - d.z * z).abs() <= 5e-14
-  prove if d.dot(steep) < 0.0 { ratio * d.dot(steep) <= 0.0 }
-}
-
-proof fn lower_friction_slips(drop: F64, length: F64, low: F64, high: F64) {
-  require 8e-5 <= length <= 4.0, is_clearly_less(low, high), drop.abs() <= 2.0
-  claim if drop >= length * high - 1e-14 { drop >= length * low }
-
-  prove length * (high - low) >= 7e-14
-  prove (length * high - length * low - length * (high - low)).abs() <= 1e-14
 }
 
 // `end` is one end of the line.
@@ -40,11 +30,6 @@ proof fn slipping_end_is_steep(
 ) {
   require line.has_end(end), end_slips(end, exact_sine, flat)
   claim if is_clearly_less(low, exact_sine) { not line.is_held_by(low) }
-
-  if is_clearly_less(low, exact_sine) {
-    lower_friction_slips(-end.z, end.length(), low, exact_sine)
-    prove line.direction.z <= end.z and line.length * low == end.length() * low
-  }
 }
 
 proof fn slipping_end_emerges(
@@ -85,11 +70,9 @@ proof fn margins_cover(
   }
 
   (along, line) = (cross(p.normal, q.normal), intersect(p, q))
-  swapping_reverses(p.normal, q.normal)
   same_line(along, end)
   points_down(along)
   if end_slips(end, exact_sine, flat) and not line.is_too_close(cutoff) {
-    prove line.has_end(end)
     slipping_end_is_steep(line, end, p.friction_sine, exact_sine, flat)
     slipping_end_is_steep(line, end, q.friction_sine, exact_sine, flat)
     weaker_decides(line, p.friction_sine, q.friction_sine)

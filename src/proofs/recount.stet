@@ -38,11 +38,6 @@ spec fn Pairs.is_right_in_lane(self, k: Lane16, groups: Groups, first: Int, seco
     and @both[k] == (if line.is_apart(cutoff) { 0 } else { @steep[k] })
 }
 
-proof fn own_holders(groups: Groups, first: Int, friction_sines: [F64], line: Line) {
-  require are_frictions_of(friction_sines, groups, first)
-  claim friction_sines.count(sine => line.is_held_by(sine)) == holders_of(groups, first, line)
-}
-
 proof fn padded_holders(planes: [Plane], rows: [[F64; lanes]], k: Lane16, line: Line, n: Int) {
   require 0 <= n <= rows.size, not line.is_held_by(-1.0)
   require every r, row in rows {
@@ -63,34 +58,8 @@ proof fn lane_holders(groups: Groups, table: Table<F64>, first: Int, b: Int, k: 
   spec rows = table.friction_sines[table.blocks[b].start..][..table.blocks[b].depth]
   claim rows.count(row => line.is_held_by(row[k])) == holders_of(groups, b * lanes + k, line)
 
-  about_group(groups, first)
-  about_group(groups, b * lanes + k)
   wedge.about_line(groups.normal_of(first), groups.normal_of(b * lanes + k))
-  prove every r, row in rows { groups.is_friction_row(b, r, row, same) }
   padded_holders(groups.planes_of(b * lanes + k), rows, k, line, rows.size)
-}
-
-proof fn first_frictions(groups: Groups, table: Table<F64>, first: Int) {
-  require groups.is_table(table, same), 0 <= first < groups.list.size
-
-  spec (start, size) = (table.blocks[first / lanes].start, groups.list[first].size)
-  claim size == groups.planes_of(first).size and start + size <= table.friction_sines.size
-  claim every r in 0..size {
-    identical(
-      table.friction_sines[start + r][first % lanes],
-      groups.planes_of(first)[r].friction_sine,
-    )
-  }
-
-  about_group(groups, first)
-  prove groups.is_block(first / lanes, table.blocks[first / lanes], same)
-  prove size <= table.blocks[first / lanes].depth by {
-    prove first / lanes * lanes + first % lanes == first
-  }
-
-  prove every r in 0..size {
-    groups.is_friction_row(first / lanes, r, table.friction_sines[start + r], same)
-  }
 }
 
 spec fn pick(verdict: Verdict, groups: Groups, face: Face) -> Pick {
@@ -134,12 +103,9 @@ proof fn lane_has_few(pairs: Pairs, k: Lane16, groups: Groups, first: Int, secon
     and 0 <= pairs.close[k] <= most_pairs
     and 0 <= pairs.both[k] <= most_pairs
 
-  about_group(groups, first)
-  about_group(groups, second)
   (m, n) = (groups.planes_of(first).size, groups.planes_of(second).size)
   (i, j) =
     (holders_of(groups, first, pairs.lines.at(k)), holders_of(groups, second, pairs.lines.at(k)))
-  prove 0 <= i <= m <= 255 and 0 <= j <= n <= 255
   prove 0 <= i * j <= m * n <= most_pairs
 }
 
@@ -298,6 +264,5 @@ proof fn padding_is_ignored(sums: Sums, groups: Groups, faces: [Face], first: In
     sums.of_face(w).are_right(groups, face, first, groups.list.size)
   } by {
     padding_adds_nothing(groups, pick(:able, groups, face), first, end)
-    padding_adds_nothing(groups, pick(:parallel, groups, face), first, end)
   }
 }

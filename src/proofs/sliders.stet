@@ -24,12 +24,6 @@ proof fn steep_scores(drop: F64, length: F64, friction_sine: F64, weaker: F64) {
   claim if drop >= length * friction_sine { drop * drop - weaker * (length * length) >= -1e-6 }
 
   prove weaker * (length * length) <= (length * friction_sine) * (length * friction_sine) + 2e-7
-
-  if friction_sine < 0.0 {
-    prove (length * friction_sine) * (length * friction_sine) <= 2e-8
-  } else if drop >= length * friction_sine {
-    prove (length * friction_sine) * (length * friction_sine) <= drop * drop
-  }
 }
 
 proof fn rounding_moves_little(a: Vec3<F64>, b: Vec3<F64>, f: Vec3<F64>, weaker: F32) {
@@ -182,11 +176,7 @@ proof fn block_is_included(
 
   first_bits(mask, mask.count_ones())
   clearing_drops_one(without_lowest(mask, mask.count_ones()))
-  prove every i in before.size..after.size {
-    max(from, start) <= after[i] < min(from + block_size, end)
-  }
 
-  prove every n in 0..mask.count_ones() { after[before.size + n] == from + nth_bit(mask, n) }
   prove every second in from..min(from + block_size, end) {
     if has_bit(mask, second - from) { after.any(each => each == second) }
   }

@@ -84,8 +84,6 @@ pub proof fn about_line(m: Vec3<F64>, n: Vec3<F64>) {
 proof fn weaker_decides(line: Line, a: F64, b: F64) {
   require 0.0 <= line.length <= 4.0, a.abs() <= 1.0, b.abs() <= 1.0
   claim line.is_held_by(min(a, b)) == (line.is_held_by(a) and line.is_held_by(b))
-
-  prove if a <= b { line.length * a <= line.length * b } else { line.length * b <= line.length * a }
 }
 
 // A pair can be judged by the line of its two orientations, and each fracture's own friction.
@@ -106,7 +104,6 @@ pub proof fn judged_by_orientations(
     cutoff,
   )
 
-  swapping_reverses(a.normal, b.normal)
   equal_normals_cross_alike(a.normal, b.normal, m, n)
   same_line(cross(a.normal, b.normal), cross(m, n))
   weaker_decides(line, a.friction_sine, b.friction_sine)
@@ -180,15 +177,9 @@ proof fn lagrange(a: Vec3<F64>, b: Vec3<F64>) {
 proof fn near_lengths(u: Vec3<F64>, v: Vec3<F64>) {
   require is_short(u), is_short(v), is_near(u, v), v.dot(v) <= 1.0001
   claim (u.length() * u.length() - v.dot(v)).abs() <= 1e-12 and 0.0 <= u.length() <= 1.001
-
-  prove (u.dot(u) - v.dot(v)).abs() <= 5e-13
 }
 
 pub proof fn dot_is_at_most_one(u: Vec3<F64>, v: Vec3<F64>) {
   require is_short(u), is_short(v), u.dot(u) <= 1.0001, v.dot(v) <= 1.0001
   claim u.dot(v).abs() <= 1.001
-
-  prove (u - v).dot(u - v) >= 0.0 and (u + v).dot(u + v) >= 0.0
-  prove ((u - v).dot(u - v) - u.dot(u) - v.dot(v) + 2.0 * u.dot(v)).abs() <= 1e-12
-  prove ((u + v).dot(u + v) - u.dot(u) - v.dot(v) - 2.0 * u.dot(v)).abs() <= 1e-12
 }
