@@ -34,6 +34,13 @@ pub Shortage is Shown {
 fn rows_of(text: Str) -> csv.Reader {
   claim if succeeds { not result.is_exact() }
 
+  // Only the header has been read.
+  claim if succeeds {
+    any csv.named_reader(given, _, _) returned fresh {
+      given == text and rows_left(result) == rows_left(fresh)
+    }
+  }
+
   var rows = csv.named_reader(text, ',')
   rows.rename_columns(name => name.trim().lower_ascii().replace(" ", "_"))
   rows
@@ -148,8 +155,8 @@ const shortest_row = "0,0,0\n".size
 
 pub fn read_fractures(text: Str) -> List<Fracture> {
   claim if succeeds {
-    any rows_of(_) returned rows {
-      result.size == rows_left(rows).size and any columns: Columns {
+    any rows_of(given) returned rows {
+      given == text and result.size == rows_left(rows).size and any columns: Columns {
         columns.are_in(rows.names)
           and every i, fracture in result { fracture.is_in(rows_left(rows)[i], columns) }
       }
@@ -165,7 +172,7 @@ pub fn read_fractures(text: Str) -> List<Fracture> {
 
 pub fn read_walls(text: Str) -> List<Wall> {
   claim if succeeds {
-    any rows_of(_) returned rows { result.size == rows_left(rows).size }
+    any rows_of(given) returned rows { given == text and result.size == rows_left(rows).size }
   }
 
   var rows = rows_of(text), walls = List<Wall>()
