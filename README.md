@@ -47,7 +47,7 @@ are in degrees, and directions run clockwise from north, from 0 to 360.
 | `--wedges FILE` | Saves a CSV of each pair that's able to slide as the walls stand, with its trend, plunge and friction. It can have millions of rows. |
 
 It exits with 1 if a wall is over the threshold, 2 for bad input, 3 if an output couldn't be
-written, and otherwise 0.
+written, 101 if one of its own checks fails, and otherwise 0.
 
 ## The rule
 This is Markland's test. A pair is **able to slide** if its line of intersection comes out of the
@@ -78,28 +78,55 @@ long. If no two fractures have the same orientation, the first two runs take 0.2
 - One pass, in 32-bit SIMD lanes on all cores, sorts each orientation's lines by where they lie in
   its plane. Every wall's count at every slope is read from that (src/fan.stet and src/sweep.stet).
   Any pair that rounding leaves in doubt goes to the plain 64-bit rule (src/wedge.stet).
-- A threshold adds a recount, which runs the plain rule itself in lanes (src/recount.stet).
+- A recount runs the plain rule itself in lanes (src/recount.stet). It's made for a threshold, and
+  for any survey that's small enough for it to take only a few hundredths of a second.
 
 ## How sure it is
+The *plain count* judges every pair, one at a time (src/plain.stet). The *fast counts* are the ones
+in the tables and charts. The proofs are about runs that finish, and their lemmas are in src/proofs.
+
 **Proved**
-- The rule never clears a pair that it has found to be steep enough and to come out of the wall, or
-  to be even borderline parallel. The geometry that finds those things is only tested.
-- Counts are compared with the threshold exactly, with no rounding.
-- Going by the fast counts, it says that no slope will do only if none that it tried meets the
-  threshold.
-- The plain count (src/plain.stet) takes each unordered pair exactly once, under the verdict that
-  the rule gives it. The program doesn't run that count. It's what the tests compare the others with.
+- **A slope that's suggested, or a wall that's said to meet the threshold, meets it by the plain
+  count,** compared exactly. The fast counts only propose it. It's recounted on every run, and the
+  recount is proved to equal the plain count, including its grouping, its table of frictions and its
+  sharing among cores. If the two differ, the program stops with no report.
+- With a threshold, a report ends with exit code 0 only if every wall that was read meets it by the
+  plain count. It ends with 1 just when a wall is told to flatten, or that no slope will do.
+- Going by the fast counts, the advice is the steepest that will do, of the wall's own slope and
+  each whole degree below it, and it gives up only if none will.
+- The plain count, and so the recount, takes each unordered pair exactly once, under the verdict that
+  the rule gives it. The order of the fractures never changes it.
+- Each fracture is in exactly one group, which has its orientation.
+- A pair that slips by Markland's test with no margin, or is within rounding of doing so, is never
+  called unable to slide. Nor is one that's at or under the parallel angle. This starts from the
+  sines and cosines of the measured angles. That those make the right planes is only tested, and
+  that the margins move them the cautious way is checked on every run.
+- The search for the list of wedges finds just the pairs that the rule calls able to slide, each
+  once, among those that it's given. Its 32-bit rough test never drops one.
+- Rounding to 32 bits can't change what the fast count decides about one line: whether it's too
+  nearly parallel, held by a friction, level, or on one side of a wall's face. The lemmas are about
+  the formulas and limits that the code calls. That it calls them on the right lines, and adds up
+  the answers, isn't proved.
+- No row of either file is skipped. Each fracture has the three numbers that are written in its own
+  row, in the columns with those names, and any row without three numbers in range stops the run.
 
 **Checked on every run**
-- Before a slope is suggested, or a wall is said to meet the threshold, the plain rule is applied
-  again to every pair of orientations at that slope. If that recount differs from the fast count,
-  the program stops with no report. The two share the grouping of fractures, so this wouldn't catch
-  a mistake there.
+
+If one of the first three fails, the program stops with no report.
+- Each wall's count as it stands equals the plain count, in a survey of up to 4,000 orientations and
+  12 walls, or of fewer orientations and more walls. In a larger one, only the slopes that are said
+  to meet a threshold are recounted.
+- The pairs that the fast count dealt with add up to the number of pairs, so one that it missed
+  can't pass as unable to slide, unless it also took another twice.
+- Flattening a wall never raises its count, among the slopes that were counted.
+- The list of wedges has as many rows for each wall as were counted able to slide. This is known
+  only at the list's end, so a pipe will have had the rows by then.
 
 **Only tested**
-- The geometry agrees with the textbook's formulas, and exact ties fall on the cautious side.
-- The fast counts, which are the ones in the tables and charts, equal the plain count at every
-  slope, and so does the recount. So it's only tested that they take each pair once.
-- The suggested slope is the steepest that will do.
-- Flattening a wall never raises its count, and the order of the fractures doesn't change it.
-- Reading the files, refusing bad measurements, the report, the list of wedges and the plots.
+- The fast counts equal the plain count at every slope that isn't recounted, and so don't depend on
+  the order of the fractures. What's unproved there is the bins and their totals, the pairs that are
+  left to the plain rule, and the sharing among cores.
+- The geometry agrees with the textbook's formulas, and so a pair that's clearly safe is cleared.
+- The list's search is given every pair once, and its rows have the right ids and angles.
+- Reading the options, the walls' numbers and the fractures' ids, and the messages for bad input.
+- The report's text, and the plots, including their own 32-bit pass.
