@@ -94,8 +94,8 @@ in the tables and charts. The proofs are about runs that finish, and their lemma
   plain count. It ends with 1 just when a wall is told to flatten, or that no slope will do.
 - Going by the fast counts, the advice is the steepest that will do, of the wall's own slope and
   each whole degree below it, and it gives up only if none will.
-- The plain count, and so the recount, takes each unordered pair exactly once, under the verdict that
-  the rule gives it. The order of the fractures never changes it.
+- The plain count, and so the recount, takes each unordered pair exactly once, under the verdict
+  that the rule gives it. The order of the fractures never changes it.
 - Each fracture is in exactly one group, which has its orientation.
 - A pair that slips by Markland's test with no margin, or is within rounding of doing so, is never
   called unable to slide. Nor is one that's at or under the parallel angle. This starts from the
@@ -103,16 +103,18 @@ in the tables and charts. The proofs are about runs that finish, and their lemma
   that the margins move them the cautious way is checked on every run.
 - The search for the list of wedges finds just the pairs that the rule calls able to slide, each
   once, among those that it's given. Its 32-bit rough test never drops one.
-- Rounding to 32 bits can't change what the fast count decides about one line: whether it's too
-  nearly parallel, held by a friction, level, or on one side of a wall's face. The lemmas are about
-  the formulas and limits that the code calls. That it calls them on the right lines, and adds up
-  the answers, isn't proved.
+- Rounding to 32 bits can't change the fast count's tests of one line: whether it's too nearly
+  parallel, held by a friction, not level, or on one side of a wall's face. The lemmas are about the
+  formulas and limits that the code calls. That it calls them on the right lines, passes over only
+  bins that are clear of the face, and adds up the answers, isn't proved.
 - No row of either file is skipped. Each fracture has the three numbers that are written in its own
   row, in the columns with those names, and any row without three numbers in range stops the run.
 
 **Checked on every run**
 
-If one of the first three fails, the program stops with no report.
+If one of the first four fails, the program stops with no report.
+- What the proofs need of sines and cosines: that normals and axes are unit vectors, and that each
+  margin is on the cautious side.
 - Each wall's count as it stands equals the plain count, in a survey of up to 4,000 orientations and
   12 walls, or of fewer orientations and more walls. In a larger one, only the slopes that are said
   to meet a threshold are recounted.

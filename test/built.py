@@ -86,7 +86,8 @@ def test_every_slope_matches_a_model():
             expected = sum(dip <= limit for dip in apparent_dips)
             assert able == f"{expected:,}", (name, slope, able, expected)
 
-        sliding = [ids for (ids, _, _), dip in zip(lines, apparent_dips) if dip <= own_slope + MARGIN]
+        limit = own_slope + MARGIN
+        sliding = [ids for (ids, _, _), dip in zip(lines, apparent_dips) if dip <= limit]
         assert listed[name] == sliding and len(sliding) == tally(section)[0]
 
 
