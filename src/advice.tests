@@ -84,7 +84,8 @@ test "a wrong count stops the program, whichever wall it's for" {
   confirm(Groups(rock), walls, steps)
 
   edit step = steps[each(0, 2)] else panic("it has a step")
-  step.tally.add(each(Tally { able: -1, unable: 1 }, Tally { parallel: 1, unable: -1 }))
+  (able, parallel) = each((-1, 0), (0, 1))
+  step.tally = Tally.out_of(190, step.tally.able + able, step.tally.parallel + parallel)
   expect tasks.isolated(() => confirm(Groups(rock), walls, steps)) fails tasks.StopReport {
     reason: :panic,
     ..,

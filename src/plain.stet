@@ -9,23 +9,9 @@ pub data Tally { unable: Int = 0, able: Int = 0, parallel: Int = 0 }
 
 pub fn Tally.total(self) -> Int { @unable + @able + @parallel }
 
-pub fn Tally.of(verdict: Verdict, pairs: Int) -> Tally {
-  match verdict {
-    :unable => Tally { unable: pairs }
-    :able => Tally { able: pairs }
-    :parallel => Tally { parallel: pairs }
-  }
-}
-
 // The rest of the pairs are unable to slide.
 pub fn Tally.out_of(pairs: Int, able: Int, parallel: Int) -> Tally {
   Tally { unable: pairs - able - parallel, able, parallel }
-}
-
-pub fn Tally.add(edit self, more: Tally) {
-  @unable += more.unable
-  @able += more.able
-  @parallel += more.parallel
 }
 
 pub fn pair_count(fractures: Size) -> Int {
