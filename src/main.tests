@@ -133,3 +133,13 @@ test "bad input stops the run before anything is printed" with scenarios {
     expect run_command("f.csv x.csv") == refused("x.csv: no such file or folder")
   })
 }
+
+test "ditto marks in a column of notes don't hide a fracture" with scenarios {
+  // The last two make a wedge that slides out of the north wall.
+  dittos = "dip,dip_direction,friction,note\n10,0,30,wet\n60,135,30,\"\n60,225,30,\"\n"
+  with_tool(() => {
+    write_file("dittos.csv", dittos)
+    expect run_command("dittos.csv w.csv --threshold 0")
+      == refused("dittos.csv: a quote mark has made several rows into one, on line 3")
+  })
+}
