@@ -137,3 +137,42 @@ test "so is every short cell that could pass for a number" {
     }
   }
 }
+
+// What someone might type in a column of notes, with no thought for CSV's quotes.
+const typed_notes: List<Text> = [
+  "", "wet", "\"", "\"", "\"wet", "\"wet, rough", "gap of 5\"", "\"wet, rough\"", "\"\"",
+]
+
+// It will do for fractures or for walls. It has a header and then `count` lines of measurements.
+fn typed_file(count: Int) -> Text {
+  places = List.filled_by(1 + Sim.below(2), _ => Sim.below(6))
+  ending: Text = sim.one_of(["\n", "\r\n", "\n\n"])
+  var text = ""
+  for line in 0..=count {
+    var cells: List<Text> = if line == 0 {
+      ["name", "slope", "dip", "dip_direction", "friction"]
+    } else {
+      ["N{line}", "60", "45.5", " 180", "30"]
+    }
+
+    for place in places { cells.insert(place, sim.one_of(typed_notes)) }
+    text.add(cells.join(",") + ending)
+  }
+
+  text
+}
+
+test "whatever is typed in the notes, each line is read or else the file is refused" (size: u8) {
+  count = 2 + Int(size % 3)
+  for _ in 0..40 {
+    text = typed_file(count)
+    expect (read_fractures(text).size catch _ { count }) == count
+    expect (read_walls(text).size catch _ { count }) == count
+  }
+}
+
+test "a note of several lines, as a spreadsheet saves it, is still one cell" {
+  note = each("wet\nrough", "wet, rough, open,\nplanar, stained, clean, tight", "gap:\n5\n0,5")
+  text = "dip,dip_direction,friction,\"field\nnote\"\n1,2,3,\"{note}\"\n4,5,6,\"1,2,3,4\"\n"
+  expect read_fractures(text).map(fracture => F64(fracture.dip)) == [1.0, 4.0]
+}
