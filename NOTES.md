@@ -30,6 +30,9 @@
 - An exactly level line is plotted at one of its two ends, by which fracture comes first in the file.
 - A wall's slope is taken to the nearest millionth of a degree.
 - Fewer than two fractures, or no walls, is an error. Repeated ids and wall names are allowed.
+- A quoted cell may have several lines. But if it also has as many commas as a row, and a number by
+  itself among them, it's taken for rows that stray quote marks have merged, and the run stops. So is
+  a header of several lines that has such a number anywhere.
 - Printed shares are rounded up, except the share that's unable to slide, which is rounded down.
 - A table of slopes stops at the first row after which flattening gains nothing.
 - A count that's exactly at the threshold meets it. A share is compared exactly, not as printed, and

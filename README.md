@@ -109,6 +109,7 @@ in the tables and charts. The proofs are about runs that finish, and their lemma
   bins that are clear of the face, and adds up the answers, isn't proved.
 - No row of either file is skipped. Each fracture has the three numbers that are written in its own
   row, in the columns with those names, and any row without three numbers in range stops the run.
+  Rows are as CSV divides them. That stray quote marks can't merge lines unnoticed is only tested.
 
 **Checked on every run**
 

@@ -30,6 +30,33 @@ pub Shortage is Shown {
   fn text(self) -> LogLine { @message }
 }
 
+pub data MergedRows { line: Int }
+
+pub MergedRows is Shown {
+  fn text(self) -> LogLine {
+    "a quote mark has made several rows into one, on line {@line}"
+  }
+}
+
+const blanks = ascii_set(" \t")
+
+fn number_in(cell: [u8]) -> F64? { cell.trim_chars(blanks).to_float() }
+
+fn spans_lines_with_number(text: Str) -> Bool {
+  text.has('\n')
+    and text.lines().any(line => line.split(',').any(part => number_in(part) is not none))
+}
+
+// To CSV, all that's between two stray quote marks, such as ditto marks, is one cell. Unlike a real
+// note of several lines, that cell has a whole row's commas, with measurements among them.
+fn refuse_merged_rows(rows: csv.Reader) {
+  for cell in rows.row {
+    if spans_lines_with_number(cell) and cell.count(",") + 1 >= rows.row.size {
+      fail MergedRows { line: rows.line }
+    }
+  }
+}
+
 // Columns are found by name, and "Dip Direction" will do for dip_direction.
 fn rows_of(text: Str) -> csv.Reader {
   claim if succeeds { not result.is_exact() }
@@ -42,6 +69,9 @@ fn rows_of(text: Str) -> csv.Reader {
   }
 
   var rows = csv.named_reader(text, ',')
+
+  // A header may have any number of cells, so a row that's merged with it needn't lie in just one.
+  if spans_lines_with_number(rows.names.join(",")) { fail MergedRows { line: rows.line } }
   rows.rename_columns(name => name.trim().lower_ascii().replace(" ", "_"))
   rows
 }
@@ -67,10 +97,6 @@ fn columns_of(names: [Text]) -> Columns? {
     friction: try names.find("friction"),
   }
 }
-
-const blanks = ascii_set(" \t")
-
-fn number_in(cell: [u8]) -> F64? { cell.trim_chars(blanks).to_float() }
 
 // Whether a row has a cell at `at` that spells this number.
 spec fn spells(row: [List<u8>], at: Int, number: F64) -> Bool {
@@ -145,6 +171,7 @@ fn add_fractures(edit fractures: List<Fracture>, edit rows: csv.Reader, columns:
       and fractures.size <= table.size
       and rows_left(rows) == table[fractures.size..]
 
+    refuse_merged_rows(rows)
     found = columns else fail fault_in(rows)
     fracture = fracture_in(rows.row, found, rows.line) else fail fault_in(rows)
     fractures.push(fracture)
@@ -180,6 +207,7 @@ pub fn read_walls(text: Str) -> List<Wall> {
   while rows.next() {
     invariant not rows.is_exact() and walls.size + rows_left(rows).size == size
 
+    refuse_merged_rows(rows)
     walls.push(rows.decode<Wall>(csv.RecordOptions { trim_cells: true }))
   }
 

@@ -171,6 +171,11 @@ test "whatever is typed in the notes, each line is read or else the file is refu
   }
 }
 
+test "stray quotes that merge every two lines, the header too, are refused" {
+  text = "a,name,slope,dip_direction,\"\n\",N1,60,180,b\nc,N2,60,180,\"\n\",N3,60,180,d\n"
+  expect read_walls(text) fails MergedRows { line: 1 }
+}
+
 test "a note of several lines, as a spreadsheet saves it, is still one cell" {
   note = each("wet\nrough", "wet, rough, open,\nplanar, stained, clean, tight", "gap:\n5\n0,5")
   text = "dip,dip_direction,friction,\"field\nnote\"\n1,2,3,\"{note}\"\n4,5,6,\"1,2,3,4\"\n"
