@@ -64,3 +64,55 @@ test "a wall is drawn on the side that it faces, with its name escaped" {
   expect svg.contains("0.0 70.3L")
   expect svg.replace("\"", "'").contains("<circle cx='192.0'")
 }
+
+fn numbers_in(path: Str) -> List<F64> {
+  path.split_in(ascii_set("MLhvz ")).filter_map(part => part.to_float())
+}
+
+fn path_in(element: Str) -> Text { element.cut_text("d='").1?.cut('\'').0 else "" }
+
+fn is_clipped(svg: Str, at: Vec2<F64>) -> Bool {
+  clip = svg.lines().first_where(line => line.starts_with("<clipPath")) else return false
+  corners =
+    numbers_in(path_in(clip.cut_text("<path").1 else "")).chunks(2).map(p => vec2(p[0], p[1]))
+  var is_outside = true
+  for i, a in corners {
+    b = corners[(i + 1) % corners.size]
+    if (a.y > at.y) != (b.y > at.y) and at.x < a.x + (at.y - a.y) * (b.x - a.x) / (b.y - a.y) {
+      is_outside = not is_outside
+    }
+  }
+
+  is_outside
+}
+
+// The centers of the cells that show red, on a sheet with one wall. A cell is 4 pixels wide.
+fn red_cells(svg: Str) -> List<Vec2<F64>> {
+  var centers = List<Vec2<F64>>()
+  for element in svg.lines() {
+    if not reds.any(shade => element.contains(shade)) { continue }
+    for run in numbers_in(path_in(element)).chunks(5) {
+      for across in 2..run[2].to_int_clamped(0, 400) by 4 {
+        centers.push(vec2(run[0] + F64(across), run[1] + 2.0))
+      }
+    }
+  }
+
+  centers.filter(center => not is_clipped(svg, center))
+}
+
+fn fracture(dip: F64, dip_direction: F64, friction: F64) -> Fracture {
+  Fracture { id: "", dip, dip_direction, friction }
+}
+
+test "a line in an upright wall's face is red, whichever way the wall faces" {
+  wall = Wall { name: "", slope: 90.0, dip_direction: each(0.0, 90.0, 180.0, 270.0) }
+  fractures = [fracture(90.0, 10.0, 30.0), fracture(90.0, 80.0, 30.0)]
+  expect red_cells(sheet(fractures, [wall], none)).size == 1
+}
+
+test "a level line with no friction is red, whichever end it's plotted at" {
+  wall = Wall { name: "", slope: 60.0, dip_direction: each(0.0, 180.0) }
+  fractures = [fracture(40.0, 90.0, 0.0), fracture(40.0, 270.0, 0.0)]
+  expect red_cells(sheet(fractures, [wall], none)).size == 1
+}
