@@ -1,5 +1,7 @@
+import random
 import ./advice { Threshold }
-import ./wedge { Rock }
+import ./samples
+import ./wedge { Face, Rock }
 
 test shade_of {
   0, 100       => none
@@ -115,4 +117,36 @@ test "a level line with no friction is red, whichever end it's plotted at" {
   wall = Wall { name: "", slope: 60.0, dip_direction: each(0.0, 180.0) }
   fractures = [fracture(40.0, 90.0, 0.0), fracture(40.0, 270.0, 0.0)]
   expect red_cells(sheet(fractures, [wall], none)).size == 1
+}
+
+test "a wedge that can slide is red, and one that's well clear isn't" (
+  seed: u64,
+  style: samples.Style,
+) {
+  var rng = random.new(seed)
+  fractures = samples.fractures(edit rng, style, 2)
+  rock = Rock(fractures, 2.0)
+  line = wedge.intersect(rock.planes[0], rock.planes[1])
+
+  // Half of the walls have the line in their face.
+  in_face = Wall {
+    name: "",
+    slope: max(fractures[0].dip, 0.5),
+    dip_direction: fractures[0].dip_direction,
+  }
+
+  wall = if rng.below(2) == 0 { in_face } else { samples.wall(edit rng, style) }
+  face = Face(wall.slope, wall.dip_direction)
+  red = red_cells(sheet(fractures, [wall], none))
+
+  if line.judge(face, rock.cutoff) == :able {
+    at = on_net(stereonet.project(line.direction))
+    expect red.size == 1
+    expect (red[0] - at).length() < 3.0 or (line.is_level() and (red[0] + at).length() < 3.0)
+  } else {
+    // A cell is under 4° from corner to corner.
+    is_near = line.direction.dot(face.normal) > -line.length * F64(4).to_radians()
+    is_steep = line.is_steep_enough() and not line.is_too_close(rock.cutoff)
+    expect red.is_empty() or (is_steep and is_near)
+  }
 }
