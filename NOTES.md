@@ -28,6 +28,9 @@
 - A level line comes out of every wall, since either end could be the lower. It can slide only if
   its friction angle is 0.
 - An exactly level line is plotted at one of its two ends, by which fracture comes first in the file.
+- A wall's stereonet is drawn in cells about 2° wide. A cell is red if it holds a line that's able
+  to slide. It may also be red for a steep enough line that's up to 4° behind the face, so the
+  counts have the last word.
 - A wall's slope is taken to the nearest millionth of a degree.
 - Fewer than two fractures, or no walls, is an error. Repeated ids and wall names are allowed.
 - A quoted cell may have several lines. But if it also has as many commas as a row, and a number by

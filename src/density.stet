@@ -3,17 +3,38 @@
 // Lines are placed by 32-bit arithmetic, unless its rounding leaves it in doubt whether they're
 // parallel, steep or level. Those get the plain rule.
 import masks
-import vectors { Vec3, vec3 }
+import vectors { Vec3, vec2, vec3 }
 import ./groups { Groups, Table, each_lane, held_pairs, lanes }
 import ./stereonet
-import ./wedge { Cutoff, Plane }
+import ./wedge { Cutoff, Face, Plane }
 
 // The square around the net has this many cells a side, in rows from the north-west corner.
 pub const grid = 96
 const cell_count = grid * grid
 
-// `all` has every pair that's judged, and `steep` those that friction doesn't hold.
-pub data Density { all: List<Int>, steep: List<Int> }
+// `all` has every pair that's judged, and `steep` those that friction doesn't hold. `has_level`
+// marks the cells where one of those is level, and so comes out of any wall.
+pub data Density { all: List<Int>, steep: List<Int>, has_level: List<Bool> }
+
+// Rounding moves the shortest line by less than this many radians, perhaps into the next cell.
+const drift = 0.005
+
+// The lines behind a face make a convex shape on the net, so a cell's corners speak for all of it.
+fn reaches_out_of(face: Face, cell: Size) -> Bool {
+  half = F64(grid / 2)
+  [(0, 0), (0, 1), (1, 0), (1, 1)].any(((right, down)) => {
+    corner = vec2(F64(cell % grid + right) / half - 1.0, 1.0 - F64(cell / grid + down) / half)
+    stereonet.direction_at(corner).dot(face.normal) >= -drift
+  })
+}
+
+// `steep`, but with 0 for each cell none of whose lines can come out of the face.
+pub fn Density.sliding_from(self, face: Face) -> List<Int> {
+  List.filled_by(cell_count, cell => {
+    may_slide = @steep[cell] > 0 and (@has_level[cell] or reaches_out_of(face, cell))
+    if may_slide { @steep[cell] } else { 0 }
+  })
+}
 
 // How far rounding may move anything that's computed from a line. With u = 2^-24, each component
 // is within 4u of its true value, the length within 10u, and a sum of their products with sines
@@ -62,6 +83,7 @@ type Counter {
   cells: List<u64> = List.filled(cell_count, 0),
   full: List<(Size, u64)> = [],
   added: Int = 0,
+  has_level: List<Bool> = List.filled(cell_count, false),
 }
 
 inline fn Counter.add(edit self, cell: u32, pairs: u64) { @cells[cell] += pairs }
@@ -85,12 +107,16 @@ fn Counter.join(edit self, take other: Counter) {
   more.make_room(1 << 31)
   for cell, pairs in more.cells { @add(u32(cell), pairs) }
   @full.extend(more.full)
+  for cell, has_level in more.has_level {
+    if has_level { @has_level[cell] = true }
+  }
 }
 
 fn Counter.density(self) -> Density {
   var density = Density {
     all: @cells.map(pairs => Int(pairs & 0xffff_ffff)),
     steep: @cells.map(pairs => Int(pairs >> 32)),
+    has_level: @has_level,
   }
 
   for (cell, pairs) in @full {
@@ -114,7 +140,9 @@ fn Counter.add_pair(edit self, first: Plane, second: Plane, cutoff: Cutoff) {
   if line.is_too_close(cutoff) { return }
 
   place = stereonet.project(line.direction).to_f32()
-  @add(cell_at(place.x, place.y), packed(1, u32(line.is_steep_enough())))
+  cell = cell_at(place.x, place.y)
+  @add(cell, packed(1, u32(line.is_steep_enough())))
+  if line.is_steep_enough() and line.is_level() { @has_level[cell] = true }
 }
 
 fn Counter.add_each_pair(edit self, groups: Groups, first: Size, second: Size) {

@@ -25,6 +25,7 @@ test "every pair that has a line is plotted once" (seed: u64, style: samples.Sty
 // What a Density has to hold. It places each pair by itself, in 32 bits unless that's in doubt.
 fn plain_density(rock: Rock) -> Density {
   var all = List.filled(grid * grid, 0), steep = List.filled(grid * grid, 0)
+  var has_level = List.filled(grid * grid, false)
   for i, first in rock.planes {
     for second in rock.planes[i + 1..] {
       (a, b) = (first.normal.to_f32(), second.normal.to_f32())
@@ -42,10 +43,11 @@ fn plain_density(rock: Rock) -> Density {
       cell = if is_sure { cell_at(x * scale, y * scale) } else { cell_at(place.x, place.y) }
       all[cell] += 1
       steep[cell] += Int(line.is_steep_enough())
+      if line.is_steep_enough() and line.is_level() { has_level[cell] = true }
     }
   }
 
-  Density { all, steep }
+  Density { all, steep, has_level }
 }
 
 test "the cells are those that placing each pair by itself gives" (
@@ -92,3 +94,14 @@ test "lines are well within the slack" (seed: u64, style: samples.Style) {
 }
 
 fn is_close(fast: F32, exact: F64) -> Bool { (F64(fast) - exact).abs() < F64(slack) / 4.0 }
+
+test "every cell that a face passes through reaches out of it" (seed: u64) {
+  var rng = random.new(seed)
+  for _ in 0..10 {
+    wall = samples.wall(edit rng, samples.Style.all[rng.below(samples.Style.all.size)])
+    face = Face(wall.slope, wall.dip_direction)
+    for place in stereonet.great_circle(wall.slope, wall.dip_direction) {
+      expect reaches_out_of(face, Int(cell_at(F32(place.x), F32(place.y))))
+    }
+  }
+}

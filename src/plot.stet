@@ -10,6 +10,7 @@ import ./report
 import ./stereonet
 import ./survey { Fracture, Wall }
 import ./sweep { Step }
+import ./wedge { Face }
 
 const sheet_width = 1040
 const row_height = 540
@@ -151,19 +152,18 @@ fn write_survey_row<E>(fractures: [Fracture], lines: Html, add: fn([u8]) fails E
 }
 
 // What's the same on every wall's net.
-data Layers { lines: Html, steep_lines: Html, lowest_friction: F64 }
+data Layers { counts: Density, most: Int, lines: Html, lowest_friction: F64 }
 
 fn key(place: Int, color: Str, words: Str) -> Html {
   at = vec2(F64(place % 2) * 200.0 - 170.0, radius + 38.0 + F64(place / 2) * 18.0)
   Html.join([dot(at + vec2(0.0, -4.5), 5.0, color), label(at + vec2(12.0, 0.0), words, "start")])
 }
 
-fn wall_net(number: Int, wall: Wall, suggested: Step?, layers: Layers) -> List<Html> {
-  zone = path_through(stereonet.daylight_zone(wall.slope, wall.dip_direction).map(on_net))
+fn wall_net(wall: Wall, suggested: Step?, layers: Layers) -> List<Html> {
+  sliding = layers.counts.sliding_from(Face(wall.slope, wall.dip_direction))
   var parts: List<Html> = [
     layers.lines,
-    "<clipPath id='daylight{number}'><path d='{zone}z'/></clipPath>\n",
-    "<g clip-path='url(#daylight{number})'>\n{layers.steep_lines}</g>\n",
+    shaded_cells(sliding, layers.most, reds),
     line(small_circle(layers.lowest_friction), ochre, 1.5),
     line(stereonet.great_circle(wall.slope, wall.dip_direction).map(on_net), ink, 2.0),
     net_frame(),
@@ -227,12 +227,12 @@ fn marker(step: Step, top: Int, color: Str) -> Html {
   Html.join([line([vec2(at.x, 0.0), at], color), dot(at, 5.0, color)])
 }
 
-fn wall_row(number: Int, finding: Finding, layers: Layers) -> List<Html> {
+fn wall_row(finding: Finding, layers: Layers) -> List<Html> {
   suggested: Step? = if finding.advice is some((:flatten(step), _)) { step } else { none }
   var parts: List<Html> = [
     line([vec2(30.0, 0.0), vec2(F64(sheet_width) - 30.0, 0.0)], faint),
     title(report.wall_title(finding.wall)),
-    moved(260, 275, wall_net(number, finding.wall, suggested, layers)),
+    moved(260, 275, wall_net(finding.wall, suggested, layers)),
     moved(600, 460, slope_chart(finding.curve, suggested)),
   ]
 
@@ -254,7 +254,8 @@ pub fn write_sheet<E>(
   weakest = fractures.min_by(fracture => fracture.friction) else panic("a survey has fractures")
   layers = Layers {
     lines: shaded_cells(counts.all, most, blues),
-    steep_lines: shaded_cells(counts.steep, most, reds),
+    counts,
+    most,
     lowest_friction: weakest.friction,
   }
 
@@ -271,7 +272,7 @@ pub fn write_sheet<E>(
   add_pieces(
     findings.size,
     add,
-    i => moved(0, (i + 1) * row_height, wall_row(i, findings[i], layers)).xml(),
+    i => moved(0, (i + 1) * row_height, wall_row(findings[i], layers)).xml(),
   )
   add("</svg>\n")
 }

@@ -73,21 +73,6 @@ fn numbers_in(path: Str) -> List<F64> {
 
 fn path_in(element: Str) -> Text { element.cut_text("d='").1?.cut('\'').0 else "" }
 
-fn is_clipped(svg: Str, at: Vec2<F64>) -> Bool {
-  clip = svg.lines().first_where(line => line.starts_with("<clipPath")) else return false
-  corners =
-    numbers_in(path_in(clip.cut_text("<path").1 else "")).chunks(2).map(p => vec2(p[0], p[1]))
-  var is_outside = true
-  for i, a in corners {
-    b = corners[(i + 1) % corners.size]
-    if (a.y > at.y) != (b.y > at.y) and at.x < a.x + (at.y - a.y) * (b.x - a.x) / (b.y - a.y) {
-      is_outside = not is_outside
-    }
-  }
-
-  is_outside
-}
-
 // The centers of the cells that show red, on a sheet with one wall. A cell is 4 pixels wide.
 fn red_cells(svg: Str) -> List<Vec2<F64>> {
   var centers = List<Vec2<F64>>()
@@ -100,7 +85,7 @@ fn red_cells(svg: Str) -> List<Vec2<F64>> {
     }
   }
 
-  centers.filter(center => not is_clipped(svg, center))
+  centers
 }
 
 fn fracture(dip: F64, dip_direction: F64, friction: F64) -> Fracture {

@@ -7,6 +7,13 @@ pub fn project(downward: Vec3<F64>) -> Vec2<F64> {
   downward.xy().scale(1.0 / (length * (length - downward.z)).sqrt())
 }
 
+// The unit vector that's drawn at a place. Just outside the rim, it points a little upward.
+pub fn direction_at(place: Vec2<F64>) -> Vec3<F64> {
+  square = place.dot(place)
+  level = place.scale((2.0 - square).sqrt())
+  vec3(level.x, level.y, square - 1.0)
+}
+
 pub fn point(trend: F64, plunge: F64) -> Vec2<F64> {
   (toward, down) = (trend.to_radians(), plunge.to_radians())
   project(vec3(down.cos() * toward.sin(), down.cos() * toward.cos(), -down.sin()))
@@ -21,10 +28,4 @@ pub fn great_circle(dip: F64, dip_direction: F64) -> List<Vec2<F64>> {
     rake = F64(3 * i).to_radians()
     project(strike.scale(rake.cos()) + steepest.scale(rake.sin()))
   })
-}
-
-// The outline of the lines that come out of a wall: those between its great circle and the rim.
-pub fn daylight_zone(slope: F64, dip_direction: F64) -> List<Vec2<F64>> {
-  rim = List.filled_by(61, i => point(dip_direction + 90.0 - F64(3 * i), 0.0))
-  great_circle(slope, dip_direction) + rim
 }

@@ -11,5 +11,10 @@ test "a great circle joins the ends of the strike, through the dip" {
   circle = great_circle(30.0, 90.0)
   expect is_at(circle[0], 0.0, 1.0) and is_at(circle[60], 0.0, -1.0)
   expect is_at(circle[30], F64(0.5).sqrt(), 0.0)
-  expect is_at(daylight_zone(30.0, 90.0)[91], 1.0, 0.0)
+}
+
+test "a place's direction is drawn at that place" {
+  place = point(each(0.0, 100.0, 225.0), each(0.0, 35.0, 90.0))
+  expect (direction_at(place).length() - 1.0).abs() < 1e-9
+  expect is_at(project(direction_at(place)), place.x, place.y)
 }
