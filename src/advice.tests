@@ -100,3 +100,10 @@ test "a survey is recounted unasked up to 4,000 orientations and 12 walls" {
   walls = List.filled(wall_count, Wall { name: "", slope: 60.0, dip_direction: 0.0 })
   expect is_quick_to_recount(Groups(rock), walls) == is_quick
 }
+
+test "a steep survey of 4,000 orientations is recounted, though each was measured twice" {
+  planes =
+    List.filled_by(8000, i => wedge.Plane(F64(90 - i % 4000 / 360), F64(i % 4000 % 360), 30.0))
+  rock = Rock { planes, cutoff: wedge.Cutoff(2.0) }
+  expect is_quick_to_recount(Groups(rock), [Wall { name: "", slope: 60.0, dip_direction: 0.0 }])
+}
