@@ -16,6 +16,18 @@ test "each fracture is in one group, which has its orientation" (seed: u64, styl
   expect groups.list.is_sorted_by(group => -group.size)
 }
 
+test "each orientation has one group, however near the others are" (
+  seed: u64,
+  style: samples.Style,
+) {
+  var rng = random.new(seed)
+  measured = samples.fractures(edit rng, style, 100)
+  groups = Groups(Rock(measured + measured, 2.0)).list
+  for i, group in groups {
+    expect groups[..i].all(other => other.normal != group.normal)
+  }
+}
+
 test "a group that's too large is split" {
   rock = Rock(samples.crowded(), 2.0)
   expect Groups(rock).list.map(group => Int(group.size)) == [255, 255, 15, 5]
