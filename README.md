@@ -118,7 +118,8 @@ If one of the first four fails, the program stops with no report.
   margin is on the cautious side.
 - Each wall's count as it stands equals the plain count, in a survey of up to 4,000 orientations and
   12 walls, or of fewer orientations and more walls. In a larger one, only the slopes that are said
-  to meet a threshold are recounted.
+  to meet a threshold are recounted. An orientation counts again for each 255 fractures after its
+  first.
 - The pairs that the fast count dealt with add up to the number of pairs, so one that it missed
   can't pass as unable to slide, unless it also took another twice.
 - Flattening a wall never raises its count, among the slopes that were counted.

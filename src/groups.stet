@@ -50,6 +50,11 @@ fn place_of(normal: Vec3<F64>) -> Int {
     | ((normal.y + 1.0) * 8191.0).to_int_clamped(0, 16_383)
 }
 
+// Orientations that share a place are kept apart, so that each makes a single run.
+fn order_of(normal: Vec3<F64>) -> (Int, F64, F64, F64) {
+  (place_of(normal), normal.x, normal.y, normal.z)
+}
+
 // Makes a group of each run of `members` that has one orientation.
 fn runs_in(members: [Size], rock: Rock) -> List<Group> {
   proved require every i in members { i < rock.planes.size }
@@ -80,7 +85,7 @@ pub fn Groups.new(rock: Rock) -> Groups {
   var members = List<Size>.filled_by(rock.planes.size, i => i)
   spec in_order = members
   prove in_order.map(i => Int(i)) == range_list(0, rock.planes.size)
-  members.sort_by_int(i => place_of(rock.planes[i].normal))
+  members.sort_by(i => order_of(rock.planes[i].normal))
   proof permutation_map(members, in_order, i => Int(i))
 
   var list = runs_in(members, rock)
