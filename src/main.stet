@@ -153,6 +153,13 @@ fn main() -> u8 {
   claim every run(_) returned code { result == code }
   claim if run failed _ { result >= 2 }
 
+  // The walls are examined, with the options that were read, unless the command line is refused or
+  // asks for help.
+  claim run called or cli.read failed _
+  claim before run(given) {
+    last cli.read<Options> returned parsed and identical(given, parsed)
+  }
+
   options = cli.read<Options>("wedgecheck") catch e { return cli.report(e) }
   run(options) catch failure {
     match failure {
