@@ -9,9 +9,15 @@
 3. **Which friction angle holds a pair whose fractures differ?** The lower, which is the safer.
 4. **Is sliding along the line of intersection the only failure that matters?** It's the only one
    that SPEC.md names. A block can also slide down one fracture alone, or topple, so "unable to
-   slide" doesn't mean that a wall is safe.
+   slide" doesn't mean that a wall is safe. With a friction of 30°, the fractures 50°/180° and
+   85°/200° meet a threshold of 0 in a 62.5° wall facing 180°, though the first dips straight out of
+   it. The alternative is a fourth count, of fractures that could slide alone.
 5. **Should a large survey's counts be recounted when there's no threshold?** They aren't, above
    4,000 orientations, since that would make such a run two or three times as long.
+6. **Should the report move aside when the plot or the list goes where it does?** It doesn't. With
+   `--plot /dev/stdout` the report comes first, so the result isn't valid SVG. With
+   `--wedges out.csv > out.csv` the list replaces the report, with no warning. The alternative is to
+   print the report to standard error in the first case, and refuse the second.
 
 ## Rules that must always hold
 1. Every pair of my fractures is counted exactly once for each wall: as unable to slide, able to
@@ -42,4 +48,6 @@
   may have up to four decimal places.
 - With `--ignore-parallel`, a wall none of whose pairs can be judged doesn't meet any threshold.
 - An output that would overwrite an input, or the other output, is refused.
+- A run that's interrupted while saving leaves the old output as it was. What it had written stays
+  in a hidden file beside it, which can be large, until that output is next saved.
 - In the list of wedges, an id that a spreadsheet could run as a formula gets a ' in front.

@@ -133,4 +133,4 @@ If one of the first four fails, the program stops with no report.
 - The geometry agrees with the textbook's formulas, and so a pair that's clearly safe is cleared.
 - The list's search is given every pair once, and its rows have the right ids and angles.
 - Reading the options, the walls' numbers and the fractures' ids, and the messages for bad input.
-- The report's text, and the plots, including their own 32-bit pass.
+- The report's text, and the plots, including their own 32-bit pass and which cells are red.
