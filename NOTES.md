@@ -1,20 +1,7 @@
 # Notes
 
 ## Open questions for the owner
-1. **Do pairs that are too nearly parallel to judge count against the threshold?** SPEC.md doesn't
-   say. They do, since that's the safer reading: nobody has shown that they can't slide. No slope
-   gets rid of them, so a threshold of 0 is seldom met. `--ignore-parallel` leaves them out.
-2. **How nearly parallel is too nearly?** Under 2°, which is about what a compass can tell apart.
-   `--parallel` changes it.
-3. **Which friction angle holds a pair whose fractures differ?** The lower, which is the safer.
-4. **Is sliding along the line of intersection the only failure that matters?** It's the only one
-   that SPEC.md names. A block can also slide down one fracture alone, or topple, so "unable to
-   slide" doesn't mean that a wall is safe. With a friction of 30°, the fractures 50°/180° and
-   85°/200° meet a threshold of 0 in a 62.5° wall facing 180°, though the first dips straight out of
-   it. The alternative is a fourth count, of fractures that could slide alone.
-5. **Should a large survey's counts be recounted when there's no threshold?** They aren't, above
-   4,000 orientations, since that would make such a run two or three times as long.
-6. **Should the report move aside when the plot or the list goes where it does?** It doesn't. With
+1. **Should the report move aside when the plot or the list goes where it does?** It doesn't. With
    `--plot /dev/stdout` the report comes first, so the result isn't valid SVG. With
    `--wedges out.csv > out.csv` the list replaces the report, with no warning. The alternative is to
    print the report to standard error in the first case, and refuse the second.
@@ -29,8 +16,21 @@
 4. The fast count is exactly the plain count, at every slope.
 5. Flattening a wall never raises its count, and the order of my fractures never changes it.
 6. A measurement that can't be read stops the run. It's never skipped or guessed at.
+7. A fracture that dips out of a wall steeply enough to slip is never left out of its warning,
+   however close the call is.
+8. At the slope where I'm told that none could slide alone, none could.
 
 ## Other rules
+- Pairs that are too nearly parallel to judge count against the threshold, unless
+  `--ignore-parallel` is given. By default, those are the pairs under 2° apart.
+- A pair has the lower of its two friction angles.
+- A survey of over 4,000 orientations needn't be recounted if there's no threshold. Tests are enough
+  for the fast count at the slopes that aren't recounted.
+- A fracture could slide alone if the line straight down its dip passes the test for a line of
+  intersection, with its own friction angle. It may face any way, and each row counts.
+- A wall with such a fracture gets a warning. It gives their number as the wall stands and at any
+  suggested slope, and the steepest whole degree at which there are none. It changes no count of
+  pairs, advice, exit code, plot or list.
 - A level line comes out of every wall, since either end could be the lower. It can slide only if
   its friction angle is 0.
 - An exactly level line is plotted at one of its two ends, by which fracture comes first in the file.

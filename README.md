@@ -37,6 +37,9 @@ are in degrees, and directions run clockwise from north, from 0 to 360.
 - **Walls** have `name`, `slope` and `dip_direction`. That's the way the wall faces, so it's 180 for
   a wall on the north side of the pit.
 
+A file that's cut off inside its last number can't be told from a whole one, so it's read as it
+stands: a friction of `35` that has lost its last digit is taken as 3.
+
 | Option | What it does |
 |-|-|
 | `--threshold LIMIT` | Suggests the steepest whole degree that leaves at most this many pairs (`100`), or this share (`5%`), able to slide or too nearly parallel to judge. |
