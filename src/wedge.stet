@@ -1,5 +1,6 @@
 // The rule for one pair of fractures and one wall, which is Markland's test: a wedge can slide if
 // its line of intersection comes out of the wall, and plunges more steeply than the friction angle.
+// One fracture can slide alone if the line straight down its dip passes the same test.
 //
 // In vectors, x is east, y is north and z is up.
 part proofs/wedge, proofs/margins
@@ -40,7 +41,8 @@ pub data Rock { planes: List<Plane>, cutoff: Cutoff } where planes.all(plane => 
 // A wall at one slope. The normal points out of the rock.
 pub data Face { normal: Vec3<F64> }
 
-// `direction` never points up. Its `length` is the sine of the angle between the two fractures.
+// `direction` never points up. Its `length` is the sine of the angle between the two fractures, or
+// 1 for the line down one fracture's dip.
 pub data Line { direction: Vec3<F64>, length: F64, friction_sine: F64 }
 
 fn sine(degrees: F64) -> F64 { degrees.to_radians().sin() }
@@ -169,6 +171,19 @@ pub inline fn line_between(a: Vec3<F64>, b: Vec3<F64>) -> Line {
   intersect(Plane { normal: a, friction_sine: 0.0 }, Plane { normal: b, friction_sine: 0.0 })
 }
 
+fn down_dip(dip: F64, dip_direction: F64) -> Vec3<F64> {
+  vec3(cosine(dip) * sine(dip_direction), cosine(dip) * cosine(dip_direction), -sine(dip))
+}
+
+// The line that a block follows if it slides on this fracture alone.
+pub fn dip_line(fracture: Fracture) -> Line {
+  Line {
+    direction: down_dip(fracture.dip, fracture.dip_direction),
+    length: 1.0,
+    friction_sine: sine(fracture.friction - margin),
+  }
+}
+
 // The compass direction in which the line goes down.
 pub fn Line.trend(self) -> F64 {
   (@direction.x.atan2(@direction.y).to_degrees() + 360.0).floor_mod(360.0)
@@ -191,6 +206,8 @@ pub fn Face.lets_out(self, direction: Vec3<F64>) -> Bool { direction.dot(@normal
 
 pub fn Line.emerges_from(self, face: Face) -> Bool { @is_level() | face.lets_out(@direction) }
 
+pub inline fn Line.slips_from(self, face: Face) -> Bool { @is_steep_enough() & @emerges_from(face) }
+
 pub fn Line.is_too_close(self, cutoff: Cutoff) -> Bool { @length < cutoff.low_sine }
 pub fn Line.is_apart(self, cutoff: Cutoff) -> Bool { not (@length <= cutoff.high_sine) }
 
@@ -198,7 +215,7 @@ pub fn Line.is_apart(self, cutoff: Cutoff) -> Bool { not (@length <= cutoff.high
 pub inline fn Line.is_able(self, face: Face, cutoff: Cutoff) -> Bool {
   claim result == (@judge(face, cutoff) == :able)
 
-  (not @is_too_close(cutoff)) & @is_steep_enough() & @emerges_from(face)
+  (not @is_too_close(cutoff)) & @slips_from(face)
 }
 
 pub fn Line.separation(self, cutoff: Cutoff) -> Separation {
@@ -222,7 +239,7 @@ pub inline fn Line.judge(self, face: Face, cutoff: Cutoff) -> Verdict {
   claim if @is_steep_enough() and @emerges_from(face) { result != :unable }
   claim if @length <= cutoff.high_sine { result != :unable }
 
-  verdict(@separation(cutoff), @is_steep_enough() & @emerges_from(face))
+  verdict(@separation(cutoff), @slips_from(face))
 }
 
 pub spec fn verdict_on(a: Plane, b: Plane, face: Face, cutoff: Cutoff) -> Verdict {

@@ -94,6 +94,53 @@ test "the rule agrees with the textbook's formulas, in either order" (seed: u64)
   }
 }
 
+fn slides_alone(a: (F64, F64, F64), wall: (F64, F64)) -> Bool {
+  fracture = Fracture { id: "", dip: a.0, dip_direction: a.1, friction: a.2 }
+  dip_line(fracture).slips_from(Face(wall.0, wall.1))
+}
+
+test "a fracture exactly in the wall and exactly at its friction angle could slide alone" {
+  for whole_dip in 1..=90 {
+    for whole_direction in 0..=360 by 9 {
+      (dip, toward) = (F64(whole_dip), F64(whole_direction))
+      expect slides_alone((dip, toward, dip), (dip, toward))
+      expect slides_alone((dip, toward, dip), (dip - 0.004, toward))
+      expect slides_alone((dip - 0.004, toward, dip), (dip, toward))
+      expect not slides_alone((dip, toward, dip), (dip - 0.006, toward))
+      expect not slides_alone((dip - 0.006, toward, dip), (dip, toward))
+    }
+  }
+}
+
+// Seen along 240°, a wall that faces 180° is as steep as 40° when its slope is 59.21°.
+test "a fracture that faces aside could slide alone if its dip comes out of the wall" {
+  expect slides_alone((40.0, each(120.0, 240.0), 30.0), (59.3, 180.0))
+  expect not slides_alone((40.0, each(120.0, 240.0), 30.0), (59.2, 180.0))
+  expect slides_alone((40.0, 270.0, 30.0), (90.0, 180.0))
+  expect not slides_alone((40.0, 271.0, 30.0), (90.0, 180.0))
+}
+
+test "level and upright fractures follow the rules for level and upright lines" {
+  toward = F64(each(0..24) * 15)
+  expect slides_alone((each(0.0, 0.005), 90.0, 0.0), (1.0, toward))
+  expect not slides_alone((0.0, 90.0, 0.01), (90.0, toward))
+  expect slides_alone((90.0, 10.0, 90.0), (90.0, toward))
+  expect not slides_alone((90.0, 10.0, 30.0), (89.99, toward))
+}
+
+test "a fracture slides alone when the textbook's apparent dip says so" (seed: u64) {
+  var rng = random.new(seed)
+  for _ in 0..500 {
+    (dip, toward, friction) = (rng.float() * 90.0, rng.float() * 360.0, 1.0 + rng.float() * 50.0)
+    (slope, facing) = (0.1 + rng.float() * 89.8, rng.float() * 360.0)
+    if slides_alone((dip, toward, friction), (slope, facing)) {
+      expect friction - 0.006 < dip < apparent_dip(slope + 0.006, facing, toward)
+    } else {
+      expect not (friction - 0.004 <= dip <= apparent_dip(slope + 0.004, facing, toward))
+    }
+  }
+}
+
 test "minus is an ordinary subtraction" (a: F64, b: F64) {
   expect minus(a, b).bits() == (a - b).bits()
 }
