@@ -168,6 +168,10 @@ pub fn Finding.is_over_threshold(self) -> Bool {
   @advice is some((given, _)) and given is not :keep(_)
 }
 
+pub fn Finding.suggestion(self) -> Slope? {
+  if @advice is some((:flatten(step), _)) { step.slope } else { none }
+}
+
 // Whether a finding is about this wall and threshold, and its advice can be relied on.
 pub spec fn Finding.is_sound(self, wall: Wall, rock: Rock, threshold: Threshold?) -> Bool {
   if not identical(@wall, wall) { return false }
