@@ -29,6 +29,10 @@ For the first wall of that made-up survey, it prints:
       Over the threshold of 5%. Suggested slope: 41°.
       Checked pair by pair at 41°: 1,922 pairs able to slide or too nearly parallel (4.29%).
 
+      Warning: 19 of 300 fractures could slide alone at 65°.
+      At the suggested 41°, 0 could.
+      None could at 47°.
+
 ## Input and options
 Both files are CSV with a header row. Columns may come in any order, and others are ignored. Angles
 are in degrees, and directions run clockwise from north, from 0 to 360.
@@ -50,18 +54,24 @@ stands: a friction of `35` that has lost its last digit is taken as 3.
 | `--wedges FILE` | Saves a CSV of each pair that's able to slide as the walls stand, with its trend, plunge and friction. It can have millions of rows. |
 
 It exits with 1 if a wall is over the threshold, 2 for bad input, 3 if an output couldn't be
-written, 101 if one of its own checks fails, and otherwise 0.
+written, 101 if one of its own checks fails, and otherwise 0. The threshold is a limit on pairs, so
+**exit code 0 doesn't mean that there was no warning.** Read the report.
 
 ## The rule
 This is Markland's test. A pair is **able to slide** if its line of intersection comes out of the
 wall, and plunges at least as steeply as the lower of its two friction angles. The test screens
-orientations only. It knows nothing of where the fractures are, or of water, cohesion, toppling or
-sliding on one fracture alone.
+orientations only. It knows nothing of where the fractures are, or of water, cohesion or toppling.
 
 A pair within 0.005° of a limit is **borderline**. At the wall's slope or the friction angle, it
 counts as able to slide. At the parallel angle, it counts as able to slide if it would slip, and
 otherwise as too nearly parallel. That covers ties and rounding, and not errors of measurement. To
 allow for those, give lower friction angles or steeper walls.
+
+A fracture **could slide alone** if the line straight down its dip passes the same test, with its
+own friction angle and the same margin. It may face any way, so long as that line comes out of the
+wall. A wall that has any gets a warning, with or without a threshold. The warning counts them as the
+wall stands and at any suggested slope, and gives the steepest whole degree at which none could. The
+suggested slope goes by pairs only, so it may leave some.
 
 ## Speed
 These times are for four cores with AVX-512, and 12 walls. The survey is in whole degrees, with most

@@ -5,6 +5,7 @@ import file_details
 import io
 import system
 import ./advice { Threshold }
+import ./alone
 import ./groups { Groups }
 import ./listing { Listing }
 import ./plot
@@ -128,9 +129,13 @@ fn run(options: Options) -> u8 {
     options.threshold.map(limit => Threshold { limit, ignores_parallel: options.ignore_parallel })
   interval = if options.plot is none { options.step } else { 1 }  // A chart shows every degree.
   findings = advice.examine(groups, walls, threshold, interval)
+  warnings = alone.warnings(fractures, findings)
 
   print(report.heading(fractures.size, options.parallel))
-  for finding in findings { print(report.wall_section(finding, options.step)) }
+  for w, finding in findings {
+    print(report.wall_section(finding, options.step))
+    if warnings[w] is some(warning) { print(report.warning_section(warning, fractures.size)) }
+  }
 
   if options.plot is some(file) {
     save(file.path(), add => plot.write_sheet(fractures, groups, findings, add))

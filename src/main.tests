@@ -143,3 +143,208 @@ test "ditto marks in a column of notes don't hide a fracture" with scenarios {
       == refused("dittos.csv: a quote mark has made several rows into one, on line 3")
   })
 }
+
+fn run_on(fracture_rows: Str, wall_rows: Str, options: Str = "") -> CommandResult {
+  write_file("f.csv", "dip,dip_direction,friction\n{fracture_rows}")
+  write_file("w.csv", "name,slope,dip_direction\n{wall_rows}")
+  run_command("f.csv w.csv {options}")
+}
+
+test "a wall that meets the threshold still gets its warning" with scenarios {
+  stdout = """
+    2 fractures make 1 pair. Those under 2° apart are too nearly parallel to judge.
+
+    Ramp: 62.5° slope, facing 180°
+      able to slide        0    0.00%
+      too nearly parallel  0    0.00%
+      unable to slide      1  100.00%
+
+      slope  able to slide  share
+      62.5°              0  0.00%
+
+      Meets the threshold of 0 pairs as it stands.
+      Checked pair by pair at 62.5°: 0 pairs able to slide or too nearly parallel (0.00%).
+
+      Warning: 1 of 2 fractures could slide alone at 62.5°.
+      None could at 49°.
+
+    """
+
+  with_tool(() => {
+    ran = run_on("50,180,30\n85,200,30\n", "Ramp,62.5,180\n", "--threshold 0")
+    expect ran == CommandResult { stdout }
+  })
+}
+
+test "a warning counts the fractures again at the suggested slope" with scenarios {
+  stdout = """
+    4 fractures make 6 pairs. Those under 2° apart are too nearly parallel to judge.
+
+    Ramp: 65° slope, facing 180°
+      able to slide        4  66.67%
+      too nearly parallel  0   0.00%
+      unable to slide      2  33.33%
+
+      slope  able to slide   share
+        65°              4  66.67%  ██████████████████████████████
+        60°              4  66.67%  ██████████████████████████████
+        45°              1  16.67%  ████████
+        30°              0   0.00%
+
+      Over the threshold of 1 pair. Suggested slope: 50°.
+      Checked pair by pair at 50°: 1 pair able to slide or too nearly parallel (16.67%).
+
+      Warning: 2 of 4 fractures could slide alone at 65°.
+      At the suggested 50°, 1 could.
+      None could at 35°.
+
+    """
+
+  with_tool(() => {
+    ran = run_on(
+      "60,135,30\n60,225,30\n58,180,30\n35,170,30\n",
+      "Ramp,65,180\n",
+      "--threshold 1 --step 15",
+    )
+    expect ran == CommandResult { exit_code: 1, stdout }
+  })
+}
+
+test "a fracture that faces aside is a warning only for the walls that it comes out of"
+    with scenarios {
+  stdout = """
+    2 fractures make 1 pair. Those under 2° apart are too nearly parallel to judge.
+
+    North: 60° slope, facing 180°
+      able to slide        0    0.00%
+      too nearly parallel  0    0.00%
+      unable to slide      1  100.00%
+
+      slope  able to slide  share
+        60°              0  0.00%
+
+      Warning: 1 of 2 fractures could slide alone at 60°.
+      None could at 59°.
+
+    Low: 59° slope, facing 180°
+      able to slide        0    0.00%
+      too nearly parallel  0    0.00%
+      unable to slide      1  100.00%
+
+      slope  able to slide  share
+        59°              0  0.00%
+
+    South: 90° slope, facing 0°
+      able to slide        0    0.00%
+      too nearly parallel  0    0.00%
+      unable to slide      1  100.00%
+
+      slope  able to slide  share
+        90°              0  0.00%
+
+    """
+
+  with_tool(() => {
+    ran = run_on("40,240,30\n10,100,30\n", "North,60,180\nLow,59,180\nSouth,90,0\n")
+    expect ran == CommandResult { stdout }
+  })
+}
+
+test "fractures exactly at the wall's slope or their friction angle are in the warning"
+    with scenarios {
+  stdout = """
+    4 fractures make 6 pairs. Those under 2° apart are too nearly parallel to judge.
+
+    West: 60° slope, facing 90°
+      able to slide        0   0.00%
+      too nearly parallel  1  16.67%
+      unable to slide      5  83.33%
+
+      slope  able to slide  share
+        60°              0  0.00%
+
+      Warning: 2 of 4 fractures could slide alone at 60°.
+      None could at 44°.
+
+    """
+
+  with_tool(() => {
+    ran = run_on("45,90,45\n60,90,30\n40,90,40.01\n60.01,90,20\n", "West,60,90\n")
+    expect ran == CommandResult { stdout }
+  })
+}
+
+test "no slope stops a level fracture with no friction" with scenarios {
+  stdout = """
+    2 fractures make 1 pair. Those under 2° apart are too nearly parallel to judge.
+
+    Cut: 90° slope, facing 180°
+      able to slide        1  100.00%
+      too nearly parallel  0    0.00%
+      unable to slide      0    0.00%
+
+      slope  able to slide    share
+        90°              1  100.00%  ██████████████████████████████
+
+      Warning: 2 of 2 fractures could slide alone at 90°.
+      No flatter slope stops them all.
+
+    Bench: 70° slope, facing 180°
+      able to slide        1  100.00%
+      too nearly parallel  0    0.00%
+      unable to slide      0    0.00%
+
+      slope  able to slide    share
+        70°              1  100.00%  ██████████████████████████████
+
+      Warning: 1 of 2 fractures could slide alone at 70°.
+      No flatter slope stops them all.
+
+    """
+
+  with_tool(() => {
+    ran = run_on("0,0,0\n90,45,30\n", "Cut,90,180\nBench,70,180\n", "--step 45")
+    expect ran == CommandResult { stdout }
+  })
+}
+
+test "the slope at which none could slide alone may be steeper than the suggested one"
+    with scenarios {
+  stdout = """
+    3 fractures make 3 pairs. Those under 2° apart are too nearly parallel to judge.
+
+    Ramp: 65° slope, facing 180°
+      able to slide        3  100.00%
+      too nearly parallel  0    0.00%
+      unable to slide      0    0.00%
+
+      slope  able to slide    share
+        65°              3  100.00%  ██████████████████████████████
+        60°              3  100.00%  ██████████████████████████████
+        45°              0    0.00%
+
+      Over the threshold of 0 pairs. Suggested slope: 50°.
+      Checked pair by pair at 50°: 0 pairs able to slide or too nearly parallel (0.00%).
+
+      Warning: 1 of 3 fractures could slide alone at 65°.
+      At the suggested 50°, 0 could.
+      None could at 57°.
+
+    """
+
+  with_tool(() => {
+    ran = run_on("60,135,30\n60,225,30\n58,180,30\n", "Ramp,65,180\n", "--threshold 0 --step 15")
+    expect ran == CommandResult { exit_code: 1, stdout }
+  })
+}
+
+test "a warning's counts have commas" with scenarios {
+  rows = "60,135,30\n60,225,30\n" + "35,180,30\n".repeat(1200) + "58,180,30\n"
+  with_tool(() => {
+    ran = run_on(rows, "Ramp,65,180\n", "--threshold 2400 --ignore-parallel")
+    expect ran.stdout.ends_with(
+      "\n\n  Warning: 1,201 of 1,203 fractures could slide alone at 65°.\n"
+        + "  At the suggested 50°, 1,200 could.\n  None could at 34°.\n"
+    )
+  })
+}

@@ -2,6 +2,7 @@
 import printf
 import unicode
 import ./advice { Advice, Finding, Threshold }
+import ./alone { Warning }
 import ./plain { Tally }
 import ./survey { Wall }
 import ./sweep { Interval, Step }
@@ -106,6 +107,21 @@ pub fn wall_section(finding: Finding, interval: Interval) -> Text {
   var section = "\n{wall_title(finding.wall)}\n{counts}\n{slope_table(finding.curve, interval)}"
   if finding.advice is some((given, threshold)) { section.add(advice_section(given, threshold)) }
   section
+}
+
+// This ends a wall's section. `surveyed` is the number of fractures in the file.
+pub fn warning_section(warning: Warning, surveyed: Size) -> Text {
+  standing = warning.as_it_stands
+  share = "{standing.fractures.with_commas()} of {surveyed.with_commas()} fractures"
+  var section = "\n  Warning: {share} could slide alone at {standing.slope}°.\n"
+  if warning.at_suggestion is some(count) {
+    section.add("  At the suggested {count.slope}°, {count.fractures.with_commas()} could.\n")
+  }
+
+  section + match warning.safe_slope {
+    some(slope) => "  None could at {slope}°.\n"
+    none => "  No flatter slope stops them all.\n"
+  }
 }
 
 expect percent(1, 10_000_000) == "0.01%"

@@ -91,6 +91,29 @@ def test_every_slope_matches_a_model():
         assert listed[name] == sliding and len(sliding) == tally(section)[0]
 
 
+def test_warnings_match_a_model():
+    fractures = whole_degrees(20_000)
+    sections = run(fractures, "--threshold", "2%", exit_code=1)
+    for (_, own_slope, facing), section in zip(WALLS, sections):
+        least_slopes = [
+            degrees(atan2(sin(radians(dip)), cos(radians(dip)) * cos(radians(direction - facing))))
+            for dip, direction, friction in fractures
+            if dip >= friction
+        ]
+
+        def count(slope):
+            return sum(least <= slope + MARGIN for least in least_slopes)
+
+        suggested = number(r"Suggested slope: (\d+)°", section)
+        safe = max(slope for slope in range(1, int(own_slope) + 1) if count(slope) == 0)
+        assert section.splitlines()[-4:] == [
+            "",
+            f"  Warning: {count(own_slope):,} of 20,000 fractures could slide alone at {own_slope}°.",
+            f"  At the suggested {suggested}°, {count(suggested):,} could.",
+            f"  None could at {safe}°.",
+        ], section
+
+
 def test_a_pipe_gets_the_same_list_as_a_file():
     run(whole_degrees(700), "--wedges", "wedges.csv")
     command = [os.environ["PROGRAM"], "fractures.csv", "walls.csv", "--wedges", "/dev/stdout"]
@@ -145,3 +168,4 @@ test_a_large_survey()
 test_more_orientations_than_one_fan_takes()
 test_order_changes_no_count()
 test_a_million_fractures_in_full_groups()
+test_warnings_match_a_model()
