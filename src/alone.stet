@@ -15,11 +15,18 @@ fn count_at(lines: [Line], slope: Slope, facing: Azimuth) -> Count {
 }
 
 fn safe_slope(lines: [Line], steepest: Slope, facing: Azimuth) -> Slope? {
+  // The lines before `start` stayed put at a steeper slope, so they're tried last. Otherwise a
+  // survey that's sorted by dip would be read through for every degree.
+  var start: Size = 0
   for degrees in reverse 1..91 {
     slope: Slope = F64(degrees)
     if slope > steepest { continue }
     face = Face.checked(slope, facing)
-    if not lines.any(line => line.slips_from(face)) { return slope }
+    if lines[start..].find_where(line => line.slips_from(face)) is some(at) {
+      start += at
+    } else if not lines[..start].any(line => line.slips_from(face)) {
+      return slope
+    }
   }
 
   none
