@@ -2,9 +2,8 @@
 
 ## Open questions for the owner
 1. **Should the report move aside when the plot or the list goes where it does?** It doesn't. With
-   `--plot /dev/stdout` the report comes first, so the result isn't valid SVG. With
-   `--wedges out.csv > out.csv` the list replaces the report, with no warning. The alternative is to
-   print the report to standard error in the first case, and refuse the second.
+   `--plot /dev/stdout` the report comes first, so the result isn't valid SVG. The alternative is
+   to print the report to standard error.
 
 ## Rules that must always hold
 1. Every pair of my fractures is counted exactly once for each wall: as unable to slide, able to
@@ -19,6 +18,7 @@
 7. A fracture that dips out of a wall steeply enough to slip is never left out of its warning,
    however close the call is.
 8. At the slope where I'm told that none could slide alone, none could.
+9. Neither the report nor an output silently replaces the other.
 
 ## Other rules
 - Pairs that are too nearly parallel to judge count against the threshold, unless
@@ -47,7 +47,7 @@
 - A count that's exactly at the threshold meets it. A share is compared exactly, not as printed, and
   may have up to four decimal places.
 - With `--ignore-parallel`, a wall none of whose pairs can be judged doesn't meet any threshold.
-- An output that would overwrite an input, or the other output, is refused.
+- An output that would overwrite an input, the other output or the report is refused.
 - A run that's interrupted while saving leaves the old output as it was. What it had written stays
   in a hidden file beside it, which can be large, until that output is next saved.
 - In the list of wedges, an id that a spreadsheet could run as a formula gets a ' in front.

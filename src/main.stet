@@ -57,12 +57,31 @@ fn refuse_overwrite(output: cli.File?, other: cli.File?) {
   }
 }
 
+fn is_named_stdout(output: cli.File) -> Bool { output.text() is "/dev/stdout" | "/dev/fd/1" }
+
+// The kind of file that an output shares with a standard stream. It's none if they're apart, or if
+// the system can't tell. An output that can't be looked at fails later, when it's saved.
+fn shared_kind(output: cli.File, stream: Path) -> system.FileKind? {
+  found = (io.stat(output.path()), io.stat(stream)) catch _ { return none }
+  (some(written), some(printed)) = found else return none
+  if written.is_same_file(printed) { written.kind } else { none }
+}
+
+fn refuse_report_overwrite(output: cli.File?) {
+  written = output else return
+  if not is_named_stdout(written) and shared_kind(written, "/dev/stdout") == :file {
+    fail Failure.bad_input("writing {written.text()} would overwrite the report")
+  }
+}
+
 fn refuse_overwrites(options: Options) {
   refuse_overwrite(options.plot, options.fractures)
   refuse_overwrite(options.plot, options.walls)
   refuse_overwrite(options.wedges, options.fractures)
   refuse_overwrite(options.wedges, options.walls)
   refuse_overwrite(options.wedges, options.plot)
+  refuse_report_overwrite(options.plot)
+  refuse_report_overwrite(options.wedges)
 }
 
 fn save(path: Path, fill: fn(fn([u8]) fails io.Error) fails io.Error) {
