@@ -338,6 +338,15 @@ test "the slope at which none could slide alone may be steeper than the suggeste
   })
 }
 
+test "a list on standard output has it to itself" with scenarios {
+  with_tool(() => {
+    ran = run_on("60,135,30\n60,225,30\n", "Ramp,62.5,180\n", "--threshold 0 --wedges /dev/stdout")
+    expect ran.stdout
+      == "wall,first,second,trend,plunge,friction\nRamp,line 2,line 3,180.00,50.77,30\n"
+    expect ran.exit_code == 1 and ran.stderr.contains("Suggested")
+  })
+}
+
 test "a warning's counts have commas" with scenarios {
   rows = "60,135,30\n60,225,30\n" + "35,180,30\n".repeat(1200) + "58,180,30\n"
   with_tool(() => {
