@@ -103,7 +103,7 @@ test "--wedges lists the pairs that can slide" with scenarios {
   with_tool(() => {
     expect run_command("f.csv w.csv --wedges out.csv").exit_code == 0
     expect read_file("out.csv") == expected
-    expect run_command("f.csv w.csv --wedges /dev/stdout").stdout.ends_with(expected)
+    expect run_command("f.csv w.csv --wedges /dev/stdout").stdout == expected
     expect run_command("f.csv w.csv --wedges missing/out.csv").exit_code == 3
   })
 }
@@ -114,6 +114,23 @@ test "--plot saves a sheet, which the list of wedges can't overwrite" with scena
     expect read_file("p.svg") is some(svg) and svg.contains("South: 45° slope")
     expect run_command("f.csv w.csv --plot both --wedges both").exit_code == 2
     expect read_file("both") == read_file("p.svg")
+  })
+}
+
+test "an output on standard output is alone, and the whole report moves aside" with scenarios {
+  (option, other) = each(("--plot", "--wedges"), ("--wedges", "--plot"))
+  name = each("/dev/stdout", "/dev/fd/1")
+  command = "f.csv w.csv --threshold {each(1, 6)}"
+  with_tool(() => {
+    write_file("f.csv", "{fractures}\nE,50,180,30")
+    usual = run_command("{command} {option} saved")
+    stdout = read_file("saved") else panic("it was saved")
+    expect usual.stdout.contains("Warning")
+    expect run_command("{command} {option} {name}")
+      == CommandResult { exit_code: usual.exit_code, stdout, stderr: usual.stdout }
+
+    both = run_command("{command} {option} {name} {other} /dev/stdout")
+    expect both.exit_code == 2 and both.stdout == ""
   })
 }
 

@@ -121,7 +121,7 @@ def test_a_pipe_gets_the_same_list_as_a_file():
     with open("wedges.csv", "rb") as file:
         saved = file.read()
 
-    assert len(saved) > 1_000_000 and piped[piped.index(b"wall,first,") :] == saved
+    assert len(saved) > 1_000_000 and piped == saved
 
 
 def test_a_large_survey():

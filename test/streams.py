@@ -19,6 +19,8 @@ OUTPUTS = {"--plot": Path("plot.svg").read_text(), "--wedges": Path("wedges.csv"
 
 # Each name for an output, and the file that it leads to.
 FILES = {"a": "a", "./a": "a", str(Path("a").absolute()): "a", "link": "a", "b": "b"}
+STDOUT = ["/dev/stdout", "/dev/fd/1"]
+ALIASES = ["/proc/self/fd/1"] if Path("/proc/self/fd/1").exists() else []
 
 
 def make_empty_files():
@@ -30,32 +32,40 @@ def make_empty_files():
     Path("link").symlink_to("a")
 
 
-def check_kept_apart(outputs, redirection):
-    """Everything arrives whole and by itself, unless two share a file and nothing is written."""
+def check_kept_apart(outputs, to_stdout, to_stderr):
+    """Everything arrives whole and by itself, unless two share a place and nothing is written."""
     make_empty_files()
-    done = shell(" ".join([*itertools.chain(*outputs.items()), redirection]))
-    stdout = redirection.split()[-1] if redirection else "pipe"
+    done = shell(" ".join([*itertools.chain(*outputs.items()), to_stdout, to_stderr]))
+    held = {"a": Path("a").read_text(), "b": Path("b").read_text()}
+    held |= {"out pipe": done.stdout, "error pipe": done.stderr}
+    stdout = to_stdout[-1:] or "out pipe"
+    stderr = to_stderr[-1:] or "error pipe"
 
-    def read(name):
-        return done.stdout if name == "pipe" else Path(name).read_text()
-
-    places = [stdout, *(FILES[name] for name in outputs.values())]
-    if len(set(places)) < len(places):
-        assert done.returncode == 2 and read("a") == read("b") == done.stdout == "", done
-        shared = [name for name in outputs.values() if places.count(FILES[name]) > 1]
-        assert any(f"writing {name} would overwrite" in done.stderr for name in shared), done
+    moves_report = STDOUT if to_stdout else STDOUT + ALIASES
+    report = stderr if any(name in moves_report for name in outputs.values()) else stdout
+    wanted = [(report, REPORT)]
+    wanted += [(FILES.get(name, stdout), OUTPUTS[option]) for option, name in outputs.items()]
+    places = [place for place, _ in wanted]
+    if len(set(places)) == len(places):
+        assert done.returncode == 1 and held == dict.fromkeys(held, "") | dict(wanted), done
         return
 
-    assert (done.returncode, read(stdout), done.stderr) == (1, REPORT, ""), done
-    for option, name in outputs.items():
-        assert read(name) == OUTPUTS[option], done
+    message = held.pop(stderr)
+    assert done.returncode == 2 and not any(held.values()) and message.count("\n") == 1, done
+    shared = [name for name in outputs.values() if places.count(FILES.get(name, stdout)) > 1]
+    assert any(f"writing {name} would overwrite" in message for name in shared), done
 
 
 def test_every_way_to_name_and_redirect():
-    for names in itertools.product([None, *FILES], repeat=len(OUTPUTS)):
+    for names in itertools.product([None, *FILES, *STDOUT, *ALIASES], repeat=len(OUTPUTS)):
         outputs = {option: name for option, name in zip(OUTPUTS, names) if name}
-        for redirection in ["", "> a", ">> a", "1<> b"]:
-            check_kept_apart(outputs, redirection)
+        for streams in itertools.product(["", "> a", ">> a", "1<> b"], ["", "2> b"]):
+            check_kept_apart(outputs, *streams)
+
+
+def test_a_report_that_is_lost_on_standard_error_is_noticed():
+    if Path("/dev/full").exists():
+        assert shell("--wedges /dev/stdout 2> /dev/full").returncode == 3
 
 
 def test_the_list_never_replaces_the_report():
@@ -80,3 +90,4 @@ test_every_way_to_name_and_redirect()
 test_both_may_be_thrown_away()
 test_the_list_never_replaces_the_report()
 test_a_hard_link_is_the_same_file()
+test_a_report_that_is_lost_on_standard_error_is_noticed()
