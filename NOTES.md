@@ -1,9 +1,10 @@
 # Notes
 
 ## Open questions for the owner
-1. **Should the report move aside when the plot or the list goes where it does?** It doesn't. With
-   `--plot /dev/stdout` the report comes first, so the result isn't valid SVG. The alternative is
-   to print the report to standard error.
+1. **What if the report has moved to standard error, and an output goes there too?** If that's an
+   ordinary file, as with `--wedges /dev/stdout > out.csv 2>&1`, the run is refused, since it can't
+   be told from `> out.csv 2> out.csv`, where the list would overwrite the report. If it's a pipe or
+   a terminal, as with `2>&1 | less`, it gets the report and then the output.
 
 ## Rules that must always hold
 1. Every pair of my fractures is counted exactly once for each wall: as unable to slide, able to
@@ -48,6 +49,8 @@
   may have up to four decimal places.
 - With `--ignore-parallel`, a wall none of whose pairs can be judged doesn't meet any threshold.
 - An output that would overwrite an input, the other output or the report is refused.
+- Any other name for the pipe that standard output goes to, such as a link to /dev/stdout, also
+  moves the report to standard error. If the report can't be written there, the exit code is 3.
 - A run that's interrupted while saving leaves the old output as it was. What it had written stays
   in a hidden file beside it, which can be large, until that output is next saved.
 - In the list of wedges, an id that a spreadsheet could run as a formula gets a ' in front.

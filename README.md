@@ -53,9 +53,12 @@ stands: a friction of `35` that has lost its last digit is taken as 3.
 | `--plot FILE` | Saves an SVG of the poles, the lines of intersection, and each wall's stereonet and count by slope. |
 | `--wedges FILE` | Saves a CSV of each pair that's able to slide as the walls stand, with its trend, plunge and friction. It can have millions of rows. |
 
-The report goes to standard output. An output that names the ordinary file that the report goes to,
-as in `--wedges out.csv > out.csv`, is refused before anything is written. A system that can't say
-where /dev/stdout leads can't catch that, and there the output replaces the report.
+The report goes to standard output. If `--plot` or `--wedges` is given as `/dev/stdout` or
+`/dev/fd/1`, standard output holds that output alone, and the whole report goes to standard error.
+
+An output that names the ordinary file that the report goes to, as in `--wedges out.csv > out.csv`,
+is refused before anything is written. A system that can't say where /dev/stdout and /dev/stderr
+lead can't catch that, and there the output replaces the report.
 
 It exits with 1 if a wall is over the threshold, 2 for bad input, 3 if an output couldn't be
 written, 101 if one of its own checks fails, and otherwise 0. The threshold is a limit on pairs, so

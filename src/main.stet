@@ -10,6 +10,7 @@ import ./groups { Groups }
 import ./listing { Listing }
 import ./plot
 import ./report
+import ./standard { Stream }
 import ./survey
 import ./sweep
 import ./wedge { ParallelAngle, Rock }
@@ -42,8 +43,17 @@ fn load<T: Owned, E: Shown>(file: cli.File, parse: fn(Str) -> T fails E) -> T {
   parse(text) catch e { fail Failure.bad_input("{file.text()}: {e}") }
 }
 
-fn print(text: Str) {
-  io.with_stdout(add => add(text)) catch e { fail Failure.output_lost("{e.unquoted()}") }
+fn print(stream: Stream, text: Str) {
+  stream.print(text) catch e { fail Failure.output_lost("{e.unquoted()}") }
+}
+
+fn takes_stdout(output: cli.File?) -> Bool {
+  output is some(file) and standard.is_stdout(file.path())
+}
+
+// An output that goes to standard output has it to itself.
+fn report_stream(options: Options) -> Stream {
+  if takes_stdout(options.plot) or takes_stdout(options.wedges) { :stderr } else { :stdout }
 }
 
 fn refuse_overwrite(output: cli.File?, other: cli.File?) {
@@ -52,24 +62,13 @@ fn refuse_overwrite(output: cli.File?, other: cli.File?) {
     fail Failure.bad_input("{e.unquoted()}")
   }
 
-  if is_same {
+  if is_same or (takes_stdout(written) and takes_stdout(kept)) {
     fail Failure.bad_input("writing {written.text()} would overwrite {kept.text()}")
   }
 }
 
-fn is_named_stdout(output: cli.File) -> Bool { output.text() is "/dev/stdout" | "/dev/fd/1" }
-
-// The kind of file that an output shares with a standard stream. It's none if they're apart, or if
-// the system can't tell. An output that can't be looked at fails later, when it's saved.
-fn shared_kind(output: cli.File, stream: Path) -> system.FileKind? {
-  found = (io.stat(output.path()), io.stat(stream)) catch _ { return none }
-  (some(written), some(printed)) = found else return none
-  if written.is_same_file(printed) { written.kind } else { none }
-}
-
-fn refuse_report_overwrite(output: cli.File?) {
-  written = output else return
-  if not is_named_stdout(written) and shared_kind(written, "/dev/stdout") == :file {
+fn refuse_report_overwrite(output: cli.File?, stream: Stream) {
+  if output is some(written) and stream.shared_kind(written.path()) == :file {
     fail Failure.bad_input("writing {written.text()} would overwrite the report")
   }
 }
@@ -80,8 +79,6 @@ fn refuse_overwrites(options: Options) {
   refuse_overwrite(options.wedges, options.fractures)
   refuse_overwrite(options.wedges, options.walls)
   refuse_overwrite(options.wedges, options.plot)
-  refuse_report_overwrite(options.plot)
-  refuse_report_overwrite(options.wedges)
 }
 
 fn save(path: Path, fill: fn(fn([u8]) fails io.Error) fails io.Error) {
@@ -120,7 +117,7 @@ fn run(options: Options) -> u8 {
   }
 
   // Nothing is reported unless both files were read whole, and the counts passed their checks.
-  claim before print(_) { advice.examine returned _ }
+  claim before print(_, _) { advice.examine returned _ }
 
   // What's examined is all that was read, with the options that were given.
   claim before Rock.new(fractures, angle) {
@@ -141,6 +138,9 @@ fn run(options: Options) -> u8 {
   fractures = load(options.fractures, survey.read_fractures)
   walls = load(options.walls, survey.read_walls)
   refuse_overwrites(options)
+  stream = report_stream(options)
+  refuse_report_overwrite(options.plot, stream)
+  refuse_report_overwrite(options.wedges, stream)
 
   rock = Rock(fractures, options.parallel)
   groups = Groups(rock)
@@ -150,10 +150,12 @@ fn run(options: Options) -> u8 {
   findings = advice.examine(groups, walls, threshold, interval)
   warnings = alone.warnings(fractures, findings)
 
-  print(report.heading(fractures.size, options.parallel))
+  print(stream, report.heading(fractures.size, options.parallel))
   for w, finding in findings {
-    print(report.wall_section(finding, options.step))
-    if warnings[w] is some(warning) { print(report.warning_section(warning, fractures.size)) }
+    print(stream, report.wall_section(finding, options.step))
+    if warnings[w] is some(warning) {
+      print(stream, report.warning_section(warning, fractures.size))
+    }
   }
 
   if options.plot is some(file) {
