@@ -46,6 +46,6 @@ fn warning(lines: [Line], finding: Finding) -> Warning? {
 
 // Each finding's warning, or none if no fracture could slide alone as its wall stands.
 pub fn warnings(fractures: [Fracture], findings: [Finding]) -> List<Warning?> {
-  lines = fractures.map(wedge.dip_line)
+  lines = fractures.map(wedge.checked_dip_line)
   findings.map(finding => warning(lines, finding))
 }

@@ -184,6 +184,19 @@ pub fn dip_line(fracture: Fracture) -> Line {
   }
 }
 
+// The same as `dip_line`, but it checks that the margin came out on the cautious side.
+pub fn checked_dip_line(fracture: Fracture) -> Line {
+  claim identical(result, dip_line(fracture)) and result.is_cautious_for(fracture)
+
+  line = dip_line(fracture)
+  if not line.is_cautious_for(fracture) { panic(wrong_side) }
+  line
+}
+
+pub fn Line.is_cautious_for(self, fracture: Fracture) -> Bool {
+  is_unit(@direction) and is_clearly_less(@friction_sine, sine(fracture.friction))
+}
+
 // The compass direction in which the line goes down.
 pub fn Line.trend(self) -> F64 {
   (@direction.x.atan2(@direction.y).to_degrees() + 360.0).floor_mod(360.0)
@@ -315,5 +328,26 @@ pub proof fn close_calls_are_cautious(
     margins_cover(p, q, crossing(b, a), sine(a.friction), flat, face, rock.cutoff)
     margins_cover(p, q, crossing(b, a), sine(b.friction), flat, face, rock.cutoff)
     cutoff_covers(p, q, sine(angle), face, rock.cutoff)
+  }
+}
+
+// The same test with no margin, for the line down one fracture's dip.
+pub spec fn slips_alone(fracture: Fracture, slope: Slope, facing: Azimuth) -> Bool {
+  end_slips(
+    down_dip(fracture.dip, fracture.dip_direction),
+    sine(fracture.friction),
+    upward_normal(slope, facing),
+  )
+}
+
+// The same harm, for a fracture alone.
+pub proof fn lone_close_calls_are_cautious(fracture: Fracture, slope: Slope, facing: Azimuth) {
+  require dip_line(fracture).is_cautious_for(fracture)
+  claim if Face.checked(slope, facing) returns face and slips_alone(fracture, slope, facing) {
+    dip_line(fracture).slips_from(face)
+  }
+
+  if Face.checked(slope, facing) returns face and slips_alone(fracture, slope, facing) {
+    unit_line_slips(dip_line(fracture), sine(fracture.friction), upward_normal(slope, facing), face)
   }
 }

@@ -151,6 +151,7 @@ test "the checks on the margins pass for any angles" (
   angle: ParallelAngle,
 ) {
   expect Rock([fracture], angle).planes.size == 1
+  expect checked_dip_line(fracture) == dip_line(fracture)
   expect Face.checked(wall.slope, wall.dip_direction) == Face(wall.slope, wall.dip_direction)
 }
 
@@ -164,6 +165,7 @@ test "they pass at every whole degree, and at the ends of each range" {
     ]
 
     expect Rock(fractures, inclination.clamp(0.01, 89.0)).planes.size == 2
+    expect fractures.map(checked_dip_line) == fractures.map(dip_line)
     for slope in [extreme, max(inclination, 1.0)] {
       expect Face.checked(slope, toward) == Face(slope, toward)
     }

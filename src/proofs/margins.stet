@@ -90,3 +90,16 @@ proof fn cutoff_covers(p: Plane, q: Plane, exact_sine: F64, face: Face, cutoff: 
 
   claim if length >= exact_sine - 1e-14 { not intersect(p, q).is_too_close(cutoff) }
 }
+
+proof fn unit_line_slips(line: Line, exact_sine: F64, flat: Vec3<F64>, face: Face) {
+  require is_unit(line.direction), line.length == 1.0, end_slips(line.direction, exact_sine, flat)
+  require is_clearly_less(line.friction_sine, exact_sine), is_steeper(face.normal, flat)
+  claim line.slips_from(face)
+
+  prove (line.direction.length() - 1.0).abs() <= 1e-13
+  prove line.is_steep_enough()
+
+  if not line.is_level() {
+    steeper_lets_out(line.direction, face.normal, flat, lean_ratio(flat, face.normal))
+  }
+}
