@@ -121,6 +121,11 @@ in the tables and charts. The proofs are about runs that finish, and their lemma
   called unable to slide. Nor is one that's at or under the parallel angle. This starts from the
   sines and cosines of the measured angles. That those make the right planes is only tested, and
   that the margins move them the cautious way is checked on every run.
+- **A fracture that slips alone with no margin, or is within rounding of doing so, is never left out
+  of a wall's warning,** and the warning's counts are exactly the rule's, over every row. As for
+  pairs, this starts from the sines and cosines. That the warning is then printed is only tested.
+- **At the slope where none could slide alone, none could,** with the margin or without. It's the
+  steepest such whole degree up to the wall's slope, and the warning gives up only if there's none.
 - The search for the list of wedges finds just the pairs that the rule calls able to slide, each
   once, among those that it's given. Its 32-bit rough test never drops one.
 - Rounding to 32 bits can't change the fast count's tests of one line: whether it's too nearly
@@ -134,8 +139,8 @@ in the tables and charts. The proofs are about runs that finish, and their lemma
 **Checked on every run**
 
 If one of the first four fails, the program stops with no report.
-- What the proofs need of sines and cosines: that normals and axes are unit vectors, and that each
-  margin is on the cautious side.
+- What the proofs need of sines and cosines: that normals, axes and dip lines are unit vectors, and
+  that each margin is on the cautious side.
 - Each wall's count as it stands equals the plain count, in a survey of up to 4,000 orientations and
   12 walls, or of fewer orientations and more walls. In a larger one, only the slopes that are said
   to meet a threshold are recounted. An orientation counts again for each 255 fractures after its
@@ -150,7 +155,9 @@ If one of the first four fails, the program stops with no report.
 - The fast counts equal the plain count at every slope that isn't recounted, and so don't depend on
   the order of the fractures. What's unproved there is the bins and their totals, the pairs that are
   left to the plain rule, and the sharing among cores.
-- The geometry agrees with the textbook's formulas, and so a pair that's clearly safe is cleared.
+- The geometry agrees with the textbook's formulas, and so a pair or a fracture that's clearly safe
+  is cleared.
 - The list's search is given every pair once, and its rows have the right ids and angles.
 - Reading the options, the walls' numbers and the fractures' ids, and the messages for bad input.
+- Keeping the report apart from the outputs. test/streams.py tries that with real files and pipes.
 - The report's text, and the plots, including their own 32-bit pass and which cells are red.

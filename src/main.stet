@@ -117,7 +117,7 @@ fn run(options: Options) -> u8 {
   }
 
   // Nothing is reported unless both files were read whole, and the counts passed their checks.
-  claim before print(_, _) { advice.examine returned _ }
+  claim before print(_, _) { advice.examine returned _ and alone.warnings returned _ }
 
   // What's examined is all that was read, with the options that were given.
   claim before Rock.new(fractures, angle) {
@@ -133,6 +133,13 @@ fn run(options: Options) -> u8 {
       and identical(walls, all[..])
       and threshold?.limit == options.threshold
       and (threshold is none or threshold?.ignores_parallel == options.ignore_parallel)
+  }
+
+  claim before alone.warnings(fractures, findings) {
+    last survey.read_fractures(_) returned all
+      and identical(fractures, all[..])
+      and last advice.examine(_, _, _, _) returned examined
+      and identical(findings, examined[..])
   }
 
   fractures = load(options.fractures, survey.read_fractures)

@@ -333,6 +333,7 @@ pub proof fn close_calls_are_cautious(
 
 // The same test with no margin, for the line down one fracture's dip.
 pub spec fn slips_alone(fracture: Fracture, slope: Slope, facing: Azimuth) -> Bool {
+  opaque
   end_slips(
     down_dip(fracture.dip, fracture.dip_direction),
     sine(fracture.friction),
