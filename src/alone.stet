@@ -96,6 +96,7 @@ fn Dips.safe_slope(self, wall: Wall) -> Slope? {
   // would be read through for every degree.
   var start: Size = 0
   for degrees in reverse 1..91 {
+    // Every degree that has been passed over lets some fracture slide.
     invariant every steeper in degrees..91 {
       if F64(steeper) <= wall.slope {
         @fractures.any(fracture => could_slide(fracture, F64(steeper), wall.dip_direction))
