@@ -1,10 +1,7 @@
 # Notes
 
 ## Open questions for the owner
-1. **What if the report has moved to standard error, and an output goes there too?** If that's an
-   ordinary file, as with `--wedges /dev/stdout > out.csv 2>&1`, the run is refused, since it can't
-   be told from `> out.csv 2> out.csv`, where the list would overwrite the report. If it's a pipe or
-   a terminal, as with `2>&1 | less`, it gets the report and then the output.
+None.
 
 ## Rules that must always hold
 1. Every pair of my fractures is counted exactly once for each wall: as unable to slide, able to
@@ -20,6 +17,10 @@
    however close the call is.
 8. At the slope where I'm told that none could slide alone, none could.
 9. Neither the report nor an output silently replaces the other.
+10. With sets, every pair is in exactly one row, so a wall's rows add up to its counts.
+11. A slope that I'm told meets my share meets it for the wall and every row, when every pair is
+    checked plainly.
+12. Giving sets never steepens a suggestion, or clears a wall that was over.
 
 ## Other rules
 - Pairs that are too nearly parallel to judge count against the threshold, unless
@@ -51,6 +52,21 @@
 - An output that would overwrite an input, the other output or the report is refused.
 - Any other name for the pipe that standard output goes to, such as a link to /dev/stdout, also
   moves the report to standard error. If the report can't be written there, the exit code is 3.
+- If the report has moved to standard error and an output goes there too, the run is refused if
+  that's an ordinary file, as with `--wedges /dev/stdout > out.csv 2>&1`. A pipe or a terminal, as
+  with `2>&1 | less`, gets the report and then the output.
 - A run that's interrupted while saving leaves the old output as it was. What it had written stays
   in a hidden file beside it, which can be large, until that output is next saved.
-- In the list of wedges, an id that a spreadsheet could run as a formula gets a ' in front.
+- In the list of wedges, an id or a set's name that a spreadsheet could run as a formula gets a '
+  in front.
+- A fracture belongs to the first set whose plane is at most its radius plus 0.005° away, or else to
+  `other`. One that's exactly that far away is in the set.
+- Sets' names are trimmed of any white space, and then compared exactly. So `j1` differs from `J1`,
+  and `Other` is allowed.
+- A wall has a row for each two sets, or a set with itself, that make a pair. A row's share is its
+  able pairs out of those judged. The highest exact share comes first, and rows with none judged
+  last. Ties go by the first set's place, and then the second's.
+- A threshold that's a share holds for the whole wall, and for each row that has a judged pair. One
+  that's a number of pairs holds for the whole wall alone.
+- The line that gives the highest share comes before the hint about `--ignore-parallel`. That hint
+  goes by the whole wall, so it may be there when it's a row that no slope clears.
