@@ -10,6 +10,7 @@ import ./groups { Groups }
 import ./listing { Listing }
 import ./plot
 import ./report
+import ./sets { Sets }
 import ./standard { Stream }
 import ./survey
 import ./sweep
@@ -19,6 +20,7 @@ import ./wedge { ParallelAngle, Rock }
 data Options {
   fractures: cli.File,  // a CSV file with the columns dip, dip_direction, friction and perhaps id
   walls: cli.File,  // a CSV file with the columns name, slope and dip_direction
+  sets: cli.File?,  // count by set, from a CSV file of name, dip, dip_direction and radius
   threshold: advice.Limit?,  // suggest slopes that leave at most this many pairs at risk: 100 or 5%
   ignore_parallel: Bool,  // don't hold pairs that are too nearly parallel against the threshold
   parallel: ParallelAngle = 2.0,  // don't judge fractures that are less than this far apart
@@ -76,8 +78,10 @@ fn refuse_report_overwrite(output: cli.File?, stream: Stream) {
 fn refuse_overwrites(options: Options) {
   refuse_overwrite(options.plot, options.fractures)
   refuse_overwrite(options.plot, options.walls)
+  refuse_overwrite(options.plot, options.sets)
   refuse_overwrite(options.wedges, options.fractures)
   refuse_overwrite(options.wedges, options.walls)
+  refuse_overwrite(options.wedges, options.sets)
   refuse_overwrite(options.wedges, options.plot)
 }
 
@@ -144,6 +148,7 @@ fn run(options: Options) -> u8 {
 
   fractures = load(options.fractures, survey.read_fractures)
   walls = load(options.walls, survey.read_walls)
+  given_sets = options.sets.map(file => load(file, survey.read_sets))
   refuse_overwrites(options)
   stream = report_stream(options)
   refuse_report_overwrite(options.plot, stream)
@@ -151,13 +156,14 @@ fn run(options: Options) -> u8 {
 
   rock = Rock(fractures, options.parallel)
   groups = Groups(rock)
+  sets = given_sets.map(given => Sets(given, rock))
   threshold =
     options.threshold.map(limit => Threshold { limit, ignores_parallel: options.ignore_parallel })
   interval = if options.plot is none { options.step } else { 1 }  // A chart shows every degree.
   findings = advice.examine(groups, walls, threshold, interval)
   warnings = alone.warnings(fractures, findings)
 
-  print(stream, report.heading(fractures.size, options.parallel))
+  print(stream, report.heading(fractures.size, options.parallel, sets))
   for w, finding in findings {
     print(stream, report.wall_section(finding, options.step))
     if warnings[w] is some(warning) {

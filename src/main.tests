@@ -374,3 +374,43 @@ test "a warning's counts have commas" with scenarios {
     )
   })
 }
+
+const three_sets = "J1,60,135,20\nJ2,60,225,20\nBedding,10,0,20\n"
+
+fn run_with_sets(
+  fracture_rows: Str,
+  wall_rows: Str,
+  options: Str = "",
+  set_rows: Str = three_sets,
+) -> CommandResult {
+  write_file("s.csv", "name,dip,dip_direction,radius\n{set_rows}")
+  run_on(fracture_rows, wall_rows, "--sets s.csv {options}")
+}
+
+test "the size of every set follows the report's first line" with scenarios {
+  with_tool(() => {
+    rows = "60,135,30\n".repeat(1200) + "40,180,30\n"
+    ran = run_with_sets(rows, "Ramp,65,180\n", "", "J1,60,135,20\n\"J\n2\",60,225,20\n")
+    expect ran.stdout.lines()[1] == "By set: 1,200 in J1, 0 in J\u{fffd}2, 1 in other."
+  })
+}
+
+test "a bad file of sets stops the run, and is named" with scenarios {
+  rows = "60,135,30\n54,142,30\n60,225,30\n66,218,30\n"
+  with_tool(() => {
+    expect run_with_sets(rows, "Ramp,65,180\n", "", "J1,60,135,20\nJ1,60,225,20\n")
+      == refused("s.csv: name: an earlier set is also called J1, on line 3")
+    expect run_with_sets(rows, "Ramp,65,180\n", "", "J1,60,135,0\n")
+      == refused("s.csv: radius: must be above 0 and at most 90, on line 2")
+    expect run_command("f.csv w.csv --sets x.csv") == refused("x.csv: no such file or folder")
+  })
+}
+
+test "an output never overwrites the sets" with scenarios {
+  option = each("--plot", "--wedges")
+  with_tool(() => {
+    expect run_with_sets("60,135,30\n60,225,30\n", "Ramp,65,180\n", "{option} ./s.csv")
+      == refused("writing ./s.csv would overwrite s.csv")
+    expect read_file("s.csv") is some(kept) and kept.ends_with(three_sets)
+  })
+}

@@ -4,6 +4,7 @@ import unicode
 import ./advice { Advice, Finding, Threshold }
 import ./alone { Warning }
 import ./plain { Tally }
+import ./sets { Sets }
 import ./survey { Wall }
 import ./sweep { Interval, Step }
 import ./wedge { ParallelAngle }
@@ -14,9 +15,15 @@ fn pairs(count: Int) -> Text {
   if count == 1 { "1 pair" } else { "{count.with_commas()} pairs" }
 }
 
-pub fn heading(fractures: Size, parallel_angle: ParallelAngle) -> Text {
+fn by_set(sets: Sets, counts: [Size]) -> Text {
+  parts = List.filled_by(counts.size, s => Text("{counts[s].with_commas()} in {sets.names[s]}"))
+  "By set: {printf.replace_control_chars(parts.join(", "))}.\n"
+}
+
+pub fn heading(fractures: Size, parallel_angle: ParallelAngle, sets: Sets?) -> Text {
   "{fractures.with_commas()} fractures make {pairs(plain.pair_count(fractures))}."
     + " Those under {parallel_angle}° apart are too nearly parallel to judge.\n"
+    + if sets is some(known) { by_set(known, known.sizes()) } else { "" }
 }
 
 // A share of pairs that are a risk is rounded up, so that it never looks smaller than it is.

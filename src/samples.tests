@@ -1,6 +1,6 @@
 // Generated surveys, which the other tests share.
 import random
-import ./survey { Fracture, Wall }
+import ./survey { Fracture, FractureSet, Wall }
 
 // Round numbers make exact ties, and `on_margins` puts pairs where rounding decides the verdict.
 pub type Style = scattered | clustered | whole_degrees | round_numbers | on_margins
@@ -40,4 +40,14 @@ pub fn crowded() -> List<Fracture> {
 pub fn wall(edit rng: random.Rng, style: Style) -> Wall {
   slope = max(angle(edit rng, style, 90), 0.5)
   Wall { name: "wall", slope, dip_direction: angle(edit rng, style, 360) }
+}
+
+// From one to four sets, which often overlap, or leave one of them or `other` empty.
+pub fn sets(edit rng: random.Rng, style: Style) -> List<FractureSet> {
+  List.filled_by(1 + rng.below(4), i => FractureSet {
+    name: "S{i}",
+    dip: angle(edit rng, style, 90),
+    dip_direction: angle(edit rng, style, 360),
+    radius: if style == :clustered { 2.0 } else { max(angle(edit rng, style, 90), 0.5) },
+  })
 }

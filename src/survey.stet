@@ -1,5 +1,7 @@
 // What the geologist measures, and the CSV files that hold it. All angles are in degrees.
 import csv
+import printf
+import unicode
 
 // An angle from the horizontal.
 pub type Inclination = F64 where 0.0 <= it <= 90.0, "must be from 0 to 90"
@@ -16,6 +18,17 @@ pub data Wall { name: Text, slope: Slope, dip_direction: Azimuth }
 
 Wall is csv.Csv
 
+pub type Radius = F64 where 0.0 < it <= 90.0, "must be above 0 and at most 90"
+
+// The fractures whose planes are within `radius` of this one.
+pub data FractureSet { name: Text, dip: Inclination, dip_direction: Azimuth, radius: Radius }
+
+FractureSet is csv.Csv
+
+// The name for the fractures that are in no set.
+pub const other_set = "other"
+const most_sets = 20
+
 data FractureRow { id: Text?, dip: Inclination, dip_direction: Azimuth, friction: Inclination }
 
 FractureRow is csv.Csv
@@ -24,6 +37,7 @@ FractureRow is csv.Csv
 pub table Shortage | message: LogLine {
   no_pairs         | "it takes at least two fractures to make a wedge"
   no_walls         | "there are no walls"
+  no_sets          | "there are no sets"
 }
 
 pub Shortage is Shown {
@@ -35,6 +49,23 @@ pub data MergedRows { line: Int }
 pub MergedRows is Shown {
   fn text(self) -> LogLine {
     "a quote mark has made several rows into one, on line {@line}"
+  }
+}
+
+pub type SetFault = too_many | unnamed | reserved | repeated(Text)
+
+pub data BadSet { fault: SetFault, line: Int }
+
+pub BadSet is Shown {
+  fn text(self) -> Text {
+    words: Text = match @fault {
+      :too_many => "there are more than {most_sets} sets"
+      :unnamed => "name: can't be empty"
+      :reserved => "name: {other_set} is kept for the fractures that are in no set"
+      :repeated(name) => "name: an earlier set is also called {printf.replace_control_chars(name)}"
+    }
+
+    "{words}, on line {@line}"
   }
 }
 
@@ -213,4 +244,32 @@ pub fn read_walls(text: Str) -> List<Wall> {
 
   if walls.is_empty() { fail Shortage.no_walls }
   walls
+}
+
+fn fault_in_set(name: Str, earlier: [FractureSet]) -> SetFault? {
+  if earlier.size >= most_sets { return :too_many }
+  if name.is_empty() { return :unnamed }
+  if name == other_set { return :reserved }
+  if earlier.any(set => set.name == name) { :repeated(name) } else { none }
+}
+
+pub fn read_sets(text: Str) -> List<FractureSet> {
+  claim if succeeds {
+    any rows_of(given) returned rows { given == text and result.size == rows_left(rows).size }
+  }
+
+  var rows = rows_of(text), sets = List<FractureSet>()
+  spec size = rows_left(rows).size
+  while rows.next() {
+    invariant not rows.is_exact() and sets.size + rows_left(rows).size == size
+
+    refuse_merged_rows(rows)
+    set = rows.decode<FractureSet>(csv.RecordOptions { trim_cells: true })
+    name = unicode.trim(set.name)
+    if fault_in_set(name, sets) is some(fault) { fail BadSet { fault, line: rows.line } }
+    sets.push(FractureSet { ..set, name })
+  }
+
+  if sets.is_empty() { fail Shortage.no_sets }
+  sets
 }

@@ -181,3 +181,41 @@ test "a note of several lines, as a spreadsheet saves it, is still one cell" {
   text = "dip,dip_direction,friction,\"field\nnote\"\n1,2,3,\"{note}\"\n4,5,6,\"1,2,3,4\"\n"
   expect read_fractures(text).map(fracture => F64(fracture.dip)) == [1.0, 4.0]
 }
+
+fn sets_file(rows: Str) -> Text { "name,dip,dip_direction,radius\n{rows}" }
+
+test "sets are read like the other inputs, with their names trimmed" {
+  text =
+    "\u{feff}Radius, Dip Direction ,note,DIP,Name\r\n90, 135,,60.5, J 1\u{a0}\r\n0.1,0,,0,Other"
+  expect read_sets(text) == [
+    FractureSet { name: "J 1", dip: 60.5, dip_direction: 135.0, radius: 90.0 },
+    FractureSet { name: "Other", dip: 0.0, dip_direction: 0.0, radius: 0.1 },
+  ]
+}
+
+test "a set's bad angle is refused, with its line" {
+  row = each("91,0,9", "-1,0,9", "5,361,9", "5,0,0", "5,0,90.01", "5,0,", "5,0,NaN")
+  expect read_sets(sets_file("A,1,2,3\nB,{row}\n")) fails csv.RecordError { line: 3, .. }
+}
+
+test "a set's name can't be empty, other or an earlier set's" {
+  (name, message) = each(
+    ("", "can't be empty"),
+    ("\" \"", "can't be empty"),
+    (" other ", "other is kept for the fractures that are in no set"),
+    ("J1\t", "an earlier set is also called J1"),
+  )
+
+  outcome = "{read_sets(sets_file("J1,1,2,3\nJ2,1,2,3\n{name},4,5,6\n"))}" catch e { "{e}" }
+  expect outcome == "name: {message}, on line 4"
+}
+
+test "there are from 1 to 20 sets" {
+  rows = List.filled_by(21, i => Text("J{i},1,2,3\n"))
+  expect read_sets(sets_file("")) fails Shortage.no_sets
+  expect read_sets(sets_file(rows[..20].join(""))).size == 20
+  expect read_sets(sets_file(rows.join(""))) fails BadSet { fault: :too_many, line: 22 }
+}
+
+expect read_sets("name,dip,dip_direction\nJ1,1,2\n") fails csv.RecordError { .. }
+expect read_sets(sets_file("\",1,2,3\n\",4,5,6\n")) fails MergedRows { line: 2 }

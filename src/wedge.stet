@@ -171,6 +171,11 @@ pub inline fn line_between(a: Vec3<F64>, b: Vec3<F64>) -> Line {
   intersect(Plane { normal: a, friction_sine: 0.0 }, Plane { normal: b, friction_sine: 0.0 })
 }
 
+// The angle between two planes, from 0 to 90. Its sine is what tells whether they're parallel.
+pub fn Plane.degrees_from(self, other: Plane) -> F64 {
+  intersect(self, other).length.atan2(@normal.dot(other.normal).abs()).to_degrees()
+}
+
 fn down_dip(dip: F64, dip_direction: F64) -> Vec3<F64> {
   vec3(cosine(dip) * sine(dip_direction), cosine(dip) * cosine(dip_direction), -sine(dip))
 }

@@ -1,0 +1,48 @@
+// Sorts the fractures into the geologist's sets.
+import ./survey { FractureSet }
+import ./wedge { Plane, Rock }
+
+// Without this, rounding would decide for a fracture that's exactly at the edge of a set's margin.
+const rounding = 1e-9
+
+// The place of the first set that takes this plane, or else the place after the last.
+fn place_of(plane: Plane, given: [FractureSet], centers: [Plane]) -> Size {
+  require centers.size == given.size
+  claim result <= given.size
+
+  for place, set in given {
+    if plane.degrees_from(centers[place]) <= set.radius + wedge.margin + rounding { return place }
+  }
+
+  given.size
+}
+
+// `names` ends with `other`, and `places` says which of them each fracture belongs to.
+pub type Sets {
+  pub readonly given: List<FractureSet>,
+  pub readonly names: List<Text>,
+  pub readonly places: List<Size>,
+}
+  claim every place in @places { place < @names.size }
+
+pub fn Sets.new(take given: List<FractureSet>, rock: Rock) -> Sets {
+  claim identical(result.given, given) and result.places.size == rock.planes.size
+
+  centers = given.map(set => Plane(set.dip, set.dip_direction, 0.0))
+  places = rock.planes.map(plane => place_of(plane, given, centers))
+  var names = given.map(set => set.name)
+  names.push(survey.other_set)
+  Sets { given, names, places }
+}
+
+// How many of each set's fractures are picked, going by their places in the survey.
+pub fn Sets.count_each(self, is_picked: fn(Size) -> Bool) -> List<Size> {
+  var counts = List<Size>.filled(@names.size, 0)
+  for i, place in @places {
+    if is_picked(i) { counts[place] += 1 }
+  }
+
+  counts
+}
+
+pub fn Sets.sizes(self) -> List<Size> { @count_each(_ => true) }

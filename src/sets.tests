@@ -1,0 +1,57 @@
+import random
+import ./samples
+
+fn set_at(dip: F64, dip_direction: F64, radius: F64) -> FractureSet {
+  FractureSet { name: "", dip, dip_direction, radius }
+}
+
+fn place_among(given: [FractureSet], dip: F64, dip_direction: F64) -> Size {
+  rock = Rock { planes: [Plane(dip, dip_direction, 30.0)], cutoff: wedge.Cutoff(2.0) }
+  Sets(given, rock).places[0]
+}
+
+test "a set reaches exactly to its radius and the margin" {
+  toward = each(0.0, 77.0, 135.0, 360.0)
+  for radius in 1..=44 {
+    given = [set_at(45.0, toward, F64(radius))]
+    for side in [-1.0, 1.0] {
+      expect place_among(given, 45.0 + side * (F64(radius) + 0.005), toward) == 0
+      expect place_among(given, 45.0 + side * (F64(radius) + 0.005_001), toward) == 1
+    }
+  }
+}
+
+test "steep planes that dip opposite ways are close" {
+  expect place_among([set_at(88.0, 90.0, 4.0)], 88.0, 270.0) == 0
+  expect place_among([set_at(88.0, 90.0, 3.99)], 88.0, 270.0) == 1
+}
+
+test "a radius of 90° takes a plane at right angles, and one just short of it doesn't" {
+  expect place_among([set_at(0.0, 0.0, each(90.0, 89.995))], 90.0, 33.0) == 0
+  expect place_among([set_at(0.0, 0.0, 89.99)], 90.0, 33.0) == 1
+}
+
+test "the first set that reaches a fracture takes it, though a later one is nearer" {
+  given = [set_at(10.0, 0.0, 5.0), set_at(60.0, 90.0, 20.0), set_at(75.0, 90.0, 20.0)]
+  expect place_among(given, 75.0, 90.0) == 1
+  expect place_among(given, 85.0, 90.0) == 2
+}
+
+test "the sets agree with the spherical law of cosines" (seed: u64) {
+  var rng = random.new(seed)
+  fractures = samples.fractures(edit rng, :scattered, 30)
+  given = samples.sets(edit rng, :scattered)
+  sets = Sets(given, Rock(fractures, 2.0))
+  for i, fracture in fractures {
+    first = given.find_where(set => {
+      (a, b) = (set.dip.to_radians(), fracture.dip.to_radians())
+      turn = (set.dip_direction - fracture.dip_direction).to_radians()
+      (a.cos() * b.cos() + a.sin() * b.sin() * turn.cos()).abs()
+        >= (set.radius + 0.005).to_radians().cos()
+    })
+
+    expect sets.places[i] == (first else given.size)
+  }
+
+  expect sets.sizes() == List.filled_by(given.size + 1, s => sets.places.count(at => at == s))
+}
