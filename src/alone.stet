@@ -2,14 +2,21 @@
 part proofs/alone
 
 import ./advice { Finding }
+import ./sets { Sets }
 import ./survey { Azimuth, Fracture, Slope, Wall }
 import ./wedge { Face, Line }
 
 // How many fractures could slide alone at one slope.
 pub data Count { slope: Slope, fractures: Size }
 
-// `safe_slope` is the steepest whole degree at which none could, if there is one.
-pub data Warning { as_it_stands: Count, at_suggestion: Count?, safe_slope: Slope? }
+// `safe_slope` is the steepest whole degree at which none could, if there is one. `by_set` shares
+// out the count as the wall stands, and is empty if there are no sets.
+pub data Warning {
+  as_it_stands: Count,
+  by_set: List<Size> = [],
+  at_suggestion: Count?,
+  safe_slope: Slope?,
+}
 
 spec fn could_slide(fracture: Fracture, slope: Slope, facing: Azimuth) -> Bool {
   opaque
@@ -74,6 +81,11 @@ fn Dips.count_at(self, slope: Slope, facing: Azimuth) -> Count {
   Count { slope, fractures: @lines.count(line => line.slips_from(face)) }
 }
 
+fn Dips.count_by_set(self, sets: Sets, wall: Wall) -> List<Size> {
+  face = Face.checked(wall.slope, wall.dip_direction)
+  sets.count_each(i => @lines[i].slips_from(face))
+}
+
 // Finds a fracture that could slide, trying those before `start` last.
 fn Dips.find_sliding(self, slope: Slope, facing: Azimuth, start: Size) -> Size? {
   require start <= @lines.size
@@ -111,7 +123,7 @@ fn Dips.safe_slope(self, wall: Wall) -> Slope? {
   none
 }
 
-fn Dips.warning(self, finding: Finding) -> Warning? {
+fn Dips.warning(self, finding: Finding, sets: Sets?) -> Warning? {
   claim is_right_for(result, @fractures, finding)
 
   facing = finding.wall.dip_direction
@@ -120,16 +132,17 @@ fn Dips.warning(self, finding: Finding) -> Warning? {
 
   Warning {
     as_it_stands,
+    by_set: sets.map(known => @count_by_set(known, finding.wall)) else [],
     at_suggestion: finding.suggestion().map(flatter => @count_at(flatter, facing)),
     safe_slope: @safe_slope(finding.wall),
   }
 }
 
 // Each finding's warning, or none if no fracture could slide alone as its wall stands.
-pub fn warnings(fractures: [Fracture], findings: [Finding]) -> List<Warning?> {
+pub fn warnings(fractures: [Fracture], findings: [Finding], sets: Sets? = none) -> List<Warning?> {
   claim result.size == findings.size
   claim every w, finding in findings { is_right_for(result[w], fractures, finding) }
 
   dips = Dips { fractures, lines: fractures.map(wedge.checked_dip_line) }
-  findings.map(finding => dips.warning(finding))
+  findings.map(finding => dips.warning(finding, sets))
 }

@@ -84,3 +84,24 @@ test "a warning agrees with a model that uses angles" (seed: u64, style: samples
     }
   }
 }
+
+test "a set's count is the warning that its fractures would get by themselves" (
+  seed: u64,
+  style: samples.Style,
+) {
+  var rng = random.new(seed)
+  fractures = samples.fractures(edit rng, style, 40)
+  sets = Sets(samples.sets(edit rng, style), wedge.Rock(fractures, 2.0))
+  wall = samples.wall(edit rng, style)
+  warning = warnings(fractures, [Finding { wall, curve: [], advice: none }], sets)[0] else return
+  expect warning.by_set.size == sets.names.size
+  expect warning.by_set.sum(count => Int(count)) == warning.as_it_stands.fractures
+  for set, count in warning.by_set {
+    var members = List<Fracture>()
+    for i, fracture in fractures {
+      if sets.places[i] == set { members.push(fracture) }
+    }
+
+    expect count == (warning_for(members, wall)?.as_it_stands.fractures else 0)
+  }
+}

@@ -139,7 +139,7 @@ fn run(options: Options) -> u8 {
       and (threshold is none or threshold?.ignores_parallel == options.ignore_parallel)
   }
 
-  claim before alone.warnings(fractures, findings) {
+  claim before alone.warnings(fractures, findings, _) {
     last survey.read_fractures(_) returned all
       and identical(fractures, all[..])
       and last advice.examine(_, _, _, _) returned examined
@@ -161,13 +161,13 @@ fn run(options: Options) -> u8 {
     options.threshold.map(limit => Threshold { limit, ignores_parallel: options.ignore_parallel })
   interval = if options.plot is none { options.step } else { 1 }  // A chart shows every degree.
   findings = advice.examine(groups, walls, threshold, interval)
-  warnings = alone.warnings(fractures, findings)
+  warnings = alone.warnings(fractures, findings, sets)
 
   print(stream, report.heading(fractures.size, options.parallel, sets))
   for w, finding in findings {
     print(stream, report.wall_section(finding, options.step))
     if warnings[w] is some(warning) {
-      print(stream, report.warning_section(warning, fractures.size))
+      print(stream, report.warning_section(warning, fractures.size, sets))
     }
   }
 

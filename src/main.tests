@@ -414,3 +414,14 @@ test "an output never overwrites the sets" with scenarios {
     expect read_file("s.csv") is some(kept) and kept.ends_with(three_sets)
   })
 }
+
+test "a warning is counted by set as the wall stands, and not at the suggestion" with scenarios {
+  with_tool(() => {
+    rows = "60,135,30\n60,225,30\n58,180,30\n35,170,30\n10,0,30\n"
+    expect run_with_sets(rows, "Ramp,70,190\n", "--threshold 1").stdout.ends_with(
+      "\n\n  Warning: 3 of 5 fractures could slide alone at 70°.\n"
+        + "  By set: 0 in J1, 1 in J2, 0 in Bedding, 2 in other.\n"
+        + "  At the suggested 51°, 1 could.\n  None could at 36°.\n"
+    )
+  })
+}

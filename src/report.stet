@@ -117,10 +117,11 @@ pub fn wall_section(finding: Finding, interval: Interval) -> Text {
 }
 
 // This ends a wall's section. `surveyed` is the number of fractures in the file.
-pub fn warning_section(warning: Warning, surveyed: Size) -> Text {
+pub fn warning_section(warning: Warning, surveyed: Size, sets: Sets?) -> Text {
   standing = warning.as_it_stands
   share = "{standing.fractures.with_commas()} of {surveyed.with_commas()} fractures"
   var section = "\n  Warning: {share} could slide alone at {standing.slope}°.\n"
+  if sets is some(known) { section.add("  {by_set(known, warning.by_set)}") }
   if warning.at_suggestion is some(count) {
     section.add("  At the suggested {count.slope}°, {count.fractures.with_commas()} could.\n")
   }
