@@ -258,7 +258,7 @@ fn Counter.add_later_pairs(
   table: Table<F32>,
   first: Size,
 ) {
-  friction_sines = table.friction_sines_of(first, groups)
+  friction_sines = groups.friction_sines_of(first, sine => F32(sine))
   for start in (first + 1) / lanes..table.blocks.size by batch_size {
     batch.fill(groups, table, first, friction_sines, start)
 

@@ -445,7 +445,14 @@ pub fn Fan.count(
   start: Size,
 ) {
   axes = Axes(groups.list[first].normal)
-  @intersect(table, axes, table.friction_sines_of(first, groups), groups.rock.cutoff, first, start)
+  @intersect(
+    table,
+    axes,
+    groups.friction_sines_of(first, sine => F32(sine)),
+    groups.rock.cutoff,
+    first,
+    start,
+  )
   if @steep[..@size].all(mask => mask == 0) { return }
 
   @sort()

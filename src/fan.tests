@@ -10,7 +10,14 @@ test "lengths and places are well within their slack" (seed: u64, style: samples
   table = groups.table(number => F32(number))
   for first, group in groups.list {
     axes = Axes(group.normal)
-    fan.intersect(table, axes, table.friction_sines_of(first, groups), rock.cutoff, first, 0)
+    fan.intersect(
+      table,
+      axes,
+      groups.friction_sines_of(first, sine => F32(sine)),
+      rock.cutoff,
+      first,
+      0,
+    )
     for second in first + 1..groups.list.size {
       (line, number) = (groups.line(first, second), lanes + second)
       expect (F64(fan.length[number]) - line.length).abs() < 5e-7

@@ -5,8 +5,8 @@ part proofs/groups, proofs/group_pairs
 import masks { Lane16 }
 import parallel
 import vectors { Vec3, vec3 }
-import ./plain { Pick }
-import ./wedge { Line, Plane, Rock }
+import ./plain { Pick, Tally }
+import ./wedge { Cutoff, Face, Line, Plane, Rock }
 
 // A larger group is split, so that the pairs between two groups can be counted in 16 bits.
 pub const most_members = 255
@@ -118,6 +118,49 @@ pub fn Groups.members_of(self, group: Group) -> [Size] { @members[group.start..]
 
 // The pairs within a group are exactly parallel.
 pub fn Groups.pairs_within(self) -> Int { @list.sum(group => group.size * (group.size - 1) / 2) }
+
+// The pairs that a count takes in: those among one lot of fractures, or those between two lots.
+pub type Pairing {
+  pub readonly firsts: read Groups,
+  pub readonly seconds: read Groups,
+  pub readonly is_among: Bool,
+}
+  claim identical(@firsts.rock.cutoff, @seconds.rock.cutoff)
+  claim if @is_among { identical(@firsts, @seconds) }
+
+pub fn Pairing.among(groups: Groups) -> Pairing {
+  Pairing { firsts: groups, seconds: groups, is_among: true }
+}
+
+pub fn Pairing.between(firsts: Groups, seconds: Groups) -> Pairing {
+  proved require identical(firsts.rock.cutoff, seconds.rock.cutoff)
+
+  Pairing { firsts, seconds, is_among: false }
+}
+
+pub fn Pairing.cutoff(self) -> Cutoff { @firsts.rock.cutoff }
+
+// Group `first` is paired with the second groups from this one on.
+pub fn Pairing.partners_from(self, first: Size) -> Int {
+  if @is_among { first + 1 } else { 0 }
+}
+
+pub fn Pairing.pair_count(self) -> Int {
+  size = @firsts.rock.planes.size
+  if @is_among { plain.pair_count(size) } else { size * @seconds.rock.planes.size }
+}
+
+pub fn Pairing.pairs_within_groups(self) -> Int {
+  if @is_among { @firsts.pairs_within() } else { 0 }
+}
+
+pub spec fn Pairing.has_tally(self, tally: Tally, face: Face) -> Bool {
+  if @is_among {
+    tally.is_right(@firsts.rock, face)
+  } else {
+    tally.is_right_between(@firsts.rock, @seconds.rock, face)
+  }
+}
 
 // The line that two groups share, with no friction.
 pub fn Groups.line(self, first: Size, second: Size) -> Line {
@@ -269,9 +312,8 @@ pub fn Groups.table<T: Plain>(self, convert: pure fn(F64) -> T) -> Table<T> {
   Table { blocks, friction_sines: rows }
 }
 
-pub fn Table.friction_sines_of<T: Plain>(self, first: Size, groups: Groups) -> List<T> {
-  rows = @friction_sines[@blocks[first / lanes].start..][..groups.list[first].size]
-  rows.map(row => row[first % lanes])
+pub fn Groups.friction_sines_of<T: Plain>(self, at: Size, convert: pure fn(F64) -> T) -> List<T> {
+  @members_of(@list[at]).map(i => convert(@rock.planes[i].friction_sine))
 }
 
 // For the lines between one group, whose frictions are given, and those of a block: how many pairs

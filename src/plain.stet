@@ -53,6 +53,14 @@ pub spec fn Tally.is_right(self, rock: Rock, face: Face) -> Bool {
     and @parallel == Pick { verdict: :parallel, face, cutoff: rock.cutoff }.among(rock.planes)
 }
 
+// The same, for the pairs that have one fracture from each rock.
+pub spec fn Tally.is_right_between(self, rock: Rock, other: Rock, face: Face) -> Bool {
+  (these, those, cutoff) = (rock.planes, other.planes, rock.cutoff)
+  @unable + @able + @parallel == these.size * those.size
+    and @able == Pick { verdict: :able, face, cutoff }.between(these, those)
+    and @parallel == Pick { verdict: :parallel, face, cutoff }.between(these, those)
+}
+
 fn count_later_pairs(rock: Rock, face: Face, first: Size) -> Tally {
   require first < rock.planes.size
   claim result.unable + result.able + result.parallel == rock.planes.size - 1 - first

@@ -8,8 +8,8 @@ import masks { Lane16 }
 import parallel
 import vectors { Vec3, vec3 }
 import ./groups {
-  Block, Groups, Table, about_group, groups_add_up, holders_among, lanes, padding_adds_nothing,
-  between_by_friction,
+  Block, Groups, Pairing, Table, about_group, groups_add_up, holders_among, lanes,
+  padding_adds_nothing, between_by_friction,
 }
 import ./plain { Pick, Tally }
 import ./wedge { Face, Line, Plane, Verdict }
@@ -108,47 +108,51 @@ inline fn Lines.add_emerging(self, edit sums: [Row], pairs: Row, faces: [Face]) 
 // their line comes out. The `close` ones aren't clearly apart, and `both` are steep and close.
 data Pairs { lines: Lines, steep: Row, close: Row, both: Row }
 
-// Pairs group `first`, whose frictions are given, with the later groups of block `b`.
+// Pairs group `first`, whose frictions are given, with its partners in block `b`. The table is of
+// the second groups.
 inline fn Pairs.new(
-  groups: Groups,
+  pairing: Pairing,
   table: Table<F64>,
   first: Size,
   friction_sines: [F64],
   b: Size,
 ) -> Pairs {
-  proved require groups.is_table(table, same) and first < groups.list.size and b < table.blocks.size
-  proved require are_frictions_of(friction_sines, groups, first)
-  claim every k in 0..lanes { result.is_right_in_lane(k, groups, first, b * lanes + k) }
+  proved require pairing.seconds.is_table(table, same)
+    and first < pairing.firsts.list.size
+    and b < table.blocks.size
+  proved require are_frictions_of(friction_sines, pairing.firsts, first)
+  claim every k in 0..lanes { result.is_right_in_lane(k, pairing, first, b * lanes + k) }
 
-  (group, block, cutoff) = (groups.list[first], table.blocks[b], groups.rock.cutoff)
+  (group, block, cutoff) = (pairing.firsts.list[first], table.blocks[b], pairing.cutoff())
   lines = Lines(group.normal, block)
   holders = lines.holders(friction_sines)
   other_holders = lines.holders_by_lane(table.friction_sines[block.start..][..block.depth])
   prove every k in 0..lanes {
-    identical(lines.at(k), line_of(groups, first, b * lanes + k))
-      and block.size[k] == groups.planes_of(b * lanes + k).size
+    identical(lines.at(k), line_of(pairing, first, b * lanes + k))
+      and block.size[k] == pairing.seconds.planes_of(b * lanes + k).size
   }
 
   prove every k in 0..lanes {
-    holders[k] == holders_of(groups, first, lines.at(k)) and 0 <= holders[k] <= group.size
+    holders[k] == holders_of(pairing.firsts, first, lines.at(k)) and 0 <= holders[k] <= group.size
   }
 
   prove every k in 0..lanes {
-    other_holders[k] == holders_of(groups, b * lanes + k, lines.at(k))
+    other_holders[k] == holders_of(pairing.seconds, b * lanes + k, lines.at(k))
       and 0 <= other_holders[k] <= block.size[k]
   } by {
-    lane_holders(groups, table, first, b, k)
+    lane_holders(pairing, table, first, b, k)
   }
 
-  prove group.size == groups.planes_of(first).size
+  prove group.size == pairing.firsts.planes_of(first).size
 
+  from = pairing.partners_from(first)
   var steep = zeros, close = zeros, both = zeros
   for k in 0..lanes {
-    (line, is_later) = (lines.at(k), b * lanes + k > first)
+    (line, is_partner) = (lines.at(k), b * lanes + k >= from)
     pairs = Int(group.size) * Int(block.size[k])
     held = Int(u8.wrap(holders[k])) * Int(u8.wrap(other_holders[k]))
-    steep[k] = if is_later & (not line.is_too_close(cutoff)) { pairs - held } else { 0 }
-    close[k] = if is_later & (not line.is_apart(cutoff)) { pairs } else { 0 }
+    steep[k] = if is_partner & (not line.is_too_close(cutoff)) { pairs - held } else { 0 }
+    close[k] = if is_partner & (not line.is_apart(cutoff)) { pairs } else { 0 }
     both[k] = if line.is_apart(cutoff) { 0 } else { steep[k] }
   }
 
@@ -169,47 +173,47 @@ inline fn Sums.add(edit self, pairs: Pairs, faces: [Face]) {
   @close = added(@close, pairs.close)
 }
 
-// Sums the pairs that group `first` makes with later ones.
-simd fn Sums.new(groups: Groups, table: Table<F64>, first: Size, faces: [Face]) -> Sums {
-  proved require groups.is_table(table, same) and first < groups.list.size
-  claim result.are_right(groups, faces, first, groups.list.size)
+// Sums the pairs that group `first` makes with its partners.
+simd fn Sums.new(pairing: Pairing, table: Table<F64>, first: Size, faces: [Face]) -> Sums {
+  proved require pairing.seconds.is_table(table, same) and first < pairing.firsts.list.size
+  claim result.are_right(pairing, faces, first, pairing.seconds.list.size)
 
-  friction_sines = table.friction_sines_of(first, groups)
+  friction_sines = pairing.firsts.friction_sines_of(first, same)
   empty = List.filled(faces.size, zeros)
   var sums = Sums { able: empty, close: zeros, close_and_able: empty }
-  for b in (first + 1) / lanes..table.blocks.size {
+  for b in pairing.partners_from(first) / lanes..table.blocks.size {
     invariant sums.are_at_most(b * most_pairs, faces)
 
     // The sums have the pairs of the blocks so far.
-    invariant sums.are_right(groups, faces, first, b * lanes)
+    invariant sums.are_right(pairing, faces, first, b * lanes)
 
     spec before = sums
-    pairs = Pairs(groups, table, first, friction_sines, b)
-    proof pairs_are_few(pairs, groups, first, b)
+    pairs = Pairs(pairing, table, first, friction_sines, b)
+    proof pairs_are_few(pairs, pairing, first, b)
     sums.add(pairs, faces)
-    proof block_adds_up(before, sums, pairs, groups, faces, first, b)
+    proof block_adds_up(before, sums, pairs, pairing, faces, first, b)
   }
 
-  proof padding_is_ignored(sums, groups, faces, first, table.blocks.size * lanes)
+  proof padding_is_ignored(sums, pairing, faces, first, table.blocks.size * lanes)
   sums
 }
 
-// Adds the pairs that group `first` makes with later ones to each face's tally, except for those
+// Adds the pairs that group `first` makes with its partners to each face's tally, except for those
 // that are unable to slide.
 fn add_later_pairs(
   edit tallies: [Tally],
-  groups: Groups,
+  pairing: Pairing,
   table: Table<F64>,
   first: Size,
   faces: [Face],
 ) {
-  proved require groups.is_table(table, same)
-  proved require first < groups.list.size and tallies.size == faces.size
+  proved require pairing.seconds.is_table(table, same)
+  proved require first < pairing.firsts.list.size and tallies.size == faces.size
   claim every w, face in faces {
-    has_grown((old tallies)[w], tallies[w], groups, face, first, first + 1)
+    has_grown((old tallies)[w], tallies[w], pairing, face, first, first + 1)
   }
 
-  sums = Sums(groups, table, first, faces)
+  sums = Sums(pairing, table, first, faces)
   for w in 0..faces.size {
     invariant every v in w..faces.size { tallies[v] == (old tallies)[v] }
 
@@ -223,32 +227,36 @@ fn same(number: F64) -> F64 { number }
 // Early groups have the most later ones to pair with, so it takes many shares to balance the cores.
 const share_count = 128
 
-fn share_start(groups: Groups, share: Int) -> Int { share * groups.list.size / share_count }
+fn share_start(pairing: Pairing, share: Int) -> Int {
+  share * pairing.firsts.list.size / share_count
+}
 
-fn count_share(groups: Groups, table: Table<F64>, faces: [Face], share: Int) -> List<Tally> {
-  proved require groups.is_table(table, same) and 0 <= share < share_count
-  claim is_share(result, groups, faces, share)
+fn count_share(pairing: Pairing, table: Table<F64>, faces: [Face], share: Int) -> List<Tally> {
+  proved require pairing.seconds.is_table(table, same) and 0 <= share < share_count
+  claim is_share(result, pairing, faces, share)
 
-  (start, end) = (share_start(groups, share), share_start(groups, share + 1))
+  (start, end) = (share_start(pairing, share), share_start(pairing, share + 1))
   var sums = List.filled(faces.size, Tally {})
-  for first in start..end { add_later_pairs(edit sums, groups, table, first, faces) }
+  for first in start..end { add_later_pairs(edit sums, pairing, table, first, faces) }
 
   sums
 }
 
 // Joins the shares' counts for face `w`. Every other pair is unable to slide.
-fn joined(shares: [List<Tally>], groups: Groups, faces: [Face], w: Size) -> Tally {
+fn joined(shares: [List<Tally>], pairing: Pairing, faces: [Face], w: Size) -> Tally {
   proved require shares.size == share_count and w < faces.size
-  proved require every share, sums in shares { is_share(sums, groups, faces, share) }
-  claim result.is_right(groups.rock, faces[w])
+  proved require every share, sums in shares { is_share(sums, pairing, faces, share) }
+  claim pairing.has_tally(result, faces[w])
 
   var able = 0, parallel = 0
   for share, sums in shares {
-    invariant able
-      == groups.pairs_from(pick(:able, groups, faces[w]), share * groups.list.size / share_count)
-    invariant parallel == groups.pairs_from(
-      pick(:parallel, groups, faces[w]),
-      share * groups.list.size / share_count,
+    invariant able == pairing.pairs_from(
+      pick(:able, pairing, faces[w]),
+      share * pairing.firsts.list.size / share_count,
+    )
+    invariant parallel == pairing.pairs_from(
+      pick(:parallel, pairing, faces[w]),
+      share * pairing.firsts.list.size / share_count,
     )
 
     able += sums[w].able
@@ -256,9 +264,19 @@ fn joined(shares: [List<Tally>], groups: Groups, faces: [Face], w: Size) -> Tall
   }
 
   // The pairs within a group are all parallel, and the shares have all the rest.
-  proof groups_add_up(groups, pick(:able, groups, faces[w]))
-  proof groups_add_up(groups, pick(:parallel, groups, faces[w]))
-  Tally.out_of(plain.pair_count(groups.rock.planes.size), able, parallel + groups.pairs_within())
+  proof groups_add_up(pairing, pick(:able, pairing, faces[w]))
+  proof groups_add_up(pairing, pick(:parallel, pairing, faces[w]))
+  Tally.out_of(pairing.pair_count(), able, parallel + pairing.pairs_within_groups())
+}
+
+pub fn tallies_of(pairing: Pairing, faces: [Face]) -> List<Tally> {
+  claim result.size == faces.size
+  claim every w, face in faces { pairing.has_tally(result[w], face) }
+
+  if faces.is_empty() { return [] }
+  table = pairing.seconds.table(same)
+  shares = parallel.filled_by(share_count, share => count_share(pairing, table, faces, share))
+  List.filled_by(faces.size, w => joined(shares, pairing, faces, w))
 }
 
 pub fn tallies(groups: Groups, faces: [Face]) -> List<Tally> {
@@ -266,8 +284,5 @@ pub fn tallies(groups: Groups, faces: [Face]) -> List<Tally> {
   claim every w, face in faces { result[w].is_right(groups.rock, face) }
   claim every w, face in faces { result[w] == plain.count(groups.rock, face) }
 
-  if faces.is_empty() { return [] }
-  table = groups.table(same)
-  shares = parallel.filled_by(share_count, share => count_share(groups, table, faces, share))
-  List.filled_by(faces.size, w => joined(shares, groups, faces, w))
+  tallies_of(Pairing.among(groups), faces)
 }

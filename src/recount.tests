@@ -32,3 +32,21 @@ test "each pair is counted once, at the edges of blocks" {
   rock = Rock { planes, cutoff: wedge.Cutoff(0.1) }
   expect tallies(Groups(rock), [Face(90.0, 10.0)]) == [Tally { able: size * (size - 1) / 2 }]
 }
+
+test "between two lots, the recount judges each pair once" (seed: u64, style: samples.Style) {
+  var rng = random.new(seed)
+  (size, other_size) = (rng.below(40), rng.below(40))
+  parallel_angle = [0.01, 2.0, 15.0, 89.0][rng.below(4)]
+  rock = Rock(samples.fractures(edit rng, style, size), parallel_angle)
+  other = Rock(samples.fractures(edit rng, style, other_size), parallel_angle)
+  walls = List.filled_by(3, _ => samples.wall(edit rng, style))
+  faces = walls.map(wall => Face(wall.slope, wall.dip_direction))
+  expect tallies_of(Pairing.between(Groups(rock), Groups(other)), faces)
+    == faces.map(face => samples.count_between(rock, other, face))
+}
+
+test "it does so when both lots have the same orientations, in groups that are split" {
+  (rock, face) = (Rock(samples.crowded(), 2.0), Face(70.0, 180.0))
+  expect tallies_of(Pairing.between(Groups(rock), Groups(rock)), [face])
+    == [samples.count_between(rock, rock, face)]
+}

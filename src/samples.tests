@@ -1,6 +1,8 @@
 // Generated surveys, which the other tests share.
 import random
+import ./plain { Tally }
 import ./survey { Fracture, FractureSet, Wall }
+import ./wedge { Face, Rock }
 
 // Round numbers make exact ties, and `on_margins` puts pairs where rounding decides the verdict.
 pub type Style = scattered | clustered | whole_degrees | round_numbers | on_margins
@@ -50,4 +52,16 @@ pub fn sets(edit rng: random.Rng, style: Style) -> List<FractureSet> {
     dip_direction: angle(edit rng, style, 360),
     radius: if style == :clustered { 2.0 } else { max(angle(edit rng, style, 90), 0.5) },
   })
+}
+
+// Judges each pair that has one fracture from each rock, one at a time.
+pub fn count_between(rock: Rock, other: Rock, face: Face) -> Tally {
+  verdicts =
+    rock.planes.flat_map(a => other.planes.map(b => wedge.intersect(a, b).judge(face, rock.cutoff)))
+
+  Tally {
+    unable: verdicts.count(verdict => verdict == :unable),
+    able: verdicts.count(verdict => verdict == :able),
+    parallel: verdicts.count(verdict => verdict == :parallel),
+  }
 }

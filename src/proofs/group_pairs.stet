@@ -78,26 +78,35 @@ proof fn among_one_orientation(pick: Pick, planes: [Plane], normal: Vec3<F64>) {
   }
 }
 
-// The picked pairs between group `first` and the later ones before `end`.
-pub spec fn Groups.later_pairs(self, pick: Pick, first: Int, end: Int) -> Int {
-  decreases end - first
-
-  if end <= first + 1 { return 0 }
-  @later_pairs(pick, first, end - 1) + pick.between(@planes_of(first), @planes_of(end - 1))
+// This is `partners_from`, for any number.
+pub spec fn Pairing.start_for(self, first: Int) -> Int {
+  if @is_among { first + 1 } else { 0 }
 }
 
-// All the picked pairs that the groups before `end` make with later ones.
-pub spec fn Groups.pairs_from(self, pick: Pick, end: Int) -> Int {
+// The picked pairs between group `first` and its partners before `end`.
+pub spec fn Pairing.later_pairs(self, pick: Pick, first: Int, end: Int) -> Int {
+  decreases end - @start_for(first)
+
+  if end <= @start_for(first) { return 0 }
+  @later_pairs(pick, first, end - 1)
+    + pick.between(@firsts.planes_of(first), @seconds.planes_of(end - 1))
+}
+
+// All the picked pairs that the groups before `end` make with their partners.
+pub spec fn Pairing.pairs_from(self, pick: Pick, end: Int) -> Int {
   if end <= 0 { return 0 }
-  @pairs_from(pick, end - 1) + @later_pairs(pick, end - 1, @list.size)
+  @pairs_from(pick, end - 1) + @later_pairs(pick, end - 1, @seconds.list.size)
 }
 
-pub proof fn padding_adds_nothing(groups: Groups, pick: Pick, first: Int, end: Int) {
-  require end >= groups.list.size
-  decreases end
-  claim groups.later_pairs(pick, first, end) == groups.later_pairs(pick, first, groups.list.size)
+pub proof fn padding_adds_nothing(pairing: Pairing, pick: Pick, first: Int, end: Int) {
+  spec size = pairing.seconds.list.size
 
-  if end > groups.list.size { padding_adds_nothing(groups, pick, first, end - 1) }
+  require end >= size
+  decreases end
+
+  claim pairing.later_pairs(pick, first, end) == pairing.later_pairs(pick, first, size)
+
+  if end > size { padding_adds_nothing(pairing, pick, first, end - 1) }
 }
 
 spec fn Groups.planes_in(self, start: Int, end: Int) -> [Plane] {
@@ -117,18 +126,20 @@ proof fn first_group_off(groups: Groups, start: Int, end: Int) {
   if start + 1 < end { first_group_off(groups, start, end - 1) }
 }
 
-proof fn later_pairs_at_once(groups: Groups, pick: Pick, first: Int, end: Int) {
-  decreases end - first
-  claim groups.later_pairs(pick, first, end)
-    == pick.between(groups.planes_of(first), groups.planes_in(first + 1, end))
+proof fn later_pairs_at_once(pairing: Pairing, pick: Pick, first: Int, end: Int) {
+  decreases end - pairing.start_for(first)
 
-  if end > first + 1 {
-    later_pairs_at_once(groups, pick, first, end - 1)
+  spec (these, start) = (pairing.firsts.planes_of(first), pairing.start_for(first))
+  claim pairing.later_pairs(pick, first, end)
+    == pick.between(these, pairing.seconds.planes_in(start, end))
+
+  if end > start {
+    later_pairs_at_once(pairing, pick, first, end - 1)
     plain.between_joined(
       pick,
-      groups.planes_of(first),
-      groups.planes_in(first + 1, end - 1),
-      groups.planes_of(end - 1),
+      these,
+      pairing.seconds.planes_in(start, end - 1),
+      pairing.seconds.planes_of(end - 1),
     )
   }
 }
@@ -152,35 +163,62 @@ proof fn groups_hold_the_rock(groups: Groups) {
   prove identical(places.map(i => plane_at(groups.rock, i)), groups.rock.planes[..])
 }
 
-proof fn first_groups_add_up(groups: Groups, pick: Pick, end: Int) {
-  require 0 <= end <= groups.list.size
+proof fn first_groups_add_up(pairing: Pairing, pick: Pick, end: Int) {
+  spec groups = pairing.firsts
+
+  require pairing.is_among, 0 <= end <= groups.list.size
   decreases end
 
   spec within = groups.list[..end].sum(group => group.size * (group.size - 1) / 2)
   claim pick.among(groups.planes_in(0, groups.list.size))
-    == groups.pairs_from(pick, end)
+    == pairing.pairs_from(pick, end)
       + (if pick.verdict == :parallel { within } else { 0 })
       + pick.among(groups.planes_in(end, groups.list.size))
 
   if end > 0 {
     (at, size) = (end - 1, groups.list.size)
-    first_groups_add_up(groups, pick, at)
+    first_groups_add_up(pairing, pick, at)
     first_group_off(groups, at, size)
     about_group(groups, at)
     among_one_orientation(pick, groups.planes_of(at), groups.normal_of(at))
     plain.among_joined(pick, groups.planes_of(at), groups.planes_in(end, size))
-    later_pairs_at_once(groups, pick, at, size)
+    later_pairs_at_once(pairing, pick, at, size)
   }
 }
 
-// Each pair of fractures is either within one group, or between a group and a later one.
-pub proof fn groups_add_up(groups: Groups, pick: Pick) {
-  spec within = groups.list.sum(group => group.size * (group.size - 1) / 2)
-  claim pick.among(groups.rock.planes)
-    == groups.pairs_from(pick, groups.list.size)
-      + if pick.verdict == :parallel { within } else { 0 }
+proof fn first_groups_meet_all(pairing: Pairing, pick: Pick, end: Int) {
+  require not pairing.is_among, end >= 0
+  decreases end
 
-  groups_hold_the_rock(groups)
-  plain.among_in_any_order(pick, groups.planes_in(0, groups.list.size), groups.rock.planes)
-  first_groups_add_up(groups, pick, groups.list.size)
+  spec size = pairing.seconds.list.size
+  claim pairing.pairs_from(pick, end)
+    == pick.between(pairing.firsts.planes_in(0, end), pairing.seconds.planes_in(0, size))
+
+  if end > 0 {
+    first_groups_meet_all(pairing, pick, end - 1)
+    later_pairs_at_once(pairing, pick, end - 1, size)
+  }
+}
+
+// Each pair of fractures is either within one group, or between a group and one of its partners.
+pub proof fn groups_add_up(pairing: Pairing, pick: Pick) {
+  spec (firsts, seconds) = (pairing.firsts, pairing.seconds)
+  spec within = firsts.list.sum(group => group.size * (group.size - 1) / 2)
+  spec across = pairing.pairs_from(pick, firsts.list.size)
+  claim if pairing.is_among {
+    pick.among(firsts.rock.planes) == across + if pick.verdict == :parallel { within } else { 0 }
+  } else {
+    pick.between(firsts.rock.planes, seconds.rock.planes) == across
+  }
+
+  (these, those) = (firsts.planes_in(0, firsts.list.size), seconds.planes_in(0, seconds.list.size))
+  groups_hold_the_rock(firsts)
+  groups_hold_the_rock(seconds)
+  if pairing.is_among {
+    plain.among_in_any_order(pick, these, firsts.rock.planes)
+    first_groups_add_up(pairing, pick, firsts.list.size)
+  } else {
+    plain.between_in_any_order(pick, these, those, firsts.rock.planes, seconds.rock.planes)
+    first_groups_meet_all(pairing, pick, firsts.list.size)
+  }
 }

@@ -68,3 +68,16 @@ pub proof fn among_in_any_order(pick: Pick, planes: [Plane], shuffled: [Plane]) 
   among_twice(pick, shuffled)
   sum_same(planes, a => pick.partners(a, planes), a => pick.partners(a, shuffled))
 }
+
+pub proof fn between_in_any_order(
+  pick: Pick,
+  these: [Plane],
+  those: [Plane],
+  these_shuffled: [Plane],
+  those_shuffled: [Plane],
+) {
+  require is_permutation(these, these_shuffled), is_permutation(those, those_shuffled)
+  claim pick.between(these, those) == pick.between(these_shuffled, those_shuffled)
+
+  sum_same(these, a => pick.partners(a, those), a => pick.partners(a, those_shuffled))
+}

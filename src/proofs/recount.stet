@@ -15,8 +15,8 @@ spec fn Lines.adds_emerging(self, before: Row, after: Row, pairs: Row, face: Fac
   }
 }
 
-spec fn line_of(groups: Groups, first: Int, second: Int) -> Line {
-  wedge.line_between(groups.normal_of(first), groups.normal_of(second))
+spec fn line_of(pairing: Pairing, first: Int, second: Int) -> Line {
+  wedge.line_between(pairing.firsts.normal_of(first), pairing.seconds.normal_of(second))
 }
 
 spec fn holders_of(groups: Groups, at: Int, line: Line) -> Int {
@@ -27,14 +27,19 @@ spec fn are_frictions_of(friction_sines: [F64], groups: Groups, at: Int) -> Bool
   identical(friction_sines, groups.planes_of(at).map(plane => plane.friction_sine))
 }
 
-spec fn Pairs.is_right_in_lane(self, k: Lane16, groups: Groups, first: Int, second: Int) -> Bool {
-  (line, cutoff) = (@lines.at(k), groups.rock.cutoff)
-  pairs = groups.planes_of(first).size * groups.planes_of(second).size
-  held = holders_of(groups, first, line) * holders_of(groups, second, line)
-  identical(line, line_of(groups, first, second))
+spec fn Pairs.is_right_in_lane(self, k: Lane16, pairing: Pairing, first: Int, second: Int) -> Bool {
+  (line, cutoff) = (@lines.at(k), pairing.cutoff())
+  pairs = pairing.firsts.planes_of(first).size * pairing.seconds.planes_of(second).size
+  held = holders_of(pairing.firsts, first, line) * holders_of(pairing.seconds, second, line)
+  identical(line, line_of(pairing, first, second))
     and @steep[k]
-      == (if second > first and not line.is_too_close(cutoff) { pairs - held } else { 0 })
-    and @close[k] == (if second > first and not line.is_apart(cutoff) { pairs } else { 0 })
+      == (if second >= pairing.start_for(first) and not line.is_too_close(cutoff) {
+        pairs - held
+      } else {
+        0
+      })
+    and @close[k]
+      == (if second >= pairing.start_for(first) and not line.is_apart(cutoff) { pairs } else { 0 })
     and @both[k] == (if line.is_apart(cutoff) { 0 } else { @steep[k] })
 }
 
@@ -51,66 +56,72 @@ proof fn padded_holders(planes: [Plane], rows: [[F64; lanes]], k: Lane16, line: 
   if n > 0 { padded_holders(planes, rows, k, line, n - 1) }
 }
 
-proof fn lane_holders(groups: Groups, table: Table<F64>, first: Int, b: Int, k: Lane16) {
-  require groups.is_table(table, same), 0 <= b < table.blocks.size
+proof fn lane_holders(pairing: Pairing, table: Table<F64>, first: Int, b: Int, k: Lane16) {
+  require pairing.seconds.is_table(table, same), 0 <= b < table.blocks.size
 
-  spec line = line_of(groups, first, b * lanes + k)
+  spec line = line_of(pairing, first, b * lanes + k)
   spec rows = table.friction_sines[table.blocks[b].start..][..table.blocks[b].depth]
-  claim rows.count(row => line.is_held_by(row[k])) == holders_of(groups, b * lanes + k, line)
+  claim rows.count(row => line.is_held_by(row[k]))
+    == holders_of(pairing.seconds, b * lanes + k, line)
 
-  wedge.about_line(groups.normal_of(first), groups.normal_of(b * lanes + k))
-  padded_holders(groups.planes_of(b * lanes + k), rows, k, line, rows.size)
+  wedge.about_line(pairing.firsts.normal_of(first), pairing.seconds.normal_of(b * lanes + k))
+  padded_holders(pairing.seconds.planes_of(b * lanes + k), rows, k, line, rows.size)
 }
 
-spec fn pick(verdict: Verdict, groups: Groups, face: Face) -> Pick {
-  Pick { verdict, face, cutoff: groups.rock.cutoff }
+spec fn pick(verdict: Verdict, pairing: Pairing, face: Face) -> Pick {
+  Pick { verdict, face, cutoff: pairing.cutoff() }
 }
 
 // One face's running sums.
 data FaceSums { able: Row, close: Row, close_and_able: Row }
 
-spec fn FaceSums.are_right(self, groups: Groups, face: Face, first: Int, end: Int) -> Bool {
-  @able.sum() == groups.later_pairs(pick(:able, groups, face), first, end)
+spec fn FaceSums.are_right(self, pairing: Pairing, face: Face, first: Int, end: Int) -> Bool {
+  @able.sum() == pairing.later_pairs(pick(:able, pairing, face), first, end)
     and @close.sum() - @close_and_able.sum()
-      == groups.later_pairs(pick(:parallel, groups, face), first, end)
+      == pairing.later_pairs(pick(:parallel, pairing, face), first, end)
 }
 
-// Whether a tally has gained the pairs that the groups from `start` to `end` make with later ones.
+// Whether a tally has gained the pairs that the groups from `start` to `end` make with their
+// partners.
 spec fn has_grown(
   before: Tally,
   after: Tally,
-  groups: Groups,
+  pairing: Pairing,
   face: Face,
   start: Int,
   end: Int,
 ) -> Bool {
-  (able, close) = (pick(:able, groups, face), pick(:parallel, groups, face))
-  after.able - before.able == groups.pairs_from(able, end) - groups.pairs_from(able, start)
+  (able, close) = (pick(:able, pairing, face), pick(:parallel, pairing, face))
+  after.able - before.able == pairing.pairs_from(able, end) - pairing.pairs_from(able, start)
     and after.parallel - before.parallel
-      == groups.pairs_from(close, end) - groups.pairs_from(close, start)
+      == pairing.pairs_from(close, end) - pairing.pairs_from(close, start)
 }
 
-spec fn is_share(sums: [Tally], groups: Groups, faces: [Face], share: Int) -> Bool {
-  (start, end) =
-    (share * groups.list.size / share_count, (share + 1) * groups.list.size / share_count)
+spec fn is_share(sums: [Tally], pairing: Pairing, faces: [Face], share: Int) -> Bool {
+  (start, end) = (
+    share * pairing.firsts.list.size / share_count,
+    (share + 1) * pairing.firsts.list.size / share_count,
+  )
   sums.size == faces.size
-    and every w, face in faces { has_grown(Tally {}, sums[w], groups, face, start, end) }
+    and every w, face in faces { has_grown(Tally {}, sums[w], pairing, face, start, end) }
 }
 
-proof fn lane_has_few(pairs: Pairs, k: Lane16, groups: Groups, first: Int, second: Int) {
-  require pairs.is_right_in_lane(k, groups, first, second)
+proof fn lane_has_few(pairs: Pairs, k: Lane16, pairing: Pairing, first: Int, second: Int) {
+  require pairs.is_right_in_lane(k, pairing, first, second)
   claim 0 <= pairs.steep[k] <= most_pairs
     and 0 <= pairs.close[k] <= most_pairs
     and 0 <= pairs.both[k] <= most_pairs
 
-  (m, n) = (groups.planes_of(first).size, groups.planes_of(second).size)
-  (i, j) =
-    (holders_of(groups, first, pairs.lines.at(k)), holders_of(groups, second, pairs.lines.at(k)))
+  (m, n) = (pairing.firsts.planes_of(first).size, pairing.seconds.planes_of(second).size)
+  (i, j) = (
+    holders_of(pairing.firsts, first, pairs.lines.at(k)),
+    holders_of(pairing.seconds, second, pairs.lines.at(k)),
+  )
   prove 0 <= i * j <= m * n <= most_pairs
 }
 
-proof fn pairs_are_few(pairs: Pairs, groups: Groups, first: Int, b: Int) {
-  require every k in 0..lanes { pairs.is_right_in_lane(k, groups, first, b * lanes + k) }
+proof fn pairs_are_few(pairs: Pairs, pairing: Pairing, first: Int, b: Int) {
+  require every k in 0..lanes { pairs.is_right_in_lane(k, pairing, first, b * lanes + k) }
   claim is_at_most(pairs.steep, most_pairs)
     and is_at_most(pairs.close, most_pairs)
     and is_at_most(pairs.both, most_pairs)
@@ -120,36 +131,48 @@ proof fn pairs_are_few(pairs: Pairs, groups: Groups, first: Int, b: Int) {
       and 0 <= pairs.close[k] <= most_pairs
       and 0 <= pairs.both[k] <= most_pairs
   } by {
-    lane_has_few(pairs, k, groups, first, b * lanes + k)
+    lane_has_few(pairs, k, pairing, first, b * lanes + k)
   }
 }
 
 proof fn lane_adds_up(
   pairs: Pairs,
   k: Lane16,
-  groups: Groups,
+  pairing: Pairing,
   face: Face,
   first: Int,
   second: Int,
 ) {
-  require pairs.is_right_in_lane(k, groups, first, second)
+  require pairs.is_right_in_lane(k, pairing, first, second)
 
-  spec (able, close) = (pick(:able, groups, face), pick(:parallel, groups, face))
+  spec (able, close) = (pick(:able, pairing, face), pick(:parallel, pairing, face))
   spec emerges = pairs.lines.at(k).emerges_from(face)
-  claim groups.later_pairs(able, first, second + 1)
-    == groups.later_pairs(able, first, second) + if emerges { pairs.steep[k] } else { 0 }
-  claim groups.later_pairs(close, first, second + 1)
-    == groups.later_pairs(close, first, second)
+  claim pairing.later_pairs(able, first, second + 1)
+    == pairing.later_pairs(able, first, second) + if emerges { pairs.steep[k] } else { 0 }
+  claim pairing.later_pairs(close, first, second + 1)
+    == pairing.later_pairs(close, first, second)
       + pairs.close[k]
       - if emerges { pairs.both[k] } else { 0 }
 
-  about_group(groups, first)
-  about_group(groups, second)
-  (these, those) = (groups.planes_of(first), groups.planes_of(second))
-  between_by_friction(able, these, those, groups.normal_of(first), groups.normal_of(second))
-  between_by_friction(close, these, those, groups.normal_of(first), groups.normal_of(second))
-  prove if pairs.lines.at(k).is_too_close(groups.rock.cutoff) {
-    not pairs.lines.at(k).is_apart(groups.rock.cutoff)
+  about_group(pairing.firsts, first)
+  about_group(pairing.seconds, second)
+  (these, those) = (pairing.firsts.planes_of(first), pairing.seconds.planes_of(second))
+  between_by_friction(
+    able,
+    these,
+    those,
+    pairing.firsts.normal_of(first),
+    pairing.seconds.normal_of(second),
+  )
+  between_by_friction(
+    close,
+    these,
+    those,
+    pairing.firsts.normal_of(first),
+    pairing.seconds.normal_of(second),
+  )
+  prove if pairs.lines.at(k).is_too_close(pairing.cutoff()) {
+    not pairs.lines.at(k).is_apart(pairing.cutoff())
   }
 }
 
@@ -163,28 +186,29 @@ proof fn lanes_add_up(
   before: FaceSums,
   after: FaceSums,
   pairs: Pairs,
-  groups: Groups,
+  pairing: Pairing,
   face: Face,
   first: Int,
   b: Int,
   n: Int,
 ) {
-  require every k in 0..lanes { pairs.is_right_in_lane(k, groups, first, b * lanes + k) }
+  require every k in 0..lanes { pairs.is_right_in_lane(k, pairing, first, b * lanes + k) }
   require after.follow(before, pairs, face), 0 <= n <= lanes
   decreases n
 
-  spec (able, close) = (pick(:able, groups, face), pick(:parallel, groups, face))
+  spec (able, close) = (pick(:able, pairing, face), pick(:parallel, pairing, face))
   claim after.able[..n].sum() - before.able[..n].sum()
-    == groups.later_pairs(able, first, b * lanes + n) - groups.later_pairs(able, first, b * lanes)
+    == pairing.later_pairs(able, first, b * lanes + n) - pairing.later_pairs(able, first, b * lanes)
   claim after.close[..n].sum()
       - after.close_and_able[..n].sum()
       - before.close[..n].sum()
       + before.close_and_able[..n].sum()
-    == groups.later_pairs(close, first, b * lanes + n) - groups.later_pairs(close, first, b * lanes)
+    == pairing.later_pairs(close, first, b * lanes + n)
+      - pairing.later_pairs(close, first, b * lanes)
 
   if n > 0 {
-    lanes_add_up(before, after, pairs, groups, face, first, b, n - 1)
-    lane_adds_up(pairs, n - 1, groups, face, first, b * lanes + n - 1)
+    lanes_add_up(before, after, pairs, pairing, face, first, b, n - 1)
+    lane_adds_up(pairs, n - 1, pairing, face, first, b * lanes + n - 1)
   }
 }
 
@@ -192,16 +216,16 @@ proof fn block_adds_up_for_face(
   before: FaceSums,
   after: FaceSums,
   pairs: Pairs,
-  groups: Groups,
+  pairing: Pairing,
   face: Face,
   first: Int,
   b: Int,
 ) {
-  require every k in 0..lanes { pairs.is_right_in_lane(k, groups, first, b * lanes + k) }
-  require after.follow(before, pairs, face), before.are_right(groups, face, first, b * lanes)
-  claim after.are_right(groups, face, first, (b + 1) * lanes)
+  require every k in 0..lanes { pairs.is_right_in_lane(k, pairing, first, b * lanes + k) }
+  require after.follow(before, pairs, face), before.are_right(pairing, face, first, b * lanes)
+  claim after.are_right(pairing, face, first, (b + 1) * lanes)
 
-  lanes_add_up(before, after, pairs, groups, face, first, b, lanes)
+  lanes_add_up(before, after, pairs, pairing, face, first, b, lanes)
 }
 
 spec fn Pairs.are_few(self) -> Bool {
@@ -227,42 +251,42 @@ spec fn Sums.are_at_most(self, most: Int, faces: [Face]) -> Bool {
     }
 }
 
-// Whether they have the pairs that group `first` makes with the later ones before `end`.
-spec fn Sums.are_right(self, groups: Groups, faces: [Face], first: Int, end: Int) -> Bool {
+// Whether they have the pairs that group `first` makes with its partners before `end`.
+spec fn Sums.are_right(self, pairing: Pairing, faces: [Face], first: Int, end: Int) -> Bool {
   @able.size == faces.size
     and @close_and_able.size == faces.size
-    and every w, face in faces { @of_face(w).are_right(groups, face, first, end) }
+    and every w, face in faces { @of_face(w).are_right(pairing, face, first, end) }
 }
 
 proof fn block_adds_up(
   before: Sums,
   after: Sums,
   pairs: Pairs,
-  groups: Groups,
+  pairing: Pairing,
   faces: [Face],
   first: Int,
   b: Int,
 ) {
-  require every k in 0..lanes { pairs.is_right_in_lane(k, groups, first, b * lanes + k) }
+  require every k in 0..lanes { pairs.is_right_in_lane(k, pairing, first, b * lanes + k) }
   require after.able.size == faces.size, after.close_and_able.size == faces.size
   require every w, face in faces { after.of_face(w).follow(before.of_face(w), pairs, face) }
-  require before.are_right(groups, faces, first, b * lanes)
-  claim after.are_right(groups, faces, first, (b + 1) * lanes)
+  require before.are_right(pairing, faces, first, b * lanes)
+  claim after.are_right(pairing, faces, first, (b + 1) * lanes)
 
   prove every w, face in faces {
-    after.of_face(w).are_right(groups, face, first, (b + 1) * lanes)
+    after.of_face(w).are_right(pairing, face, first, (b + 1) * lanes)
   } by {
-    block_adds_up_for_face(before.of_face(w), after.of_face(w), pairs, groups, face, first, b)
+    block_adds_up_for_face(before.of_face(w), after.of_face(w), pairs, pairing, face, first, b)
   }
 }
 
-proof fn padding_is_ignored(sums: Sums, groups: Groups, faces: [Face], first: Int, end: Int) {
-  require sums.are_right(groups, faces, first, end), end >= groups.list.size
-  claim sums.are_right(groups, faces, first, groups.list.size)
+proof fn padding_is_ignored(sums: Sums, pairing: Pairing, faces: [Face], first: Int, end: Int) {
+  require sums.are_right(pairing, faces, first, end), end >= pairing.seconds.list.size
+  claim sums.are_right(pairing, faces, first, pairing.seconds.list.size)
 
   prove every w, face in faces {
-    sums.of_face(w).are_right(groups, face, first, groups.list.size)
+    sums.of_face(w).are_right(pairing, face, first, pairing.seconds.list.size)
   } by {
-    padding_adds_nothing(groups, pick(:able, groups, face), first, end)
+    padding_adds_nothing(pairing, pick(:able, pairing, face), first, end)
   }
 }
