@@ -1,4 +1,4 @@
-// Counts the lines that one group makes with later ones, against any number of faces at once.
+// Counts the lines that one group makes with its partners, against any number of faces at once.
 //
 // All those lines lie in the first group's plane, so they make a fan, in which one number says
 // where a line is. Each face cuts the fan in one place, and lets out the lines on one side of the
@@ -12,7 +12,7 @@ part proofs/fan, proofs/cuts
 
 import masks
 import vectors { Vec3, vec3 }
-import ./groups { Groups, Table, each_bit, held_pairs, lanes }
+import ./groups { Pairing, Table, each_bit, held_pairs, lanes }
 import ./wedge { Cutoff, Face, Line, Plane, is_bounded, is_unit }
 
 // How far rounding may move a line's length, or its drop less what friction holds.
@@ -188,14 +188,15 @@ pub type Fan {
 
 pub fn Fan.new() -> Fan { Fan {} }
 
-// Places the lines of group `first`, whose frictions are given, and counts each one's steep pairs.
+// Places the lines that one group, whose frictions are given, makes with the table's groups from
+// `partners_from` on, and counts each one's steep pairs.
 simd fn Fan.intersect(
   edit self,
   table: Table<F32>,
   axes: Axes,
   friction_sines: [F32],
   cutoff: Cutoff,
-  first: Size,
+  partners_from: Size,
   start: Size,
 ) {
   (along_axis, down_axis) = (axes.along.to_f32(), axes.down.to_f32())
@@ -203,7 +204,7 @@ simd fn Fan.intersect(
   members = F32(friction_sines.size)
   var too_close = [u32(0); lanes], judged = 0, held_lately = zeros, reach = zeros, factors = zeros
   for k in 0..lanes {
-    factors[k] = if start * lanes + k > first { members } else { 0.0 }
+    factors[k] = if start * lanes + k >= partners_from { members } else { 0.0 }
   }
 
   blocks = table.blocks[start..].first_items(most_blocks)
@@ -309,15 +310,15 @@ simd fn Fan.sort(edit self) {
 }
 
 // The line's steep pairs if the plain rule lets them out of the face, and otherwise 0.
-fn Fan.let_out(self, line: Size, groups: Groups, first: Size, face: Face) -> u64 {
+fn Fan.let_out(self, line: Size, pairing: Pairing, first: Size, face: Face) -> u64 {
   if @pairs[line] == 0 { return 0 }
   second = (@start - 1) * lanes + line
-  if face.lets_out(groups.line(first, second).direction) { @pairs[line] } else { 0 }
+  if face.lets_out(pairing.line(first, second).direction) { @pairs[line] } else { 0 }
 }
 
-fn Fan.let_out_of_all(self, groups: Groups, first: Size, face: Face) -> u64 {
+fn Fan.let_out_of_all(self, pairing: Pairing, first: Size, face: Face) -> u64 {
   var count: u64 = 0
-  for line in lanes..(@size + 1) * lanes { count += @let_out(line, groups, first, face) }
+  for line in lanes..(@size + 1) * lanes { count += @let_out(line, pairing, first, face) }
   count
 }
 
@@ -346,13 +347,13 @@ pub fn Faces.new(take faces: List<Face>) -> Faces {
 simd fn Fan.cut(
   edit self,
   edit able: [u64],
-  groups: Groups,
+  pairing: Pairing,
   first: Size,
   axes: Axes,
   rows: [FaceRow],
   faces: [Face],
 ) -> Size {
-  blur = blur_of(groups.rock.cutoff)
+  blur = blur_of(pairing.cutoff())
   (all_pairs, reach) = (@totals[bin_count - 1], F32(@reach + 1.0))
   var queries = 0
   for r, row in rows {
@@ -396,7 +397,7 @@ simd fn Fan.cut(
     })
 
     each_bit(unclean, k => {
-      counts[k] += @let_out_of_all(groups, first, faces[r * lanes + k])
+      counts[k] += @let_out_of_all(pairing, first, faces[r * lanes + k])
     })
   }
 
@@ -407,7 +408,7 @@ simd fn Fan.cut(
 simd fn Fan.answer(
   edit self,
   edit able: [u64],
-  groups: Groups,
+  pairing: Pairing,
   first: Size,
   faces: [Face],
   queries: Size,
@@ -422,7 +423,7 @@ simd fn Fan.answer(
       if is_clear(beyond, @length[query.line]) {
         able[query.face] += u64(beyond > 0.0) * pairs
       } else {
-        able[query.face] += @let_out(query.line, groups, first, faces[query.face])
+        able[query.face] += @let_out(query.line, pairing, first, faces[query.face])
       }
 
       @queries[kept] = Query { ..query, line: next }
@@ -433,24 +434,24 @@ simd fn Fan.answer(
   }
 }
 
-// Pairs group `first` with the later groups of the blocks from `start` on, and adds the pairs that
+// Pairs group `first` with its partners in the blocks from `start` on, and adds the pairs that
 // are able to slide out of each face to `able`. That leaves out those in `doubtful`.
 pub fn Fan.count(
   edit self,
   edit able: [u64],
-  groups: Groups,
+  pairing: Pairing,
   table: Table<F32>,
   faces: Faces,
   first: Size,
   start: Size,
 ) {
-  axes = Axes(groups.list[first].normal)
+  axes = Axes(pairing.firsts.list[first].normal)
   @intersect(
     table,
     axes,
-    groups.friction_sines_of(first, sine => F32(sine)),
-    groups.rock.cutoff,
-    first,
+    pairing.firsts.friction_sines_of(first, sine => F32(sine)),
+    pairing.cutoff(),
+    pairing.partners_from(first),
     start,
   )
   if @steep[..@size].all(mask => mask == 0) { return }
@@ -460,8 +461,8 @@ pub fn Fan.count(
   for from in 0..faces.list.size by face_batch {
     (rows, some_faces) =
       (faces.rows[from / lanes..].first_items(face_batch / lanes), faces.list[from..])
-    queries = @cut(edit able[from..], groups, first, axes, rows, some_faces)
-    @answer(edit able[from..], groups, first, some_faces, queries)
+    queries = @cut(edit able[from..], pairing, first, axes, rows, some_faces)
+    @answer(edit able[from..], pairing, first, some_faces, queries)
   }
 }
 

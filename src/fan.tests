@@ -1,4 +1,5 @@
 import random
+import ./groups { Groups }
 import ./samples
 import ./survey
 import ./wedge { Rock }
@@ -15,11 +16,11 @@ test "lengths and places are well within their slack" (seed: u64, style: samples
       axes,
       groups.friction_sines_of(first, sine => F32(sine)),
       rock.cutoff,
-      first,
+      first + 1,
       0,
     )
     for second in first + 1..groups.list.size {
-      (line, number) = (groups.line(first, second), lanes + second)
+      (line, number) = (Pairing.among(groups).line(first, second), lanes + second)
       expect (F64(fan.length[number]) - line.length).abs() < 5e-7
       if fan.pairs[number] == 0 { continue }
 

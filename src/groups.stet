@@ -163,8 +163,8 @@ pub spec fn Pairing.has_tally(self, tally: Tally, face: Face) -> Bool {
 }
 
 // The line that two groups share, with no friction.
-pub fn Groups.line(self, first: Size, second: Size) -> Line {
-  wedge.line_between(@list[first].normal, @list[second].normal)
+pub fn Pairing.line(self, first: Size, second: Size) -> Line {
+  wedge.line_between(@firsts.list[first].normal, @seconds.list[second].normal)
 }
 
 // How many of a group's fractures would hold this line, and their lowest and highest frictions.
@@ -181,11 +181,11 @@ fn Groups.holders(self, group: Group, line: Line) -> (Int, F64, F64) {
 
 // The pairs between two groups differ only in whether friction holds them, which it does if both
 // fractures would. For each kind that there is, this passes one's line, and how many there are.
-pub fn Groups.each_kind_of_pair(self, first: Size, second: Size, visit: fn(Line, Int)) {
-  (a, b) = (@list[first], @list[second])
+pub fn Pairing.each_kind_of_pair(self, first: Size, second: Size, visit: fn(Line, Int)) {
+  (a, b) = (@firsts.list[first], @seconds.list[second])
   line = @line(first, second)
-  (a_holders, a_weakest, a_strongest) = @holders(a, line)
-  (b_holders, b_weakest, b_strongest) = @holders(b, line)
+  (a_holders, a_weakest, a_strongest) = @firsts.holders(a, line)
+  (b_holders, b_weakest, b_strongest) = @seconds.holders(b, line)
   held = a_holders * b_holders
   if held > 0 {
     visit(Line { ..line, friction_sine: min(a_strongest, b_strongest) }, held)

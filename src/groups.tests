@@ -45,7 +45,7 @@ test "friction holds a pair only if both of its fractures would" {
 
   rock = Rock { planes, cutoff: wedge.Cutoff(2.0) }
   var kinds = List<(wedge.Verdict, Int)>()
-  Groups(rock).each_kind_of_pair(0, 1, (line, pairs) => {
+  Pairing.among(Groups(rock)).each_kind_of_pair(0, 1, (line, pairs) => {
     kinds.push((line.judge(Face(70.0, 180.0), rock.cutoff), pairs))
   })
 

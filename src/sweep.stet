@@ -1,6 +1,6 @@
 // Counts every wall at every flatter slope, in one pass over the pairs.
 import ./fan { Faces, Fan }
-import ./groups { Groups, Table, each_lane, lanes }
+import ./groups { Groups, Pairing, Table, each_lane, lanes }
 import ./plain { Tally }
 import ./survey { Slope, Wall }
 import ./wedge { Cutoff, Face, Line }
@@ -79,20 +79,20 @@ fn Counts.add_plainly(edit self, line: Line, pairs: Int, steps: Steps, cutoff: C
 fn Counts.add_later_pairs(
   edit self,
   edit lines: Fan,
-  groups: Groups,
+  pairing: Pairing,
   table: Table<F32>,
   steps: Steps,
   first: Size,
 ) {
-  for start in (first + 1) / lanes..table.blocks.size by fan.most_blocks {
-    lines.count(edit @able, groups, table, steps.faces, first, start)
+  for start in pairing.partners_from(first) / lanes..table.blocks.size by fan.most_blocks {
+    lines.count(edit @able, pairing, table, steps.faces, first, start)
     @always_parallel += lines.too_close
     @seen += lines.too_close + lines.judged
     each_lane(lines.doubtful, start, second => {
-      groups.each_kind_of_pair(
+      pairing.each_kind_of_pair(
         first,
         second,
-        (line, pairs) => @add_plainly(line, pairs, steps, groups.rock.cutoff),
+        (line, pairs) => @add_plainly(line, pairs, steps, pairing.cutoff()),
       )
     })
   }
@@ -117,21 +117,20 @@ pub fn never_falls(curve: [Step]) -> Bool {
 }
 
 // Stops the program if the counts can't be right.
-fn Counts.curve(self, slopes: [Slope], start: Size, groups: Groups) -> Curve {
+fn Counts.curve(self, slopes: [Slope], start: Size, pairing: Pairing) -> Curve {
   claim identical(result.map(step => step.slope)[..], slopes)
   claim never_falls(result)
   claim every step in result {
-    2 * (step.tally.unable + step.tally.able + step.tally.parallel)
-      == groups.rock.planes.size * (groups.rock.planes.size - 1)
+    step.tally.unable + step.tally.able + step.tally.parallel == pairing.pair_count()
   }
 
   // A pair that was missed would otherwise pass as unable to slide.
-  pairs = @seen + groups.pairs_within()
-  if pairs != plain.pair_count(groups.rock.planes.size) {
-    panic("the fast count missed or repeated a pair")
-  }
+  pairs = @seen + pairing.pairs_within_groups()
+  if pairs != pairing.pair_count() { panic("the fast count missed or repeated a pair") }
 
-  var curve: Curve = [], doubtful_able = 0, parallel = @always_parallel + groups.pairs_within()
+  var curve: Curve = []
+  var doubtful_able = 0
+  var parallel = @always_parallel + pairing.pairs_within_groups()
   for i, slope in slopes {
     doubtful_able += @changes[start + i].able
     parallel += @changes[start + i].parallel
@@ -145,7 +144,7 @@ fn Counts.curve(self, slopes: [Slope], start: Size, groups: Groups) -> Curve {
   curve
 }
 
-pub fn curves(groups: Groups, walls: [Wall], interval: Interval = 1) -> List<Curve> {
+pub fn curves_of(pairing: Pairing, walls: [Wall], interval: Interval) -> List<Curve> {
   claim result.size == walls.size and every curve in result { never_falls(curve) }
   claim every w, wall in walls {
     are_slopes_of(result[w].map(step => step.slope), wall, interval)
@@ -161,13 +160,13 @@ pub fn curves(groups: Groups, walls: [Wall], interval: Interval = 1) -> List<Cur
   steps = Steps { faces: Faces(faces), starts }
   size = steps.faces.list.size
   empty = Counts { able: List.filled(size, 0), changes: List.filled(size, Change {}) }
-  table = groups.table(number => F32(number))
-  counts = groups.fold(
+  table = pairing.seconds.table(number => F32(number))
+  counts = pairing.firsts.fold(
     empty,
     () => Fan(),
     (edit counted, edit lines, first) => counted.add_later_pairs(
       edit lines,
-      groups,
+      pairing,
       table,
       steps,
       first,
@@ -175,5 +174,9 @@ pub fn curves(groups: Groups, walls: [Wall], interval: Interval = 1) -> List<Cur
     Counts.join,
   )
 
-  List.filled_by(walls.size, w => counts.curve(slopes[w], steps.starts[w], groups))
+  List.filled_by(walls.size, w => counts.curve(slopes[w], steps.starts[w], pairing))
+}
+
+pub fn curves(groups: Groups, walls: [Wall], interval: Interval = 1) -> List<Curve> {
+  curves_of(Pairing.among(groups), walls, interval)
 }

@@ -108,16 +108,16 @@ test "counts that miss a pair, repeat one or fall as the wall steepens stop the 
   planes = List.filled_by(3, i => Plane(90.0, F64(i) * 20.0, 30.0))
   rock = Rock { planes, cutoff: Cutoff(2.0) }
   sound = Counts { able: [1, 2], changes: [Change {}, Change {}], seen: 3 }
-  expect sound.curve([1.0, 2.0], 0, Groups(rock))[1].tally == Tally { unable: 1, able: 2 }
+  expect sound.curve([1.0, 2.0], 0, Pairing.among(Groups(rock)))[1].tally
+    == Tally { unable: 1, able: 2 }
   for counts in [
     Counts { ..sound, seen: 2 },
     Counts { ..sound, seen: 4 },
     Counts { ..sound, able: [2, 1] },
   ] {
-    expect tasks.isolated(() => counts.curve([1.0, 2.0], 0, Groups(rock))) fails tasks.StopReport {
-      reason: :panic,
-      ..,
-    }
+    expect tasks.isolated(
+      () => counts.curve([1.0, 2.0], 0, Pairing.among(Groups(rock)))
+    ) fails tasks.StopReport { reason: :panic, .. }
   }
 }
 
@@ -152,4 +152,28 @@ test "they agree on short lines that lie almost in a face, where rounding moves 
   rock = Rock { planes: planes[..40] + planes, cutoff: Cutoff(0.01) }
   curve = curves(Groups(rock), [Wall { name: "", slope, dip_direction: toward }], 90)[0]
   expect curve.all(step => step.tally == plain.count(rock, Face(step.slope, toward)))
+}
+
+test "between two lots, the fast count judges each pair once, at every slope" (
+  seed: u64,
+  style: samples.Style,
+) {
+  var rng = random.new(seed)
+  (size, other_size) = (rng.below(10), rng.below(24))
+  parallel_angle = [0.01, 2.0, 15.0, 89.0][rng.below(4)]
+  rock = Rock(samples.fractures(edit rng, style, size), parallel_angle)
+  other = Rock(samples.fractures(edit rng, style, other_size), parallel_angle)
+  wall = samples.wall(edit rng, style)
+  for step in curves_of(Pairing.between(Groups(rock), Groups(other)), [wall], 1)[0] {
+    expect step.tally == samples.count_between(rock, other, Face(step.slope, wall.dip_direction))
+  }
+}
+
+test "it does so when a small group meets full ones, one of them with its own orientation" {
+  (few, many) = (Rock(samples.crowded()[268..273], 2.0), Rock(samples.crowded(), 2.0))
+  (rock, other) = if each(true, false) { (few, many) } else { (many, few) }
+  wall = Wall { name: "", slope: 70.0, dip_direction: 180.0 }
+  for step in curves_of(Pairing.between(Groups(rock), Groups(other)), [wall], 50)[0] {
+    expect step.tally == samples.count_between(rock, other, Face(step.slope, 180.0))
+  }
 }
