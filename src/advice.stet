@@ -1,7 +1,7 @@
 // Holds a wall against the user's threshold, and suggests a slope that meets it.
+import ./breakdown { Row }
 import ./groups { Groups }
 import ./plain { Tally }
-import ./recount
 import ./survey { Slope, Wall }
 import ./sweep { Curve, Step }
 import ./wedge { Face, Rock }
@@ -100,13 +100,13 @@ pub spec fn is_plain(step: Step, wall: Wall, rock: Rock) -> Bool {
 }
 
 // Counts each wall again at its step, if it has one, and stops the program if a tally was wrong.
-fn confirm(groups: Groups, walls: [Wall], steps: [Step?]) {
+fn confirm(groups: Groups, walls: [Wall], steps: [Step?], sets: [Groups] = []) {
   require steps.size == walls.size
   claim every w, wall in walls {
     if steps[w] is some(step) { is_plain(step, wall, groups.rock) }
   }
 
-  var faces = List<Face>(), tallies = List<Tally>()
+  var faces = List<Face>(), tallies = List<(Tally, List<Row>)>()
   spec var places = List<Int>()
   for w, wall in walls {
     invariant faces.size == tallies.size and places.size == w
@@ -114,17 +114,17 @@ fn confirm(groups: Groups, walls: [Wall], steps: [Step?]) {
       if steps[v] is some(step) {
         0 <= places[v] < faces.size
           and identical(faces[places[v]], Face(step.slope, walls[v].dip_direction))
-          and tallies[places[v]] == step.tally
+          and tallies[places[v]] == (step.tally, step.rows)
       }
     }
 
     spec places = places + [faces.size]
     step = steps[w] else continue
     faces.push(Face(step.slope, wall.dip_direction))
-    tallies.push(step.tally)
+    tallies.push((step.tally, step.rows))
   }
 
-  if recount.tallies(groups, faces) != tallies {
+  if breakdown.recounts(groups, sets, faces) != tallies {
     panic("the fast count differs from the plain one")
   }
 }
@@ -135,6 +135,7 @@ pub fn advise(
   walls: [Wall],
   curves: [Curve],
   threshold: Threshold,
+  sets: [Groups] = [],
 ) -> List<Advice> {
   require curves.size == walls.size, curves.all(curve => curve.size > 0)
   claim result.size == walls.size
@@ -157,7 +158,7 @@ pub fn advise(
   }
 
   proposed = List.filled_by(walls.size, w => propose(walls[w], curves[w], threshold))
-  confirm(groups, walls, proposed.map(advice => advice.approved()))
+  confirm(groups, walls, proposed.map(advice => advice.approved()), sets)
   proposed
 }
 
@@ -205,12 +206,14 @@ pub fn is_quick_to_recount(groups: Groups, walls: [Wall]) -> Bool {
       <= most_orientations * most_orientations * most_walls
 }
 
-// A threshold needs a step at every whole degree, whatever `interval` is.
+// A threshold needs a step at every whole degree, whatever `interval` is. `sets` has the same
+// fractures as `groups`, set by set, unless no sets were given.
 pub fn examine(
   groups: Groups,
   walls: [Wall],
   threshold: Threshold?,
   interval: sweep.Interval = 1,
+  sets: [Groups] = [],
 ) -> List<Finding> {
   claim result.size == walls.size
   claim every w, wall in walls { result[w].is_sound(wall, groups.rock, threshold) }
@@ -235,13 +238,14 @@ pub fn examine(
     }
   }
 
-  curves = sweep.curves(groups, walls, if threshold is none { interval } else { 1 })
+  curves = breakdown.curves(groups, sets, walls, if threshold is none { interval } else { 1 })
   if is_quick_to_recount(groups, walls) {
-    confirm(groups, walls, curves.map(curve => curve.last()))
+    confirm(groups, walls, curves.map(curve => curve.last()), sets)
   }
 
-  given =
-    threshold.map(wanted => advise(groups, walls, curves, wanted).map(advice => (advice, wanted)))
+  given = threshold.map(
+    wanted => advise(groups, walls, curves, wanted, sets).map(advice => (advice, wanted))
+  )
   List.filled_by(walls.size, w => Finding {
     wall: walls[w],
     curve: curves[w],

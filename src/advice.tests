@@ -107,3 +107,22 @@ test "a steep survey of 4,000 orientations is recounted, though each was measure
   rock = Rock { planes, cutoff: wedge.Cutoff(2.0) }
   expect is_quick_to_recount(Groups(rock), [Wall { name: "", slope: 60.0, dip_direction: 0.0 }])
 }
+
+test "a pair in the wrong row stops the program, though the wall's count is right" {
+  sim.allow_panics(1)
+  var rng = random.new(3)
+  fractures = samples.fractures(edit rng, :scattered, 20)
+  rock = Rock(fractures, 2.0)
+  rocks = [Rock(fractures[..8], 2.0), Rock(fractures[8..], 2.0)]
+  sets = rocks.map(part => Groups(part))
+  walls = [Wall { name: "", slope: 80.0, dip_direction: 0.0 }]
+  var step = sweep.as_it_stands(breakdown.curves(Groups(rock), sets, walls, 90)[0])
+  confirm(Groups(rock), walls, [step], sets)
+
+  step.rows[0].tally.able -= 1
+  step.rows[1].tally.able += 1
+  expect tasks.isolated(() => confirm(Groups(rock), walls, [step], sets)) fails tasks.StopReport {
+    reason: :panic,
+    ..,
+  }
+}

@@ -107,7 +107,7 @@ fn save_listing(path: Path, wedges: Listing) {
 fn run(options: Options) -> u8 {
   // It exits with 1 just when a wall was told to flatten, or that no slope will do.
   claim if succeeds {
-    any advice.examine(_, _, _, _) returned findings {
+    any advice.examine(_, _, _, _, _) returned findings {
       result
         == u8(findings.any(finding => finding.advice is some((:flatten(_) | :out_of_reach(_), _))))
     }
@@ -115,7 +115,7 @@ fn run(options: Options) -> u8 {
 
   // It exits with 0 only if every wall meets the threshold by the plain count.
   claim if succeeds and result == 0 {
-    any advice.examine(groups, walls, threshold, _) returned _ {
+    any advice.examine(groups, walls, threshold, _, _) returned _ {
       if threshold is some(wanted) { advice.all_meet(walls, groups.rock, wanted) }
     }
   }
@@ -130,7 +130,7 @@ fn run(options: Options) -> u8 {
       and identical(angle, options.parallel)
   }
 
-  claim before advice.examine(groups, walls, threshold, _) {
+  claim before advice.examine(groups, walls, threshold, _, _) {
     last Rock.new(_, _) returned rock
       and identical(groups.rock, rock)
       and last survey.read_walls(_) returned all
@@ -142,7 +142,7 @@ fn run(options: Options) -> u8 {
   claim before alone.warnings(fractures, findings, _) {
     last survey.read_fractures(_) returned all
       and identical(fractures, all[..])
-      and last advice.examine(_, _, _, _) returned examined
+      and last advice.examine(_, _, _, _, _) returned examined
       and identical(findings, examined[..])
   }
 
@@ -160,7 +160,8 @@ fn run(options: Options) -> u8 {
   threshold =
     options.threshold.map(limit => Threshold { limit, ignores_parallel: options.ignore_parallel })
   interval = if options.plot is none { options.step } else { 1 }  // A chart shows every degree.
-  findings = advice.examine(groups, walls, threshold, interval)
+  rocks = sets.map(known => known.divide(rock)) else []
+  findings = advice.examine(groups, walls, threshold, interval, rocks.map(part => Groups(part)))
   warnings = alone.warnings(fractures, findings, sets)
 
   print(stream, report.heading(fractures.size, options.parallel, sets))

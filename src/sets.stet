@@ -46,3 +46,21 @@ pub fn Sets.count_each(self, is_picked: fn(Size) -> Bool) -> List<Size> {
 }
 
 pub fn Sets.sizes(self) -> List<Size> { @count_each(_ => true) }
+
+// Each set's fractures, as a rock of their own.
+pub fn Sets.divide(self, rock: Rock) -> List<Rock> {
+  require @places.size == rock.planes.size
+
+  List.filled_by(@names.size, set => Rock { planes: @members(set, rock), cutoff: rock.cutoff })
+}
+
+fn Sets.members(self, set: Size, rock: Rock) -> List<Plane> {
+  require @places.size == rock.planes.size
+
+  var planes = List<Plane>()
+  for i, place in @places {
+    if place == set { planes.push(rock.planes[i]) }
+  }
+
+  planes
+}

@@ -1,11 +1,13 @@
 // Counts every wall at every flatter slope, in one pass over the pairs.
+import ./breakdown { Row }
 import ./fan { Faces, Fan }
 import ./groups { Groups, Pairing, Table, each_lane, lanes }
 import ./plain { Tally }
 import ./survey { Slope, Wall }
 import ./wedge { Cutoff, Face, Line }
 
-pub data Step { slope: Slope, tally: Tally }
+// `rows` breaks the tally down by set, if there are sets.
+pub data Step { slope: Slope, tally: Tally, rows: List<Row> = [] }
 
 // A wall's steps, flattest first. The last is the wall as it stands.
 pub type Curve = List<Step>
