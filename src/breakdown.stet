@@ -72,3 +72,17 @@ pub fn recounts(groups: Groups, sets: [Groups], faces: [Face]) -> List<(Tally, L
     (total(rows), rows)
   })
 }
+
+// Shares are compared exactly, and a row with none judged has no share.
+fn Row.ranks_above(self, other: Row) -> Bool {
+  (judged, other_judged) = (@tally.judged(), other.tally.judged())
+  (judged == 0, i128(other.tally.able) * i128(judged), @first, @second)
+    < (other_judged == 0, i128(@tally.able) * i128(other_judged), other.first, other.second)
+}
+
+// The rows that have a pair, with the highest share first.
+pub fn ranked(rows: [Row]) -> List<Row> {
+  var shown = rows.filter(row => row.tally.total() > 0)
+  shown.sort_with(Row.ranks_above)
+  shown
+}

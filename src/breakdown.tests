@@ -42,3 +42,23 @@ test "each pair is in its own row, fast or recounted, and the rows add up" (
     expect recounts(whole, grouped, faces) == expected
   }
 }
+
+test "rows are ranked by exact share, then by their sets, with those that have none judged last" {
+  // The first two differ by less than an F64 can tell, and their products don't fit in 64 bits.
+  many = 1_000_000_000_000
+  in_order = [
+    Row { first: 3, second: 3, tally: Tally { able: many + 1, unable: 1 } },
+    Row { first: 2, second: 2, tally: Tally { able: many, unable: 1 } },
+    Row { first: 0, second: 2, tally: Tally { able: 1, unable: 2, parallel: 90 } },
+    Row { first: 0, second: 3, tally: Tally { able: 3, unable: 6 } },
+    Row { first: 1, second: 1, tally: Tally { able: 2, unable: 4 } },
+    Row { first: 2, second: 3, tally: Tally { unable: 5 } },
+    Row { first: 0, second: 0, tally: Tally { parallel: 1 } },
+    Row { first: 1, second: 2, tally: Tally { parallel: 7 } },
+  ]
+
+  var rows = in_order.list(), rng = random.new(u64(each(0..20)))
+  rows.push(Row { first: 0, second: 1, tally: Tally {} })
+  rng.shuffle(edit rows)
+  expect ranked(rows) == in_order
+}

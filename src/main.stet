@@ -166,7 +166,7 @@ fn run(options: Options) -> u8 {
 
   print(stream, report.heading(fractures.size, options.parallel, sets))
   for w, finding in findings {
-    print(stream, report.wall_section(finding, options.step))
+    print(stream, report.wall_section(finding, options.step, sets))
     if warnings[w] is some(warning) {
       print(stream, report.warning_section(warning, fractures.size, sets))
     }

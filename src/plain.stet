@@ -9,6 +9,8 @@ pub data Tally { unable: Int = 0, able: Int = 0, parallel: Int = 0 }
 
 pub fn Tally.total(self) -> Int { @unable + @able + @parallel }
 
+pub fn Tally.judged(self) -> Int { @unable + @able }
+
 // The rest of the pairs are unable to slide.
 pub fn Tally.out_of(pairs: Int, able: Int, parallel: Int) -> Tally {
   Tally { unable: pairs - able - parallel, able, parallel }

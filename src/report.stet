@@ -3,6 +3,7 @@ import printf
 import unicode
 import ./advice { Advice, Finding, Threshold }
 import ./alone { Warning }
+import ./breakdown { Row }
 import ./plain { Tally }
 import ./sets { Sets }
 import ./survey { Wall }
@@ -75,6 +76,26 @@ fn slope_table(curve: [Step], interval: Interval) -> Text {
   unicode.format_table(rows, [:right, :right, :right])
 }
 
+fn row_name(row: Row, sets: Sets) -> Text {
+  printf.replace_control_chars("{sets.names[row.first]} + {sets.names[row.second]}")
+}
+
+fn set_table(rows: [Row], sets: Sets) -> Text {
+  var cells: List<List<Text>> = [["  sets", "able", "parallel", "unable", "share of judged"]]
+  for row in breakdown.ranked(rows) {
+    tally = row.tally
+    cells.push([
+      "  {row_name(row, sets)}",
+      tally.able.with_commas(),
+      tally.parallel.with_commas(),
+      tally.unable.with_commas(),
+      if tally.judged() == 0 { "-" } else { percent(tally.able, tally.judged()) },
+    ])
+  }
+
+  unicode.format_table(cells, [:left, :right, :right, :right, :right])
+}
+
 fn risk(tally: Tally, threshold: Threshold) -> Text {
   (count, whole) = (threshold.at_risk(tally), threshold.considered(tally))
   if whole == 0 { return "no pair can be judged" }
@@ -109,9 +130,11 @@ fn advice_section(given: Advice, threshold: Threshold) -> Text {
   section
 }
 
-pub fn wall_section(finding: Finding, interval: Interval) -> Text {
-  counts = tally_table(sweep.as_it_stands(finding.curve).tally)
+pub fn wall_section(finding: Finding, interval: Interval, sets: Sets?) -> Text {
+  standing = sweep.as_it_stands(finding.curve)
+  counts = tally_table(standing.tally)
   var section = "\n{wall_title(finding.wall)}\n{counts}\n{slope_table(finding.curve, interval)}"
+  if sets is some(known) { section.add("\n{set_table(standing.rows, known)}") }
   if finding.advice is some((given, threshold)) { section.add(advice_section(given, threshold)) }
   section
 }
