@@ -51,6 +51,10 @@ pub spec fn Threshold.allows(self, tally: Tally) -> Bool {
   }
 }
 
+fn is_within(part: Int, whole: Int, most: Percent) -> Bool {
+  i128(part) * 1_000_000 <= i128(most.units) * i128(whole)
+}
+
 pub fn Threshold.is_met(self, tally: Tally) -> Bool {
   claim result == @allows(tally)
 
@@ -58,13 +62,44 @@ pub fn Threshold.is_met(self, tally: Tally) -> Bool {
   if @considered(tally) <= 0 { return false }
   match @limit {
     :pairs(most) => @at_risk(tally) <= most
-    :percent(most) =>
-      i128(@at_risk(tally)) * 1_000_000 <= i128(most.units) * i128(@considered(tally))
+    :percent(most) => is_within(@at_risk(tally), @considered(tally), most)
   }
+}
+
+// Only a share holds for a row, and only for the row's judged pairs.
+spec fn Threshold.allows_row(self, tally: Tally) -> Bool {
+  judged = tally.able + tally.unable
+  match @limit {
+    :pairs(_) => true
+    :percent(most) => judged == 0 or tally.able * 100 * 10_000 <= most.units * judged
+  }
+}
+
+pub spec fn Threshold.allows_step(self, step: Step) -> Bool {
+  @allows(step.tally) and every row in step.rows { @allows_row(row.tally) }
+}
+
+fn Threshold.is_met_by_row(self, tally: Tally) -> Bool {
+  claim result == @allows_row(tally)
+
+  :percent(most) = @limit else return true
+  tally.judged() == 0 or is_within(tally.able, tally.judged(), most)
+}
+
+fn Threshold.is_met_at(self, step: Step) -> Bool {
+  claim result == @allows_step(step)
+
+  @is_met(step.tally) and step.rows.all(row => @is_met_by_row(row.tally))
 }
 
 // Each case holds the step that it's about. That's the flattest one for `out_of_reach`.
 pub type Advice = keep(Step) | flatten(Step) | out_of_reach(Step)
+
+pub fn Advice.step(self) -> Step {
+  match self {
+    :keep(step) | :flatten(step) | :out_of_reach(step) => step
+  }
+}
 
 // The step that a wall is said to meet the threshold at.
 fn Advice.approved(self) -> Step? {
@@ -77,10 +112,10 @@ spec fn Advice.is_labeled_for(self, wall: Wall) -> Bool {
 
 // It gives up only if no step will do, and otherwise takes the last that will.
 spec fn is_best(given: Advice, curve: [Step], threshold: Threshold) -> Bool {
-  step = given.approved() else return every each in curve { not threshold.allows(each.tally) }
-  threshold.allows(step.tally) and any i in 0..curve.size {
+  step = given.approved() else return every each in curve { not threshold.allows_step(each) }
+  threshold.allows_step(step) and any i in 0..curve.size {
     identical(curve[i], step)
-      and every j in i + 1..curve.size { not threshold.allows(curve[j].tally) }
+      and every j in i + 1..curve.size { not threshold.allows_step(curve[j]) }
   }
 }
 
@@ -89,7 +124,7 @@ fn propose(wall: Wall, curve: [Step], threshold: Threshold) -> Advice {
   claim is_best(result, curve, threshold) and result.is_labeled_for(wall)
 
   steepest =
-    curve.find_last_where(step => threshold.is_met(step.tally)) else return :out_of_reach(curve[0])
+    curve.find_last_where(step => threshold.is_met_at(step)) else return :out_of_reach(curve[0])
   step = curve[steepest]
   if step.slope == wall.slope { :keep(step) } else { :flatten(step) }
 }
@@ -146,7 +181,7 @@ pub fn advise(
   // Whatever the curves say, a slope that's approved meets the threshold by the plain count.
   claim every w, wall in walls {
     if result[w] is :keep(step) | :flatten(step) {
-      is_plain(step, wall, groups.rock) and threshold.allows(step.tally)
+      is_plain(step, wall, groups.rock) and threshold.allows_step(step)
     }
   }
 
@@ -179,9 +214,9 @@ pub spec fn Finding.is_sound(self, wall: Wall, rock: Rock, threshold: Threshold?
   (given, held_to) = @advice else return threshold is none
   threshold is some(wanted) and identical(held_to, wanted) and match given {
     :keep(step) =>
-      step.slope == wall.slope and is_plain(step, wall, rock) and wanted.allows(step.tally)
+      step.slope == wall.slope and is_plain(step, wall, rock) and wanted.allows_step(step)
     :flatten(step) =>
-      step.slope < wall.slope and is_plain(step, wall, rock) and wanted.allows(step.tally)
+      step.slope < wall.slope and is_plain(step, wall, rock) and wanted.allows_step(step)
     :out_of_reach(_) => true
   }
 }

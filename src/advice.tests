@@ -2,6 +2,7 @@ import random
 import sim
 import tasks
 import ./samples
+import ./sets { Sets }
 import ./wedge { Rock }
 
 fn read_limit(text: Str) -> Limit? { Limit.read(text) }
@@ -125,4 +126,76 @@ test "a pair in the wrong row stops the program, though the wall's count is righ
     reason: :panic,
     ..,
   }
+}
+
+fn step_with(row: Tally) -> Step {
+  rows = [Row { first: 0, second: 0, tally: row }]
+  Step { slope: 60.0, tally: Tally { unable: 1_000_000 }, rows }
+}
+
+test "a row meets a share exactly at its limit, whatever is done with parallel pairs" {
+  threshold = Threshold { limit: :percent(3), ignores_parallel: each(false, true) }
+  parallel = each(0, 1000)
+  expect threshold.is_met_at(step_with(Tally { able: 3, unable: 97, parallel }))
+  expect not threshold.is_met_at(step_with(Tally { able: 3, unable: 96, parallel }))
+  expect threshold.is_met_at(step_with(Tally { parallel }))
+}
+
+expect Threshold { limit: :pairs(0) }.is_met_at(step_with(Tally { able: 5 }))
+
+// Whether a slope meets a whole percentage, for the wall and each two sets, pair by pair.
+fn meets_plainly(rock: Rock, rocks: [Rock], face: Face, percent: Int, ignores: Bool) -> Bool {
+  whole = plain.count(rock, face)
+  risky = whole.able + if ignores { 0 } else { whole.parallel }
+  if risky + whole.unable == 0 or 100 * risky > percent * (risky + whole.unable) { return false }
+  for t, later in rocks {
+    for s, earlier in rocks[..t + 1] {
+      row = if s == t {
+        plain.count(later, face)
+      } else {
+        samples.count_between(earlier, later, face)
+      }
+
+      if 100 * row.able > percent * (row.able + row.unable) { return false }
+    }
+  }
+
+  true
+}
+
+// It's 0 if no slope will do.
+fn approved_slope(finding: Finding) -> F64 {
+  (given, _) = finding.advice else panic("there's a threshold")
+  step = given.approved() else return 0.0
+  step.slope
+}
+
+test "with sets, the advice is what trying each slope plainly finds, and is never steeper" (
+  seed: u64,
+  style: samples.Style,
+  ignores_parallel: Bool,
+) {
+  var rng = random.new(seed)
+  rock = Rock(samples.fractures(edit rng, style, 16), 2.0)
+  rocks = Sets(samples.sets(edit rng, style), rock).divide(rock)
+  (wall, percent) = (samples.wall(edit rng, style), rng.below(51))
+  limit = Limit.read("{percent}%") else panic("it's a share")
+  threshold = Threshold { limit, ignores_parallel }
+
+  var slope: F64 = wall.slope
+  while slope > 0.0
+      and not meets_plainly(
+        rock,
+        rocks,
+        Face(slope, wall.dip_direction),
+        percent,
+        ignores_parallel,
+      ) {
+    slope = slope.ceil() - 1.0
+  }
+
+  with_sets = examine(Groups(rock), [wall], threshold, 1, rocks.map(part => Groups(part)))[0]
+  without = examine(Groups(rock), [wall], threshold)[0]
+  expect approved_slope(with_sets) == slope <= approved_slope(without)
+  expect with_sets.is_over_threshold() == (slope < wall.slope)
 }

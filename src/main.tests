@@ -623,3 +623,74 @@ test "parallel pairs still count against the whole wall" with scenarios {
     expect ran == CommandResult { exit_code: 1, stdout }
   })
 }
+
+test "a row that's over a share flattens a wall that would meet it as a whole" with scenarios {
+  stdout = """
+    10 fractures make 45 pairs. Those under 2° apart are too nearly parallel to judge.
+    By set: 2 in J1, 2 in J2, 6 in Bedding, 0 in other.
+
+    Ramp: 65° slope, facing 180°
+      able to slide         4   8.89%
+      too nearly parallel   0   0.00%
+      unable to slide      41  91.11%
+
+      slope  able to slide  share
+        65°              4  8.89%  ██████████████████████████████
+        60°              4  8.89%  ██████████████████████████████
+        45°              0  0.00%
+
+      sets               able  parallel  unable  share of judged
+      J1 + J2               4         0       0          100.00%
+      J1 + J1               0         0       1            0.00%
+      J1 + Bedding          0         0      12            0.00%
+      J2 + J2               0         0       1            0.00%
+      J2 + Bedding          0         0      12            0.00%
+      Bedding + Bedding     0         0      15            0.00%
+
+      Over the threshold of 25%. Suggested slope: 50°.
+      Checked pair by pair at 50°: 1 pair able to slide or too nearly parallel (2.23%).
+      Highest share at 50°: J1 + J2, 1 of 4 judged (25.00%).
+
+      Warning: 1 of 10 fractures could slide alone at 65°.
+      By set: 1 in J1, 0 in J2, 0 in Bedding, 0 in other.
+      At the suggested 50°, 0 could.
+      None could at 62°.
+
+    """
+
+  rows = "60,135,30\n54,135,30\n60,225,30\n66,225,30\n"
+    + "10,0,25\n14,20,25\n6,340,25\n17,350,25\n12,45,25\n8,70,25\n"
+  with_tool(() => {
+    ran = run_with_sets(rows, "Ramp,65,180\n", "--threshold 25% --step 15")
+    expect ran == CommandResult { exit_code: 1, stdout }
+  })
+}
+
+test "flat joints dilute the wall's share, but not a row's" with scenarios {
+  rows = "60,135,30\n60,225,30\n58,180,30\n" + "10,0,25\n".repeat(40)
+  options = "--threshold 5% --ignore-parallel"
+  with_tool(() => {
+    expect run_on(rows, "Ramp,65,180\n", options).exit_code == 0
+    ran = run_with_sets(rows, "Ramp,65,180\n", "{options} --plot p.svg")
+    expect ran.exit_code == 1 and ran.stdout.contains("Suggested slope: 50°.")
+    expect ran.stdout.contains("At the suggested 50°, 0 could.")
+    expect not ran.stdout.contains("Highest share")
+    expect read_file("p.svg") is some(svg) and svg.contains("suggested slope, 50°")
+  })
+}
+
+test "the highest share is given for a wall that meets it, and for one that can't" with scenarios {
+  // The first three meet in a level line, which slides at any slope.
+  rows = "60,135,0\n60,135,0\n60,315,0\n" + "10,0,25\n"
+  with_tool(() => {
+    expect run_with_sets(rows, "Ramp,65,90\n", "--threshold 99%").stdout.contains(
+      "  Over the threshold of 99%, and no flatter slope meets it.\n"
+        + "  Even at 1°: 3 pairs able to slide or too nearly parallel (50.00%).\n"
+        + "  Highest share at 1°: J1 + other, 2 of 2 judged (100.00%).\n"
+        + "  No slope clears a pair that's too nearly parallel."
+    )
+    met = run_with_sets(rows, "Ramp,62.5,90\n", "--threshold 100%")
+    expect met.exit_code == 0
+    expect met.stdout.contains(").\n  Highest share at 62.5°: J1 + Bedding, 2 of 2 judged")
+  })
+}

@@ -115,7 +115,19 @@ pub fn conclusion(given: Advice, threshold: Threshold) -> Text {
   }
 }
 
-fn advice_section(given: Advice, threshold: Threshold) -> Text {
+// The row that would be first at this step, unless it has no pair that's able to slide.
+fn highest_share(step: Step, sets: Sets) -> Text {
+  rows = breakdown.ranked(step.rows)
+  if rows.first() is some(row) and row.tally.able > 0 {
+    (able, judged) = (row.tally.able, row.tally.judged())
+    share = "{able.with_commas()} of {judged.with_commas()} judged ({percent(able, judged)})"
+    return "  Highest share at {step.slope}°: {row_name(row, sets)}, {share}.\n"
+  }
+
+  ""
+}
+
+fn advice_section(given: Advice, threshold: Threshold, sets: Sets?) -> Text {
   evidence = match given {
     :keep(step) | :flatten(step) =>
       "Checked pair by pair at {step.slope}°: {risk(step.tally, threshold)}."
@@ -123,6 +135,10 @@ fn advice_section(given: Advice, threshold: Threshold) -> Text {
   }
 
   var section = "\n  {conclusion(given, threshold)}\n  {evidence}\n"
+  if sets is some(known) and threshold.limit is :percent(_) {
+    section.add(highest_share(given.step(), known))
+  }
+
   if given is :out_of_reach(step) and threshold.at_risk(step.tally) > step.tally.able {
     section.add("  No slope clears a pair that's too nearly parallel. See --ignore-parallel.\n")
   }
@@ -135,7 +151,10 @@ pub fn wall_section(finding: Finding, interval: Interval, sets: Sets?) -> Text {
   counts = tally_table(standing.tally)
   var section = "\n{wall_title(finding.wall)}\n{counts}\n{slope_table(finding.curve, interval)}"
   if sets is some(known) { section.add("\n{set_table(standing.rows, known)}") }
-  if finding.advice is some((given, threshold)) { section.add(advice_section(given, threshold)) }
+  if finding.advice is some((given, threshold)) {
+    section.add(advice_section(given, threshold, sets))
+  }
+
   section
 }
 
