@@ -3,6 +3,7 @@
 // It may have millions of rows, so it's made a few pieces at a time, on all cores.
 import file_changes
 import ./rows { Opening, Rows, Wording }
+import ./sets { Sets }
 import ./sliders { Candidates, Sieve }
 import ./survey { Fracture, Wall }
 import ./wedge { Face, Rock }
@@ -23,11 +24,17 @@ pub type Listing {
 }
   claim @sieve.is_for(@rock) and every face in @faces { wedge.is_unit(face.normal) }
 
-pub fn Listing.new(fractures: [Fracture], rock: Rock, walls: [Wall], counted: [Int]) -> Listing {
+pub fn Listing.new(
+  fractures: [Fracture],
+  rock: Rock,
+  walls: [Wall],
+  counted: [Int],
+  sets: Sets? = none,
+) -> Listing {
   require fractures.size == rock.planes.size, counted.size == walls.size
 
   faces = walls.map(wall => Face.checked(wall.slope, wall.dip_direction))
-  Listing { rock, walls, faces, counted, sieve: Sieve(rock), wording: Wording(fractures) }
+  Listing { rock, walls, faces, counted, sieve: Sieve(rock), wording: Wording(fractures, sets) }
 }
 
 // The list and the counts are worked out in different ways, so this checks both.
@@ -108,7 +115,7 @@ pub fn Listing.stream<E>(self, add: fn([u8]) fails E, pairs_in_piece: Int = piec
   require pairs_in_piece > 0
   claim if succeeds { Listing.check called }
 
-  add(rows.header())
+  add(@wording.header())
   var cursor = Cursor {}, pieces = List.filled(pieces_at_once, Piece {})
   var listed = List.filled(@walls.size, 0)
   while cursor.fill(edit pieces, edit listed, self, pairs_in_piece) {
@@ -132,7 +139,7 @@ fn add_aligned(edit out: file_changes.Writer, bytes: [u8]) {
 pub fn Listing.write(self, edit out: file_changes.Writer) {
   claim if succeeds { Listing.check called }
 
-  out.add(rows.header())
+  out.add(@wording.header())
   var cursor = Cursor {}, rounds = List.filled(2, List.filled(pieces_at_once, Piece {}))
   var listed = List.filled(@walls.size, 0)
   _ = rounds.pipeline(

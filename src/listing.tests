@@ -4,11 +4,15 @@ import sim
 import tasks
 import ./plain
 import ./samples
+import ./survey { FractureSet }
 
 // What a listing has to hold.
-fn plain_listing(fractures: [Fracture], rock: Rock, walls: [Wall]) -> Text {
+fn plain_listing(fractures: [Fracture], rock: Rock, walls: [Wall], sets: Sets?) -> Text {
   var out = csv.Writer.for_people(',', line_ending: :lf)
-  out.write_row(["wall", "first", "second", "trend", "plunge", "friction"])
+  header: List<Text> = [
+    "wall", "first", "second", "trend", "plunge", "friction", "first_set", "second_set",
+  ]
+  out.write_row(header[..if sets is none { 6 } else { 8 }])
   for wall in walls {
     face = Face(wall.slope, wall.dip_direction)
     for i, first in fractures {
@@ -22,6 +26,10 @@ fn plain_listing(fractures: [Fracture], rock: Rock, walls: [Wall]) -> Text {
         out.write_cell(line.trend().to_fixed(2))
         out.write_cell(line.plunge().to_fixed(2))
         out.write_cell("{min(first.friction, fractures[j].friction)}")
+        if sets is some(known) {
+          for at in [i, j] { out.write_cell(known.names[known.places[at]]) }
+        }
+
         out.end_row()
       }
     }
@@ -30,12 +38,19 @@ fn plain_listing(fractures: [Fracture], rock: Rock, walls: [Wall]) -> Text {
   out.take_text()
 }
 
-fn expect_plain_listing(fractures: [Fracture], walls: [Wall], pairs_in_piece: Int = piece_pairs) {
+fn expect_plain_listing(
+  fractures: [Fracture],
+  walls: [Wall],
+  pairs_in_piece: Int = piece_pairs,
+  given: List<FractureSet>? = none,
+) {
   rock = Rock(fractures, 2.0)
+  sets = given.map(all => Sets(all, rock))
   var listed = List<u8>()
   counted = walls.map(wall => plain.count(rock, Face(wall.slope, wall.dip_direction)).able)
-  Listing(fractures, rock, walls, counted).stream(piece => listed.extend(piece), pairs_in_piece)
-  expect listed.utf8_lossy() == plain_listing(fractures, rock, walls)
+  Listing(fractures, rock, walls, counted, sets)
+    .stream(piece => listed.extend(piece), pairs_in_piece)
+  expect listed.utf8_lossy() == plain_listing(fractures, rock, walls, sets)
 }
 
 test "the list is the plain one, however it's cut into pieces" (seed: u64, style: samples.Style) {
@@ -44,6 +59,7 @@ test "the list is the plain one, however it's cut into pieces" (seed: u64, style
   fractures = samples.fractures(edit rng, style, size)
   walls = [samples.wall(edit rng, style), samples.wall(edit rng, style)]
   expect_plain_listing(fractures, walls, 1 + rng.below(60))
+  expect_plain_listing(fractures, walls, 1 + rng.below(60), samples.sets(edit rng, style))
 }
 
 test "it's the plain one over several blocks, with more wedges in a span than fit at once" {
@@ -87,6 +103,27 @@ test "odd names and frictions are written as the CSV writer would" {
   })
 
   expect_plain_listing(fractures, [Wall { name: each(odd_names), slope: 80.0, dip_direction: 0.0 }])
+}
+
+test "so are the names of sets, in rows that have no room to spare" {
+  var rng = random.new(5)
+  names = odd_names[1..].list() + ["w".repeat(30), "7"]
+  given = List.filled_by(names.size, s => FractureSet {
+    name: names[s],
+    dip: 60.0,
+    dip_direction: F64(20 * s),
+    radius: 5.0,
+  })
+
+  fractures = List.filled_by(54, i => Fracture {
+    id: "x".repeat(31),
+    dip: 60.0,
+    dip_direction: F64(i * 20 % 360),
+    friction: if rng.below(2) == 0 { 30.0 } else { 20.123456789012 },
+  })
+
+  walls = [Wall { name: "n".repeat(31), slope: 80.0, dip_direction: each(0.0, 180.0) }]
+  expect_plain_listing(fractures, walls, given: given)
 }
 
 test "angles that are halfway between two hundredths are rounded as the plain list does" {

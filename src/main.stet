@@ -179,7 +179,7 @@ fn run(options: Options) -> u8 {
   if options.wedges is some(file) {
     refuse_overwrites(options)  // A plot that's new can only be recognized now that it exists.
     counted = findings.map(finding => sweep.as_it_stands(finding.curve).tally.able)
-    save_listing(file.path(), Listing(fractures, rock, walls, counted))
+    save_listing(file.path(), Listing(fractures, rock, walls, counted, sets))
   }
 
   if findings.any(finding => finding.is_over_threshold()) { 1 } else { 0 }

@@ -694,3 +694,26 @@ test "the highest share is given for a wall that meets it, and for one that can'
     expect met.stdout.contains(").\n  Highest share at 62.5°: J1 + Bedding, 2 of 2 judged")
   })
 }
+
+test "the list of wedges names each fracture's set" with scenarios {
+  expected = """
+    wall,first,second,trend,plunge,friction,first_set,second_set
+    Ramp,A,B,180.00,50.77,30,J2,J1
+    Ramp,A,C,162.52,38.67,30,J2,other
+    Ramp,B,C,197.48,38.67,30,J1,other
+
+    """
+
+  with_tool(() => {
+    write_file("f.csv", "id,dip,dip_direction,friction\nA,60,225,30\nB,60,135,32\nC,40,180,30\n")
+    write_file("w.csv", "name,slope,dip_direction\nRamp,65,180\n")
+    write_file("s.csv", "name,dip,dip_direction,radius\n{three_sets}")
+    ran = run_command("f.csv w.csv --sets s.csv --wedges /dev/stdout")
+    expect ran.exit_code == 0 and ran.stdout == expected
+    expect run_command("f.csv w.csv --sets s.csv --wedges out.csv").exit_code == 0
+    expect read_file("out.csv") == expected
+
+    write_file("s.csv", "name,dip,dip_direction,radius\n=J1,60,135,20\n")
+    expect run_command("f.csv w.csv --sets s.csv --wedges /dev/stdout").stdout.count("'=J1") == 2
+  })
+}

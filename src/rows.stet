@@ -3,6 +3,7 @@
 // Most rows need no quotes, and are put together from text that's prepared once. Any other goes
 // through the CSV writer.
 import csv
+import ./sets { Sets }
 import ./sliders { Candidates }
 import ./survey { Fracture, Wall }
 import ./wedge { Line, Rock }
@@ -14,16 +15,6 @@ fn row_of(cells: [Str]) -> Text {
   for cell in cells { out.write_cell(cell) }
   out.end_row()
   out.take_text()
-}
-
-pub fn header() -> Text {
-  row_of(["wall", "first", "second", "trend", "plunge", "friction"])
-}
-
-fn plain_row(wall: Wall, first: Fracture, second: Fracture, line: Line) -> Text {
-  (trend, plunge) = (line.trend().to_fixed(2), line.plunge().to_fixed(2))
-  friction = "{min(first.friction, second.friction)}"
-  row_of([wall.name, first.id, second.id, trend, plunge, friction])
 }
 
 // Whether the CSV writer would leave these cells, and any after them, as they are.
@@ -50,7 +41,8 @@ const opening_room = 64
 const id_room = 32
 const angle_room = 8
 const ending_room = 16
-const row_room = opening_room + id_room + 2 * angle_room + ending_room
+const sets_room = 64
+const row_room = opening_room + id_room + 2 * angle_room + ending_room + sets_room
 
 // A fracture's id with its comma, and its friction with a newline. Their bits put frictions in the
 // same order as `min` does, with -0 below 0.
@@ -68,10 +60,46 @@ fn label_of(fracture: Fracture) -> Label {
   Label { id: Snippet {}, ending: Snippet {}, friction_bits }
 }
 
-pub type Wording { fractures: [Fracture], labels: List<Label> }
+// The last two cells of a row, from the comma before them. It's empty if they need the CSV writer.
+fn set_cells_of(first: Str, second: Str) -> Snippet<sets_room> {
+  if not are_bare([first, second]) { return Snippet {} }
+  snippet<sets_room>(",{first},{second}\n") else Snippet {}
+}
 
-pub fn Wording.new(fractures: [Fracture]) -> Wording {
-  Wording { fractures, labels: fractures.map(label_of) }
+// `set_cells` goes by the first fracture's set, and then the second's.
+pub type Wording {
+  fractures: [Fracture],
+  sets: Sets?,
+  labels: List<Label>,
+  set_cells: List<List<Snippet<sets_room>>>,
+}
+
+pub fn Wording.new(fractures: [Fracture], sets: Sets?) -> Wording {
+  names = sets?.names else []
+  set_cells = names.map(first => names.map(second => set_cells_of(first, second)))
+  Wording { fractures, sets, labels: fractures.map(label_of), set_cells }
+}
+
+pub fn Wording.header(self) -> Text {
+  var cells: List<Str> = ["wall", "first", "second", "trend", "plunge", "friction"]
+  if @sets is not none { cells.append(["first_set", "second_set"]) }
+  row_of(cells)
+}
+
+fn Wording.plain_row(self, wall: Wall, first: Size, second: Size, line: Line) -> Text {
+  (a, b) = (@fractures[first], @fractures[second])
+  (trend, plunge) = (line.trend().to_fixed(2), line.plunge().to_fixed(2))
+  friction = "{min(a.friction, b.friction)}"
+  var cells: List<Str> = [wall.name, a.id, b.id, trend, plunge, friction]
+  if @sets is some(known) { cells.append([known.name_of(first), known.name_of(second)]) }
+  row_of(cells)
+}
+
+// Each fracture's set, and the cells that each set makes with this fracture's. With no sets, both
+// are empty.
+fn Wording.sets_with(self, first: Size) -> ([Size], [Snippet<sets_room>]) {
+  known = @sets else return ([], [])
+  (known.places, @set_cells[known.places[first]])
 }
 
 // What the rows of one wall and one first fracture start with, unless they need the CSV writer.
@@ -110,14 +138,16 @@ pub fn Rows.text(self) -> [u8] { @bytes[..@size] }
 // Adds the candidates' rows from `from` on, and returns the first that needs a closer look.
 simd fn Rows.add_bare(
   edit self,
-  labels: [Label],
+  wording: Wording,
   opening: Opening,
   found: Candidates,
   from: Size,
 ) -> Size {
   start = opening.text else return from
   start_size = Int(start.size)
+  labels = wording.labels[..]
   first_bits = labels[opening.first].friction_bits
+  (places, set_cells) = wording.sets_with(opening.first)
   @bytes.grow_to(@size + (found.size - from) * row_room, 0)
   edit out = @bytes[..]
   var at = @size, i = from
@@ -137,7 +167,16 @@ simd fn Rows.add_bare(
     trend_end = put_angle(edit row, start_size + id_size, trend)
     plunge_end = put_angle(edit row, trend_end, plunge)
     ending.put(edit row, plunge_end)
-    at += plunge_end + ending_size
+    var row_size = plunge_end + ending_size
+    if not set_cells.is_empty() {
+      cells = set_cells[places[second]]
+      if cells.size == 0 { break }
+
+      cells.put(edit row, row_size - 1)  // They take the newline's place.
+      row_size += cells.size - 1
+    }
+
+    at += row_size
     i += 1
   }
 
@@ -153,13 +192,13 @@ pub fn Rows.add(
   opening: Opening,
   found: Candidates,
 ) -> Int {
-  var i = @add_bare(wording.labels, opening, found, 0)
+  var i = @add_bare(wording, opening, found, 0)
   var added = i
   while i < found.size {
     if found.plunge[i] != sliders.cannot_slide {
       (first, second) = (opening.first, found.second[i])
       line = wedge.intersect(rock.planes[first], rock.planes[second])
-      row = plain_row(opening.wall, wording.fractures[first], wording.fractures[second], line)
+      row = wording.plain_row(opening.wall, first, second, line)
       @bytes.grow_to(@size + row.size, 0)
       @bytes[@size..][..row.size].copy_from(row)
       @size += row.size
@@ -167,7 +206,7 @@ pub fn Rows.add(
     }
 
     from = i + 1
-    i = @add_bare(wording.labels, opening, found, from)
+    i = @add_bare(wording, opening, found, from)
     added += i - from
   }
 

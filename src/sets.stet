@@ -35,6 +35,8 @@ pub fn Sets.new(take given: List<FractureSet>, rock: Rock) -> Sets {
   Sets { given, names, places }
 }
 
+pub fn Sets.name_of(self, fracture: Size) -> Str { @names[@places[fracture]] }
+
 // How many of each set's fractures are picked, going by their places in the survey.
 pub fn Sets.count_each(self, is_picked: fn(Size) -> Bool) -> List<Size> {
   var counts = List<Size>.filled(@names.size, 0)
