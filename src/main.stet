@@ -173,7 +173,10 @@ fn run(options: Options) -> u8 {
   }
 
   if options.plot is some(file) {
-    save(file.path(), add => plot.write_sheet(fractures, groups, findings, add))
+    save(
+      file.path(),
+      add => plot.write_sheet(fractures, sets?.given else [], groups, findings, add),
+    )
   }
 
   if options.wedges is some(file) {

@@ -676,6 +676,7 @@ test "flat joints dilute the wall's share, but not a row's" with scenarios {
     expect ran.stdout.contains("At the suggested 50°, 0 could.")
     expect not ran.stdout.contains("Highest share")
     expect read_file("p.svg") is some(svg) and svg.contains("suggested slope, 50°")
+    expect read_file("p.svg") is some(sheet) and sheet.contains(">Bedding<")
   })
 }
 

@@ -2,13 +2,14 @@
 // and then each wall has a row, with its stereonet and its count at each slope.
 import markup
 import parallel
+import printf
 import vectors { Vec2, vec2 }
 import ./advice { Finding }
 import ./density { Density, grid }
 import ./groups { Groups }
 import ./report
 import ./stereonet
-import ./survey { Fracture, Wall }
+import ./survey { Fracture, FractureSet, Wall }
 import ./sweep { Step }
 import ./wedge { Face }
 
@@ -23,6 +24,7 @@ const faint = "#c9ced6"
 const red = "#c62f22"
 const green = "#0b7f5b"
 const ochre = "#a8740a"
+const purple = "#8a2bb8"
 const blues = ["#e6ecf4", "#cdd9e9", "#adc0da", "#87a3c8", "#6083b3", "#3c629a"]
 const reds = ["#f9b9a4", "#f5967b", "#ec7054", "#db4934", "#b92a1f", "#8a1410"]
 
@@ -128,7 +130,36 @@ fn poles(fractures: [Fracture]) -> Text {
   dots.into_text()
 }
 
-fn write_survey_row<E>(fractures: [Fracture], lines: Html, add: fn([u8]) fails E) {
+// A name goes above or below its outline, whichever is further from the top and bottom of the net.
+fn cone_name(name: Str, outline: [Vec2<F64>]) -> Html {
+  top = outline.min_by(point => point.y) else panic("an outline has points")
+  bottom = outline.max_by(point => point.y) else panic("an outline has points")
+  at = if top.y.abs() <= bottom.y.abs() { top + vec2(0.0, -5.0) } else { bottom + vec2(0.0, 15.0) }
+
+  // A white edge keeps it legible over the poles.
+  words = label(at, printf.replace_control_chars(name), color: purple)
+  "<g font-weight='bold' stroke='#ffffff' stroke-width='3' paint-order='stroke'>{words}</g>\n"
+}
+
+fn cones(sets: [FractureSet]) -> Html {
+  var outlines = List<Html>(), names = List<Html>()
+  for set in sets {
+    for arc in stereonet.cone(set.dip_direction + 180.0, 90.0 - set.dip, set.radius) {
+      outline = arc.map(on_net)
+      outlines.push(line(outline, purple, 1.5))
+      names.push(cone_name(set.name, outline))
+    }
+  }
+
+  Html.join(outlines + names)
+}
+
+fn write_survey_row<E>(
+  fractures: [Fracture],
+  sets: [FractureSet],
+  lines: Html,
+  add: fn([u8]) fails E,
+) {
   // A crowd of poles is drawn more lightly, so that its sets still stand out.
   opacity = (15.0 / F64(fractures.size).sqrt()).clamp(0.1, 1.0)
   heading = title("Poles of {fractures.size.with_commas()} fractures")
@@ -142,7 +173,7 @@ fn write_survey_row<E>(fractures: [Fracture], lines: Html, add: fn([u8]) fails E
   )
 
   after: List<Html> = [
-    "</g>\n{net_frame()}{caption("Lower hemisphere, equal area")}</g>\n",
+    "</g>\n{net_frame()}{cones(sets)}{caption("Lower hemisphere, equal area")}</g>\n",
     title("Their lines of intersection", 550.0),
     moved(780, 275, [lines, net_frame(), caption("Each darker shade has twice as many lines")]),
     "</g>\n",
@@ -245,6 +276,7 @@ fn wall_row(finding: Finding, layers: Layers) -> List<Html> {
 
 pub fn write_sheet<E>(
   fractures: [Fracture],
+  sets: [FractureSet],
   groups: Groups,
   findings: [Finding],
   add: fn([u8]) fails E,
@@ -268,7 +300,7 @@ pub fn write_sheet<E>(
     """
 
   add(top.xml())
-  write_survey_row(fractures, layers.lines, add)
+  write_survey_row(fractures, sets, layers.lines, add)
   add_pieces(
     findings.size,
     add,

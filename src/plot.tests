@@ -19,12 +19,18 @@ test tick_size {
   4_095_555 => 1_000_000
 }
 
-fn sheet(fractures: [Fracture], walls: [Wall], threshold: Threshold?) -> Text {
+fn sheet(
+  fractures: [Fracture],
+  walls: [Wall],
+  threshold: Threshold?,
+  sets: [FractureSet] = [],
+) -> Text {
   rock = Rock(fractures, 2.0)
   groups = Groups(rock)
   var svg = List<u8>()
   write_sheet(
     fractures,
+    sets,
     groups,
     advice.examine(groups, walls, threshold),
     piece => svg.extend(piece),
@@ -134,4 +140,22 @@ test "a wedge that can slide is red, and one that's well clear isn't" (
     is_steep = line.is_steep_enough() and not line.is_too_close(rock.cutoff)
     expect red.is_empty() or (is_steep and is_near)
   }
+}
+
+test "a set's cone surrounds its pole, and is named on each side that it shows on" {
+  sets = [
+    FractureSet { name: "<Flat>\u{1}", dip: 30.0, dip_direction: 180.0, radius: 30.0 },
+    FractureSet { name: "Upright", dip: 88.0, dip_direction: 90.0, radius: 15.0 },
+  ]
+
+  fractures = [fracture(30.0, 180.0, 30.0), fracture(88.0, 270.0, 30.0)]
+  svg = sheet(fractures, [Wall { name: "", slope: 60.0, dip_direction: 0.0 }], none, sets)
+  expect svg.count(">&lt;Flat&gt;\u{fffd}<") == 1 and svg.count(">Upright<") == 2
+  expect svg.count("<g ") == svg.count("</g>")
+
+  // A plane that dips at d has its pole 192 × √2 × sin(d / 2) from the center, opposite its dip.
+  outlines = svg.lines().filter(element => element.contains("stroke='{purple}'"))
+  points = outlines.map(element => numbers_in(path_in(element)))
+  expect points.map(path => (path[120], path[121])) == [(0.0, 0.0), (-161.5, 0.0), (169.0, 0.0)]
+  expect (points[0][0], points[0][1]) == (0.0, -135.8)
 }
