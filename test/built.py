@@ -7,7 +7,8 @@ import os
 import random
 import re
 import subprocess
-from math import atan2, cos, degrees, hypot, radians, sin
+from fractions import Fraction
+from math import acos, atan2, cos, degrees, hypot, radians, sin
 from xml.etree import ElementTree
 
 MARGIN = 0.005
@@ -161,6 +162,64 @@ def test_a_million_fractures_in_full_groups():
         assert tally(section)[0] == 0 and sum(tally(section)) == pairs
 
 
+def set_of(fracture, sets):
+    for name, dip, direction, radius in sets:
+        cosine = abs(sum(p * q for p, q in zip(normal(dip, direction), normal(*fracture[:2]))))
+        if degrees(acos(min(cosine, 1))) <= radius + MARGIN:
+            return name
+
+    return "other"
+
+
+def set_rows(section):
+    """Each row's two names, and its able, parallel and unable pairs."""
+    found = re.findall(r"\n  (\w+) \+ (\w+) +([\d,]+) +([\d,]+) +([\d,]+) ", section)
+    return {row[:2]: [int(cell.replace(",", "")) for cell in row[2:]] for row in found}
+
+
+def test_rows_match_the_list_of_wedges():
+    """The list finds its pairs in another way, and the first test holds it to a model."""
+    fractures = whole_degrees(700)
+    sets = [("A", 60, 135, 30), ("B", 88, 90, 25), ("C", 10, 0, 20), ("D", 70, 225, 35)]
+    write_csv("sets.csv", "name,dip,dip_direction,radius", sets)
+    sections = run(fractures, "--sets", "sets.csv", "--wedges", "wedges.csv")
+    names = {f"line {at + 2}": set_of(each, sets) for at, each in enumerate(fractures)}
+    pairs = collections.Counter(itertools.combinations(sorted(names.values()), 2))
+    listed = collections.Counter()
+    with open("wedges.csv") as file:
+        for row in csv.DictReader(file):
+            both = [row["first_set"], row["second_set"]]
+            assert both == [names[row["first"]], names[row["second"]]], row
+            listed[row["wall"], tuple(sorted(both))] += 1
+
+    for (name, _, _), section in zip(WALLS, sections):
+        rows = set_rows(section)
+        assert {both: sum(counts) for both, counts in rows.items()} == pairs
+        assert all(counts[0] == listed[name, both] for both, counts in rows.items())
+        shares = [Fraction(able, able + unable) for able, _, unable in rows.values()]
+        assert shares == sorted(shares, reverse=True)
+
+
+def test_sets_in_a_large_survey():
+    """The one wide set takes more than one fan. The program stops if any row's recount differs."""
+    draw = random.uniform
+    fractures = [(draw(0, 90), draw(0, 360), draw(20, 45)) for _ in range(20_000)]
+    without = run(fractures, "--threshold", "5%", exit_code=1)
+    for sets in [[("Wide", 0, 0, 70)], [(f"J{i}", 35 + i % 2 * 40, 18 * i, 17) for i in range(20)]]:
+        write_csv("sets.csv", "name,dip,dip_direction,radius", sets)
+        options = ["--threshold", "5%", "--sets", "sets.csv", "--plot", "plot.svg"]
+        for before, section in zip(without, run(fractures, *options, exit_code=1)):
+            rows = set_rows(section)
+            assert len(rows) == (len(sets) + 1) * (len(sets) + 2) // 2
+            assert [sum(column) for column in zip(*rows.values())] == tally(section) == tally(before)
+            suggested = r"Suggested slope: (\d+)°"
+            assert number(suggested, section) <= number(suggested, before)
+            able = number(r"Highest share.*, ([\d,]+) of", section)
+            assert 0 < able * 20 <= number(r"of ([\d,]+) judged", section)
+
+        ElementTree.parse("plot.svg")
+
+
 random.seed(1)
 test_every_slope_matches_a_model()
 test_a_pipe_gets_the_same_list_as_a_file()
@@ -169,3 +228,5 @@ test_more_orientations_than_one_fan_takes()
 test_order_changes_no_count()
 test_a_million_fractures_in_full_groups()
 test_warnings_match_a_model()
+test_rows_match_the_list_of_wedges()
+test_sets_in_a_large_survey()
