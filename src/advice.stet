@@ -129,16 +129,34 @@ fn propose(wall: Wall, curve: [Step], threshold: Threshold) -> Advice {
   if step.slope == wall.slope { :keep(step) } else { :flatten(step) }
 }
 
-// Whether a step's tally is the one that judging every pair plainly gives.
-pub spec fn is_plain(step: Step, wall: Wall, rock: Rock) -> Bool {
-  step.tally.is_right(rock, Face(step.slope, wall.dip_direction))
+// Given the same counts for the whole wall, rows can only make the advice stricter: a slope that's
+// approved with them is never steeper than the one that's approved without.
+pub proof fn rows_never_steepen(wall: Wall, bare: [Step], curve: [Step], threshold: Threshold) {
+  require sweep.are_slopes_of(bare.map(step => step.slope), wall, 1), curve.size == bare.size
+  require every i, step in bare {
+    step.rows.is_empty() and step.slope == curve[i].slope and step.tally == curve[i].tally
+  }
+
+  spec (before, after) = (propose(wall, bare, threshold), propose(wall, curve, threshold))
+  claim if after.approved() is some(step) {
+    before.approved() is some(other) and step.slope <= other.slope
+  }
+
+  claim if after is :keep(_) { before is :keep(_) }
+}
+
+// Whether a step's tally and rows are the ones that judging every pair plainly gives.
+pub spec fn is_plain(step: Step, wall: Wall, rock: Rock, sets: [Groups]) -> Bool {
+  face = Face(step.slope, wall.dip_direction)
+  step.tally.is_right(rock, face) and breakdown.are_right(step.rows, sets, face)
 }
 
 // Counts each wall again at its step, if it has one, and stops the program if a tally was wrong.
 fn confirm(groups: Groups, walls: [Wall], steps: [Step?], sets: [Groups] = []) {
   require steps.size == walls.size
+  proved require breakdown.divides(sets, groups.rock)
   claim every w, wall in walls {
-    if steps[w] is some(step) { is_plain(step, wall, groups.rock) }
+    if steps[w] is some(step) { is_plain(step, wall, groups.rock, sets) }
   }
 
   var faces = List<Face>(), tallies = List<(Tally, List<Row>)>()
@@ -173,6 +191,7 @@ pub fn advise(
   sets: [Groups] = [],
 ) -> List<Advice> {
   require curves.size == walls.size, curves.all(curve => curve.size > 0)
+  proved require breakdown.divides(sets, groups.rock)
   claim result.size == walls.size
   claim every w in 0..walls.size {
     is_best(result[w], curves[w], threshold) and result[w].is_labeled_for(walls[w])
@@ -181,7 +200,7 @@ pub fn advise(
   // Whatever the curves say, a slope that's approved meets the threshold by the plain count.
   claim every w, wall in walls {
     if result[w] is :keep(step) | :flatten(step) {
-      is_plain(step, wall, groups.rock) and threshold.allows_step(step)
+      is_plain(step, wall, groups.rock, sets) and threshold.allows_step(step)
     }
   }
 
@@ -209,22 +228,28 @@ pub fn Finding.suggestion(self) -> Slope? {
 }
 
 // Whether a finding is about this wall and threshold, and its advice can be relied on.
-pub spec fn Finding.is_sound(self, wall: Wall, rock: Rock, threshold: Threshold?) -> Bool {
+pub spec fn Finding.is_sound(
+  self,
+  wall: Wall,
+  rock: Rock,
+  sets: [Groups],
+  threshold: Threshold?,
+) -> Bool {
   if not identical(@wall, wall) { return false }
   (given, held_to) = @advice else return threshold is none
   threshold is some(wanted) and identical(held_to, wanted) and match given {
     :keep(step) =>
-      step.slope == wall.slope and is_plain(step, wall, rock) and wanted.allows_step(step)
+      step.slope == wall.slope and is_plain(step, wall, rock, sets) and wanted.allows_step(step)
     :flatten(step) =>
-      step.slope < wall.slope and is_plain(step, wall, rock) and wanted.allows_step(step)
+      step.slope < wall.slope and is_plain(step, wall, rock, sets) and wanted.allows_step(step)
     :out_of_reach(_) => true
   }
 }
 
-pub spec fn all_meet(walls: [Wall], rock: Rock, threshold: Threshold) -> Bool {
+pub spec fn all_meet(walls: [Wall], rock: Rock, sets: [Groups], threshold: Threshold) -> Bool {
   every wall in walls {
-    any tally: Tally {
-      tally.is_right(rock, Face(wall.slope, wall.dip_direction)) and threshold.allows(tally)
+    any step: Step {
+      step.slope == wall.slope and is_plain(step, wall, rock, sets) and threshold.allows_step(step)
     }
   }
 }
@@ -250,10 +275,11 @@ pub fn examine(
   interval: sweep.Interval = 1,
   sets: [Groups] = [],
 ) -> List<Finding> {
+  proved require breakdown.divides(sets, groups.rock)
   claim result.size == walls.size
-  claim every w, wall in walls { result[w].is_sound(wall, groups.rock, threshold) }
+  claim every w, wall in walls { result[w].is_sound(wall, groups.rock, sets, threshold) }
   claim if threshold is some(wanted) and not result.any(finding => finding.is_over_threshold()) {
-    all_meet(walls, groups.rock, wanted)
+    all_meet(walls, groups.rock, sets, wanted)
   }
 
   // In a survey of ordinary size, each wall's count as it stands is the plain one.
@@ -261,7 +287,16 @@ pub fn examine(
     every w, wall in walls {
       result[w].curve.last() is some(step)
         and step.slope == wall.slope
-        and is_plain(step, wall, groups.rock)
+        and is_plain(step, wall, groups.rock, sets)
+    }
+  }
+
+  // With sets, every step has a row for each two, and its rows add up to its counts.
+  claim if sets.size > 0 {
+    every finding in result {
+      every step in finding.curve {
+        breakdown.are_complete(step.rows, sets) and breakdown.is_total(step.tally, step.rows)
+      }
     }
   }
 

@@ -115,7 +115,7 @@ test "a pair in the wrong row stops the program, though the wall's count is righ
   fractures = samples.fractures(edit rng, :scattered, 20)
   rock = Rock(fractures, 2.0)
   rocks = [Rock(fractures[..8], 2.0), Rock(fractures[8..], 2.0)]
-  sets = rocks.map(part => Groups(part))
+  sets = breakdown.grouped(rocks)
   walls = [Wall { name: "", slope: 80.0, dip_direction: 0.0 }]
   var step = sweep.as_it_stands(breakdown.curves(Groups(rock), sets, walls, 90)[0])
   confirm(Groups(rock), walls, [step], sets)
@@ -194,7 +194,7 @@ test "with sets, the advice is what trying each slope plainly finds, and is neve
     slope = slope.ceil() - 1.0
   }
 
-  with_sets = examine(Groups(rock), [wall], threshold, 1, rocks.map(part => Groups(part)))[0]
+  with_sets = examine(Groups(rock), [wall], threshold, 1, breakdown.grouped(rocks))[0]
   without = examine(Groups(rock), [wall], threshold)[0]
   expect approved_slope(with_sets) == slope <= approved_slope(without)
   expect with_sets.is_over_threshold() == (slope < wall.slope)

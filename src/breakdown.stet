@@ -3,21 +3,75 @@
 // Each row is counted by itself and the wall's count is their total, so no pair is judged twice.
 // `sets` has each set's fractures, in groups. It's empty if no sets were given, and then so are the
 // rows.
+part proofs/breakdown
+
 import ./groups { Groups, Pairing }
-import ./plain { Tally }
+import ./plain { Pick, Tally }
 import ./recount
 import ./survey { Wall }
 import ./sweep { Curve, Interval, Step }
-import ./wedge { Face, Rock }
+import ./wedge { Face, Plane, Rock }
 
 // `first` and `second` are the places of its sets, the earlier first.
 pub data Row { first: Size, second: Size, tally: Tally }
 
+spec fn planes_in(sets: [Groups]) -> [Plane] { sets.flat_map(set => set.rock.planes) }
+
+// If there are sets, each of the rock's fractures is in exactly one.
+pub spec fn divides(sets: [Groups], rock: Rock) -> Bool {
+  (sets.size == 0 or is_permutation(planes_in(sets), rock.planes))
+    and every set in sets { identical(set.rock.cutoff, rock.cutoff) }
+}
+
+// Puts each set's fractures in groups.
+pub fn grouped(rocks: [Rock]) -> List<Groups> {
+  claim result.size == rocks.size and every s, set in result { identical(set.rock, rocks[s]) }
+  claim identical(planes_in(result), rocks.flat_map(part => part.planes))
+
+  sets = rocks.map(part => Groups(part))
+  proof same_planes(sets, rocks, rocks.size)
+  sets
+}
+
+// Whether its tally is the one that judging each of its sets' pairs plainly gives.
+spec fn Row.is_right(self, sets: [Groups], face: Face) -> Bool {
+  @first <= @second < sets.size
+    and if @first == @second {
+      @tally.is_right(sets[@first].rock, face)
+    } else {
+      @tally.is_right_between(sets[@first].rock, sets[@second].rock, face)
+    }
+}
+
+// There's one row for each two sets, and one for each set with itself.
+pub spec fn are_complete(rows: [Row], sets: [Groups]) -> Bool {
+  rows.map(row => row.place()) == places_below(sets.size)
+}
+
+pub spec fn are_right(rows: [Row], sets: [Groups], face: Face) -> Bool {
+  are_complete(rows, sets) and every row in rows { row.is_right(sets, face) }
+}
+
+pub spec fn is_total(tally: Tally, rows: [Row]) -> Bool {
+  tally.unable == rows.sum(row => row.tally.unable)
+    and tally.able == rows.sum(row => row.tally.able)
+    and tally.parallel == rows.sum(row => row.tally.parallel)
+}
+
 // The two sets of each row.
 fn places_among(sets: Size) -> List<(Size, Size)> {
+  claim result.map(place => (Int(place.0), Int(place.1))) == places_below(sets)
+
   var places = List<(Size, Size)>()
   for second in 0..sets {
-    for first in 0..second + 1 { places.push((first, second)) }
+    invariant places.map(place => (Int(place.0), Int(place.1))) == places_below(second)
+
+    for first in 0..second + 1 {
+      invariant places.map(place => (Int(place.0), Int(place.1)))
+        == places_below(second) + places_with(second, first)
+
+      places.push((first, second))
+    }
   }
 
   places
@@ -25,21 +79,16 @@ fn places_among(sets: Size) -> List<(Size, Size)> {
 
 // Each of the first groups has a fixed cost, so the set with fewer goes first.
 fn pairing_of(sets: [Groups], first: Size, second: Size) -> Pairing {
+  proved require every a in sets { identical(a.rock.cutoff, sets[0].rock.cutoff) }
+
   (a, b) = (sets[first], sets[second])
   if first == second { return Pairing.among(a) }
   if a.list.size <= b.list.size { Pairing.between(a, b) } else { Pairing.between(b, a) }
 }
 
-// Makes a row for each of `places`, given its index there.
-fn rows_at(places: [(Size, Size)], tally_of: fn(Size) -> Tally) -> List<Row> {
-  List.filled_by(places.size, r => Row {
-    first: places[r].0,
-    second: places[r].1,
-    tally: tally_of(r),
-  })
-}
-
 fn total(rows: [Row]) -> Tally {
+  claim is_total(result, rows)
+
   Tally {
     unable: rows.sum(row => row.tally.unable),
     able: rows.sum(row => row.tally.able),
@@ -47,29 +96,89 @@ fn total(rows: [Row]) -> Tally {
   }
 }
 
+// Makes one curve for wall `w`, out of those that were swept for each of `places`.
+fn joined(places: [(Size, Size)], swept: [List<Curve>], w: Size) -> Curve {
+  require swept.size > 0, w < swept[0].size
+  claim identical(result.map(step => step.slope), swept[0][w].map(step => step.slope))
+  claim every step in result {
+    are_at(step.rows, places) and is_total(step.tally, step.rows)
+  }
+
+  List.filled_by(swept[0][w].size, i => {
+    rows = List.filled_by(places.size, r => Row {
+      first: places[r].0,
+      second: places[r].1,
+      tally: swept[r][w][i].tally,
+    })
+
+    Step { slope: swept[0][w][i].slope, tally: total(rows), rows }
+  })
+}
+
 // The fast counts, with their rows.
 pub fn curves(groups: Groups, sets: [Groups], walls: [Wall], interval: Interval) -> List<Curve> {
+  proved require divides(sets, groups.rock)
+  claim result.size == walls.size
+  claim every w, wall in walls {
+    sweep.are_slopes_of(result[w].map(step => step.slope), wall, interval)
+  }
+
+  claim if sets.size > 0 {
+    every curve in result {
+      every step in curve {
+        are_complete(step.rows, sets) and is_total(step.tally, step.rows)
+      }
+    }
+  }
+
   if sets.is_empty() { return sweep.curves(groups, walls, interval) }
 
   places = places_among(sets.size)
   swept = places.map(((a, b)) => sweep.curves_of(pairing_of(sets, a, b), walls, interval))
-  List.filled_by(walls.size, w => List.filled_by(swept[0][w].size, i => {
-    rows = rows_at(places, r => swept[r][w][i].tally)
-    Step { slope: swept[0][w][i].slope, tally: total(rows), rows }
-  }))
+  List.filled_by(walls.size, w => joined(places, swept, w))
+}
+
+fn recount_row(sets: [Groups], first: Size, second: Size, faces: [Face]) -> List<Row> {
+  proved require every a in sets { identical(a.rock.cutoff, sets[0].rock.cutoff) }
+  require first <= second < sets.size
+  claim result.size == faces.size and every w, face in faces {
+    result[w].first == first and result[w].second == second and result[w].is_right(sets, face)
+  }
+
+  spec (a, b) = (sets[first].rock, sets[second].rock)
+  tallies = recount.tallies_of(pairing_of(sets, first, second), faces)
+  prove every w, face in faces {
+    tallies[w].is_right_between(a, b, face) == tallies[w].is_right_between(b, a, face)
+  } by {
+    plain.between_either_way(Pick { verdict: :able, face, cutoff: a.cutoff }, a.planes, b.planes)
+    plain.between_either_way(
+      Pick { verdict: :parallel, face, cutoff: a.cutoff },
+      a.planes,
+      b.planes,
+    )
+  }
+
+  tallies.map(tally => Row { first, second, tally })
 }
 
 // The plain count at each face, with its rows.
 pub fn recounts(groups: Groups, sets: [Groups], faces: [Face]) -> List<(Tally, List<Row>)> {
+  proved require divides(sets, groups.rock)
+  claim result.size == faces.size and every w, face in faces {
+    result[w].0.is_right(groups.rock, face) and are_right(result[w].1, sets, face)
+  }
+
   if sets.is_empty() {
     return recount.tallies(groups, faces).map(tally => (tally, List<Row>()))
   }
 
   places = places_among(sets.size)
-  counted = places.map(((a, b)) => recount.tallies_of(pairing_of(sets, a, b), faces))
+  counted = places.map(((a, b)) => recount_row(sets, a, b, faces))
   List.filled_by(faces.size, w => {
-    rows = rows_at(places, r => counted[r][w])
-    (total(rows), rows)
+    rows = counted.map(row => row[w])
+    tally = total(rows)
+    proof rows_add_up(tally, rows, sets, groups.rock, faces[w])
+    (tally, rows)
   })
 }
 

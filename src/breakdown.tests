@@ -33,13 +33,13 @@ test "each pair is in its own row, fast or recounted, and the rows add up" (
   rock = Rock(samples.fractures(edit rng, style, size), [0.01, 2.0, 15.0][rng.below(3)])
   sets = Sets(samples.sets(edit rng, style), rock)
   rocks = sets.divide(rock)
-  (whole, grouped) = (Groups(rock), rocks.map(part => Groups(part)))
+  (whole, parts) = (Groups(rock), grouped(rocks))
   walls = [samples.wall(edit rng, style), samples.wall(edit rng, style)]
-  for w, curve in curves(whole, grouped, walls, 30) {
+  for w, curve in curves(whole, parts, walls, 30) {
     faces = curve.map(step => Face(step.slope, walls[w].dip_direction))
     expected = faces.map(face => (plain.count(rock, face), plain_rows(rock, sets, face)))
     expect curve.map(step => (step.tally, step.rows)) == expected
-    expect recounts(whole, grouped, faces) == expected
+    expect recounts(whole, parts, faces) == expected
   }
 }
 

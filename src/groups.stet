@@ -105,7 +105,7 @@ pub spec fn Groups.normal_of(self, at: Int) -> Vec3<F64> {
   if 0 <= at < @list.size { @list[at].normal } else { vec3(0.0, 0.0, 0.0) }
 }
 
-spec fn plane_at(rock: Rock, i: Int) -> Plane {
+pub spec fn plane_at(rock: Rock, i: Int) -> Plane {
   if 0 <= i < rock.planes.size {
     rock.planes[i]
   } else {

@@ -6,6 +6,7 @@ import io
 import system
 import ./advice { Threshold }
 import ./alone
+import ./breakdown
 import ./groups { Groups }
 import ./listing { Listing }
 import ./plot
@@ -115,8 +116,8 @@ fn run(options: Options) -> u8 {
 
   // It exits with 0 only if every wall meets the threshold by the plain count.
   claim if succeeds and result == 0 {
-    any advice.examine(groups, walls, threshold, _, _) returned _ {
-      if threshold is some(wanted) { advice.all_meet(walls, groups.rock, wanted) }
+    any advice.examine(groups, walls, threshold, _, sets) returned _ {
+      if threshold is some(wanted) { advice.all_meet(walls, groups.rock, sets, wanted) }
     }
   }
 
@@ -137,6 +138,24 @@ fn run(options: Options) -> u8 {
       and identical(walls, all[..])
       and threshold?.limit == options.threshold
       and (threshold is none or threshold?.ignores_parallel == options.ignore_parallel)
+  }
+
+  // If a file of sets was named, what's examined is divided into the sets that were read from it.
+  claim before Sets.new(given, divided) {
+    last survey.read_sets(_) returned all
+      and identical(given, all)
+      and last Rock.new(_, _) returned rock
+      and identical(divided, rock)
+  }
+
+  claim before advice.examine(groups, _, _, _, sets) {
+    if options.sets is none {
+      sets.size == 0
+    } else {
+      last Sets.new(_, _) returned made and sets.size == made.names.size and every s, set in sets {
+        identical(set.rock.planes[..], made.planes_of(s, groups.rock))
+      }
+    }
   }
 
   claim before alone.warnings(fractures, findings, _) {
@@ -161,7 +180,7 @@ fn run(options: Options) -> u8 {
     options.threshold.map(limit => Threshold { limit, ignores_parallel: options.ignore_parallel })
   interval = if options.plot is none { options.step } else { 1 }  // A chart shows every degree.
   rocks = sets.map(known => known.divide(rock)) else []
-  findings = advice.examine(groups, walls, threshold, interval, rocks.map(part => Groups(part)))
+  findings = advice.examine(groups, walls, threshold, interval, breakdown.grouped(rocks))
   warnings = alone.warnings(fractures, findings, sets)
 
   print(stream, report.heading(fractures.size, options.parallel, sets))

@@ -1,4 +1,7 @@
 // Sorts the fractures into the geologist's sets.
+part proofs/sets
+
+import ./groups { plane_at }
 import ./survey { FractureSet }
 import ./wedge { Plane, Rock }
 
@@ -23,7 +26,7 @@ pub type Sets {
   pub readonly names: List<Text>,
   pub readonly places: List<Size>,
 }
-  claim every place in @places { place < @names.size }
+  claim @names.size == @given.size + 1 and every place in @places { place < @names.size }
 
 pub fn Sets.new(take given: List<FractureSet>, rock: Rock) -> Sets {
   claim identical(result.given, given) and result.places.size == rock.planes.size
@@ -49,18 +52,39 @@ pub fn Sets.count_each(self, is_picked: fn(Size) -> Bool) -> List<Size> {
 
 pub fn Sets.sizes(self) -> List<Size> { @count_each(_ => true) }
 
+pub spec fn Sets.planes_of(self, set: Int, rock: Rock) -> [Plane] {
+  @within(set, set + 1).map(i => plane_at(rock, i))
+}
+
 // Each set's fractures, as a rock of their own.
 pub fn Sets.divide(self, rock: Rock) -> List<Rock> {
   require @places.size == rock.planes.size
+  claim result.size == @names.size and every set, part in result {
+    identical(part.planes[..], @planes_of(set, rock)) and identical(part.cutoff, rock.cutoff)
+  }
 
-  List.filled_by(@names.size, set => Rock { planes: @members(set, rock), cutoff: rock.cutoff })
+  // No fracture is lost, or is in two sets.
+  claim is_permutation(result.flat_map(part => part.planes), rock.planes)
+
+  rocks =
+    List.filled_by(@names.size, set => Rock { planes: @members(set, rock), cutoff: rock.cutoff })
+  proof rocks_hold_the_survey(self, rock, rocks)
+  rocks
 }
 
 fn Sets.members(self, set: Size, rock: Rock) -> List<Plane> {
   require @places.size == rock.planes.size
+  claim identical(result[..], @planes_of(set, rock))
 
   var planes = List<Plane>()
   for i, place in @places {
+    invariant identical(
+      planes[..],
+      range_list(0, i)
+        .filter(j => 0 <= j < @places.size and set <= @places[j] < set + 1)
+        .map(j => plane_at(rock, j)),
+    )
+
     if place == set { planes.push(rock.planes[i]) }
   }
 

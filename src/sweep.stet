@@ -123,7 +123,9 @@ fn Counts.curve(self, slopes: [Slope], start: Size, pairing: Pairing) -> Curve {
   claim identical(result.map(step => step.slope)[..], slopes)
   claim never_falls(result)
   claim every step in result {
-    step.tally.unable + step.tally.able + step.tally.parallel == pairing.pair_count()
+    (m, n) = (pairing.firsts.rock.planes.size, pairing.seconds.rock.planes.size)
+    2 * (step.tally.unable + step.tally.able + step.tally.parallel)
+      == if pairing.is_among { m * (m - 1) } else { 2 * m * n }
   }
 
   // A pair that was missed would otherwise pass as unable to slide.

@@ -43,6 +43,19 @@ proof fn partners_either_way(pick: Pick, a: Plane, others: [Plane]) {
   }
 }
 
+pub proof fn between_either_way(pick: Pick, these: [Plane], those: [Plane]) {
+  require every a in these { a.is_sound() }, every b in those { b.is_sound() }
+  decreases these.size
+  claim pick.between(these, those) == pick.between(those, these)
+
+  if these.size > 0 {
+    between_either_way(pick, these[1..], those)
+    partners_either_way(pick, these[0], those)
+    between_joined(pick, those, [these[0]], these[1..])
+    prove identical([these[0]] + these[1..], these)
+  }
+}
+
 // Taking every fracture with every fracture gives each pair twice, and each fracture with itself.
 proof fn among_twice(pick: Pick, planes: [Plane]) {
   require every plane in planes { plane.is_sound() }
