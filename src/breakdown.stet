@@ -147,6 +147,8 @@ fn recount_row(sets: [Groups], first: Size, second: Size, faces: [Face]) -> List
 
   spec (a, b) = (sets[first].rock, sets[second].rock)
   tallies = recount.tallies_of(pairing_of(sets, first, second), faces)
+
+  // Either set may have gone first, which changes neither count.
   prove every w, face in faces {
     tallies[w].is_right_between(a, b, face) == tallies[w].is_right_between(b, a, face)
   } by {

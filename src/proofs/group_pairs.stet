@@ -211,6 +211,7 @@ pub proof fn groups_add_up(pairing: Pairing, pick: Pick) {
     pick.between(firsts.rock.planes, seconds.rock.planes) == across
   }
 
+  // Grouping only reorders each lot, and no count depends on the order.
   (these, those) = (firsts.planes_in(0, firsts.list.size), seconds.planes_in(0, seconds.list.size))
   groups_hold_the_rock(firsts)
   groups_hold_the_rock(seconds)

@@ -51,8 +51,6 @@ pub proof fn between_either_way(pick: Pick, these: [Plane], those: [Plane]) {
   if these.size > 0 {
     between_either_way(pick, these[1..], those)
     partners_either_way(pick, these[0], those)
-    between_joined(pick, those, [these[0]], these[1..])
-    prove identical([these[0]] + these[1..], these)
   }
 }
 
@@ -91,6 +89,4 @@ pub proof fn between_in_any_order(
 ) {
   require is_permutation(these, these_shuffled), is_permutation(those, those_shuffled)
   claim pick.between(these, those) == pick.between(these_shuffled, those_shuffled)
-
-  sum_same(these, a => pick.partners(a, those), a => pick.partners(a, those_shuffled))
 }

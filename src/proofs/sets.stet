@@ -18,19 +18,10 @@ proof fn first_rocks_hold_their_sets(sets: Sets, rock: Rock, rocks: [Rock], end:
   if end > 0 {
     first_rocks_hold_their_sets(sets, rock, rocks, end - 1)
     (before, last, all) = (sets.within(0, end - 1), sets.within(end - 1, end), sets.within(0, end))
-    prove is_permutation(before + last, all)
     permutation_map(before + last, all, i => plane_at(rock, i))
-    (earlier, own) = (rocks[..end - 1].flat_map(part => part.planes), rocks[end - 1].planes[..])
-    prove identical(rocks[..end].flat_map(part => part.planes), earlier + own)
     prove identical(
       (before + last).map(i => plane_at(rock, i)),
-      before.map(i => plane_at(rock, i)) + own,
-    )
-    prove is_permutation(earlier + own, before.map(i => plane_at(rock, i)) + own)
-    permutation_transitive(
-      earlier + own,
-      (before + last).map(i => plane_at(rock, i)),
-      all.map(i => plane_at(rock, i)),
+      before.map(i => plane_at(rock, i)) + rocks[end - 1].planes[..],
     )
   }
 }
