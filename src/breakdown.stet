@@ -98,7 +98,9 @@ fn total(rows: [Row]) -> Tally {
 
 // Makes one curve for wall `w`, out of those that were swept for each of `places`.
 fn joined(places: [(Size, Size)], swept: [List<Curve>], w: Size) -> Curve {
-  require swept.size > 0, w < swept[0].size
+  require swept.size == places.size > 0
+  require every row in swept { w < row.size and row[w].size == swept[0][w].size }
+  claim if every row in swept { sweep.never_falls(row[w]) } { sweep.never_falls(result) }
   claim identical(result.map(step => step.slope), swept[0][w].map(step => step.slope))
   claim every step in result {
     are_at(step.rows, places) and is_total(step.tally, step.rows)
@@ -118,7 +120,7 @@ fn joined(places: [(Size, Size)], swept: [List<Curve>], w: Size) -> Curve {
 // The fast counts, with their rows.
 pub fn curves(groups: Groups, sets: [Groups], walls: [Wall], interval: Interval) -> List<Curve> {
   proved require divides(sets, groups.rock)
-  claim result.size == walls.size
+  claim result.size == walls.size and every curve in result { sweep.never_falls(curve) }
   claim every w, wall in walls {
     sweep.are_slopes_of(result[w].map(step => step.slope), wall, interval)
   }
