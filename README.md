@@ -34,18 +34,21 @@ For the first wall of that made-up survey, it prints:
       None could at 47°.
 
 ## Input and options
-Both files are CSV with a header row. Columns may come in any order, and others are ignored. Angles
+The files are CSV with a header row. Columns may come in any order, and others are ignored. Angles
 are in degrees, and directions run clockwise from north, from 0 to 360.
 
 - **Fractures** have `dip`, `dip_direction` and `friction`, and may have an `id`.
 - **Walls** have `name`, `slope` and `dip_direction`. That's the way the wall faces, so it's 180 for
   a wall on the north side of the pit.
+- **Sets,** if you give them, have `name`, `dip`, `dip_direction` and `radius`, which is above 0 and
+  at most 90. There may be 1 to 20. Their names must differ, and can't be empty or `other`.
 
 A file that's cut off inside its last number can't be told from a whole one, so it's read as it
 stands: a friction of `35` that has lost its last digit is taken as 3.
 
 | Option | What it does |
 |-|-|
+| `--sets FILE` | Counts the pairs by fracture set, and holds each pair of sets to a threshold that's a share. |
 | `--threshold LIMIT` | Suggests the steepest whole degree that leaves at most this many pairs (`100`), or this share (`5%`), able to slide or too nearly parallel to judge. |
 | `--ignore-parallel` | Holds only the pairs that are able to slide against the threshold. A share is then of the pairs that were judged. |
 | `--parallel DEGREES` | Fractures that are less than this far apart aren't judged. It's 2 by default. |
@@ -80,6 +83,35 @@ wall. A wall that has any gets a warning, with or without a threshold. The warni
 wall stands and at any suggested slope, and gives the steepest whole degree at which none could. The
 suggested slope goes by pairs only, so it may leave some.
 
+## Sets
+Harmless fractures dilute a share: 900 flat joints would bring the North ramp under 5%, with all its
+wedges still there. Sets stop that, and show which fractures make the wedges.
+
+    tmp/wedgecheck example/fractures.csv example/walls.csv --sets example/sets.csv --threshold 5%
+
+A fracture belongs to the first set whose plane is at most `radius` plus 0.005° from its own, or else
+to `other`. Planes are compared as for parallel pairs, so 88/090 and 88/270 are 4° apart. The report
+gives the size of each set, and counts each warning by set. Each wall also gets a table, as it
+stands, with a row for each two sets, or a set with itself, that make a pair:
+
+      sets            able  parallel  unable  share of judged
+      J1 + J2        7,566         0     402           94.96%
+      J1 + J4        1,839         0     753           70.95%
+      ...
+      J3 + other         0         0   2,013            0.00%
+
+      Over the threshold of 5%. Suggested slope: 38°.
+      Checked pair by pair at 38°: 893 pairs able to slide or too nearly parallel (2.00%).
+      Highest share at 38°: J1 + other, 149 of 3,168 judged (4.71%).
+
+A row's share is its able pairs out of its able and unable ones. A slope meets a threshold that's a
+share only if the whole wall does, and no row's share is above it. Parallel pairs count only against
+the whole wall, and so does a threshold that's a number of pairs. Fractures in one set still dilute
+each other's rows, so give harmless ones a set of their own, and don't leave them in `other`.
+
+The list of wedges gains the columns `first_set` and `second_set`, and the plot of poles outlines and
+names each set's cone.
+
 ## Speed
 These times are for four cores with AVX-512, and 12 walls. The survey is in whole degrees, with most
 of its fractures in five sets.
@@ -88,10 +120,13 @@ of its fractures in five sets.
 |-|-|-|
 | 20,000 fractures, counts alone | 0.06 s | 6.5 MB |
 | The same, with a threshold and the plot | 0.23 s | 10 MB |
+| 20,000 fractures, with a threshold and five sets | 0.17 s | 12 MB |
+| The same, with 20 sets | 0.30 s | 34 MB |
 | 5,000 fractures, with the list of wedges (25 million rows, 880 MB) | 0.57 s | 11 MB |
 
 The list goes about as fast as the disk takes it, unless its names or ids need quotes or are very
-long. If no two fractures have the same orientation, the first two runs take 0.2 s and 0.8 s.
+long. If no two fractures have the same orientation, the first two runs take 0.2 s and 0.8 s, and the
+run with five sets takes 0.7 to 0.8 s. With 20 sets, each wall can take up to 2 MB.
 
 - Fractures with the same orientation share their lines of intersection, so each line is computed
   once for all of them (src/groups.stet).
@@ -100,6 +135,8 @@ long. If no two fractures have the same orientation, the first two runs take 0.2
   Any pair that rounding leaves in doubt goes to the plain 64-bit rule (src/wedge.stet).
 - A recount runs the plain rule itself in lanes (src/recount.stet). It's made for a threshold, and
   for any survey that's small enough for it to take only a few hundredths of a second.
+- With sets, each row is counted by itself in those two ways, and the wall's count is their total
+  (src/breakdown.stet).
 
 ## How sure it is
 The *plain count* judges every pair, one at a time (src/plain.stet). The *fast counts* are the ones
@@ -110,6 +147,13 @@ in the tables and charts. The proofs are about runs that finish, and their lemma
   count,** compared exactly. The fast counts only propose it. It's recounted on every run, and the
   recount is proved to equal the plain count, including its grouping, its table of frictions and its
   sharing among cores. If the two differ, the program stops with no report.
+- **With sets, a slope that's said to meet a share meets it for every row too,** by the plain count of
+  that row's pairs, and no row is left out. This starts from which set each fracture is in. Finding
+  that is only tested.
+- **A wall's rows add up to its counts,** at every slope. Each fracture is in exactly one set, and
+  wherever a slope is recounted, each pair is in its own sets' row and no other.
+- Giving sets never steepens a suggestion or clears a wall, so long as the whole wall's fast counts
+  are the same with sets as without. That they are is only tested, at slopes that aren't recounted.
 - With a threshold, a report ends with exit code 0 only if every wall that was read meets it by the
   plain count. It ends with 1 just when a wall is told to flatten, or that no slope will do.
 - Going by the fast counts, the advice is the steepest that will do, of the wall's own slope and
@@ -132,7 +176,7 @@ in the tables and charts. The proofs are about runs that finish, and their lemma
   parallel, held by a friction, not level, or on one side of a wall's face. The lemmas are about the
   formulas and limits that the code calls. That it calls them on the right lines, passes over only
   bins that are clear of the face, and adds up the answers, isn't proved.
-- No row of either file is skipped. Each fracture has the three numbers that are written in its own
+- No row of any file is skipped. Each fracture has the three numbers that are written in its own
   row, in the columns with those names, and any row without three numbers in range stops the run.
   Rows are as CSV divides them. That stray quote marks can't merge lines unnoticed is only tested.
 
@@ -141,10 +185,10 @@ in the tables and charts. The proofs are about runs that finish, and their lemma
 If one of the first four fails, the program stops with no report.
 - What the proofs need of sines and cosines: that normals, axes and dip lines are unit vectors, and
   that each margin is on the cautious side.
-- Each wall's count as it stands equals the plain count, in a survey of up to 4,000 orientations and
-  12 walls, or of fewer orientations and more walls. In a larger one, only the slopes that are said
-  to meet a threshold are recounted. An orientation counts again for each 255 fractures after its
-  first.
+- Each wall's count as it stands, and each of its rows, equals the plain count, in a survey of up to
+  4,000 orientations and 12 walls, or of fewer orientations and more walls. In a larger one, only the
+  slopes that are said to meet a threshold are recounted. An orientation counts again for each 255
+  fractures after its first.
 - The pairs that the fast count dealt with add up to the number of pairs, so one that it missed
   can't pass as unable to slide, unless it also took another twice.
 - Flattening a wall never raises its count, among the slopes that were counted.
@@ -152,12 +196,14 @@ If one of the first four fails, the program stops with no report.
   only at the list's end, so a pipe will have had the rows by then.
 
 **Only tested**
-- The fast counts equal the plain count at every slope that isn't recounted, and so don't depend on
-  the order of the fractures. What's unproved there is the bins and their totals, the pairs that are
-  left to the plain rule, and the sharing among cores.
+- The fast counts and their rows equal the plain count at every slope that isn't recounted, and so
+  don't depend on the order of the fractures. What's unproved there is the bins and their totals, the
+  pairs that are left to the plain rule, and the sharing among cores.
+- Which set a fracture is in, the counts on the `By set` lines, and the order of a table's rows.
 - The geometry agrees with the textbook's formulas, and so a pair or a fracture that's clearly safe
   is cleared.
-- The list's search is given every pair once, and its rows have the right ids and angles.
-- Reading the options, the walls' numbers and the fractures' ids, and the messages for bad input.
+- The list's search is given every pair once, and its rows have the right ids, angles and sets.
+- Reading the options, the walls' and sets' cells and the fractures' ids, and the messages for bad
+  input.
 - Keeping the report apart from the outputs. test/streams.py tries that with real files and pipes.
 - The report's text, and the plots, including their own 32-bit pass and which cells are red.
