@@ -1,7 +1,10 @@
 # Notes
 
 ## Open questions for the owner
-None.
+- **Should a set's friction be able to raise a fracture's?** For now it only lowers: a fracture at
+  30° in a set at 40° stays at 30°. Raising it could steepen a suggestion or clear a wall, which
+  rule 12 forbids, and the ticket that added a set's friction doesn't lift that rule. To raise a
+  friction, edit the fractures file. If a set's should replace the fracture's, rule 12 has to go.
 
 ## Rules that must always hold
 1. Every pair of my fractures is counted exactly once for each wall: as unable to slide, able to
@@ -21,15 +24,21 @@ None.
 11. A slope that I'm told meets my share meets it for the wall and every row, when every pair is
     checked plainly.
 12. Giving sets never steepens a suggestion, or clears a wall that was over.
+13. The report, the plot and the list all go by the same friction angles.
+14. A set's friction changes no verdict on a pair that has neither of its fractures in that set.
+15. A sets file that gives no friction gets exactly the answers that it would with no such column.
 
 ## Other rules
 - Pairs that are too nearly parallel to judge count against the threshold, unless
   `--ignore-parallel` is given. By default, those are the pairs under 2° apart.
-- A pair has the lower of its two friction angles.
+- A fracture's friction angle is the lower of its own and its set's, if that has one. A pair has the
+  lower of its two fractures' angles.
+- The `Friction by set` line gives each angle as the sets file has it, even if it lowers none.
+- A set's friction is empty if its cell has only white space, of any kind.
 - A survey of over 4,000 orientations needn't be recounted if there's no threshold. Tests are enough
   for the fast count at the slopes that aren't recounted.
 - A fracture could slide alone if the line straight down its dip passes the test for a line of
-  intersection, with its own friction angle. It may face any way, and each row counts.
+  intersection, with its friction angle. It may face any way, and each row counts.
 - A wall with such a fracture gets a warning. It gives their number as the wall stands and at any
   suggested slope, and the steepest whole degree at which there are none. It changes no count of
   pairs, advice, exit code, plot or list.
@@ -48,7 +57,9 @@ None.
 - A table of slopes stops at the first row after which flattening gains nothing.
 - A count that's exactly at the threshold meets it. A share is compared exactly, not as printed, and
   may have up to four decimal places.
-- With `--ignore-parallel`, a wall none of whose pairs can be judged doesn't meet any threshold.
+- With `--ignore-parallel`, a wall none of whose pairs can be judged doesn't meet any threshold. If
+  it's over at every slope without sets, it stays over when a set's friction makes a borderline
+  parallel pair able to slide, and so judged. The report says why.
 - An output that would overwrite an input, the other output or the report is refused.
 - Any other name for the pipe that standard output goes to, such as a link to /dev/stdout, also
   moves the report to standard error. If the report can't be written there, the exit code is 3.
