@@ -718,3 +718,48 @@ test "the list of wedges names each fracture's set" with scenarios {
     expect run_command("f.csv w.csv --sets s.csv --wedges /dev/stdout").stdout.count("'=J1") == 2
   })
 }
+
+fn run_with_frictions(fracture_rows: Str, set_rows: Str, options: Str = "") -> CommandResult {
+  write_file("s.csv", "name,dip,dip_direction,radius,friction\n{set_rows}")
+  run_on(fracture_rows, "Ramp,60,180\n", "--sets s.csv {options}")
+}
+
+// The first two meet the last two in lines that plunge at about 30°.
+const held_rows = "45,125,35\n48,120,36\n45,235,35\n42,240,34\n"
+
+test "a set's bad friction stops the run, and the file and the fault are named" with scenarios {
+  (cell, fault) = each(("clay", "must be a number"), ("90.5", "must be from 0 to 90"))
+  with_tool(() => {
+    expect run_with_frictions(held_rows, "J1,45,125,15,\nJ2,45,235,15,{cell}\n")
+      == refused("s.csv: friction: {fault}, on line 3")
+  })
+}
+
+test "a column of empty frictions changes nothing" with scenarios {
+  stdout = """
+    4 fractures make 6 pairs. Those under 2° apart are too nearly parallel to judge.
+    By set: 2 in J1, 2 in J2, 0 in other.
+
+    Ramp: 60° slope, facing 180°
+      able to slide        0    0.00%
+      too nearly parallel  0    0.00%
+      unable to slide      6  100.00%
+
+      slope  able to slide  share
+        60°              0  0.00%
+
+      sets     able  parallel  unable  share of judged
+      J1 + J1     0         0       1            0.00%
+      J1 + J2     0         0       4            0.00%
+      J2 + J2     0         0       1            0.00%
+
+    """
+
+  with_tool(() => {
+    ran = run_with_sets(held_rows, "Ramp,60,180\n", "--step 15", "J1,45,125,15\nJ2,45,235,15\n")
+    expect ran == CommandResult { stdout }
+
+    write_file("s.csv", "Friction,name,dip,dip_direction,radius\n,J1,45,125,15\n  ,J2,45,235,15\n")
+    expect run_command("f.csv w.csv --sets s.csv --step 15") == ran
+  })
+}

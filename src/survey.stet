@@ -21,9 +21,19 @@ Wall is csv.Csv
 pub type Radius = F64 where 0.0 < it <= 90.0, "must be above 0 and at most 90"
 
 // The fractures whose planes are within `radius` of this one.
-pub data FractureSet { name: Text, dip: Inclination, dip_direction: Azimuth, radius: Radius }
+pub data FractureSet {
+  name: Text,
+  dip: Inclination,
+  dip_direction: Azimuth,
+  radius: Radius,
+  friction: Inclination? = none,
+}
 
-FractureSet is csv.Csv
+FractureSet is csv.Csv { skip friction }
+
+data FrictionCell { friction: Inclination }
+
+FrictionCell is csv.Csv
 
 // The name for the fractures that are in no set.
 pub const other_set = "other"
@@ -253,6 +263,12 @@ fn fault_in_set(name: Str, earlier: [FractureSet]) -> SetFault? {
   if earlier.any(set => set.name == name) { :repeated(name) } else { none }
 }
 
+// A cell that looks empty is, whatever white space a spreadsheet has left in it.
+fn friction_of_set(rows: csv.Reader) -> Inclination? {
+  if unicode.trim(try rows.get("friction")).is_empty() { return none }
+  rows.decode<FrictionCell>(csv.RecordOptions { trim_cells: true }).friction
+}
+
 pub fn read_sets(text: Str) -> List<FractureSet> {
   claim if succeeds {
     any rows_of(given) returned rows { given == text and result.size == rows_left(rows).size }
@@ -267,7 +283,7 @@ pub fn read_sets(text: Str) -> List<FractureSet> {
     set = rows.decode<FractureSet>(csv.RecordOptions { trim_cells: true })
     name = unicode.trim(set.name)
     if fault_in_set(name, sets) is some(fault) { fail BadSet { fault, line: rows.line } }
-    sets.push(FractureSet { ..set, name })
+    sets.push(FractureSet { ..set, name, friction: friction_of_set(rows) })
   }
 
   if sets.is_empty() { fail Shortage.no_sets }

@@ -198,6 +198,20 @@ test "a set's bad angle is refused, with its line" {
   expect read_sets(sets_file("A,1,2,3\nB,{row}\n")) fails csv.RecordError { line: 3, .. }
 }
 
+fn friction_read_from(cell: Str) -> Inclination? {
+  read_sets("name, Friction ,dip,dip_direction,radius\nA,30,1,2,3\nB,{cell},4,5,6\n")[1].friction
+}
+
+expect friction_read_from("0") == 0.0
+expect friction_read_from(" 18.5\t") == 18.5
+expect friction_read_from("90") == 90.0
+expect friction_read_from(each("", "\"\"", "  ", " \t\u{a0}")) is none
+
+test "any other friction for a set is refused, with its line" {
+  cell = each("clay", "-", "NaN", "inf", "-1", "90.001", "22°", "2 2", "\"18,5\"")
+  expect friction_read_from(cell) fails csv.RecordError { column: "friction", line: 3, .. }
+}
+
 test "a set's name can't be empty, other or an earlier set's" {
   (name, message) = each(
     ("", "can't be empty"),
