@@ -176,8 +176,9 @@ test "with sets, the advice is what trying each slope plainly finds, and is neve
   ignores_parallel: Bool,
 ) {
   var rng = random.new(seed)
-  rock = Rock(samples.fractures(edit rng, style, 16), 2.0)
-  rocks = Sets(samples.sets(edit rng, style), rock).divide(rock)
+  fractures = samples.fractures(edit rng, style, 16)
+  rock = Rock(fractures, 2.0)
+  rocks = Sets(samples.sets(edit rng, style), fractures).divide(rock)
   (wall, percent) = (samples.wall(edit rng, style), rng.below(51))
   limit = Limit.read("{percent}%") else panic("it's a share")
   threshold = Threshold { limit, ignores_parallel }

@@ -91,7 +91,7 @@ test "a set's count is the warning that its fractures would get by themselves" (
 ) {
   var rng = random.new(seed)
   fractures = samples.fractures(edit rng, style, 40)
-  sets = Sets(samples.sets(edit rng, style), wedge.Rock(fractures, 2.0))
+  sets = Sets(samples.sets(edit rng, style), fractures)
   wall = samples.wall(edit rng, style)
   warning = warnings(fractures, [Finding { wall, curve: [], advice: none }], sets)[0] else return
   expect warning.by_set.size == sets.names.size

@@ -30,8 +30,9 @@ test "each pair is in its own row, fast or recounted, and the rows add up" (
 ) {
   var rng = random.new(seed)
   size = rng.below(40)
-  rock = Rock(samples.fractures(edit rng, style, size), [0.01, 2.0, 15.0][rng.below(3)])
-  sets = Sets(samples.sets(edit rng, style), rock)
+  fractures = samples.fractures(edit rng, style, size)
+  rock = Rock(fractures, [0.01, 2.0, 15.0][rng.below(3)])
+  sets = Sets(samples.sets(edit rng, style), fractures)
   rocks = sets.divide(rock)
   (whole, parts) = (Groups(rock), grouped(rocks))
   walls = [samples.wall(edit rng, style), samples.wall(edit rng, style)]

@@ -45,7 +45,7 @@ fn expect_plain_listing(
   given: List<FractureSet>? = none,
 ) {
   rock = Rock(fractures, 2.0)
-  sets = given.map(all => Sets(all, rock))
+  sets = given.map(all => Sets(all, fractures))
   var listed = List<u8>()
   counted = walls.map(wall => plain.count(rock, Face(wall.slope, wall.dip_direction)).able)
   Listing(fractures, rock, walls, counted, sets)

@@ -21,7 +21,7 @@ import ./wedge { ParallelAngle, Rock }
 data Options {
   fractures: cli.File,  // a CSV file with the columns dip, dip_direction, friction and perhaps id
   walls: cli.File,  // a CSV file with the columns name, slope and dip_direction
-  sets: cli.File?,  // count by set, from a CSV file of name, dip, dip_direction and radius
+  sets: cli.File?,  // a CSV file of sets: name, dip, dip_direction, radius and perhaps friction
   threshold: advice.Limit?,  // suggest slopes that leave at most this many pairs at risk: 100 or 5%
   ignore_parallel: Bool,  // don't hold pairs that are too nearly parallel against the threshold
   parallel: ParallelAngle = 2.0,  // don't judge fractures that are less than this far apart
@@ -124,11 +124,15 @@ fn run(options: Options) -> u8 {
   // Nothing is reported unless both files were read whole, and the counts passed their checks.
   claim before print(_, _) { advice.examine returned _ and alone.warnings returned _ }
 
-  // What's examined is all that was read, with the options that were given.
+  // What's examined is all that was read, with the options that were given and any sets' frictions.
   claim before Rock.new(fractures, angle) {
     last survey.read_fractures(_) returned all
-      and identical(fractures, all[..])
       and identical(angle, options.parallel)
+      and if options.sets is none {
+        identical(fractures, all[..])
+      } else {
+        last Sets.new(_, _) returned made and made.are_weakened(fractures, all)
+      }
   }
 
   claim before advice.examine(groups, walls, threshold, _, _) {
@@ -144,8 +148,8 @@ fn run(options: Options) -> u8 {
   claim before Sets.new(given, divided) {
     last survey.read_sets(_) returned all
       and identical(given, all)
-      and last Rock.new(_, _) returned rock
-      and identical(divided, rock)
+      and last survey.read_fractures(_) returned surveyed
+      and identical(divided, surveyed[..])
   }
 
   claim before advice.examine(groups, _, _, _, sets) {
@@ -159,13 +163,13 @@ fn run(options: Options) -> u8 {
   }
 
   claim before alone.warnings(fractures, findings, _) {
-    last survey.read_fractures(_) returned all
-      and identical(fractures, all[..])
+    last Rock.new(judged, _) returned _
+      and identical(fractures, judged)
       and last advice.examine(_, _, _, _, _) returned examined
       and identical(findings, examined[..])
   }
 
-  fractures = load(options.fractures, survey.read_fractures)
+  measured = load(options.fractures, survey.read_fractures)
   walls = load(options.walls, survey.read_walls)
   given_sets = options.sets.map(file => load(file, survey.read_sets))
   refuse_overwrites(options)
@@ -173,9 +177,11 @@ fn run(options: Options) -> u8 {
   refuse_report_overwrite(options.plot, stream)
   refuse_report_overwrite(options.wedges, stream)
 
+  sets = given_sets.map(given => Sets(given, measured))
+  weakened = sets?.weaken(measured)
+  fractures = weakened else measured
   rock = Rock(fractures, options.parallel)
   groups = Groups(rock)
-  sets = given_sets.map(given => Sets(given, rock))
   threshold =
     options.threshold.map(limit => Threshold { limit, ignores_parallel: options.ignore_parallel })
   interval = if options.plot is none { options.step } else { 1 }  // A chart shows every degree.

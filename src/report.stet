@@ -21,10 +21,16 @@ fn by_set(sets: Sets, counts: [Size]) -> Text {
   "By set: {printf.replace_control_chars(parts.join(", "))}.\n"
 }
 
+fn friction_by_set(sets: Sets) -> Text {
+  parts = sets.given.filter_map(set => set.friction.map(angle => Text("{angle}° in {set.name}")))
+  if parts.is_empty() { return "" }
+  "Friction by set: {printf.replace_control_chars(parts.join(", "))}.\n"
+}
+
 pub fn heading(fractures: Size, parallel_angle: ParallelAngle, sets: Sets?) -> Text {
   "{fractures.with_commas()} fractures make {pairs(plain.pair_count(fractures))}."
     + " Those under {parallel_angle}° apart are too nearly parallel to judge.\n"
-    + if sets is some(known) { by_set(known, known.sizes()) } else { "" }
+    + if sets is some(known) { by_set(known, known.sizes()) + friction_by_set(known) } else { "" }
 }
 
 // A share of pairs that are a risk is rounded up, so that it never looks smaller than it is.

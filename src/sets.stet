@@ -1,8 +1,8 @@
-// Sorts the fractures into the geologist's sets.
+// Sorts the fractures into the geologist's sets, and gives them their sets' frictions.
 part proofs/sets
 
 import ./groups { plane_at }
-import ./survey { FractureSet }
+import ./survey { Fracture, FractureSet, Inclination }
 import ./wedge { Plane, Rock }
 
 // Without this, rounding would decide for a fracture that's exactly at the edge of a set's margin.
@@ -28,17 +28,47 @@ pub type Sets {
 }
   claim @names.size == @given.size + 1 and every place in @places { place < @names.size }
 
-pub fn Sets.new(take given: List<FractureSet>, rock: Rock) -> Sets {
-  claim identical(result.given, given) and result.places.size == rock.planes.size
+pub fn Sets.new(take given: List<FractureSet>, fractures: [Fracture]) -> Sets {
+  claim identical(result.given, given) and result.places.size == fractures.size
 
   centers = given.map(set => Plane(set.dip, set.dip_direction, 0.0))
-  places = rock.planes.map(plane => place_of(plane, given, centers))
+  places = fractures.map(f => place_of(Plane(f.dip, f.dip_direction, 0.0), given, centers))
   var names = given.map(set => set.name)
   names.push(survey.other_set)
   Sets { given, names, places }
 }
 
 pub fn Sets.name_of(self, fracture: Size) -> Str { @names[@places[fracture]] }
+
+// A set's friction never raises a fracture's, or giving sets could clear a wall that was over.
+fn Sets.friction_of(self, fracture: Size, own: Inclination) -> Inclination {
+  if @given.get(@places[fracture])?.friction is some(angle) and angle < own { angle } else { own }
+}
+
+// Each fracture is as it was measured, but with the lower of its own friction and any of its set's.
+pub spec fn Sets.are_weakened(self, fractures: [Fracture], measured: [Fracture]) -> Bool {
+  fractures.size == measured.size == @places.size and every i, own in measured {
+    (place, friction) = (@places[i], fractures[i].friction)
+    if place < @given.size and @given[place].friction is some(angle) {
+      identical(fractures[i], Fracture { ..own, friction }) and friction == min(own.friction, angle)
+    } else {
+      identical(fractures[i], own)
+    }
+  }
+}
+
+// The fractures with their sets' frictions. It's none if no set has one.
+pub fn Sets.weaken(self, measured: [Fracture]) -> List<Fracture>? {
+  require @places.size == measured.size
+  claim @are_weakened(result else measured, measured)
+  claim (result is none) == every set in @given { set.friction is none }
+
+  if @given.all(set => set.friction is none) { return none }
+  List.filled_by(measured.size, i => Fracture {
+    ..measured[i],
+    friction: @friction_of(i, measured[i].friction),
+  })
+}
 
 // How many of each set's fractures are picked, going by their places in the survey.
 pub fn Sets.count_each(self, is_picked: fn(Size) -> Bool) -> List<Size> {

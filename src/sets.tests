@@ -6,8 +6,7 @@ fn set_at(dip: F64, dip_direction: F64, radius: F64) -> FractureSet {
 }
 
 fn place_among(given: [FractureSet], dip: F64, dip_direction: F64) -> Size {
-  rock = Rock { planes: [Plane(dip, dip_direction, 30.0)], cutoff: wedge.Cutoff(2.0) }
-  Sets(given, rock).places[0]
+  Sets(given, [Fracture { id: "", dip, dip_direction, friction: 30.0 }]).places[0]
 }
 
 test "a set reaches exactly to its radius and the margin" {
@@ -41,7 +40,7 @@ test "the sets agree with the spherical law of cosines" (seed: u64) {
   var rng = random.new(seed)
   fractures = samples.fractures(edit rng, :scattered, 30)
   given = samples.sets(edit rng, :scattered)
-  sets = Sets(given, Rock(fractures, 2.0))
+  sets = Sets(given, fractures)
   for i, fracture in fractures {
     first = given.find_where(set => {
       (a, b) = (set.dip.to_radians(), fracture.dip.to_radians())
@@ -54,4 +53,25 @@ test "the sets agree with the spherical law of cosines" (seed: u64) {
   }
 
   expect sets.sizes() == List.filled_by(given.size + 1, s => sets.places.count(at => at == s))
+}
+
+test "a set's friction lowers its own fractures', and raises none" {
+  // The second set reaches the first one's fractures too, but doesn't get them.
+  given = [
+    set_at(10.0, 0.0, 5.0),
+    FractureSet { ..set_at(20.0, 0.0, 15.0), friction: 25.0 },
+    FractureSet { ..set_at(80.0, 0.0, 5.0), friction: 0.0 },
+  ]
+
+  measured = [
+    (10.0, 30.0),
+    (20.0, 30.0),
+    (20.0, 25.0),
+    (20.0, 24.0),
+    (60.0, 30.0),
+    (80.0, 90.0),
+  ].map(((dip, friction)) => Fracture { id: "", dip, dip_direction: 0.0, friction })
+  weakened = Sets(given, measured).weaken(measured) else panic("two sets have a friction")
+  expect weakened.map(fracture => F64(fracture.friction)) == [30.0, 25.0, 25.0, 24.0, 30.0, 0.0]
+  expect Sets(given[..1], measured).weaken(measured) is none
 }
