@@ -2,9 +2,9 @@
 import ./breakdown { Row }
 import ./groups { Groups }
 import ./plain { Tally }
-import ./survey { Slope, Wall }
+import ./survey { Fracture, Slope, Wall }
 import ./sweep { Curve, Step }
-import ./wedge { Face, Rock }
+import ./wedge { Face, ParallelAngle, Rock }
 
 type FourPlaces = Decimal(4)
 pub type Percent = FourPlaces where 0 <= it <= 100
@@ -92,12 +92,13 @@ fn Threshold.is_met_at(self, step: Step) -> Bool {
   @is_met(step.tally) and step.rows.all(row => @is_met_by_row(row.tally))
 }
 
-// Each case holds the step that it's about. That's the flattest one for `out_of_reach`.
-pub type Advice = keep(Step) | flatten(Step) | out_of_reach(Step)
+// Each case holds the step that it's about. That's the flattest one for `out_of_reach`. With
+// `unjudged`, no slope will do either, since only a set's friction lets any pair be judged there.
+pub type Advice = keep(Step) | flatten(Step) | out_of_reach(Step) | unjudged(Step)
 
 pub fn Advice.step(self) -> Step {
   match self {
-    :keep(step) | :flatten(step) | :out_of_reach(step) => step
+    :keep(step) | :flatten(step) | :out_of_reach(step) | :unjudged(step) => step
   }
 }
 
@@ -243,6 +244,7 @@ pub spec fn Finding.is_sound(
     :flatten(step) =>
       step.slope < wall.slope and is_plain(step, wall, rock, sets) and wanted.allows_step(step)
     :out_of_reach(_) => true
+    :unjudged(_) => false
   }
 }
 
@@ -321,4 +323,50 @@ pub fn examine(
     curve: curves[w],
     advice: given.map(all => all[w]),
   })
+}
+
+// Whether its advice approves a step at which, with higher frictions, no pair might be judged.
+fn Finding.may_be_unjudged(self) -> Bool {
+  @advice is some((:keep(step) | :flatten(step), threshold))
+    and threshold.ignores_parallel
+    and step.tally.unable == 0
+}
+
+// `bare` is the wall's curve without sets.
+fn Finding.kept_over(self, bare: [Step]) -> Finding {
+  require bare.size > 0
+
+  if @advice is some((given, threshold))
+      and @may_be_unjudged()
+      and not bare.any(step => threshold.is_met_at(step)) {
+    return Finding { ..self, advice: (:unjudged(given.step()), threshold) }
+  }
+
+  self
+}
+
+// A lower friction can help a wall in just one way. If parallel pairs are ignored, a wall that has
+// no others meets no threshold, but a borderline one is judged once it's able to slide. This takes
+// back the approval of such a wall. `measured` is none unless a set has a friction.
+pub fn keep_over(
+  take findings: List<Finding>,
+  measured: [Fracture]?,
+  parallel_angle: ParallelAngle,
+) -> List<Finding> {
+  claim if measured is none { identical(result, findings) }
+
+  // It changes no count, and approves nothing new.
+  claim result.size == findings.size and every w, finding in findings {
+    identical(result[w], finding)
+      or (finding.may_be_unjudged()
+        and result[w].advice is some((:unjudged(_), _))
+        and identical(result[w], Finding { ..finding, advice: result[w].advice }))
+  }
+
+  fractures = measured else return findings
+  if not findings.any(finding => finding.may_be_unjudged()) { return findings }
+
+  rock = Rock(fractures, parallel_angle)
+  bare = sweep.curves(Groups(rock), findings.map(finding => finding.wall), 1)
+  List.filled_by(findings.size, w => findings[w].kept_over(bare[w]))
 }

@@ -59,6 +59,7 @@ test "the advice is what trying each slope plainly would find" (seed: u64, style
     :keep(_) => expect slope == wall.slope
     :flatten(step) => expect step.slope == slope and slope < wall.slope
     :out_of_reach(_) => expect slope == 0.0
+    :unjudged(_) => panic("there are no sets")
   }
 }
 
@@ -199,4 +200,49 @@ test "with sets, the advice is what trying each slope plainly finds, and is neve
   without = examine(Groups(rock), [wall], threshold)[0]
   expect approved_slope(with_sets) == slope <= approved_slope(without)
   expect with_sets.is_over_threshold() == (slope < wall.slope)
+}
+
+// The findings for one wall, without sets and with them.
+fn findings_both_ways(
+  measured: [Fracture],
+  given: [survey.FractureSet],
+  angle: ParallelAngle,
+  wall: Wall,
+  threshold: Threshold,
+) -> (Finding, Finding) {
+  sets = Sets(given, measured)
+  rock = Rock(sets.weaken(measured) else measured, angle)
+  examined = examine(Groups(rock), [wall], threshold, 1, breakdown.grouped(sets.divide(rock)))
+  without = examine(Groups(Rock(measured, angle)), [wall], threshold)
+  (without[0], keep_over(examined, measured, angle)[0])
+}
+
+test "no friction for a set steepens a suggestion or clears a wall" (
+  seed: u64,
+  style: samples.Style,
+  ignores_parallel: Bool,
+) {
+  var rng = random.new(seed)
+  size = 2 + rng.below(12)
+  measured = samples.fractures(edit rng, style, size)
+  given = samples.sets_with_friction(edit rng, style)
+  words: Text = if rng.below(2) == 0 { "{rng.below(20)}" } else { "{rng.below(101)}%" }
+  threshold = Threshold { limit: Limit.read(words) else panic("it's a limit"), ignores_parallel }
+  (without, with_sets) =
+    findings_both_ways(measured, given, 2.0, samples.wall(edit rng, style), threshold)
+  expect approved_slope(with_sets) <= approved_slope(without)
+  expect with_sets.is_over_threshold() or not without.is_over_threshold()
+}
+
+test "nor does it if the only pair is borderline parallel" {
+  // They're 75.52° apart, and meet in a line that plunges due south at 50.77°.
+  (friction, slope) = (each(30.0, 60.0), each(45.0, 65.0))
+  measured =
+    [135.0, 225.0].map(toward => Fracture { id: "", dip: 60.0, dip_direction: toward, friction })
+  all = survey.FractureSet { name: "", dip: 0.0, dip_direction: 0.0, radius: 90.0, friction: 20.0 }
+  wall = Wall { name: "", slope, dip_direction: 180.0 }
+  threshold = Threshold { limit: each(Limit.pairs(1), Limit.percent(100)), ignores_parallel: true }
+  (without, with_sets) = findings_both_ways(measured, [all], 75.52, wall, threshold)
+  expect with_sets.is_over_threshold() == (friction > 51.0 or slope < 50.0)
+  expect approved_slope(with_sets) == approved_slope(without)
 }

@@ -108,9 +108,12 @@ fn save_listing(path: Path, wedges: Listing) {
 fn run(options: Options) -> u8 {
   // It exits with 1 just when a wall was told to flatten, or that no slope will do.
   claim if succeeds {
-    any advice.examine(_, _, _, _, _) returned findings {
-      result
-        == u8(findings.any(finding => finding.advice is some((:flatten(_) | :out_of_reach(_), _))))
+    any advice.keep_over(_, _, _) returned findings {
+      result == u8(
+        findings.any(
+          finding => finding.advice is some((:flatten(_) | :out_of_reach(_) | :unjudged(_), _))
+        )
+      )
     }
   }
 
@@ -125,8 +128,10 @@ fn run(options: Options) -> u8 {
   claim before print(_, _) { advice.examine returned _ and alone.warnings returned _ }
 
   // What's examined is all that was read, with the options that were given and any sets' frictions.
-  claim before Rock.new(fractures, angle) {
-    last survey.read_fractures(_) returned all
+  claim before advice.examine(groups, _, _, _, _) {
+    last Rock.new(fractures, angle) returned rock
+      and identical(groups.rock, rock)
+      and last survey.read_fractures(_) returned all
       and identical(angle, options.parallel)
       and if options.sets is none {
         identical(fractures, all[..])
@@ -135,10 +140,8 @@ fn run(options: Options) -> u8 {
       }
   }
 
-  claim before advice.examine(groups, walls, threshold, _, _) {
-    last Rock.new(_, _) returned rock
-      and identical(groups.rock, rock)
-      and last survey.read_walls(_) returned all
+  claim before advice.examine(_, walls, threshold, _, _) {
+    last survey.read_walls(_) returned all
       and identical(walls, all[..])
       and threshold?.limit == options.threshold
       and (threshold is none or threshold?.ignores_parallel == options.ignore_parallel)
@@ -162,11 +165,19 @@ fn run(options: Options) -> u8 {
     }
   }
 
+  claim before advice.keep_over(findings, _, _) {
+    last advice.examine(_, _, _, _, _) returned all and identical(findings, all)
+  }
+
   claim before alone.warnings(fractures, findings, _) {
-    last Rock.new(judged, _) returned _
-      and identical(fractures, judged)
-      and last advice.examine(_, _, _, _, _) returned examined
-      and identical(findings, examined[..])
+    last survey.read_fractures(_) returned all
+      and (if options.sets is none {
+        identical(fractures, all[..])
+      } else {
+        last Sets.new(_, _) returned made and made.are_weakened(fractures, all)
+      })
+      and last advice.keep_over(_, _, _) returned kept
+      and identical(findings, kept[..])
   }
 
   measured = load(options.fractures, survey.read_fractures)
@@ -186,7 +197,9 @@ fn run(options: Options) -> u8 {
     options.threshold.map(limit => Threshold { limit, ignores_parallel: options.ignore_parallel })
   interval = if options.plot is none { options.step } else { 1 }  // A chart shows every degree.
   rocks = sets.map(known => known.divide(rock)) else []
-  findings = advice.examine(groups, walls, threshold, interval, breakdown.grouped(rocks))
+  examined = advice.examine(groups, walls, threshold, interval, breakdown.grouped(rocks))
+  findings =
+    advice.keep_over(examined, if weakened is none { none } else { measured[..] }, options.parallel)
   warnings = alone.warnings(fractures, findings, sets)
 
   print(stream, report.heading(fractures.size, options.parallel, sets))

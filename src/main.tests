@@ -903,3 +903,26 @@ test "a set's higher friction doesn't clear a wall" with scenarios {
       == before.stdout.replace("other.\n\n", "other.\nFriction by set: 40° in J\u{fffd}1.\n\n")
   })
 }
+
+test "a set's lower friction doesn't clear a wall that has no pair to judge" with scenarios {
+  // They're exactly 2° apart, and meet in a level line, which slides only with no friction.
+  (rows, options) = ("70,180,30\n72,180,30\n", "--threshold 1 --ignore-parallel")
+  with_tool(() => {
+    expect run_on(rows, "Ramp,60,180\n", options).exit_code == 1
+    ran = run_with_frictions(rows, "J1,70,180,5,0\n", options)
+    expect ran.exit_code == 1 and ran.stdout.contains("  able to slide        1  100.00%\n")
+    expect ran.stdout.ends_with(
+      "\n  Over the threshold of 1 pair, and no flatter slope meets it.\n"
+        + "  Without the sets' friction, no pair can be judged at 60°.\n"
+    )
+  })
+}
+
+test "a wall whose pairs all slide may still meet a threshold that it met without sets"
+    with scenarios {
+  rows = each("70,180,0\n72,180,30\n", "45,125,35\n45,235,35\n")
+  with_tool(() => {
+    ran = run_with_frictions(rows, "All,0,0,90,0\n", "--threshold 1 --ignore-parallel")
+    expect ran.exit_code == 0 and ran.stdout.contains("Meets the threshold of 1 pair as it stands.")
+  })
+}

@@ -117,7 +117,8 @@ pub fn conclusion(given: Advice, threshold: Threshold) -> Text {
   match given {
     :keep(_) => "Meets the threshold of {limit} as it stands."
     :flatten(step) => "Over the threshold of {limit}. Suggested slope: {step.slope}°."
-    :out_of_reach(_) => "Over the threshold of {limit}, and no flatter slope meets it."
+    :out_of_reach(_) | :unjudged(_) =>
+      "Over the threshold of {limit}, and no flatter slope meets it."
   }
 }
 
@@ -138,6 +139,7 @@ fn advice_section(given: Advice, threshold: Threshold, sets: Sets?) -> Text {
     :keep(step) | :flatten(step) =>
       "Checked pair by pair at {step.slope}°: {risk(step.tally, threshold)}."
     :out_of_reach(step) => "Even at {step.slope}°: {risk(step.tally, threshold)}."
+    :unjudged(step) => "Without the sets' friction, no pair can be judged at {step.slope}°."
   }
 
   var section = "\n  {conclusion(given, threshold)}\n  {evidence}\n"

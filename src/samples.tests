@@ -54,6 +54,16 @@ pub fn sets(edit rng: random.Rng, style: Style) -> List<FractureSet> {
   })
 }
 
+// The same, but most of them have a friction, which may be above or below their fractures' own.
+pub fn sets_with_friction(edit rng: random.Rng, style: Style) -> List<FractureSet> {
+  var given = sets(edit rng, style)
+  for edit set in given {
+    if rng.below(4) > 0 { set.friction = angle(edit rng, style, 90) }
+  }
+
+  given
+}
+
 // Judges each pair that has one fracture from each rock, one at a time.
 pub fn count_between(rock: Rock, other: Rock, face: Face) -> Tally {
   verdicts =
