@@ -370,3 +370,19 @@ pub fn keep_over(
   bare = sweep.curves(Groups(rock), findings.map(finding => finding.wall), 1)
   List.filled_by(findings.size, w => findings[w].kept_over(bare[w]))
 }
+
+// Whether a tally is of the same pairs as another, and calls none of them safer.
+spec fn is_no_safer(tally: Tally, other: Tally) -> Bool {
+  tally.able + tally.parallel + tally.unable == other.able + other.parallel + other.unable
+    and 0 <= other.able <= tally.able
+    and 0 <= tally.unable <= other.unable
+    and 0 <= tally.parallel <= other.parallel
+}
+
+// So lower frictions help no wall in any other way.
+pub proof fn less_friction_never_helps(weakened: Tally, bare: Tally, threshold: Threshold) {
+  require is_no_safer(weakened, bare)
+  claim if threshold.allows(weakened) and not threshold.allows(bare) {
+    threshold.ignores_parallel and weakened.unable == 0 and bare.able + bare.unable == 0
+  }
+}

@@ -180,6 +180,28 @@ fn run(options: Options) -> u8 {
       and identical(findings, kept[..])
   }
 
+  // The counts, the warnings, the plot and the list all go by the same friction angles.
+  claim before alone.warnings(fractures, _, _) {
+    last advice.examine(grouped, _, _, _, _) returned _
+      and any Rock.new(counted, _) returned rock {
+        identical(grouped.rock, rock) and identical(fractures, counted)
+      }
+  }
+
+  claim before plot.write_sheet(drawn, _, drawn_groups, _, _) {
+    last alone.warnings(fractures, _, _) returned _
+      and identical(drawn, fractures)
+      and last advice.examine(grouped, _, _, _, _) returned _
+      and identical(drawn_groups, grouped)
+  }
+
+  claim before Listing.new(listed, rock, _, _, _) {
+    last alone.warnings(fractures, _, _) returned _
+      and identical(listed, fractures)
+      and last advice.examine(grouped, _, _, _, _) returned _
+      and identical(rock, grouped.rock)
+  }
+
   measured = load(options.fractures, survey.read_fractures)
   walls = load(options.walls, survey.read_walls)
   given_sets = options.sets.map(file => load(file, survey.read_sets))

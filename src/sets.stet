@@ -3,7 +3,7 @@ part proofs/sets
 
 import ./groups { plane_at }
 import ./survey { Fracture, FractureSet, Inclination }
-import ./wedge { Plane, Rock }
+import ./wedge { Face, ParallelAngle, Plane, Rock }
 
 // Without this, rounding would decide for a fracture that's exactly at the edge of a set's margin.
 const rounding = 1e-9
@@ -68,6 +68,40 @@ pub fn Sets.weaken(self, measured: [Fracture]) -> List<Fracture>? {
     ..measured[i],
     friction: @friction_of(i, measured[i].friction),
   })
+}
+
+// Whatever one set's friction is, a pair with no fracture in that set gets the same verdict.
+pub proof fn other_pairs_are_left_alone(
+  sets: Sets,
+  changed: Sets,
+  set: Size,
+  measured: [Fracture],
+  angle: ParallelAngle,
+  face: Face,
+) {
+  require sets.places == changed.places, sets.places.size == measured.size
+  require sets.given.size == changed.given.size
+  require every s, other in sets.given { s == set or identical(other, changed.given[s]) }
+  claim if Rock(sets.weaken(measured) else measured, angle) returns before
+      and Rock(changed.weaken(measured) else measured, angle) returns after {
+    every i, first in sets.places {
+      every j, second in sets.places {
+        if first != set and second != set {
+          wedge.verdict_on(before.planes[i], before.planes[j], face, before.cutoff)
+            == wedge.verdict_on(after.planes[i], after.planes[j], face, after.cutoff)
+        }
+      }
+    }
+  }
+
+  (these, those) = (sets.weaken(measured) else measured, changed.weaken(measured) else measured)
+  prove every i, place in sets.places { place == set or identical(these[i], those[i]) }
+  if Rock(these, angle) returns before and Rock(those, angle) returns after {
+    prove identical(before.cutoff, after.cutoff)
+    prove every i, place in sets.places {
+      place == set or identical(before.planes[i], after.planes[i])
+    }
+  }
 }
 
 // How many of each set's fractures are picked, going by their places in the survey.

@@ -118,6 +118,7 @@ fn Cutoff.surrounds(self, exact_sine: F64) -> Bool {
 
 pub fn Rock.new(fractures: [Fracture], parallel_angle: ParallelAngle) -> Rock {
   claim result.planes.size == fractures.size and result.cutoff.surrounds(sine(parallel_angle))
+  claim identical(result.cutoff, Cutoff(parallel_angle))
   claim every i, f in fractures {
     identical(result.planes[i], Plane(f.dip, f.dip_direction, f.friction))
       and is_clearly_less(result.planes[i].friction_sine, sine(f.friction))
