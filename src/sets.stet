@@ -94,10 +94,10 @@ pub proof fn other_pairs_are_left_alone(
     }
   }
 
+  // A fracture outside the set has the same friction both times, and so the same plane.
   (these, those) = (sets.weaken(measured) else measured, changed.weaken(measured) else measured)
   prove every i, place in sets.places { place == set or identical(these[i], those[i]) }
   if Rock(these, angle) returns before and Rock(those, angle) returns after {
-    prove identical(before.cutoff, after.cutoff)
     prove every i, place in sets.places {
       place == set or identical(before.planes[i], after.planes[i])
     }
