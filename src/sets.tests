@@ -75,3 +75,27 @@ test "a set's friction lowers its own fractures', and raises none" {
   expect weakened.map(fracture => F64(fracture.friction)) == [30.0, 25.0, 25.0, 24.0, 30.0, 0.0]
   expect Sets(given[..1], measured).weaken(measured) is none
 }
+
+test "frictions move no fracture to another set, and make no pair safer" (
+  seed: u64,
+  style: samples.Style,
+) {
+  var rng = random.new(seed)
+  measured = samples.fractures(edit rng, style, 16)
+  given = samples.sets_with_friction(edit rng, style)
+  sets = Sets(given, measured)
+  expect sets.places
+    == Sets(given.map(set => FractureSet { ..set, friction: none }), measured).places
+
+  wall = samples.wall(edit rng, style)
+  face = Face(wall.slope, wall.dip_direction)
+  (bare, weakened) = (Rock(measured, 15.0), Rock(sets.weaken(measured) else measured, 15.0))
+  has_friction = sets.places.map(place => given.get(place)?.friction is not none)
+  for j in 0..measured.size {
+    for i in 0..j {
+      before = wedge.intersect(bare.planes[i], bare.planes[j]).judge(face, bare.cutoff)
+      after = wedge.intersect(weakened.planes[i], weakened.planes[j]).judge(face, bare.cutoff)
+      expect after == before or (after == :able and (has_friction[i] or has_friction[j]))
+    }
+  }
+}

@@ -9,6 +9,7 @@ import re
 import subprocess
 from fractions import Fraction
 from math import acos, atan2, cos, degrees, hypot, radians, sin
+from pathlib import Path
 from xml.etree import ElementTree
 
 MARGIN = 0.005
@@ -220,6 +221,35 @@ def test_sets_in_a_large_survey():
         ElementTree.parse("plot.svg")
 
 
+def with_frictions(fractures, sets, frictions, *options):
+    """Each wall's part of the report, and the plot. The sets file has a column of frictions."""
+    rows = [(*each, frictions.get(each[0], "")) for each in sets]
+    write_csv("sets.csv", "name,dip,dip_direction,radius,friction", rows)
+    options = ["--sets", "sets.csv", "--threshold", "5%", "--plot", "plot.svg", *options]
+    return run(fractures, *options, exit_code=1), Path("plot.svg").read_bytes()
+
+
+def test_a_friction_for_a_set_is_like_editing_its_rows():
+    """J2's is below all its fractures' own, J1's is among them, and J4's is above them."""
+    sets = [("J1", 60, 135, 30), ("J2", 70, 225, 35), ("J3", 10, 0, 20), ("J4", 88, 90, 25)]
+    frictions = {"J1": 32, "J2": 18.5, "J4": 60}
+
+    def edited(fractures):
+        return [(*f[:2], min(f[2], frictions.get(set_of(f, sets), 90))) for f in fractures]
+
+    small, large = whole_degrees(700), whole_degrees(20_000)
+    once = with_frictions(small, sets, frictions, "--wedges", "once.csv")
+    assert once == with_frictions(edited(small), sets, {}, "--wedges", "edited.csv")
+    assert Path("once.csv").read_bytes() == Path("edited.csv").read_bytes()
+
+    once = with_frictions(large, sets, frictions)
+    assert once == with_frictions(edited(large), sets, {})
+    for before, section in zip(with_frictions(large, sets, {})[0], once[0]):
+        assert tally(section)[0] > tally(before)[0]
+        for both, counts in set_rows(section).items():
+            assert counts == set_rows(before)[both] or "J1" in both or "J2" in both
+
+
 random.seed(1)
 test_every_slope_matches_a_model()
 test_a_pipe_gets_the_same_list_as_a_file()
@@ -230,3 +260,4 @@ test_a_million_fractures_in_full_groups()
 test_warnings_match_a_model()
 test_rows_match_the_list_of_wedges()
 test_sets_in_a_large_survey()
+test_a_friction_for_a_set_is_like_editing_its_rows()
