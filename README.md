@@ -41,14 +41,15 @@ are in degrees, and directions run clockwise from north, from 0 to 360.
 - **Walls** have `name`, `slope` and `dip_direction`. That's the way the wall faces, so it's 180 for
   a wall on the north side of the pit.
 - **Sets,** if you give them, have `name`, `dip`, `dip_direction` and `radius`, which is above 0 and
-  at most 90. There may be 1 to 20. Their names must differ, and can't be empty or `other`.
+  at most 90. There may be 1 to 20. Their names must differ, and can't be empty or `other`. They
+  may also have a `friction`, from 0 to 90, whose cell is left empty for a set that has none.
 
 A file that's cut off inside its last number can't be told from a whole one, so it's read as it
 stands: a friction of `35` that has lost its last digit is taken as 3.
 
 | Option | What it does |
 |-|-|
-| `--sets FILE` | Counts the pairs by fracture set, and holds each pair of sets to a threshold that's a share. |
+| `--sets FILE` | Counts the pairs by fracture set, and holds each pair of sets to a threshold that's a share. A set may have a friction angle. |
 | `--threshold LIMIT` | Suggests the steepest whole degree that leaves at most this many pairs (`100`), or this share (`5%`), able to slide or too nearly parallel to judge. |
 | `--ignore-parallel` | Holds only the pairs that are able to slide against the threshold. A share is then of the pairs that were judged. |
 | `--parallel DEGREES` | Fractures that are less than this far apart aren't judged. It's 2 by default. |
@@ -78,7 +79,7 @@ otherwise as too nearly parallel. That covers ties and rounding, and not errors 
 allow for those, give lower friction angles or steeper walls.
 
 A fracture **could slide alone** if the line straight down its dip passes the same test, with its
-own friction angle and the same margin. It may face any way, so long as that line comes out of the
+friction angle and the same margin. It may face any way, so long as that line comes out of the
 wall. A wall that has any gets a warning, with or without a threshold. The warning counts them as the
 wall stands and at any suggested slope, and gives the steepest whole degree at which none could. The
 suggested slope goes by pairs only, so it may leave some.
@@ -112,6 +113,26 @@ each other's rows, so give harmless ones a set of their own, and don't leave the
 The list of wedges gains the columns `first_set` and `second_set`, and the plot of poles outlines and
 names each set's cone.
 
+### A set's friction
+If clay turns up in J2 and tests at 22°, write it once, in the sets file:
+
+    name,dip,dip_direction,radius,friction
+    J1,62,125,22,
+    J2,68,235,22,22
+
+The report, the plot and the list of wedges all go by it, and the report's third line says so:
+
+    Friction by set: 22° in J2.
+
+**A set's friction only ever lowers a fracture's.** Each fracture has the lower of its own and its
+set's, since giving sets must never steepen a suggestion or clear a wall. To raise a friction, edit
+the fractures file, where every row still needs one. Fractures keep their own if they're in `other`,
+or their set's cell is empty.
+
+For the same reason, with `--ignore-parallel`, a wall that's over at every slope without sets stays
+over if it's only a set's friction that lets any of its pairs be judged. The report says when that's
+so.
+
 ## Speed
 These times are for four cores with AVX-512, and 12 walls. The survey is in whole degrees, with most
 of its fractures in five sets.
@@ -126,7 +147,8 @@ of its fractures in five sets.
 
 The list goes about as fast as the disk takes it, unless its names or ids need quotes or are very
 long. If no two fractures have the same orientation, the first two runs take 0.2 s and 0.8 s, and the
-run with five sets takes 0.7 to 0.8 s. With 20 sets, each wall can take up to 2 MB.
+run with five sets takes 0.7 to 0.8 s. With 20 sets, each wall can take up to 2 MB. A set's
+friction takes about as long as if it were written in its fractures' rows.
 
 - Fractures with the same orientation share their lines of intersection, so each line is computed
   once for all of them (src/groups.stet).
@@ -152,12 +174,20 @@ in the tables and charts. The proofs are about runs that finish, and their lemma
   that is only tested.
 - **A wall's rows add up to its counts,** at every slope. Each fracture is in exactly one set, and
   wherever a slope is recounted, each pair is in its own sets' row and no other.
-- Giving sets never steepens a suggestion or clears a wall, so long as the whole wall's fast counts
-  are the same with sets as without. That they are is only tested, at slopes that aren't recounted.
+- Sets with no friction never steepen a suggestion or clear a wall, so long as the whole wall's fast
+  counts are the same with sets as without. That they are is only tested, at slopes that aren't
+  recounted.
+- **Each fracture is counted with the lower of its own friction and its set's,** and is otherwise as
+  it was measured. If no set has a friction, every fracture is as it was measured. The counts, the
+  warnings, the plot and the list are all given those same fractures. That the plot and the list
+  then show the right angles is only tested.
+- A set's friction changes no verdict on a pair that has neither fracture in that set. This starts
+  from which set each fracture is in. That no friction changes that is only tested.
 - With a threshold, a report ends with exit code 0 only if every wall that was read meets it by the
   plain count. It ends with 1 just when a wall is told to flatten, or that no slope will do.
 - Going by the fast counts, the advice is the steepest that will do, of the wall's own slope and
-  each whole degree below it, and it gives up only if none will.
+  each whole degree below it, and it gives up only if none will. The one exception is a wall that's
+  kept over because only a set's friction lets a pair be judged.
 - The plain count, and so the recount, takes each unordered pair exactly once, under the verdict
   that the rule gives it. The order of the fractures never changes it.
 - Each fracture is in exactly one group, which has its orientation.
@@ -200,6 +230,10 @@ If one of the first four fails, the program stops with no report.
   don't depend on the order of the fractures. What's unproved there is the bins and their totals, the
   pairs that are left to the plain rule, and the sharing among cores.
 - Which set a fracture is in, the counts on the `By set` lines, and the order of a table's rows.
+- A set's friction never steepens a suggestion or clears a wall. What's proved is that a count which
+  calls no pair safer can newly meet a threshold only if none of its pairs was judged before. That a
+  lower friction calls no pair safer, and that just such walls are kept over, is tested.
+- The `Friction by set` line, and that a column of empty frictions changes nothing that's printed.
 - The geometry agrees with the textbook's formulas, and so a pair or a fracture that's clearly safe
   is cleared.
 - The list's search is given every pair once, and its rows have the right ids, angles and sets.
