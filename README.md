@@ -162,50 +162,53 @@ friction takes about as long as if it were written in its fractures' rows.
 
 ## How sure it is
 The *plain count* judges every pair, one at a time (src/plain.stet). The *fast counts* are the ones
-in the tables and charts. The proofs are about runs that finish, and their lemmas are in src/proofs.
+in the tables and charts. A *recount* checks a fast count at one slope, and the program stops with
+no report if they differ. The proofs are about runs that finish, and their lemmas are in src/proofs.
+
+The proofs start from the options, the walls and the sets as they were read, and from which set each
+fracture is in. They don't cover the text that's printed, or the drawings. So **it's only tested
+that a set's friction is read from its file, and that the right fractures are found for it.** If you
+gave one, look for the `Friction by set` line: a column whose heading isn't recognized is ignored,
+with no message.
 
 **Proved**
 - **A slope that's suggested, or a wall that's said to meet the threshold, meets it by the plain
-  count,** compared exactly. The fast counts only propose it. It's recounted on every run, and the
-  recount is proved to equal the plain count, including its grouping, its table of frictions and its
-  sharing among cores. If the two differ, the program stops with no report.
+  count,** compared exactly. The fast counts only propose it, and it's recounted on every run.
+- The recount equals the plain count, including how it groups fractures of one orientation and shares
+  the work among cores.
 - **With sets, a slope that's said to meet a share meets it for every row too,** by the plain count of
-  that row's pairs, and no row is left out. This starts from which set each fracture is in. Finding
-  that is only tested.
+  that row's pairs, and no row is left out.
 - **A wall's rows add up to its counts,** at every slope. Each fracture is in exactly one set, and
   wherever a slope is recounted, each pair is in its own sets' row and no other.
 - Sets with no friction never steepen a suggestion or clear a wall, so long as the whole wall's fast
-  counts are the same with sets as without. That they are is only tested, at slopes that aren't
-  recounted.
+  counts are the same with sets as without. At slopes that aren't recounted, that's only tested.
 - **Each fracture is counted with the lower of its own friction and its set's,** and is otherwise as
   it was measured. If no set has a friction, every fracture is as it was measured. The counts, the
-  warnings, the plot and the list are all given those same fractures. That the plot and the list
-  then show the right angles is only tested.
-- A set's friction changes no verdict on a pair that has neither fracture in that set. This starts
-  from which set each fracture is in. That no friction changes that is only tested.
-- With a threshold, a report ends with exit code 0 only if every wall that was read meets it by the
-  plain count. It ends with 1 just when a wall is told to flatten, or that no slope will do.
+  warnings, the plot and the list are all given those same fractures.
+- In the plain count, a set's friction changes no verdict on a pair that has neither fracture in that
+  set.
+- With a threshold, the exit code is 0 only if every wall meets it by the plain count. If all the
+  output was written, it's 1 just when a wall is told to flatten, or that no slope will do.
 - Going by the fast counts, the advice is the steepest that will do, of the wall's own slope and
-  each whole degree below it, and it gives up only if none will. The one exception is a wall that's
-  kept over because only a set's friction lets a pair be judged.
-- The plain count, and so the recount, takes each unordered pair exactly once, under the verdict
-  that the rule gives it. The order of the fractures never changes it.
-- Each fracture is in exactly one group, which has its orientation.
-- A pair that slips by Markland's test with no margin, or is within rounding of doing so, is never
-  called unable to slide. Nor is one that's at or under the parallel angle. This starts from the
+  each whole degree below it, and it gives up only if none will. There's one exception, with
+  `--ignore-parallel` and a set's friction: a wall may be kept over if no pair is unable to slide at
+  the slope that would do.
+- The plain count takes each unordered pair exactly once, under the verdict that the rule gives it.
+  The order of the fractures never changes it.
+- The plain count never calls a pair unable to slide if it slips by Markland's test with no margin,
+  or is within rounding of doing so, or is at or under the parallel angle. This starts from the
   sines and cosines of the measured angles. That those make the right planes is only tested, and
   that the margins move them the cautious way is checked on every run.
 - **A fracture that slips alone with no margin, or is within rounding of doing so, is never left out
   of a wall's warning,** and the warning's counts are exactly the rule's, over every row. As for
-  pairs, this starts from the sines and cosines. That the warning is then printed is only tested.
+  pairs, this starts from the sines and cosines.
 - **At the slope where none could slide alone, none could,** with the margin or without. It's the
   steepest such whole degree up to the wall's slope, and the warning gives up only if there's none.
 - The search for the list of wedges finds just the pairs that the rule calls able to slide, each
   once, among those that it's given. Its 32-bit rough test never drops one.
 - Rounding to 32 bits can't change the fast count's tests of one line: whether it's too nearly
-  parallel, held by a friction, not level, or on one side of a wall's face. The lemmas are about the
-  formulas and limits that the code calls. That it calls them on the right lines, passes over only
-  bins that are clear of the face, and adds up the answers, isn't proved.
+  parallel, held by a friction, not level, or on one side of a wall's face. That the fast count
+  applies those tests to the right lines, and adds up the answers, isn't proved.
 - No row of any file is skipped. Each fracture has the three numbers that are written in its own
   row, in the columns with those names, and any row without three numbers in range stops the run.
   Rows are as CSV divides them. That stray quote marks can't merge lines unnoticed is only tested.
@@ -226,18 +229,21 @@ If one of the first four fails, the program stops with no report.
   only at the list's end, so a pipe will have had the rows by then.
 
 **Only tested**
-- The fast counts and their rows equal the plain count at every slope that isn't recounted, and so
-  don't depend on the order of the fractures. What's unproved there is the bins and their totals, the
-  pairs that are left to the plain rule, and the sharing among cores.
-- Which set a fracture is in, the counts on the `By set` lines, and the order of a table's rows.
-- A set's friction never steepens a suggestion or clears a wall. What's proved is that a count which
-  calls no pair safer can newly meet a threshold only if none of its pairs was judged before. That a
-  lower friction calls no pair safer, and that just such walls are kept over, is tested.
+- The fast counts and their rows equal the plain count at every slope that isn't recounted. That
+  takes in most of a table of slopes. So for those figures, what's said above of the plain count is
+  only tested.
+- Which set a fracture is in, and that no friction affects that. The counts on the `By set` lines,
+  and the order of a table's rows.
+- A set's friction never steepens a suggestion or clears a wall. One step is proved: if no pair's
+  verdict gets safer, a wall can newly meet a threshold only if none of its pairs was judged before.
+- The advice's one exception is made only for a wall that's over at every slope without sets.
 - The `Friction by set` line, and that a column of empty frictions changes nothing that's printed.
 - The geometry agrees with the textbook's formulas, and so a pair or a fracture that's clearly safe
   is cleared.
-- The list's search is given every pair once, and its rows have the right ids, angles and sets.
-- Reading the options, the walls' and sets' cells and the fractures' ids, and the messages for bad
-  input.
+- The list's search is given every pair once, and its rows have the right ids, angles, frictions and
+  sets.
+- Reading the options, the columns' headings, the walls' and sets' cells and the fractures' ids, and
+  the messages for bad input.
 - Keeping the report apart from the outputs. test/streams.py tries that with real files and pipes.
-- The report's text, and the plots, including their own 32-bit pass and which cells are red.
+- The report's text, including that each warning is printed. The plots, including their friction
+  circle and which cells are red.
