@@ -926,3 +926,80 @@ test "a wall whose pairs all slide may still meet a threshold that it met withou
     expect ran.exit_code == 0 and ran.stdout.contains("Meets the threshold of 1 pair as it stands.")
   })
 }
+
+const ditto_marks = """
+  dip,dip_direction,friction,rock,infill,logger
+  45,125,25,granite,clay,JB
+  10,0,25,",","
+  45,235,25,",","
+
+  """
+
+const ramp = "name,slope,dip_direction\nRamp,60,180\n"
+
+fn refused_for_line_break(file: Str, line: Int) -> CommandResult {
+  refused(
+    "{file}: a cell or heading holds a line break, on line {line}"
+      + " (one line is one row, so look for ditto marks or a note of several lines)"
+  )
+}
+
+test "ditto marks in three columns don't hide a fracture or a wall" with scenarios {
+  ditto_walls = "name,slope,dip_direction,bench,road,logger\n"
+    + "South,60,0,B1,H1,JB\nEast,20,270,\",\",\"\nRamp,60,180,\",\",\"\n"
+  with_tool(() => {
+    write_file("f.csv", ditto_marks)
+    write_file("w.csv", ramp)
+    expect run_command("f.csv w.csv --threshold 0") == refused_for_line_break("f.csv", 3)
+
+    write_file("f.csv", "dip,dip_direction,friction\n45,125,25\n10,0,25\n45,235,25\n")
+    write_file("w.csv", ditto_walls)
+    expect run_command("f.csv w.csv --threshold 0") == refused_for_line_break("w.csv", 3)
+  })
+}
+
+// Their wedge plunges at 29.84°, so it slides only with a set's friction.
+const held_pair = "45,125,35\n45,235,35\n"
+
+fn run_with_sets_file(sets_text: Str, options: Str = "") -> CommandResult {
+  write_file("s.csv", sets_text)
+  run_on(held_pair, "Ramp,60,180\n", "--threshold 0 --sets s.csv {options}")
+}
+
+test "a real note of several lines is refused too" with scenarios {
+  text = "name,dip,dip_direction,radius,friction,note\nJ2,45,235,15,22,\"clay\nsee photo\"\n"
+  with_tool(() => {
+    expect run_with_sets_file(text) == refused_for_line_break("s.csv", 2)
+  })
+}
+
+test "blank lines, and quoted cells within one line, are read" with scenarios {
+  stdout = """
+    3 fractures make 3 pairs. Those under 2° apart are too nearly parallel to judge.
+
+    Ramp: 60° slope, facing 180°
+      able to slide        1  33.34%
+      too nearly parallel  0   0.00%
+      unable to slide      2  66.66%
+
+      slope  able to slide   share
+        60°              1  33.34%  ██████████████████████████████
+        45°              1  33.34%  ██████████████████████████████
+        30°              1  33.34%  ██████████████████████████████
+        15°              0   0.00%
+
+      Over the threshold of 0 pairs. Suggested slope: 29°.
+      Checked pair by pair at 29°: 0 pairs able to slide or too nearly parallel (0.00%).
+
+    """
+
+  marks = `,""""`.repeat(3)
+  text = "dip,dip_direction,friction,rock,infill,logger\r\n"
+    + "45,125,25,granite,\"clay, 2, wet\",JB\r\n\r\n10,0,25{marks}\r\n45,235,25{marks}\r\n"
+  with_tool(() => {
+    write_file("f.csv", text)
+    write_file("w.csv", ramp)
+    expect run_command("f.csv w.csv --threshold 0 --step 15")
+      == CommandResult { exit_code: 1, stdout }
+  })
+}
