@@ -1,4 +1,5 @@
 import csv
+import random
 import sim
 
 test "columns are found by name, and a fracture with no id is known by its line" {
@@ -168,6 +169,66 @@ test "whatever is typed in the notes, each line is read or else the file is refu
     text = typed_file(count)
     expect (read_fractures(text).size catch _ { count }) == count
     expect (read_walls(text).size catch _ { count }) == count
+  }
+}
+
+// The columns that each file is tried with: those with numbers, and those with whatever was typed.
+table Input | measured: Str                            | typed: Str {
+  fractures | "dip,dip_direction,friction"             | "id,rock,infill,logger"
+  walls     | "slope,dip_direction"                    | "name,bench,road,logger"
+  sets      | "name,dip,dip_direction,radius,friction" | "note"
+}
+
+// The direction in each row that's read, or else the line that the refusal names.
+fn Input.outcome(self, text: Str) -> Text {
+  directions = match self {
+    :fractures => read_fractures(text).map(row => F64(row.dip_direction))
+    :walls => read_walls(text).map(row => F64(row.dip_direction))
+    :sets => read_sets(text).map(row => F64(row.dip_direction))
+  } catch e {
+    return "line {"{e}".cut_text(", on line ").1?.cut(' ').0 else "unknown"}"
+  }
+
+  "{directions}"
+}
+
+fn is_row_by_itself(line: Str, width: Size) -> Bool {
+  rows = csv.rows(line, ',') catch _ { return false }
+  not line.has('\r') and rows.map(row => row.size) == [width]
+}
+
+const broken_notes: List<Text> = ["\"a\nb\"", "\"a\r\nb\"", "\"a\rb\"", "a\rb", "\"\n\""]
+
+test "one line is one row: each is read, or the first that isn't a row is named" (seed: u64) {
+  var rng = random.new(seed)
+  for turn in 0..30 {
+    input = Input.all[turn % Input.all.size]
+    typed = input.typed.split(',').list()
+    var columns = input.measured.split(',').list() + typed[..1 + rng.below(typed.size)]
+    if rng.below(2) == 0 { rng.shuffle(edit columns) }
+    notes: List<Text> = match rng.below(4) {
+      0 => ["\""]
+      1 => ["\"", "wet"]
+      2 => typed_notes + broken_notes
+      else => ["", "wet", "\"wet, 5\"", "\"\"\"\""]
+    }
+
+    ending: Text = if rng.below(2) == 0 { "\n" } else { "\r\n" }
+    var text = columns.join(",") + ending, directions = List<F64>()
+    for row in 0..2 + rng.below(4) {
+      cells = columns.map(name => if typed.has(name) {
+        notes[rng.below(notes.size)]
+      } else {
+        Text("{row + 1}")
+      })
+
+      text.add(cells.join(",") + ending.repeat(1 + rng.below(2)))
+      directions.push(F64(row + 1))
+    }
+
+    broken =
+      text.lines().find_where(line => not (line.is_empty() or is_row_by_itself(line, columns.size)))
+    expect input.outcome(text) == if broken is some(at) { "line {at + 1}" } else { "{directions}" }
   }
 }
 
