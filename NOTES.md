@@ -27,6 +27,7 @@
 13. The report, the plot and the list all go by the same friction angles.
 14. A set's friction changes no verdict on a pair that has neither of its fractures in that set.
 15. A sets file that gives no friction gets exactly the answers that it would with no such column.
+16. No row, set's friction or option that I give is dropped without a message.
 
 ## Other rules
 - Pairs that are too nearly parallel to judge count against the threshold, unless
@@ -50,9 +51,6 @@
   counts have the last word.
 - A wall's slope is taken to the nearest millionth of a degree.
 - Fewer than two fractures, or no walls, is an error. Repeated ids and wall names are allowed.
-- A quoted cell may have several lines. But if it also has as many commas as a row, and a number by
-  itself among them, it's taken for rows that stray quote marks have merged, and the run stops. So is
-  a header of several lines that has such a number anywhere.
 - Printed shares are rounded up, except the share that's unable to slide, which is rounded down.
 - A table of slopes stops at the first row after which flattening gains nothing.
 - A count that's exactly at the threshold meets it. A share is compared exactly, not as printed, and

@@ -44,6 +44,11 @@ are in degrees, and directions run clockwise from north, from 0 to 360.
   at most 90. There may be 1 to 20. Their names must differ, and can't be empty or `other`. They
   may also have a `friction`, from 0 to 90, whose cell is left empty for a set that has none.
 
+**One line is one row.** In all three files, a cell or heading that holds a line break, LF or CR,
+stops the run, and the message names the line where its row starts. That includes a real note of
+several lines, since it can't always be told from ditto marks (`"`) that have joined two rows. Blank
+lines are skipped, and a cell may be quoted within its line.
+
 A file that's cut off inside its last number can't be told from a whole one, so it's read as it
 stands: a friction of `35` that has lost its last digit is taken as 3.
 
@@ -211,7 +216,7 @@ with no message.
   applies those tests to the right lines, and adds up the answers, isn't proved.
 - No row of any file is skipped. Each fracture has the three numbers that are written in its own
   row, in the columns with those names, and any row without three numbers in range stops the run.
-  Rows are as CSV divides them. That stray quote marks can't merge lines unnoticed is only tested.
+  Rows are as CSV divides them. That each is one line is only tested.
 
 **Checked on every run**
 

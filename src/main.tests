@@ -156,8 +156,7 @@ test "ditto marks in a column of notes don't hide a fracture" with scenarios {
   dittos = "dip,dip_direction,friction,note\n10,0,30,wet\n60,135,30,\"\n60,225,30,\"\n"
   with_tool(() => {
     write_file("dittos.csv", dittos)
-    expect run_command("dittos.csv w.csv --threshold 0")
-      == refused("dittos.csv: a quote mark has made several rows into one, on line 3")
+    expect run_command("dittos.csv w.csv --threshold 0") == refused_for_line_break("dittos.csv", 3)
   })
 }
 
@@ -390,7 +389,7 @@ fn run_with_sets(
 test "the size of every set follows the report's first line" with scenarios {
   with_tool(() => {
     rows = "60,135,30\n".repeat(1200) + "40,180,30\n"
-    ran = run_with_sets(rows, "Ramp,65,180\n", "", "J1,60,135,20\n\"J\n2\",60,225,20\n")
+    ran = run_with_sets(rows, "Ramp,65,180\n", "", "J1,60,135,20\nJ\t2,60,225,20\n")
     expect ran.stdout.lines()[1] == "By set: 1,200 in J1, 0 in J\u{fffd}2, 1 in other."
   })
 }
@@ -896,8 +895,8 @@ test "the friction of a set with no fractures is given, and changes nothing else
 test "a set's higher friction doesn't clear a wall" with scenarios {
   (rows, options) = ("45,125,22\n45,235,22\n", "--threshold 0")
   with_tool(() => {
-    before = run_with_frictions(rows, "\"J\n1\",45,180,50,\n", options)
-    after = run_with_frictions(rows, "\"J\n1\",45,180,50,40\n", options)
+    before = run_with_frictions(rows, "J\t1,45,180,50,\n", options)
+    after = run_with_frictions(rows, "J\t1,45,180,50,40\n", options)
     expect before.exit_code == 1 and after.exit_code == 1
     expect after.stdout
       == before.stdout.replace("other.\n\n", "other.\nFriction by set: 40° in J\u{fffd}1.\n\n")

@@ -54,11 +54,13 @@ pub Shortage is Shown {
   fn text(self) -> LogLine { @message }
 }
 
-pub data MergedRows { line: Int }
+// `line` is where the row starts.
+pub data LineBreak { line: Int }
 
-pub MergedRows is Shown {
-  fn text(self) -> LogLine {
-    "a quote mark has made several rows into one, on line {@line}"
+pub LineBreak is Shown {
+  fn text(self) -> Text {
+    "a cell or heading holds a line break, on line {@line}"
+      + " (one line is one row, so look for ditto marks or a note of several lines)"
   }
 }
 
@@ -83,19 +85,31 @@ const blanks = ascii_set(" \t")
 
 fn number_in(cell: [u8]) -> F64? { cell.trim_chars(blanks).to_float() }
 
-fn spans_lines_with_number(text: Str) -> Bool {
-  text.has('\n')
-    and text.lines().any(line => line.split(',').any(part => number_in(part) is not none))
+const line_breaks = ascii_set("\n\r")
+
+// To CSV, all that's between two stray quote marks, such as ditto marks, is one cell. It can't be
+// told from a real note of several lines, so neither is allowed.
+fn refuse_line_breaks(rows: csv.Reader) {
+  if rows.row.any(cell => cell.find_in(line_breaks) is not none) {
+    fail LineBreak { line: rows.line }
+  }
 }
 
-// To CSV, all that's between two stray quote marks, such as ditto marks, is one cell. Unlike a real
-// note of several lines, that cell has a whole row's commas, with measurements among them.
-fn refuse_merged_rows(rows: csv.Reader) {
-  for cell in rows.row {
-    if spans_lines_with_number(cell) and cell.count(",") + 1 >= rows.row.size {
-      fail MergedRows { line: rows.line }
-    }
+// Reads the next row, which has to be one line. Returns false if there's none.
+fn next_row(edit rows: csv.Reader) -> Bool {
+  has_row = rows.next() catch e {
+    refuse_line_breaks(rows)  // CSV's own error would name a later line than the stray mark's.
+    fail e
   }
+
+  refuse_line_breaks(rows)
+  has_row
+}
+
+// The header's cells, as they were typed.
+fn headings_of(text: Str) -> List<Text> {
+  var rows = csv.reader(text, ',')
+  if next_row(edit rows) { rows.row } else { [] }
 }
 
 // Columns are found by name, and "Dip Direction" will do for dip_direction.
@@ -109,10 +123,8 @@ fn rows_of(text: Str) -> csv.Reader {
     }
   }
 
+  _ = headings_of(text)  // The header has to be one line too.
   var rows = csv.named_reader(text, ',')
-
-  // A header may have any number of cells, so a row that's merged with it needn't lie in just one.
-  if spans_lines_with_number(rows.names.join(",")) { fail MergedRows { line: rows.line } }
   rows.rename_columns(name => name.trim().lower_ascii().replace(" ", "_"))
   rows
 }
@@ -207,12 +219,11 @@ fn add_fractures(edit fractures: List<Fracture>, edit rows: csv.Reader, columns:
     every i, fracture in fractures { columns is some(found) and fracture.is_in(table[i], found) }
   }
 
-  while rows.next() {
+  while next_row(edit rows) {
     invariant not rows.is_exact()
       and fractures.size <= table.size
       and rows_left(rows) == table[fractures.size..]
 
-    refuse_merged_rows(rows)
     found = columns else fail fault_in(rows)
     fracture = fracture_in(rows.row, found, rows.line) else fail fault_in(rows)
     fractures.push(fracture)
@@ -245,10 +256,9 @@ pub fn read_walls(text: Str) -> List<Wall> {
 
   var rows = rows_of(text), walls = List<Wall>()
   spec size = rows_left(rows).size
-  while rows.next() {
+  while next_row(edit rows) {
     invariant not rows.is_exact() and walls.size + rows_left(rows).size == size
 
-    refuse_merged_rows(rows)
     walls.push(rows.decode<Wall>(csv.RecordOptions { trim_cells: true }))
   }
 
@@ -276,10 +286,9 @@ pub fn read_sets(text: Str) -> List<FractureSet> {
 
   var rows = rows_of(text), sets = List<FractureSet>()
   spec size = rows_left(rows).size
-  while rows.next() {
+  while next_row(edit rows) {
     invariant not rows.is_exact() and sets.size + rows_left(rows).size == size
 
-    refuse_merged_rows(rows)
     set = rows.decode<FractureSet>(csv.RecordOptions { trim_cells: true })
     name = unicode.trim(set.name)
     if fault_in_set(name, sets) is some(fault) { fail BadSet { fault, line: rows.line } }

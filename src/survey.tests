@@ -43,7 +43,7 @@ fn decode_fracture(rows: csv.Reader) -> Fracture {
 // What `read_fractures` has to return.
 fn decoded_fractures(text: Str) -> List<Fracture> {
   var rows = rows_of(text), fractures = List<Fracture>()
-  while rows.next() { fractures.push(decode_fracture(rows)) }
+  while next_row(edit rows) { fractures.push(decode_fracture(rows)) }
   if fractures.size < 2 { fail Shortage.no_pairs }
   fractures
 }
@@ -234,13 +234,23 @@ test "one line is one row: each is read, or the first that isn't a row is named"
 
 test "stray quotes that merge every two lines, the header too, are refused" {
   text = "a,name,slope,dip_direction,\"\n\",N1,60,180,b\nc,N2,60,180,\"\n\",N3,60,180,d\n"
-  expect read_walls(text) fails MergedRows { line: 1 }
+  expect read_walls(text) fails LineBreak { line: 1 }
 }
 
-test "a note of several lines, as a spreadsheet saves it, is still one cell" {
-  note = each("wet\nrough", "wet, rough, open,\nplanar, stained, clean, tight", "gap:\n5\n0,5")
-  text = "dip,dip_direction,friction,\"field\nnote\"\n1,2,3,\"{note}\"\n4,5,6,\"1,2,3,4\"\n"
-  expect read_fractures(text).map(fracture => F64(fracture.dip)) == [1.0, 4.0]
+test "a note or a heading of several lines is refused, even as a spreadsheet saves it" {
+  note = each("wet\nrough", "wet, rough, open,\nplanar, stained", "gap:\r\n5\r\n0,5", "wet\rrough")
+  (header, rows) = ("dip,dip_direction,friction", "1,2,3,\"1,2,3,4\"\n\n4,5,6")
+  expect read_fractures("{header},note\n{rows},\"{note}\"\n") fails LineBreak { line: 4 }
+  expect read_fractures("\n{header},\"{note}\"\n{rows},\n") fails LineBreak { line: 2 }
+}
+
+test "a stray quote mark is named where its row starts, whatever it runs into" {
+  later = each("\"wet, rough\"", "\",x,y", "\",5\"", "\",\"")
+  expect read_walls("slope,dip_direction,name\n1,2,\"\n3,4,B\n5,6,{later}\n") fails LineBreak {
+    line: 2,
+  }
+
+  expect read_walls("slope,dip_direction,\"\n3,4,B\n5,6,{later}\n") fails LineBreak { line: 1 }
 }
 
 fn sets_file(rows: Str) -> Text { "name,dip,dip_direction,radius\n{rows}" }
@@ -293,4 +303,4 @@ test "there are from 1 to 20 sets" {
 }
 
 expect read_sets("name,dip,dip_direction\nJ1,1,2\n") fails csv.RecordError { .. }
-expect read_sets(sets_file("\",1,2,3\n\",4,5,6\n")) fails MergedRows { line: 2 }
+expect read_sets(sets_file("\",1,2,3\n\",4,5,6\n")) fails LineBreak { line: 2 }
