@@ -1002,3 +1002,52 @@ test "blank lines, and quoted cells within one line, are read" with scenarios {
       == CommandResult { exit_code: 1, stdout }
   })
 }
+
+test "a set's friction is found under a heading that has a no-break space" with scenarios {
+  stdout = """
+    2 fractures make 1 pair. Those under 2° apart are too nearly parallel to judge.
+    By set: 1 in J2, 1 in other.
+    Friction by set: 22° in J2.
+
+    Ramp: 60° slope, facing 180°
+      able to slide        1  100.00%
+      too nearly parallel  0    0.00%
+      unable to slide      0    0.00%
+
+      slope  able to slide    share
+        60°              1  100.00%  ██████████████████████████████
+        45°              1  100.00%  ██████████████████████████████
+        30°              1  100.00%  ██████████████████████████████
+        15°              0    0.00%
+
+      sets        able  parallel  unable  share of judged
+      J2 + other     1         0       0          100.00%
+
+      Over the threshold of 0 pairs. Suggested slope: 29°.
+      Checked pair by pair at 29°: 0 pairs able to slide or too nearly parallel (0.00%).
+
+    """
+
+  text = "name,dip,dip_direction,radius,friction\u{a0},Note,\nJ2,45,235,15,22,clay,\n"
+  with_tool(() => {
+    expect run_with_sets_file(text, "--step 15") == CommandResult { exit_code: 1, stdout }
+
+    write_file("f.csv", "\u{a0}dip,dip_direction,friction\n{held_pair}")
+    expect run_command("f.csv w.csv --threshold 0 --step 15 --sets s.csv")
+      == CommandResult { exit_code: 1, stdout }
+  })
+}
+
+test "a set's friction under any other heading stops the run" with scenarios {
+  (heading, fault) = each(
+    ("friction_angle", `column 5, "friction_angle", isn't allowed`),
+    ("Friction (deg)", `column 5, "Friction (deg)", isn't allowed`),
+    ("", "column 5 has no heading, but isn't empty on line 2"),
+  )
+
+  allowed = "the columns may be name, dip, dip_direction, radius, friction and note"
+  with_tool(() => {
+    expect run_with_sets_file("name,dip,dip_direction,radius,{heading}\nJ2,45,235,15,22\n")
+      == refused("s.csv: {fault} ({allowed})")
+  })
+}
