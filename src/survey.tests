@@ -283,6 +283,60 @@ test "any other friction for a set is refused, with its line" {
   expect friction_read_from(cell) fails csv.RecordError { column: "friction", line: 3, .. }
 }
 
+// Unicode's white space, but for the two line breaks.
+const spaces = "\t\u{b}\u{c} \u{85}\u{a0}\u{1680}\u{2000}\u{2001}\u{2002}\u{2003}\u{2004}\u{2005}"
+  + "\u{2006}\u{2007}\u{2008}\u{2009}\u{200a}\u{2028}\u{2029}\u{202f}\u{205f}\u{3000}"
+
+test "white space of any kind around any heading changes nothing, in any file" {
+  space = each(spaces.char_list())
+  pad = each("{space}", " {space} ")
+  names: List<Text> = ["name", "dip", "Dip Direction", "radius", "friction", "id", "slope"]
+  rows = "\nA,1,2,3,4,a,5\nB,6,7,8,9,b,10\n"
+  (bare, padded) = (names.join(","), names.map(name => Text("{pad}{name}{pad}")).join(","))
+  expect read_sets(padded.split(',').list()[..5].join(",") + "\nA,1,2,3,4\n")
+    == [FractureSet { name: "A", dip: 1.0, dip_direction: 2.0, radius: 3.0, friction: 4.0 }]
+  expect read_fractures(padded + rows) == read_fractures(bare + rows)
+  expect read_walls(padded + rows) == read_walls(bare + rows)
+}
+
+const heading_parts: List<Text> = [
+  "friction",
+  "Friction",
+  "phi",
+  "_angle",
+  "(deg)",
+  "°",
+  "s",
+  " ",
+  "\u{a0}",
+  "\u{200b}",
+  "\u{feff}",
+]
+
+test "whatever its heading, a set's friction is read, or else its column is named" (seed: u64) {
+  var rng = random.new(seed)
+  for _ in 0..20 {
+    heading =
+      List.filled_by(rng.below(4), _ => heading_parts[rng.below(heading_parts.size)]).join("")
+    (column, weak) = (1 + rng.below(5), rng.below(3))
+    var header: List<Text> = ["name", "dip", "dip_direction", "radius", "note"]
+    header.insert(column, heading)
+    var text = header.join(",")
+    for set in 0..3 {
+      var cells: List<Text> = ["J{set}", "45", "235", "15", "clay"]
+      cells.insert(column, if set == weak { "22" } else { "" })
+      text.add("\n{cells.join(",")}")
+    }
+
+    sets = read_sets(text) catch e {
+      expect "{e}".starts_with("column {column + 1}")
+      continue
+    }
+
+    expect sets[weak].friction == 22.0
+  }
+}
+
 test "a set's name can't be empty, other or an earlier set's" {
   (name, message) = each(
     ("", "can't be empty"),
