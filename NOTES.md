@@ -1,10 +1,7 @@
 # Notes
 
 ## Open questions for the owner
-- **Should a set's friction be able to raise a fracture's?** For now it only lowers: a fracture at
-  30° in a set at 40° stays at 30°. Raising it could steepen a suggestion or clear a wall, which
-  rule 12 forbids, and the ticket that added a set's friction doesn't lift that rule. To raise a
-  friction, edit the fractures file. If a set's should replace the fracture's, rule 12 has to go.
+None.
 
 ## Rules that must always hold
 1. Every pair of my fractures is counted exactly once for each wall: as unable to slide, able to
@@ -35,7 +32,10 @@
 - A fracture's friction angle is the lower of its own and its set's, if that has one. A pair has the
   lower of its two fractures' angles.
 - The `Friction by set` line gives each angle as the sets file has it, even if it lowers none.
-- A set's friction is empty if its cell has only white space, of any kind.
+- A set's friction, or a cell in a column of sets with no heading, is empty if it has only white
+  space. White space of any kind means Unicode's, which leaves out the zero-width space.
+- Two columns with the same name stop the run, even if neither is used. So do two blank headings
+  that hold the same white space, but not two with nothing in them.
 - A survey of over 4,000 orientations needn't be recounted if there's no threshold. Tests are enough
   for the fast count at the slopes that aren't recounted.
 - A fracture could slide alone if the line straight down its dip passes the test for a line of

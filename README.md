@@ -34,15 +34,21 @@ For the first wall of that made-up survey, it prints:
       None could at 47°.
 
 ## Input and options
-The files are CSV with a header row. Columns may come in any order, and others are ignored. Angles
-are in degrees, and directions run clockwise from north, from 0 to 360.
+The files are CSV with a header row, and columns may come in any order. Headings are trimmed of any
+white space, and `Dip Direction` will do for `dip_direction`. Angles are in degrees, and directions
+run clockwise from north, from 0 to 360.
 
 - **Fractures** have `dip`, `dip_direction` and `friction`, and may have an `id`.
 - **Walls** have `name`, `slope` and `dip_direction`. That's the way the wall faces, so it's 180 for
   a wall on the north side of the pit.
 - **Sets,** if you give them, have `name`, `dip`, `dip_direction` and `radius`, which is above 0 and
   at most 90. There may be 1 to 20. Their names must differ, and can't be empty or `other`. They
-  may also have a `friction`, from 0 to 90, whose cell is left empty for a set that has none.
+  may also have a `friction`, from 0 to 90, whose cell is left empty for a set that has none, and a
+  `note`, which is ignored.
+
+Other columns are ignored in the fractures and walls files. In the sets file, where a mistyped
+heading would lose a friction, any other column stops the run. One with no heading is ignored there
+only if all its cells are empty too.
 
 **One line is one row.** In all three files, a cell or heading that holds a line break, LF or CR,
 stops the run, and the message names the line where its row starts. That includes a real note of
@@ -173,8 +179,7 @@ no report if they differ. The proofs are about runs that finish, and their lemma
 The proofs start from the options, the walls and the sets as they were read, and from which set each
 fracture is in. They don't cover the text that's printed, or the drawings. So **it's only tested
 that a set's friction is read from its file, and that the right fractures are found for it.** If you
-gave one, look for the `Friction by set` line: a column whose heading isn't recognized is ignored,
-with no message.
+gave one, the `Friction by set` line shows what was read.
 
 **Proved**
 - **A slope that's suggested, or a wall that's said to meet the threshold, meets it by the plain

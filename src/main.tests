@@ -1045,7 +1045,7 @@ test "a set's friction under any other heading stops the run" with scenarios {
     ("", "column 5 has no heading, but isn't empty on line 2"),
   )
 
-  allowed = "the columns may be name, dip, dip_direction, radius, friction and note"
+  allowed = "the columns may be name, dip, dip_direction, radius, friction, note"
   with_tool(() => {
     expect run_with_sets_file("name,dip,dip_direction,radius,{heading}\nJ2,45,235,15,22\n")
       == refused("s.csv: {fault} ({allowed})")

@@ -81,6 +81,25 @@ pub BadSet is Shown {
   }
 }
 
+// A set's friction is optional, so it would be lost if a column with a mistyped heading were
+// ignored.
+const set_columns: List<Text> = ["name", "dip", "dip_direction", "radius", "friction", "note"]
+
+// A column of the sets file that isn't allowed. Columns are numbered from 1.
+pub type BadColumn = unknown(column: Int, heading: Text) | unheaded(column: Int, line: Int)
+
+pub BadColumn is Shown {
+  fn text(self) -> Text {
+    words: Text = match self {
+      :unknown(column, heading) =>
+        "column {column}, \"{printf.replace_control_chars(heading)}\", isn't allowed"
+      :unheaded(column, line) => "column {column} has no heading, but isn't empty on line {line}"
+    }
+
+    "{words} (the columns may be {set_columns.join(", ")})"
+  }
+}
+
 const blanks = ascii_set(" \t")
 
 fn number_in(cell: [u8]) -> F64? { cell.trim_chars(blanks).to_float() }
@@ -113,6 +132,8 @@ fn headings_of(text: Str) -> List<Text> {
 }
 
 // Columns are found by name, and "Dip Direction" will do for dip_direction.
+fn column_name(heading: Str) -> Text { unicode.trim(heading).lower_ascii().replace(" ", "_") }
+
 fn rows_of(text: Str) -> csv.Reader {
   claim if succeeds { not result.is_exact() }
 
@@ -125,7 +146,7 @@ fn rows_of(text: Str) -> csv.Reader {
 
   _ = headings_of(text)  // The header has to be one line too.
   var rows = csv.named_reader(text, ',')
-  rows.rename_columns(name => name.trim().lower_ascii().replace(" ", "_"))
+  rows.rename_columns(column_name)
   rows
 }
 
@@ -274,8 +295,26 @@ fn fault_in_set(name: Str, earlier: [FractureSet]) -> SetFault? {
 }
 
 // A cell that looks empty is, whatever white space a spreadsheet has left in it.
+fn looks_empty(cell: Str) -> Bool { unicode.trim(cell).is_empty() }
+
+fn refuse_unknown_columns(headings: [Text]) {
+  for at, heading in headings {
+    if not looks_empty(heading) and not set_columns.has(column_name(heading)) {
+      fail BadColumn.unknown(at + 1, heading)
+    }
+  }
+}
+
+fn refuse_unheaded_cells(rows: csv.Reader) {
+  for at, cell in rows.row {
+    if rows.names[at].is_empty() and not looks_empty(cell) {
+      fail BadColumn.unheaded(at + 1, rows.line)
+    }
+  }
+}
+
 fn friction_of_set(rows: csv.Reader) -> Inclination? {
-  if unicode.trim(try rows.get("friction")).is_empty() { return none }
+  if looks_empty(try rows.get("friction")) { return none }
   rows.decode<FrictionCell>(csv.RecordOptions { trim_cells: true }).friction
 }
 
@@ -284,11 +323,13 @@ pub fn read_sets(text: Str) -> List<FractureSet> {
     any rows_of(given) returned rows { given == text and result.size == rows_left(rows).size }
   }
 
+  refuse_unknown_columns(headings_of(text))
   var rows = rows_of(text), sets = List<FractureSet>()
   spec size = rows_left(rows).size
   while next_row(edit rows) {
     invariant not rows.is_exact() and sets.size + rows_left(rows).size == size
 
+    refuse_unheaded_cells(rows)
     set = rows.decode<FractureSet>(csv.RecordOptions { trim_cells: true })
     name = unicode.trim(set.name)
     if fault_in_set(name, sets) is some(fault) { fail BadSet { fault, line: rows.line } }

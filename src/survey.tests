@@ -337,6 +337,19 @@ test "whatever its heading, a set's friction is read, or else its column is name
   }
 }
 
+test "a column of sets with no heading is ignored only if all its cells are empty" {
+  text = ",name,dip,dip_direction,radius,\u{a0}\n,A,1,2,3, \n\t,B,4,5,6,"
+  expect read_sets(text).size == 2
+  expect read_sets(text + "22") fails BadColumn.unheaded(6, 3)
+}
+
+test "an unknown column of sets is named, even if it's empty or repeated" {
+  expect read_sets("name,dip,dip_direction,radius,Lab,Lab\nA,1,2,3,,\n") fails BadColumn.unknown(
+    5,
+    "Lab",
+  )
+}
+
 test "a set's name can't be empty, other or an earlier set's" {
   (name, message) = each(
     ("", "can't be empty"),
