@@ -1051,3 +1051,34 @@ test "a set's friction under any other heading stops the run" with scenarios {
       == refused("s.csv: {fault} ({allowed})")
   })
 }
+
+test "an option with a value can't be given twice, however it's written" with scenarios {
+  (option, first, other) = each(
+    ("--sets", "s.csv", "more.csv"),
+    ("--threshold", "0", "5"),
+    ("--parallel", "2", "3"),
+    ("--step", "5", "15"),
+    ("--plot", "a", "b"),
+    ("--wedges", "a", "b"),
+  )
+
+  with_tool(() => {
+    write_file("s.csv", "name,dip,dip_direction,radius,friction\nJ2,45,235,15,22\n")
+    write_file("more.csv", "name,dip,dip_direction,radius\nJ1,45,125,15\n")
+    for second in [first, other] {
+      for (a, b) in [(" ", " "), (" ", "="), ("=", " "), ("=", "=")] {
+        expect run_command("{option}{a}{first} f.csv w.csv {option}{b}{second}")
+          == refused("{option} was given twice (see --help)")
+      }
+    }
+
+    expect read_file("a") is none and read_file("b") is none
+  })
+}
+
+test "a flag may be given twice, since nothing is dropped" with scenarios {
+  command = "f.csv w.csv --threshold 2 --ignore-parallel"
+  with_tool(() => {
+    expect run_command("{command} --ignore-parallel") == run_command(command)
+  })
+}
