@@ -68,6 +68,8 @@ stands: a friction of `35` that has lost its last digit is taken as 3.
 | `--plot FILE` | Saves an SVG of the poles, the lines of intersection, and each wall's stereonet and count by slope. |
 | `--wedges FILE` | Saves a CSV of each pair that's able to slide as the walls stand, with its trend, plunge and friction. It can have millions of rows. |
 
+An option with a value may be given only once, even with the same value.
+
 The report goes to standard output. If `--plot` or `--wedges` is given as `/dev/stdout` or
 `/dev/fd/1`, standard output holds that output alone, and the whole report goes to standard error.
 

@@ -263,7 +263,7 @@ fn main() -> u8 {
     last cli.read<Options> returned parsed and identical(given, parsed)
   }
 
-  options = cli.read<Options>("wedgecheck") catch e { return cli.report(e) }
+  options = cli.read<Options>("wedgecheck", reject_repeats: true) catch e { return cli.report(e) }
   run(options) catch failure {
     match failure {
       :bad_input(message) => report_error(2, message)
