@@ -1082,3 +1082,23 @@ test "a flag may be given twice, since nothing is dropped" with scenarios {
     expect run_command("{command} --ignore-parallel") == run_command(command)
   })
 }
+
+const parallel_notice = "Pairs too nearly parallel to judge weren't held against the threshold."
+
+// The words of each piece of text in the plot, in order.
+fn plotted_words() -> List<Text> {
+  svg = read_file("p.svg") else panic("it was saved")
+  svg.split_text("</text>").map(piece => Text(piece.cut_last('>').1 else "").replace("&#39;", "'"))
+}
+
+test "a plot that clears a wall has its warning, and says what was ignored" with scenarios {
+  options = "--threshold 0 --ignore-parallel --plot p.svg"
+  with_tool(() => {
+    expect run_on("45,180,25\n45,181,25\n10,0,25\n", "Ramp,60,180\n", options).exit_code == 0
+    words = plotted_words()
+    expect words.has("Meets the threshold of 0 pairs as it stands.")
+    expect words.has("Warning: 2 of 3 fractures could slide alone at 60°.")
+    expect words.has("None could at 44°.")
+    expect words.has(parallel_notice)
+  })
+}
