@@ -1,5 +1,7 @@
 // These tests run the real main on a simulated machine.
+import random
 import server/scenarios { CommandResult, read_file, run_command, write_file }
+import ./samples
 
 // A and B are the same plane. Each meets C in a line that plunges due south at 50.77°.
 const fractures = """
@@ -1100,5 +1102,45 @@ test "a plot that clears a wall has its warning, and says what was ignored" with
     expect words.has("Warning: 2 of 3 fractures could slide alone at 60°.")
     expect words.has("None could at 44°.")
     expect words.has(parallel_notice)
+  })
+}
+
+// Each wall's title, and then all that's concluded or warned about it. Every such line ends in a
+// period, but so do the ones that only give evidence, which the plot leaves out.
+fn verdicts_in(lines: [Text]) -> List<Text> {
+  evidence = [
+    "Checked pair", "Even at", "Highest share", "No slope clears", "By set", "Without the",
+  ]
+  first_wall = lines.find_where(line => line.starts_with("Wall ")) else panic("there are walls")
+  lines[first_wall..]
+    .filter(line => line.starts_with("Wall ") or line.ends_with("."))
+    .filter(line => not evidence.any(start => line.starts_with(start)))
+}
+
+test "the plot concludes and warns just what the report does, wall by wall" (
+  seed: u64,
+  style: samples.Style,
+) with scenarios {
+  var rng = random.new(seed)
+  surveyed = samples.fractures(edit rng, style, 2 + rng.below(5))
+  faces = List.filled_by(1 + rng.below(5), _ => samples.wall(edit rng, style))
+  given = samples.sets_with_friction(edit rng, style)
+  thresholds = ["", "--threshold 1", "--threshold 30%", "--threshold 0 --ignore-parallel"]
+  options = thresholds[rng.below(4)] + if rng.below(2) == 0 { " --sets s.csv" } else { "" }
+
+  fracture_rows = surveyed.map(f => Text("{f.dip},{f.dip_direction},{f.friction}\n"))
+  wall_rows =
+    List.filled_by(faces.size, w => Text("Wall {w},{faces[w].slope},{faces[w].dip_direction}\n"))
+  set_rows =
+    given.map(s => Text("{s.name},{s.dip},{s.dip_direction},{s.radius},{s.friction else 90.0}\n"))
+
+  with_tool(() => {
+    write_file("s.csv", "name,dip,dip_direction,radius,friction\n{set_rows.join("")}")
+    ran = run_on(fracture_rows.join(""), wall_rows.join(""), "{options} --plot p.svg")
+    plotted = verdicts_in(plotted_words())
+    expect plotted.filter(line => line != parallel_notice)
+      == verdicts_in(ran.stdout.lines().map(line => Text(line.trim())))
+    expect plotted.count(line => line == parallel_notice)
+      == if options.contains("--ignore-parallel") { faces.size } else { 0 }
   })
 }
