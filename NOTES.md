@@ -25,6 +25,7 @@ None.
 14. A set's friction changes no verdict on a pair that has neither of its fractures in that set.
 15. A sets file that gives no friction gets exactly the answers that it would with no such column.
 16. No row, set's friction or option that I give is dropped without a message.
+17. The plot warns of just the walls that the report does, with the same figures.
 
 ## Other rules
 - Pairs that are too nearly parallel to judge count against the threshold, unless
@@ -42,7 +43,9 @@ None.
   intersection, with its friction angle. It may face any way, and each row counts.
 - A wall with such a fracture gets a warning. It gives their number as the wall stands and at any
   suggested slope, and the steepest whole degree at which there are none. It changes no count of
-  pairs, advice, exit code, plot or list.
+  pairs, advice, exit code or list.
+- On the plot, a wall's warning is in a red box above its stereonet and chart, which move down to
+  make room. With `--ignore-parallel`, every wall has a box that says so, even with no parallel pair.
 - A level line comes out of every wall, since either end could be the lower. It can slide only if
   its friction angle is 0.
 - An exactly level line is plotted at one of its two ends, by which fracture comes first in the file.

@@ -62,10 +62,10 @@ stands: a friction of `35` that has lost its last digit is taken as 3.
 |-|-|
 | `--sets FILE` | Counts the pairs by fracture set, and holds each pair of sets to a threshold that's a share. A set may have a friction angle. |
 | `--threshold LIMIT` | Suggests the steepest whole degree that leaves at most this many pairs (`100`), or this share (`5%`), able to slide or too nearly parallel to judge. |
-| `--ignore-parallel` | Holds only the pairs that are able to slide against the threshold. A share is then of the pairs that were judged. |
+| `--ignore-parallel` | Holds only the pairs that are able to slide against the threshold. A share is then of the pairs that were judged. The plot says that it was given. |
 | `--parallel DEGREES` | Fractures that are less than this far apart aren't judged. It's 2 by default. |
 | `--step DEGREES` | How far apart the listed slopes are. It's 5 by default, and doesn't affect the suggestion. |
-| `--plot FILE` | Saves an SVG of the poles, the lines of intersection, and each wall's stereonet and count by slope. |
+| `--plot FILE` | Saves an SVG of the poles, the lines of intersection, and each wall's warning, stereonet and count by slope. |
 | `--wedges FILE` | Saves a CSV of each pair that's able to slide as the walls stand, with its trend, plunge and friction. It can have millions of rows. |
 
 An option with a value may be given only once, even with the same value.
@@ -95,7 +95,8 @@ A fracture **could slide alone** if the line straight down its dip passes the sa
 friction angle and the same margin. It may face any way, so long as that line comes out of the
 wall. A wall that has any gets a warning, with or without a threshold. The warning counts them as the
 wall stands and at any suggested slope, and gives the steepest whole degree at which none could. The
-suggested slope goes by pairs only, so it may leave some.
+suggested slope goes by pairs only, so it may leave some. The plot has each warning too, in the
+report's words but without its `By set` line.
 
 ## Sets
 Harmless fractures dilute a share: 900 flat joints would bring the North ramp under 5%, with all its
@@ -258,4 +259,4 @@ If one of the first four fails, the program stops with no report.
   the messages for bad input.
 - Keeping the report apart from the outputs. test/streams.py tries that with real files and pipes.
 - The report's text, including that each warning is printed. The plots, including their friction
-  circle and which cells are red.
+  circle, which cells are red, and that they show the report's warnings with nothing overlapping.

@@ -188,11 +188,18 @@ fn run(options: Options) -> u8 {
       }
   }
 
-  claim before plot.write_sheet(drawn, _, drawn_groups, _, _) {
+  claim before plot.write_sheet(drawn, _, drawn_groups, _, _, _) {
     last alone.warnings(fractures, _, _) returned _
       and identical(drawn, fractures)
       and last advice.examine(grouped, _, _, _, _) returned _
       and identical(drawn_groups, grouped)
+  }
+
+  // The plot is given each wall's finding and warning, as they were worked out for the report.
+  claim before plot.write_sheet(_, _, _, drawn_findings, drawn_warnings, _) {
+    last alone.warnings(_, findings, _) returned warnings
+      and identical(drawn_findings, findings)
+      and identical(drawn_warnings, warnings[..])
   }
 
   claim before Listing.new(listed, rock, _, _, _) {
@@ -235,7 +242,7 @@ fn run(options: Options) -> u8 {
   if options.plot is some(file) {
     save(
       file.path(),
-      add => plot.write_sheet(fractures, sets?.given else [], groups, findings, add),
+      add => plot.write_sheet(fractures, sets?.given else [], groups, findings, warnings, add),
     )
   }
 

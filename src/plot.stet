@@ -1,10 +1,12 @@
 // Draws the survey as one SVG sheet. The top row has the fractures and their lines of intersection,
-// and then each wall has a row, with its stereonet and its count at each slope.
+// and then each wall has a row, with its stereonet and its count at each slope. A wall's notices go
+// above those, and make its row taller.
 import markup
 import parallel
 import printf
 import vectors { Vec2, vec2 }
 import ./advice { Finding }
+import ./alone { Warning }
 import ./density { Density, grid }
 import ./groups { Groups }
 import ./report
@@ -258,17 +260,61 @@ fn marker(step: Step, top: Int, color: Str) -> Html {
   Html.join([line([vec2(at.x, 0.0), at], color), dot(at, 5.0, color)])
 }
 
-fn wall_row(finding: Finding, layers: Layers) -> List<Html> {
+// Something that the reader mustn't miss. It's drawn in bold, in a box across the sheet.
+data Notice { lines: List<Text>, color: Str }
+
+const notice_line_height = 20
+const notice_padding = 6
+const notice_gap = 6
+
+fn Notice.height(self) -> Int { @lines.size * notice_line_height + 2 * notice_padding }
+
+fn Notice.draw(self) -> List<Html> {
+  box: Html = """
+    <rect x="30" y="0" width="{sheet_width - 60}" height="{@height()}"
+      fill="{@color}" fill-opacity="0.08" stroke="{@color}" stroke-width="2"/>
+
+    """
+
+  words = List.filled_by(@lines.size, i => {
+    baseline = notice_padding + (i + 1) * notice_line_height - 5
+    label(vec2(42.0, F64(baseline)), @lines[i], "start", @color, 15)
+  })
+
+  [box, "<g font-weight='bold'>\n{words}</g>\n"]
+}
+
+fn notices_for(finding: Finding, warning: Warning?, surveyed: Size) -> List<Notice> {
+  var notices = List<Notice>()
+  if finding.advice is some((_, threshold)) and threshold.ignores_parallel {
+    words = "Pairs too nearly parallel to judge weren't held against the threshold."
+    notices.push(Notice { lines: [words], color: ink })
+  }
+
+  if warning is some(given) {
+    notices.push(Notice { lines: report.warning_lines(given, surveyed), color: red })
+  }
+
+  notices
+}
+
+fn room_for(notices: [Notice]) -> Int { notices.sum(notice => notice.height() + notice_gap) }
+
+fn wall_row(finding: Finding, notices: [Notice], layers: Layers) -> List<Html> {
   suggested: Step? = if finding.advice is some((:flatten(step), _)) { step } else { none }
   var parts: List<Html> = [
     line([vec2(30.0, 0.0), vec2(F64(sheet_width) - 30.0, 0.0)], faint),
     title(report.wall_title(finding.wall)),
-    moved(260, 275, wall_net(finding.wall, suggested, layers)),
-    moved(600, 460, slope_chart(finding.curve, suggested)),
+    moved(260, 275 + room_for(notices), wall_net(finding.wall, suggested, layers)),
+    moved(600, 460 + room_for(notices), slope_chart(finding.curve, suggested)),
   ]
 
   if finding.advice is some((given, threshold)) {
     parts.push(label(vec2(30.0, 52.0), report.conclusion(given, threshold), "start"))
+  }
+
+  for i, notice in notices {
+    parts.push(moved(0, 62 + room_for(notices[..i]), notice.draw()))
   }
 
   parts
@@ -279,8 +325,11 @@ pub fn write_sheet<E>(
   sets: [FractureSet],
   groups: Groups,
   findings: [Finding],
+  warnings: [Warning?],
   add: fn([u8]) fails E,
 ) {
+  require warnings.size == findings.size
+
   counts = Density(groups)
   most = counts.all.max() else panic("the grid has cells")
   weakest = fractures.min_by(fracture => fracture.friction) else panic("a survey has fractures")
@@ -291,7 +340,15 @@ pub fn write_sheet<E>(
     lowest_friction: weakest.friction,
   }
 
-  height = (findings.size + 1) * row_height + 10
+  notices =
+    List.filled_by(findings.size, w => notices_for(findings[w], warnings[w], fractures.size))
+  var row_tops = List<Int>(), bottom = row_height
+  for shown in notices {
+    row_tops.push(bottom)
+    bottom += row_height + room_for(shown)
+  }
+
+  height = bottom + 10
   top: Html = """
     <svg xmlns="http://www.w3.org/2000/svg" width="{sheet_width}" height="{height}"
       viewBox="0 0 {sheet_width} {height}" font-family="sans-serif">
@@ -304,7 +361,7 @@ pub fn write_sheet<E>(
   add_pieces(
     findings.size,
     add,
-    i => moved(0, (i + 1) * row_height, wall_row(findings[i], layers)).xml(),
+    i => moved(0, row_tops[i], wall_row(findings[i], notices[i], layers)).xml(),
   )
   add("</svg>\n")
 }

@@ -1,5 +1,6 @@
 import random
 import ./advice { Threshold }
+import ./alone
 import ./samples
 import ./wedge { Face, Rock }
 
@@ -28,13 +29,9 @@ fn sheet(
   rock = Rock(fractures, 2.0)
   groups = Groups(rock)
   var svg = List<u8>()
-  write_sheet(
-    fractures,
-    sets,
-    groups,
-    advice.examine(groups, walls, threshold),
-    piece => svg.extend(piece),
-  )
+  findings = advice.examine(groups, walls, threshold)
+  warnings = alone.warnings(fractures, findings)
+  write_sheet(fractures, sets, groups, findings, warnings, piece => svg.extend(piece))
   svg.utf8_lossy()
 }
 
@@ -158,4 +155,80 @@ test "a set's cone surrounds its pole, and is named on each side that it shows o
   points = outlines.map(element => numbers_in(path_in(element)))
   expect points.map(path => (path[120], path[121])) == [(0.0, 0.0), (-161.5, 0.0), (169.0, 0.0)]
   expect (points[0][0], points[0][1]) == (0.0, -135.8)
+}
+
+// An element, and how far down the sheet it starts and ends.
+data Placed { element: Text, top: F64, bottom: F64 }
+
+fn attribute(element: Str, name: Str) -> F64 {
+  value = element.cut_text(" {name}='").1?.cut('\'').0 else panic("it has no {name}")
+  value.to_float() else panic("it isn't a number")
+}
+
+// All the text, boxes and lines but the background. Shaded cells and dots lie within the lines.
+fn placed_in(svg: Str) -> List<Placed> {
+  var placed = List<Placed>(), origins: List<F64> = [0.0]
+  for element in svg.replace("\"", "'").split('<') {
+    y = origins[origins.size - 1]
+    if element.starts_with("g transform") {
+      origins.push(y + numbers_in(element.replace(")", " "))[0])
+    } else if element.starts_with("g ") {
+      origins.push(y)
+    } else if element.starts_with("/g") {
+      _ = origins.pop()
+    } else if element.starts_with("text") {
+      (baseline, size) = (y + attribute(element, "y"), attribute(element, "font-size"))
+      placed.push(Placed { element, top: baseline - size, bottom: baseline + size / 4.0 })
+    } else if element.starts_with("rect x") {
+      top = y + attribute(element, "y")
+      placed.push(Placed { element, top, bottom: top + attribute(element, "height") })
+    } else if element.contains("fill='none'") {
+      downs = numbers_in(path_in(element)).chunks(2).map(point => y + point[1]).sorted()
+      placed.push(Placed { element, top: downs[0], bottom: downs[downs.size - 1] })
+    }
+  }
+
+  placed
+}
+
+test "notices are boxed and bold, and overlap nothing, in any mix of walls" {
+  fractures = [
+    fracture(60.0, 135.0, 30.0),
+    fracture(60.0, 225.0, 30.0),
+    fracture(58.0, 180.0, 30.0),
+  ]
+  walls = [180.0, 0.0, 175.0, 0.0, 185.0].map(dip_direction => Wall {
+    name: "Wall",
+    slope: 65.12345678901234,
+    dip_direction,
+  })
+
+  ignores_parallel = each(false, true)
+  threshold: Threshold? = each(none, Threshold { limit: :pairs(0), ignores_parallel })
+  svg = sheet(fractures, walls, threshold)
+  placed = placed_in(svg)
+  boxes = placed.filter(part => part.element.starts_with("rect"))
+  expect boxes.size == if threshold?.ignores_parallel == true { 8 } else { 3 }
+  expect svg.count("<g font-weight='bold'>") == boxes.size
+  expect placed.all(part => part.bottom < attribute(svg.replace("\"", "'"), "height"))
+
+  // A box goes right across the sheet, so only its own lines may be level with it.
+  for box in boxes {
+    var free_from = box.top
+    for part in placed.filter(p => p != box and p.top < box.bottom and box.top < p.bottom) {
+      expect part.element.ends_with(".") and attribute(part.element, "font-size") == 15.0
+      expect free_from < part.top and part.bottom < box.bottom
+      expect part.element.cut('>').1?.char_count() is some(letters) and letters * 11 < 950
+      free_from = part.bottom
+    }
+
+    expect free_from > box.top
+  }
+}
+
+test "a wall with no notice keeps its place on the sheet" {
+  walls = List.filled(2, Wall { name: "", slope: 60.0, dip_direction: 0.0 })
+  svg = sheet([fracture(60.0, 135.0, 30.0), fracture(58.0, 180.0, 30.0)], walls, none)
+  expect svg.contains("height=\"1630\"") and svg.contains("translate(0 1080)")
+  expect svg.count("translate(260 275)") == 3 and svg.count("translate(600 460)") == 2
 }

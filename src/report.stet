@@ -166,20 +166,28 @@ pub fn wall_section(finding: Finding, interval: Interval, sets: Sets?) -> Text {
   section
 }
 
-// This ends a wall's section. `surveyed` is the number of fractures in the file.
-pub fn warning_section(warning: Warning, surveyed: Size, sets: Sets?) -> Text {
+// What the report and the plot both say. `surveyed` is the number of fractures in the file.
+pub fn warning_lines(warning: Warning, surveyed: Size) -> List<Text> {
   standing = warning.as_it_stands
   share = "{standing.fractures.with_commas()} of {surveyed.with_commas()} fractures"
-  var section = "\n  Warning: {share} could slide alone at {standing.slope}°.\n"
-  if sets is some(known) { section.add("  {by_set(known, warning.by_set)}") }
+  var lines: List<Text> = ["Warning: {share} could slide alone at {standing.slope}°."]
   if warning.at_suggestion is some(count) {
-    section.add("  At the suggested {count.slope}°, {count.fractures.with_commas()} could.\n")
+    lines.push("At the suggested {count.slope}°, {count.fractures.with_commas()} could.")
   }
 
-  section + match warning.safe_slope {
-    some(slope) => "  None could at {slope}°.\n"
-    none => "  No flatter slope stops them all.\n"
-  }
+  lines.push(match warning.safe_slope {
+    some(slope) => "None could at {slope}°."
+    none => "No flatter slope stops them all."
+  })
+
+  lines
+}
+
+// This ends a wall's section.
+pub fn warning_section(warning: Warning, surveyed: Size, sets: Sets?) -> Text {
+  var lines = warning_lines(warning, surveyed).map(line => Text("  {line}\n"))
+  if sets is some(known) { lines.insert(1, "  {by_set(known, warning.by_set)}") }
+  "\n{lines.join("")}"
 }
 
 expect percent(1, 10_000_000) == "0.01%"
