@@ -1144,3 +1144,40 @@ test "the plot concludes and warns just what the report does, wall by wall" (
       == if options.contains("--ignore-parallel") { faces.size } else { 0 }
   })
 }
+
+const wedge_list = "wall,first,second,trend,plunge,friction\nRamp,A,B,180.00,29.84,25\n"
+
+fn write_one_wedge() {
+  write_file("f.csv", "id,dip,dip_direction,friction\nA,45,125,25\nB,45,235,25\n")
+  write_file("w.csv", ramp)
+  write_file("p.svg", "the last run's")
+  write_file("old.csv", "the last run's")
+}
+
+test "the outputs are saved even if the report's reader has gone" with scenarios {
+  with_tool(() => {
+    write_one_wedge()
+    process = scenarios.start_command("f.csv w.csv --threshold 0 --plot p.svg --wedges old.csv")
+    process.close_output()
+    _ = process.wait_for_exit(10s)
+    expect read_file("p.svg") is some(svg) and svg.ends_with("</svg>\n")
+    expect read_file("old.csv") == wedge_list
+    expect process.exit_code() == 141 and process.stderr() == ""
+  })
+}
+
+test "one output's failure doesn't stop the other, and each failure is named" with scenarios {
+  command = "f.csv w.csv --threshold 0"
+  no_plot = "wedgecheck: missing/p.svg: no such file or folder, so the plot wasn't saved\n"
+  no_list = "wedgecheck: missing/l.csv: no such file or folder, so the list wasn't saved\n"
+  with_tool(() => {
+    write_one_wedge()
+    report = run_command(command).stdout
+    expect run_command("{command} --plot missing/p.svg --wedges old.csv").exit_code == 3
+    expect read_file("old.csv") == wedge_list
+    expect run_command("{command} --plot missing/p.svg --wedges /dev/stdout")
+      == CommandResult { exit_code: 3, stdout: wedge_list, stderr: report + no_plot }
+    expect run_command("{command} --plot missing/p.svg --wedges missing/l.csv")
+      == CommandResult { exit_code: 3, stdout: report, stderr: no_plot + no_list }
+  })
+}
