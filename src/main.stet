@@ -209,6 +209,16 @@ fn run(options: Options) -> u8 {
       and identical(rock, grouped.rock)
   }
 
+  // Once the report has been begun, every output is tried, whatever else fails.
+  claim not print called or options.plot is none or save called
+  claim not print called
+    or options.wedges is none
+    or save_listing called
+    or refuse_overwrites failed _
+
+  // Any other way to print ends the program if the reader has gone.
+  claim never uses Stdout except [io.write_stdout, io.save_or_print]
+
   measured = load(options.fractures, survey.read_fractures)
   walls = load(options.walls, survey.read_walls)
   given_sets = options.sets.map(file => load(file, survey.read_sets))

@@ -1,6 +1,8 @@
 #!/usr/bin/env python3
 """Tries where the report and the outputs go, with the files and pipes that a real shell gives."""
+import contextlib
 import itertools
+import os
 import subprocess
 from pathlib import Path
 
@@ -86,7 +88,73 @@ def test_both_may_be_thrown_away():
     assert (done.returncode, done.stderr) == (1, ""), done
 
 
+@contextlib.contextmanager
+def opened(kind):
+    """A stream that's read, one whose reader has gone, or one on a full disk."""
+    if kind == "read":
+        yield subprocess.PIPE
+        return
+
+    if kind == "gone":
+        reader, descriptor = os.pipe()
+        os.close(reader)
+    else:
+        descriptor = os.open("/dev/full", os.O_WRONLY)
+
+    yield descriptor
+    os.close(descriptor)
+
+
+def check_saved_or_named(outputs, stdout, stderr, passed):
+    """Whatever can be written is, each loss is named, and the exit code says if there was one."""
+    for name in ["old--plot", "old--wedges"]:
+        Path(name).write_text("the last run's")
+
+    command = [os.environ["PROGRAM"], "f.csv", "w.csv", "--threshold", "0"]
+    command += itertools.chain(*outputs.items())
+    with opened(stdout) as out, opened(stderr) as error:
+        streams = {"stdout": out, "stderr": error, "pass_fds": passed}
+        done = subprocess.run(command, **streams, encoding="utf-8", timeout=30)
+
+    lost = []
+    for option, name in outputs.items():
+        if name == f"old{option}":
+            assert Path(name).read_text() == OUTPUTS[option], done
+        elif name == "/dev/stdout" and stdout == "read":
+            assert done.stdout == OUTPUTS[option], done
+        else:
+            lost.append("standard output" if name == "/dev/stdout" else name)
+
+    is_moved = "/dev/stdout" in outputs.values()
+    if not is_moved and stdout == "read":
+        assert done.stdout == REPORT, done
+
+    is_report_lost = stderr != "read" if is_moved else stdout == "full"
+    if stderr == "read":
+        assert done.stderr.startswith(REPORT) == is_moved, done
+        messages = done.stderr.removeprefix(REPORT).splitlines()
+        named = ["standard output"] * is_report_lost + lost
+        assert [message.split(": ")[1] for message in messages] == named, done
+        assert sum(message.endswith("wasn't saved") for message in messages) == len(lost), done
+
+    assert done.returncode == (3 if lost or is_report_lost else 141 if stdout == "gone" else 1), done
+
+
+def test_every_mix_of_failures():
+    kinds = ["read", "gone"] + ["full"] * Path("/dev/full").exists()
+    Path("folder").mkdir()
+    Path("loop").symlink_to("loop")  # It can't even be looked at, as in a folder that's locked.
+    with opened("gone") as pipe:
+        names = [None, "old{}", "missing/{}", "folder", "loop", "/dev/stdout", f"/dev/fd/{pipe}"]
+        for both in itertools.product(names, repeat=len(OUTPUTS)):
+            outputs = {option: name.format(option) for option, name in zip(OUTPUTS, both) if name}
+            if len(set(outputs.values())) == len(outputs):
+                for streams in itertools.product(kinds, repeat=2):
+                    check_saved_or_named(outputs, *streams, [pipe])
+
+
 test_every_way_to_name_and_redirect()
+test_every_mix_of_failures()
 test_both_may_be_thrown_away()
 test_the_list_never_replaces_the_report()
 test_a_hard_link_is_the_same_file()
