@@ -26,6 +26,8 @@ None.
 15. A sets file that gives no friction gets exactly the answers that it would with no such column.
 16. No row, set's friction or option that I give is dropped without a message.
 17. The plot warns of just the walls that the report does, with the same figures.
+18. Unless I interrupt it, a run that prints a report saves each output file, or names it as not
+    saved.
 
 ## Other rules
 - Pairs that are too nearly parallel to judge count against the threshold, unless
@@ -61,7 +63,10 @@ None.
 - With `--ignore-parallel`, a wall none of whose pairs can be judged doesn't meet any threshold. If
   it's over at every slope without sets, it stays over when a set's friction makes a borderline
   parallel pair able to slide, and so judged. The report says why.
-- An output that would overwrite an input, the other output or the report is refused.
+- An output that would overwrite an input, the other output or the report is refused. If both
+  outputs name one new file, that's found only once the plot is saved, and the exit code is 2.
+- An output that can't be reached, as in a locked folder, is one that couldn't be saved. So is one
+  whose reader leaves early, as with `--wedges /dev/stdout | head`. Both exit with 3.
 - Any other name for the pipe that standard output goes to, such as a link to /dev/stdout, also
   moves the report to standard error. If the report can't be written there, the exit code is 3.
 - If the report has moved to standard error and an output goes there too, the run is refused if

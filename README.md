@@ -77,9 +77,14 @@ An output that names the ordinary file that the report goes to, as in `--wedges 
 is refused before anything is written. A system that can't say where /dev/stdout and /dev/stderr
 lead can't catch that, and there the output replaces the report.
 
-It exits with 1 if a wall is over the threshold, 2 for bad input, 3 if an output couldn't be
-written, 101 if one of its own checks fails, and otherwise 0. The threshold is a limit on pairs, so
-**exit code 0 doesn't mean that there was no warning.** Read the report.
+Each output is saved even if the report or the other output is lost. One that can't be saved is
+named on standard error, and any file that's already there isn't this run's.
+
+It exits with 1 if a wall is over the threshold, 2 for bad input, 3 if the report or an output
+couldn't be written, 101 if one of its own checks fails, and otherwise 0. If the report's reader
+leaves early, as with `| head`, and every output was saved, it exits with 141 and no message,
+whatever the walls' counts. The threshold is a limit on pairs, so **exit code 0 doesn't mean that
+there was no warning.** Read the report.
 
 ## The rule
 This is Markland's test. A pair is **able to slide** if its line of intersection comes out of the
@@ -202,6 +207,9 @@ gave one, the `Friction by set` line shows what was read.
   set.
 - With a threshold, the exit code is 0 only if every wall meets it by the plain count. If all the
   output was written, it's 1 just when a wall is told to flatten, or that no slope will do.
+- Once the report has been begun, the plot is tried whatever else fails, and so is the list unless
+  it's refused for overwriting another file. If the report or an output fails, the exit code isn't
+  0 or 1.
 - Going by the fast counts, the advice is the steepest that will do, of the wall's own slope and
   each whole degree below it, and it gives up only if none will. There's one exception, with
   `--ignore-parallel` and a set's friction: a wall may be kept over if no pair is unable to slide at
@@ -256,7 +264,8 @@ If one of the first four fails, the program stops with no report.
 - The list's search is given every pair once, and its rows have the right ids, angles, frictions and
   sets.
 - Reading the options, the columns' headings, the walls' and sets' cells and the fractures' ids, and
-  the messages for bad input.
-- Keeping the report apart from the outputs. test/streams.py tries that with real files and pipes.
+  the messages for bad input. That takes in refusing a repeated option or an unknown column of sets.
+- Keeping the report apart from the outputs, and that each output is either saved whole or named as
+  not saved. test/streams.py tries those with real files and pipes.
 - The report's text, including that each warning is printed. The plots, including their friction
   circle, which cells are red, and that they show the report's warnings with nothing overlapping.

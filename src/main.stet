@@ -38,8 +38,26 @@ Options is cli.Cli {
   step as "--step DEGREES"
 }
 
-// Each case holds the message for the user.
-type Failure = bad_input(Text) | output_lost(Text)
+// Each text is the message for the user. A reader that has gone, as `head` does, needs none.
+type Failure = bad_input(Text) | output_lost(Text) | reader_gone
+
+// The run went on after one or more failures, which have been reported.
+data Reported { exit_code: ErrorCode }
+
+type ErrorCode = u8 where it >= 2
+
+fn report_error(exit_code: u8, message: Str) -> u8 {
+  io.report(exit_code, "wedgecheck: {system.unquoted_line(message)}")
+}
+
+// Tells the user, and returns the exit code. `outcome` ends the message.
+fn Failure.report(self, outcome: Str = "") -> ErrorCode {
+  match self {
+    :bad_input(message) => report_error(2, message + outcome)
+    :output_lost(message) => report_error(3, message + outcome)
+    :reader_gone => 141
+  }
+}
 
 fn load<T: Owned, E: Shown>(file: cli.File, parse: fn(Str) -> T fails E) -> T {
   text = io.read_text(file.path()) catch e { fail Failure.bad_input("{e.unquoted()}") }
@@ -47,7 +65,10 @@ fn load<T: Owned, E: Shown>(file: cli.File, parse: fn(Str) -> T fails E) -> T {
 }
 
 fn print(stream: Stream, text: Str) {
-  stream.print(text) catch e { fail Failure.output_lost("{e.unquoted()}") }
+  stream.print(text) catch e {
+    if stream == :stdout and e.reason is :closed { fail Failure.reader_gone }
+    fail Failure.output_lost("{e.unquoted()}")
+  }
 }
 
 fn takes_stdout(output: cli.File?) -> Bool {
@@ -62,7 +83,8 @@ fn report_stream(options: Options) -> Stream {
 fn refuse_overwrite(output: cli.File?, other: cli.File?) {
   (some(written), some(kept)) = (output, other) else return
   is_same = io.is_same_file(written.path(), kept.path()) catch e {
-    fail Failure.bad_input("{e.unquoted()}")
+    if e.reason is not (:denied | :invalid) { fail Failure.bad_input("{e.unquoted()}") }
+    false  // An output that can't be reached fails when it's saved, without stopping the other.
   }
 
   if is_same or (takes_stdout(written) and takes_stdout(kept)) {
@@ -87,7 +109,15 @@ fn refuse_overwrites(options: Options) {
 }
 
 fn save(path: Path, fill: fn(fn([u8]) fails io.Error) fails io.Error) {
-  io.save_or_print(path, fill) catch e { fail Failure.output_lost("{e.unquoted()}") }
+  {
+    if standard.is_named_stdout(path) {
+      standard.with_stdout(fill)
+    } else {
+      io.save_or_print(path, fill)
+    }
+  } catch e {
+    fail Failure.output_lost("{e.unquoted()}")
+  }
 }
 
 // Only an ordinary file can be written while the other cores work. A link may lead to a stream,
@@ -216,6 +246,9 @@ fn run(options: Options) -> u8 {
     or save_listing called
     or refuse_overwrites failed _
 
+  // It exits with 0 or 1 only if all was written.
+  claim if print failed _ or save failed _ or save_listing failed _ { fails }
+
   // Any other way to print ends the program if the reader has gone.
   claim never uses Stdout except [io.write_stdout, io.save_or_print]
 
@@ -241,32 +274,42 @@ fn run(options: Options) -> u8 {
     advice.keep_over(examined, if weakened is none { none } else { measured[..] }, options.parallel)
   warnings = alone.warnings(fractures, findings, sets)
 
-  print(stream, report.heading(fractures.size, options.parallel, sets))
-  for w, finding in findings {
-    print(stream, report.wall_section(finding, options.step, sets))
-    if warnings[w] is some(warning) {
-      print(stream, report.warning_section(warning, fractures.size, sets))
+  // No failure stops what comes after it, or an old output could pass for this run's. The last
+  // one gives the exit code.
+  var failed: ErrorCode? = none
+  {
+    print(stream, report.heading(fractures.size, options.parallel, sets))
+    for w, finding in findings {
+      print(stream, report.wall_section(finding, options.step, sets))
+      if warnings[w] is some(warning) {
+        print(stream, report.warning_section(warning, fractures.size, sets))
+      }
     }
+  } catch failure {
+    failed = failure.report()
   }
 
   if options.plot is some(file) {
     save(
       file.path(),
       add => plot.write_sheet(fractures, sets?.given else [], groups, findings, warnings, add),
-    )
+    ) catch failure {
+      failed = failure.report(", so the plot wasn't saved")
+    }
   }
 
   if options.wedges is some(file) {
-    refuse_overwrites(options)  // A plot that's new can only be recognized now that it exists.
-    counted = findings.map(finding => sweep.as_it_stands(finding.curve).tally.able)
-    save_listing(file.path(), Listing(fractures, rock, walls, counted, sets))
+    {
+      refuse_overwrites(options)  // A plot that's new can only be recognized now that it exists.
+      counted = findings.map(finding => sweep.as_it_stands(finding.curve).tally.able)
+      save_listing(file.path(), Listing(fractures, rock, walls, counted, sets))
+    } catch failure {
+      failed = failure.report(", so the list wasn't saved")
+    }
   }
 
+  if failed is some(exit_code) { fail Reported { exit_code } }
   if findings.any(finding => finding.is_over_threshold()) { 1 } else { 0 }
-}
-
-fn report_error(exit_code: u8, message: Str) -> u8 {
-  io.report(exit_code, "wedgecheck: {system.unquoted_line(message)}")
 }
 
 fn main() -> u8 {
@@ -281,10 +324,10 @@ fn main() -> u8 {
   }
 
   options = cli.read<Options>("wedgecheck", reject_repeats: true) catch e { return cli.report(e) }
-  run(options) catch failure {
-    match failure {
-      :bad_input(message) => report_error(2, message)
-      :output_lost(message) => report_error(3, message)
+  run(options) catch e {
+    match e {
+      Failure(failure) => failure.report()
+      Reported(reported) => reported.exit_code
     }
   }
 }

@@ -3,6 +3,7 @@
 import contextlib
 import itertools
 import os
+import re
 import subprocess
 from pathlib import Path
 
@@ -132,10 +133,10 @@ def check_saved_or_named(outputs, stdout, stderr, passed):
     is_report_lost = stderr != "read" if is_moved else stdout == "full"
     if stderr == "read":
         assert done.stderr.startswith(REPORT) == is_moved, done
-        messages = done.stderr.removeprefix(REPORT).splitlines()
-        named = ["standard output"] * is_report_lost + lost
-        assert [message.split(": ")[1] for message in messages] == named, done
-        assert sum(message.endswith("wasn't saved") for message in messages) == len(lost), done
+        # The runtime adds a line of its own, and a note in brackets, for a link that it can't follow.
+        messages = re.findall(r"^wedgecheck: (.+?)(?: \(.*\))?: (.*)", done.stderr, re.MULTILINE)
+        assert [name for name, _ in messages] == ["standard output"] * is_report_lost + lost, done
+        assert sum(words.endswith("wasn't saved") for _, words in messages) == len(lost), done
 
     assert done.returncode == (3 if lost or is_report_lost else 141 if stdout == "gone" else 1), done
 
