@@ -47,7 +47,8 @@ None.
   suggested slope, and the steepest whole degree at which there are none. It changes no count of
   pairs, advice, exit code or list.
 - On the plot, a wall's warning is in a red box above its stereonet and chart, which move down to
-  make room. With `--ignore-parallel`, every wall has a box that says so, even with no parallel pair.
+  make room. With `--ignore-parallel`, every wall has a box that says so, even if no pair is
+  parallel.
 - A level line comes out of every wall, since either end could be the lower. It can slide only if
   its friction angle is 0.
 - An exactly level line is plotted at one of its two ends, by which fracture comes first in the file.

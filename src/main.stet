@@ -4,8 +4,8 @@ import file_changes
 import file_details
 import io
 import system
-import ./advice { Threshold }
-import ./alone
+import ./advice { Finding, Threshold }
+import ./alone { Warning }
 import ./breakdown
 import ./groups { Groups }
 import ./listing { Listing }
@@ -13,7 +13,7 @@ import ./plot
 import ./report
 import ./sets { Sets }
 import ./standard { Stream }
-import ./survey
+import ./survey { Fracture }
 import ./sweep
 import ./wedge { ParallelAngle, Rock }
 
@@ -118,6 +118,20 @@ fn save(path: Path, fill: fn(fn([u8]) fails io.Error) fails io.Error) {
   } catch e {
     fail Failure.output_lost("{e.unquoted()}")
   }
+}
+
+fn save_plot(
+  path: Path,
+  fractures: [Fracture],
+  sets: Sets?,
+  groups: Groups,
+  findings: [Finding],
+  warnings: [Warning?],
+) {
+  save(
+    path,
+    add => plot.write_sheet(fractures, sets?.given else [], groups, findings, warnings, add),
+  )
 }
 
 // Only an ordinary file can be written while the other cores work. A link may lead to a stream,
@@ -240,14 +254,14 @@ fn run(options: Options) -> u8 {
   }
 
   // Once the report has been begun, every output is tried, whatever else fails.
-  claim not print called or options.plot is none or save called
+  claim not print called or options.plot is none or save_plot called
   claim not print called
     or options.wedges is none
     or save_listing called
     or refuse_overwrites failed _
 
   // It exits with 0 or 1 only if all was written.
-  claim if print failed _ or save failed _ or save_listing failed _ { fails }
+  claim if print failed _ or save_plot failed _ or save_listing failed _ { fails }
 
   // Any other way to print ends the program if the reader has gone.
   claim never uses Stdout except [io.write_stdout, io.save_or_print]
@@ -290,10 +304,7 @@ fn run(options: Options) -> u8 {
   }
 
   if options.plot is some(file) {
-    save(
-      file.path(),
-      add => plot.write_sheet(fractures, sets?.given else [], groups, findings, warnings, add),
-    ) catch failure {
+    save_plot(file.path(), fractures, sets, groups, findings, warnings) catch failure {
       failed = failure.report(", so the plot wasn't saved")
     }
   }

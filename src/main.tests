@@ -114,7 +114,10 @@ test "--plot saves a sheet, which the list of wedges can't overwrite" with scena
   with_tool(() => {
     expect run_command("f.csv w.csv --plot p.svg") == run_command("f.csv w.csv")
     expect read_file("p.svg") is some(svg) and svg.contains("South: 45° slope")
-    expect run_command("f.csv w.csv --plot both --wedges both").exit_code == 2
+    both = run_command("f.csv w.csv --plot both --wedges both")
+    expect both.exit_code == 2
+    expect both.stderr
+      == "wedgecheck: writing both would overwrite both, so the list wasn't saved\n"
     expect read_file("both") == read_file("p.svg")
   })
 }

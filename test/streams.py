@@ -133,12 +133,13 @@ def check_saved_or_named(outputs, stdout, stderr, passed):
     is_report_lost = stderr != "read" if is_moved else stdout == "full"
     if stderr == "read":
         assert done.stderr.startswith(REPORT) == is_moved, done
-        # The runtime adds a line of its own, and a note in brackets, for a link that it can't follow.
+        # For a link that it can't follow, the runtime adds its own line and a note in brackets.
         messages = re.findall(r"^wedgecheck: (.+?)(?: \(.*\))?: (.*)", done.stderr, re.MULTILINE)
         assert [name for name, _ in messages] == ["standard output"] * is_report_lost + lost, done
         assert sum(words.endswith("wasn't saved") for _, words in messages) == len(lost), done
 
-    assert done.returncode == (3 if lost or is_report_lost else 141 if stdout == "gone" else 1), done
+    exit_code = 3 if lost or is_report_lost else 141 if stdout == "gone" else 1
+    assert done.returncode == exit_code, done
 
 
 def test_every_mix_of_failures():
