@@ -1184,3 +1184,201 @@ test "one output's failure doesn't stop the other, and each failure is named" wi
       == CommandResult { exit_code: 3, stdout: report, stderr: no_plot + no_list }
   })
 }
+
+test "with --ignore-parallel, a share is of the pairs that were judged" with scenarios {
+  stdout = """
+    5 fractures make 10 pairs. Those under 2° apart are too nearly parallel to judge.
+
+    Ramp: 65° slope, facing 180°
+      able to slide        2  20.00%
+      too nearly parallel  1  10.00%
+      unable to slide      7  70.00%
+
+      slope  able to slide   share
+        65°              2  20.00%  ██████████████████████████████
+        60°              2  20.00%  ██████████████████████████████
+        45°              0   0.00%
+
+      Over the threshold of 20%. Suggested slope: 51°.
+      Checked pair by pair at 51°: 1 pair able to slide (11.12% of those judged).
+
+    """
+
+  with_tool(() => {
+    ran = run_on(
+      "60,135,30\n60,136,30\n60,225,30\n10,0,30\n20,90,30\n",
+      "Ramp,65,180\n",
+      "--step 15 --threshold 20% --ignore-parallel",
+    )
+    expect ran == CommandResult { exit_code: 1, stdout }
+  })
+}
+
+test "a pair exactly at the parallel angle is able to slide if it would slip" with scenarios {
+  stdout = """
+    3 fractures make 3 pairs. Those under 10° apart are too nearly parallel to judge.
+
+    Cut: 90° slope, facing 180°
+      able to slide        2  66.67%
+      too nearly parallel  1  33.34%
+      unable to slide      0   0.00%
+
+      slope  able to slide   share
+        90°              2  66.67%  ██████████████████████████████
+        45°              0   0.00%
+
+      Warning: 3 of 3 fractures could slide alone at 90°.
+      None could at 89°.
+
+    Bench: 70° slope, facing 180°
+      able to slide        0   0.00%
+      too nearly parallel  2  66.67%
+      unable to slide      1  33.33%
+
+      slope  able to slide  share
+        70°              0  0.00%
+
+    """
+
+  with_tool(() => {
+    ran = run_on(
+      "90,90,30\n90,100,30\n90,109,30\n",
+      "Cut,90,180\nBench,70,180\n",
+      "--step 45 --parallel 10",
+    )
+    expect ran == CommandResult { stdout }
+  })
+}
+
+test "a wall stays over if only a set's friction lets its pair be judged" with scenarios {
+  stdout = """
+    2 fractures make 1 pair. Those under 2° apart are too nearly parallel to judge.
+    By set: 2 in J1, 0 in other.
+    Friction by set: 0° in J1.
+
+    Ramp: 60° slope, facing 180°
+      able to slide        1  100.00%
+      too nearly parallel  0    0.00%
+      unable to slide      0    0.00%
+
+      slope  able to slide    share
+        60°              1  100.00%  ██████████████████████████████
+
+      sets     able  parallel  unable  share of judged
+      J1 + J1     1         0       0          100.00%
+
+      Over the threshold of 1 pair, and no flatter slope meets it.
+      Without the sets' friction, no pair can be judged at 60°.
+
+    """
+
+  with_tool(() => {
+    ran = run_with_frictions(
+      "70,180,30\n72,180,30\n",
+      "J1,70,180,5,0\n",
+      "--step 15 --threshold 1 --ignore-parallel",
+    )
+    expect ran == CommandResult { exit_code: 1, stdout }
+  })
+}
+
+test "where two sets overlap, the later one's friction doesn't reach the fracture" with scenarios {
+  stdout = """
+    2 fractures make 1 pair. Those under 2° apart are too nearly parallel to judge.
+    By set: 1 in Wide, 0 in J2, 1 in other.
+    Friction by set: 22° in J2.
+
+    Ramp: 60° slope, facing 180°
+      able to slide        0    0.00%
+      too nearly parallel  0    0.00%
+      unable to slide      1  100.00%
+
+      slope  able to slide  share
+        60°              0  0.00%
+
+      sets          able  parallel  unable  share of judged
+      Wide + other     0         0       1            0.00%
+
+      Meets the threshold of 0 pairs as it stands.
+      Checked pair by pair at 60°: 0 pairs able to slide or too nearly parallel (0.00%).
+
+    """
+
+  with_tool(() => {
+    ran = run_with_frictions(
+      "45,125,35\n45,235,35\n",
+      "Wide,50,220,30,\nJ2,45,235,15,22\n",
+      "--step 15 --threshold 0",
+    )
+    expect ran == CommandResult { stdout }
+  })
+}
+
+test "a set's friction above its fractures' own is shown, and isn't used" with scenarios {
+  stdout = """
+    2 fractures make 1 pair. Those under 2° apart are too nearly parallel to judge.
+    By set: 2 in All, 0 in other.
+    Friction by set: 40° in All.
+
+    Ramp: 60° slope, facing 180°
+      able to slide        1  100.00%
+      too nearly parallel  0    0.00%
+      unable to slide      0    0.00%
+
+      slope  able to slide    share
+        60°              1  100.00%  ██████████████████████████████
+        45°              1  100.00%  ██████████████████████████████
+        30°              1  100.00%  ██████████████████████████████
+        15°              0    0.00%
+
+      sets       able  parallel  unable  share of judged
+      All + All     1         0       0          100.00%
+
+      Over the threshold of 0 pairs. Suggested slope: 29°.
+      Checked pair by pair at 29°: 0 pairs able to slide or too nearly parallel (0.00%).
+
+    """
+
+  with_tool(() => {
+    ran = run_with_frictions(
+      "45,125,22\n45,235,22\n",
+      "All,45,180,50,40\n",
+      "--step 15 --threshold 0",
+    )
+    expect ran == CommandResult { exit_code: 1, stdout }
+  })
+}
+
+test "the list quotes names, and knows a fracture with no id by its line" with scenarios {
+  stdout = """
+    wall,first,second,trend,plunge,friction
+    "Ramp, upper",A1,line 3,180.00,50.77,30.5
+    "Ramp, upper",A1,"C, wet",197.48,38.67,30.5
+    "Ramp, upper",line 3,"C, wet",162.52,38.67,32
+
+    """
+
+  with_tool(() => {
+    write_file(
+      "f.csv",
+      "id,dip,dip_direction,friction\nA1,60,135,30.5\n,60,225,35\n\"C, wet\",40,180,32\n",
+    )
+    write_file("w.csv", "name,slope,dip_direction\n\"Ramp, upper\",65,180\n")
+    ran = run_command("f.csv w.csv --wedges /dev/stdout")
+    expect ran.exit_code == 0 and ran.stdout == stdout
+  })
+}
+
+test "a blank line counts toward the line that a message names" with scenarios {
+  with_tool(() => {
+    ran = run_on("45,125,25\n\n45,361,25\n45,235,25\n", "Ramp,60,180\n")
+    expect ran == refused("f.csv: dip_direction: must be from 0 to 360, on line 4")
+  })
+}
+
+test "an output never overwrites the walls under another name" with scenarios {
+  with_tool(() => {
+    ran = run_on("45,125,25\n45,235,25\n", "Ramp,60,180\n", "--plot ./w.csv")
+    expect ran == refused("writing ./w.csv would overwrite w.csv")
+  })
+}
