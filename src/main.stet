@@ -1,123 +1,27 @@
 // wedgecheck FRACTURES WALLS
 import cli
-import file_changes
-import file_details
 import io
-import system
 import ./advice { Finding, Threshold }
 import ./alone { Warning }
 import ./breakdown
+import ./failure { ErrorCode, Failure }
 import ./groups { Groups }
 import ./listing { Listing }
+import ./options { Options }
+import ./output { Stream }
 import ./plot
 import ./report
 import ./sets { Sets }
-import ./standard { Stream }
 import ./survey { Fracture }
 import ./sweep
-import ./wedge { ParallelAngle, Rock }
-
-// Counts the pairs of rock fractures whose wedges could slide out of each pit wall.
-data Options {
-  fractures: cli.File,  // a CSV file with the columns dip, dip_direction, friction and perhaps id
-  walls: cli.File,  // a CSV file with the columns name, slope and dip_direction
-  sets: cli.File?,  // a CSV file of sets: name, dip, dip_direction, radius and perhaps friction
-  threshold: advice.Limit?,  // suggest slopes that leave at most this many pairs at risk: 100 or 5%
-  ignore_parallel: Bool,  // don't hold pairs that are too nearly parallel against the threshold
-  parallel: ParallelAngle = 2.0,  // don't judge fractures that are less than this far apart
-  step: sweep.Interval = 5,  // list flatter slopes this far apart
-  plot: cli.File?,  // draw the orientation plots, in this SVG file
-  wedges: cli.File?,  // list each pair that's able to slide, in this CSV file
-} where threshold is not none or not ignore_parallel, "--ignore-parallel needs a --threshold"
-
-Options is cli.Cli {
-  fractures as "FRACTURES",
-  walls as "WALLS",
-  threshold as "--threshold LIMIT",
-  parallel as "--parallel DEGREES",
-  step as "--step DEGREES"
-}
-
-// Each text is the message for the user. A reader that has gone, as `head` does, needs none.
-type Failure = bad_input(Text) | output_lost(Text) | reader_gone
+import ./wedge { Rock }
 
 // The run went on after one or more failures, which have been reported.
 data Reported { exit_code: ErrorCode }
 
-type ErrorCode = u8 where it >= 2
-
-fn report_error(exit_code: u8, message: Str) -> u8 {
-  io.report(exit_code, "wedgecheck: {system.unquoted_line(message)}")
-}
-
-// Tells the user, and returns the exit code. `outcome` ends the message.
-fn Failure.report(self, outcome: Str = "") -> ErrorCode {
-  match self {
-    :bad_input(message) => report_error(2, message + outcome)
-    :output_lost(message) => report_error(3, message + outcome)
-    :reader_gone => 141
-  }
-}
-
 fn load<T: Owned, E: Shown>(file: cli.File, parse: fn(Str) -> T fails E) -> T {
   text = io.read_text(file.path()) catch e { fail Failure.bad_input("{e.unquoted()}") }
   parse(text) catch e { fail Failure.bad_input("{file.text()}: {e}") }
-}
-
-fn print(stream: Stream, text: Str) {
-  stream.print(text) catch e {
-    if stream == :stdout and e.reason is :closed { fail Failure.reader_gone }
-    fail Failure.output_lost("{e.unquoted()}")
-  }
-}
-
-fn takes_stdout(output: cli.File?) -> Bool {
-  output is some(file) and standard.is_stdout(file.path())
-}
-
-// An output that goes to standard output has it to itself.
-fn report_stream(options: Options) -> Stream {
-  if takes_stdout(options.plot) or takes_stdout(options.wedges) { :stderr } else { :stdout }
-}
-
-fn refuse_overwrite(output: cli.File?, other: cli.File?) {
-  (some(written), some(kept)) = (output, other) else return
-  is_same = io.is_same_file(written.path(), kept.path()) catch e {
-    if e.reason is not (:denied | :invalid) { fail Failure.bad_input("{e.unquoted()}") }
-    false  // An output that can't be reached fails when it's saved, without stopping the other.
-  }
-
-  if is_same or (takes_stdout(written) and takes_stdout(kept)) {
-    fail Failure.bad_input("writing {written.text()} would overwrite {kept.text()}")
-  }
-}
-
-fn refuse_report_overwrite(output: cli.File?, stream: Stream) {
-  if output is some(written) and stream.shared_kind(written.path()) == :file {
-    fail Failure.bad_input("writing {written.text()} would overwrite the report")
-  }
-}
-
-fn refuse_overwrites(options: Options) {
-  refuse_overwrite(options.plot, options.fractures)
-  refuse_overwrite(options.plot, options.walls)
-  refuse_overwrite(options.plot, options.sets)
-  refuse_overwrite(options.wedges, options.fractures)
-  refuse_overwrite(options.wedges, options.walls)
-  refuse_overwrite(options.wedges, options.sets)
-  refuse_overwrite(options.wedges, options.plot)
-}
-
-fn save(path: Path, fill: fn(fn([u8]) fails io.Error) fails io.Error) {
-  {
-    if standard.is_named_stdout(path) {
-      standard.with_stdout(fill)
-    } else {
-      io.save_or_print(path, fill)
-    }
-  } catch e {
-    fail Failure.output_lost("{e.unquoted()}")
-  }
 }
 
 fn save_plot(
@@ -128,25 +32,10 @@ fn save_plot(
   findings: [Finding],
   warnings: [Warning?],
 ) {
-  save(
+  output.save(
     path,
     add => plot.write_sheet(fractures, sets?.given else [], groups, findings, warnings, add),
   )
-}
-
-// Only an ordinary file can be written while the other cores work. A link may lead to a stream,
-// and on some systems a stream's name looks like a file's, or isn't there at all.
-fn is_ordinary_file(path: Path) -> Bool {
-  if ["/dev/std", "/dev/fd/"].any(start => path.display().starts_with(start)) { return false }
-  found = file_details.metadata(path, follow: false) catch _ { return false }
-  found is none or found?.kind == :file
-}
-
-fn save_listing(path: Path, wedges: Listing) {
-  if not is_ordinary_file(path) { return save(path, add => wedges.stream(add)) }
-  file_changes.save_by_writer(path, (edit out) => wedges.write(edit out)) catch e {
-    fail Failure.output_lost("{e.unquoted()}")
-  }
 }
 
 fn run(options: Options) -> u8 {
@@ -169,7 +58,7 @@ fn run(options: Options) -> u8 {
   }
 
   // Nothing is reported unless both files were read whole, and the counts passed their checks.
-  claim before print(_, _) { advice.examine returned _ and alone.warnings returned _ }
+  claim before Stream.print(_, _) { advice.examine returned _ and alone.warnings returned _ }
 
   // What's examined is all that was read, with the options that were given and any sets' frictions.
   claim before advice.examine(groups, _, _, _, _) {
@@ -254,14 +143,14 @@ fn run(options: Options) -> u8 {
   }
 
   // Once the report has been begun, every output is tried, whatever else fails.
-  claim not print called or options.plot is none or save_plot called
-  claim not print called
+  claim not Stream.print called or options.plot is none or save_plot called
+  claim not Stream.print called
     or options.wedges is none
-    or save_listing called
-    or refuse_overwrites failed _
+    or output.save_listing called
+    or output.refuse_overwrites failed _
 
   // It exits with 0 or 1 only if all was written.
-  claim if print failed _ or save_plot failed _ or save_listing failed _ { fails }
+  claim if Stream.print failed _ or save_plot failed _ or output.save_listing failed _ { fails }
 
   // Any other way to print ends the program if the reader has gone.
   claim never uses Stdout except [io.write_stdout, io.save_or_print]
@@ -269,10 +158,8 @@ fn run(options: Options) -> u8 {
   measured = load(options.fractures, survey.read_fractures)
   walls = load(options.walls, survey.read_walls)
   given_sets = options.sets.map(file => load(file, survey.read_sets))
-  refuse_overwrites(options)
-  stream = report_stream(options)
-  refuse_report_overwrite(options.plot, stream)
-  refuse_report_overwrite(options.wedges, stream)
+  output.refuse_overwrites(options)
+  stream = output.report_stream(options)
 
   sets = given_sets.map(given => Sets(given, measured))
   weakened = sets?.weaken(measured)
@@ -292,11 +179,11 @@ fn run(options: Options) -> u8 {
   // one gives the exit code.
   var failed: ErrorCode? = none
   {
-    print(stream, report.heading(fractures.size, options.parallel, sets))
+    stream.print(report.heading(fractures.size, options.parallel, sets))
     for w, finding in findings {
-      print(stream, report.wall_section(finding, options.step, sets))
+      stream.print(report.wall_section(finding, options.step, sets))
       if warnings[w] is some(warning) {
-        print(stream, report.warning_section(warning, fractures.size, sets))
+        stream.print(report.warning_section(warning, fractures.size, sets))
       }
     }
   } catch failure {
@@ -311,9 +198,10 @@ fn run(options: Options) -> u8 {
 
   if options.wedges is some(file) {
     {
-      refuse_overwrites(options)  // A plot that's new can only be recognized now that it exists.
+      // A plot that's new can only be recognized now that it exists.
+      output.refuse_overwrites(options)
       counted = findings.map(finding => sweep.as_it_stands(finding.curve).tally.able)
-      save_listing(file.path(), Listing(fractures, rock, walls, counted, sets))
+      output.save_listing(file.path(), Listing(fractures, rock, walls, counted, sets))
     } catch failure {
       failed = failure.report(", so the list wasn't saved")
     }
