@@ -2,9 +2,10 @@
 import ./breakdown { Row }
 import ./groups { Groups }
 import ./plain { Tally }
-import ./survey { Fracture, Slope, Wall }
+import ./rock_mass { RockMass }
+import ./survey { Slope, Wall }
 import ./sweep { Curve, Step }
-import ./wedge { Face, ParallelAngle, Rock }
+import ./wedge { Face }
 
 type FourPlaces = Decimal(4)
 pub type Percent = FourPlaces where 0 <= it <= 100
@@ -147,17 +148,17 @@ pub proof fn rows_never_steepen(wall: Wall, bare: [Step], curve: [Step], thresho
 }
 
 // Whether a step's tally and rows are the ones that judging every pair plainly gives.
-pub spec fn is_plain(step: Step, wall: Wall, rock: Rock, sets: [Groups]) -> Bool {
+pub spec fn is_plain(step: Step, wall: Wall, mass: RockMass) -> Bool {
   face = Face(step.slope, wall.dip_direction)
-  step.tally.is_right(rock, face) and breakdown.are_right(step.rows, sets, face)
+  step.tally.is_right(mass.groups.rock, face)
+    and breakdown.are_right(step.rows, mass.set_groups, face)
 }
 
 // Counts each wall again at its step, if it has one, and stops the program if a tally was wrong.
-fn confirm(groups: Groups, walls: [Wall], steps: [Step?], sets: [Groups] = []) {
+fn confirm(mass: RockMass, walls: [Wall], steps: [Step?]) {
   require steps.size == walls.size
-  proved require breakdown.divides(sets, groups.rock)
   claim every w, wall in walls {
-    if steps[w] is some(step) { is_plain(step, wall, groups.rock, sets) }
+    if steps[w] is some(step) { is_plain(step, wall, mass) }
   }
 
   var faces = List<Face>(), tallies = List<(Tally, List<Row>)>()
@@ -178,21 +179,19 @@ fn confirm(groups: Groups, walls: [Wall], steps: [Step?], sets: [Groups] = []) {
     tallies.push((step.tally, step.rows))
   }
 
-  if breakdown.recounts(groups, sets, faces) != tallies {
+  if breakdown.recounts(mass, faces) != tallies {
     panic("the fast count differs from the plain one")
   }
 }
 
 // The curves only propose slopes, which have to be confirmed before they're given out.
 pub fn advise(
-  groups: Groups,
+  mass: RockMass,
   walls: [Wall],
   curves: [Curve],
   threshold: Threshold,
-  sets: [Groups] = [],
 ) -> List<Advice> {
   require curves.size == walls.size, curves.all(curve => curve.size > 0)
-  proved require breakdown.divides(sets, groups.rock)
   claim result.size == walls.size
   claim every w in 0..walls.size {
     is_best(result[w], curves[w], threshold) and result[w].is_labeled_for(walls[w])
@@ -201,19 +200,19 @@ pub fn advise(
   // Whatever the curves say, a slope that's approved meets the threshold by the plain count.
   claim every w, wall in walls {
     if result[w] is :keep(step) | :flatten(step) {
-      is_plain(step, wall, groups.rock, sets) and threshold.allows_step(step)
+      is_plain(step, wall, mass) and threshold.allows_step(step)
     }
   }
 
   claim every w, wall in walls {
     if result[w] is :keep(step) | :flatten(step)
-        and plain.count(groups.rock, Face(step.slope, wall.dip_direction)) returns counted {
+        and plain.count(mass.groups.rock, Face(step.slope, wall.dip_direction)) returns counted {
       threshold.allows(counted)
     }
   }
 
   proposed = List.filled_by(walls.size, w => propose(walls[w], curves[w], threshold))
-  confirm(groups, walls, proposed.map(advice => advice.approved()), sets)
+  confirm(mass, walls, proposed.map(advice => advice.approved()))
   proposed
 }
 
@@ -229,29 +228,23 @@ pub fn Finding.suggestion(self) -> Slope? {
 }
 
 // Whether a finding is about this wall and threshold, and its advice can be relied on.
-pub spec fn Finding.is_sound(
-  self,
-  wall: Wall,
-  rock: Rock,
-  sets: [Groups],
-  threshold: Threshold?,
-) -> Bool {
+pub spec fn Finding.is_sound(self, wall: Wall, mass: RockMass, threshold: Threshold?) -> Bool {
   if not identical(@wall, wall) { return false }
   (given, held_to) = @advice else return threshold is none
   threshold is some(wanted) and identical(held_to, wanted) and match given {
     :keep(step) =>
-      step.slope == wall.slope and is_plain(step, wall, rock, sets) and wanted.allows_step(step)
+      step.slope == wall.slope and is_plain(step, wall, mass) and wanted.allows_step(step)
     :flatten(step) =>
-      step.slope < wall.slope and is_plain(step, wall, rock, sets) and wanted.allows_step(step)
+      step.slope < wall.slope and is_plain(step, wall, mass) and wanted.allows_step(step)
     :out_of_reach(_) => true
     :unjudged(_) => false
   }
 }
 
-pub spec fn all_meet(walls: [Wall], rock: Rock, sets: [Groups], threshold: Threshold) -> Bool {
+pub spec fn all_meet(walls: [Wall], mass: RockMass, threshold: Threshold) -> Bool {
   every wall in walls {
     any step: Step {
-      step.slope == wall.slope and is_plain(step, wall, rock, sets) and threshold.allows_step(step)
+      step.slope == wall.slope and is_plain(step, wall, mass) and threshold.allows_step(step)
     }
   }
 }
@@ -268,36 +261,34 @@ pub fn is_quick_to_recount(groups: Groups, walls: [Wall]) -> Bool {
       <= most_orientations * most_orientations * most_walls
 }
 
-// A threshold needs a step at every whole degree, whatever `interval` is. `sets` has the same
-// fractures as `groups`, set by set, unless no sets were given.
+// A threshold needs a step at every whole degree, whatever `interval` is.
 pub fn examine(
-  groups: Groups,
+  mass: RockMass,
   walls: [Wall],
   threshold: Threshold?,
   interval: sweep.Interval = 1,
-  sets: [Groups] = [],
 ) -> List<Finding> {
-  proved require breakdown.divides(sets, groups.rock)
   claim result.size == walls.size
-  claim every w, wall in walls { result[w].is_sound(wall, groups.rock, sets, threshold) }
+  claim every w, wall in walls { result[w].is_sound(wall, mass, threshold) }
   claim if threshold is some(wanted) and not result.any(finding => finding.is_over_threshold()) {
-    all_meet(walls, groups.rock, sets, wanted)
+    all_meet(walls, mass, wanted)
   }
 
   // In a survey of ordinary size, each wall's count as it stands is the plain one.
-  claim if is_quick_to_recount(groups, walls) {
+  claim if is_quick_to_recount(mass.groups, walls) {
     every w, wall in walls {
       result[w].curve.last() is some(step)
         and step.slope == wall.slope
-        and is_plain(step, wall, groups.rock, sets)
+        and is_plain(step, wall, mass)
     }
   }
 
   // With sets, every step has a row for each two, and its rows add up to its counts.
-  claim if sets.size > 0 {
+  claim if mass.sets is not none {
     every finding in result {
       every step in finding.curve {
-        breakdown.are_complete(step.rows, sets) and breakdown.is_total(step.tally, step.rows)
+        breakdown.are_complete(step.rows, mass.set_groups)
+          and breakdown.is_total(step.tally, step.rows)
       }
     }
   }
@@ -310,14 +301,13 @@ pub fn examine(
     }
   }
 
-  curves = breakdown.curves(groups, sets, walls, if threshold is none { interval } else { 1 })
-  if is_quick_to_recount(groups, walls) {
-    confirm(groups, walls, curves.map(curve => curve.last()), sets)
+  curves = breakdown.curves(mass, walls, if threshold is none { interval } else { 1 })
+  if is_quick_to_recount(mass.groups, walls) {
+    confirm(mass, walls, curves.map(curve => curve.last()))
   }
 
-  given = threshold.map(
-    wanted => advise(groups, walls, curves, wanted, sets).map(advice => (advice, wanted))
-  )
+  given =
+    threshold.map(wanted => advise(mass, walls, curves, wanted).map(advice => (advice, wanted)))
   List.filled_by(walls.size, w => Finding {
     wall: walls[w],
     curve: curves[w],
@@ -347,13 +337,9 @@ fn Finding.kept_over(self, bare: [Step]) -> Finding {
 
 // A lower friction can help a wall in just one way. If parallel pairs are ignored, a wall that has
 // no others meets no threshold, but a borderline one is judged once it's able to slide. This takes
-// back the approval of such a wall. `measured` is none unless a set has a friction.
-pub fn keep_over(
-  take findings: List<Finding>,
-  measured: [Fracture]?,
-  parallel_angle: ParallelAngle,
-) -> List<Finding> {
-  claim if measured is none { identical(result, findings) }
+// back the approval of such a wall.
+pub fn keep_over(take findings: List<Finding>, mass: RockMass) -> List<Finding> {
+  claim if not mass.has_set_friction() { identical(result, findings) }
 
   // It changes no count, and approves nothing new.
   claim result.size == findings.size and every w, finding in findings {
@@ -363,11 +349,10 @@ pub fn keep_over(
         and identical(result[w], Finding { ..finding, advice: result[w].advice }))
   }
 
-  fractures = measured else return findings
+  if not mass.has_set_friction() { return findings }
   if not findings.any(finding => finding.may_be_unjudged()) { return findings }
 
-  rock = Rock(fractures, parallel_angle)
-  bare = sweep.curves(Groups(rock), findings.map(finding => finding.wall), 1)
+  bare = sweep.curves(mass.without_sets().groups, findings.map(finding => finding.wall), 1)
   List.filled_by(findings.size, w => findings[w].kept_over(bare[w]))
 }
 

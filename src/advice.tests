@@ -3,7 +3,8 @@ import sim
 import tasks
 import ./samples
 import ./sets { Sets }
-import ./wedge { Rock }
+import ./survey { Fracture }
+import ./wedge { ParallelAngle, Rock }
 
 fn read_limit(text: Str) -> Limit? { Limit.read(text) }
 
@@ -35,27 +36,28 @@ test "pairs that are ignored never help a wall to pass" {
 test "a curve that's too hopeful never becomes advice" {
   sim.allow_panics(1)
   var rng = random.new(3)
-  rock = Rock(samples.fractures(edit rng, :scattered, 20), 2.0)
+  mass = RockMass(samples.fractures(edit rng, :scattered, 20), 2.0)
   wall = Wall { name: "", slope: 80.0, dip_direction: 0.0 }
   curve: Curve = [Step { slope: 80.0, tally: Tally { unable: 190 } }]
-  expect tasks.isolated(() => advise(Groups(rock), [wall], [curve], Threshold {
+  expect tasks.isolated(() => advise(mass, [wall], [curve], Threshold {
     limit: :pairs(0),
   })) fails tasks.StopReport { reason: :panic, .. }
 }
 
 test "the advice is what trying each slope plainly would find" (seed: u64, style: samples.Style) {
   var rng = random.new(seed)
-  rock = Rock(samples.fractures(edit rng, style, 16), 2.0)
+  mass = RockMass(samples.fractures(edit rng, style, 16), 2.0)
   wall = samples.wall(edit rng, style)
   most = rng.below(12)
 
   var slope: F64 = wall.slope
-  while slope > 0.0 and 120 - plain.count(rock, Face(slope, wall.dip_direction)).unable > most {
+  while slope > 0.0
+      and 120 - plain.count(mass.groups.rock, Face(slope, wall.dip_direction)).unable > most {
     slope = slope.ceil() - 1.0
   }
 
-  curves = sweep.curves(Groups(rock), [wall])
-  match advise(Groups(rock), [wall], curves, Threshold { limit: :pairs(most) })[0] {
+  curves = sweep.curves(mass.groups, [wall])
+  match advise(mass, [wall], curves, Threshold { limit: :pairs(most) })[0] {
     :keep(_) => expect slope == wall.slope
     :flatten(step) => expect step.slope == slope and slope < wall.slope
     :out_of_reach(_) => expect slope == 0.0
@@ -65,13 +67,13 @@ test "the advice is what trying each slope plainly would find" (seed: u64, style
 
 test "each wall's advice has that wall's plain count" (seed: u64, style: samples.Style) {
   var rng = random.new(seed)
-  rock = Rock(samples.fractures(edit rng, style, 16), 2.0)
+  mass = RockMass(samples.fractures(edit rng, style, 16), 2.0)
   walls = List.filled_by(4, _ => samples.wall(edit rng, style))
   threshold = Threshold { limit: :pairs(rng.below(12)) }
-  for finding in examine(Groups(rock), walls, threshold) {
+  for finding in examine(mass, walls, threshold) {
     (given, _) = finding.advice else panic("there's a threshold")
     step = given.approved() else continue
-    expect step.tally == plain.count(rock, Face(step.slope, finding.wall.dip_direction))
+    expect step.tally == plain.count(mass.groups.rock, Face(step.slope, finding.wall.dip_direction))
     expect threshold.is_met(step.tally)
   }
 }
@@ -79,16 +81,16 @@ test "each wall's advice has that wall's plain count" (seed: u64, style: samples
 test "a wrong count stops the program, whichever wall it's for" {
   sim.allow_panics(1)
   var rng = random.new(3)
-  rock = Rock(samples.fractures(edit rng, :scattered, 20), 2.0)
+  mass = RockMass(samples.fractures(edit rng, :scattered, 20), 2.0)
   walls = List.filled_by(3, w => Wall { name: "", slope: 80.0, dip_direction: F64(100 * w) })
-  var steps: List<Step?> = sweep.curves(Groups(rock), walls).map(curve => curve.last())
+  var steps: List<Step?> = sweep.curves(mass.groups, walls).map(curve => curve.last())
   steps[1] = none
-  confirm(Groups(rock), walls, steps)
+  confirm(mass, walls, steps)
 
   edit step = steps[each(0, 2)] else panic("it has a step")
   (able, parallel) = each((-1, 0), (0, 1))
   step.tally = Tally.out_of(190, step.tally.able + able, step.tally.parallel + parallel)
-  expect tasks.isolated(() => confirm(Groups(rock), walls, steps)) fails tasks.StopReport {
+  expect tasks.isolated(() => confirm(mass, walls, steps)) fails tasks.StopReport {
     reason: :panic,
     ..,
   }
@@ -114,16 +116,17 @@ test "a pair in the wrong row stops the program, though the wall's count is righ
   sim.allow_panics(1)
   var rng = random.new(3)
   fractures = samples.fractures(edit rng, :scattered, 20)
-  rock = Rock(fractures, 2.0)
-  rocks = [Rock(fractures[..8], 2.0), Rock(fractures[8..], 2.0)]
-  sets = breakdown.grouped(rocks)
+  radius = fractures.map(fracture => F64(fracture.dip)).sorted()[7]
+  gentle = survey.FractureSet { name: "", dip: 0.0, dip_direction: 0.0, radius }
+  mass = RockMass(fractures, 2.0, [gentle])
+  expect mass.set_groups.map(set => set.rock.planes.size) == [8, 12]
   walls = [Wall { name: "", slope: 80.0, dip_direction: 0.0 }]
-  var step = sweep.as_it_stands(breakdown.curves(Groups(rock), sets, walls, 90)[0])
-  confirm(Groups(rock), walls, [step], sets)
+  var step = sweep.as_it_stands(breakdown.curves(mass, walls, 90)[0])
+  confirm(mass, walls, [step])
 
   step.rows[0].tally.able -= 1
   step.rows[1].tally.able += 1
-  expect tasks.isolated(() => confirm(Groups(rock), walls, [step], sets)) fails tasks.StopReport {
+  expect tasks.isolated(() => confirm(mass, walls, [step])) fails tasks.StopReport {
     reason: :panic,
     ..,
   }
@@ -179,7 +182,8 @@ test "with sets, the advice is what trying each slope plainly finds, and is neve
   var rng = random.new(seed)
   fractures = samples.fractures(edit rng, style, 16)
   rock = Rock(fractures, 2.0)
-  rocks = Sets(samples.sets(edit rng, style), fractures).divide(rock)
+  given = samples.sets(edit rng, style)
+  rocks = Sets(given, fractures).divide(rock)
   (wall, percent) = (samples.wall(edit rng, style), rng.below(51))
   limit = Limit.read("{percent}%") else panic("it's a share")
   threshold = Threshold { limit, ignores_parallel }
@@ -196,8 +200,8 @@ test "with sets, the advice is what trying each slope plainly finds, and is neve
     slope = slope.ceil() - 1.0
   }
 
-  with_sets = examine(Groups(rock), [wall], threshold, 1, breakdown.grouped(rocks))[0]
-  without = examine(Groups(rock), [wall], threshold)[0]
+  with_sets = examine(RockMass(fractures, 2.0, given), [wall], threshold)[0]
+  without = examine(RockMass(fractures, 2.0), [wall], threshold)[0]
   expect approved_slope(with_sets) == slope <= approved_slope(without)
   expect with_sets.is_over_threshold() == (slope < wall.slope)
 }
@@ -210,11 +214,9 @@ fn findings_both_ways(
   wall: Wall,
   threshold: Threshold,
 ) -> (Finding, Finding) {
-  sets = Sets(given, measured)
-  rock = Rock(sets.weaken(measured) else measured, angle)
-  examined = examine(Groups(rock), [wall], threshold, 1, breakdown.grouped(sets.divide(rock)))
-  without = examine(Groups(Rock(measured, angle)), [wall], threshold)
-  (without[0], keep_over(examined, measured, angle)[0])
+  mass = RockMass(measured, angle, given.list())
+  without = examine(RockMass(measured, angle), [wall], threshold)
+  (without[0], keep_over(examine(mass, [wall], threshold), mass)[0])
 }
 
 test "no friction for a set steepens a suggestion or clears a wall" (

@@ -2,6 +2,7 @@
 part proofs/alone
 
 import ./advice { Finding }
+import ./rock_mass { RockMass }
 import ./sets { Sets }
 import ./survey { Azimuth, Fracture, Slope, Wall }
 import ./wedge { Face, Line }
@@ -139,10 +140,11 @@ fn Dips.warning(self, finding: Finding, sets: Sets?) -> Warning? {
 }
 
 // Each finding's warning, or none if no fracture could slide alone as its wall stands.
-pub fn warnings(fractures: [Fracture], findings: [Finding], sets: Sets? = none) -> List<Warning?> {
+pub fn warnings(mass: RockMass, findings: [Finding]) -> List<Warning?> {
   claim result.size == findings.size
-  claim every w, finding in findings { is_right_for(result[w], fractures, finding) }
+  claim every w, finding in findings { is_right_for(result[w], mass.fractures(), finding) }
 
+  fractures = mass.fractures()
   dips = Dips { fractures, lines: fractures.map(wedge.checked_dip_line) }
-  findings.map(finding => dips.warning(finding, sets))
+  findings.map(finding => dips.warning(finding, mass.sets))
 }

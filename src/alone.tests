@@ -8,7 +8,7 @@ import ./sweep { Step }
 fn warning_for(fractures: [Fracture], wall: Wall, given: Advice? = none) -> Warning? {
   threshold = Threshold { limit: :pairs(0) }
   finding = Finding { wall, curve: [], advice: given.map(each => (each, threshold)) }
-  warnings(fractures, [finding])[0]
+  warnings(RockMass(fractures, 2.0), [finding])[0]
 }
 
 fn south_dipping(dips: [survey.Inclination]) -> List<Fracture> {
@@ -91,9 +91,10 @@ test "a set's count is the warning that its fractures would get by themselves" (
 ) {
   var rng = random.new(seed)
   fractures = samples.fractures(edit rng, style, 40)
-  sets = Sets(samples.sets(edit rng, style), fractures)
+  mass = RockMass(fractures, 2.0, samples.sets(edit rng, style))
+  sets = mass.sets else panic("sets were given")
   wall = samples.wall(edit rng, style)
-  warning = warnings(fractures, [Finding { wall, curve: [], advice: none }], sets)[0] else return
+  warning = warnings(mass, [Finding { wall, curve: [], advice: none }])[0] else return
   expect warning.by_set.size == sets.names.size
   expect warning.by_set.sum(count => Int(count)) == warning.as_it_stands.fractures
   for set, count in warning.by_set {

@@ -1,13 +1,13 @@
 // Breaks a wall's count down into rows: one for each two sets, and one for each set with itself.
 //
 // Each row is counted by itself and the wall's count is their total, so no pair is judged twice.
-// `sets` has each set's fractures, in groups. It's empty if no sets were given, and then so are the
-// rows.
+// With no sets, there are no rows.
 part proofs/breakdown
 
 import ./groups { Groups, Pairing }
 import ./plain { Pick, Tally }
 import ./recount
+import ./rock_mass { RockMass }
 import ./survey { Wall }
 import ./sweep { Curve, Interval, Step }
 import ./wedge { Face, Plane, Rock }
@@ -15,12 +15,12 @@ import ./wedge { Face, Plane, Rock }
 // `first` and `second` are the places of its sets, the earlier first.
 pub data Row { first: Size, second: Size, tally: Tally }
 
-spec fn planes_in(sets: [Groups]) -> [Plane] { sets.flat_map(set => set.rock.planes) }
+spec fn planes_in(set_groups: [Groups]) -> [Plane] { set_groups.flat_map(set => set.rock.planes) }
 
 // If there are sets, each of the rock's fractures is in exactly one.
-pub spec fn divides(sets: [Groups], rock: Rock) -> Bool {
-  (sets.size == 0 or is_permutation(planes_in(sets), rock.planes))
-    and every set in sets { identical(set.rock.cutoff, rock.cutoff) }
+pub spec fn divides(set_groups: [Groups], rock: Rock) -> Bool {
+  (set_groups.size == 0 or is_permutation(planes_in(set_groups), rock.planes))
+    and every set in set_groups { identical(set.rock.cutoff, rock.cutoff) }
 }
 
 // Puts each set's fractures in groups.
@@ -28,28 +28,28 @@ pub fn grouped(rocks: [Rock]) -> List<Groups> {
   claim result.size == rocks.size and every s, set in result { identical(set.rock, rocks[s]) }
   claim identical(planes_in(result), rocks.flat_map(part => part.planes))
 
-  sets = rocks.map(part => Groups(part))
-  proof same_planes(sets, rocks, rocks.size)
-  sets
+  set_groups = rocks.map(part => Groups(part))
+  proof same_planes(set_groups, rocks, rocks.size)
+  set_groups
 }
 
 // Whether its tally is the one that judging each of its sets' pairs plainly gives.
-spec fn Row.is_right(self, sets: [Groups], face: Face) -> Bool {
-  @first <= @second < sets.size
+spec fn Row.is_right(self, set_groups: [Groups], face: Face) -> Bool {
+  @first <= @second < set_groups.size
     and if @first == @second {
-      @tally.is_right(sets[@first].rock, face)
+      @tally.is_right(set_groups[@first].rock, face)
     } else {
-      @tally.is_right_between(sets[@first].rock, sets[@second].rock, face)
+      @tally.is_right_between(set_groups[@first].rock, set_groups[@second].rock, face)
     }
 }
 
 // There's one row for each two sets, and one for each set with itself.
-pub spec fn are_complete(rows: [Row], sets: [Groups]) -> Bool {
-  rows.map(row => row.place()) == places_below(sets.size)
+pub spec fn are_complete(rows: [Row], set_groups: [Groups]) -> Bool {
+  rows.map(row => row.place()) == places_below(set_groups.size)
 }
 
-pub spec fn are_right(rows: [Row], sets: [Groups], face: Face) -> Bool {
-  are_complete(rows, sets) and every row in rows { row.is_right(sets, face) }
+pub spec fn are_right(rows: [Row], set_groups: [Groups], face: Face) -> Bool {
+  are_complete(rows, set_groups) and every row in rows { row.is_right(set_groups, face) }
 }
 
 pub spec fn is_total(tally: Tally, rows: [Row]) -> Bool {
@@ -59,11 +59,11 @@ pub spec fn is_total(tally: Tally, rows: [Row]) -> Bool {
 }
 
 // The two sets of each row.
-fn places_among(sets: Size) -> List<(Size, Size)> {
-  claim result.map(place => (Int(place.0), Int(place.1))) == places_below(sets)
+fn places_among(set_count: Size) -> List<(Size, Size)> {
+  claim result.map(place => (Int(place.0), Int(place.1))) == places_below(set_count)
 
   var places = List<(Size, Size)>()
-  for second in 0..sets {
+  for second in 0..set_count {
     invariant places.map(place => (Int(place.0), Int(place.1))) == places_below(second)
 
     for first in 0..second + 1 {
@@ -78,10 +78,10 @@ fn places_among(sets: Size) -> List<(Size, Size)> {
 }
 
 // Each of the first groups has a fixed cost, so the set with fewer goes first.
-fn pairing_of(sets: [Groups], first: Size, second: Size) -> Pairing {
-  proved require every a in sets { identical(a.rock.cutoff, sets[0].rock.cutoff) }
+fn pairing_of(set_groups: [Groups], first: Size, second: Size) -> Pairing {
+  proved require every a in set_groups { identical(a.rock.cutoff, set_groups[0].rock.cutoff) }
 
-  (a, b) = (sets[first], sets[second])
+  (a, b) = (set_groups[first], set_groups[second])
   if first == second { return Pairing.among(a) }
   if a.list.size <= b.list.size { Pairing.between(a, b) } else { Pairing.between(b, a) }
 }
@@ -118,37 +118,37 @@ fn joined(places: [(Size, Size)], swept: [List<Curve>], w: Size) -> Curve {
 }
 
 // The fast counts, with their rows.
-pub fn curves(groups: Groups, sets: [Groups], walls: [Wall], interval: Interval) -> List<Curve> {
-  proved require divides(sets, groups.rock)
+pub fn curves(mass: RockMass, walls: [Wall], interval: Interval) -> List<Curve> {
   claim result.size == walls.size and every curve in result { sweep.never_falls(curve) }
   claim every w, wall in walls {
     sweep.are_slopes_of(result[w].map(step => step.slope), wall, interval)
   }
 
-  claim if sets.size > 0 {
+  claim if mass.sets is not none {
     every curve in result {
       every step in curve {
-        are_complete(step.rows, sets) and is_total(step.tally, step.rows)
+        are_complete(step.rows, mass.set_groups) and is_total(step.tally, step.rows)
       }
     }
   }
 
-  if sets.is_empty() { return sweep.curves(groups, walls, interval) }
+  if mass.sets is none { return sweep.curves(mass.groups, walls, interval) }
 
-  places = places_among(sets.size)
-  swept = places.map(((a, b)) => sweep.curves_of(pairing_of(sets, a, b), walls, interval))
+  places = places_among(mass.set_groups.size)
+  swept =
+    places.map(((a, b)) => sweep.curves_of(pairing_of(mass.set_groups, a, b), walls, interval))
   List.filled_by(walls.size, w => joined(places, swept, w))
 }
 
-fn recount_row(sets: [Groups], first: Size, second: Size, faces: [Face]) -> List<Row> {
-  proved require every a in sets { identical(a.rock.cutoff, sets[0].rock.cutoff) }
-  require first <= second < sets.size
+fn recount_row(set_groups: [Groups], first: Size, second: Size, faces: [Face]) -> List<Row> {
+  proved require every a in set_groups { identical(a.rock.cutoff, set_groups[0].rock.cutoff) }
+  require first <= second < set_groups.size
   claim result.size == faces.size and every w, face in faces {
-    result[w].first == first and result[w].second == second and result[w].is_right(sets, face)
+    result[w].first == first and result[w].second == second and result[w].is_right(set_groups, face)
   }
 
-  spec (a, b) = (sets[first].rock, sets[second].rock)
-  tallies = recount.tallies_of(pairing_of(sets, first, second), faces)
+  spec (a, b) = (set_groups[first].rock, set_groups[second].rock)
+  tallies = recount.tallies_of(pairing_of(set_groups, first, second), faces)
 
   // Either set may have gone first, which changes neither count.
   prove every w, face in faces {
@@ -166,22 +166,21 @@ fn recount_row(sets: [Groups], first: Size, second: Size, faces: [Face]) -> List
 }
 
 // The plain count at each face, with its rows.
-pub fn recounts(groups: Groups, sets: [Groups], faces: [Face]) -> List<(Tally, List<Row>)> {
-  proved require divides(sets, groups.rock)
+pub fn recounts(mass: RockMass, faces: [Face]) -> List<(Tally, List<Row>)> {
   claim result.size == faces.size and every w, face in faces {
-    result[w].0.is_right(groups.rock, face) and are_right(result[w].1, sets, face)
+    result[w].0.is_right(mass.groups.rock, face) and are_right(result[w].1, mass.set_groups, face)
   }
 
-  if sets.is_empty() {
-    return recount.tallies(groups, faces).map(tally => (tally, List<Row>()))
+  if mass.sets is none {
+    return recount.tallies(mass.groups, faces).map(tally => (tally, List<Row>()))
   }
 
-  places = places_among(sets.size)
-  counted = places.map(((a, b)) => recount_row(sets, a, b, faces))
+  places = places_among(mass.set_groups.size)
+  counted = places.map(((a, b)) => recount_row(mass.set_groups, a, b, faces))
   List.filled_by(faces.size, w => {
     rows = counted.map(row => row[w])
     tally = total(rows)
-    proof rows_add_up(tally, rows, sets, groups.rock, faces[w])
+    proof rows_add_up(tally, rows, mass.set_groups, mass.groups.rock, faces[w])
     (tally, rows)
   })
 }

@@ -31,16 +31,16 @@ test "each pair is in its own row, fast or recounted, and the rows add up" (
   var rng = random.new(seed)
   size = rng.below(40)
   fractures = samples.fractures(edit rng, style, size)
-  rock = Rock(fractures, [0.01, 2.0, 15.0][rng.below(3)])
-  sets = Sets(samples.sets(edit rng, style), fractures)
-  rocks = sets.divide(rock)
-  (whole, parts) = (Groups(rock), grouped(rocks))
+  parallel_angle = [0.01, 2.0, 15.0][rng.below(3)]
+  mass = RockMass(fractures, parallel_angle, samples.sets(edit rng, style))
+  rock = Rock(fractures, parallel_angle)
+  sets = mass.sets else panic("sets were given")
   walls = [samples.wall(edit rng, style), samples.wall(edit rng, style)]
-  for w, curve in curves(whole, parts, walls, 30) {
+  for w, curve in curves(mass, walls, 30) {
     faces = curve.map(step => Face(step.slope, walls[w].dip_direction))
     expected = faces.map(face => (plain.count(rock, face), plain_rows(rock, sets, face)))
     expect curve.map(step => (step.tally, step.rows)) == expected
-    expect recounts(whole, parts, faces) == expected
+    expect recounts(mass, faces) == expected
   }
 }
 

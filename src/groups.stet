@@ -16,11 +16,7 @@ pub data Group { normal: Vec3<F64>, start: Size, size: Int where 1 <= it <= most
 
 // The largest groups come first, and those of one size are in order of where their poles are. So
 // neighboring lanes have about as much work as each other, and often the same answers.
-pub type Groups {
-  pub readonly rock: read Rock,
-  pub readonly list: List<Group>,
-  members: List<Size>,
-}
+pub type Groups { pub readonly rock: Rock, pub readonly list: List<Group>, members: List<Size> }
   // Each fracture is in exactly one group, and has that group's orientation.
   claim is_permutation(all_members(@list, @members), range_list(0, @rock.planes.size))
   claim every group in @list { has_one_orientation(group, @members, @rock) }
@@ -79,7 +75,7 @@ fn runs_in(members: [Size], rock: Rock) -> List<Group> {
   runs
 }
 
-pub fn Groups.new(rock: Rock) -> Groups {
+pub fn Groups.new(take rock: Rock) -> Groups {
   claim identical(result.rock, rock)
 
   var members = List<Size>.filled_by(rock.planes.size, i => i)

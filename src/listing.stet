@@ -2,10 +2,10 @@
 //
 // It may have millions of rows, so it's made a few pieces at a time, on all cores.
 import file_changes
+import ./rock_mass { RockMass }
 import ./rows { Opening, Rows, Wording }
-import ./sets { Sets }
 import ./sliders { Candidates, Sieve }
-import ./survey { Fracture, Wall }
+import ./survey { Wall }
 import ./wedge { Face, Rock }
 
 // A piece lists the wedges among this many pairs. Smaller pieces take less memory, but the cores
@@ -24,17 +24,13 @@ pub type Listing {
 }
   claim @sieve.is_for(@rock) and every face in @faces { wedge.is_unit(face.normal) }
 
-pub fn Listing.new(
-  fractures: [Fracture],
-  rock: Rock,
-  walls: [Wall],
-  counted: [Int],
-  sets: Sets? = none,
-) -> Listing {
-  require fractures.size == rock.planes.size, counted.size == walls.size
+pub fn Listing.new(mass: RockMass, walls: [Wall], counted: [Int]) -> Listing {
+  require counted.size == walls.size
 
+  rock = mass.groups.rock
   faces = walls.map(wall => Face.checked(wall.slope, wall.dip_direction))
-  Listing { rock, walls, faces, counted, sieve: Sieve(rock), wording: Wording(fractures, sets) }
+  wording = Wording(mass.fractures(), mass.sets)
+  Listing { rock, walls, faces, counted, sieve: Sieve(rock), wording }
 }
 
 // The list and the counts are worked out in different ways, so this checks both.

@@ -4,7 +4,8 @@ import sim
 import tasks
 import ./plain
 import ./samples
-import ./survey { FractureSet }
+import ./sets { Sets }
+import ./survey { Fracture, FractureSet }
 
 // What a listing has to hold.
 fn plain_listing(fractures: [Fracture], rock: Rock, walls: [Wall], sets: Sets?) -> Text {
@@ -48,7 +49,7 @@ fn expect_plain_listing(
   sets = given.map(all => Sets(all, fractures))
   var listed = List<u8>()
   counted = walls.map(wall => plain.count(rock, Face(wall.slope, wall.dip_direction)).able)
-  Listing(fractures, rock, walls, counted, sets)
+  Listing(RockMass(fractures, 2.0, given), walls, counted)
     .stream(piece => listed.extend(piece), pairs_in_piece)
   expect listed.utf8_lossy() == plain_listing(fractures, rock, walls, sets)
 }
@@ -139,11 +140,12 @@ test "a list that differs from any wall's count stops the program" {
     Fracture { id: "B", dip: 60.0, dip_direction: 225.0, friction: 30.0 },
   ]
 
-  rock = Rock(fractures, 2.0)
+  mass = RockMass(fractures, 2.0)
   walls = [180.0, 0.0].map(toward => Wall { name: "", slope: 70.0, dip_direction: toward })
-  Listing(fractures, rock, walls, [1, 0]).stream(_ => {})
+  Listing(mass, walls, [1, 0]).stream(_ => {})
   wrong = each([0, 0], [1, 1], [0, 1])
-  expect tasks.isolated(
-    () => Listing(fractures, rock, walls, wrong).stream(_ => {})
-  ) fails tasks.StopReport { reason: :panic, .. }
+  expect tasks.isolated(() => Listing(mass, walls, wrong).stream(_ => {})) fails tasks.StopReport {
+    reason: :panic,
+    ..,
+  }
 }

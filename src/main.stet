@@ -3,16 +3,14 @@ import cli
 import io
 import ./advice { Finding, Threshold }
 import ./alone { Warning }
-import ./breakdown
 import ./failure { ErrorCode, Failure }
-import ./groups { Groups }
 import ./listing { Listing }
 import ./options { Options }
 import ./output { Stream }
 import ./plot
 import ./report
-import ./sets { Sets }
-import ./survey { Fracture }
+import ./rock_mass { RockMass }
+import ./survey
 import ./sweep
 import ./wedge { Rock }
 
@@ -24,24 +22,14 @@ fn load<T: Owned, E: Shown>(file: cli.File, parse: fn(Str) -> T fails E) -> T {
   parse(text) catch e { fail Failure.bad_input("{file.text()}: {e}") }
 }
 
-fn save_plot(
-  path: Path,
-  fractures: [Fracture],
-  sets: Sets?,
-  groups: Groups,
-  findings: [Finding],
-  warnings: [Warning?],
-) {
-  output.save(
-    path,
-    add => plot.write_sheet(fractures, sets?.given else [], groups, findings, warnings, add),
-  )
+fn save_plot(path: Path, mass: RockMass, findings: [Finding], warnings: [Warning?]) {
+  output.save(path, add => plot.write_sheet(mass, findings, warnings, add))
 }
 
 fn run(options: Options) -> u8 {
   // It exits with 1 just when a wall was told to flatten, or that no slope will do.
   claim if succeeds {
-    any advice.keep_over(_, _, _) returned findings {
+    any advice.keep_over(_, _) returned findings {
       result == u8(
         findings.any(
           finding => finding.advice is some((:flatten(_) | :out_of_reach(_) | :unjudged(_), _))
@@ -52,8 +40,8 @@ fn run(options: Options) -> u8 {
 
   // It exits with 0 only if every wall meets the threshold by the plain count.
   claim if succeeds and result == 0 {
-    any advice.examine(groups, walls, threshold, _, sets) returned _ {
-      if threshold is some(wanted) { advice.all_meet(walls, groups.rock, sets, wanted) }
+    any advice.examine(mass, walls, threshold, _) returned _ {
+      if threshold is some(wanted) { advice.all_meet(walls, mass, wanted) }
     }
   }
 
@@ -61,86 +49,42 @@ fn run(options: Options) -> u8 {
   claim before Stream.print(_, _) { advice.examine returned _ and alone.warnings returned _ }
 
   // What's examined is all that was read, with the options that were given and any sets' frictions.
-  claim before advice.examine(groups, _, _, _, _) {
-    last Rock.new(fractures, angle) returned rock
-      and identical(groups.rock, rock)
+  claim before advice.examine(mass, _, _, _) {
+    last RockMass.new(measured, angle, given_sets) returned made
+      and identical(mass, made)
       and last survey.read_fractures(_) returned all
+      and identical(measured, all[..])
       and identical(angle, options.parallel)
       and if options.sets is none {
-        identical(fractures, all[..])
+        given_sets is none
       } else {
-        last Sets.new(_, _) returned made and made.are_weakened(fractures, all)
+        last survey.read_sets(_) returned named and identical(given_sets, some(named))
       }
   }
 
-  claim before advice.examine(_, walls, threshold, _, _) {
+  claim before advice.examine(_, walls, threshold, _) {
     last survey.read_walls(_) returned all
       and identical(walls, all[..])
       and threshold?.limit == options.threshold
       and (threshold is none or threshold?.ignores_parallel == options.ignore_parallel)
   }
 
-  // If a file of sets was named, what's examined is divided into the sets that were read from it.
-  claim before Sets.new(given, divided) {
-    last survey.read_sets(_) returned all
-      and identical(given, all)
-      and last survey.read_fractures(_) returned surveyed
-      and identical(divided, surveyed[..])
-  }
-
-  claim before advice.examine(groups, _, _, _, sets) {
-    if options.sets is none {
-      sets.size == 0
-    } else {
-      last Sets.new(_, _) returned made and sets.size == made.names.size and every s, set in sets {
-        identical(set.rock.planes[..], made.planes_of(s, groups.rock))
-      }
-    }
-  }
-
-  claim before advice.keep_over(findings, _, _) {
-    last advice.examine(_, _, _, _, _) returned all and identical(findings, all)
-  }
-
-  claim before alone.warnings(fractures, findings, _) {
-    last survey.read_fractures(_) returned all
-      and (if options.sets is none {
-        identical(fractures, all[..])
-      } else {
-        last Sets.new(_, _) returned made and made.are_weakened(fractures, all)
-      })
-      and last advice.keep_over(_, _, _) returned kept
-      and identical(findings, kept[..])
+  claim before advice.keep_over(findings, _) {
+    last advice.examine(_, _, _, _) returned all and identical(findings, all)
   }
 
   // The counts, the warnings, the plot and the list all go by the same friction angles.
-  claim before alone.warnings(fractures, _, _) {
-    last advice.examine(grouped, _, _, _, _) returned _
-      and any Rock.new(counted, _) returned rock {
-        identical(grouped.rock, rock) and identical(fractures, counted)
-      }
+  claim before alone.warnings(mass, findings) {
+    last advice.examine(mass, _, _, _) returned _
+      and last advice.keep_over(_, _) returned kept
+      and identical(findings, kept[..])
   }
 
-  claim before plot.write_sheet(drawn, _, drawn_groups, _, _, _) {
-    last alone.warnings(fractures, _, _) returned _
-      and identical(drawn, fractures)
-      and last advice.examine(grouped, _, _, _, _) returned _
-      and identical(drawn_groups, grouped)
+  claim before plot.write_sheet(mass, findings, drawn, _) {
+    last alone.warnings(mass, findings) returned warnings and identical(drawn, warnings[..])
   }
 
-  // The plot is given each wall's finding and warning, as they were worked out for the report.
-  claim before plot.write_sheet(_, _, _, drawn_findings, drawn_warnings, _) {
-    last alone.warnings(_, findings, _) returned warnings
-      and identical(drawn_findings, findings)
-      and identical(drawn_warnings, warnings[..])
-  }
-
-  claim before Listing.new(listed, rock, _, _, _) {
-    last alone.warnings(fractures, _, _) returned _
-      and identical(listed, fractures)
-      and last advice.examine(grouped, _, _, _, _) returned _
-      and identical(rock, grouped.rock)
-  }
+  claim before Listing.new(mass, _, _) { last alone.warnings(mass, _) returned _ }
 
   // Once the report has been begun, every output is tried, whatever else fails.
   claim not Stream.print called or options.plot is none or save_plot called
@@ -161,19 +105,13 @@ fn run(options: Options) -> u8 {
   output.refuse_overwrites(options)
   stream = output.report_stream(options)
 
-  sets = given_sets.map(given => Sets(given, measured))
-  weakened = sets?.weaken(measured)
-  fractures = weakened else measured
-  rock = Rock(fractures, options.parallel)
-  groups = Groups(rock)
+  mass = RockMass(measured, options.parallel, given_sets)
+  (fractures, sets) = (mass.fractures(), mass.sets)
   threshold =
     options.threshold.map(limit => Threshold { limit, ignores_parallel: options.ignore_parallel })
   interval = if options.plot is none { options.step } else { 1 }  // A chart shows every degree.
-  rocks = sets.map(known => known.divide(rock)) else []
-  examined = advice.examine(groups, walls, threshold, interval, breakdown.grouped(rocks))
-  findings =
-    advice.keep_over(examined, if weakened is none { none } else { measured[..] }, options.parallel)
-  warnings = alone.warnings(fractures, findings, sets)
+  findings = advice.keep_over(advice.examine(mass, walls, threshold, interval), mass)
+  warnings = alone.warnings(mass, findings)
 
   // No failure stops what comes after it, or an old output could pass for this run's. The last
   // one gives the exit code.
@@ -191,7 +129,7 @@ fn run(options: Options) -> u8 {
   }
 
   if options.plot is some(file) {
-    save_plot(file.path(), fractures, sets, groups, findings, warnings) catch failure {
+    save_plot(file.path(), mass, findings, warnings) catch failure {
       failed = failure.report(", so the plot wasn't saved")
     }
   }
@@ -201,7 +139,7 @@ fn run(options: Options) -> u8 {
       // A plot that's new can only be recognized now that it exists.
       output.refuse_overwrites(options)
       counted = findings.map(finding => sweep.as_it_stands(finding.curve).tally.able)
-      output.save_listing(file.path(), Listing(fractures, rock, walls, counted, sets))
+      output.save_listing(file.path(), Listing(mass, walls, counted))
     } catch failure {
       failed = failure.report(", so the list wasn't saved")
     }

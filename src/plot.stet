@@ -8,10 +8,11 @@ import vectors { Vec2, vec2 }
 import ./advice { Finding }
 import ./alone { Warning }
 import ./density { Density, grid }
-import ./groups { Groups }
 import ./report
+import ./rock_mass { RockMass }
+import ./sets { Sets }
 import ./stereonet
-import ./survey { Fracture, FractureSet, Wall }
+import ./survey { Fracture, Wall }
 import ./sweep { Step }
 import ./wedge { Face }
 
@@ -143,9 +144,10 @@ fn cone_name(name: Str, outline: [Vec2<F64>]) -> Html {
   "<g font-weight='bold' stroke='#ffffff' stroke-width='3' paint-order='stroke'>{words}</g>\n"
 }
 
-fn cones(sets: [FractureSet]) -> Html {
+fn cones(sets: Sets?) -> Html {
+  known = sets else return ""
   var outlines = List<Html>(), names = List<Html>()
-  for set in sets {
+  for set in known.given {
     for arc in stereonet.cone(set.dip_direction + 180.0, 90.0 - set.dip, set.radius) {
       outline = arc.map(on_net)
       outlines.push(line(outline, purple, 1.5))
@@ -156,12 +158,7 @@ fn cones(sets: [FractureSet]) -> Html {
   Html.join(outlines + names)
 }
 
-fn write_survey_row<E>(
-  fractures: [Fracture],
-  sets: [FractureSet],
-  lines: Html,
-  add: fn([u8]) fails E,
-) {
+fn write_survey_row<E>(fractures: [Fracture], sets: Sets?, lines: Html, add: fn([u8]) fails E) {
   // A crowd of poles is drawn more lightly, so that its sets still stand out.
   opacity = (15.0 / F64(fractures.size).sqrt()).clamp(0.1, 1.0)
   heading = title("Poles of {fractures.size.with_commas()} fractures")
@@ -321,16 +318,15 @@ fn wall_row(finding: Finding, notices: [Notice], layers: Layers) -> List<Html> {
 }
 
 pub fn write_sheet<E>(
-  fractures: [Fracture],
-  sets: [FractureSet],
-  groups: Groups,
+  mass: RockMass,
   findings: [Finding],
   warnings: [Warning?],
   add: fn([u8]) fails E,
 ) {
   require warnings.size == findings.size
 
-  counts = Density(groups)
+  fractures = mass.fractures()
+  counts = Density(mass.groups)
   most = counts.all.max() else panic("the grid has cells")
   weakest = fractures.min_by(fracture => fracture.friction) else panic("a survey has fractures")
   layers = Layers {
@@ -357,7 +353,7 @@ pub fn write_sheet<E>(
     """
 
   add(top.xml())
-  write_survey_row(fractures, sets, layers.lines, add)
+  write_survey_row(fractures, mass.sets, layers.lines, add)
   add_pieces(
     findings.size,
     add,

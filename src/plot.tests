@@ -2,6 +2,7 @@ import random
 import ./advice { Threshold }
 import ./alone
 import ./samples
+import ./survey { FractureSet }
 import ./wedge { Face, Rock }
 
 test shade_of {
@@ -24,14 +25,13 @@ fn sheet(
   fractures: [Fracture],
   walls: [Wall],
   threshold: Threshold?,
-  sets: [FractureSet] = [],
+  given_sets: List<FractureSet>? = none,
 ) -> Text {
-  rock = Rock(fractures, 2.0)
-  groups = Groups(rock)
+  mass = RockMass(fractures, 2.0, given_sets)
   var svg = List<u8>()
-  findings = advice.examine(groups, walls, threshold)
-  warnings = alone.warnings(fractures, findings)
-  write_sheet(fractures, sets, groups, findings, warnings, piece => svg.extend(piece))
+  findings = advice.examine(mass, walls, threshold)
+  warnings = alone.warnings(mass, findings)
+  write_sheet(mass, findings, warnings, piece => svg.extend(piece))
   svg.utf8_lossy()
 }
 
@@ -140,13 +140,13 @@ test "a wedge that can slide is red, and one that's well clear isn't" (
 }
 
 test "a set's cone surrounds its pole, and is named on each side that it shows on" {
-  sets = [
+  given_sets: List<FractureSet> = [
     FractureSet { name: "<Flat>\u{1}", dip: 30.0, dip_direction: 180.0, radius: 30.0 },
     FractureSet { name: "Upright", dip: 88.0, dip_direction: 90.0, radius: 15.0 },
   ]
 
   fractures = [fracture(30.0, 180.0, 30.0), fracture(88.0, 270.0, 30.0)]
-  svg = sheet(fractures, [Wall { name: "", slope: 60.0, dip_direction: 0.0 }], none, sets)
+  svg = sheet(fractures, [Wall { name: "", slope: 60.0, dip_direction: 0.0 }], none, given_sets)
   expect svg.count(">&lt;Flat&gt;\u{fffd}<") == 1 and svg.count(">Upright<") == 2
   expect svg.count("<g ") == svg.count("</g>")
 

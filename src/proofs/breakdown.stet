@@ -24,91 +24,94 @@ spec fn are_at(rows: [Row], places: [(Size, Size)]) -> Bool {
   rows.map(row => row.place()) == places.map(place => (Int(place.0), Int(place.1)))
 }
 
-proof fn same_planes(sets: [Groups], rocks: [Rock], end: Int) {
-  require 0 <= end <= sets.size, sets.size == rocks.size
-  require every s, set in sets { identical(set.rock, rocks[s]) }
+proof fn same_planes(set_groups: [Groups], rocks: [Rock], end: Int) {
+  require 0 <= end <= set_groups.size, set_groups.size == rocks.size
+  require every s, set in set_groups { identical(set.rock, rocks[s]) }
   decreases end
-  claim identical(planes_in(sets[..end]), rocks[..end].flat_map(part => part.planes))
+  claim identical(planes_in(set_groups[..end]), rocks[..end].flat_map(part => part.planes))
 
-  if end > 0 { same_planes(sets, rocks, end - 1) }
+  if end > 0 { same_planes(set_groups, rocks, end - 1) }
 }
 
 spec fn Row.picked(self, pick: Pick) -> Int {
   if pick.verdict == :able { @tally.able } else { @tally.parallel }
 }
 
-spec fn set_at(sets: [Groups], place: Int) -> [Plane] {
-  if 0 <= place < sets.size { sets[place].rock.planes } else { [] }
+spec fn set_at(set_groups: [Groups], place: Int) -> [Plane] {
+  if 0 <= place < set_groups.size { set_groups[place].rock.planes } else { [] }
 }
 
 // The picked pairs that belong in one row, and all the pairs that do, twice over.
-spec fn picked_in(pick: Pick, sets: [Groups], place: (Int, Int)) -> Int {
-  (these, those) = (set_at(sets, place.0), set_at(sets, place.1))
+spec fn picked_in(pick: Pick, set_groups: [Groups], place: (Int, Int)) -> Int {
+  (these, those) = (set_at(set_groups, place.0), set_at(set_groups, place.1))
   if place.0 == place.1 { pick.among(these) } else { pick.between(these, those) }
 }
 
-spec fn twice_pairs_in(sets: [Groups], place: (Int, Int)) -> Int {
-  (m, n) = (set_at(sets, place.0).size, set_at(sets, place.1).size)
+spec fn twice_pairs_in(set_groups: [Groups], place: (Int, Int)) -> Int {
+  (m, n) = (set_at(set_groups, place.0).size, set_at(set_groups, place.1).size)
   if place.0 == place.1 { m * (m - 1) } else { 2 * m * n }
 }
 
 // The rows that set `second` makes with the sets before `end` have all its pairs with them.
-proof fn earlier_rows_add_up(pick: Pick, sets: [Groups], second: Int, end: Int) {
-  require 0 <= end <= second < sets.size
+proof fn earlier_rows_add_up(pick: Pick, set_groups: [Groups], second: Int, end: Int) {
+  require 0 <= end <= second < set_groups.size
   decreases end
 
-  spec (earlier, own) = (planes_in(sets[..end]), set_at(sets, second))
-  claim places_with(second, end).sum(place => picked_in(pick, sets, place))
+  spec (earlier, own) = (planes_in(set_groups[..end]), set_at(set_groups, second))
+  claim places_with(second, end).sum(place => picked_in(pick, set_groups, place))
     == pick.between(earlier, own)
-  claim places_with(second, end).sum(place => twice_pairs_in(sets, place))
+  claim places_with(second, end).sum(place => twice_pairs_in(set_groups, place))
     == 2 * earlier.size * own.size
 
   if end > 0 {
-    earlier_rows_add_up(pick, sets, second, end - 1)
-    prove identical(earlier, planes_in(sets[..end - 1]) + set_at(sets, end - 1))
+    earlier_rows_add_up(pick, set_groups, second, end - 1)
+    prove identical(earlier, planes_in(set_groups[..end - 1]) + set_at(set_groups, end - 1))
   }
 }
 
 // The rows of the sets before `end` have all the pairs among them.
-proof fn first_rows_add_up(pick: Pick, sets: [Groups], end: Int) {
-  require 0 <= end <= sets.size
+proof fn first_rows_add_up(pick: Pick, set_groups: [Groups], end: Int) {
+  require 0 <= end <= set_groups.size
   decreases end
 
-  spec planes = planes_in(sets[..end])
-  claim places_below(end).sum(place => picked_in(pick, sets, place)) == pick.among(planes)
-  claim places_below(end).sum(place => twice_pairs_in(sets, place))
+  spec planes = planes_in(set_groups[..end])
+  claim places_below(end).sum(place => picked_in(pick, set_groups, place)) == pick.among(planes)
+  claim places_below(end).sum(place => twice_pairs_in(set_groups, place))
     == planes.size * (planes.size - 1)
 
   if end > 0 {
-    first_rows_add_up(pick, sets, end - 1)
-    earlier_rows_add_up(pick, sets, end - 1, end - 1)
-    prove identical(planes, planes_in(sets[..end - 1]) + set_at(sets, end - 1))
-    plain.among_joined(pick, planes_in(sets[..end - 1]), set_at(sets, end - 1))
+    first_rows_add_up(pick, set_groups, end - 1)
+    earlier_rows_add_up(pick, set_groups, end - 1, end - 1)
+    prove identical(planes, planes_in(set_groups[..end - 1]) + set_at(set_groups, end - 1))
+    plain.among_joined(pick, planes_in(set_groups[..end - 1]), set_at(set_groups, end - 1))
   }
 }
 
-proof fn picked_rows_add_up(rows: [Row], sets: [Groups], rock: Rock, pick: Pick) {
-  require sets.size > 0, divides(sets, rock), are_right(rows, sets, pick.face)
+proof fn picked_rows_add_up(rows: [Row], set_groups: [Groups], rock: Rock, pick: Pick) {
+  require set_groups.size > 0, divides(set_groups, rock), are_right(rows, set_groups, pick.face)
   require identical(pick.cutoff, rock.cutoff), pick.verdict != :unable
   claim rows.sum(row => row.picked(pick)) == pick.among(rock.planes)
   claim rows.sum(row => 2 * (row.tally.unable + row.tally.able + row.tally.parallel))
     == rock.planes.size * (rock.planes.size - 1)
 
-  first_rows_add_up(pick, sets, sets.size)
-  plain.among_in_any_order(pick, planes_in(sets), rock.planes)
-  sum_same(rows, row => row.picked(pick), row => picked_in(pick, sets, row.place()))
+  first_rows_add_up(pick, set_groups, set_groups.size)
+  plain.among_in_any_order(pick, planes_in(set_groups), rock.planes)
+  sum_same(rows, row => row.picked(pick), row => picked_in(pick, set_groups, row.place()))
   sum_same(
     rows,
     row => 2 * (row.tally.unable + row.tally.able + row.tally.parallel),
-    row => twice_pairs_in(sets, row.place()),
+    row => twice_pairs_in(set_groups, row.place()),
   )
 }
 
 // Every pair is in exactly one row, so the total of the rows is the plain count.
-proof fn rows_add_up(tally: Tally, rows: [Row], sets: [Groups], rock: Rock, face: Face) {
-  require sets.size > 0, divides(sets, rock), are_right(rows, sets, face), is_total(tally, rows)
+proof fn rows_add_up(tally: Tally, rows: [Row], set_groups: [Groups], rock: Rock, face: Face) {
+  require set_groups.size > 0,
+    divides(set_groups, rock),
+    are_right(rows, set_groups, face),
+    is_total(tally, rows)
   claim tally.is_right(rock, face)
 
-  picked_rows_add_up(rows, sets, rock, Pick { verdict: :able, face, cutoff: rock.cutoff })
-  picked_rows_add_up(rows, sets, rock, Pick { verdict: :parallel, face, cutoff: rock.cutoff })
+  picked_rows_add_up(rows, set_groups, rock, Pick { verdict: :able, face, cutoff: rock.cutoff })
+  picked_rows_add_up(rows, set_groups, rock, Pick { verdict: :parallel, face, cutoff: rock.cutoff })
 }
