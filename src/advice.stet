@@ -93,9 +93,12 @@ fn Threshold.is_met_at(self, step: Step) -> Bool {
   @is_met(step.tally) and step.rows.all(row => @is_met_by_row(row.tally))
 }
 
-// Each case holds the step that it's about. That's the flattest one for `out_of_reach`. With
-// `unjudged`, no slope will do either, since only a set's friction lets any pair be judged there.
-pub type Advice = keep(Step) | flatten(Step) | out_of_reach(Step) | unjudged(Step)
+// Each case holds the step that it's about.
+pub type Advice =
+  | keep(Step)  // The wall meets the threshold as it stands.
+  | flatten(Step)  // It would at this step.
+  | out_of_reach(Step)  // It wouldn't even at this step, which is the flattest.
+  | unjudged(Step)  // It's over, since only a set's friction lets any pair be judged at this step.
 
 pub fn Advice.step(self) -> Step {
   match self {
@@ -112,9 +115,13 @@ spec fn Advice.is_labeled_for(self, wall: Wall) -> Bool {
   @approved() is none or (self is :keep(_)) == (@approved()?.slope == wall.slope)
 }
 
-// It gives up only if no step will do, and otherwise takes the last that will.
+// It's out of reach only if no step's counts will do, and otherwise is about the last that will.
 spec fn is_best(given: Advice, curve: [Step], threshold: Threshold) -> Bool {
-  step = given.approved() else return every each in curve { not threshold.allows_step(each) }
+  if given is :out_of_reach(_) {
+    return every each in curve { not threshold.allows_step(each) }
+  }
+
+  step = given.step()
   threshold.allows_step(step) and any i in 0..curve.size {
     identical(curve[i], step)
       and every j in i + 1..curve.size { not threshold.allows_step(curve[j]) }
@@ -124,6 +131,7 @@ spec fn is_best(given: Advice, curve: [Step], threshold: Threshold) -> Bool {
 fn propose(wall: Wall, curve: [Step], threshold: Threshold) -> Advice {
   require curve.size > 0
   claim is_best(result, curve, threshold) and result.is_labeled_for(wall)
+  claim result is not :unjudged(_)
 
   steepest =
     curve.find_last_where(step => threshold.is_met_at(step)) else return :out_of_reach(curve[0])
@@ -184,7 +192,37 @@ fn confirm(mass: RockMass, walls: [Wall], steps: [Step?]) {
   }
 }
 
-// The curves only propose slopes, which have to be confirmed before they're given out.
+// Giving sets must never clear a wall, and a lower friction can help one in just one way. If
+// parallel pairs are ignored, a wall that has no others meets no threshold, but a borderline pair
+// is judged once it's able to slide. This says whether that could be why a step meets it.
+fn may_pass_by_friction(step: Step, mass: RockMass, threshold: Threshold) -> Bool {
+  mass.has_set_friction() and threshold.ignores_parallel and step.tally.unable == 0
+}
+
+// Whether a tally is of the same pairs as another, and calls none of them safer.
+spec fn is_no_safer(tally: Tally, other: Tally) -> Bool {
+  tally.able + tally.parallel + tally.unable == other.able + other.parallel + other.unable
+    and 0 <= other.able <= tally.able
+    and 0 <= tally.unable <= other.unable
+    and 0 <= tally.parallel <= other.parallel
+}
+
+// So lower frictions help no wall in any other way.
+pub proof fn less_friction_never_helps(weakened: Tally, bare: Tally, threshold: Threshold) {
+  require is_no_safer(weakened, bare)
+  claim if threshold.allows(weakened) and not threshold.allows(bare) {
+    threshold.ignores_parallel and weakened.unable == 0 and bare.able + bare.unable == 0
+  }
+}
+
+// Whether each wall meets the threshold at some slope, when it's counted with no sets.
+fn pass_without_sets(mass: RockMass, walls: [Wall], threshold: Threshold) -> List<Bool> {
+  curves = sweep.curves(mass.without_sets().groups, walls)
+  curves.map(curve => curve.any(step => threshold.is_met_at(step)))
+}
+
+// Each wall's final advice. The curves only propose slopes, which have to be confirmed before
+// they're given out, and mustn't clear a wall that no slope would clear without sets.
 pub fn advise(
   mass: RockMass,
   walls: [Wall],
@@ -195,6 +233,12 @@ pub fn advise(
   claim result.size == walls.size
   claim every w in 0..walls.size {
     is_best(result[w], curves[w], threshold) and result[w].is_labeled_for(walls[w])
+  }
+
+  claim every given in result {
+    if given is :unjudged(step) {
+      mass.has_set_friction() and threshold.ignores_parallel and step.tally.unable == 0
+    }
   }
 
   // Whatever the curves say, a slope that's approved meets the threshold by the plain count.
@@ -212,8 +256,18 @@ pub fn advise(
   }
 
   proposed = List.filled_by(walls.size, w => propose(walls[w], curves[w], threshold))
-  confirm(mass, walls, proposed.map(advice => advice.approved()))
-  proposed
+  approved = proposed.map(given => given.approved())
+  confirm(mass, walls, approved)
+
+  // Counting without sets takes a second sweep, so it's only done if it could matter.
+  in_doubt =
+    approved.map(found => found is some(step) and may_pass_by_friction(step, mass, threshold))
+  if not in_doubt.has(true) { return proposed }
+
+  passes = pass_without_sets(mass, walls, threshold)
+  List.filled_by(walls.size, w => {
+    if in_doubt[w] and not passes[w] { :unjudged(proposed[w].step()) } else { proposed[w] }
+  })
 }
 
 // What was found for one wall. It has advice if the user gave a threshold.
@@ -236,8 +290,10 @@ pub spec fn Finding.is_sound(self, wall: Wall, mass: RockMass, threshold: Thresh
       step.slope == wall.slope and is_plain(step, wall, mass) and wanted.allows_step(step)
     :flatten(step) =>
       step.slope < wall.slope and is_plain(step, wall, mass) and wanted.allows_step(step)
-    :out_of_reach(_) => true
-    :unjudged(_) => false
+    :out_of_reach(_) => true  // It approves no slope.
+    // These are the only grounds for keeping a wall over at a step whose counts would do.
+    :unjudged(step) =>
+      mass.has_set_friction() and wanted.ignores_parallel and step.tally.unable == 0
   }
 }
 
@@ -313,61 +369,4 @@ pub fn examine(
     curve: curves[w],
     advice: given.map(all => all[w]),
   })
-}
-
-// Whether its advice approves a step at which, with higher frictions, no pair might be judged.
-fn Finding.may_be_unjudged(self) -> Bool {
-  @advice is some((:keep(step) | :flatten(step), threshold))
-    and threshold.ignores_parallel
-    and step.tally.unable == 0
-}
-
-// `bare` is the wall's curve without sets.
-fn Finding.kept_over(self, bare: [Step]) -> Finding {
-  require bare.size > 0
-
-  if @advice is some((given, threshold))
-      and @may_be_unjudged()
-      and not bare.any(step => threshold.is_met_at(step)) {
-    return Finding { ..self, advice: (:unjudged(given.step()), threshold) }
-  }
-
-  self
-}
-
-// A lower friction can help a wall in just one way. If parallel pairs are ignored, a wall that has
-// no others meets no threshold, but a borderline one is judged once it's able to slide. This takes
-// back the approval of such a wall.
-pub fn keep_over(take findings: List<Finding>, mass: RockMass) -> List<Finding> {
-  claim if not mass.has_set_friction() { identical(result, findings) }
-
-  // It changes no count, and approves nothing new.
-  claim result.size == findings.size and every w, finding in findings {
-    identical(result[w], finding)
-      or (finding.may_be_unjudged()
-        and result[w].advice is some((:unjudged(_), _))
-        and identical(result[w], Finding { ..finding, advice: result[w].advice }))
-  }
-
-  if not mass.has_set_friction() { return findings }
-  if not findings.any(finding => finding.may_be_unjudged()) { return findings }
-
-  bare = sweep.curves(mass.without_sets().groups, findings.map(finding => finding.wall), 1)
-  List.filled_by(findings.size, w => findings[w].kept_over(bare[w]))
-}
-
-// Whether a tally is of the same pairs as another, and calls none of them safer.
-spec fn is_no_safer(tally: Tally, other: Tally) -> Bool {
-  tally.able + tally.parallel + tally.unable == other.able + other.parallel + other.unable
-    and 0 <= other.able <= tally.able
-    and 0 <= tally.unable <= other.unable
-    and 0 <= tally.parallel <= other.parallel
-}
-
-// So lower frictions help no wall in any other way.
-pub proof fn less_friction_never_helps(weakened: Tally, bare: Tally, threshold: Threshold) {
-  require is_no_safer(weakened, bare)
-  claim if threshold.allows(weakened) and not threshold.allows(bare) {
-    threshold.ignores_parallel and weakened.unable == 0 and bare.able + bare.unable == 0
-  }
 }

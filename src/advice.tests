@@ -4,7 +4,7 @@ import tasks
 import ./samples
 import ./sets { Sets }
 import ./survey { Fracture }
-import ./wedge { ParallelAngle, Rock }
+import ./wedge { Rock }
 
 fn read_limit(text: Str) -> Limit? { Limit.read(text) }
 
@@ -206,19 +206,6 @@ test "with sets, the advice is what trying each slope plainly finds, and is neve
   expect with_sets.is_over_threshold() == (slope < wall.slope)
 }
 
-// The findings for one wall, without sets and with them.
-fn findings_both_ways(
-  measured: [Fracture],
-  given: [survey.FractureSet],
-  angle: ParallelAngle,
-  wall: Wall,
-  threshold: Threshold,
-) -> (Finding, Finding) {
-  mass = RockMass(measured, angle, given.list())
-  without = examine(RockMass(measured, angle), [wall], threshold)
-  (without[0], keep_over(examine(mass, [wall], threshold), mass)[0])
-}
-
 test "no friction for a set steepens a suggestion or clears a wall" (
   seed: u64,
   style: samples.Style,
@@ -230,8 +217,9 @@ test "no friction for a set steepens a suggestion or clears a wall" (
   given = samples.sets_with_friction(edit rng, style)
   words: Text = if rng.below(2) == 0 { "{rng.below(20)}" } else { "{rng.below(101)}%" }
   threshold = Threshold { limit: Limit.read(words) else panic("it's a limit"), ignores_parallel }
-  (without, with_sets) =
-    findings_both_ways(measured, given, 2.0, samples.wall(edit rng, style), threshold)
+  walls = [samples.wall(edit rng, style)]
+  without = examine(RockMass(measured, 2.0), walls, threshold)[0]
+  with_sets = examine(RockMass(measured, 2.0, given), walls, threshold)[0]
   expect approved_slope(with_sets) <= approved_slope(without)
   expect with_sets.is_over_threshold() or not without.is_over_threshold()
 }
@@ -244,7 +232,8 @@ test "nor does it if the only pair is borderline parallel" {
   all = survey.FractureSet { name: "", dip: 0.0, dip_direction: 0.0, radius: 90.0, friction: 20.0 }
   wall = Wall { name: "", slope, dip_direction: 180.0 }
   threshold = Threshold { limit: each(Limit.pairs(1), Limit.percent(100)), ignores_parallel: true }
-  (without, with_sets) = findings_both_ways(measured, [all], 75.52, wall, threshold)
+  without = examine(RockMass(measured, 75.52), [wall], threshold)[0]
+  with_sets = examine(RockMass(measured, 75.52, [all]), [wall], threshold)[0]
   expect with_sets.is_over_threshold() == (friction > 51.0 or slope < 50.0)
   expect approved_slope(with_sets) == approved_slope(without)
 }

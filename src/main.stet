@@ -29,7 +29,7 @@ fn save_plot(path: Path, mass: RockMass, findings: [Finding], warnings: [Warning
 fn run(options: Options) -> u8 {
   // It exits with 1 just when a wall was told to flatten, or that no slope will do.
   claim if succeeds {
-    any advice.keep_over(_, _) returned findings {
+    any advice.examine(_, _, _, _) returned findings {
       result == u8(
         findings.any(
           finding => finding.advice is some((:flatten(_) | :out_of_reach(_) | :unjudged(_), _))
@@ -69,15 +69,9 @@ fn run(options: Options) -> u8 {
       and (threshold is none or threshold?.ignores_parallel == options.ignore_parallel)
   }
 
-  claim before advice.keep_over(findings, _) {
-    last advice.examine(_, _, _, _) returned all and identical(findings, all)
-  }
-
   // The counts, the warnings, the plot and the list all go by the same friction angles.
   claim before alone.warnings(mass, findings) {
-    last advice.examine(mass, _, _, _) returned _
-      and last advice.keep_over(_, _) returned kept
-      and identical(findings, kept[..])
+    last advice.examine(mass, _, _, _) returned found and identical(findings, found[..])
   }
 
   claim before plot.write_sheet(mass, findings, drawn, _) {
@@ -110,7 +104,7 @@ fn run(options: Options) -> u8 {
   threshold =
     options.threshold.map(limit => Threshold { limit, ignores_parallel: options.ignore_parallel })
   interval = if options.plot is none { options.step } else { 1 }  // A chart shows every degree.
-  findings = advice.keep_over(advice.examine(mass, walls, threshold, interval), mass)
+  findings = advice.examine(mass, walls, threshold, interval)
   warnings = alone.warnings(mass, findings)
 
   // No failure stops what comes after it, or an old output could pass for this run's. The last
