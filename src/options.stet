@@ -1,6 +1,6 @@
 // The command line. The comments on Options and its fields are the text of --help.
 import cli
-import ./advice
+import ./advice { Threshold }
 import ./sweep
 import ./wedge { ParallelAngle }
 
@@ -23,4 +23,13 @@ pub Options is cli.Cli {
   threshold as "--threshold LIMIT",
   parallel as "--parallel DEGREES",
   step as "--step DEGREES"
+}
+
+pub fn Options.wanted_threshold(self) -> Threshold? {
+  @threshold.map(limit => Threshold { limit, ignores_parallel: @ignore_parallel })
+}
+
+// How far apart the counted slopes are. The plot's charts show every degree.
+pub fn Options.interval(self) -> sweep.Interval {
+  if @plot is none { @step } else { 1 }
 }
