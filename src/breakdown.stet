@@ -24,12 +24,15 @@ pub spec fn divides(set_groups: [Groups], rock: Rock) -> Bool {
 }
 
 // Puts each set's fractures in groups.
-pub fn grouped(rocks: [Rock]) -> List<Groups> {
-  claim result.size == rocks.size and every s, set in result { identical(set.rock, rocks[s]) }
-  claim identical(planes_in(result), rocks.flat_map(part => part.planes))
+pub fn grouped(take rocks: List<Rock>) -> List<Groups> {
+  spec given = old rocks
 
-  set_groups = rocks.map(part => Groups(part))
-  proof same_planes(set_groups, rocks, rocks.size)
+  claim result.size == given.size and every s, set in result { identical(set.rock, given[s]) }
+  claim identical(planes_in(result), given.flat_map(part => part.planes))
+
+  var set_groups = List<Groups>()
+  for rock in take rocks { set_groups.push(Groups(rock)) }
+  proof same_planes(set_groups, given, given.size)
   set_groups
 }
 
