@@ -4,7 +4,7 @@ import server/scenarios { CommandResult, read_file, run_command, write_file }
 import ./samples
 
 // A and B are the same plane. Each meets C in a line that plunges due south at 50.77°.
-const fractures = """
+const four_fractures = """
   id,dip,dip_direction,friction
   A,60,135,30
   B,60,135,35
@@ -12,14 +12,53 @@ const fractures = """
   D,10,0,30
   """
 
-const walls = "name,slope,dip_direction\nNorth,62.5,180\nSouth,45,0\n"
+const two_walls = "name,slope,dip_direction\nNorth,62.5,180\nSouth,45,0\n"
 
+// The machine starts with those two files, as f.csv and w.csv.
 fn with_tool(scene: fn()) {
-  scenarios.run(main, autostart: false, files: [("f.csv", fractures), ("w.csv", walls)], scene)
+  scenarios.run(
+    main,
+    autostart: false,
+    files: [("f.csv", four_fractures), ("w.csv", two_walls)],
+    scene,
+  )
 }
+
+// Writes f.csv, w.csv and any s.csv, and runs the command on them.
+fn run_on(fractures: Str, walls: Str, options: Str = "", sets: Str? = none) -> CommandResult {
+  write_file("f.csv", fractures)
+  write_file("w.csv", walls)
+  text = sets else return run_command("f.csv w.csv {options}")
+  write_file("s.csv", text)
+  run_command("f.csv w.csv --sets s.csv {options}")
+}
+
+// Each of these puts a header on some rows.
+fn fractures_csv(rows: Str) -> Text { "dip,dip_direction,friction\n{rows}" }
+fn walls_csv(rows: Str) -> Text { "name,slope,dip_direction\n{rows}" }
+fn sets_csv(rows: Str) -> Text { "name,dip,dip_direction,radius\n{rows}" }
+fn friction_sets_csv(rows: Str) -> Text { "name,dip,dip_direction,radius,friction\n{rows}" }
+
+// A file with one wall, which faces south.
+fn ramp(slope: F64) -> Text { walls_csv("Ramp,{slope},180\n") }
+
+const three_sets = sets_csv("J1,60,135,20\nJ2,60,225,20\nBedding,10,0,20\n")
+
+// The first two meet the last two in lines that plunge at about 30°.
+const held_rows = "45,125,35\n48,120,36\n45,235,35\n42,240,34\n"
+
+// Their wedge plunges at 29.84°, so it slides only with a set's friction.
+const held_pair = "45,125,35\n45,235,35\n"
 
 fn refused(message: Str) -> CommandResult {
   CommandResult { exit_code: 2, stderr: "wedgecheck: {message}\n" }
+}
+
+fn refused_for_line_break(file: Str, line: Int) -> CommandResult {
+  refused(
+    "{file}: a cell or heading holds a line break, on line {line}"
+      + " (one line is one row, so look for ditto marks or a note of several lines)"
+  )
 }
 
 test "each wall gets its own counts" with scenarios {
@@ -127,7 +166,7 @@ test "an output on standard output is alone, and the whole report moves aside" w
   name = each("/dev/stdout", "/dev/fd/1")
   command = "f.csv w.csv --threshold {each(1, 6)}"
   with_tool(() => {
-    write_file("f.csv", "{fractures}\nE,50,180,30")
+    write_file("f.csv", "{four_fractures}\nE,50,180,30")
     usual = run_command("{command} {option} saved")
     stdout = read_file("saved") else panic("it was saved")
     expect usual.stdout.contains("Warning")
@@ -144,13 +183,13 @@ test "an output never overwrites an input" with scenarios {
     expect run_command("f.csv w.csv --wedges ./f.csv")
       == refused("writing ./f.csv would overwrite f.csv")
     expect run_command("f.csv w.csv --plot w.csv") == refused("writing w.csv would overwrite w.csv")
-    expect read_file("f.csv") == fractures and read_file("w.csv") == walls
+    expect read_file("f.csv") == four_fractures and read_file("w.csv") == two_walls
   })
 }
 
 test "bad input stops the run before anything is printed" with scenarios {
   with_tool(() => {
-    write_file("bad.csv", "{fractures}\nE,95,0,30\n")
+    write_file("bad.csv", "{four_fractures}\nE,95,0,30\n")
     expect run_command("bad.csv w.csv") == refused("bad.csv: dip: must be from 0 to 90, on line 6")
     expect run_command("f.csv x.csv") == refused("x.csv: no such file or folder")
   })
@@ -163,12 +202,6 @@ test "ditto marks in a column of notes don't hide a fracture" with scenarios {
     write_file("dittos.csv", dittos)
     expect run_command("dittos.csv w.csv --threshold 0") == refused_for_line_break("dittos.csv", 3)
   })
-}
-
-fn run_on(fracture_rows: Str, wall_rows: Str, options: Str = "") -> CommandResult {
-  write_file("f.csv", "dip,dip_direction,friction\n{fracture_rows}")
-  write_file("w.csv", "name,slope,dip_direction\n{wall_rows}")
-  run_command("f.csv w.csv {options}")
 }
 
 test "a wall that meets the threshold still gets its warning" with scenarios {
@@ -192,7 +225,7 @@ test "a wall that meets the threshold still gets its warning" with scenarios {
     """
 
   with_tool(() => {
-    ran = run_on("50,180,30\n85,200,30\n", "Ramp,62.5,180\n", "--threshold 0")
+    ran = run_on(fractures_csv("50,180,30\n85,200,30\n"), ramp(62.5), "--threshold 0")
     expect ran == CommandResult { stdout }
   })
 }
@@ -223,8 +256,8 @@ test "a warning counts the fractures again at the suggested slope" with scenario
 
   with_tool(() => {
     ran = run_on(
-      "60,135,30\n60,225,30\n58,180,30\n35,170,30\n",
-      "Ramp,65,180\n",
+      fractures_csv("60,135,30\n60,225,30\n58,180,30\n35,170,30\n"),
+      ramp(65.0),
       "--threshold 1 --step 15",
     )
     expect ran == CommandResult { exit_code: 1, stdout }
@@ -266,7 +299,10 @@ test "a fracture that faces aside is a warning only for the walls that it comes 
     """
 
   with_tool(() => {
-    ran = run_on("40,240,30\n10,100,30\n", "North,60,180\nLow,59,180\nSouth,90,0\n")
+    ran = run_on(
+      fractures_csv("40,240,30\n10,100,30\n"),
+      walls_csv("North,60,180\nLow,59,180\nSouth,90,0\n"),
+    )
     expect ran == CommandResult { stdout }
   })
 }
@@ -290,7 +326,10 @@ test "fractures exactly at the wall's slope or their friction angle are in the w
     """
 
   with_tool(() => {
-    ran = run_on("45,90,45\n60,90,30\n40,90,40.01\n60.01,90,20\n", "West,60,90\n")
+    ran = run_on(
+      fractures_csv("45,90,45\n60,90,30\n40,90,40.01\n60.01,90,20\n"),
+      walls_csv("West,60,90\n"),
+    )
     expect ran == CommandResult { stdout }
   })
 }
@@ -324,7 +363,11 @@ test "no slope stops a level fracture with no friction" with scenarios {
     """
 
   with_tool(() => {
-    ran = run_on("0,0,0\n90,45,30\n", "Cut,90,180\nBench,70,180\n", "--step 45")
+    ran = run_on(
+      fractures_csv("0,0,0\n90,45,30\n"),
+      walls_csv("Cut,90,180\nBench,70,180\n"),
+      "--step 45",
+    )
     expect ran == CommandResult { stdout }
   })
 }
@@ -354,14 +397,22 @@ test "the slope at which none could slide alone may be steeper than the suggeste
     """
 
   with_tool(() => {
-    ran = run_on("60,135,30\n60,225,30\n58,180,30\n", "Ramp,65,180\n", "--threshold 0 --step 15")
+    ran = run_on(
+      fractures_csv("60,135,30\n60,225,30\n58,180,30\n"),
+      ramp(65.0),
+      "--threshold 0 --step 15",
+    )
     expect ran == CommandResult { exit_code: 1, stdout }
   })
 }
 
 test "a list on standard output has it to itself" with scenarios {
   with_tool(() => {
-    ran = run_on("60,135,30\n60,225,30\n", "Ramp,62.5,180\n", "--threshold 0 --wedges /dev/stdout")
+    ran = run_on(
+      fractures_csv("60,135,30\n60,225,30\n"),
+      ramp(62.5),
+      "--threshold 0 --wedges /dev/stdout",
+    )
     expect ran.stdout
       == "wall,first,second,trend,plunge,friction\nRamp,line 2,line 3,180.00,50.77,30\n"
     expect ran.exit_code == 1 and ran.stderr.contains("Suggested")
@@ -371,7 +422,7 @@ test "a list on standard output has it to itself" with scenarios {
 test "a warning's counts have commas" with scenarios {
   rows = "60,135,30\n60,225,30\n" + "35,180,30\n".repeat(1200) + "58,180,30\n"
   with_tool(() => {
-    ran = run_on(rows, "Ramp,65,180\n", "--threshold 2400 --ignore-parallel")
+    ran = run_on(fractures_csv(rows), ramp(65.0), "--threshold 2400 --ignore-parallel")
     expect ran.stdout.ends_with(
       "\n\n  Warning: 1,201 of 1,203 fractures could slide alone at 65°.\n"
         + "  At the suggested 50°, 1,200 could.\n  None could at 34°.\n"
@@ -379,22 +430,10 @@ test "a warning's counts have commas" with scenarios {
   })
 }
 
-const three_sets = "J1,60,135,20\nJ2,60,225,20\nBedding,10,0,20\n"
-
-fn run_with_sets(
-  fracture_rows: Str,
-  wall_rows: Str,
-  options: Str = "",
-  set_rows: Str = three_sets,
-) -> CommandResult {
-  write_file("s.csv", "name,dip,dip_direction,radius\n{set_rows}")
-  run_on(fracture_rows, wall_rows, "--sets s.csv {options}")
-}
-
 test "the size of every set follows the report's first line" with scenarios {
   with_tool(() => {
     rows = "60,135,30\n".repeat(1200) + "40,180,30\n"
-    ran = run_with_sets(rows, "Ramp,65,180\n", "", "J1,60,135,20\nJ\t2,60,225,20\n")
+    ran = run_on(fractures_csv(rows), ramp(65.0), sets: sets_csv("J1,60,135,20\nJ\t2,60,225,20\n"))
     expect ran.stdout.lines()[1] == "By set: 1,200 in J1, 0 in J\u{fffd}2, 1 in other."
   })
 }
@@ -402,9 +441,9 @@ test "the size of every set follows the report's first line" with scenarios {
 test "a bad file of sets stops the run, and is named" with scenarios {
   rows = "60,135,30\n54,142,30\n60,225,30\n66,218,30\n"
   with_tool(() => {
-    expect run_with_sets(rows, "Ramp,65,180\n", "", "J1,60,135,20\nJ1,60,225,20\n")
+    expect run_on(fractures_csv(rows), ramp(65.0), sets: sets_csv("J1,60,135,20\nJ1,60,225,20\n"))
       == refused("s.csv: name: an earlier set is also called J1, on line 3")
-    expect run_with_sets(rows, "Ramp,65,180\n", "", "J1,60,135,0\n")
+    expect run_on(fractures_csv(rows), ramp(65.0), sets: sets_csv("J1,60,135,0\n"))
       == refused("s.csv: radius: must be above 0 and at most 90, on line 2")
     expect run_command("f.csv w.csv --sets x.csv") == refused("x.csv: no such file or folder")
   })
@@ -413,20 +452,30 @@ test "a bad file of sets stops the run, and is named" with scenarios {
 test "an output never overwrites the sets" with scenarios {
   option = each("--plot", "--wedges")
   with_tool(() => {
-    expect run_with_sets("60,135,30\n60,225,30\n", "Ramp,65,180\n", "{option} ./s.csv")
-      == refused("writing ./s.csv would overwrite s.csv")
-    expect read_file("s.csv") is some(kept) and kept.ends_with(three_sets)
+    expect run_on(
+      fractures_csv("60,135,30\n60,225,30\n"),
+      ramp(65.0),
+      "{option} ./s.csv",
+      sets: three_sets,
+    ) == refused("writing ./s.csv would overwrite s.csv")
+    expect read_file("s.csv") == three_sets
   })
 }
 
 test "a warning is counted by set as the wall stands, and not at the suggestion" with scenarios {
   with_tool(() => {
     rows = "60,135,30\n60,225,30\n58,180,30\n35,170,30\n10,0,30\n"
-    expect run_with_sets(rows, "Ramp,70,190\n", "--threshold 1").stdout.ends_with(
-      "\n\n  Warning: 3 of 5 fractures could slide alone at 70°.\n"
-        + "  By set: 0 in J1, 1 in J2, 0 in Bedding, 2 in other.\n"
-        + "  At the suggested 51°, 1 could.\n  None could at 36°.\n"
-    )
+    expect run_on(
+      fractures_csv(rows),
+      walls_csv("Ramp,70,190\n"),
+      "--threshold 1",
+      sets: three_sets,
+    ).stdout
+      .ends_with(
+        "\n\n  Warning: 3 of 5 fractures could slide alone at 70°.\n"
+          + "  By set: 0 in J1, 1 in J2, 0 in Bedding, 2 in other.\n"
+          + "  At the suggested 51°, 1 could.\n  None could at 36°.\n"
+      )
   })
 }
 
@@ -482,7 +531,12 @@ test "each wall gets a table of its pairs by set" with scenarios {
 
   rows = "60,135,30\n54,142,30\n60,225,30\n66,218,30\n10,0,25\n40,180,30\n"
   with_tool(() => {
-    ran = run_with_sets(rows, "Ramp,65,180\nSouth,55,0\n", "--step 15")
+    ran = run_on(
+      fractures_csv(rows),
+      walls_csv("Ramp,65,180\nSouth,55,0\n"),
+      "--step 15",
+      sets: three_sets,
+    )
     expect ran == CommandResult { stdout }
   })
 }
@@ -512,11 +566,11 @@ test "a steep set takes fractures that dip the other way, and an unused set has 
 
   rows = "88,90,30\n88,270,30\n73,90,30\n72.9,90,30\n80,90,30\n40,180,45\n"
   with_tool(() => {
-    ran = run_with_sets(
-      rows,
-      "Ramp,60,180\n",
+    ran = run_on(
+      fractures_csv(rows),
+      ramp(60.0),
       "--step 30",
-      "Upright,88,90,15\nEast,70,90,15\nUnused,20,300,5\n",
+      sets: sets_csv("Upright,88,90,15\nEast,70,90,15\nUnused,20,300,5\n"),
     )
     expect ran == CommandResult { stdout }
   })
@@ -558,7 +612,7 @@ test "a threshold that's a number of pairs holds no row" with scenarios {
   rows = "60,135,30\n54,142,30\n60,225,30\n66,218,30\n"
     + "10,0,25\n14,20,25\n6,340,25\n17,350,25\n12,45,25\n8,70,25\n"
   with_tool(() => {
-    ran = run_with_sets(rows, "Ramp,65,180\n", "--threshold 5 --step 15")
+    ran = run_on(fractures_csv(rows), ramp(65.0), "--threshold 5 --step 15", sets: three_sets)
     expect ran == CommandResult { stdout }
   })
 }
@@ -590,7 +644,7 @@ test "a row with none judged comes last, and isn't held to the threshold" with s
 
   rows = "60,135,30\n60,136,30\n10,0,25\n16,10,25\n50,20,30\n"
   with_tool(() => {
-    ran = run_with_sets(rows, "Ramp,65,180\n", "--threshold 10%")
+    ran = run_on(fractures_csv(rows), ramp(65.0), "--threshold 10%", sets: three_sets)
     expect ran == CommandResult { stdout }
   })
 }
@@ -623,7 +677,7 @@ test "parallel pairs still count against the whole wall" with scenarios {
 
   rows = "60,135,30\n60,136,30\n10,0,25\n16,10,25\n50,20,30\n"
   with_tool(() => {
-    ran = run_with_sets(rows, "Ramp,65,180\n", "--threshold 5%")
+    ran = run_on(fractures_csv(rows), ramp(65.0), "--threshold 5%", sets: three_sets)
     expect ran == CommandResult { exit_code: 1, stdout }
   })
 }
@@ -665,7 +719,7 @@ test "a row that's over a share flattens a wall that would meet it as a whole" w
   rows = "60,135,30\n54,135,30\n60,225,30\n66,225,30\n"
     + "10,0,25\n14,20,25\n6,340,25\n17,350,25\n12,45,25\n8,70,25\n"
   with_tool(() => {
-    ran = run_with_sets(rows, "Ramp,65,180\n", "--threshold 25% --step 15")
+    ran = run_on(fractures_csv(rows), ramp(65.0), "--threshold 25% --step 15", sets: three_sets)
     expect ran == CommandResult { exit_code: 1, stdout }
   })
 }
@@ -674,8 +728,8 @@ test "flat joints dilute the wall's share, but not a row's" with scenarios {
   rows = "60,135,30\n60,225,30\n58,180,30\n" + "10,0,25\n".repeat(40)
   options = "--threshold 5% --ignore-parallel"
   with_tool(() => {
-    expect run_on(rows, "Ramp,65,180\n", options).exit_code == 0
-    ran = run_with_sets(rows, "Ramp,65,180\n", "{options} --plot p.svg")
+    expect run_on(fractures_csv(rows), ramp(65.0), options).exit_code == 0
+    ran = run_on(fractures_csv(rows), ramp(65.0), "{options} --plot p.svg", sets: three_sets)
     expect ran.exit_code == 1 and ran.stdout.contains("Suggested slope: 50°.")
     expect ran.stdout.contains("At the suggested 50°, 0 could.")
     expect not ran.stdout.contains("Highest share")
@@ -688,13 +742,24 @@ test "the highest share is given for a wall that meets it, and for one that can'
   // The first three meet in a level line, which slides at any slope.
   rows = "60,135,0\n60,135,0\n60,315,0\n" + "10,0,25\n"
   with_tool(() => {
-    expect run_with_sets(rows, "Ramp,65,90\n", "--threshold 99%").stdout.contains(
-      "  Over the threshold of 99%, and no flatter slope meets it.\n"
-        + "  Even at 1°: 3 pairs able to slide or too nearly parallel (50.00%).\n"
-        + "  Highest share at 1°: J1 + other, 2 of 2 judged (100.00%).\n"
-        + "  No slope clears a pair that's too nearly parallel."
+    expect run_on(
+      fractures_csv(rows),
+      walls_csv("Ramp,65,90\n"),
+      "--threshold 99%",
+      sets: three_sets,
+    ).stdout
+      .contains(
+        "  Over the threshold of 99%, and no flatter slope meets it.\n"
+          + "  Even at 1°: 3 pairs able to slide or too nearly parallel (50.00%).\n"
+          + "  Highest share at 1°: J1 + other, 2 of 2 judged (100.00%).\n"
+          + "  No slope clears a pair that's too nearly parallel."
+      )
+    met = run_on(
+      fractures_csv(rows),
+      walls_csv("Ramp,62.5,90\n"),
+      "--threshold 100%",
+      sets: three_sets,
     )
-    met = run_with_sets(rows, "Ramp,62.5,90\n", "--threshold 100%")
     expect met.exit_code == 0
     expect met.stdout.contains(").\n  Highest share at 62.5°: J1 + Bedding, 2 of 2 judged")
   })
@@ -710,32 +775,29 @@ test "the list of wedges names each fracture's set" with scenarios {
     """
 
   with_tool(() => {
-    write_file("f.csv", "id,dip,dip_direction,friction\nA,60,225,30\nB,60,135,32\nC,40,180,30\n")
-    write_file("w.csv", "name,slope,dip_direction\nRamp,65,180\n")
-    write_file("s.csv", "name,dip,dip_direction,radius\n{three_sets}")
-    ran = run_command("f.csv w.csv --sets s.csv --wedges /dev/stdout")
+    ran = run_on(
+      "id,dip,dip_direction,friction\nA,60,225,30\nB,60,135,32\nC,40,180,30\n",
+      ramp(65.0),
+      "--wedges /dev/stdout",
+      sets: three_sets,
+    )
     expect ran.exit_code == 0 and ran.stdout == expected
     expect run_command("f.csv w.csv --sets s.csv --wedges out.csv").exit_code == 0
     expect read_file("out.csv") == expected
 
-    write_file("s.csv", "name,dip,dip_direction,radius\n=J1,60,135,20\n")
+    write_file("s.csv", sets_csv("=J1,60,135,20\n"))
     expect run_command("f.csv w.csv --sets s.csv --wedges /dev/stdout").stdout.count("'=J1") == 2
   })
 }
 
-fn run_with_frictions(fracture_rows: Str, set_rows: Str, options: Str = "") -> CommandResult {
-  write_file("s.csv", "name,dip,dip_direction,radius,friction\n{set_rows}")
-  run_on(fracture_rows, "Ramp,60,180\n", "--sets s.csv {options}")
-}
-
-// The first two meet the last two in lines that plunge at about 30°.
-const held_rows = "45,125,35\n48,120,36\n45,235,35\n42,240,34\n"
-
 test "a set's bad friction stops the run, and the file and the fault are named" with scenarios {
   (cell, fault) = each(("clay", "must be a number"), ("90.5", "must be from 0 to 90"))
   with_tool(() => {
-    expect run_with_frictions(held_rows, "J1,45,125,15,\nJ2,45,235,15,{cell}\n")
-      == refused("s.csv: friction: {fault}, on line 3")
+    expect run_on(
+      fractures_csv(held_rows),
+      ramp(60.0),
+      sets: friction_sets_csv("J1,45,125,15,\nJ2,45,235,15,{cell}\n"),
+    ) == refused("s.csv: friction: {fault}, on line 3")
   })
 }
 
@@ -760,7 +822,12 @@ test "a column of empty frictions changes nothing" with scenarios {
     """
 
   with_tool(() => {
-    ran = run_with_sets(held_rows, "Ramp,60,180\n", "--step 15", "J1,45,125,15\nJ2,45,235,15\n")
+    ran = run_on(
+      fractures_csv(held_rows),
+      ramp(60.0),
+      "--step 15",
+      sets: sets_csv("J1,45,125,15\nJ2,45,235,15\n"),
+    )
     expect ran == CommandResult { stdout }
 
     write_file("s.csv", "Friction,name,dip,dip_direction,radius\n,J1,45,125,15\n  ,J2,45,235,15\n")
@@ -798,9 +865,14 @@ test "the counts and the suggestion go by a set's friction" with scenarios {
     + "  Checked pair by pair at 26°: 0 pairs able to slide or too nearly parallel (0.00%).\n"
   (rows, set_rows) = (held_rows + "10,0,30\n", "J1,45,125,15,\nJ2,45,235,15,22\nBedding,10,0,15,\n")
   with_tool(() => {
-    expect run_with_frictions(rows, set_rows, "--step 15") == CommandResult { stdout }
-    expect run_with_frictions(rows, set_rows, "--step 15 --threshold 0")
-      == CommandResult { exit_code: 1, stdout: stdout + suggestion }
+    expect run_on(fractures_csv(rows), ramp(60.0), "--step 15", sets: friction_sets_csv(set_rows))
+      == CommandResult { stdout }
+    expect run_on(
+      fractures_csv(rows),
+      ramp(60.0),
+      "--step 15 --threshold 0",
+      sets: friction_sets_csv(set_rows),
+    ) == CommandResult { exit_code: 1, stdout: stdout + suggestion }
   })
 }
 
@@ -840,8 +912,12 @@ test "a warning goes by a set's friction, and has no line for it" with scenarios
   rows = "24,180,30\n20,170,28\n80,90,35\n26,260,30\n"
   set_rows = "J2,80,90,15,22\nBedding,22,180,15,18.5\n"
   with_tool(() => {
-    expect run_with_frictions(rows, set_rows, "--step 15 --threshold 10%")
-      == CommandResult { exit_code: 1, stdout }
+    expect run_on(
+      fractures_csv(rows),
+      ramp(60.0),
+      "--step 15 --threshold 10%",
+      sets: friction_sets_csv(set_rows),
+    ) == CommandResult { exit_code: 1, stdout }
   })
 }
 
@@ -856,13 +932,12 @@ test "the list and the plot go by a set's friction" with scenarios {
     """
 
   with_tool(() => {
-    write_file(
-      "f.csv",
+    ran = run_on(
       "id,dip,dip_direction,friction\nA,45,125,35\nB,45,235,35\nC,60,135,32\nD,62,200,31\n",
+      ramp(60.0),
+      "--wedges /dev/stdout --plot p.svg",
+      sets: friction_sets_csv("J1,50,130,20,\nJ2,45,235,15,22\n"),
     )
-    write_file("w.csv", "name,slope,dip_direction\nRamp,60,180\n")
-    write_file("s.csv", "name,dip,dip_direction,radius,friction\nJ1,50,130,20,\nJ2,45,235,15,22\n")
-    ran = run_command("f.csv w.csv --sets s.csv --wedges /dev/stdout --plot p.svg")
     expect ran.exit_code == 0 and ran.stdout == expected
     expect read_file("p.svg") is some(svg) and svg.contains("lowest friction, 22°")
   })
@@ -891,7 +966,12 @@ test "the friction of a set with no fractures is given, and changes nothing else
 
   set_rows = "J1,45,125,15,\nJ2,45,235,15,\nFault,45,230,20,0\n"
   with_tool(() => {
-    ran = run_with_frictions(held_rows, set_rows, "--step 15 --plot p.svg")
+    ran = run_on(
+      fractures_csv(held_rows),
+      ramp(60.0),
+      "--step 15 --plot p.svg",
+      sets: friction_sets_csv(set_rows),
+    )
     expect ran == CommandResult { stdout }
     expect read_file("p.svg") is some(svg) and svg.contains("lowest friction, 34°")
   })
@@ -900,8 +980,14 @@ test "the friction of a set with no fractures is given, and changes nothing else
 test "a set's higher friction doesn't clear a wall" with scenarios {
   (rows, options) = ("45,125,22\n45,235,22\n", "--threshold 0")
   with_tool(() => {
-    before = run_with_frictions(rows, "J\t1,45,180,50,\n", options)
-    after = run_with_frictions(rows, "J\t1,45,180,50,40\n", options)
+    before =
+      run_on(fractures_csv(rows), ramp(60.0), options, sets: friction_sets_csv("J\t1,45,180,50,\n"))
+    after = run_on(
+      fractures_csv(rows),
+      ramp(60.0),
+      options,
+      sets: friction_sets_csv("J\t1,45,180,50,40\n"),
+    )
     expect before.exit_code == 1 and after.exit_code == 1
     expect after.stdout
       == before.stdout.replace("other.\n\n", "other.\nFriction by set: 40° in J\u{fffd}1.\n\n")
@@ -912,8 +998,13 @@ test "a set's lower friction doesn't clear a wall that has no pair to judge" wit
   // They're exactly 2° apart, and meet in a level line, which slides only with no friction.
   (rows, options) = ("70,180,30\n72,180,30\n", "--threshold 1 --ignore-parallel")
   with_tool(() => {
-    expect run_on(rows, "Ramp,60,180\n", options).exit_code == 1
-    ran = run_with_frictions(rows, "J1,70,180,5,0\n", options)
+    expect run_on(fractures_csv(rows), ramp(60.0), options).exit_code == 1
+    ran = run_on(
+      fractures_csv(rows),
+      ramp(60.0),
+      options,
+      sets: friction_sets_csv("J1,70,180,5,0\n"),
+    )
     expect ran.exit_code == 1 and ran.stdout.contains("  able to slide        1  100.00%\n")
     expect ran.stdout.ends_with(
       "\n  Over the threshold of 1 pair, and no flatter slope meets it.\n"
@@ -926,7 +1017,12 @@ test "a wall whose pairs all slide may still meet a threshold that it met withou
     with scenarios {
   rows = each("70,180,0\n72,180,30\n", "45,125,35\n45,235,35\n")
   with_tool(() => {
-    ran = run_with_frictions(rows, "All,0,0,90,0\n", "--threshold 1 --ignore-parallel")
+    ran = run_on(
+      fractures_csv(rows),
+      ramp(60.0),
+      "--threshold 1 --ignore-parallel",
+      sets: friction_sets_csv("All,0,0,90,0\n"),
+    )
     expect ran.exit_code == 0 and ran.stdout.contains("Meets the threshold of 1 pair as it stands.")
   })
 }
@@ -939,41 +1035,22 @@ const ditto_marks = """
 
   """
 
-const ramp = "name,slope,dip_direction\nRamp,60,180\n"
-
-fn refused_for_line_break(file: Str, line: Int) -> CommandResult {
-  refused(
-    "{file}: a cell or heading holds a line break, on line {line}"
-      + " (one line is one row, so look for ditto marks or a note of several lines)"
-  )
-}
-
 test "ditto marks in three columns don't hide a fracture or a wall" with scenarios {
   ditto_walls = "name,slope,dip_direction,bench,road,logger\n"
     + "South,60,0,B1,H1,JB\nEast,20,270,\",\",\"\nRamp,60,180,\",\",\"\n"
   with_tool(() => {
-    write_file("f.csv", ditto_marks)
-    write_file("w.csv", ramp)
-    expect run_command("f.csv w.csv --threshold 0") == refused_for_line_break("f.csv", 3)
+    expect run_on(ditto_marks, ramp(60.0), "--threshold 0") == refused_for_line_break("f.csv", 3)
 
-    write_file("f.csv", "dip,dip_direction,friction\n45,125,25\n10,0,25\n45,235,25\n")
-    write_file("w.csv", ditto_walls)
-    expect run_command("f.csv w.csv --threshold 0") == refused_for_line_break("w.csv", 3)
+    expect run_on(fractures_csv("45,125,25\n10,0,25\n45,235,25\n"), ditto_walls, "--threshold 0")
+      == refused_for_line_break("w.csv", 3)
   })
-}
-
-// Their wedge plunges at 29.84°, so it slides only with a set's friction.
-const held_pair = "45,125,35\n45,235,35\n"
-
-fn run_with_sets_file(sets_text: Str, options: Str = "") -> CommandResult {
-  write_file("s.csv", sets_text)
-  run_on(held_pair, "Ramp,60,180\n", "--threshold 0 --sets s.csv {options}")
 }
 
 test "a real note of several lines is refused too" with scenarios {
   text = "name,dip,dip_direction,radius,friction,note\nJ2,45,235,15,22,\"clay\nsee photo\"\n"
   with_tool(() => {
-    expect run_with_sets_file(text) == refused_for_line_break("s.csv", 2)
+    expect run_on(fractures_csv(held_pair), ramp(60.0), "--threshold 0", sets: text)
+      == refused_for_line_break("s.csv", 2)
   })
 }
 
@@ -1001,9 +1078,7 @@ test "blank lines, and quoted cells within one line, are read" with scenarios {
   text = "dip,dip_direction,friction,rock,infill,logger\r\n"
     + "45,125,25,granite,\"clay, 2, wet\",JB\r\n\r\n10,0,25{marks}\r\n45,235,25{marks}\r\n"
   with_tool(() => {
-    write_file("f.csv", text)
-    write_file("w.csv", ramp)
-    expect run_command("f.csv w.csv --threshold 0 --step 15")
+    expect run_on(text, ramp(60.0), "--threshold 0 --step 15")
       == CommandResult { exit_code: 1, stdout }
   })
 }
@@ -1035,7 +1110,8 @@ test "a set's friction is found under a heading that has a no-break space" with 
 
   text = "name,dip,dip_direction,radius,friction\u{a0},Note,\nJ2,45,235,15,22,clay,\n"
   with_tool(() => {
-    expect run_with_sets_file(text, "--step 15") == CommandResult { exit_code: 1, stdout }
+    expect run_on(fractures_csv(held_pair), ramp(60.0), "--threshold 0 --step 15", sets: text)
+      == CommandResult { exit_code: 1, stdout }
 
     write_file("f.csv", "\u{a0}dip,dip_direction,friction\n{held_pair}")
     expect run_command("f.csv w.csv --threshold 0 --step 15 --sets s.csv")
@@ -1052,8 +1128,12 @@ test "a set's friction under any other heading stops the run" with scenarios {
 
   allowed = "the columns may be name, dip, dip_direction, radius, friction, note"
   with_tool(() => {
-    expect run_with_sets_file("name,dip,dip_direction,radius,{heading}\nJ2,45,235,15,22\n")
-      == refused("s.csv: {fault} ({allowed})")
+    expect run_on(
+      fractures_csv(held_pair),
+      ramp(60.0),
+      "--threshold 0",
+      sets: "name,dip,dip_direction,radius,{heading}\nJ2,45,235,15,22\n",
+    ) == refused("s.csv: {fault} ({allowed})")
   })
 }
 
@@ -1068,8 +1148,8 @@ test "an option with a value can't be given twice, however it's written" with sc
   )
 
   with_tool(() => {
-    write_file("s.csv", "name,dip,dip_direction,radius,friction\nJ2,45,235,15,22\n")
-    write_file("more.csv", "name,dip,dip_direction,radius\nJ1,45,125,15\n")
+    write_file("s.csv", friction_sets_csv("J2,45,235,15,22\n"))
+    write_file("more.csv", sets_csv("J1,45,125,15\n"))
     for second in [first, other] {
       for (a, b) in [(" ", " "), (" ", "="), ("=", " "), ("=", "=")] {
         expect run_command("{option}{a}{first} f.csv w.csv {option}{b}{second}")
@@ -1099,7 +1179,8 @@ fn plotted_words() -> List<Text> {
 test "a plot that clears a wall has its warning, and says what was ignored" with scenarios {
   options = "--threshold 0 --ignore-parallel --plot p.svg"
   with_tool(() => {
-    expect run_on("45,180,25\n45,181,25\n10,0,25\n", "Ramp,60,180\n", options).exit_code == 0
+    expect run_on(fractures_csv("45,180,25\n45,181,25\n10,0,25\n"), ramp(60.0), options).exit_code
+      == 0
     words = plotted_words()
     expect words.has("Meets the threshold of 0 pairs as it stands.")
     expect words.has("Warning: 2 of 3 fractures could slide alone at 60°.")
@@ -1138,8 +1219,12 @@ test "the plot concludes and warns just what the report does, wall by wall" (
     given.map(s => Text("{s.name},{s.dip},{s.dip_direction},{s.radius},{s.friction else 90.0}\n"))
 
   with_tool(() => {
-    write_file("s.csv", "name,dip,dip_direction,radius,friction\n{set_rows.join("")}")
-    ran = run_on(fracture_rows.join(""), wall_rows.join(""), "{options} --plot p.svg")
+    write_file("s.csv", friction_sets_csv(set_rows.join("")))
+    ran = run_on(
+      fractures_csv(fracture_rows.join("")),
+      walls_csv(wall_rows.join("")),
+      "{options} --plot p.svg",
+    )
     plotted = verdicts_in(plotted_words())
     expect plotted.filter(line => line != parallel_notice)
       == verdicts_in(ran.stdout.lines().map(line => Text(line.trim())))
@@ -1148,18 +1233,19 @@ test "the plot concludes and warns just what the report does, wall by wall" (
   })
 }
 
+const one_wedge = "id,dip,dip_direction,friction\nA,45,125,25\nB,45,235,25\n"
 const wedge_list = "wall,first,second,trend,plunge,friction\nRamp,A,B,180.00,29.84,25\n"
 
-fn write_one_wedge() {
-  write_file("f.csv", "id,dip,dip_direction,friction\nA,45,125,25\nB,45,235,25\n")
-  write_file("w.csv", ramp)
+fn write_old_outputs() {
   write_file("p.svg", "the last run's")
   write_file("old.csv", "the last run's")
 }
 
 test "the outputs are saved even if the report's reader has gone" with scenarios {
   with_tool(() => {
-    write_one_wedge()
+    write_file("f.csv", one_wedge)
+    write_file("w.csv", ramp(60.0))
+    write_old_outputs()
     process = scenarios.start_command("f.csv w.csv --threshold 0 --plot p.svg --wedges old.csv")
     process.close_output()
     _ = process.wait_for_exit(10s)
@@ -1174,8 +1260,8 @@ test "one output's failure doesn't stop the other, and each failure is named" wi
   no_plot = "wedgecheck: missing/p.svg: no such file or folder, so the plot wasn't saved\n"
   no_list = "wedgecheck: missing/l.csv: no such file or folder, so the list wasn't saved\n"
   with_tool(() => {
-    write_one_wedge()
-    report = run_command(command).stdout
+    write_old_outputs()
+    report = run_on(one_wedge, ramp(60.0), "--threshold 0").stdout
     expect run_command("{command} --plot missing/p.svg --wedges old.csv").exit_code == 3
     expect read_file("old.csv") == wedge_list
     expect run_command("{command} --plot missing/p.svg --wedges /dev/stdout")
@@ -1206,8 +1292,8 @@ test "with --ignore-parallel, a share is of the pairs that were judged" with sce
 
   with_tool(() => {
     ran = run_on(
-      "60,135,30\n60,136,30\n60,225,30\n10,0,30\n20,90,30\n",
-      "Ramp,65,180\n",
+      fractures_csv("60,135,30\n60,136,30\n60,225,30\n10,0,30\n20,90,30\n"),
+      ramp(65.0),
       "--step 15 --threshold 20% --ignore-parallel",
     )
     expect ran == CommandResult { exit_code: 1, stdout }
@@ -1242,8 +1328,8 @@ test "a pair exactly at the parallel angle is able to slide if it would slip" wi
 
   with_tool(() => {
     ran = run_on(
-      "90,90,30\n90,100,30\n90,109,30\n",
-      "Cut,90,180\nBench,70,180\n",
+      fractures_csv("90,90,30\n90,100,30\n90,109,30\n"),
+      walls_csv("Cut,90,180\nBench,70,180\n"),
       "--step 45 --parallel 10",
     )
     expect ran == CommandResult { stdout }
@@ -1273,10 +1359,11 @@ test "a wall stays over if only a set's friction lets its pair be judged" with s
     """
 
   with_tool(() => {
-    ran = run_with_frictions(
-      "70,180,30\n72,180,30\n",
-      "J1,70,180,5,0\n",
+    ran = run_on(
+      fractures_csv("70,180,30\n72,180,30\n"),
+      ramp(60.0),
       "--step 15 --threshold 1 --ignore-parallel",
+      sets: friction_sets_csv("J1,70,180,5,0\n"),
     )
     expect ran == CommandResult { exit_code: 1, stdout }
   })
@@ -1305,10 +1392,11 @@ test "where two sets overlap, the later one's friction doesn't reach the fractur
     """
 
   with_tool(() => {
-    ran = run_with_frictions(
-      "45,125,35\n45,235,35\n",
-      "Wide,50,220,30,\nJ2,45,235,15,22\n",
+    ran = run_on(
+      fractures_csv("45,125,35\n45,235,35\n"),
+      ramp(60.0),
       "--step 15 --threshold 0",
+      sets: friction_sets_csv("Wide,50,220,30,\nJ2,45,235,15,22\n"),
     )
     expect ran == CommandResult { stdout }
   })
@@ -1340,10 +1428,11 @@ test "a set's friction above its fractures' own is shown, and isn't used" with s
     """
 
   with_tool(() => {
-    ran = run_with_frictions(
-      "45,125,22\n45,235,22\n",
-      "All,45,180,50,40\n",
+    ran = run_on(
+      fractures_csv("45,125,22\n45,235,22\n"),
+      ramp(60.0),
       "--step 15 --threshold 0",
+      sets: friction_sets_csv("All,45,180,50,40\n"),
     )
     expect ran == CommandResult { exit_code: 1, stdout }
   })
@@ -1359,26 +1448,25 @@ test "the list quotes names, and knows a fracture with no id by its line" with s
     """
 
   with_tool(() => {
-    write_file(
-      "f.csv",
+    ran = run_on(
       "id,dip,dip_direction,friction\nA1,60,135,30.5\n,60,225,35\n\"C, wet\",40,180,32\n",
+      "name,slope,dip_direction\n\"Ramp, upper\",65,180\n",
+      "--wedges /dev/stdout",
     )
-    write_file("w.csv", "name,slope,dip_direction\n\"Ramp, upper\",65,180\n")
-    ran = run_command("f.csv w.csv --wedges /dev/stdout")
     expect ran.exit_code == 0 and ran.stdout == stdout
   })
 }
 
 test "a blank line counts toward the line that a message names" with scenarios {
   with_tool(() => {
-    ran = run_on("45,125,25\n\n45,361,25\n45,235,25\n", "Ramp,60,180\n")
+    ran = run_on(fractures_csv("45,125,25\n\n45,361,25\n45,235,25\n"), ramp(60.0))
     expect ran == refused("f.csv: dip_direction: must be from 0 to 360, on line 4")
   })
 }
 
 test "an output never overwrites the walls under another name" with scenarios {
   with_tool(() => {
-    ran = run_on("45,125,25\n45,235,25\n", "Ramp,60,180\n", "--plot ./w.csv")
+    ran = run_on(fractures_csv("45,125,25\n45,235,25\n"), ramp(60.0), "--plot ./w.csv")
     expect ran == refused("writing ./w.csv would overwrite w.csv")
   })
 }
