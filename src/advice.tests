@@ -1,9 +1,8 @@
 import random
 import sim
 import tasks
-import ./samples
+import ./samples { fracture_at, set_at, wall_at }
 import ./sets { Sets }
-import ./survey { Fracture }
 import ./wedge { Rock }
 
 fn read_limit(text: Str) -> Limit? { Limit.read(text) }
@@ -37,7 +36,7 @@ test "a curve that's too hopeful never becomes advice" {
   sim.allow_panics(1)
   var rng = random.new(3)
   mass = RockMass(samples.fractures(edit rng, :scattered, 20), 2.0)
-  wall = Wall { name: "", slope: 80.0, dip_direction: 0.0 }
+  wall = wall_at(80.0, 0.0)
   curve: Curve = [Step { slope: 80.0, tally: Tally { unable: 190 } }]
   expect tasks.isolated(() => advise(mass, [wall], [curve], Threshold {
     limit: :pairs(0),
@@ -82,7 +81,7 @@ test "a wrong count stops the program, whichever wall it's for" {
   sim.allow_panics(1)
   var rng = random.new(3)
   mass = RockMass(samples.fractures(edit rng, :scattered, 20), 2.0)
-  walls = List.filled_by(3, w => Wall { name: "", slope: 80.0, dip_direction: F64(100 * w) })
+  walls = List.filled_by(3, w => wall_at(80.0, F64(100 * w)))
   var steps: List<Step?> = sweep.curves(mass.groups, walls).map(curve => curve.last())
   steps[1] = none
   confirm(mass, walls, steps)
@@ -101,7 +100,7 @@ test "a survey is recounted unasked up to 4,000 orientations and 12 walls" {
     each((4000, 12, true), (4001, 1, false), (4000, 13, false), (2000, 48, true))
   planes = List.filled_by(size, i => wedge.Plane(45.0, F64(i) / 20.0, 30.0))
   rock = Rock { planes, cutoff: wedge.Cutoff(2.0) }
-  walls = List.filled(wall_count, Wall { name: "", slope: 60.0, dip_direction: 0.0 })
+  walls = List.filled(wall_count, wall_at(60.0, 0.0))
   expect is_quick_to_recount(Groups(rock), walls) == is_quick
 }
 
@@ -109,7 +108,7 @@ test "a steep survey of 4,000 orientations is recounted, though each was measure
   planes =
     List.filled_by(8000, i => wedge.Plane(F64(90 - i % 4000 / 360), F64(i % 4000 % 360), 30.0))
   rock = Rock { planes, cutoff: wedge.Cutoff(2.0) }
-  expect is_quick_to_recount(Groups(rock), [Wall { name: "", slope: 60.0, dip_direction: 0.0 }])
+  expect is_quick_to_recount(Groups(rock), [wall_at(60.0, 0.0)])
 }
 
 test "a pair in the wrong row stops the program, though the wall's count is right" {
@@ -117,10 +116,10 @@ test "a pair in the wrong row stops the program, though the wall's count is righ
   var rng = random.new(3)
   fractures = samples.fractures(edit rng, :scattered, 20)
   radius = fractures.map(fracture => F64(fracture.dip)).sorted()[7]
-  gentle = survey.FractureSet { name: "", dip: 0.0, dip_direction: 0.0, radius }
+  gentle = set_at(0.0, 0.0, radius)
   mass = RockMass(fractures, 2.0, [gentle])
   expect mass.set_groups.map(set => set.rock.planes.size) == [8, 12]
-  walls = [Wall { name: "", slope: 80.0, dip_direction: 0.0 }]
+  walls = [wall_at(80.0, 0.0)]
   var step = sweep.as_it_stands(breakdown.curves(mass, walls, 90)[0])
   confirm(mass, walls, [step])
 
@@ -227,10 +226,9 @@ test "no friction for a set steepens a suggestion or clears a wall" (
 test "nor does it if the only pair is borderline parallel" {
   // They're 75.52° apart, and meet in a line that plunges due south at 50.77°.
   (friction, slope) = (each(30.0, 60.0), each(45.0, 65.0))
-  measured =
-    [135.0, 225.0].map(toward => Fracture { id: "", dip: 60.0, dip_direction: toward, friction })
-  all = survey.FractureSet { name: "", dip: 0.0, dip_direction: 0.0, radius: 90.0, friction: 20.0 }
-  wall = Wall { name: "", slope, dip_direction: 180.0 }
+  measured = [135.0, 225.0].map(toward => fracture_at(60.0, toward, friction))
+  all = set_at(0.0, 0.0, 90.0, 20.0)
+  wall = wall_at(slope, 180.0)
   threshold = Threshold { limit: each(Limit.pairs(1), Limit.percent(100)), ignores_parallel: true }
   without = examine(RockMass(measured, 75.52), [wall], threshold)[0]
   with_sets = examine(RockMass(measured, 75.52, [all]), [wall], threshold)[0]

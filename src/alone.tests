@@ -1,7 +1,7 @@
 import random
 import ./advice { Advice, Threshold }
 import ./plain { Tally }
-import ./samples
+import ./samples { fracture_at, south_facing }
 import ./survey { Wall }
 import ./sweep { Step }
 
@@ -12,10 +12,8 @@ fn warning_for(fractures: [Fracture], wall: Wall, given: Advice? = none) -> Warn
 }
 
 fn south_dipping(dips: [survey.Inclination]) -> List<Fracture> {
-  dips.map(dip => Fracture { id: "", dip, dip_direction: 180.0, friction: 0.0 })
+  dips.map(dip => fracture_at(dip, 180.0, 0.0))
 }
-
-fn south_facing(slope: Slope) -> Wall { Wall { name: "", slope, dip_direction: 180.0 } }
 
 test "each row counts, repeats included" {
   expect warning_for(south_dipping([50.0, 70.0, 50.0]), south_facing(60.0)) == Warning {

@@ -3,7 +3,7 @@ import random
 import sim
 import tasks
 import ./plain
-import ./samples
+import ./samples { fracture_at, wall_at }
 import ./sets { Sets }
 import ./survey { Fracture, FractureSet }
 
@@ -72,7 +72,7 @@ test "it's the plain one over several blocks, with more wedges in a span than fi
     friction: F64(20 + i % 20),
   })
 
-  expect_plain_listing(fractures, [Wall { name: "North", slope: 70.0, dip_direction: 180.0 }])
+  expect_plain_listing(fractures, [wall_at(70.0, 180.0, "North")])
 }
 
 const odd_names: List<Text> = [
@@ -103,7 +103,7 @@ test "odd names and frictions are written as the CSV writer would" {
     friction: frictions[rng.below(frictions.size)],
   })
 
-  expect_plain_listing(fractures, [Wall { name: each(odd_names), slope: 80.0, dip_direction: 0.0 }])
+  expect_plain_listing(fractures, [wall_at(80.0, 0.0, each(odd_names))])
 }
 
 test "so are the names of sets, in rows that have no room to spare" {
@@ -123,25 +123,22 @@ test "so are the names of sets, in rows that have no room to spare" {
     friction: if rng.below(2) == 0 { 30.0 } else { 20.123456789012 },
   })
 
-  walls = [Wall { name: "n".repeat(31), slope: 80.0, dip_direction: each(0.0, 180.0) }]
+  walls = [wall_at(80.0, each(0.0, 180.0), "n".repeat(31))]
   expect_plain_listing(fractures, walls, given: given)
 }
 
 test "angles that are halfway between two hundredths are rounded as the plain list does" {
-  upright = Fracture { id: "A", dip: 90.0, dip_direction: 90.125, friction: 30.0 }
-  inclined = Fracture { id: "B", dip: each(45.375, 50.005), dip_direction: 0.125, friction: 30.0 }
-  expect_plain_listing([upright, inclined], [Wall { name: "W", slope: 80.0, dip_direction: 0.0 }])
+  upright = fracture_at(90.0, 90.125, 30.0, "A")
+  inclined = fracture_at(each(45.375, 50.005), 0.125, 30.0, "B")
+  expect_plain_listing([upright, inclined], [wall_at(80.0, 0.0, "W")])
 }
 
 test "a list that differs from any wall's count stops the program" {
   sim.allow_panics(1)
-  fractures = [
-    Fracture { id: "A", dip: 60.0, dip_direction: 135.0, friction: 30.0 },
-    Fracture { id: "B", dip: 60.0, dip_direction: 225.0, friction: 30.0 },
-  ]
+  fractures = [fracture_at(60.0, 135.0, 30.0, "A"), fracture_at(60.0, 225.0, 30.0, "B")]
 
   mass = RockMass(fractures, 2.0)
-  walls = [180.0, 0.0].map(toward => Wall { name: "", slope: 70.0, dip_direction: toward })
+  walls = [180.0, 0.0].map(toward => wall_at(70.0, toward))
   Listing(mass, walls, [1, 0]).stream(_ => {})
   wrong = each([0, 0], [1, 1], [0, 1])
   expect tasks.isolated(() => Listing(mass, walls, wrong).stream(_ => {})) fails tasks.StopReport {

@@ -1,7 +1,7 @@
 import random
 import ./advice { Threshold }
 import ./alone
-import ./samples
+import ./samples { fracture_at, wall_at }
 import ./survey { FractureSet }
 import ./wedge { Face, Rock }
 
@@ -43,11 +43,7 @@ test "every pole and wall is drawn, across pieces, and every group is closed" {
     friction: 30.0,
   })
 
-  svg = sheet(
-    fractures,
-    List.filled_by(5, w => Wall { name: "Wall {w}", slope: 60.0, dip_direction: 0.0 }),
-    none,
-  )
+  svg = sheet(fractures, List.filled_by(5, w => wall_at(60.0, 0.0, "Wall {w}")), none)
   expect svg.count("r='2.0'") == fractures.size
   expect List
     .filled_by(5, w => svg.find_bytes("Wall {w}:") else panic("a wall is missing"))
@@ -56,11 +52,8 @@ test "every pole and wall is drawn, across pieces, and every group is closed" {
 }
 
 test "a wall is drawn on the side that it faces, with its name escaped" {
-  fractures = [
-    Fracture { id: "A", dip: 60.0, dip_direction: 135.0, friction: 30.0 },
-    Fracture { id: "B", dip: 90.0, dip_direction: 270.0, friction: 35.0 },
-  ]
-  walls = [Wall { name: "<Ramp> & road", slope: 60.0, dip_direction: 180.0 }]
+  fractures = [fracture_at(60.0, 135.0, 30.0, "A"), fracture_at(90.0, 270.0, 35.0, "B")]
+  walls = [wall_at(60.0, 180.0, "<Ramp> & road")]
   svg = sheet(fractures, walls, Threshold { limit: :pairs(0) })
   expect svg.contains("&lt;Ramp&gt; &amp; road")
   expect svg.contains("suggested slope, 50°") and svg.contains("lowest friction, 30°")
@@ -91,19 +84,15 @@ fn red_cells(svg: Str) -> List<Vec2<F64>> {
   centers
 }
 
-fn fracture(dip: F64, dip_direction: F64, friction: F64) -> Fracture {
-  Fracture { id: "", dip, dip_direction, friction }
-}
-
 test "a line in an upright wall's face is red, whichever way the wall faces" {
-  wall = Wall { name: "", slope: 90.0, dip_direction: each(0.0, 90.0, 180.0, 270.0) }
-  fractures = [fracture(90.0, 10.0, 30.0), fracture(90.0, 80.0, 30.0)]
+  wall = wall_at(90.0, each(0.0, 90.0, 180.0, 270.0))
+  fractures = [fracture_at(90.0, 10.0, 30.0), fracture_at(90.0, 80.0, 30.0)]
   expect red_cells(sheet(fractures, [wall], none)).size == 1
 }
 
 test "a level line with no friction is red, whichever end it's plotted at" {
-  wall = Wall { name: "", slope: 60.0, dip_direction: each(0.0, 180.0) }
-  fractures = [fracture(40.0, 90.0, 0.0), fracture(40.0, 270.0, 0.0)]
+  wall = wall_at(60.0, each(0.0, 180.0))
+  fractures = [fracture_at(40.0, 90.0, 0.0), fracture_at(40.0, 270.0, 0.0)]
   expect red_cells(sheet(fractures, [wall], none)).size == 1
 }
 
@@ -117,11 +106,7 @@ test "a wedge that can slide is red, and one that's well clear isn't" (
   line = wedge.intersect(rock.planes[0], rock.planes[1])
 
   // Half of the walls have the line in their face.
-  in_face = Wall {
-    name: "",
-    slope: max(fractures[0].dip, 0.5),
-    dip_direction: fractures[0].dip_direction,
-  }
+  in_face = wall_at(max(fractures[0].dip, 0.5), fractures[0].dip_direction)
 
   wall = if rng.below(2) == 0 { in_face } else { samples.wall(edit rng, style) }
   face = Face(wall.slope, wall.dip_direction)
@@ -145,8 +130,8 @@ test "a set's cone surrounds its pole, and is named on each side that it shows o
     FractureSet { name: "Upright", dip: 88.0, dip_direction: 90.0, radius: 15.0 },
   ]
 
-  fractures = [fracture(30.0, 180.0, 30.0), fracture(88.0, 270.0, 30.0)]
-  svg = sheet(fractures, [Wall { name: "", slope: 60.0, dip_direction: 0.0 }], none, given_sets)
+  fractures = [fracture_at(30.0, 180.0, 30.0), fracture_at(88.0, 270.0, 30.0)]
+  svg = sheet(fractures, [wall_at(60.0, 0.0)], none, given_sets)
   expect svg.count(">&lt;Flat&gt;\u{fffd}<") == 1 and svg.count(">Upright<") == 2
   expect svg.count("<g ") == svg.count("</g>")
 
@@ -193,15 +178,13 @@ fn placed_in(svg: Str) -> List<Placed> {
 
 test "notices are boxed and bold, and overlap nothing, in any mix of walls" {
   fractures = [
-    fracture(60.0, 135.0, 30.0),
-    fracture(60.0, 225.0, 30.0),
-    fracture(58.0, 180.0, 30.0),
+    fracture_at(60.0, 135.0, 30.0),
+    fracture_at(60.0, 225.0, 30.0),
+    fracture_at(58.0, 180.0, 30.0),
   ]
-  walls = [180.0, 0.0, 175.0, 0.0, 185.0].map(dip_direction => Wall {
-    name: "Wall",
-    slope: 65.12345678901234,
-    dip_direction,
-  })
+  walls = [180.0, 0.0, 175.0, 0.0, 185.0].map(
+    dip_direction => wall_at(65.12345678901234, dip_direction, "Wall")
+  )
 
   ignores_parallel = each(false, true)
   threshold: Threshold? = each(none, Threshold { limit: :pairs(0), ignores_parallel })
@@ -227,8 +210,8 @@ test "notices are boxed and bold, and overlap nothing, in any mix of walls" {
 }
 
 test "a wall with no notice keeps its place on the sheet" {
-  walls = List.filled(2, Wall { name: "", slope: 60.0, dip_direction: 0.0 })
-  svg = sheet([fracture(60.0, 135.0, 30.0), fracture(58.0, 180.0, 30.0)], walls, none)
+  walls = List.filled(2, wall_at(60.0, 0.0))
+  svg = sheet([fracture_at(60.0, 135.0, 30.0), fracture_at(58.0, 180.0, 30.0)], walls, none)
   expect svg.contains("height=\"1630\"") and svg.contains("translate(0 1080)")
   expect svg.count("translate(260 275)") == 3 and svg.count("translate(600 460)") == 2
 }

@@ -1,3 +1,4 @@
+import ./samples { set_at }
 import ./wedge { Plane }
 
 test "a set's friction reaches the fractures and all their groups, until the sets are left out" {
@@ -8,7 +9,7 @@ test "a set's friction reaches the fractures and all their groups, until the set
     friction: 35.0,
   })
 
-  clay = FractureSet { name: "J2", dip: 45.0, dip_direction: 235.0, radius: 15.0, friction: 22.0 }
+  clay = set_at(45.0, 235.0, 15.0, 22.0)
   (held, weak) = (Plane(45.0, 125.0, 35.0), Plane(45.0, 235.0, 22.0))
 
   mass = RockMass(measured, 2.0, [clay])

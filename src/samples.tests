@@ -1,8 +1,32 @@
-// Generated surveys, which the other tests share.
+// Fractures, walls and generated surveys, which the other tests share.
 import random
 import ./plain { Tally }
-import ./survey { Fracture, FractureSet, Wall }
+import ./survey { Azimuth, Fracture, FractureSet, Inclination, Radius, Slope, Wall }
 import ./wedge { Face, Rock }
+
+pub fn fracture_at(
+  dip: Inclination,
+  dip_direction: Azimuth,
+  friction: Inclination,
+  id: Str = "",
+) -> Fracture {
+  Fracture { id, dip, dip_direction, friction }
+}
+
+pub fn wall_at(slope: Slope, dip_direction: Azimuth, name: Str = "") -> Wall {
+  Wall { name, slope, dip_direction }
+}
+
+pub fn south_facing(slope: Slope) -> Wall { wall_at(slope, 180.0) }
+
+pub fn set_at(
+  dip: Inclination,
+  dip_direction: Azimuth,
+  radius: Radius,
+  friction: Inclination? = none,
+) -> FractureSet {
+  FractureSet { name: "", dip, dip_direction, radius, friction }
+}
 
 // Round numbers make exact ties, and `on_margins` puts pairs where rounding decides the verdict.
 pub type Style = scattered | clustered | whole_degrees | round_numbers | on_margins

@@ -1,12 +1,8 @@
 import random
-import ./samples
-
-fn set_at(dip: F64, dip_direction: F64, radius: F64) -> FractureSet {
-  FractureSet { name: "", dip, dip_direction, radius }
-}
+import ./samples { fracture_at, set_at }
 
 fn place_among(given: [FractureSet], dip: F64, dip_direction: F64) -> Size {
-  Sets(given, [Fracture { id: "", dip, dip_direction, friction: 30.0 }]).places[0]
+  Sets(given, [fracture_at(dip, dip_direction, 30.0)]).places[0]
 }
 
 test "a set reaches exactly to its radius and the margin" {
@@ -57,11 +53,7 @@ test "the sets agree with the spherical law of cosines" (seed: u64) {
 
 test "a set's friction lowers its own fractures', and raises none" {
   // The second set reaches the first one's fractures too, but doesn't get them.
-  given = [
-    set_at(10.0, 0.0, 5.0),
-    FractureSet { ..set_at(20.0, 0.0, 15.0), friction: 25.0 },
-    FractureSet { ..set_at(80.0, 0.0, 5.0), friction: 0.0 },
-  ]
+  given = [set_at(10.0, 0.0, 5.0), set_at(20.0, 0.0, 15.0, 25.0), set_at(80.0, 0.0, 5.0, 0.0)]
 
   measured = [
     (10.0, 30.0),
@@ -70,7 +62,7 @@ test "a set's friction lowers its own fractures', and raises none" {
     (20.0, 24.0),
     (60.0, 30.0),
     (80.0, 90.0),
-  ].map(((dip, friction)) => Fracture { id: "", dip, dip_direction: 0.0, friction })
+  ].map(((dip, friction)) => fracture_at(dip, 0.0, friction))
   weakened = Sets(given, measured).weaken(measured) else panic("two sets have a friction")
   expect weakened.map(fracture => F64(fracture.friction)) == [30.0, 25.0, 25.0, 24.0, 30.0, 0.0]
   expect Sets(given[..1], measured).weaken(measured) is none

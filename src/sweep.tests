@@ -2,7 +2,7 @@ import random
 import sim
 import tasks
 import ./recount
-import ./samples
+import ./samples { wall_at }
 import ./wedge { Plane, Rock }
 
 // What `curves` has to return.
@@ -12,9 +12,9 @@ fn plain_curves(rock: Rock, walls: [Wall]) -> List<Curve> {
 }
 
 test "a wall is tried at each whole degree, and at its own slope" {
-  expect slopes_of(Wall { name: "", slope: 3.0, dip_direction: 0.0 }, 1) == [1.0, 2.0, 3.0]
-  expect slopes_of(Wall { name: "", slope: 2.5, dip_direction: 0.0 }, 1) == [1.0, 2.0, 2.5]
-  expect slopes_of(Wall { name: "", slope: 0.5, dip_direction: 0.0 }, 1) == [0.5]
+  expect slopes_of(wall_at(3.0, 0.0), 1) == [1.0, 2.0, 3.0]
+  expect slopes_of(wall_at(2.5, 0.0), 1) == [1.0, 2.0, 2.5]
+  expect slopes_of(wall_at(0.5, 0.0), 1) == [0.5]
 }
 
 test "the fast count is the plain count, at every slope" (seed: u64, style: samples.Style) {
@@ -29,14 +29,14 @@ test "the fast count is the plain count, at every slope" (seed: u64, style: samp
 test "they agree on an upright wall, over more than one block" {
   var rng = random.new(7)
   rock = Rock(samples.fractures(edit rng, each(samples.Style.all), 100), each(0.01, 15.0))
-  walls = [Wall { name: "", slope: 90.0, dip_direction: 180.0 }]
+  walls = [wall_at(90.0, 180.0)]
   expect curves(Groups(rock), walls) == plain_curves(rock, walls)
 }
 
 test "they agree when every pair of a full batch can slide" {
   // Upright fractures all meet in upright lines.
   planes = List.filled_by(600, i => Plane(90.0, F64(i) * 0.25, 30.0))
-  wall = Wall { name: "", slope: 90.0, dip_direction: 10.0 }
+  wall = wall_at(90.0, 10.0)
   rock = Rock { planes, cutoff: Cutoff(0.1) }
   curve = curves(Groups(rock), [wall])[0]
   expect curve[88].tally == Tally { unable: 179_700 }
@@ -46,7 +46,7 @@ test "they agree when every pair of a full batch can slide" {
 
 test "they agree when a group has to be split" {
   rock = Rock(samples.crowded(), 2.0)
-  counted = curves(Groups(rock), [Wall { name: "", slope: 70.0, dip_direction: 180.0 }], 50)[0]
+  counted = curves(Groups(rock), [wall_at(70.0, 180.0)], 50)[0]
   expect counted.map(step => F64(step.slope)) == [1.0, 50.0, 70.0]
   expect counted.all(step => step.tally == plain.count(rock, Face(step.slope, 180.0)))
 }
@@ -59,14 +59,14 @@ test "they agree when a fracture lies in a wall's face, or is level" {
     cutoff: Cutoff(2.0),
   }
 
-  walls = [Wall { name: "", slope: 60.0, dip_direction: 120.0 }]
+  walls = [wall_at(60.0, 120.0)]
   expect curves(Groups(rock), walls) == plain_curves(rock, walls)
 }
 
 test "they agree on more faces than are cut at a time" {
   var rng = random.new(5)
   rock = Rock(samples.fractures(edit rng, :whole_degrees, 40), 2.0)
-  walls = List.filled_by(5, w => Wall { name: "", slope: 77.5, dip_direction: F64(70 * w) })
+  walls = List.filled_by(5, w => wall_at(77.5, F64(70 * w)))
   expect curves(Groups(rock), walls) == plain_curves(rock, walls)
 }
 
@@ -89,7 +89,7 @@ test "each pair is counted once, at the edges of blocks" {
   size = each(0, 1, 2, 15, 16, 17, 63, 64, 65, 129, 514)
   planes = List.filled_by(size, i => Plane(90.0, F64(i) * 0.25, 30.0))
   rock = Rock { planes, cutoff: Cutoff(0.1) }
-  curve = curves(Groups(rock), [Wall { name: "", slope: 90.0, dip_direction: 10.0 }])[0]
+  curve = curves(Groups(rock), [wall_at(90.0, 10.0)])[0]
   expect as_it_stands(curve).tally == Tally { able: size * (size - 1) / 2 }
 }
 
@@ -99,7 +99,7 @@ test "they agree on lines that are within rounding of a wall's face" {
   others = Rock(samples.fractures(edit rng, :scattered, 30), 2.0).planes
   last = Plane(each(50.0049999, 50.0050001), 120.0, 10.0)
   rock = Rock { planes: others + others + [last], cutoff: Cutoff(2.0) }
-  walls = [Wall { name: "", slope: 50.0, dip_direction: 120.0 }]
+  walls = [wall_at(50.0, 120.0)]
   expect curves(Groups(rock), walls) == plain_curves(rock, walls)
 }
 
@@ -150,7 +150,7 @@ test "they agree on short lines that lie almost in a face, where rounding moves 
 
   planes.push(Plane(slope + 0.005 + (rng.float() - 0.5) * 1e-6, toward, 5.0))
   rock = Rock { planes: planes[..40] + planes, cutoff: Cutoff(0.01) }
-  curve = curves(Groups(rock), [Wall { name: "", slope, dip_direction: toward }], 90)[0]
+  curve = curves(Groups(rock), [wall_at(slope, toward)], 90)[0]
   expect curve.all(step => step.tally == plain.count(rock, Face(step.slope, toward)))
 }
 
@@ -172,7 +172,7 @@ test "between two lots, the fast count judges each pair once, at every slope" (
 test "it does so when a small group meets full ones, one of them with its own orientation" {
   (few, many) = (Rock(samples.crowded()[268..273], 2.0), Rock(samples.crowded(), 2.0))
   (rock, other) = if each(true, false) { (few, many) } else { (many, few) }
-  wall = Wall { name: "", slope: 70.0, dip_direction: 180.0 }
+  wall = wall_at(70.0, 180.0)
   for step in curves_of(Pairing.between(Groups(rock), Groups(other)), [wall], 50)[0] {
     expect step.tally == samples.count_between(rock, other, Face(step.slope, 180.0))
   }

@@ -1,4 +1,5 @@
 import random
+import ./samples { fracture_at }
 
 // A plane is (dip, dip direction, friction), and a wall is (slope, dip direction).
 fn judged(a: (F64, F64, F64), b: (F64, F64, F64), wall: (F64, F64)) -> Verdict {
@@ -95,7 +96,7 @@ test "the rule agrees with the textbook's formulas, in either order" (seed: u64)
 }
 
 fn slides_alone(a: (F64, F64, F64), wall: (F64, F64)) -> Bool {
-  fracture = Fracture { id: "", dip: a.0, dip_direction: a.1, friction: a.2 }
+  fracture = fracture_at(a.0, a.1, a.2)
   dip_line(fracture).slips_from(Face(wall.0, wall.1))
 }
 
@@ -160,8 +161,8 @@ test "they pass at every whole degree, and at the ends of each range" {
   for whole in 0..=360 {
     (toward, inclination) = (F64(whole), F64(whole % 91))
     fractures = [
-      Fracture { id: "", dip: extreme, dip_direction: toward, friction: inclination },
-      Fracture { id: "", dip: inclination, dip_direction: toward, friction: extreme },
+      fracture_at(extreme, toward, inclination),
+      fracture_at(inclination, toward, extreme),
     ]
 
     expect Rock(fractures, inclination.clamp(0.01, 89.0)).planes.size == 2
