@@ -223,7 +223,7 @@ test "no friction for a set steepens a suggestion or clears a wall" (
   expect with_sets.is_over_threshold() or not without.is_over_threshold()
 }
 
-test "nor does it if the only pair is borderline parallel" {
+test "a set's friction clears no wall whose only pair is borderline parallel" {
   // They're 75.52° apart, and meet in a line that plunges due south at 50.77°.
   (friction, slope) = (each(30.0, 60.0), each(45.0, 65.0))
   measured = [135.0, 225.0].map(toward => fracture_at(60.0, toward, friction))

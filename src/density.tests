@@ -61,7 +61,7 @@ test "the cells are those that placing each pair by itself gives" (
   expect Density(Groups(rock)) == plain_density(rock)
 }
 
-test "they agree over more than one batch, and on large groups" {
+test "the cells are the plain ones over more than one batch, and on large groups" {
   var rng = random.new(6)
   style = each(samples.Style.whole_degrees, samples.Style.round_numbers)
   rock = Rock(samples.fractures(edit rng, style, 600), 2.0)

@@ -39,7 +39,7 @@ test "every plane's axes pass their check" (fracture: survey.Fracture) {
   expect Axes.guess(normal).fit(normal)
 }
 
-test "so do those at every whole degree, and of planes that are all but level or upright" {
+test "axes pass their check at every whole degree, and for planes that are all but level or upright" {
   dips = List.filled_by(91, dip => F64(dip)) + [5e-324, 1e-160, 5.7e-99, 5.8e-99, 1e-9, 89.9999999]
   for dip in dips {
     for toward in 0..=360 {

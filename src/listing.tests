@@ -63,7 +63,7 @@ test "the list is the plain one, however it's cut into pieces" (seed: u64, style
   expect_plain_listing(fractures, walls, 1 + rng.below(60), samples.sets(edit rng, style))
 }
 
-test "it's the plain one over several blocks, with more wedges in a span than fit at once" {
+test "the list is the plain one over several blocks, with more wedges in a span than fit at once" {
   // The first fracture meets each of the others in a line that plunges at about 50°.
   fractures = List.filled_by(330, i => Fracture {
     id: "J{i}",
@@ -106,7 +106,7 @@ test "odd names and frictions are written as the CSV writer would" {
   expect_plain_listing(fractures, [wall_at(80.0, 0.0, each(odd_names))])
 }
 
-test "so are the names of sets, in rows that have no room to spare" {
+test "odd names of sets are written as the CSV writer would, in rows that have no room to spare" {
   var rng = random.new(5)
   names = odd_names[1..].list() + ["w".repeat(30), "7"]
   given = List.filled_by(names.size, s => FractureSet {

@@ -48,7 +48,7 @@ test "flattening by the least that a number can change never raises a count" {
   expect count(rock, Face(slope, toward)).able <= count(rock, Face(steeper, toward)).able
 }
 
-test "nor does any tiny flattening, where lines lie in the face" (seed: u64) {
+test "no tiny flattening raises a count, where lines lie in the face" (seed: u64) {
   var rng = random.new(seed)
   (slope, toward) = (F64(1 + rng.below(89)), F64(rng.below(360)))
   in_face = Plane(slope + 0.005, toward, 0.0)

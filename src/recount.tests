@@ -15,17 +15,17 @@ test "the recount is the plain count" (seed: u64, style: samples.Style) {
   expect_plain_tallies(rock, walls.map(wall => Face(wall.slope, wall.dip_direction)))
 }
 
-test "they agree when each share has several groups" {
+test "the recount is the plain count when each share has several groups" {
   var rng = random.new(2)
   rock = Rock(samples.fractures(edit rng, :whole_degrees, 818), 2.0)
   expect_plain_tallies(rock, [Face(60.0, 100.0)])
 }
 
-test "they agree when a group has to be split" {
+test "the recount is the plain count when a group has to be split" {
   expect_plain_tallies(Rock(samples.crowded(), 2.0), [Face(70.0, 180.0), Face(45.0, 180.0)])
 }
 
-test "each pair is counted once, at the edges of blocks" {
+test "the recount takes each pair once, at the edges of blocks" {
   // Upright fractures all meet in upright lines, which lie in an upright wall.
   size = each(0, 1, 2, 15, 16, 17, 63, 64, 65, 129, 514)
   planes = List.filled_by(size, i => Plane(90.0, F64(i) * 0.25, 30.0))
@@ -45,7 +45,7 @@ test "between two lots, the recount judges each pair once" (seed: u64, style: sa
     == faces.map(face => samples.count_between(rock, other, face))
 }
 
-test "it does so when both lots have the same orientations, in groups that are split" {
+test "the recount judges each pair once between lots of the same orientations, in split groups" {
   (rock, face) = (Rock(samples.crowded(), 2.0), Face(70.0, 180.0))
   expect tallies_of(Pairing.between(Groups(rock), Groups(rock)), [face])
     == [samples.count_between(rock, rock, face)]

@@ -26,14 +26,14 @@ test "the fast count is the plain count, at every slope" (seed: u64, style: samp
   expect curves(Groups(rock), walls) == plain_curves(rock, walls)
 }
 
-test "they agree on an upright wall, over more than one block" {
+test "the fast and plain counts agree on an upright wall, over more than one block" {
   var rng = random.new(7)
   rock = Rock(samples.fractures(edit rng, each(samples.Style.all), 100), each(0.01, 15.0))
   walls = [wall_at(90.0, 180.0)]
   expect curves(Groups(rock), walls) == plain_curves(rock, walls)
 }
 
-test "they agree when every pair of a full batch can slide" {
+test "the fast and plain counts agree when every pair of a full batch can slide" {
   // Upright fractures all meet in upright lines.
   planes = List.filled_by(600, i => Plane(90.0, F64(i) * 0.25, 30.0))
   wall = wall_at(90.0, 10.0)
@@ -44,14 +44,14 @@ test "they agree when every pair of a full batch can slide" {
   expect curve[89].tally == plain.count(rock, Face(90.0, 10.0))
 }
 
-test "they agree when a group has to be split" {
+test "the fast and plain counts agree when a group has to be split" {
   rock = Rock(samples.crowded(), 2.0)
   counted = curves(Groups(rock), [wall_at(70.0, 180.0)], 50)[0]
   expect counted.map(step => F64(step.slope)) == [1.0, 50.0, 70.0]
   expect counted.all(step => step.tally == plain.count(rock, Face(step.slope, 180.0)))
 }
 
-test "they agree when a fracture lies in a wall's face, or is level" {
+test "the fast and plain counts agree when a fracture lies in a wall's face, or is level" {
   var rng = random.new(4)
   odd = Plane(each(50.005, 50.0050001, 0.0), 120.0, each(0.0, 30.0))
   rock = Rock {
@@ -63,7 +63,7 @@ test "they agree when a fracture lies in a wall's face, or is level" {
   expect curves(Groups(rock), walls) == plain_curves(rock, walls)
 }
 
-test "they agree on more faces than are cut at a time" {
+test "the fast and plain counts agree on more faces than are cut at a time" {
   var rng = random.new(5)
   rock = Rock(samples.fractures(edit rng, :whole_degrees, 40), 2.0)
   walls = List.filled_by(5, w => wall_at(77.5, F64(70 * w)))
@@ -85,7 +85,7 @@ test "a longer interval only leaves steps out" (
   expect curves(Groups(rock), [wall], interval)[0] == kept
 }
 
-test "each pair is counted once, at the edges of blocks" {
+test "the fast count takes each pair once, at the edges of blocks" {
   size = each(0, 1, 2, 15, 16, 17, 63, 64, 65, 129, 514)
   planes = List.filled_by(size, i => Plane(90.0, F64(i) * 0.25, 30.0))
   rock = Rock { planes, cutoff: Cutoff(0.1) }
@@ -93,7 +93,7 @@ test "each pair is counted once, at the edges of blocks" {
   expect as_it_stands(curve).tally == Tally { able: size * (size - 1) / 2 }
 }
 
-test "they agree on lines that are within rounding of a wall's face" {
+test "the fast and plain counts agree on lines that are within rounding of a wall's face" {
   // Larger groups come first, so the last plane's lines are placed in the others' fans.
   var rng = random.new(8)
   others = Rock(samples.fractures(edit rng, :scattered, 30), 2.0).planes
@@ -122,7 +122,10 @@ test "counts that miss a pair, repeat one or fall as the wall steepens stop the 
 }
 
 // The recount is proved to be the plain count, and is quick enough for surveys that fill the bins.
-test "they agree on hundreds of fractures, in any order" (seed: u64, style: samples.Style) {
+test "the fast and plain counts agree on hundreds of fractures, in any order" (
+  seed: u64,
+  style: samples.Style,
+) {
   set_time_limit(120s)
   var rng = random.new(seed)
   var fractures = samples.fractures(edit rng, style, 150 + rng.below(150))
@@ -137,7 +140,7 @@ test "they agree on hundreds of fractures, in any order" (seed: u64, style: samp
   }
 }
 
-test "they agree on short lines that lie almost in a face, where rounding moves places most" (
+test "the fast and plain counts agree on short lines almost in a face, which rounding moves most" (
   seed: u64,
 ) {
   var rng = random.new(seed)
@@ -169,7 +172,7 @@ test "between two lots, the fast count judges each pair once, at every slope" (
   }
 }
 
-test "it does so when a small group meets full ones, one of them with its own orientation" {
+test "the fast count judges each pair once when a small group meets full ones, one parallel to it" {
   (few, many) = (Rock(samples.crowded()[268..273], 2.0), Rock(samples.crowded(), 2.0))
   (rock, other) = if each(true, false) { (few, many) } else { (many, few) }
   wall = wall_at(70.0, 180.0)

@@ -156,7 +156,7 @@ test "the checks on the margins pass for any angles" (
   expect Face.checked(wall.slope, wall.dip_direction) == Face(wall.slope, wall.dip_direction)
 }
 
-test "they pass at every whole degree, and at the ends of each range" {
+test "the checks on the margins pass at every whole degree, and at the ends of each range" {
   extreme: F64 = each(5e-324, 1e-160, 1e-9, 4.9e-7, 0.005, 89.995, 89.9999999, 90.0)
   for whole in 0..=360 {
     (toward, inclination) = (F64(whole), F64(whole % 91))
