@@ -1,5 +1,5 @@
 // Holds a wall against the user's threshold, and suggests a slope that meets it.
-import ./breakdown { Row }
+import ./breakdown { SetPairRow }
 import ./groups { Groups }
 import ./plain { Tally }
 import ./rock_mass { RockMass }
@@ -169,7 +169,7 @@ fn confirm(mass: RockMass, walls: [Wall], steps: [Step?]) {
     if steps[w] is some(step) { is_plain(step, wall, mass) }
   }
 
-  var faces = List<Face>(), tallies = List<(Tally, List<Row>)>()
+  var faces = List<Face>(), tallies = List<(Tally, List<SetPairRow>)>()
   spec var places = List<Int>()
   for w, wall in walls {
     invariant faces.size == tallies.size and places.size == w

@@ -132,7 +132,7 @@ test "a pair in the wrong row stops the program, though the wall's count is righ
 }
 
 fn step_with(row: Tally) -> Step {
-  rows = [Row { first: 0, second: 0, tally: row }]
+  rows = [SetPairRow { first: 0, second: 0, tally: row }]
   Step { slope: 60.0, tally: Tally { unable: 1_000_000 }, rows }
 }
 

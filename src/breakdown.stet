@@ -13,7 +13,7 @@ import ./sweep { Curve, Interval, Step }
 import ./wedge { Face, Plane, Rock }
 
 // `first` and `second` are the places of its sets, the earlier first.
-pub data Row { first: Size, second: Size, tally: Tally }
+pub data SetPairRow { first: Size, second: Size, tally: Tally }
 
 spec fn planes_in(set_groups: [Groups]) -> [Plane] { set_groups.flat_map(set => set.rock.planes) }
 
@@ -37,7 +37,7 @@ pub fn grouped(take rocks: List<Rock>) -> List<Groups> {
 }
 
 // Whether its tally is the one that judging each of its sets' pairs plainly gives.
-spec fn Row.is_right(self, set_groups: [Groups], face: Face) -> Bool {
+spec fn SetPairRow.is_right(self, set_groups: [Groups], face: Face) -> Bool {
   @first <= @second < set_groups.size
     and if @first == @second {
       @tally.is_right(set_groups[@first].rock, face)
@@ -47,15 +47,15 @@ spec fn Row.is_right(self, set_groups: [Groups], face: Face) -> Bool {
 }
 
 // There's one row for each two sets, and one for each set with itself.
-pub spec fn are_complete(rows: [Row], set_groups: [Groups]) -> Bool {
+pub spec fn are_complete(rows: [SetPairRow], set_groups: [Groups]) -> Bool {
   rows.map(row => row.place()) == places_below(set_groups.size)
 }
 
-pub spec fn are_right(rows: [Row], set_groups: [Groups], face: Face) -> Bool {
+pub spec fn are_right(rows: [SetPairRow], set_groups: [Groups], face: Face) -> Bool {
   are_complete(rows, set_groups) and every row in rows { row.is_right(set_groups, face) }
 }
 
-pub spec fn is_total(tally: Tally, rows: [Row]) -> Bool {
+pub spec fn is_total(tally: Tally, rows: [SetPairRow]) -> Bool {
   tally.unable == rows.sum(row => row.tally.unable)
     and tally.able == rows.sum(row => row.tally.able)
     and tally.parallel == rows.sum(row => row.tally.parallel)
@@ -89,7 +89,7 @@ fn pairing_of(set_groups: [Groups], first: Size, second: Size) -> Pairing {
   if a.list.size <= b.list.size { Pairing.between(a, b) } else { Pairing.between(b, a) }
 }
 
-fn total(rows: [Row]) -> Tally {
+fn total(rows: [SetPairRow]) -> Tally {
   claim is_total(result, rows)
 
   Tally {
@@ -110,7 +110,7 @@ fn joined(places: [(Size, Size)], swept: [List<Curve>], w: Size) -> Curve {
   }
 
   List.filled_by(swept[0][w].size, i => {
-    rows = List.filled_by(places.size, r => Row {
+    rows = List.filled_by(places.size, r => SetPairRow {
       first: places[r].0,
       second: places[r].1,
       tally: swept[r][w][i].tally,
@@ -143,7 +143,7 @@ pub fn curves(mass: RockMass, walls: [Wall], interval: Interval) -> List<Curve> 
   List.filled_by(walls.size, w => joined(places, swept, w))
 }
 
-fn recount_row(set_groups: [Groups], first: Size, second: Size, faces: [Face]) -> List<Row> {
+fn recount_row(set_groups: [Groups], first: Size, second: Size, faces: [Face]) -> List<SetPairRow> {
   proved require every a in set_groups { identical(a.rock.cutoff, set_groups[0].rock.cutoff) }
   require first <= second < set_groups.size
   claim result.size == faces.size and every w, face in faces {
@@ -165,17 +165,17 @@ fn recount_row(set_groups: [Groups], first: Size, second: Size, faces: [Face]) -
     )
   }
 
-  tallies.map(tally => Row { first, second, tally })
+  tallies.map(tally => SetPairRow { first, second, tally })
 }
 
 // The plain count at each face, with its rows.
-pub fn recounts(mass: RockMass, faces: [Face]) -> List<(Tally, List<Row>)> {
+pub fn recounts(mass: RockMass, faces: [Face]) -> List<(Tally, List<SetPairRow>)> {
   claim result.size == faces.size and every w, face in faces {
     result[w].0.is_right(mass.groups.rock, face) and are_right(result[w].1, mass.set_groups, face)
   }
 
   if mass.sets is none {
-    return recount.tallies(mass.groups, faces).map(tally => (tally, List<Row>()))
+    return recount.tallies(mass.groups, faces).map(tally => (tally, List<SetPairRow>()))
   }
 
   places = places_among(mass.set_groups.size)
@@ -189,15 +189,15 @@ pub fn recounts(mass: RockMass, faces: [Face]) -> List<(Tally, List<Row>)> {
 }
 
 // Shares are compared exactly, and a row with none judged has no share.
-fn Row.ranks_above(self, other: Row) -> Bool {
+fn SetPairRow.ranks_above(self, other: SetPairRow) -> Bool {
   (judged, other_judged) = (@tally.judged(), other.tally.judged())
   (judged == 0, i128(other.tally.able) * i128(judged), @first, @second)
     < (other_judged == 0, i128(@tally.able) * i128(other_judged), other.first, other.second)
 }
 
 // The rows that have a pair, with the highest share first.
-pub fn ranked(rows: [Row]) -> List<Row> {
+pub fn ranked(rows: [SetPairRow]) -> List<SetPairRow> {
   var shown = rows.filter(row => row.tally.total() > 0)
-  shown.sort_with(Row.ranks_above)
+  shown.sort_with(SetPairRow.ranks_above)
   shown
 }

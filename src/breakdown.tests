@@ -3,7 +3,7 @@ import ./samples
 import ./sets { Sets }
 
 // What the rows have to be. It takes each pair of the whole survey in turn, and looks up its row.
-fn plain_rows(rock: Rock, sets: Sets, face: Face) -> List<Row> {
+fn plain_rows(rock: Rock, sets: Sets, face: Face) -> List<SetPairRow> {
   var tallies = Map<(Size, Size), Tally>()
   for second in 0..sets.names.size {
     for first in 0..=second { tallies[(first, second)] = Tally {} }
@@ -21,7 +21,7 @@ fn plain_rows(rock: Rock, sets: Sets, face: Face) -> List<Row> {
     }
   }
 
-  tallies.map((place, tally) => Row { first: place.0, second: place.1, tally })
+  tallies.map((place, tally) => SetPairRow { first: place.0, second: place.1, tally })
 }
 
 test "each pair is in its own row, fast or recounted, and the rows add up" (
@@ -48,18 +48,18 @@ test "rows are ranked by exact share, then by their sets, with those that have n
   // The first two differ by less than an F64 can tell, and their products don't fit in 64 bits.
   many = 1_000_000_000_000
   in_order = [
-    Row { first: 3, second: 3, tally: Tally { able: many + 1, unable: 1 } },
-    Row { first: 2, second: 2, tally: Tally { able: many, unable: 1 } },
-    Row { first: 0, second: 2, tally: Tally { able: 1, unable: 2, parallel: 90 } },
-    Row { first: 0, second: 3, tally: Tally { able: 3, unable: 6 } },
-    Row { first: 1, second: 1, tally: Tally { able: 2, unable: 4 } },
-    Row { first: 2, second: 3, tally: Tally { unable: 5 } },
-    Row { first: 0, second: 0, tally: Tally { parallel: 1 } },
-    Row { first: 1, second: 2, tally: Tally { parallel: 7 } },
+    SetPairRow { first: 3, second: 3, tally: Tally { able: many + 1, unable: 1 } },
+    SetPairRow { first: 2, second: 2, tally: Tally { able: many, unable: 1 } },
+    SetPairRow { first: 0, second: 2, tally: Tally { able: 1, unable: 2, parallel: 90 } },
+    SetPairRow { first: 0, second: 3, tally: Tally { able: 3, unable: 6 } },
+    SetPairRow { first: 1, second: 1, tally: Tally { able: 2, unable: 4 } },
+    SetPairRow { first: 2, second: 3, tally: Tally { unable: 5 } },
+    SetPairRow { first: 0, second: 0, tally: Tally { parallel: 1 } },
+    SetPairRow { first: 1, second: 2, tally: Tally { parallel: 7 } },
   ]
 
   var rows = in_order.list(), rng = random.new(u64(each(0..20)))
-  rows.push(Row { first: 0, second: 1, tally: Tally {} })
+  rows.push(SetPairRow { first: 0, second: 1, tally: Tally {} })
   rng.shuffle(edit rows)
   expect ranked(rows) == in_order
 }

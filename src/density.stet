@@ -170,8 +170,8 @@ fn Counter.add_both_ends(edit self, groups: Groups, first: Size, second: Size) {
   }
 }
 
-type Row = [F32; lanes]
-const zeros: Row = [0.0; lanes]
+type Lanes = [F32; lanes]
+const zeros: Lanes = [0.0; lanes]
 
 // This many blocks are placed at a time.
 const batch_size = 32

@@ -88,7 +88,7 @@ inline fn parts_of(along_axis: Vec3<F32>, down_axis: Vec3<F32>, other: Vec3<F32>
 
 inline fn length_of(along: F32, down: F32) -> F32 { along.mul_add(along, down * down).sqrt() }
 
-inline fn place_of(along: F32, down: F32) -> F32 {
+inline fn place_in_fan(along: F32, down: F32) -> F32 {
   (if down < 0.0 { -along } else { along }) / (along.abs() + down.abs())
 }
 
@@ -99,7 +99,7 @@ inline fn RoughLine.new(
 ) -> RoughLine {
   (along, down) = parts_of(along_axis, down_axis, other)
   RoughLine {
-    place: place_of(along, down),
+    place: place_in_fan(along, down),
     drop: down.abs() * -down_axis.z,
     length: length_of(along, down),
   }
@@ -120,8 +120,7 @@ inline fn may_be_level(drop: F32) -> Bool { drop < F32(wedge.level_sine) + slack
 inline fn in_bins(place: F32) -> F32 { place.mul_add(F32(bins_per_unit), F32(middle_bin)) }
 
 // Where a face cuts the fan, from -1 to 1. `side` is 1 if it lets out the lines after that place,
-// and
-// -1 if those before. `crossing` is 0 if it lies in the fan.
+// and -1 if those before. `crossing` is 0 if it lies in the fan.
 data Cut { place: F32, side: F32, crossing: F32 }
 
 inline fn Cut.of(along: F32, down: F32) -> Cut {
@@ -139,13 +138,13 @@ inline fn is_clear(beyond: F32, length: F32) -> Bool { beyond.abs() * length > F
 // A line that's this many bins from a cut is clear of it, however short it is.
 inline fn blur_of(cutoff: Cutoff) -> F32 { F32(place_slack / max(cutoff.high_sine, shortest_line)) }
 
-type Row = [F32; lanes]
-const zeros: Row = [0.0; lanes]
+type Lanes = [F32; lanes]
+const zeros: Lanes = [0.0; lanes]
 
 // An F32 holds the pairs of this many blocks exactly.
 const exact_blocks = 256
 
-inline fn total(pairs: Row) -> Int {
+inline fn total(pairs: Lanes) -> Int {
   var sum: u32 = 0
   for k in 0..lanes { sum += u32(pairs[k].to_int_clamped(0, 1 << 24)) }
   sum
@@ -323,16 +322,16 @@ fn Fan.let_out_of_all(self, pairing: Pairing, first: Size, face: Face) -> u64 {
 }
 
 // Some faces' normals, one in each lane.
-data FaceRow { x: [F64; lanes], y: [F64; lanes], z: [F64; lanes] }
+data FaceLanes { x: [F64; lanes], y: [F64; lanes], z: [F64; lanes] }
 
 // The list is padded with copies of its last face, to fill the last row.
-pub type Faces { pub readonly list: List<Face>, rows: List<FaceRow> }
+pub type Faces { pub readonly list: List<Face>, rows: List<FaceLanes> }
 
 pub fn Faces.new(take faces: List<Face>) -> Faces {
   var list = faces
   if list.last() is some(last) { list.grow_to(list.size.round_up(lanes), last) }
   rows = list.chunks(lanes).map(faces_in_row => {
-    var row = FaceRow { x: [0.0; lanes], y: [0.0; lanes], z: [0.0; lanes] }
+    var row = FaceLanes { x: [0.0; lanes], y: [0.0; lanes], z: [0.0; lanes] }
     for k, face in faces_in_row {
       (row.x[k], row.y[k], row.z[k]) = (face.normal.x, face.normal.y, face.normal.z)
     }
@@ -350,7 +349,7 @@ simd fn Fan.cut(
   pairing: Pairing,
   first: Size,
   axes: Axes,
-  rows: [FaceRow],
+  rows: [FaceLanes],
   faces: [Face],
 ) -> Size {
   blur = blur_of(pairing.cutoff())

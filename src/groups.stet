@@ -38,17 +38,17 @@ spec fn has_one_orientation(group: Group, members: [Size], rock: Rock) -> Bool {
     }
 }
 
-// Goes across the hemisphere in bands.
-fn place_of(normal: Vec3<F64>) -> Int {
+// A key for sorting poles, which goes across the hemisphere in bands.
+fn band_key(normal: Vec3<F64>) -> Int {
   band = ((normal.y + 1.0) * 12.0).to_int_clamped(0, 24)
   (band << 28)
     | (((normal.x + 1.0) * 8191.0).to_int_clamped(0, 16_383) << 14)
     | ((normal.y + 1.0) * 8191.0).to_int_clamped(0, 16_383)
 }
 
-// Orientations that share a place are kept apart, so that each makes a single run.
+// Orientations that share a key are kept apart, so that each makes a single run.
 fn order_of(normal: Vec3<F64>) -> (Int, F64, F64, F64) {
-  (place_of(normal), normal.x, normal.y, normal.z)
+  (band_key(normal), normal.x, normal.y, normal.z)
 }
 
 // Makes a group of each run of `members` that has one orientation.
@@ -345,7 +345,7 @@ pub inline fn held_pairs(
 const most_shares = 12
 
 // Calls `add` for each group, on all cores, and joins the totals. It should count that group's
-// pairs with later ones. The scratch space is made once for many calls.
+// pairs with its partners. The scratch space is made once for many calls.
 pub fn Groups.fold<T: Owned + Copy, S: Owned>(
   self,
   empty: T,
@@ -357,7 +357,7 @@ pub fn Groups.fold<T: Owned + Copy, S: Owned>(
   parallel.fold(shares, shares, empty, (edit total, share) => {
     var scratch = new_scratch()
 
-    // Early groups have the most later ones to pair with, so they're dealt out in turn.
+    // Within one lot, early groups have the most partners, so they're dealt out in turn.
     for first in share..@list.size by shares { add(edit total, edit scratch, first) }
   }, join)
 }

@@ -2,8 +2,8 @@
 //
 // It may have millions of rows, so it's made a few pieces at a time, on all cores.
 import file_changes
+import ./listing_csv { Opening, RowBuffer, Wording }
 import ./rock_mass { RockMass }
-import ./rows { Opening, Rows, Wording }
 import ./sliders { Candidates, Sieve }
 import ./survey { Wall }
 import ./wedge { Face, Rock }
@@ -45,7 +45,7 @@ data Span { wall: Size, first: Size, start: Size, end: Size }
 data Piece {
   spans: List<Span> = [],
   sizes: List<Int> = [],
-  rows: Rows = Rows(),
+  rows: RowBuffer = RowBuffer(),
   found: Candidates = Candidates(),
 }
 

@@ -15,8 +15,8 @@ import ./plain { Pick, Tally }
 import ./wedge { Face, Line, Plane, Verdict }
 
 // A count for each lane. None can overflow, and the wrapping operators spare them a guard.
-type Row = [Int; lanes]
-const zeros: Row = [0; lanes]
+type Lanes = [Int; lanes]
+const zeros: Lanes = [0; lanes]
 
 // The lines that one group makes with those of a block.
 data Lines { x: [F64; lanes], y: [F64; lanes], z: [F64; lanes], length: [F64; lanes] }
@@ -41,7 +41,7 @@ inline fn Lines.at(self, k: Lane16) -> Line {
 }
 
 // How many of one group's frictions would hold each line.
-inline fn Lines.holders(self, friction_sines: [F64]) -> Row {
+inline fn Lines.holders(self, friction_sines: [F64]) -> Lanes {
   claim every k in 0..lanes {
     result[k] == friction_sines.count(sine => @at(k).is_held_by(sine))
   }
@@ -57,7 +57,7 @@ inline fn Lines.holders(self, friction_sines: [F64]) -> Row {
 }
 
 // The same, where each lane has frictions of its own.
-inline fn Lines.holders_by_lane(self, rows: [[F64; lanes]]) -> Row {
+inline fn Lines.holders_by_lane(self, rows: [[F64; lanes]]) -> Lanes {
   claim every k in 0..lanes { result[k] == rows.count(row => @at(k).is_held_by(row[k])) }
 
   var counts = zeros
@@ -70,7 +70,7 @@ inline fn Lines.holders_by_lane(self, rows: [[F64; lanes]]) -> Row {
   counts
 }
 
-inline fn added(sum: Row, more: Row) -> Row {
+inline fn added(sum: Lanes, more: Lanes) -> Lanes {
   proved require is_at_most(sum, room), is_at_most(more, most_pairs)
   claim every k in 0..lanes { result[k] == sum[k] + more[k] }
 
@@ -80,7 +80,7 @@ inline fn added(sum: Row, more: Row) -> Row {
 }
 
 // Keeps the pairs whose lines come out of the face.
-inline fn Lines.emerging(self, pairs: Row, face: Face) -> Row {
+inline fn Lines.emerging(self, pairs: Lanes, face: Face) -> Lanes {
   claim every k in 0..lanes {
     result[k] == if @at(k).emerges_from(face) { pairs[k] } else { 0 }
   }
@@ -94,7 +94,7 @@ inline fn Lines.emerging(self, pairs: Row, face: Face) -> Row {
 }
 
 // Adds each line's pairs to the sums of the faces that it comes out of.
-inline fn Lines.add_emerging(self, edit sums: [Row], pairs: Row, faces: [Face]) {
+inline fn Lines.add_emerging(self, edit sums: [Lanes], pairs: Lanes, faces: [Face]) {
   proved require sums.size == faces.size and is_at_most(pairs, most_pairs)
   proved require every sum in sums { is_at_most(sum, room) }
   claim every w, face in faces { @adds_emerging((old sums)[w], sums[w], pairs, face) }
@@ -106,7 +106,7 @@ inline fn Lines.add_emerging(self, edit sums: [Row], pairs: Row, faces: [Face]) 
 
 // What's known of each lane's pairs before any face is tried. The `steep` ones are able to slide if
 // their line comes out. The `close` ones aren't clearly apart, and `both` are steep and close.
-data Pairs { lines: Lines, steep: Row, close: Row, both: Row }
+data Pairs { lines: Lines, steep: Lanes, close: Lanes, both: Lanes }
 
 // Pairs group `first`, whose frictions are given, with its partners in block `b`. The table is of
 // the second groups.
@@ -159,8 +159,8 @@ inline fn Pairs.new(
   Pairs { lines, steep, close, both }
 }
 
-// Running sums of the pairs that one group makes. The lists have a row for each face.
-data Sums { able: List<Row>, close: Row, close_and_able: List<Row> }
+// Running sums of the pairs that one group makes. The lists have an item for each face.
+data Sums { able: List<Lanes>, close: Lanes, close_and_able: List<Lanes> }
 
 inline fn Sums.add(edit self, pairs: Pairs, faces: [Face]) {
   proved require @are_at_most(room, faces) and pairs.are_few()
@@ -200,7 +200,7 @@ simd fn Sums.new(pairing: Pairing, table: Table<F64>, first: Size, faces: [Face]
 
 // Adds the pairs that group `first` makes with its partners to each face's tally, except for those
 // that are unable to slide.
-fn add_later_pairs(
+fn add_partner_pairs(
   edit tallies: [Tally],
   pairing: Pairing,
   table: Table<F64>,
@@ -224,7 +224,8 @@ fn add_later_pairs(
 
 fn same(number: F64) -> F64 { number }
 
-// Early groups have the most later ones to pair with, so it takes many shares to balance the cores.
+// Within one lot, early groups have the most partners, so it takes many shares to balance the
+// cores.
 const share_count = 128
 
 fn share_start(pairing: Pairing, share: Int) -> Int {
@@ -237,7 +238,7 @@ fn count_share(pairing: Pairing, table: Table<F64>, faces: [Face], share: Int) -
 
   (start, end) = (share_start(pairing, share), share_start(pairing, share + 1))
   var sums = List.filled(faces.size, Tally {})
-  for first in start..end { add_later_pairs(edit sums, pairing, table, first, faces) }
+  for first in start..end { add_partner_pairs(edit sums, pairing, table, first, faces) }
 
   sums
 }

@@ -3,7 +3,7 @@ import printf
 import unicode
 import ./advice { Advice, Finding, Threshold }
 import ./alone { Warning }
-import ./breakdown { Row }
+import ./breakdown { SetPairRow }
 import ./plain { Tally }
 import ./sets { Sets }
 import ./survey { Wall }
@@ -82,11 +82,11 @@ fn slope_table(curve: [Step], interval: Interval) -> Text {
   unicode.format_table(rows, [:right, :right, :right])
 }
 
-fn row_name(row: Row, sets: Sets) -> Text {
+fn row_name(row: SetPairRow, sets: Sets) -> Text {
   printf.replace_control_chars("{sets.names[row.first]} + {sets.names[row.second]}")
 }
 
-fn set_table(rows: [Row], sets: Sets) -> Text {
+fn set_table(rows: [SetPairRow], sets: Sets) -> Text {
   var cells: List<List<Text>> = [["  sets", "able", "parallel", "unable", "share of judged"]]
   for row in breakdown.ranked(rows) {
     tally = row.tally

@@ -1,14 +1,8 @@
-import ./samples { set_at }
+import ./samples { fracture_at, set_at }
 import ./wedge { Plane }
 
 test "a set's friction reaches the fractures and all their groups, until the sets are left out" {
-  measured = [125.0, 235.0].map(dip_direction => Fracture {
-    id: "",
-    dip: 45.0,
-    dip_direction,
-    friction: 35.0,
-  })
-
+  measured = [fracture_at(45.0, 125.0, 35.0), fracture_at(45.0, 235.0, 35.0)]
   clay = set_at(45.0, 235.0, 15.0, 22.0)
   (held, weak) = (Plane(45.0, 125.0, 35.0), Plane(45.0, 235.0, 22.0))
 

@@ -9,7 +9,7 @@ import ./wedge { Face, ParallelAngle, Plane, Rock }
 const rounding = 1e-9
 
 // The place of the first set that takes this plane, or else the place after the last.
-fn place_of(plane: Plane, given: [FractureSet], centers: [Plane]) -> Size {
+fn first_set_taking(plane: Plane, given: [FractureSet], centers: [Plane]) -> Size {
   require centers.size == given.size
   claim result <= given.size
 
@@ -32,7 +32,7 @@ pub fn Sets.new(take given: List<FractureSet>, fractures: [Fracture]) -> Sets {
   claim identical(result.given, given) and result.places.size == fractures.size
 
   centers = given.map(set => Plane(set.dip, set.dip_direction, 0.0))
-  places = fractures.map(f => place_of(Plane(f.dip, f.dip_direction, 0.0), given, centers))
+  places = fractures.map(f => first_set_taking(Plane(f.dip, f.dip_direction, 0.0), given, centers))
   var names = given.map(set => set.name)
   names.push(survey.other_set)
   Sets { given, names, places }

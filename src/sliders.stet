@@ -8,10 +8,10 @@ import vectors { Vec3, vec3 }
 import ./wedge { Cutoff, Face, Line, Plane, Rock }
 
 const block_size = 64
-type Row = [F32; block_size]
+type BlockLanes = [F32; block_size]
 
-// 64 fractures, with a row for each part of their planes.
-data Block { x: Row, y: Row, z: Row, friction_square: Row }
+// The planes of 64 fractures, one in each lane.
+data Block { x: BlockLanes, y: BlockLanes, z: BlockLanes, friction_square: BlockLanes }
 
 pub type Sieve { blocks: List<Block> }
 
@@ -22,13 +22,13 @@ pub spec fn Sieve.is_for(self, rock: Rock) -> Bool {
 }
 
 // The last block is padded with zeros.
-fn row_of(planes: [Plane], part: fn(Plane) -> F64) -> Row {
+fn lanes_of(planes: [Plane], part: fn(Plane) -> F64) -> BlockLanes {
   require planes.size <= block_size
   claim every k, plane in planes { identical(result[k], F32(part(plane))) }
 
-  var row: Row = [0.0; block_size]
-  for k, plane in planes { row[k] = F32(part(plane)) }
-  row
+  var parts: BlockLanes = [0.0; block_size]
+  for k, plane in planes { parts[k] = F32(part(plane)) }
+  parts
 }
 
 fn friction_square(plane: Plane) -> F64 { plane.friction_sine * plane.friction_sine }
@@ -38,10 +38,10 @@ fn Block.new(planes: [Plane]) -> Block {
   claim every k, plane in planes { result.holds(k, plane) }
 
   Block {
-    x: row_of(planes, plane => plane.normal.x),
-    y: row_of(planes, plane => plane.normal.y),
-    z: row_of(planes, plane => plane.normal.z),
-    friction_square: row_of(planes, friction_square),
+    x: lanes_of(planes, plane => plane.normal.x),
+    y: lanes_of(planes, plane => plane.normal.y),
+    z: lanes_of(planes, plane => plane.normal.z),
+    friction_square: lanes_of(planes, friction_square),
   }
 }
 
@@ -88,7 +88,7 @@ inline fn Block.may_slide(self, plane: Vec3<F32>, friction_square: F32, across: 
       ) > -leeway)
   }
 
-  var scores: Row = [0.0; block_size]
+  var scores: BlockLanes = [0.0; block_size]
   for k in 0..block_size {
     weaker = lesser(@friction_square[k], friction_square)
     scores[k] = score(plane, vec3(@x[k], @y[k], @z[k]), weaker, across)

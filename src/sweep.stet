@@ -1,5 +1,5 @@
 // Counts every wall at every flatter slope, in one pass over the pairs.
-import ./breakdown { Row }
+import ./breakdown { SetPairRow }
 import ./fan { Faces, Fan }
 import ./groups { Groups, Pairing, Table, each_lane, lanes }
 import ./plain { Tally }
@@ -7,7 +7,7 @@ import ./survey { Slope, Wall }
 import ./wedge { Cutoff, Face, Line }
 
 // `rows` breaks the tally down by set, if there are sets.
-pub data Step { slope: Slope, tally: Tally, rows: List<Row> = [] }
+pub data Step { slope: Slope, tally: Tally, rows: List<SetPairRow> = [] }
 
 // A wall's steps, flattest first. The last is the wall as it stands.
 pub type Curve = List<Step>
@@ -78,7 +78,7 @@ fn Counts.add_plainly(edit self, line: Line, pairs: Int, steps: Steps, cutoff: C
   }
 }
 
-fn Counts.add_later_pairs(
+fn Counts.add_partner_pairs(
   edit self,
   edit lines: Fan,
   pairing: Pairing,
@@ -168,7 +168,7 @@ pub fn curves_of(pairing: Pairing, walls: [Wall], interval: Interval) -> List<Cu
   counts = pairing.firsts.fold(
     empty,
     () => Fan(),
-    (edit counted, edit lines, first) => counted.add_later_pairs(
+    (edit counted, edit lines, first) => counted.add_partner_pairs(
       edit lines,
       pairing,
       table,

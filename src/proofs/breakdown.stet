@@ -18,9 +18,9 @@ spec fn places_below(end: Int) -> [(Int, Int)] {
   if end <= 0 { [] } else { places_below(end - 1) + places_with(end - 1, end) }
 }
 
-spec fn Row.place(self) -> (Int, Int) { (@first, @second) }
+spec fn SetPairRow.place(self) -> (Int, Int) { (@first, @second) }
 
-spec fn are_at(rows: [Row], places: [(Size, Size)]) -> Bool {
+spec fn are_at(rows: [SetPairRow], places: [(Size, Size)]) -> Bool {
   rows.map(row => row.place()) == places.map(place => (Int(place.0), Int(place.1)))
 }
 
@@ -33,7 +33,7 @@ proof fn same_planes(set_groups: [Groups], rocks: [Rock], end: Int) {
   if end > 0 { same_planes(set_groups, rocks, end - 1) }
 }
 
-spec fn Row.picked(self, pick: Pick) -> Int {
+spec fn SetPairRow.picked(self, pick: Pick) -> Int {
   if pick.verdict == :able { @tally.able } else { @tally.parallel }
 }
 
@@ -87,7 +87,7 @@ proof fn first_rows_add_up(pick: Pick, set_groups: [Groups], end: Int) {
   }
 }
 
-proof fn picked_rows_add_up(rows: [Row], set_groups: [Groups], rock: Rock, pick: Pick) {
+proof fn picked_rows_add_up(rows: [SetPairRow], set_groups: [Groups], rock: Rock, pick: Pick) {
   require set_groups.size > 0, divides(set_groups, rock), are_right(rows, set_groups, pick.face)
   require identical(pick.cutoff, rock.cutoff), pick.verdict != :unable
   claim rows.sum(row => row.picked(pick)) == pick.among(rock.planes)
@@ -105,7 +105,13 @@ proof fn picked_rows_add_up(rows: [Row], set_groups: [Groups], rock: Rock, pick:
 }
 
 // Every pair is in exactly one row, so the total of the rows is the plain count.
-proof fn rows_add_up(tally: Tally, rows: [Row], set_groups: [Groups], rock: Rock, face: Face) {
+proof fn rows_add_up(
+  tally: Tally,
+  rows: [SetPairRow],
+  set_groups: [Groups],
+  rock: Rock,
+  face: Face,
+) {
   require set_groups.size > 0,
     divides(set_groups, rock),
     are_right(rows, set_groups, face),

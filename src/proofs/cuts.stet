@@ -306,7 +306,7 @@ proof fn rough_line_stands(rough: (F32, F32), along: F64, down: F64, length: F64
     0.005 <= length_of(rough.0, rough.1) <= 1.01,
     F64(rough.1.abs()) >= 8.9e-5
 
-  spec (place, n) = (F64(place_of(rough.0, rough.1)), F64(rough.0).abs() + F64(rough.1).abs())
+  spec (place, n) = (F64(place_in_fan(rough.0, rough.1)), F64(rough.0).abs() + F64(rough.1).abs())
   claim F64(length_of(rough.0, rough.1)) <= n * 1.0001 and down.abs() >= 8e-5
   claim if down < 0.0 {
     stands_for_line(place, n, -along, -down, 0.0)

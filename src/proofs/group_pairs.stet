@@ -84,18 +84,18 @@ pub spec fn Pairing.start_for(self, first: Int) -> Int {
 }
 
 // The picked pairs between group `first` and its partners before `end`.
-pub spec fn Pairing.later_pairs(self, pick: Pick, first: Int, end: Int) -> Int {
+pub spec fn Pairing.partner_pairs(self, pick: Pick, first: Int, end: Int) -> Int {
   decreases end - @start_for(first)
 
   if end <= @start_for(first) { return 0 }
-  @later_pairs(pick, first, end - 1)
+  @partner_pairs(pick, first, end - 1)
     + pick.between(@firsts.planes_of(first), @seconds.planes_of(end - 1))
 }
 
 // All the picked pairs that the groups before `end` make with their partners.
 pub spec fn Pairing.pairs_from(self, pick: Pick, end: Int) -> Int {
   if end <= 0 { return 0 }
-  @pairs_from(pick, end - 1) + @later_pairs(pick, end - 1, @seconds.list.size)
+  @pairs_from(pick, end - 1) + @partner_pairs(pick, end - 1, @seconds.list.size)
 }
 
 pub proof fn padding_adds_nothing(pairing: Pairing, pick: Pick, first: Int, end: Int) {
@@ -104,7 +104,7 @@ pub proof fn padding_adds_nothing(pairing: Pairing, pick: Pick, first: Int, end:
   require end >= size
   decreases end
 
-  claim pairing.later_pairs(pick, first, end) == pairing.later_pairs(pick, first, size)
+  claim pairing.partner_pairs(pick, first, end) == pairing.partner_pairs(pick, first, size)
 
   if end > size { padding_adds_nothing(pairing, pick, first, end - 1) }
 }
@@ -126,15 +126,15 @@ proof fn first_group_off(groups: Groups, start: Int, end: Int) {
   if start + 1 < end { first_group_off(groups, start, end - 1) }
 }
 
-proof fn later_pairs_at_once(pairing: Pairing, pick: Pick, first: Int, end: Int) {
+proof fn partner_pairs_at_once(pairing: Pairing, pick: Pick, first: Int, end: Int) {
   decreases end - pairing.start_for(first)
 
   spec (these, start) = (pairing.firsts.planes_of(first), pairing.start_for(first))
-  claim pairing.later_pairs(pick, first, end)
+  claim pairing.partner_pairs(pick, first, end)
     == pick.between(these, pairing.seconds.planes_in(start, end))
 
   if end > start {
-    later_pairs_at_once(pairing, pick, first, end - 1)
+    partner_pairs_at_once(pairing, pick, first, end - 1)
     plain.between_joined(
       pick,
       these,
@@ -182,7 +182,7 @@ proof fn first_groups_add_up(pairing: Pairing, pick: Pick, end: Int) {
     about_group(groups, at)
     among_one_orientation(pick, groups.planes_of(at), groups.normal_of(at))
     plain.among_joined(pick, groups.planes_of(at), groups.planes_in(end, size))
-    later_pairs_at_once(pairing, pick, at, size)
+    partner_pairs_at_once(pairing, pick, at, size)
   }
 }
 
@@ -196,7 +196,7 @@ proof fn first_groups_meet_all(pairing: Pairing, pick: Pick, end: Int) {
 
   if end > 0 {
     first_groups_meet_all(pairing, pick, end - 1)
-    later_pairs_at_once(pairing, pick, end - 1, size)
+    partner_pairs_at_once(pairing, pick, end - 1, size)
   }
 }
 

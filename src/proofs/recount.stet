@@ -5,11 +5,11 @@ part of recount
 const most_pairs = 255 * 255
 const room = 1 << 62
 
-spec fn is_at_most(row: Row, most: Int) -> Bool {
+spec fn is_at_most(row: Lanes, most: Int) -> Bool {
   every k in 0..lanes { 0 <= row[k] <= most }
 }
 
-spec fn Lines.adds_emerging(self, before: Row, after: Row, pairs: Row, face: Face) -> Bool {
+spec fn Lines.adds_emerging(self, before: Lanes, after: Lanes, pairs: Lanes, face: Face) -> Bool {
   every k in 0..lanes {
     after[k] == before[k] + if @at(k).emerges_from(face) { pairs[k] } else { 0 }
   }
@@ -73,12 +73,12 @@ spec fn pick(verdict: Verdict, pairing: Pairing, face: Face) -> Pick {
 }
 
 // One face's running sums.
-data FaceSums { able: Row, close: Row, close_and_able: Row }
+data FaceSums { able: Lanes, close: Lanes, close_and_able: Lanes }
 
 spec fn FaceSums.are_right(self, pairing: Pairing, face: Face, first: Int, end: Int) -> Bool {
-  @able.sum() == pairing.later_pairs(pick(:able, pairing, face), first, end)
+  @able.sum() == pairing.partner_pairs(pick(:able, pairing, face), first, end)
     and @close.sum() - @close_and_able.sum()
-      == pairing.later_pairs(pick(:parallel, pairing, face), first, end)
+      == pairing.partner_pairs(pick(:parallel, pairing, face), first, end)
 }
 
 // Whether a tally has gained the pairs that the groups from `start` to `end` make with their
@@ -147,10 +147,10 @@ proof fn lane_adds_up(
 
   spec (able, close) = (pick(:able, pairing, face), pick(:parallel, pairing, face))
   spec emerges = pairs.lines.at(k).emerges_from(face)
-  claim pairing.later_pairs(able, first, second + 1)
-    == pairing.later_pairs(able, first, second) + if emerges { pairs.steep[k] } else { 0 }
-  claim pairing.later_pairs(close, first, second + 1)
-    == pairing.later_pairs(close, first, second)
+  claim pairing.partner_pairs(able, first, second + 1)
+    == pairing.partner_pairs(able, first, second) + if emerges { pairs.steep[k] } else { 0 }
+  claim pairing.partner_pairs(close, first, second + 1)
+    == pairing.partner_pairs(close, first, second)
       + pairs.close[k]
       - if emerges { pairs.both[k] } else { 0 }
 
@@ -198,13 +198,14 @@ proof fn lanes_add_up(
 
   spec (able, close) = (pick(:able, pairing, face), pick(:parallel, pairing, face))
   claim after.able[..n].sum() - before.able[..n].sum()
-    == pairing.later_pairs(able, first, b * lanes + n) - pairing.later_pairs(able, first, b * lanes)
+    == pairing.partner_pairs(able, first, b * lanes + n)
+      - pairing.partner_pairs(able, first, b * lanes)
   claim after.close[..n].sum()
       - after.close_and_able[..n].sum()
       - before.close[..n].sum()
       + before.close_and_able[..n].sum()
-    == pairing.later_pairs(close, first, b * lanes + n)
-      - pairing.later_pairs(close, first, b * lanes)
+    == pairing.partner_pairs(close, first, b * lanes + n)
+      - pairing.partner_pairs(close, first, b * lanes)
 
   if n > 0 {
     lanes_add_up(before, after, pairs, pairing, face, first, b, n - 1)

@@ -129,14 +129,14 @@ inline fn put_angle(edit row: [u8], at: Size, text: u64) -> Size {
 }
 
 // The rows are in `bytes[..size]`. The rest is spare room, which is kept when they're cleared.
-pub type Rows { bytes: List<u8> = [], size: Size = 0 }
+pub type RowBuffer { bytes: List<u8> = [], size: Size = 0 }
 
-pub fn Rows.new() -> Rows { Rows {} }
-pub fn Rows.clear(edit self) { @size = 0 }
-pub fn Rows.text(self) -> [u8] { @bytes[..@size] }
+pub fn RowBuffer.new() -> RowBuffer { RowBuffer {} }
+pub fn RowBuffer.clear(edit self) { @size = 0 }
+pub fn RowBuffer.text(self) -> [u8] { @bytes[..@size] }
 
 // Adds the candidates' rows from `from` on, and returns the first that needs a closer look.
-simd fn Rows.add_bare(
+simd fn RowBuffer.add_bare(
   edit self,
   wording: Wording,
   opening: Opening,
@@ -185,7 +185,7 @@ simd fn Rows.add_bare(
 }
 
 // Returns how many rows it added.
-pub fn Rows.add(
+pub fn RowBuffer.add(
   edit self,
   wording: Wording,
   rock: Rock,
