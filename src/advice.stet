@@ -235,9 +235,14 @@ pub fn advise(
     is_best(result[w], curves[w], threshold) and result[w].is_labeled_for(walls[w])
   }
 
-  claim every given in result {
-    if given is :unjudged(step) {
-      mass.has_set_friction() and threshold.ignores_parallel and step.tally.unable == 0
+  // A wall is kept over at a step whose counts would do only if a set's friction could be the
+  // cause.
+  claim every w, wall in walls {
+    if result[w] is :unjudged(step) {
+      is_plain(step, wall, mass)
+        and mass.has_set_friction()
+        and threshold.ignores_parallel
+        and step.tally.unable == 0
     }
   }
 
@@ -292,8 +297,10 @@ pub spec fn Finding.is_sound(self, wall: Wall, mass: RockMass, threshold: Thresh
       step.slope < wall.slope and is_plain(step, wall, mass) and wanted.allows_step(step)
     :out_of_reach(_) => true  // It approves no slope.
     // These are the only grounds for keeping a wall over at a step whose counts would do.
-    :unjudged(step) =>
-      mass.has_set_friction() and wanted.ignores_parallel and step.tally.unable == 0
+    :unjudged(step) => is_plain(step, wall, mass)
+      and mass.has_set_friction()
+      and wanted.ignores_parallel
+      and step.tally.unable == 0
   }
 }
 

@@ -51,8 +51,7 @@ claim before Results.write(_, _, options) {
   last cli.read<Options> returned parsed and identical(options, parsed)
 }
 
-// It fails if it stops before the report. After that, it goes on, and a loss shows in the exit
-// code.
+// It fails if it stops before the report. After that, a loss only shows in the exit code.
 fn run(options: Options) -> u8 {
   // If all was written, it's 1 just when a wall was told to flatten, or that no slope will do.
   claim if succeeds {
