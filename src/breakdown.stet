@@ -32,7 +32,6 @@ pub fn grouped(take rocks: List<Rock>) -> List<Groups> {
 
   var set_groups = List<Groups>()
   for rock in take rocks { set_groups.push(Groups(rock)) }
-  proof same_planes(set_groups, given, given.size)
   set_groups
 }
 

@@ -24,15 +24,6 @@ spec fn are_at(rows: [SetPairRow], places: [(Size, Size)]) -> Bool {
   rows.map(row => row.place()) == places.map(place => (Int(place.0), Int(place.1)))
 }
 
-proof fn same_planes(set_groups: [Groups], rocks: [Rock], end: Int) {
-  require 0 <= end <= set_groups.size, set_groups.size == rocks.size
-  require every s, set in set_groups { identical(set.rock, rocks[s]) }
-  decreases end
-  claim identical(planes_in(set_groups[..end]), rocks[..end].flat_map(part => part.planes))
-
-  if end > 0 { same_planes(set_groups, rocks, end - 1) }
-}
-
 spec fn SetPairRow.picked(self, pick: Pick) -> Int {
   if pick.verdict == :able { @tally.able } else { @tally.parallel }
 }
